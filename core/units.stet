@@ -1,0 +1,21 @@
+// The scheduler's numbers, and the fixed-point format that it keeps shares in.
+
+pub type Nanos = Int where it >= 0
+
+// The length of the turns that a task asks for, in nanoseconds.
+pub type Slice = Int where it >= 1
+
+// The limit comes from the fixed-point format: 63 bits of nanoseconds, 40 of fraction and 20 of
+// weight have to fit in an i128, with room to add.
+pub const max_weight = 1 << 20
+
+pub type Weight = u32 where 1 <= it <= max_weight
+
+// Nanoseconds with a 40-bit fraction.
+pub type FineTime = i128
+
+// FineTime for each unit of weight.
+pub type VirtualTime = i128
+
+// A virtual time that the clock never reaches.
+pub const far_future: VirtualTime = i128.max_value()
