@@ -19,3 +19,18 @@ pub type VirtualTime = i128
 
 // A virtual time that the clock never reaches.
 pub const far_future: VirtualTime = i128.max_value()
+
+const one_nanosecond: FineTime = 1 << 40
+
+pub fn to_fine(nanos: Int) -> FineTime { nanos * one_nanosecond }
+
+// Rounds down, so that the result is negative exactly when `time` is.
+pub fn floor_nanos(time: FineTime) -> Int { Int(time >> 40) }
+
+pub fn ceil_div(amount: i128, divisor: Int) -> i128 {
+  require divisor > 0
+  claim (result - 1) * divisor < amount <= result * divisor
+
+  quotient = amount / divisor
+  if quotient * divisor < amount { quotient + 1 } else { quotient }
+}

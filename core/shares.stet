@@ -1,0 +1,82 @@
+// The virtual clock, which says how much time each runnable task is owed.
+//
+// Whenever the clock moves on by one, each runnable task earns FineTime equal to its weight. A
+// task's lag is what it has earned, less what it has run for. Unlike a weighted average of the
+// tasks' own times, this clock doesn't jump when a task joins or leaves, so only the passing of
+// time can change a lag.
+
+import ./units { FineTime, Nanos, VirtualTime, Weight, ceil_div, to_fine }
+
+// A runnable task's account with the clock. Keeping `spent` undivided means that a charge is exact.
+pub type Share { pub readonly weight: Weight, spent: FineTime }
+
+// The virtual time at which the task's lag is zero. It's eligible from then on.
+pub fn Share.start(self) -> VirtualTime { ceil_div(@spent, @weight) }
+
+// The virtual time by which the task will have earned a turn of this length.
+pub fn Share.deadline(self, length: Nanos) -> VirtualTime {
+  ceil_div(@spent + to_fine(length), @weight)
+}
+
+// Describes a stretch in which every runnable task is in debt. It ends when the clock reaches
+// `until`, where a waiting task becomes eligible.
+pub data CatchUp { until: VirtualTime, heaviest: Weight }
+
+// The totals are over the runnable tasks.
+pub type VirtualClock {
+  pub readonly reading: VirtualTime,
+  pub readonly total_weight: Int,
+  pub readonly total_lag: FineTime,
+}
+
+pub fn VirtualClock.new() -> VirtualClock {
+  VirtualClock { reading: 0, total_weight: 0, total_lag: 0 }
+}
+
+pub fn VirtualClock.lag(self, share: Share) -> FineTime { @reading * share.weight - share.spent }
+
+pub fn VirtualClock.join(edit self, weight: Weight, lag: FineTime) -> Share {
+  claim @lag(result) == lag and @reading == old @reading
+
+  @total_weight += weight
+  @total_lag += lag
+  Share { weight, spent: @reading * weight - lag }
+}
+
+// Returns the lag that the task leaves with.
+pub fn VirtualClock.leave(edit self, share: Share) -> FineTime {
+  claim result == @lag(share) and @reading == old @reading
+
+  lag = @lag(share)
+  @total_weight -= share.weight
+  @total_lag -= lag
+  lag
+}
+
+// Charges a task for the time that it ran, and shares that time among the runnable tasks.
+pub fn VirtualClock.charge(edit self, edit runner: Share, length: Nanos, catch_up: CatchUp?) {
+  var unshared = to_fine(length)
+  runner.spent += unshared
+
+  // While everyone is in debt the clock hurries, but only so much that the heaviest task earns all
+  // of the time that passes. Any faster, and a creditor's brief sleep could erase a debt.
+  if catch_up is some(stretch) and @reading < stretch.until {
+    step = min(unshared / stretch.heaviest, stretch.until - @reading)
+    used = if @reading + step < stretch.until { unshared } else { step * stretch.heaviest }
+    @step(step, used)
+    unshared -= used
+  }
+
+  // Lags add up to more than zero after a debtor leaves, and that surplus is paid out of the time
+  // that passes. It gets half at most: if the clock stopped, a stream of newcomers could keep their
+  // deadlines ahead of an older task's forever.
+  withheld = @total_lag.clamp(0, unshared / 2)
+
+  // Rounding up leaves somebody eligible. The excess joins the surplus, so it doesn't build up.
+  @step(ceil_div(unshared - withheld, @total_weight), unshared)
+}
+
+fn VirtualClock.step(edit self, step: VirtualTime, served: FineTime) {
+  @reading += step
+  @total_lag += step * @total_weight - served
+}

@@ -1,0 +1,51 @@
+import ./units { far_future, floor_nanos, max_weight }
+
+fn VirtualClock.nanos_owed(self, share: Share) -> Int { floor_nanos(@lag(share)) }
+
+test "time is earned in proportion to weight" {
+  var clock = VirtualClock.new()
+  var light = clock.join(1, 0)
+  heavy = clock.join(3, 0)
+  clock.charge(edit light, 400, none)
+  expect clock.nanos_owed(light) == -300 and clock.nanos_owed(heavy) == 300
+  expect heavy.start() <= clock.reading < light.start()
+}
+
+test "rounding doesn't build up, however the time is split" {
+  var whole = VirtualClock.new(), split = VirtualClock.new()
+  var once = whole.join(7, 0), often = split.join(7, 0)
+  weight = each(u32(2), 1000, max_weight)
+  _ = whole.join(weight, 0)
+  _ = split.join(weight, 0)
+  whole.charge(edit once, 5000, none)
+  for _ in 0..5000 { split.charge(edit often, 1, none) }
+  expect split == whole and 0 <= split.total_lag < split.total_weight
+}
+
+test "the surplus that a debtor leaves takes half of the time until it's paid" {
+  var clock = VirtualClock.new()
+  var creditor = clock.join(1, to_fine(100))
+  clock.charge(edit creditor, 60, none)
+  expect clock.nanos_owed(creditor) == 70
+  clock.charge(edit creditor, 1000, none)
+  expect clock.lag(creditor) == 0 and clock.total_lag == 0
+}
+
+test "the clock hurries while everyone is in debt, and then goes back to its usual pace" {
+  var clock = VirtualClock.new()
+  var runner = clock.join(1, to_fine(-10))
+  waiter = clock.join(4, to_fine(-100))
+  catch_up = CatchUp { until: waiter.start(), heaviest: 4 }
+  clock.charge(edit runner, 60, catch_up)
+  expect clock.nanos_owed(waiter) == -40
+  clock.charge(edit runner, 40 + 50, catch_up)
+  expect clock.nanos_owed(waiter) == 40
+  expect clock.total_lag == clock.lag(runner) + clock.lag(waiter)
+}
+
+test "a debtor that runs alone gets just its share, so its debt stays" {
+  var clock = VirtualClock.new()
+  var runner = clock.join(2, to_fine(-10))
+  clock.charge(edit runner, 1000, CatchUp { until: far_future, heaviest: 2 })
+  expect clock.nanos_owed(runner) == -10
+}
