@@ -1,0 +1,90 @@
+// Runs the next turn in full.
+fn RunQueue.run_turn(edit self) -> Turn {
+  turn = @pick() else panic("the test has a runnable task")
+  @advance(turn.length)
+  turn
+}
+
+test "an empty queue picks nobody, and its time is idle" {
+  var queue = RunQueue.new()
+  expect queue.pick() is none
+  queue.advance(70)
+  expect queue.idle == 70 and queue.elapsed == 70 and queue.running() is none
+}
+
+test "time is idle until a task has been picked" {
+  var queue = RunQueue.new()
+  task = queue.add()
+  queue.advance(5)
+  expect queue.pick() == Turn { task, length: default_slice }
+  queue.advance(7)
+  expect queue.running() == task and queue.charged(task) == 7 and queue.lag(task) == 0
+  expect queue.idle == 5 and queue.elapsed == 12
+}
+
+test "equal tasks take whole turns in order, and end each round even" {
+  var queue = RunQueue.new()
+  weight = each(u32(1), 3, 1000, max_weight)
+  tasks = [queue.add(weight, 100), queue.add(weight, 100), queue.add(weight, 100)]
+  for _ in 0..5 {
+    for task in tasks { expect queue.run_turn() == Turn { task, length: 100 } }
+    expect tasks.all(task => queue.lag(task) == 0)
+  }
+}
+
+test "tasks share the processor by weight" {
+  var queue = RunQueue.new()
+  tasks = [queue.add(1, 100), queue.add(2, 100), queue.add(5, 100)]
+  for _ in 0..80 { _ = queue.run_turn() }
+  expect tasks.map(task => queue.charged(task)) == [1000, 2000, 5000]
+}
+
+test "a task that's ahead of its share is passed over, though its deadline is the earliest" {
+  var queue = RunQueue.new()
+  long = queue.add(1, 1000)
+  short = queue.add(1, 10)
+  expect queue.run_turn() == Turn { task: short, length: 10 }
+  expect queue.lag(short) == -5 and queue.lag(long) == 5
+  expect queue.run_turn().task == long
+}
+
+test "picking again keeps what's left of the turn" {
+  var queue = RunQueue.new()
+  first = queue.add(1, 100)
+  second = queue.add(1, 100)
+  expect queue.pick() == queue.pick()
+  queue.advance(30)
+  expect queue.run_turn() == Turn { task: second, length: 100 }
+  expect queue.run_turn() == Turn { task: first, length: 70 }
+}
+
+test "a task that overruns its turn is charged in full, and waits until it has paid" {
+  var queue = RunQueue.new()
+  late = queue.add(1, 100)
+  other = queue.add(1, 100)
+  _ = queue.pick()
+  queue.advance(500)
+  for _ in 0..5 { expect queue.run_turn().task == other }
+  expect queue.run_turn().task == late
+}
+
+test "a newcomer starts even, and changes nobody's lag" {
+  var queue = RunQueue.new()
+  first = queue.add(1, 100)
+  second = queue.add(1, 100)
+  _ = queue.run_turn()
+  newcomer = queue.add(max_weight)
+  expect [first, second, newcomer].map(task => queue.lag(task)) == [-50, 50, 0]
+}
+
+test "time runs to its limit, and is refused beyond it" {
+  var queue = RunQueue.new()
+  first = queue.add(each(u32(1), max_weight), Int.max_value())
+  _ = queue.add(each(u32(1), max_weight), Int.max_value())
+  turn = queue.run_turn()
+  expect queue.charged(turn.task) == Int.max_value() and queue.lag(turn.task) < 0
+  lag = queue.lag(first)
+  expect queue.advance(1) fails :time_overflow
+  expect queue.elapsed == Int.max_value() and queue.lag(first) == lag
+  expect queue.pick()?.task != turn.task
+}
