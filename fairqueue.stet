@@ -5,9 +5,10 @@
 
 pub module
 
+import ./core/naps { Instant, Nap }
 import ./core/shares { CatchUp, Share, VirtualClock }
 import ./core/tree { Request, Tree, max_slots }
-import ./core/units { floor_nanos }
+import ./core/units { FineTime, floor_nanos }
 
 pub type Nanos = units.Nanos
 pub type Slice = units.Slice
@@ -38,8 +39,10 @@ QueueError is Shown {
   }
 }
 
+type State = runnable(Share) | asleep(Nap)
+
 type Task {
-  share: Share,
+  state: State,
   slice: Slice,
   // The part of the current slice that hasn't been used.
   remaining: Nanos,
@@ -57,6 +60,8 @@ pub type RunQueue {
   clock: VirtualClock,
   pub readonly elapsed: Nanos,
   pub readonly idle: Nanos,
+  // The part of the idle time in which no task was runnable.
+  quiet: Nanos,
 }
   // Time charged to tasks plus idle time equals elapsed time exactly.
   claim @tasks.sum(task => task.charged) + @idle == @elapsed
@@ -69,6 +74,7 @@ pub fn RunQueue.new() -> RunQueue {
     clock: VirtualClock.new(),
     elapsed: 0,
     idle: 0,
+    quiet: 0,
   }
 }
 
@@ -82,11 +88,33 @@ pub fn RunQueue.add(
   if @tasks.size >= max_slots { fail QueueError.too_many_tasks }
 
   slot = u32(@tasks.size)
-  task = Task { share: @clock.join(weight, 0), slice, remaining: slice, charged: 0 }
+  task = Task { state: :runnable(@clock.join(weight, 0)), slice, remaining: slice, charged: 0 }
   @tasks.push(task)
   @waiting.add_slot()
   @waiting.insert(slot, task.request())
   TaskId { slot }
+}
+
+// Reports that a task has stopped wanting the processor. Does nothing if it's asleep already.
+pub fn RunQueue.sleep(edit self, id: TaskId) fails QueueError {
+  slot = @slot_of(id)
+  :runnable(share) = @tasks[slot].state else return
+
+  if @runner?.slot == slot { @runner = none } else { @waiting.remove(slot) }
+  lag = @clock.leave(share)
+  @tasks[slot].state = :asleep(Nap { weight: share.weight, lag, began: @now() })
+}
+
+// Makes a task runnable, with a new slice and the lag that it has left. Does nothing if it's awake.
+pub fn RunQueue.wake(edit self, id: TaskId) fails QueueError {
+  slot = @slot_of(id)
+  now = @now()
+  edit task = @tasks[slot]
+  :asleep(nap) = task.state else return
+
+  task.state = :runnable(@clock.join(nap.weight, nap.lag_at(now)))
+  task.remaining = task.slice
+  @waiting.insert(slot, task.request())
 }
 
 // Chooses who runs from now on, or returns none if no task is runnable. Call it when a turn is
@@ -116,26 +144,42 @@ pub fn RunQueue.advance(edit self, length: Nanos) fails QueueError {
   @elapsed = @elapsed.checked_add(length) else fail QueueError.time_overflow
   runner = @runner else {
     @idle += length
+    if @waiting.is_empty() { @quiet += length }
     return
   }
 
   edit task = @tasks[runner.slot]
-  catch_up = catch_up_for(runner, task.share, @waiting)
-  @clock.charge(edit task.share, length, catch_up)
+  :runnable(share) = edit task.state else panic("the runner is runnable")
+  @clock.charge(edit share, length, catch_up_for(runner, share, @waiting))
   task.charged += length
   task.remaining = max(task.remaining - length, 0)
 }
 
-// The task that was last chosen.
+// The task that was last chosen, unless it has gone to sleep since.
 pub fn RunQueue.running(self) -> TaskId? { @runner.map(runner => TaskId { slot: runner.slot }) }
 
 // The time that a task is owed, rounded down. It's negative for a task that's ahead of its share.
 pub fn RunQueue.lag(self, id: TaskId) -> Int fails QueueError {
-  floor_nanos(@clock.lag(@tasks[@slot_of(id)].share))
+  floor_nanos(@exact_lag(@slot_of(id)))
 }
 
 // All the time that a task has run for.
 pub fn RunQueue.charged(self, id: TaskId) -> Nanos fails QueueError { @tasks[@slot_of(id)].charged }
+
+pub fn RunQueue.is_asleep(self, id: TaskId) -> Bool fails QueueError {
+  @tasks[@slot_of(id)].state is :asleep(_)
+}
+
+fn RunQueue.exact_lag(self, slot: u32) -> FineTime {
+  match @tasks[slot].state {
+    :runnable(share) => @clock.lag(share)
+    :asleep(nap) => nap.lag_at(@now())
+  }
+}
+
+fn RunQueue.now(self) -> Instant {
+  Instant { elapsed: @elapsed, quiet: @quiet, reading: @clock.reading }
+}
 
 fn RunQueue.slot_of(self, id: TaskId) -> u32 {
   if id.slot >= @tasks.size { fail QueueError.unknown_task }
@@ -143,10 +187,11 @@ fn RunQueue.slot_of(self, id: TaskId) -> u32 {
 }
 
 fn Task.request(self) -> Request {
+  :runnable(share) = @state else panic("only a runnable task asks for a turn")
   Request {
-    start: @share.start(),
-    deadline: @share.deadline(@remaining),
-    weight: @share.weight,
+    start: share.start(),
+    deadline: share.deadline(@remaining),
+    weight: share.weight,
     slice: @slice,
   }
 }

@@ -88,3 +88,88 @@ test "time runs to its limit, and is refused beyond it" {
   expect queue.elapsed == Int.max_value() and queue.lag(first) == lag
   expect queue.pick()?.task != turn.task
 }
+
+// Returns two equal tasks, the first of which owes the second 500 ns and is still the runner.
+fn RunQueue.add_debtor_and_creditor(edit self) -> (TaskId, TaskId) {
+  tasks = (@add(1, 1000), @add(1, 1000))
+  _ = @run_turn()
+  tasks
+}
+
+test "a sleeper isn't chosen until it wakes" {
+  var queue = RunQueue.new()
+  task = queue.add(1, 100)
+  _ = queue.pick()
+  queue.advance(30)
+  for _ in 0..2 { queue.sleep(task) }
+  expect queue.is_asleep(task) and queue.running() is none and queue.pick() is none
+  queue.advance(8)
+  for _ in 0..2 { queue.wake(task) }
+  expect not queue.is_asleep(task) and queue.pick() == Turn { task, length: 100 }
+  expect queue.charged(task) == 30 and queue.idle == 8
+}
+
+test "a debtor that sleeps briefly still has to wait" {
+  var queue = RunQueue.new()
+  (debtor, creditor) = queue.add_debtor_and_creditor()
+  queue.sleep(debtor)
+  _ = queue.pick()
+  queue.advance(10)
+  queue.wake(debtor)
+  expect queue.lag(debtor) == -495 and queue.lag(creditor) == 495
+  expect queue.pick()?.task == creditor
+}
+
+test "a debt survives a moment in which everybody sleeps, whoever sleeps and wakes first" {
+  var queue = RunQueue.new()
+  (debtor, creditor) = queue.add_debtor_and_creditor()
+  for task in each([debtor, creditor], [creditor, debtor]) { queue.sleep(task) }
+  queue.advance(1)
+  for task in each([debtor, creditor], [creditor, debtor]) {
+    queue.wake(task)
+    _ = queue.pick()
+  }
+
+  expect queue.lag(debtor) == -499 and queue.lag(creditor) == 499
+  expect queue.running() == creditor
+}
+
+test "a debtor runs while its creditor sleeps, and keeps its debt" {
+  var queue = RunQueue.new()
+  (debtor, creditor) = queue.add_debtor_and_creditor()
+  queue.sleep(creditor)
+  expect queue.pick()?.task == debtor
+  queue.advance(10)
+  queue.wake(creditor)
+  expect queue.lag(debtor) == -500 and queue.pick()?.task == creditor
+}
+
+test "a heavy sleeper's debt fades no faster than time passes" {
+  var queue = RunQueue.new()
+  heavy = [queue.add(max_weight, 1000), queue.add(max_weight, 1000)]
+  _ = queue.run_turn()
+  _ = queue.add(1)
+  for task in heavy { queue.sleep(task) }
+  _ = queue.pick()
+  queue.advance(10)
+  expect queue.lag(heavy[0]) == -490
+}
+
+test "a long sleep leaves neither debt nor credit" {
+  var queue = RunQueue.new()
+  (debtor, creditor) = queue.add_debtor_and_creditor()
+  if each(true, false) { _ = queue.add(1) }
+  for task in [debtor, creditor] { queue.sleep(task) }
+  _ = queue.pick()
+  queue.advance(1_000_000)
+  for task in [debtor, creditor] { queue.wake(task) }
+  expect queue.lag(debtor) == 0 and queue.lag(creditor) == 0
+}
+
+test "idle time between turns doesn't pay a sleeper's debt" {
+  var queue = RunQueue.new()
+  (debtor, creditor) = queue.add_debtor_and_creditor()
+  queue.sleep(debtor)
+  queue.advance(1_000_000)
+  expect queue.lag(debtor) == -500 and queue.lag(creditor) == 500
+}
