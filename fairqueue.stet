@@ -117,6 +117,28 @@ pub fn RunQueue.wake(edit self, id: TaskId) fails QueueError {
   @waiting.insert(slot, task.request())
 }
 
+// Changes a task's share from now on. It keeps its lag, and what's left of its slice.
+pub fn RunQueue.set_weight(edit self, id: TaskId, weight: Weight) fails QueueError {
+  slot = @slot_of(id)
+  @tasks[slot].state = match @tasks[slot].state {
+    :runnable(share) => {
+      lag = @clock.leave(share)
+      :runnable(@clock.join(weight, lag))
+    }
+    :asleep(nap) => :asleep(Nap { weight, lag: nap.lag_at(@now()), began: @now() })
+  }
+
+  @requeue_if_waiting(slot)
+}
+
+// Changes the length of a task's turns, starting with a new slice now. It keeps its lag.
+pub fn RunQueue.set_slice(edit self, id: TaskId, slice: Slice) fails QueueError {
+  slot = @slot_of(id)
+  @tasks[slot].slice = slice
+  @tasks[slot].remaining = slice
+  @requeue_if_waiting(slot)
+}
+
 // Chooses who runs from now on, or returns none if no task is runnable. Call it when a turn is
 // over, and after reporting any change to the tasks. It may choose the same task again.
 pub fn RunQueue.pick(edit self) -> Turn? {
@@ -168,6 +190,13 @@ pub fn RunQueue.charged(self, id: TaskId) -> Nanos fails QueueError { @tasks[@sl
 
 pub fn RunQueue.is_asleep(self, id: TaskId) -> Bool fails QueueError {
   @tasks[@slot_of(id)].state is :asleep(_)
+}
+
+fn RunQueue.requeue_if_waiting(edit self, slot: u32) {
+  if @tasks[slot].state is :runnable(_) and @runner?.slot != slot {
+    @waiting.remove(slot)
+    @waiting.insert(slot, @tasks[slot].request())
+  }
 }
 
 fn RunQueue.exact_lag(self, slot: u32) -> FineTime {

@@ -24,7 +24,7 @@ test "time is idle until a task has been picked" {
 
 test "equal tasks take whole turns in order, and end each round even" {
   var queue = RunQueue.new()
-  weight = each(u32(1), 3, 1000, max_weight)
+  weight = each(1, 3, 1000, max_weight)
   tasks = [queue.add(weight, 100), queue.add(weight, 100), queue.add(weight, 100)]
   for _ in 0..5 {
     for task in tasks { expect queue.run_turn() == Turn { task, length: 100 } }
@@ -79,8 +79,8 @@ test "a newcomer starts even, and changes nobody's lag" {
 
 test "time runs to its limit, and is refused beyond it" {
   var queue = RunQueue.new()
-  first = queue.add(each(u32(1), max_weight), Int.max_value())
-  _ = queue.add(each(u32(1), max_weight), Int.max_value())
+  first = queue.add(each(1, max_weight), Int.max_value())
+  _ = queue.add(each(1, max_weight), Int.max_value())
   turn = queue.run_turn()
   expect queue.charged(turn.task) == Int.max_value() and queue.lag(turn.task) < 0
   lag = queue.lag(first)
@@ -172,4 +172,35 @@ test "idle time between turns doesn't pay a sleeper's debt" {
   queue.sleep(debtor)
   queue.advance(1_000_000)
   expect queue.lag(debtor) == -500 and queue.lag(creditor) == 500
+}
+
+test "a change of weight keeps every lag, whether the task is running, waiting or asleep" {
+  var queue = RunQueue.new()
+  (debtor, creditor) = queue.add_debtor_and_creditor()
+  task = each(debtor, creditor)
+  if each(true, false) { queue.sleep(task) }
+  for weight in [max_weight, 1, 3] {
+    queue.set_weight(task, weight)
+    expect queue.lag(debtor) == -500 and queue.lag(creditor) == 500
+  }
+
+  queue.wake(task)
+  expect queue.lag(debtor) == -500 and queue.pick()?.task == creditor
+}
+
+test "a new weight sets the share from then on" {
+  var queue = RunQueue.new()
+  tasks = [queue.add(1, 100), queue.add(1, 100)]
+  for _ in 0..10 { _ = queue.run_turn() }
+  queue.set_weight(tasks[0], 4)
+  for _ in 0..50 { _ = queue.run_turn() }
+  expect tasks.map(task => queue.charged(task)) == [500 + 4000, 500 + 1000]
+}
+
+test "a shorter slice moves a task ahead" {
+  var queue = RunQueue.new()
+  _ = queue.add(1, 100)
+  task = queue.add(1, 100)
+  queue.set_slice(task, 10)
+  expect queue.pick() == Turn { task, length: 10 }
 }

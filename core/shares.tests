@@ -14,7 +14,7 @@ test "time is earned in proportion to weight" {
 test "rounding doesn't build up, however the time is split" {
   var whole = VirtualClock.new(), split = VirtualClock.new()
   var once = whole.join(7, 0), often = split.join(7, 0)
-  weight = each(u32(2), 1000, max_weight)
+  weight = each(2, 1000, max_weight)
   _ = whole.join(weight, 0)
   _ = split.join(weight, 0)
   whole.charge(edit once, 5000, none)

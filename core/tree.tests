@@ -70,7 +70,7 @@ test "the tree stays sound, and agrees with a sorted list" {
       request = Request {
         start: rng.below(40),
         deadline: rng.below(20),
-        weight: u32(1 + rng.below(50)),
+        weight: 1 + rng.below(50),
         slice: 1 + rng.below(50),
       }
 

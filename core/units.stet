@@ -9,7 +9,7 @@ pub type Slice = Int where it >= 1
 // weight have to fit in an i128, with room to add.
 pub const max_weight = 1 << 20
 
-pub type Weight = u32 where 1 <= it <= max_weight
+pub type Weight = Int where 1 <= it <= max_weight
 
 // Nanoseconds with a 40-bit fraction.
 pub type FineTime = i128
