@@ -18,9 +18,9 @@ pub const max_weight = units.max_weight
 pub const default_weight: Weight = 1024
 pub const default_slice: Slice = 3_000_000
 
-// Refers to a task in the queue that returned it. Slots count up from 0, so a kernel can use them
-// to index its own table of tasks.
-pub type TaskId { pub readonly slot: u32 }
+// Refers to a task, and only in the queue that returned it. Slots count up from 0 and are reused,
+// so a kernel can index its own table of tasks by them. A removed task's id is never valid again.
+pub type TaskId { pub readonly slot: u32, generation: Int }
 
 TaskId is Equal
 
@@ -39,7 +39,8 @@ QueueError is Shown {
   }
 }
 
-type State = runnable(Share) | asleep(Nap)
+// A vacant slot holds the next vacant one.
+type State = runnable(Share) | asleep(Nap) | vacant(u32?)
 
 type Task {
   state: State,
@@ -47,6 +48,8 @@ type Task {
   // The part of the current slice that hasn't been used.
   remaining: Nanos,
   charged: Nanos,
+  // Counts the tasks that have been removed from this slot.
+  generation: Int,
 }
 
 // A turn is spare if every runnable task was in debt when it was chosen.
@@ -54,25 +57,29 @@ type Runner { slot: u32, is_spare: Bool }
 
 pub type RunQueue {
   tasks: List<Task>,
+  first_vacant: u32?,
   // Holds every runnable task except the runner.
   waiting: Tree,
   runner: Runner?,
   clock: VirtualClock,
   pub readonly elapsed: Nanos,
+  pub readonly charged_to_removed: Nanos,
   pub readonly idle: Nanos,
   // The part of the idle time in which no task was runnable.
   quiet: Nanos,
 }
   // Time charged to tasks plus idle time equals elapsed time exactly.
-  claim @tasks.sum(task => task.charged) + @idle == @elapsed
+  claim @tasks.sum(task => task.charged) + @charged_to_removed + @idle == @elapsed
 
 pub fn RunQueue.new() -> RunQueue {
   RunQueue {
     tasks: [],
+    first_vacant: none,
     waiting: Tree.new(),
     runner: none,
     clock: VirtualClock.new(),
     elapsed: 0,
+    charged_to_removed: 0,
     idle: 0,
     quiet: 0,
   }
@@ -85,14 +92,29 @@ pub fn RunQueue.add(
   weight: Weight = default_weight,
   slice: Slice = default_slice,
 ) -> TaskId fails QueueError {
-  if @tasks.size >= max_slots { fail QueueError.too_many_tasks }
+  slot = @first_vacant else { @add_slot() }
+  edit task = @tasks[slot]
+  :vacant(next) = task.state else panic("only vacant slots are linked together")
 
-  slot = u32(@tasks.size)
-  task = Task { state: :runnable(@clock.join(weight, 0)), slice, remaining: slice, charged: 0 }
-  @tasks.push(task)
-  @waiting.add_slot()
+  @first_vacant = next
+  task.state = :runnable(@clock.join(weight, 0))
+  task.slice = slice
+  task.remaining = slice
   @waiting.insert(slot, task.request())
-  TaskId { slot }
+  @id_of(slot)
+}
+
+// Removes a task, awake or asleep, and returns all the time that it ran for.
+pub fn RunQueue.remove(edit self, id: TaskId) -> Nanos fails QueueError {
+  @sleep(id)
+
+  edit task = @tasks[id.slot]
+  charged = replace(edit task.charged, 0)
+  @charged_to_removed += charged
+  task.generation += 1
+  task.state = :vacant(@first_vacant)
+  @first_vacant = id.slot
+  charged
 }
 
 // Reports that a task has stopped wanting the processor. Does nothing if it's asleep already.
@@ -126,6 +148,7 @@ pub fn RunQueue.set_weight(edit self, id: TaskId, weight: Weight) fails QueueErr
       :runnable(@clock.join(weight, lag))
     }
     :asleep(nap) => :asleep(Nap { weight, lag: nap.lag_at(@now()), began: @now() })
+    :vacant(_) => panic("a valid id has a task")
   }
 
   @requeue_if_waiting(slot)
@@ -157,7 +180,7 @@ pub fn RunQueue.pick(edit self) -> Turn? {
 
   @waiting.remove(choice.slot)
   @runner = Runner { slot: choice.slot, is_spare: earliest_start > @clock.reading }
-  Turn { task: TaskId { slot: choice.slot }, length: @tasks[choice.slot].remaining }
+  Turn { task: @id_of(choice.slot), length: @tasks[choice.slot].remaining }
 }
 
 // Reports that time has passed. All of it is charged to the running task, even past the end of its
@@ -177,8 +200,8 @@ pub fn RunQueue.advance(edit self, length: Nanos) fails QueueError {
   task.remaining = max(task.remaining - length, 0)
 }
 
-// The task that was last chosen, unless it has gone to sleep since.
-pub fn RunQueue.running(self) -> TaskId? { @runner.map(runner => TaskId { slot: runner.slot }) }
+// The task that was last chosen, unless it has gone to sleep or been removed since.
+pub fn RunQueue.running(self) -> TaskId? { @runner.map(runner => @id_of(runner.slot)) }
 
 // The time that a task is owed, rounded down. It's negative for a task that's ahead of its share.
 pub fn RunQueue.lag(self, id: TaskId) -> Int fails QueueError {
@@ -192,6 +215,14 @@ pub fn RunQueue.is_asleep(self, id: TaskId) -> Bool fails QueueError {
   @tasks[@slot_of(id)].state is :asleep(_)
 }
 
+fn RunQueue.add_slot(edit self) -> u32 {
+  if @tasks.size >= max_slots { fail QueueError.too_many_tasks }
+
+  @tasks.push(Task { state: :vacant(none), slice: 1, remaining: 0, charged: 0, generation: 0 })
+  @waiting.add_slot()
+  u32(@tasks.size - 1)
+}
+
 fn RunQueue.requeue_if_waiting(edit self, slot: u32) {
   if @tasks[slot].state is :runnable(_) and @runner?.slot != slot {
     @waiting.remove(slot)
@@ -203,6 +234,7 @@ fn RunQueue.exact_lag(self, slot: u32) -> FineTime {
   match @tasks[slot].state {
     :runnable(share) => @clock.lag(share)
     :asleep(nap) => nap.lag_at(@now())
+    :vacant(_) => panic("a valid id has a task")
   }
 }
 
@@ -210,8 +242,13 @@ fn RunQueue.now(self) -> Instant {
   Instant { elapsed: @elapsed, quiet: @quiet, reading: @clock.reading }
 }
 
+fn RunQueue.id_of(self, slot: u32) -> TaskId {
+  TaskId { slot, generation: @tasks[slot].generation }
+}
+
 fn RunQueue.slot_of(self, id: TaskId) -> u32 {
-  if id.slot >= @tasks.size { fail QueueError.unknown_task }
+  task = @tasks.get(id.slot) else fail QueueError.unknown_task
+  if task.generation != id.generation or task.state is :vacant(_) { fail QueueError.unknown_task }
   id.slot
 }
 

@@ -204,3 +204,57 @@ test "a shorter slice moves a task ahead" {
   queue.set_slice(task, 10)
   expect queue.pick() == Turn { task, length: 10 }
 }
+
+test "a removed task's time stays in the accounts, and nobody else's lag changes" {
+  var queue = RunQueue.new()
+  (debtor, creditor) = queue.add_debtor_and_creditor()
+  if each(true, false) { queue.sleep(debtor) }
+  expect queue.remove(debtor) == 1000
+  expect queue.charged_to_removed == 1000 and queue.running() is none
+  expect queue.lag(creditor) == 500 and queue.pick()?.task == creditor
+}
+
+test "a removed task's id is refused, even after its slot is reused" {
+  var queue = RunQueue.new()
+  gone = queue.add()
+  _ = queue.run_turn()
+  _ = queue.remove(gone)
+  if each(true, false) {
+    newcomer = queue.add()
+    expect newcomer.slot == gone.slot and newcomer != gone and queue.charged(newcomer) == 0
+  }
+
+  expect queue.sleep(gone) fails :unknown_task
+  expect queue.wake(gone) fails :unknown_task
+  expect queue.set_weight(gone, 1) fails :unknown_task
+  expect queue.set_slice(gone, 1) fails :unknown_task
+  expect queue.remove(gone) fails :unknown_task
+  expect queue.lag(gone) fails :unknown_task
+  expect queue.charged(gone) fails :unknown_task
+  expect queue.is_asleep(gone) fails :unknown_task
+}
+
+test "a steady turnover of tasks needs no more memory" {
+  var queue = RunQueue.new()
+  for _ in 0..100 {
+    for task in [queue.add(), queue.add(), queue.add()] { _ = queue.remove(task) }
+  }
+
+  expect queue.tasks.size == 3
+}
+
+test "a stream of short-lived newcomers can't starve an older task" {
+  var queue = RunQueue.new()
+  older = queue.add(1, 1000)
+  var newcomer = queue.add(1, 10)
+  while queue.elapsed < 100_000 {
+    if queue.run_turn().task == newcomer {
+      _ = queue.remove(newcomer)
+      newcomer = queue.add(1, 10)
+    }
+  }
+
+  // The newcomers leave in debt, so the older task earns half of its usual share.
+  expect queue.charged(older) + queue.lag(older) >= queue.elapsed / 4
+  expect queue.lag(older) <= 1000
+}
