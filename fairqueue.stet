@@ -8,7 +8,7 @@ pub module
 import ./core/naps { Instant, Nap }
 import ./core/shares { CatchUp, Share, VirtualClock }
 import ./core/tree { Request, Tree, max_slots }
-import ./core/units { FineTime, floor_nanos }
+import ./core/units { FineTime, VirtualTime, floor_nanos }
 
 pub type Nanos = units.Nanos
 pub type Slice = units.Slice
@@ -174,13 +174,15 @@ pub fn RunQueue.pick(edit self) -> Turn? {
   if @waiting.is_empty() { return none }
 
   // If nobody is eligible, the choice is among those who will be first.
-  earliest_start = @waiting.summary().earliest_start
-  choice = @waiting.first_eligible(max(@clock.reading, earliest_start))
+  runnable = @waiting.summary()
+  choice = @waiting.first_eligible(max(@clock.reading, runnable.earliest_start))
     else panic("some request has the earliest start")
 
   @waiting.remove(choice.slot)
-  @runner = Runner { slot: choice.slot, is_spare: earliest_start > @clock.reading }
-  Turn { task: @id_of(choice.slot), length: @tasks[choice.slot].remaining }
+  runner = Runner { slot: choice.slot, is_spare: runnable.earliest_start > @clock.reading }
+  @runner = runner
+  length = @turn_length(runner, choice.overtaken_at, runnable.shortest_slice)
+  Turn { task: @id_of(choice.slot), length }
 }
 
 // Reports that time has passed. All of it is charged to the running task, even past the end of its
@@ -194,7 +196,7 @@ pub fn RunQueue.advance(edit self, length: Nanos) fails QueueError {
   }
 
   edit task = @tasks[runner.slot]
-  :runnable(share) = edit task.state else panic("the runner is runnable")
+  edit share = task.share()
   @clock.charge(edit share, length, catch_up_for(runner, share, @waiting))
   task.charged += length
   task.remaining = max(task.remaining - length, 0)
@@ -230,6 +232,26 @@ fn RunQueue.requeue_if_waiting(edit self, slot: u32) {
   }
 }
 
+// A turn ends early when a task with a better claim becomes eligible, or else a long slice would
+// hold up the short ones. It isn't cut below the shortest slice that any runnable task asks for,
+// since finer turns would cost switches that nobody wants.
+fn RunQueue.turn_length(
+  self,
+  runner: Runner,
+  overtaken_at: VirtualTime,
+  shortest_slice: Slice,
+) -> Nanos {
+  task = @tasks[runner.slot]
+  if task.remaining <= shortest_slice { return task.remaining }
+
+  uncontested = match catch_up_for(runner, task.share(), @waiting) {
+    some(stretch) => @clock.time_to_catch_up(stretch, task.remaining)
+    none => @clock.time_until(overtaken_at, task.remaining)
+  }
+
+  max(uncontested, shortest_slice)
+}
+
 fn RunQueue.exact_lag(self, slot: u32) -> FineTime {
   match @tasks[slot].state {
     :runnable(share) => @clock.lag(share)
@@ -252,8 +274,13 @@ fn RunQueue.slot_of(self, id: TaskId) -> u32 {
   id.slot
 }
 
+fn Task.share(self) -> edit Share {
+  :runnable(share) = edit @state else panic("the runner and the waiting tasks are runnable")
+  share
+}
+
 fn Task.request(self) -> Request {
-  :runnable(share) = @state else panic("only a runnable task asks for a turn")
+  share = @share()
   Request {
     start: share.start(),
     deadline: share.deadline(@remaining),

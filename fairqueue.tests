@@ -258,3 +258,41 @@ test "a stream of short-lived newcomers can't starve an older task" {
   expect queue.charged(older) + queue.lag(older) >= queue.elapsed / 4
   expect queue.lag(older) <= 1000
 }
+
+test "a task with a short slice doesn't wait out a long one" {
+  var queue = RunQueue.new()
+  long = queue.add(3, 1_000_000)
+  short = queue.add(1, 10)
+  for _ in 0..100 {
+    expect queue.run_turn() == Turn { task: short, length: 10 }
+    expect queue.run_turn() == Turn { task: long, length: 30 }
+  }
+}
+
+test "a task with a short slice runs as soon as it wakes" {
+  var queue = RunQueue.new()
+  for _ in 0..5 { _ = queue.add(1, 1000) }
+  short = queue.add(1, 10)
+  for _ in 0..20 {
+    expect queue.run_turn() == Turn { task: short, length: 10 }
+    queue.sleep(short)
+    _ = queue.pick()
+    queue.advance(250)
+    queue.wake(short)
+  }
+}
+
+test "a debtor's spare turn ends when another debtor has paid" {
+  var queue = RunQueue.new()
+  creditor = queue.add(1, 1_000_000)
+  long = queue.add(1, 3000)
+  short = queue.add(1, 900)
+  expect queue.run_turn() == Turn { task: short, length: 900 }
+  expect queue.pick()?.task == long
+  queue.advance(600)
+  queue.set_slice(short, 10)
+  queue.sleep(creditor)
+  expect queue.lag(long) == -100 and queue.lag(short) == -400
+  expect queue.run_turn() == Turn { task: long, length: 400 }
+  expect queue.run_turn() == Turn { task: short, length: 10 }
+}

@@ -5,7 +5,7 @@
 // tasks' own times, this clock doesn't jump when a task joins or leaves, so only the passing of
 // time can change a lag.
 
-import ./units { FineTime, Nanos, VirtualTime, Weight, ceil_div, to_fine }
+import ./units { FineTime, Nanos, VirtualTime, Weight, ceil_div, ceil_nanos, to_fine }
 
 // A runnable task's account with the clock. Keeping `spent` undivided means that a charge is exact.
 pub type Share { pub readonly weight: Weight, spent: FineTime }
@@ -74,6 +74,27 @@ pub fn VirtualClock.charge(edit self, edit runner: Share, length: Nanos, catch_u
 
   // Rounding up leaves somebody eligible. The excess joins the surplus, so it doesn't build up.
   @step(ceil_div(unshared - withheld, @total_weight), unshared)
+}
+
+// How long a task can be charged for before the clock reaches a later reading, at the usual pace.
+// Returns `limit` if it takes longer than that.
+pub fn VirtualClock.time_until(self, target: VirtualTime, limit: Nanos) -> Nanos {
+  require target > @reading
+
+  // A step is rounded up, so the last one takes only a single unit of time.
+  earned = (target - @reading - 1).checked_mul(@total_weight) else return limit
+  if earned >= to_fine(limit) { return limit }
+
+  needed = earned + 1
+  ceil_nanos(min(needed + @total_lag.clamp(0, needed), to_fine(limit)))
+}
+
+// The same, for the end of a stretch of catching up.
+pub fn VirtualClock.time_to_catch_up(self, stretch: CatchUp, limit: Nanos) -> Nanos {
+  require stretch.until > @reading
+
+  needed = (stretch.until - @reading).checked_mul(stretch.heaviest) else return limit
+  ceil_nanos(min(needed, to_fine(limit)))
 }
 
 fn VirtualClock.step(edit self, step: VirtualTime, served: FineTime) {

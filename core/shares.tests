@@ -49,3 +49,27 @@ test "a debtor that runs alone gets just its share, so its debt stays" {
   clock.charge(edit runner, 1000, CatchUp { until: far_future, heaviest: 2 })
   expect clock.nanos_owed(runner) == -10
 }
+
+test "time_until is the least time that brings the clock to its target" {
+  var clock = VirtualClock.new()
+  var runner = clock.join(each(1, 7, max_weight), to_fine(each(-50, 0, 9, 5000)))
+  waiter = clock.join(each(1, 3), to_fine(-40))
+  length = clock.time_until(waiter.start(), Int.max_value())
+  expect clock.time_until(waiter.start(), 3) == 3
+  clock.charge(edit runner, length - 1, none)
+  expect clock.reading < waiter.start()
+  clock.charge(edit runner, 1, none)
+  expect clock.reading >= waiter.start()
+}
+
+test "time_to_catch_up is the least time that ends the stretch" {
+  var clock = VirtualClock.new()
+  var runner = clock.join(7, to_fine(-1))
+  waiter = clock.join(3, to_fine(-40))
+  stretch = CatchUp { until: waiter.start(), heaviest: 7 }
+  expect clock.time_to_catch_up(stretch, 1000) == 94 and clock.time_to_catch_up(stretch, 3) == 3
+  clock.charge(edit runner, 93, stretch)
+  expect clock.lag(waiter) < 0
+  clock.charge(edit runner, 1, stretch)
+  expect clock.lag(waiter) >= 0
+}

@@ -27,6 +27,8 @@ pub fn to_fine(nanos: Int) -> FineTime { nanos * one_nanosecond }
 // Rounds down, so that the result is negative exactly when `time` is.
 pub fn floor_nanos(time: FineTime) -> Int { Int(time >> 40) }
 
+pub fn ceil_nanos(time: FineTime) -> Int { -floor_nanos(-time) }
+
 pub fn ceil_div(amount: i128, divisor: Int) -> i128 {
   require divisor > 0
   claim (result - 1) * divisor < amount <= result * divisor
