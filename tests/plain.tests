@@ -1,0 +1,146 @@
+// A plain scheduler for the tests to compare with. It has no tree and no virtual clock: it stores
+// each task's lag, and visits every task at every step. It calls nothing of the package's.
+
+// Lags are in units of 2^-40 ns.
+pub const nanosecond: i128 = 1 << 40
+
+pub data PlainTask {
+  weight: Int,
+  slice: Int,
+  remaining: Int,
+  lag: i128 = 0,
+  charged: Int = 0,
+  is_asleep: Bool = false,
+  // While the task sleeps, `lag` stays as it was, and these two count up.
+  slept: i128 = 0,
+  forgone: i128 = 0,
+}
+
+pub data PlainQueue {
+  tasks: Map<u32, PlainTask> = Map(),
+  running: u32? = none,
+  is_spare: Bool = false,
+  idle: Int = 0,
+}
+
+fn divide_up(amount: i128, divisor: i128) -> i128 { -(-amount).floor_div(divisor) }
+
+pub fn PlainTask.current_lag(self) -> i128 {
+  @lag.sign() * max(@lag.abs() - min(@slept, @forgone), 0)
+}
+
+// These two are in virtual time from now.
+fn PlainTask.wait(self) -> i128 { max(divide_up(-@lag, @weight), 0) }
+fn PlainTask.deadline(self) -> i128 { divide_up(@remaining * nanosecond - @lag, @weight) }
+
+fn PlainTask.settle(edit self) {
+  @lag = @current_lag()
+  @slept = 0
+  @forgone = 0
+}
+
+fn PlainQueue.runnable(self) -> List<u32> {
+  @tasks.keys().sorted().filter(slot => not @tasks[slot].is_asleep)
+}
+
+pub fn PlainQueue.add(edit self, slot: u32, weight: Int, slice: Int) {
+  @tasks[slot] = PlainTask { weight, slice, remaining: slice }
+}
+
+pub fn PlainQueue.remove(edit self, slot: u32) {
+  if @running == slot { @running = none }
+  _ = @tasks.swap_remove(slot)
+}
+
+pub fn PlainQueue.sleep(edit self, slot: u32) {
+  if @running == slot { @running = none }
+  @tasks[slot].is_asleep = true
+}
+
+pub fn PlainQueue.wake(edit self, slot: u32) {
+  edit task = @tasks[slot]
+  if not task.is_asleep { return }
+
+  task.settle()
+  task.is_asleep = false
+  task.remaining = task.slice
+}
+
+pub fn PlainQueue.set_weight(edit self, slot: u32, weight: Int) {
+  @tasks[slot].settle()
+  @tasks[slot].weight = weight
+}
+
+pub fn PlainQueue.set_slice(edit self, slot: u32, slice: Int) {
+  @tasks[slot].slice = slice
+  @tasks[slot].remaining = slice
+}
+
+pub fn PlainQueue.pick(edit self) {
+  for _, edit task in @tasks {
+    if task.remaining == 0 { task.remaining = task.slice }
+  }
+
+  @running = @runnable().min_by(slot => (@tasks[slot].wait(), @tasks[slot].deadline()))
+  @is_spare = @runnable().all(slot => @tasks[slot].lag < 0)
+}
+
+// Finds how long the turn that was just picked lasts, by trying one length after another.
+pub fn PlainQueue.turn_length(self, runner: u32) -> Int {
+  task = @tasks[runner]
+  rivals = @runnable().filter(slot => {
+    is_earlier = (@tasks[slot].deadline(), slot) < (task.deadline(), runner)
+    slot != runner and (is_earlier or @is_spare)
+  })
+
+  shortest = @runnable().map(slot => @tasks[slot].slice).min() else panic("the runner is runnable")
+  for length in shortest..task.remaining {
+    var later = copy self
+    later.advance(length)
+    if rivals.any(slot => later.tasks[slot].lag >= 0) { return length }
+  }
+
+  task.remaining
+}
+
+pub fn PlainQueue.advance(edit self, length: Int) {
+  time = length * nanosecond
+  runnable = @runnable()
+  for _, edit task in @tasks {
+    if task.is_asleep { task.slept += time }
+    if runnable.is_empty() { task.forgone += time }
+  }
+
+  runner = @running else {
+    @idle += length
+    return
+  }
+
+  var left = time
+  wait = runnable.filter(slot => slot != runner).map(slot => @tasks[slot].wait()).min()
+  if @is_spare and wait != 0 {
+    heaviest = runnable.map(slot => @tasks[slot].weight).max() else panic("the runner is runnable")
+    if wait is some(needed) and needed * heaviest <= time {
+      @serve(runner, needed * heaviest, needed)
+      left -= needed * heaviest
+    } else {
+      @serve(runner, time, time / heaviest)
+      left = 0
+    }
+  }
+
+  var surplus: i128 = 0
+  for slot in runnable { surplus += @tasks[slot].lag }
+  shared = left - min(max(surplus, 0), left / 2)
+  @serve(runner, left, divide_up(shared, runnable.sum(slot => @tasks[slot].weight)))
+  @tasks[runner].charged += length
+  @tasks[runner].remaining = max(@tasks[runner].remaining - length, 0)
+}
+
+fn PlainQueue.serve(edit self, runner: u32, time: i128, earned_per_weight: i128) {
+  @tasks[runner].lag -= time
+  for _, edit task in @tasks {
+    earned = earned_per_weight * task.weight
+    if task.is_asleep { task.forgone += earned } else { task.lag += earned }
+  }
+}
