@@ -7,7 +7,7 @@ pub module
 
 import ./core/naps { Instant, Nap }
 import ./core/shares { CatchUp, Share, VirtualClock }
-import ./core/tree { Request, Tree, max_slots }
+import ./core/tree { Rank, Request, Tree }
 import ./core/units { FineTime, VirtualTime, floor_nanos }
 
 pub type Nanos = units.Nanos
@@ -17,6 +17,8 @@ pub type Weight = units.Weight
 pub const max_weight = units.max_weight
 pub const default_weight: Weight = 1024
 pub const default_slice: Slice = 3_000_000
+
+const max_slots = 1 << 32
 
 // Refers to a task, and only in the queue that returned it. Slots count up from 0 and are reused,
 // so a kernel can index its own table of tasks by them. A removed task's id is never valid again.
@@ -33,7 +35,7 @@ QueueError is Shown {
   fn text(self) -> Text {
     match self {
       :unknown_task => "the task isn't in this run queue"
-      :too_many_tasks => "a run queue holds at most 2^32 - 1 tasks"
+      :too_many_tasks => "a run queue holds at most 2^32 tasks"
       :time_overflow => "a run queue counts at most 2^63 - 1 nanoseconds"
     }
   }
@@ -100,7 +102,7 @@ pub fn RunQueue.add(
   task.state = :runnable(@clock.join(weight, 0))
   task.slice = slice
   task.remaining = slice
-  @waiting.insert(slot, task.request())
+  @waiting.insert(task.request(slot))
   @id_of(slot)
 }
 
@@ -122,7 +124,7 @@ pub fn RunQueue.sleep(edit self, id: TaskId) fails QueueError {
   slot = @slot_of(id)
   :runnable(share) = @tasks[slot].state else return
 
-  if @runner?.slot == slot { @runner = none } else { @waiting.remove(slot) }
+  if @runner?.slot == slot { @runner = none } else { @waiting.remove(@tasks[slot].rank(slot)) }
   lag = @clock.leave(share)
   @tasks[slot].state = :asleep(Nap { weight: share.weight, lag, began: @now() })
 }
@@ -136,30 +138,39 @@ pub fn RunQueue.wake(edit self, id: TaskId) fails QueueError {
 
   task.state = :runnable(@clock.join(nap.weight, nap.lag_at(now)))
   task.remaining = task.slice
-  @waiting.insert(slot, task.request())
+  @waiting.insert(task.request(slot))
 }
 
 // Changes a task's share from now on. It keeps its lag, and what's left of its slice.
 pub fn RunQueue.set_weight(edit self, id: TaskId, weight: Weight) fails QueueError {
   slot = @slot_of(id)
-  @tasks[slot].state = match @tasks[slot].state {
+  now = @now()
+  is_waiting = @is_waiting(slot)
+  edit task = @tasks[slot]
+  if is_waiting { @waiting.remove(task.rank(slot)) }
+
+  task.state = match task.state {
     :runnable(share) => {
       lag = @clock.leave(share)
       :runnable(@clock.join(weight, lag))
     }
-    :asleep(nap) => :asleep(Nap { weight, lag: nap.lag_at(@now()), began: @now() })
+    :asleep(nap) => :asleep(Nap { weight, lag: nap.lag_at(now), began: now })
     :vacant(_) => panic("a valid id has a task")
   }
 
-  @requeue_if_waiting(slot)
+  if is_waiting { @waiting.insert(task.request(slot)) }
 }
 
 // Changes the length of a task's turns, starting with a new slice now. It keeps its lag.
 pub fn RunQueue.set_slice(edit self, id: TaskId, slice: Slice) fails QueueError {
   slot = @slot_of(id)
-  @tasks[slot].slice = slice
-  @tasks[slot].remaining = slice
-  @requeue_if_waiting(slot)
+  is_waiting = @is_waiting(slot)
+  edit task = @tasks[slot]
+  if is_waiting { @waiting.remove(task.rank(slot)) }
+
+  task.slice = slice
+  task.remaining = slice
+  if is_waiting { @waiting.insert(task.request(slot)) }
 }
 
 // Chooses who runs from now on, or returns none if no task is runnable. Call it when a turn is
@@ -168,21 +179,21 @@ pub fn RunQueue.pick(edit self) -> Turn? {
   if @runner.take() is some(runner) {
     edit task = @tasks[runner.slot]
     if task.remaining == 0 { task.remaining = task.slice }
-    @waiting.insert(runner.slot, task.request())
+    @waiting.insert(task.request(runner.slot))
   }
 
   if @waiting.is_empty() { return none }
 
   // If nobody is eligible, the choice is among those who will be first.
-  runnable = @waiting.summary()
+  runnable = @waiting.summary
   choice = @waiting.first_eligible(max(@clock.reading, runnable.earliest_start))
     else panic("some request has the earliest start")
 
-  @waiting.remove(choice.slot)
-  runner = Runner { slot: choice.slot, is_spare: runnable.earliest_start > @clock.reading }
+  @waiting.remove(choice.rank)
+  runner = Runner { slot: choice.rank.slot, is_spare: runnable.earliest_start > @clock.reading }
   @runner = runner
   length = @turn_length(runner, choice.overtaken_at, runnable.shortest_slice)
-  Turn { task: @id_of(choice.slot), length }
+  Turn { task: @id_of(choice.rank.slot), length }
 }
 
 // Reports that time has passed. All of it is charged to the running task, even past the end of its
@@ -225,11 +236,8 @@ fn RunQueue.add_slot(edit self) -> u32 {
   u32(@tasks.size - 1)
 }
 
-fn RunQueue.requeue_if_waiting(edit self, slot: u32) {
-  if @tasks[slot].state is :runnable(_) and @runner?.slot != slot {
-    @waiting.remove(slot)
-    @waiting.insert(slot, @tasks[slot].request())
-  }
+fn RunQueue.is_waiting(self, slot: u32) -> Bool {
+  @tasks[slot].state is :runnable(_) and @runner?.slot != slot
 }
 
 // A turn ends early when a task with a better claim becomes eligible, or else a long slice would
@@ -279,19 +287,16 @@ fn Task.share(self) -> edit Share {
   share
 }
 
-fn Task.request(self) -> Request {
-  share = @share()
-  Request {
-    start: share.start(),
-    deadline: share.deadline(@remaining),
-    weight: share.weight,
-    slice: @slice,
-  }
+// The tree finds a waiting task by its rank, so take the task out before changing what this reads.
+fn Task.rank(self, slot: u32) -> Rank { Rank { deadline: @share().deadline(@remaining), slot } }
+
+fn Task.request(self, slot: u32) -> Request {
+  Request { rank: @rank(slot), start: @share().start(), weight: @share().weight, slice: @slice }
 }
 
 fn catch_up_for(runner: Runner, share: Share, waiting: Tree) -> CatchUp? {
   if not runner.is_spare { return none }
 
-  others = waiting.summary()
+  others = waiting.summary
   CatchUp { until: others.earliest_start, heaviest: max(others.heaviest, share.weight) }
 }

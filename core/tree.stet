@@ -1,12 +1,16 @@
-// An AVL tree of the tasks that are waiting to run, in order of virtual deadline. Each node also
-// summarizes its subtree, which lets a search skip the tasks that aren't eligible.
+// A B+ tree of the tasks that are waiting to run, in order of virtual deadline. Each entry of a
+// branch summarizes its subtree, which lets a search skip the tasks that aren't eligible.
 //
-// Every task owns one node for as long as it exists, so inserting and removing never allocate.
+// With many tasks the time goes on cache misses, and wide nodes take far fewer than a binary
+// tree's. Nodes are set aside as slots are added, so inserting and removing never allocate.
 
 import ./units { Slice, VirtualTime, Weight, far_future }
 
+// The tree's order. The lower slot wins a tie.
+pub data Rank { deadline: VirtualTime, slot: u32 }
+
 // A waiting task's request for a turn. It's eligible once the virtual clock has reached `start`.
-pub data Request { start: VirtualTime, deadline: VirtualTime, weight: Weight, slice: Slice }
+pub data Request { rank: Rank, start: VirtualTime, weight: Weight, slice: Slice }
 
 pub data Summary { earliest_start: VirtualTime, shortest_slice: Slice, heaviest: Weight }
 
@@ -17,181 +21,248 @@ const empty_summary = Summary {
 }
 
 pub data Choice {
-  slot: u32,
-  // When the first of the requests with an earlier deadline starts, or far_future if there's none.
+  rank: Rank,
+  // When the first of the requests that rank before it starts, or far_future if there's none.
   overtaken_at: VirtualTime,
 }
 
-// A task's slot plus one. Node 0 stands for an empty subtree, which saves a test at each child.
+const max_entries = 16
+
+// Every node but the root has at least this many. It's under half, so that a node which has just
+// been split isn't merged again at once.
+const min_entries = 6
+
+// A position in Tree.nodes.
 type Link = u32
 
-const nil: Link = 0
+// In a leaf, an entry is a request, and has no child. In a branch, its rank divides its child's
+// requests from those of the entry before.
+type Entry { rank: Rank, summary: Summary, child: Link }
 
-// The number of slots that a Link can refer to.
-pub const max_slots = 0xffff_ffff
+const unused_entry = Entry { rank: Rank { deadline: 0, slot: 0 }, summary: empty_summary, child: 0 }
 
-type Side = Int where 0 <= it <= 1
+type Node { size: Size = 0, entries: [Entry; max_entries] = [unused_entry; max_entries] }
 
-const left: Side = 0
-const right: Side = 1
-
-type Node {
-  request: Request = Request { start: 0, deadline: 0, weight: 1, slice: 1 },
-  summary: Summary = empty_summary,
-  children: [Link; 2] = [nil, nil],
-  parent: Link = nil,
-  height: u8 = 0,
+pub type Tree {
+  nodes: List<Node>,
+  // The unused nodes are the first `unused_count` of these.
+  unused: List<Link>,
+  unused_count: Size,
+  slot_count: Size,
+  root: Link,
+  // The number of levels above the leaves.
+  height: Size,
+  pub readonly summary: Summary,
 }
 
-pub type Tree { nodes: List<Node>, root: Link }
+pub fn Tree.new() -> Tree {
+  Tree {
+    nodes: [Node {}],
+    unused: [0],
+    unused_count: 0,
+    slot_count: 0,
+    root: 0,
+    height: 0,
+    summary: empty_summary,
+  }
+}
 
-pub fn Tree.new() -> Tree { Tree { nodes: [Node {}], root: nil } }
+// Makes room for one more request.
+pub fn Tree.add_slot(edit self) {
+  @slot_count += 1
 
-// Makes room for one more slot. Slots are numbered from 0.
-pub fn Tree.add_slot(edit self) { @nodes.push(Node {}) }
+  // Apart from the root, each level has at most 1 / min_entries as many nodes as the one below.
+  if @nodes.size <= @slot_count / (min_entries - 1) {
+    @nodes.push(Node {})
+    @unused.push(0)
+    @release(Link(@nodes.size - 1))
+  }
+}
 
-pub fn Tree.is_empty(self) -> Bool { @root == nil }
+pub fn Tree.is_empty(self) -> Bool { @nodes[@root].size == 0 }
 
-pub fn Tree.summary(self) -> Summary { @nodes[@root].summary }
-
-// Finds the earliest deadline among the requests that start by `clock`. The lower slot wins a tie.
+// Finds the first in rank of the requests that start by `clock`.
 pub fn Tree.first_eligible(self, clock: VirtualTime) -> Choice? {
-  var at = @root, overtaken_at = far_future
-  while at != nil {
-    node = @nodes[at]
-    earliest_on_left = @nodes[node.children[left]].summary.earliest_start
-    if earliest_on_left <= clock {
-      at = node.children[left]
-      continue
+  if @summary.earliest_start > clock { return none }
+
+  var link = @root, levels_left = @height, overtaken_at = far_future
+  loop {
+    node = @nodes[link]
+    var at = 0
+    while node.entries[at].summary.earliest_start > clock {
+      overtaken_at = min(overtaken_at, node.entries[at].summary.earliest_start)
+      at += 1
     }
 
-    overtaken_at = min(overtaken_at, earliest_on_left)
-    if node.request.start <= clock { return Choice { slot: at - 1, overtaken_at } }
+    if levels_left == 0 { return Choice { rank: node.entries[at].rank, overtaken_at } }
+    link = node.entries[at].child
+    levels_left -= 1
+  }
+}
 
-    overtaken_at = min(overtaken_at, node.request.start)
-    at = node.children[right]
+// The request's slot mustn't be in the tree already.
+pub fn Tree.insert(edit self, request: Request) {
+  summary = Summary {
+    earliest_start: request.start,
+    shortest_slice: request.slice,
+    heaviest: request.weight,
   }
 
-  none
-}
+  // Full nodes are split on the way down, so each one's parent has room for the new half.
+  if @nodes[@root].size == max_entries { @add_level() }
+  @summary.include(summary)
 
-// The slot mustn't be in the tree already.
-pub fn Tree.insert(edit self, slot: u32, request: Request) {
-  link = slot + 1
-  var parent = nil, side = left, at = @root
-  while at != nil {
-    deadline = @nodes[at].request.deadline
-    parent = at
-    side = Int((request.deadline > deadline) | ((request.deadline == deadline) & (link > at)))
-    at = @nodes[at].children[side]
-  }
-
-  @nodes[link] = Node { request, parent }
-  if parent == nil { @root = link } else { @nodes[parent].children[side] = link }
-  @repair_upward(link)
-}
-
-// The slot has to be in the tree.
-pub fn Tree.remove(edit self, slot: u32) {
-  link = slot + 1
-  if @nodes[link].children[left] == nil or @nodes[link].children[right] == nil {
-    return @splice_out(link)
-  }
-
-  var successor = @nodes[link].children[right]
-  while @nodes[successor].children[left] != nil { successor = @nodes[successor].children[left] }
-  @splice_out(successor)
-
-  // The successor inherits the old height and summary, since those are what its ancestors have
-  // counted, and the repair stops where it sees no change.
-  node = @nodes[link]
-  @nodes[successor] = Node { ..node, request: @nodes[successor].request }
-  @replace_child(node.parent, link, successor)
-  @attach(successor, left, node.children[left])
-  @attach(successor, right, node.children[right])
-  @repair_upward(successor)
-}
-
-// Removes a node that has at most one child.
-fn Tree.splice_out(edit self, link: Link) {
-  parent = @nodes[link].parent
-  [first, second] = @nodes[link].children
-  @replace_child(parent, link, if first == nil { second } else { first })
-  @repair_upward(parent)
-}
-
-// Restores balance, heights and summaries, from a node up to the first one that doesn't change.
-fn Tree.repair_upward(edit self, from: Link) {
-  var at = from
-  while at != nil {
-    parent = @nodes[at].parent
-    [first, second] = @nodes[at].children
-    tilt = Int(@nodes[second].height) - Int(@nodes[first].height)
-    if tilt.abs() > 1 {
-      @rebalance(at, if tilt > 0 { right } else { left })
-    } else if not @refresh(at) {
-      return
+  var link = @root
+  for _ in 0..@height {
+    var at = @nodes[link].child_for(request.rank)
+    if @nodes[@nodes[link].entries[at].child].size == max_entries {
+      @split_child(link, at)
+      at = @nodes[link].child_for(request.rank)
     }
 
-    at = parent
+    edit entry = @nodes[link].entries[at]
+    entry.summary.include(summary)
+    link = entry.child
+  }
+
+  edit leaf = @nodes[link]
+  leaf.insert(leaf.count_up_to(request.rank, 0), Entry { rank: request.rank, summary, child: 0 })
+}
+
+// A request with this rank has to be in the tree.
+pub fn Tree.remove(edit self, rank: Rank) {
+  if @remove_below(@root, @height, rank) { @summary = @nodes[@root].summary() }
+
+  if @height > 0 and @nodes[@root].size == 1 {
+    @release(@root)
+    @root = @nodes[@root].entries[0].child
+    @height -= 1
   }
 }
 
-fn Tree.rebalance(edit self, link: Link, tall: Side) {
-  child = @nodes[link].children[tall]
-  inner = @nodes[child].children[1 - tall]
-  outer = @nodes[child].children[tall]
-  if @nodes[inner].height > @nodes[outer].height { @rotate(child, 1 - tall) }
-  @rotate(link, tall)
+// Returns whether the node's summary may have changed.
+fn Tree.remove_below(edit self, link: Link, height: Size, rank: Rank) -> Bool {
+  if height == 0 {
+    edit leaf = @nodes[link]
+    at = leaf.count_up_to(rank, 0) - 1
+    if leaf.entries[at].rank != rank { panic("the request is in the tree") }
+    leaf.remove(at)
+    return true
+  }
+
+  at = @nodes[link].child_for(rank)
+  child = @nodes[link].entries[at].child
+  var has_changed = @remove_below(child, height - 1, rank)
+  if has_changed {
+    summary = @nodes[child].summary()
+    has_changed = summary != replace(edit @nodes[link].entries[at].summary, summary)
+  }
+
+  if @nodes[child].size < min_entries { @even_out_children(link, max(at - 1, 0)) }
+  has_changed
 }
 
-// Lifts the child on one side into its parent's place.
-fn Tree.rotate(edit self, link: Link, side: Side) {
-  child = @nodes[link].children[side]
-  @replace_child(@nodes[link].parent, link, child)
-  @attach(link, side, @nodes[child].children[1 - side])
-  @attach(child, 1 - side, link)
-  _ = @refresh(link)
-  _ = @refresh(child)
+fn Tree.add_level(edit self) {
+  root = @claim_node()
+  @nodes[root].insert(0, @entry_for(@root))
+  @root = root
+  @height += 1
+  @split_child(root, 0)
 }
 
-// Works out a node's height and summary from its children's, and returns whether either changed.
-fn Tree.refresh(edit self, link: Link) -> Bool {
-  node = @nodes[link]
-  first = @nodes[node.children[left]]
-  second = @nodes[node.children[right]]
-  height = max(first.height, second.height) + 1
-  summary = first.summary.merged(second.summary).merged(node.request.summary())
-  if height == node.height and summary == node.summary { return false }
-
-  @nodes[link].height = height
-  @nodes[link].summary = summary
-  true
+fn Tree.split_child(edit self, parent: Link, at: Size) {
+  first = @nodes[parent].entries[at].child
+  second = @claim_node()
+  @redistribute(first, second, max_entries / 2)
+  @nodes[parent].entries[at].summary = @nodes[first].summary()
+  @nodes[parent].insert(at + 1, @entry_for(second))
 }
 
-// This and replace_child may set the parent of node 0, which nothing reads.
-fn Tree.attach(edit self, parent: Link, side: Side, child: Link) {
-  @nodes[parent].children[side] = child
-  @nodes[child].parent = parent
-}
-
-fn Tree.replace_child(edit self, parent: Link, child: Link, replacement: Link) {
-  if parent == nil {
-    @root = replacement
-    @nodes[replacement].parent = nil
+// Merges the children at `at` and `at + 1` if they fit in one node, or else gives each of them
+// half.
+fn Tree.even_out_children(edit self, parent: Link, at: Size) {
+  first = @nodes[parent].entries[at].child
+  second = @nodes[parent].entries[at + 1].child
+  total = @nodes[first].size + @nodes[second].size
+  if total < max_entries {
+    @redistribute(first, second, total)
+    @nodes[parent].remove(at + 1)
+    @release(second)
   } else {
-    @attach(parent, Int(@nodes[parent].children[right] == child), replacement)
+    @redistribute(first, second, total / 2)
+    @nodes[parent].entries[at + 1] = @entry_for(second)
   }
+
+  @nodes[parent].entries[at].summary = @nodes[first].summary()
 }
 
-fn Request.summary(self) -> Summary {
-  Summary { earliest_start: @start, shortest_slice: @slice, heaviest: @weight }
+// Moves entries between two neighbors, in order, until the first has `first_size` of them.
+fn Tree.redistribute(edit self, first: Link, second: Link, first_size: Size) {
+  @nodes.edit_two(first, second, (left, right) => {
+    moved = (left.size - first_size).abs()
+    if left.size > first_size {
+      right.entries.copy_items(0, moved, right.size)
+      right.entries[..moved].copy_from(left.entries[first_size..left.size])
+      right.size += moved
+    } else {
+      left.entries[left.size..first_size].copy_from(right.entries[..moved])
+      right.size -= moved
+      right.entries.copy_items(moved, 0, right.size)
+    }
+
+    left.size = first_size
+  })
 }
 
-fn Summary.merged(self, other: Summary) -> Summary {
-  Summary {
-    earliest_start: min(@earliest_start, other.earliest_start),
-    shortest_slice: min(@shortest_slice, other.shortest_slice),
-    heaviest: max(@heaviest, other.heaviest),
-  }
+fn Tree.entry_for(self, child: Link) -> Entry {
+  Entry { rank: @nodes[child].entries[0].rank, summary: @nodes[child].summary(), child }
+}
+
+fn Tree.claim_node(edit self) -> Link {
+  @unused_count -= 1
+  link = @unused[@unused_count]
+  @nodes[link].size = 0
+  link
+}
+
+fn Tree.release(edit self, link: Link) {
+  @unused[@unused_count] = link
+  @unused_count += 1
+}
+
+// The first entry's rank is ignored, since it takes whatever ranks before the second.
+fn Node.child_for(self, rank: Rank) -> Size { @count_up_to(rank, 1) }
+
+// Counts the entries, from position `from` on, that don't rank after `rank`.
+fn Node.count_up_to(self, rank: Rank, from: Size) -> Size {
+  var at = from
+  while at < @size and not rank.is_before(@entries[at].rank) { at += 1 }
+  at - from
+}
+
+fn Node.insert(edit self, at: Size, entry: Entry) {
+  @entries.copy_items(at, at + 1, @size - at)
+  @entries[at] = entry
+  @size += 1
+}
+
+fn Node.remove(edit self, at: Size) {
+  @size -= 1
+  @entries.copy_items(at + 1, at, @size - at)
+}
+
+fn Node.summary(self) -> Summary {
+  var summary = empty_summary
+  for entry in @entries[..@size] { summary.include(entry.summary) }
+  summary
+}
+
+fn Rank.is_before(self, other: Rank) -> Bool {
+  (@deadline < other.deadline) | ((@deadline == other.deadline) & (@slot < other.slot))
+}
+
+fn Summary.include(edit self, other: Summary) {
+  @earliest_start = min(@earliest_start, other.earliest_start)
+  @shortest_slice = min(@shortest_slice, other.shortest_slice)
+  @heaviest = max(@heaviest, other.heaviest)
 }
