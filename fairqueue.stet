@@ -72,6 +72,27 @@ pub type RunQueue {
 }
   // Time charged to tasks plus idle time equals elapsed time exactly.
   claim @tasks.sum(task => task.charged) + @charged_to_removed + @idle == @elapsed
+  claim every task in @tasks { task.state is not :vacant(_) or task.charged == 0 }
+
+  // No nap begins in the future.
+  claim every task in @tasks {
+    if task.state is :asleep(nap) {
+      nap.began.elapsed <= @elapsed
+        and nap.began.quiet <= @quiet
+        and nap.began.reading <= @clock.reading
+    }
+  }
+
+  // Time passes only when the caller says so, and nothing else changes the lag of a task that
+  // stays.
+  claim every pub method except [advance] {
+    @elapsed == old @elapsed and @idle == old @idle and every slot: u32 {
+      if (old self).is_taken(slot) and @is_taken(slot) {
+        @exact_lag(slot) == (old self).exact_lag(slot)
+          and @tasks[slot].charged == (old @tasks)[slot].charged
+      }
+    }
+  }
 
 pub fn RunQueue.new() -> RunQueue {
   RunQueue {
@@ -94,6 +115,8 @@ pub fn RunQueue.add(
   weight: Weight = default_weight,
   slice: Slice = default_slice,
 ) -> TaskId fails QueueError {
+  claim every id: TaskId { @nap(id) == (old self).nap(id) }
+
   slot = @first_vacant else { @add_slot() }
   edit task = @tasks[slot]
   :vacant(next) = task.state else panic("only vacant slots are linked together")
@@ -108,6 +131,11 @@ pub fn RunQueue.add(
 
 // Removes a task, awake or asleep, and returns all the time that it ran for.
 pub fn RunQueue.remove(edit self, id: TaskId) -> Nanos fails QueueError {
+  claim never allocates
+  claim fails == not (old self).has(id)
+  claim every other: TaskId { other == id or @nap(other) == (old self).nap(other) }
+  claim if succeeds { result == (old self).charged(id) and not @has(id) }
+
   @sleep(id)
 
   edit task = @tasks[id.slot]
@@ -121,6 +149,15 @@ pub fn RunQueue.remove(edit self, id: TaskId) -> Nanos fails QueueError {
 
 // Reports that a task has stopped wanting the processor. Does nothing if it's asleep already.
 pub fn RunQueue.sleep(edit self, id: TaskId) fails QueueError {
+  claim never allocates
+  claim fails == not (old self).has(id)
+  claim every other: TaskId { other == id or @nap(other) == (old self).nap(other) }
+  claim if succeeds and (old self).nap(id) is none {
+    @nap(id) is some(nap)
+      and nap.lag == (old self).exact_lag(id.slot)
+      and nap.began.elapsed == @elapsed
+  }
+
   slot = @slot_of(id)
   :runnable(share) = @tasks[slot].state else return
 
@@ -131,6 +168,13 @@ pub fn RunQueue.sleep(edit self, id: TaskId) fails QueueError {
 
 // Makes a task runnable, with a new slice and the lag that it has left. Does nothing if it's awake.
 pub fn RunQueue.wake(edit self, id: TaskId) fails QueueError {
+  claim never allocates
+  claim fails == not (old self).has(id)
+  claim every other: TaskId { other == id or @nap(other) == (old self).nap(other) }
+  claim if (old self).nap(id) is some(nap) {
+    @has(id) and @exact_lag(id.slot) <= nap.lag + units.to_fine(@elapsed - nap.began.elapsed)
+  }
+
   slot = @slot_of(id)
   now = @now()
   edit task = @tasks[slot]
@@ -143,6 +187,10 @@ pub fn RunQueue.wake(edit self, id: TaskId) fails QueueError {
 
 // Changes a task's share from now on. It keeps its lag, and what's left of its slice.
 pub fn RunQueue.set_weight(edit self, id: TaskId, weight: Weight) fails QueueError {
+  claim never allocates
+  claim fails == not (old self).has(id)
+  claim every other: TaskId { other == id or @nap(other) == (old self).nap(other) }
+
   slot = @slot_of(id)
   now = @now()
   is_waiting = @is_waiting(slot)
@@ -163,6 +211,10 @@ pub fn RunQueue.set_weight(edit self, id: TaskId, weight: Weight) fails QueueErr
 
 // Changes the length of a task's turns, starting with a new slice now. It keeps its lag.
 pub fn RunQueue.set_slice(edit self, id: TaskId, slice: Slice) fails QueueError {
+  claim never allocates
+  claim fails == not (old self).has(id)
+  claim every other: TaskId { other == id or @nap(other) == (old self).nap(other) }
+
   slot = @slot_of(id)
   is_waiting = @is_waiting(slot)
   edit task = @tasks[slot]
@@ -176,6 +228,9 @@ pub fn RunQueue.set_slice(edit self, id: TaskId, slice: Slice) fails QueueError 
 // Chooses who runs from now on, or returns none if no task is runnable. Call it when a turn is
 // over, and after reporting any change to the tasks. It may choose the same task again.
 pub fn RunQueue.pick(edit self) -> Turn? {
+  claim never allocates
+  claim every id: TaskId { @nap(id) == (old self).nap(id) }
+
   if @runner.take() is some(runner) {
     edit task = @tasks[runner.slot]
     if task.remaining == 0 { task.remaining = task.slice }
@@ -199,6 +254,17 @@ pub fn RunQueue.pick(edit self) -> Turn? {
 // Reports that time has passed. All of it is charged to the running task, even past the end of its
 // turn. If no task is running, it's idle time.
 pub fn RunQueue.advance(edit self, length: Nanos) fails QueueError {
+  claim never allocates
+  claim every id: TaskId { @nap(id) == (old self).nap(id) }
+  claim fails == (old @elapsed + length > Int.max_value())
+  claim if succeeds { @elapsed == old @elapsed + length } else { identical(self, old self) }
+  claim if succeeds {
+    match old @runner {
+      some(runner) => @tasks[runner.slot].charged == (old @tasks)[runner.slot].charged + length
+      none => @idle == old @idle + length
+    }
+  }
+
   @elapsed = @elapsed.checked_add(length) else fail QueueError.time_overflow
   runner = @runner else {
     @idle += length
@@ -224,6 +290,9 @@ pub fn RunQueue.lag(self, id: TaskId) -> Int fails QueueError {
 // All the time that a task has run for.
 pub fn RunQueue.charged(self, id: TaskId) -> Nanos fails QueueError { @tasks[@slot_of(id)].charged }
 
+// Whether a task has been added and not removed.
+pub fn RunQueue.has(self, id: TaskId) -> Bool { @is_taken(id.slot) and @id_of(id.slot) == id }
+
 pub fn RunQueue.is_asleep(self, id: TaskId) -> Bool fails QueueError {
   @tasks[@slot_of(id)].state is :asleep(_)
 }
@@ -234,6 +303,10 @@ fn RunQueue.add_slot(edit self) -> u32 {
   @tasks.push(Task { state: :vacant(none), slice: 1, remaining: 0, charged: 0, generation: 0 })
   @waiting.add_slot()
   u32(@tasks.size - 1)
+}
+
+fn RunQueue.is_taken(self, slot: u32) -> Bool {
+  slot < @tasks.size and @tasks[slot].state is not :vacant(_)
 }
 
 fn RunQueue.is_waiting(self, slot: u32) -> Bool {
@@ -277,8 +350,7 @@ fn RunQueue.id_of(self, slot: u32) -> TaskId {
 }
 
 fn RunQueue.slot_of(self, id: TaskId) -> u32 {
-  task = @tasks.get(id.slot) else fail QueueError.unknown_task
-  if task.generation != id.generation or task.state is :vacant(_) { fail QueueError.unknown_task }
+  if not @has(id) { fail QueueError.unknown_task }
   id.slot
 }
 
@@ -299,4 +371,11 @@ fn catch_up_for(runner: Runner, share: Share, waiting: Tree) -> CatchUp? {
 
   others = waiting.summary
   CatchUp { until: others.earliest_start, heaviest: max(others.heaviest, share.weight) }
+}
+
+// The nap that a task is in, for the laws in proved.stet.
+internal spec fn RunQueue.nap(self, id: TaskId) -> Nap? {
+  task = try @tasks.get(id.slot)
+  :asleep(nap) = task.state else return none
+  if task.generation == id.generation { nap } else { none }
 }

@@ -224,6 +224,7 @@ test "a removed task's id is refused, even after its slot is reused" {
     expect newcomer.slot == gone.slot and newcomer != gone and queue.charged(newcomer) == 0
   }
 
+  expect not queue.has(gone) and not RunQueue.new().has(gone)
   expect queue.sleep(gone) fails :unknown_task
   expect queue.wake(gone) fails :unknown_task
   expect queue.set_weight(gone, 1) fails :unknown_task

@@ -55,6 +55,8 @@ pub fn VirtualClock.leave(edit self, share: Share) -> FineTime {
 
 // Charges a task for the time that it ran, and shares that time among the runnable tasks.
 pub fn VirtualClock.charge(edit self, edit runner: Share, length: Nanos, catch_up: CatchUp?) {
+  claim @reading >= old @reading
+
   var unshared = to_fine(length)
   runner.spent += unshared
 

@@ -142,6 +142,8 @@ pub fn Tree.remove(edit self, rank: Rank) {
 
 // Returns whether the node's summary may have changed.
 fn Tree.remove_below(edit self, link: Link, height: Size, rank: Rank) -> Bool {
+  claim terminates
+
   if height == 0 {
     edit leaf = @nodes[link]
     at = leaf.count_up_to(rank, 0) - 1
@@ -152,6 +154,8 @@ fn Tree.remove_below(edit self, link: Link, height: Size, rank: Rank) -> Bool {
 
   at = @nodes[link].child_for(rank)
   child = @nodes[link].entries[at].child
+
+  // allow(deep-input): There's one call for each level, and 2^32 requests make at most 13.
   var has_changed = @remove_below(child, height - 1, rank)
   if has_changed {
     summary = @nodes[child].summary()
