@@ -11,3 +11,17 @@
 4. Time charged to tasks plus idle time equals elapsed time exactly.
 5. Tasks that stay runnable share the processor by weight, and none of them starves.
 6. A choice takes logarithmic time, even with a hundred thousand tasks.
+
+## Other rules
+- A new task starts with no lag.
+- A tie between deadlines goes to the task with the lower slot.
+- Every `pick` is a fresh choice. A task that's interrupted keeps the rest of its slice, and one that wakes or changes its slice starts a new one.
+- A turn ends early if a task with an earlier deadline will become eligible, but isn't cut below the shortest slice among the runnable tasks. A debtor's turn ends in the same way when any other task will become eligible.
+- A sleeper's credit fades just as a debt does, so a long sleep leaves neither.
+- Idle time fades a sleeper's lag only while no task is runnable. It never changes a runnable task's lag.
+- Lags needn't add up to zero, since a task that sleeps or leaves doesn't hand its lag to the others.
+- While the runnable tasks' lags add up to more than zero, they earn time at half the usual rate. So a task that competes with a stream of short-lived ones may get as little as half of its share.
+- While every runnable task is in debt, they earn time faster, but never faster than it passes. A debtor that runs alone keeps its debt.
+- Putting a sleeper to sleep, or waking a task that's awake, does nothing.
+- An id means something only to the queue that returned it. Another queue may take it for one of its own tasks.
+- Memory is reused, but never given back.
