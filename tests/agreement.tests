@@ -103,8 +103,8 @@ fn random_step(edit rng: random.Rng, heaviest: Weight) -> Step {
 }
 
 // Generated lists of steps are short, and seldom keep many tasks busy.
-test "the queue agrees with a plain scheduler over long runs" {
-  var rng = random.new(each(0..8)), pair = Pair.new()
+test "the queue agrees with a plain scheduler over long runs" (seed: u64) {
+  var rng = random.new(seed), pair = Pair.new()
   heaviest = each(1, 5, max_weight)
   for _ in 0..each(3, 12, 40) { pair.apply(:add(1 + rng.below(heaviest), 1 + rng.below(24))) }
   for _ in 0..400 { pair.apply(random_step(edit rng, heaviest)) }

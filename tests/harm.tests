@@ -117,8 +117,8 @@ fn random_step(edit rng: random.Rng, slice_bits: Int) -> Step {
   }
 }
 
-test "the rules hold over long runs, and no debt outgrows the longest slice" {
-  var rng = random.new(each(0..12)), watched = Watched {}
+test "the rules hold over long runs, and no debt outgrows the longest slice" (seed: u64) {
+  var rng = random.new(seed), watched = Watched {}
   slice_bits = each(3, 22, 54)
   for _ in 0..10 {
     watched.apply(:add(spread(edit rng, 20), spread(edit rng, slice_bits)))
@@ -132,8 +132,10 @@ test "the rules hold over long runs, and no debt outgrows the longest slice" {
 
 data Hog { id: TaskId, weight: Weight, slice: Slice }
 
-test "tasks that stay runnable are never more than two of their slices from their ideal shares" {
-  var rng = random.new(each(0..12)), queue = RunQueue.new(), hogs = List<Hog>()
+test "tasks that stay runnable are never more than two of their slices from their ideal shares" (
+  seed: u64,
+) {
+  var rng = random.new(seed), queue = RunQueue.new(), hogs = List<Hog>()
   weight_bits = each(2, 20)
   for _ in 0..each(2, 5, 20) {
     weight = spread(edit rng, weight_bits)
