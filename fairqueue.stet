@@ -71,11 +71,11 @@ pub type RunQueue {
   quiet: Nanos,
 }
   // Time charged to tasks plus idle time equals elapsed time exactly.
-  claim @tasks.sum(task => task.charged) + @charged_to_removed + @idle == @elapsed
-  claim every task in @tasks { task.state is not :vacant(_) or task.charged == 0 }
+  tested claim @tasks.sum(task => task.charged) + @charged_to_removed + @idle == @elapsed
+  tested claim every task in @tasks { task.state is not :vacant(_) or task.charged == 0 }
 
   // No nap begins in the future.
-  claim every task in @tasks {
+  tested claim every task in @tasks {
     if task.state is :asleep(nap) {
       nap.began.elapsed <= @elapsed
         and nap.began.quiet <= @quiet
@@ -115,7 +115,7 @@ pub fn RunQueue.add(
   weight: Weight = default_weight,
   slice: Slice = default_slice,
 ) -> TaskId fails QueueError {
-  claim every id: TaskId { @nap(id) == (old self).nap(id) }
+  tested claim every id: TaskId { @nap(id) == (old self).nap(id) }
 
   slot = @first_vacant else { @add_slot() }
   edit task = @tasks[slot]
@@ -132,9 +132,9 @@ pub fn RunQueue.add(
 // Removes a task, awake or asleep, and returns all the time that it ran for.
 pub fn RunQueue.remove(edit self, id: TaskId) -> Nanos fails QueueError {
   claim never allocates
-  claim fails == not (old self).has(id)
-  claim every other: TaskId { other == id or @nap(other) == (old self).nap(other) }
-  claim if succeeds { result == (old self).charged(id) and not @has(id) }
+  tested claim fails == not (old self).has(id)
+  tested claim every other: TaskId { other == id or @nap(other) == (old self).nap(other) }
+  tested claim if succeeds { result == (old self).charged(id) and not @has(id) }
 
   @sleep(id)
 
@@ -150,9 +150,9 @@ pub fn RunQueue.remove(edit self, id: TaskId) -> Nanos fails QueueError {
 // Reports that a task has stopped wanting the processor. Does nothing if it's asleep already.
 pub fn RunQueue.sleep(edit self, id: TaskId) fails QueueError {
   claim never allocates
-  claim fails == not (old self).has(id)
-  claim every other: TaskId { other == id or @nap(other) == (old self).nap(other) }
-  claim if succeeds and (old self).nap(id) is none {
+  tested claim fails == not (old self).has(id)
+  tested claim every other: TaskId { other == id or @nap(other) == (old self).nap(other) }
+  tested claim if succeeds and (old self).nap(id) is none {
     @nap(id) is some(nap)
       and nap.lag == (old self).exact_lag(id.slot)
       and nap.began.elapsed == @elapsed
@@ -169,9 +169,9 @@ pub fn RunQueue.sleep(edit self, id: TaskId) fails QueueError {
 // Makes a task runnable, with a new slice and the lag that it has left. Does nothing if it's awake.
 pub fn RunQueue.wake(edit self, id: TaskId) fails QueueError {
   claim never allocates
-  claim fails == not (old self).has(id)
-  claim every other: TaskId { other == id or @nap(other) == (old self).nap(other) }
-  claim if (old self).nap(id) is some(nap) {
+  tested claim fails == not (old self).has(id)
+  tested claim every other: TaskId { other == id or @nap(other) == (old self).nap(other) }
+  tested claim if (old self).nap(id) is some(nap) {
     @has(id) and @exact_lag(id.slot) <= nap.lag + units.to_fine(@elapsed - nap.began.elapsed)
   }
 
@@ -188,8 +188,8 @@ pub fn RunQueue.wake(edit self, id: TaskId) fails QueueError {
 // Changes a task's share from now on. It keeps its lag, and what's left of its slice.
 pub fn RunQueue.set_weight(edit self, id: TaskId, weight: Weight) fails QueueError {
   claim never allocates
-  claim fails == not (old self).has(id)
-  claim every other: TaskId { other == id or @nap(other) == (old self).nap(other) }
+  tested claim fails == not (old self).has(id)
+  tested claim every other: TaskId { other == id or @nap(other) == (old self).nap(other) }
 
   slot = @slot_of(id)
   now = @now()
@@ -212,8 +212,8 @@ pub fn RunQueue.set_weight(edit self, id: TaskId, weight: Weight) fails QueueErr
 // Changes the length of a task's turns, starting with a new slice now. It keeps its lag.
 pub fn RunQueue.set_slice(edit self, id: TaskId, slice: Slice) fails QueueError {
   claim never allocates
-  claim fails == not (old self).has(id)
-  claim every other: TaskId { other == id or @nap(other) == (old self).nap(other) }
+  tested claim fails == not (old self).has(id)
+  tested claim every other: TaskId { other == id or @nap(other) == (old self).nap(other) }
 
   slot = @slot_of(id)
   is_waiting = @is_waiting(slot)
@@ -229,7 +229,7 @@ pub fn RunQueue.set_slice(edit self, id: TaskId, slice: Slice) fails QueueError 
 // over, and after reporting any change to the tasks. It may choose the same task again.
 pub fn RunQueue.pick(edit self) -> Turn? {
   claim never allocates
-  claim every id: TaskId { @nap(id) == (old self).nap(id) }
+  tested claim every id: TaskId { @nap(id) == (old self).nap(id) }
 
   if @runner.take() is some(runner) {
     edit task = @tasks[runner.slot]
@@ -255,10 +255,10 @@ pub fn RunQueue.pick(edit self) -> Turn? {
 // turn. If no task is running, it's idle time.
 pub fn RunQueue.advance(edit self, length: Nanos) fails QueueError {
   claim never allocates
-  claim every id: TaskId { @nap(id) == (old self).nap(id) }
-  claim fails == (old @elapsed + length > Int.max_value())
-  claim if succeeds { @elapsed == old @elapsed + length } else { identical(self, old self) }
-  claim if succeeds {
+  tested claim every id: TaskId { @nap(id) == (old self).nap(id) }
+  tested claim fails == (old @elapsed + length > Int.max_value())
+  tested claim if succeeds { @elapsed == old @elapsed + length } else { identical(self, old self) }
+  tested claim if succeeds {
     match old @runner {
       some(runner) => @tasks[runner.slot].charged == (old @tasks)[runner.slot].charged + length
       none => @idle == old @idle + length

@@ -7,8 +7,8 @@ pub type Event = add(Weight, Slice) | change(TaskId, Change) | pick | advance(Na
 
 // Whatever the other tasks do meanwhile, a sleep pays off no more debt than its own length.
 pub fn sleep_through(edit queue: RunQueue, sleeper: TaskId, events: [Event]) fails QueueError {
-  claim fails == not (old queue).has(sleeper)
-  claim if succeeds {
+  tested claim fails == not (old queue).has(sleeper)
+  tested claim if succeeds {
     queue.lag(sleeper) <= (old queue).lag(sleeper) + (queue.elapsed - old queue.elapsed)
   }
 

@@ -16,11 +16,11 @@ pub fn Nap.lag_at(self, now: Instant) -> FineTime {
   require now.elapsed >= @began.elapsed, now.quiet >= @began.quiet, now.reading >= @began.reading
 
   // A sleep changes a lag by no more than its own length.
-  claim @lag - to_fine(now.elapsed - @began.elapsed) <= result
-  claim result <= @lag + to_fine(now.elapsed - @began.elapsed)
+  tested claim @lag - to_fine(now.elapsed - @began.elapsed) <= result
+  tested claim result <= @lag + to_fine(now.elapsed - @began.elapsed)
 
   // Sleeping never earns credit or runs up debt.
-  claim min(@lag, 0) <= result <= max(@lag, 0)
+  tested claim min(@lag, 0) <= result <= max(@lag, 0)
 
   // The task could have had all of any quiet time.
   forgone = (now.reading - @began.reading) * @weight + to_fine(now.quiet - @began.quiet)

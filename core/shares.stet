@@ -7,15 +7,17 @@
 
 import ./units { FineTime, Nanos, VirtualTime, Weight, ceil_div, ceil_nanos, to_fine }
 
-// A runnable task's account with the clock. Keeping `spent` undivided means that a charge is exact.
-pub type Share { pub readonly weight: Weight, spent: FineTime }
+// A runnable task's account with the clock. `spent` is the debt that it would have if the clock
+// read `origin`. Keeping that undivided means that a charge is exact, and counting from a recent
+// reading keeps the numbers small enough for the processor to multiply and divide in one step.
+pub data Share { weight: Weight, origin: VirtualTime, spent: FineTime }
 
 // The virtual time at which the task's lag is zero. It's eligible from then on.
-pub fn Share.start(self) -> VirtualTime { ceil_div(@spent, @weight) }
+pub fn Share.start(self) -> VirtualTime { @origin + ceil_div(@spent, @weight) }
 
 // The virtual time by which the task will have earned a turn of this length.
 pub fn Share.deadline(self, length: Nanos) -> VirtualTime {
-  ceil_div(@spent + to_fine(length), @weight)
+  @origin + ceil_div(@spent + to_fine(length), @weight)
 }
 
 // Describes a stretch in which every runnable task is in debt. It ends when the clock reaches
@@ -33,19 +35,21 @@ pub fn VirtualClock.new() -> VirtualClock {
   VirtualClock { reading: 0, total_weight: 0, total_lag: 0 }
 }
 
-pub fn VirtualClock.lag(self, share: Share) -> FineTime { @reading * share.weight - share.spent }
+pub fn VirtualClock.lag(self, share: Share) -> FineTime {
+  (@reading - share.origin) * share.weight - share.spent
+}
 
 pub fn VirtualClock.join(edit self, weight: Weight, lag: FineTime) -> Share {
-  claim @lag(result) == lag and @reading == old @reading
+  tested claim @lag(result) == lag and @reading == old @reading
 
   @total_weight += weight
   @total_lag += lag
-  Share { weight, spent: @reading * weight - lag }
+  Share { weight, origin: @reading, spent: -lag }
 }
 
 // Returns the lag that the task leaves with.
 pub fn VirtualClock.leave(edit self, share: Share) -> FineTime {
-  claim result == @lag(share) and @reading == old @reading
+  tested claim result == @lag(share) and @reading == old @reading
 
   lag = @lag(share)
   @total_weight -= share.weight
@@ -55,7 +59,7 @@ pub fn VirtualClock.leave(edit self, share: Share) -> FineTime {
 
 // Charges a task for the time that it ran, and shares that time among the runnable tasks.
 pub fn VirtualClock.charge(edit self, edit runner: Share, length: Nanos, catch_up: CatchUp?) {
-  claim @reading >= old @reading
+  tested claim @reading >= old @reading
 
   var unshared = to_fine(length)
   runner.spent += unshared

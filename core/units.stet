@@ -1,5 +1,7 @@
 // The scheduler's numbers, and the fixed-point format that it keeps shares in.
 
+import hint
+
 pub type Nanos = Int where it >= 0
 
 // The length of the turns that a task asks for, in nanoseconds.
@@ -29,10 +31,24 @@ pub fn floor_nanos(time: FineTime) -> Int { Int(time >> 40) }
 
 pub fn ceil_nanos(time: FineTime) -> Int { -floor_nanos(-time) }
 
-pub fn ceil_div(amount: i128, divisor: Int) -> i128 {
+pub inline fn ceil_div(amount: i128, divisor: Int) -> i128 {
   require divisor > 0
-  claim (result - 1) * divisor < amount <= result * divisor
+  tested claim (result - 1) * divisor < amount <= result * divisor
 
+  // If the quotient fits in an Int, adding 2^63 to it makes this one unsigned division, with no
+  // branch on the sign.
+  raised = amount + (i128(divisor) << 63) + (divisor - 1)
+  high = Int(raised >> 64)
+  if high < 0 or high >= divisor { return wide_ceil_div(amount, divisor) }
+
+  (quotient, _) = u64(high).div_wide(u64.wrap(raised), u64(divisor))
+  Int.wrap(quotient ^ (u64(1) << 63))
+}
+
+fn wide_ceil_div(amount: i128, divisor: Int) -> i128 {
+  require divisor > 0
+
+  hint.no_inline()
   quotient = amount / divisor
   if quotient * divisor < amount { quotient + 1 } else { quotient }
 }
