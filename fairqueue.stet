@@ -7,6 +7,7 @@ pub module
 
 import ./core/naps { Instant, Nap }
 import ./core/shares { CatchUp, Share, VirtualClock }
+import ./core/tasks { Task }
 import ./core/tree { Rank, Request, Tree }
 import ./core/units { FineTime, VirtualTime, floor_nanos }
 
@@ -41,21 +42,14 @@ QueueError is Shown {
   }
 }
 
-// A vacant slot holds the next vacant one.
-type State = runnable(Share) | asleep(Nap) | vacant(u32?)
-
-type Task {
-  state: State,
-  slice: Slice,
+type Runner {
+  slot: u32,
+  share: Share,
   // The part of the current slice that hasn't been used.
   remaining: Nanos,
-  charged: Nanos,
-  // Counts the tasks that have been removed from this slot.
-  generation: Int,
+  // A turn is spare if every runnable task was in debt when it was chosen.
+  is_spare: Bool,
 }
-
-// A turn is spare if every runnable task was in debt when it was chosen.
-type Runner { slot: u32, is_spare: Bool }
 
 pub type RunQueue {
   tasks: List<Task>,
@@ -72,15 +66,10 @@ pub type RunQueue {
 }
   // Time charged to tasks plus idle time equals elapsed time exactly.
   tested claim @tasks.sum(task => task.charged) + @charged_to_removed + @idle == @elapsed
-  tested claim every task in @tasks { task.state is not :vacant(_) or task.charged == 0 }
+  tested claim every task in @tasks { task.state is not :vacant or task.charged == 0 }
 
-  // No nap begins in the future.
-  tested claim every task in @tasks {
-    if task.state is :asleep(nap) {
-      nap.began.elapsed <= @elapsed
-        and nap.began.quiet <= @quiet
-        and nap.began.reading <= @clock.reading
-    }
+  tested claim if @runner is some(runner) {
+    runner.slot < @tasks.size and @tasks[runner.slot].state is :running
   }
 
   // Time passes only when the caller says so, and nothing else changes the lag of a task that
@@ -119,13 +108,12 @@ pub fn RunQueue.add(
 
   slot = @first_vacant else { @add_slot() }
   edit task = @tasks[slot]
-  :vacant(next) = task.state else panic("only vacant slots are linked together")
+  if task.state is not :vacant { panic("only vacant slots are linked together") }
 
-  @first_vacant = next
-  task.state = :runnable(@clock.join(weight, 0))
+  @first_vacant = task.next_vacant()
   task.slice = slice
-  task.remaining = slice
-  @waiting.insert(task.request(slot))
+  share = @clock.join(weight, 0)
+  @enqueue(slot, share, slice)
   @id_of(slot)
 }
 
@@ -139,10 +127,9 @@ pub fn RunQueue.remove(edit self, id: TaskId) -> Nanos fails QueueError {
   @sleep(id)
 
   edit task = @tasks[id.slot]
-  charged = replace(edit task.charged, 0)
+  charged = task.charged
   @charged_to_removed += charged
-  task.generation += 1
-  task.state = :vacant(@first_vacant)
+  task.vacate(@first_vacant)
   @first_vacant = id.slot
   charged
 }
@@ -153,17 +140,21 @@ pub fn RunQueue.sleep(edit self, id: TaskId) fails QueueError {
   tested claim fails == not (old self).has(id)
   tested claim every other: TaskId { other == id or @nap(other) == (old self).nap(other) }
   tested claim if succeeds and (old self).nap(id) is none {
-    @nap(id) is some(nap)
-      and nap.lag == (old self).exact_lag(id.slot)
-      and nap.began.elapsed == @elapsed
+    @nap(id) is some(nap) and nap == Nap.new(nap.weight, (old self).exact_lag(id.slot), @now())
   }
 
   slot = @slot_of(id)
-  :runnable(share) = @tasks[slot].state else return
+  if @tasks[slot].is_asleep() { return }
 
-  if @runner?.slot == slot { @runner = none } else { @waiting.remove(@tasks[slot].rank(slot)) }
+  share = if @runner is some(runner) and runner.slot == slot {
+    @runner = none
+    runner.share
+  } else {
+    @dequeue(slot)
+  }
+
   lag = @clock.leave(share)
-  @tasks[slot].state = :asleep(Nap { weight: share.weight, lag, began: @now() })
+  @tasks[slot].sleep(Nap.new(share.weight, lag, @now()))
 }
 
 // Makes a task runnable, with a new slice and the lag that it has left. Does nothing if it's awake.
@@ -171,18 +162,14 @@ pub fn RunQueue.wake(edit self, id: TaskId) fails QueueError {
   claim never allocates
   tested claim fails == not (old self).has(id)
   tested claim every other: TaskId { other == id or @nap(other) == (old self).nap(other) }
-  tested claim if (old self).nap(id) is some(nap) {
-    @has(id) and @exact_lag(id.slot) <= nap.lag + units.to_fine(@elapsed - nap.began.elapsed)
-  }
 
   slot = @slot_of(id)
-  now = @now()
-  edit task = @tasks[slot]
-  :asleep(nap) = task.state else return
+  task = @tasks[slot]
+  if not task.is_asleep() { return }
 
-  task.state = :runnable(@clock.join(nap.weight, nap.lag_at(now)))
-  task.remaining = task.slice
-  @waiting.insert(task.request(slot))
+  slice = task.slice
+  share = @clock.join(task.weight, task.nap().lag_at(@now()))
+  @enqueue(slot, share, slice)
 }
 
 // Changes a task's share from now on. It keeps its lag, and what's left of its slice.
@@ -192,21 +179,20 @@ pub fn RunQueue.set_weight(edit self, id: TaskId, weight: Weight) fails QueueErr
   tested claim every other: TaskId { other == id or @nap(other) == (old self).nap(other) }
 
   slot = @slot_of(id)
-  now = @now()
-  is_waiting = @is_waiting(slot)
-  edit task = @tasks[slot]
-  if is_waiting { @waiting.remove(task.rank(slot)) }
-
-  task.state = match task.state {
-    :runnable(share) => {
-      lag = @clock.leave(share)
-      :runnable(@clock.join(weight, lag))
-    }
-    :asleep(nap) => :asleep(Nap { weight, lag: nap.lag_at(now), began: now })
-    :vacant(_) => panic("a valid id has a task")
+  if @tasks[slot].is_asleep() {
+    now = @now()
+    edit task = @tasks[slot]
+    task.sleep(Nap.new(weight, task.nap().lag_at(now), now))
+  } else if edit @runner is some(runner) and runner.slot == slot {
+    lag = @clock.leave(runner.share)
+    runner.share = @clock.join(weight, lag)
+  } else {
+    remaining = @tasks[slot].remaining()
+    before = @dequeue(slot)
+    lag = @clock.leave(before)
+    share = @clock.join(weight, lag)
+    @enqueue(slot, share, remaining)
   }
-
-  if is_waiting { @waiting.insert(task.request(slot)) }
 }
 
 // Changes the length of a task's turns, starting with a new slice now. It keeps its lag.
@@ -216,13 +202,15 @@ pub fn RunQueue.set_slice(edit self, id: TaskId, slice: Slice) fails QueueError 
   tested claim every other: TaskId { other == id or @nap(other) == (old self).nap(other) }
 
   slot = @slot_of(id)
-  is_waiting = @is_waiting(slot)
-  edit task = @tasks[slot]
-  if is_waiting { @waiting.remove(task.rank(slot)) }
+  if @tasks[slot].state is :waiting {
+    share = @dequeue(slot)
+    @tasks[slot].slice = slice
+    @enqueue(slot, share, slice)
+    return
+  }
 
-  task.slice = slice
-  task.remaining = slice
-  if is_waiting { @waiting.insert(task.request(slot)) }
+  @tasks[slot].slice = slice
+  if edit @runner is some(runner) and runner.slot == slot { runner.remaining = slice }
 }
 
 // Chooses who runs from now on, or returns none if no task is runnable. Call it when a turn is
@@ -232,9 +220,8 @@ pub fn RunQueue.pick(edit self) -> Turn? {
   tested claim every id: TaskId { @nap(id) == (old self).nap(id) }
 
   if @runner.take() is some(runner) {
-    edit task = @tasks[runner.slot]
-    if task.remaining == 0 { task.remaining = task.slice }
-    @waiting.insert(task.request(runner.slot))
+    length = if runner.remaining == 0 { @tasks[runner.slot].slice } else { runner.remaining }
+    @enqueue(runner.slot, runner.share, length)
   }
 
   if @waiting.is_empty() { return none }
@@ -245,7 +232,17 @@ pub fn RunQueue.pick(edit self) -> Turn? {
     else panic("some request has the earliest start")
 
   @waiting.remove(choice.rank)
-  runner = Runner { slot: choice.rank.slot, is_spare: runnable.earliest_start > @clock.reading }
+  edit task = @tasks[choice.rank.slot]
+  if task.state is not :waiting { panic("only a waiting task is chosen") }
+
+  runner = Runner {
+    slot: choice.rank.slot,
+    share: task.share(),
+    remaining: task.remaining(),
+    is_spare: runnable.earliest_start > @clock.reading,
+  }
+
+  task.run()
   @runner = runner
   length = @turn_length(runner, choice.overtaken_at, runnable.shortest_slice)
   Turn { task: @id_of(choice.rank.slot), length }
@@ -266,17 +263,16 @@ pub fn RunQueue.advance(edit self, length: Nanos) fails QueueError {
   }
 
   @elapsed = @elapsed.checked_add(length) else fail QueueError.time_overflow
-  runner = @runner else {
+  edit runner = @runner else {
     @idle += length
     if @waiting.is_empty() { @quiet += length }
     return
   }
 
-  edit task = @tasks[runner.slot]
-  edit share = task.share()
-  @clock.charge(edit share, length, catch_up_for(runner, share, @waiting))
-  task.charged += length
-  task.remaining = max(task.remaining - length, 0)
+  catch_up = catch_up_for(runner, @waiting)
+  @clock.charge(edit runner.share, length, catch_up)
+  runner.remaining = max(runner.remaining - length, 0)
+  @tasks[runner.slot].charged += length
 }
 
 // The task that was last chosen, unless it has gone to sleep or been removed since.
@@ -294,23 +290,31 @@ pub fn RunQueue.charged(self, id: TaskId) -> Nanos fails QueueError { @tasks[@sl
 pub fn RunQueue.has(self, id: TaskId) -> Bool { @is_taken(id.slot) and @id_of(id.slot) == id }
 
 pub fn RunQueue.is_asleep(self, id: TaskId) -> Bool fails QueueError {
-  @tasks[@slot_of(id)].state is :asleep(_)
+  @tasks[@slot_of(id)].is_asleep()
 }
 
 fn RunQueue.add_slot(edit self) -> u32 {
   if @tasks.size >= max_slots { fail QueueError.too_many_tasks }
 
-  @tasks.push(Task { state: :vacant(none), slice: 1, remaining: 0, charged: 0, generation: 0 })
+  @tasks.push(Task.new())
   @waiting.add_slot()
   u32(@tasks.size - 1)
 }
 
 fn RunQueue.is_taken(self, slot: u32) -> Bool {
-  slot < @tasks.size and @tasks[slot].state is not :vacant(_)
+  slot < @tasks.size and @tasks[slot].state is not :vacant
 }
 
-fn RunQueue.is_waiting(self, slot: u32) -> Bool {
-  @tasks[slot].state is :runnable(_) and @runner?.slot != slot
+fn RunQueue.enqueue(edit self, slot: u32, share: Share, length: Nanos) {
+  edit task = @tasks[slot]
+  task.wait(share, length)
+  rank = Rank { deadline: task.deadline(), slot }
+  @waiting.insert(Request { rank, start: task.start(), weight: task.weight, slice: task.slice })
+}
+
+fn RunQueue.dequeue(edit self, slot: u32) -> Share {
+  @waiting.remove(Rank { deadline: @tasks[slot].deadline(), slot })
+  @tasks[slot].share()
 }
 
 // A turn ends early when a task with a better claim becomes eligible, or else a long slice would
@@ -322,22 +326,23 @@ fn RunQueue.turn_length(
   overtaken_at: VirtualTime,
   shortest_slice: Slice,
 ) -> Nanos {
-  task = @tasks[runner.slot]
-  if task.remaining <= shortest_slice { return task.remaining }
+  if runner.remaining <= shortest_slice { return runner.remaining }
 
-  uncontested = match catch_up_for(runner, task.share(), @waiting) {
-    some(stretch) => @clock.time_to_catch_up(stretch, task.remaining)
-    none => @clock.time_until(overtaken_at, task.remaining)
+  uncontested = match catch_up_for(runner, @waiting) {
+    some(stretch) => @clock.time_to_catch_up(stretch, runner.remaining)
+    none => @clock.time_until(overtaken_at, runner.remaining)
   }
 
   max(uncontested, shortest_slice)
 }
 
 fn RunQueue.exact_lag(self, slot: u32) -> FineTime {
-  match @tasks[slot].state {
-    :runnable(share) => @clock.lag(share)
-    :asleep(nap) => nap.lag_at(@now())
-    :vacant(_) => panic("a valid id has a task")
+  task = @tasks[slot]
+  match task.state {
+    :waiting => @clock.lag(task.share())
+    :running => @clock.lag(@runner?.share else panic("a running task is the runner"))
+    :asleep_in_debt | :asleep_in_credit => task.nap().lag_at(@now())
+    :vacant => panic("a valid id has a task")
   }
 }
 
@@ -354,28 +359,15 @@ fn RunQueue.slot_of(self, id: TaskId) -> u32 {
   id.slot
 }
 
-fn Task.share(self) -> edit Share {
-  :runnable(share) = edit @state else panic("the runner and the waiting tasks are runnable")
-  share
-}
-
-// The tree finds a waiting task by its rank, so take the task out before changing what this reads.
-fn Task.rank(self, slot: u32) -> Rank { Rank { deadline: @share().deadline(@remaining), slot } }
-
-fn Task.request(self, slot: u32) -> Request {
-  Request { rank: @rank(slot), start: @share().start(), weight: @share().weight, slice: @slice }
-}
-
-fn catch_up_for(runner: Runner, share: Share, waiting: Tree) -> CatchUp? {
+fn catch_up_for(runner: Runner, waiting: Tree) -> CatchUp? {
   if not runner.is_spare { return none }
 
   others = waiting.summary
-  CatchUp { until: others.earliest_start, heaviest: max(others.heaviest, share.weight) }
+  CatchUp { until: others.earliest_start, heaviest: max(others.heaviest, runner.share.weight) }
 }
 
 // The nap that a task is in, for the laws in proved.stet.
 internal spec fn RunQueue.nap(self, id: TaskId) -> Nap? {
   task = try @tasks.get(id.slot)
-  :asleep(nap) = task.state else return none
-  if task.generation == id.generation { nap } else { none }
+  if task.is_asleep() and task.generation == id.generation { task.nap() } else { none }
 }

@@ -4,26 +4,43 @@
 // than the time that it has slept. So a brief sleep changes almost nothing, and a long one gives a
 // fresh start.
 
-import ./units { FineTime, Nanos, VirtualTime, Weight, to_fine }
+import ./units { FineTime, Nanos, Reading, Weight, to_fine }
 
 // One moment, by each of the scheduler's clocks. `quiet` counts the time with no runnable task.
-pub data Instant { elapsed: Nanos, quiet: Nanos, reading: VirtualTime }
+pub data Instant { elapsed: Nanos, quiet: Nanos, reading: Reading }
 
-// `lag` is what the task had when the nap began.
-pub data Nap { weight: Weight, lag: FineTime, began: Instant }
+// All that a task of this weight could have earned so far. It could have had all of any quiet time.
+inline fn Instant.earnings(self, weight: Weight) -> FineTime { @reading * weight + to_fine(@quiet) }
 
-pub fn Nap.lag_at(self, now: Instant) -> FineTime {
-  require now.elapsed >= @began.elapsed, now.quiet >= @began.quiet, now.reading >= @began.reading
+// The lag has faded once the earnings have reached `final_earnings` and the elapsed time has
+// reached `final_time`.
+pub data Nap { weight: Weight, is_debt: Bool, final_earnings: FineTime, final_time: FineTime }
+
+pub inline fn Nap.new(weight: Weight, lag: FineTime, now: Instant) -> Nap {
+  tested claim result.lag_at(now) == lag
+
+  Nap {
+    weight,
+    is_debt: lag < 0,
+    final_earnings: now.earnings(weight) + lag.abs(),
+    final_time: to_fine(now.elapsed) + lag.abs(),
+  }
+}
+
+pub inline fn Nap.lag_at(self, now: Instant) -> FineTime {
+  left = max(max(@final_earnings - now.earnings(@weight), @final_time - to_fine(now.elapsed)), 0)
+  if @is_debt { -left } else { left }
+}
+
+pub proof fn lag_fades(weight: Weight, lag: FineTime, began: Instant, now: Instant) {
+  require now.elapsed >= began.elapsed, now.quiet >= began.quiet, now.reading >= began.reading
+
+  spec left = Nap.new(weight, lag, began).lag_at(now)
+  spec slept = to_fine(now.elapsed - began.elapsed)
 
   // A sleep changes a lag by no more than its own length.
-  tested claim @lag - to_fine(now.elapsed - @began.elapsed) <= result
-  tested claim result <= @lag + to_fine(now.elapsed - @began.elapsed)
+  claim lag - slept <= left <= lag + slept
 
   // Sleeping never earns credit or runs up debt.
-  tested claim min(@lag, 0) <= result <= max(@lag, 0)
-
-  // The task could have had all of any quiet time.
-  forgone = (now.reading - @began.reading) * @weight + to_fine(now.quiet - @began.quiet)
-  faded = min(forgone, to_fine(now.elapsed - @began.elapsed))
-  if @lag < 0 { min(@lag + faded, 0) } else { max(@lag - faded, 0) }
+  claim min(lag, 0) <= left <= max(lag, 0)
 }

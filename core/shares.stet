@@ -5,7 +5,7 @@
 // tasks' own times, this clock doesn't jump when a task joins or leaves, so only the passing of
 // time can change a lag.
 
-import ./units { FineTime, Nanos, VirtualTime, Weight, ceil_div, ceil_nanos, to_fine }
+import ./units { FineTime, Nanos, Reading, VirtualTime, Weight, ceil_div, ceil_nanos, to_fine }
 
 // A runnable task's account with the clock. `spent` is the debt that it would have if the clock
 // read `origin`. Keeping that undivided means that a charge is exact, and counting from a recent
@@ -13,7 +13,13 @@ import ./units { FineTime, Nanos, VirtualTime, Weight, ceil_div, ceil_nanos, to_
 pub data Share { weight: Weight, origin: VirtualTime, spent: FineTime }
 
 // The virtual time at which the task's lag is zero. It's eligible from then on.
-pub fn Share.start(self) -> VirtualTime { @origin + ceil_div(@spent, @weight) }
+pub fn Share.start(self) -> VirtualTime { @start_and_excess().0 }
+
+// Also returns the lag that the task has at its start, since that's rounded up.
+pub inline fn Share.start_and_excess(self) -> (VirtualTime, Int) {
+  (wait, excess) = units.ceil_div_with_excess(@spent, @weight)
+  (@origin + wait, excess)
+}
 
 // The virtual time by which the task will have earned a turn of this length.
 pub fn Share.deadline(self, length: Nanos) -> VirtualTime {
@@ -26,7 +32,7 @@ pub data CatchUp { until: VirtualTime, heaviest: Weight }
 
 // The totals are over the runnable tasks.
 pub type VirtualClock {
-  pub readonly reading: VirtualTime,
+  pub readonly reading: Reading,
   pub readonly total_weight: Int,
   pub readonly total_lag: FineTime,
 }

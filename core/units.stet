@@ -19,6 +19,9 @@ pub type FineTime = i128
 // FineTime for each unit of weight.
 pub type VirtualTime = i128
 
+// The virtual clock's reading. It moves by at most one for each unit of FineTime that passes.
+pub type Reading = VirtualTime where 0 <= it < 1 << 103
+
 // A virtual time that the clock never reaches.
 pub const far_future: VirtualTime = i128.max_value()
 
@@ -35,20 +38,29 @@ pub inline fn ceil_div(amount: i128, divisor: Int) -> i128 {
   require divisor > 0
   tested claim (result - 1) * divisor < amount <= result * divisor
 
+  ceil_div_with_excess(amount, divisor).0
+}
+
+// Also returns how much the amount was raised by, to make it a multiple of the divisor.
+pub inline fn ceil_div_with_excess(amount: i128, divisor: Int) -> (i128, Int) {
+  require divisor > 0
+  tested claim result.0 * divisor == amount + result.1 and 0 <= result.1 < divisor
+
   // If the quotient fits in an Int, adding 2^63 to it makes this one unsigned division, with no
   // branch on the sign.
   raised = amount + (i128(divisor) << 63) + (divisor - 1)
   high = Int(raised >> 64)
   if high < 0 or high >= divisor { return wide_ceil_div(amount, divisor) }
 
-  (quotient, _) = u64(high).div_wide(u64.wrap(raised), u64(divisor))
-  Int.wrap(quotient ^ (u64(1) << 63))
+  (quotient, remainder) = u64(high).div_wide(u64.wrap(raised), u64(divisor))
+  (Int.wrap(quotient ^ (u64(1) << 63)), divisor - 1 - Int(remainder))
 }
 
-fn wide_ceil_div(amount: i128, divisor: Int) -> i128 {
+fn wide_ceil_div(amount: i128, divisor: Int) -> (i128, Int) {
   require divisor > 0
 
   hint.no_inline()
   quotient = amount / divisor
-  if quotient * divisor < amount { quotient + 1 } else { quotient }
+  remainder = Int(amount - quotient * divisor)
+  if remainder > 0 { (quotient + 1, divisor - remainder) } else { (quotient, -remainder) }
 }
