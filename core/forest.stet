@@ -1,0 +1,507 @@
+// Two B+ trees of waiting tasks, one in order of start and one in order of deadline. Each node
+// summarizes its subtree, which lets a search skip it.
+//
+// Tasks mostly leave a leaf at a time, from the low end. So a leaf is just an unsorted set of
+// slots, and their times are read from the table of tasks. A task mustn't change while it's in a
+// tree.
+//
+// The trees share their nodes, which are set aside as slots are added, so nothing else allocates.
+
+import hint
+import masks
+import ./ranks { Key, Rank, Summary, deadline_rank, empty_summary, key_of, last_rank, no_key }
+import ./tasks { Task }
+import ./units { VirtualTime, far_future }
+
+pub type Order = by_start | by_deadline
+
+inline fn Order.rank(self, tasks: [Task], slot: u32) -> Rank {
+  task = tasks[slot]
+  Rank { time: if self is :by_start { task.start() } else { task.deadline() }, slot }
+}
+
+// A node is split as soon as it's full. Every node but a root is about a third full at least.
+pub const full_leaf = 16
+const full_branch = 32
+const min_leaf = full_leaf / 3
+const min_branch = full_branch / 3
+
+// A position in Forest.leaves or Forest.branches.
+type Link = u32
+
+// `height` counts the levels above the leaves, so it says which list the link is for.
+type Node { link: Link, height: u32 }
+
+type Head {
+  // Divides the node's tasks from those of the node before. A level's first node doesn't use it.
+  floor: Rank = last_rank,
+  summary: Summary = empty_summary,
+  size: u32 = 0,
+  // Taking the first leaf doesn't update the summaries above it, which are seldom read.
+  is_stale: Bool = false,
+}
+
+// An unused node has the next unused one as its first slot or child.
+type Leaf { head: Head = Head {}, slots: [u32; full_leaf] = [0; full_leaf] }
+
+type Branch {
+  // The keys of the children's floors.
+  keys: [Key; full_branch] = [no_key; full_branch],
+  children: [Link; full_branch] = [0; full_branch],
+  head: Head = Head {},
+}
+
+// No task ranks before `floor`, which is last_rank exactly when the tree is empty.
+type Tree { root: Node, floor: Rank = last_rank }
+
+pub type Forest {
+  trees: [Tree; 2],
+  leaves: List<Leaf>,
+  branches: List<Branch>,
+  unused_leaf: Link,
+  unused_branch: Link,
+}
+
+// Ends a list of unused nodes.
+const no_link: Link = u32.max_value()
+
+pub fn Forest.new() -> Forest {
+  Forest {
+    trees: [Tree { root: leaf_at(0) }, Tree { root: leaf_at(1) }],
+    leaves: [Leaf {}, Leaf {}],
+    branches: [],
+    unused_leaf: no_link,
+    unused_branch: no_link,
+  }
+}
+
+// Makes room for this many tasks in all.
+pub fn Forest.reserve(edit self, count: Size) {
+  // There's one more node for each root, and one that's borrowed to even out two others.
+  while @leaves.size < count / min_leaf + 3 {
+    @leaves.push(Leaf {})
+    @release(leaf_at(Link(@leaves.size - 1)))
+  }
+
+  while @branches.size < @leaves.size / (min_branch - 1) + 3 {
+    @branches.push(Branch {})
+    @release(Node { link: Link(@branches.size - 1), height: 1 })
+  }
+}
+
+pub inline fn Forest.floor(self, order: Order) -> Rank { @trees[Int(order)].floor }
+
+pub inline fn Forest.is_empty(self, order: Order) -> Bool { @floor(order).time == far_future }
+
+pub fn Forest.summary(self, order: Order, tasks: [Task]) -> Summary {
+  @summary_of(@trees[Int(order)].root, tasks)
+}
+
+pub inline fn Forest.insert(edit self, order: Order, tasks: [Task], slot: u32) {
+  rank = order.rank(tasks, slot)
+  summary = Summary.of(tasks, slot)
+  edit tree = @trees[Int(order)]
+  if rank.is_before(tree.floor) { tree.floor = rank }
+
+  var node = tree.root
+  while node.height > 0 {
+    @branches[node.link].head.summary.include(summary, tasks)
+    node = @child(node, @position_for(node, rank))
+  }
+
+  edit leaf = @leaves[node.link]
+  leaf.head.summary.include(summary, tasks)
+  leaf.slots[leaf.head.size] = slot
+  leaf.head.size += 1
+  if leaf.head.size == full_leaf { @split_path(order, tasks, rank) }
+}
+
+// Returns whether the task was in this tree.
+pub simd fn Forest.remove(edit self, order: Order, tasks: [Task], slot: u32) -> Bool {
+  rank = order.rank(tasks, slot)
+  if rank.is_before(@floor(order)) { return false }
+  if not @remove_below(@trees[Int(order)].root, order, tasks, rank) { return false }
+
+  @trim(order)
+  true
+}
+
+// Removes the tasks that rank first, and passes each to `visit`. There's at least one, unless the
+// tree is empty, and fewer than `full_leaf`. They all rank before the new floor.
+pub inline fn Forest.take_first(edit self, order: Order, tasks: [Task], visit: fn(u32)) {
+  root = @trees[Int(order)].root
+  link = if root.height == 0 { root.link } else { @detach_first_leaf(root, order, tasks) }
+  leaf = @leaves[link]
+  for slot in leaf.slots[..leaf.head.size] { visit(slot) }
+
+  if root.height == 0 {
+    @leaves[link].head = Head {}
+  } else {
+    @release(leaf_at(link))
+    next = @first_leaf(root)
+    @trees[Int(order)].floor = @leaves[next].head.floor
+  }
+
+  @trim(order)
+}
+
+// In the tree by start, finds the first deadline among the tasks that start by `clock`. Returns
+// last_rank if there's none.
+pub fn Forest.first_eligible(self, tasks: [Task], clock: VirtualTime) -> Rank {
+  if @floor(:by_start).time > clock { return last_rank }
+  @first_eligible_below(@trees[Int(Order.by_start)].root, tasks, clock)
+}
+
+// In the tree by start, finds the earliest start among the tasks whose deadlines rank before
+// `rank`. Returns far_future if there's none.
+pub fn Forest.earliest_start_before(self, tasks: [Task], rank: Rank) -> VirtualTime {
+  @earliest_start_below(@trees[Int(Order.by_start)].root, tasks, rank)
+}
+
+fn Forest.first_eligible_below(self, node: Node, tasks: [Task], clock: VirtualTime) -> Rank {
+  claim terminates
+
+  var first = last_rank
+  if node.height == 0 {
+    for slot in @slots(node) {
+      if tasks[slot].start() <= clock { first = first.earlier(deadline_rank(tasks, slot)) }
+    }
+
+    return first
+  }
+
+  // A child is all eligible if the next one's floor is.
+  var at = 0
+  while at + 1 < @head(node).size and @head(@child(node, at + 1)).floor.time <= clock {
+    first = first.earlier(@summary_of(@child(node, at), tasks).urgent_rank(tasks))
+    at += 1
+  }
+
+  // allow(deep-input): Each recursion in this file makes one call for a level, of at most ten.
+  first.earlier(@first_eligible_below(@child(node, at), tasks, clock))
+}
+
+fn Forest.earliest_start_below(self, node: Node, tasks: [Task], rank: Rank) -> VirtualTime {
+  claim terminates
+
+  var earliest = far_future
+  head = @head(node)
+  if not head.is_stale and not head.summary.urgent_rank(tasks).is_before(rank) { return earliest }
+
+  if node.height == 0 {
+    for slot in @slots(node) {
+      if deadline_rank(tasks, slot).is_before(rank) {
+        earliest = min(earliest, tasks[slot].start())
+      }
+    }
+
+    return earliest
+  }
+
+  for at in 0..Int(head.size) {
+    earliest = @earliest_start_below(@child(node, at), tasks, rank)
+    if earliest != far_future { break }
+  }
+
+  earliest
+}
+
+fn Forest.summary_of(self, node: Node, tasks: [Task]) -> Summary {
+  head = @head(node)
+  if head.is_stale { @summarize(node, tasks) } else { head.summary }
+}
+
+fn Forest.summarize(self, node: Node, tasks: [Task]) -> Summary {
+  claim terminates
+
+  var summary = empty_summary
+  if node.height == 0 {
+    for slot in @slots(node) { summary.include(Summary.of(tasks, slot), tasks) }
+  } else {
+    for at in 0..Int(@head(node).size) {
+      summary.include(@summary_of(@child(node, at), tasks), tasks)
+    }
+  }
+
+  summary
+}
+
+fn Forest.update_summary(edit self, node: Node, tasks: [Task]) {
+  summary = @summarize(node, tasks)
+  edit head = @head(node)
+  head.summary = summary
+  head.is_stale = false
+}
+
+// Finds the child whose range has this rank.
+inline fn Forest.position_for(self, parent: Node, rank: Rank) -> Size {
+  key = key_of(rank.time)
+  branch = @branches[parent.link]
+  at = (masks.bitmask_x32(k => branch.keys[k] <= key) >> 1).count_ones()
+  if branch.keys[at] == key { @position_among_ties(parent, rank, at) } else { at }
+}
+
+fn Forest.position_among_ties(self, parent: Node, rank: Rank, last: Size) -> Size {
+  hint.no_inline()
+
+  // Equal tasks take turns in order of slot, so the last child is the likeliest.
+  var low: Size = 0, high = last, middle = last
+  while low < high {
+    if rank.is_before(@head(@child(parent, middle)).floor) {
+      high = middle - 1
+    } else {
+      low = middle
+    }
+
+    middle = (low + high + 1) / 2
+  }
+
+  low
+}
+
+// Splits the full leaf that has this rank, and each node above it that fills up.
+simd fn Forest.split_path(edit self, order: Order, tasks: [Task], rank: Rank) {
+  root = @trees[Int(order)].root
+  if root.height > 0 { @split_below(root, order, tasks, rank) }
+  if not @is_full(root) { return }
+
+  above = @claim_node(root.height + 1)
+  @add_child(above, 0, root)
+  @split_child(above, 0, order, tasks)
+  @update_summary(above, tasks)
+  @trees[Int(order)].root = above
+}
+
+simd fn Forest.split_below(edit self, parent: Node, order: Order, tasks: [Task], rank: Rank) {
+  claim terminates
+
+  at = @position_for(parent, rank)
+  child = @child(parent, at)
+  if child.height > 0 { @split_below(child, order, tasks, rank) }
+  if @is_full(child) { @split_child(parent, at, order, tasks) }
+}
+
+simd fn Forest.split_child(edit self, parent: Node, at: Size, order: Order, tasks: [Task]) {
+  first = @child(parent, at)
+  second = @claim_node(first.height)
+  if first.height == 0 {
+    @leaves.edit_two(first.link, second.link, (left, right) => left.split(edit right, order, tasks))
+  } else {
+    kept = @head(first).size / 2
+    @branches.edit_two(first.link, second.link, (left, right) => left.move_to(edit right, kept))
+    floor = @head(@child(second, 0)).floor
+    @head(second).floor = floor
+  }
+
+  @update_summary(first, tasks)
+  @update_summary(second, tasks)
+  @add_child(parent, at + 1, second)
+}
+
+// Moves the later half of the tasks to an empty leaf.
+inline fn Leaf.split(edit self, edit right: Leaf, order: Order, tasks: [Task]) {
+  size = Int(@head.size)
+  half = size / 2
+  var keys = [no_key; full_leaf]
+  for at in 0..size { keys[at] = key_of(order.rank(tasks, @slots[at]).time) }
+
+  // Counting the keys before each one sorts them with no branches.
+  var places = [0; full_leaf]
+  for key in keys {
+    for k in 0..full_leaf { places[k] += Int(key < keys[k]) }
+  }
+
+  var taken: u32 = 0
+  for k in 0..full_leaf { taken |= u32(1) << (places[k] & 31) }
+
+  if (~taken).trailing_zeros() >= size {
+    slots = copy @slots
+    for at in 0..size { @slots[places[at]] = slots[at] }
+  } else {
+    @sort_exactly(order, tasks)
+  }
+
+  right.slots[..size - half].copy_from(@slots[half..size])
+  right.head.size = u32(size - half)
+  right.head.floor = order.rank(tasks, right.slots[0])
+  @head.size = u32(half)
+}
+
+// An insertion sort, since tasks whose keys are equal have mostly come in order.
+fn Leaf.sort_exactly(edit self, order: Order, tasks: [Task]) {
+  for next in 1..Int(@head.size) {
+    rank = order.rank(tasks, @slots[next])
+    var at = next
+    while at > 0 and rank.is_before(order.rank(tasks, @slots[at - 1])) {
+      @slots[at] = @slots[at - 1]
+      at -= 1
+    }
+
+    @slots[at] = rank.slot
+  }
+}
+
+// Moves the children from position `from` on to the end of another branch.
+fn Branch.move_to(edit self, edit other: Branch, from: Size) {
+  (start, end) = (Int(other.head.size), other.head.size + @head.size - from)
+  other.keys[start..end].copy_from(@keys[from..@head.size])
+  other.children[start..end].copy_from(@children[from..@head.size])
+  other.head.size = u32(end)
+  @keys[from..].fill(no_key)
+  @head.size = u32(from)
+}
+
+simd fn Forest.remove_below(
+  edit self,
+  node: Node,
+  order: Order,
+  tasks: [Task],
+  rank: Rank,
+) -> Bool {
+  claim terminates
+
+  if node.height == 0 {
+    at = @slots(node).find(rank.slot) else return false
+    edit leaf = @leaves[node.link]
+    leaf.head.size -= 1
+    leaf.slots[at] = leaf.slots[leaf.head.size]
+    if leaf.head.summary.depends_on(Summary.of(tasks, rank.slot)) { @update_summary(node, tasks) }
+    return true
+  }
+
+  at = @position_for(node, rank)
+  child = @child(node, at)
+  before = @head(child).summary
+  if not @remove_below(child, order, tasks, rank) { return false }
+
+  has_changed = @head(child).is_stale or @head(child).summary != before
+  if has_changed and not @head(node).is_stale {
+    if @head(node).summary.depends_on(Summary.of(tasks, rank.slot)) { @update_summary(node, tasks) }
+  }
+
+  @refill_child(node, at, order, tasks)
+  true
+}
+
+fn Forest.detach_first_leaf(edit self, parent: Node, order: Order, tasks: [Task]) -> Link {
+  claim terminates
+
+  @head(parent).is_stale = true
+  child = @child(parent, 0)
+  if child.height == 0 {
+    @remove_child(parent, 0)
+    return child.link
+  }
+
+  link = @detach_first_leaf(child, order, tasks)
+  @refill_child(parent, 0, order, tasks)
+  link
+}
+
+// Merges a child that's too small with a neighbor, or with half of one if they wouldn't fit.
+fn Forest.refill_child(edit self, parent: Node, at: Size, order: Order, tasks: [Task]) {
+  child = @child(parent, at)
+  (least, full) = if child.height == 0 { (min_leaf, full_leaf) } else { (min_branch, full_branch) }
+  if @head(child).size >= least { return }
+
+  neighbor = if at == 0 { 1 } else { at - 1 }
+  is_crowded = @head(child).size + @head(@child(parent, neighbor)).size >= full
+  if is_crowded { @split_child(parent, neighbor, order, tasks) }
+  @merge_children(parent, if at == 0 or is_crowded { at } else { neighbor }, tasks)
+}
+
+// Merges the children at `at` and `at + 1`.
+fn Forest.merge_children(edit self, parent: Node, at: Size, tasks: [Task]) {
+  first = @child(parent, at)
+  second = @child(parent, at + 1)
+  if first.height == 0 {
+    @leaves.edit_two(first.link, second.link, (left, right) => {
+      size = left.head.size + right.head.size
+      left.slots[left.head.size..size].copy_from(right.slots[..right.head.size])
+      left.head.size = size
+    })
+  } else {
+    @branches.edit_two(first.link, second.link, (left, right) => right.move_to(edit left, 0))
+  }
+
+  @update_summary(first, tasks)
+  @remove_child(parent, at + 1)
+  @release(second)
+}
+
+// Drops a root that has only one child, and notices when a tree has become empty.
+fn Forest.trim(edit self, order: Order) {
+  root = @trees[Int(order)].root
+  size = @head(root).size
+  if size == 0 { @trees[Int(order)].floor = last_rank }
+  if size == 1 and root.height > 0 {
+    child = @child(root, 0)
+    @trees[Int(order)].root = child
+    @release(root)
+  }
+}
+
+fn Forest.add_child(edit self, parent: Node, at: Size, child: Node) {
+  key = key_of(@head(child).floor.time)
+  edit branch = @branches[parent.link]
+  branch.keys.copy_items(at, at + 1, branch.head.size - at)
+  branch.children.copy_items(at, at + 1, branch.head.size - at)
+  branch.keys[at] = key
+  branch.children[at] = child.link
+  branch.head.size += 1
+}
+
+fn Forest.remove_child(edit self, parent: Node, at: Size) {
+  edit branch = @branches[parent.link]
+  branch.head.size -= 1
+  branch.keys.copy_items(at + 1, at, branch.head.size - at)
+  branch.children.copy_items(at + 1, at, branch.head.size - at)
+  branch.keys[branch.head.size] = no_key
+}
+
+fn Forest.claim_node(edit self, height: u32) -> Node {
+  if height == 0 {
+    link = @unused_leaf
+    @unused_leaf = @leaves[link].slots[0]
+    @leaves[link].head = Head {}
+    return leaf_at(link)
+  }
+
+  link = @unused_branch
+  @unused_branch = @branches[link].children[0]
+  @branches[link] = Branch {}
+  Node { link, height }
+}
+
+fn Forest.release(edit self, node: Node) {
+  if node.height == 0 {
+    @leaves[node.link].slots[0] = replace(edit @unused_leaf, node.link)
+  } else {
+    @branches[node.link].children[0] = replace(edit @unused_branch, node.link)
+  }
+}
+
+fn Forest.first_leaf(self, root: Node) -> Link {
+  var node = root
+  while node.height > 0 { node = @child(node, 0) }
+  node.link
+}
+
+fn Forest.is_full(self, node: Node) -> Bool {
+  @head(node).size == if node.height == 0 { full_leaf } else { full_branch }
+}
+
+inline fn Forest.head(self, node: Node) -> edit Head {
+  if node.height == 0 { @leaves[node.link].head } else { @branches[node.link].head }
+}
+
+inline fn Forest.child(self, parent: Node, at: Size) -> Node {
+  Node { link: @branches[parent.link].children[at], height: parent.height - 1 }
+}
+
+inline fn Forest.slots(self, node: Node) -> [u32] {
+  leaf = @leaves[node.link]
+  leaf.slots[..leaf.head.size]
+}
+
+fn leaf_at(link: Link) -> Node { Node { link, height: 0 } }
