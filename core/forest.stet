@@ -177,7 +177,7 @@ fn Forest.first_eligible_below(self, node: Node, tasks: [Task], clock: VirtualTi
     at += 1
   }
 
-  // allow(deep-input): Each recursion in this file makes one call for a level, of at most ten.
+  // allow(deep-input): There's one call for each level, and 2^32 tasks make at most ten.
   first.earlier(@first_eligible_below(@child(node, at), tasks, clock))
 }
 
@@ -199,6 +199,7 @@ fn Forest.earliest_start_below(self, node: Node, tasks: [Task], rank: Rank) -> V
   }
 
   for at in 0..Int(head.size) {
+    // allow(deep-input): There's one call for each level.
     earliest = @earliest_start_below(@child(node, at), tasks, rank)
     if earliest != far_future { break }
   }
@@ -208,6 +209,7 @@ fn Forest.earliest_start_below(self, node: Node, tasks: [Task], rank: Rank) -> V
 
 fn Forest.summary_of(self, node: Node, tasks: [Task]) -> Summary {
   head = @head(node)
+  // allow(deep-input): There's one call for each level.
   if head.is_stale { @summarize(node, tasks) } else { head.summary }
 }
 
@@ -277,6 +279,7 @@ simd fn Forest.split_below(edit self, parent: Node, order: Order, tasks: [Task],
 
   at = @position_for(parent, rank)
   child = @child(parent, at)
+  // allow(deep-input): There's one call for each level.
   if child.height > 0 { @split_below(child, order, tasks, rank) }
   if @is_full(child) { @split_child(parent, at, order, tasks) }
 }
@@ -372,6 +375,7 @@ simd fn Forest.remove_below(
   at = @position_for(node, rank)
   child = @child(node, at)
   before = @head(child).summary
+  // allow(deep-input): There's one call for each level.
   if not @remove_below(child, order, tasks, rank) { return false }
 
   has_changed = @head(child).is_stale or @head(child).summary != before
@@ -393,6 +397,7 @@ fn Forest.detach_first_leaf(edit self, parent: Node, order: Order, tasks: [Task]
     return child.link
   }
 
+  // allow(deep-input): There's one call for each level.
   link = @detach_first_leaf(child, order, tasks)
   @refill_child(parent, 0, order, tasks)
   link

@@ -1,0 +1,204 @@
+// The tasks that are waiting to run, and the choice among them.
+//
+// The few that may be chosen soon are in the front, and the rest are in two trees: by deadline if
+// they were eligible when they went in, and by start if not. The front is restocked from the low
+// end of each tree as the clock moves on, so a choice seldom has to look beyond it.
+//
+// A choice only restocks a little, so that its time is logarithmic even when a crowd becomes
+// eligible at once. It then finds the rest of the crowd by the summaries in the tree by start.
+
+import hint
+import ./forest { Forest, Order, full_leaf }
+import ./front { Front, Offset, Urgency, beyond, for_each_lane }
+import ./ranks { Rank, last_rank }
+import ./tasks { Task }
+import ./units { Slice, VirtualTime, Weight, far_future }
+
+pub type Waiting {
+  front: Front,
+  forest: Forest,
+  // No task in the tree by start is before the first of these, and none in the tree by deadline is
+  // before the second.
+  start_limit: Offset = beyond,
+  urgency_limit: Urgency = beyond,
+  // When to take more from the tree by start. It's never after start_limit.
+  restock_at: Offset = beyond,
+}
+
+pub data Choice {
+  slot: u32,
+  // A turn is spare if every task was in debt when it was chosen.
+  is_spare: Bool,
+  // No task with an earlier deadline becomes eligible in less virtual time than this.
+  unrivaled_for: Int,
+  // Whether one does then.
+  is_exact: Bool,
+}
+
+pub fn Waiting.new() -> Waiting { Waiting { front: Front.new(), forest: Forest.new() } }
+
+// Makes room for this many tasks in all.
+pub fn Waiting.reserve(edit self, count: Size) { @forest.reserve(count) }
+
+pub inline fn Waiting.is_empty(self) -> Bool {
+  @front.taken == 0 and @forest.is_empty(:by_start) and @forest.is_empty(:by_deadline)
+}
+
+// The task mustn't change until it's removed or chosen, and the clock mustn't ever go back.
+pub inline fn Waiting.insert(edit self, tasks: [Task], slot: u32, clock: VirtualTime) {
+  task = tasks[slot]
+  if task.start() > clock {
+    if @front.offset(task.start()) > @start_limit or @front.is_full() {
+      return @store(:by_start, tasks, slot)
+    }
+  } else if @front.urgency(task.deadline()) > @urgency_limit or @front.is_full() {
+    return @store(:by_deadline, tasks, slot)
+  }
+
+  @front.add(tasks, slot)
+}
+
+pub simd fn Waiting.remove(edit self, tasks: [Task], slot: u32) {
+  if @front.lane_of(slot) is some(lane) {
+    _ = @front.remove(lane)
+  } else if not @forest.remove(:by_start, tasks, slot) {
+    if not @forest.remove(:by_deadline, tasks, slot) { panic("the task is waiting") }
+  }
+}
+
+// Removes the task whose deadline is first among those that are eligible. If none is, the choice is
+// among those that will be first.
+pub inline fn Waiting.choose(edit self, tasks: [Task], clock: VirtualTime) -> Choice? {
+  if @front.needs_new_base(clock) { @move_base(tasks, clock) }
+  now = @front.offset(clock)
+  if now >= @restock_at { @restock_by_start(tasks, now) }
+
+  var scan = @front.scan(now)
+  if scan.urgency - scan.lane() > @urgency_limit {
+    @restock_by_deadline(tasks, now)
+    scan = @front.scan(now)
+  }
+
+  if scan.is_close | (scan.urgency >= @urgency_limit) | (now >= @start_limit) {
+    return @choose_exactly(tasks, clock)
+  }
+
+  Choice {
+    slot: @front.remove(scan.lane()),
+    is_spare: false,
+    unrivaled_for: min(scan.overtaken_at, @start_limit) - now,
+    is_exact: scan.overtaken_at < @start_limit,
+  }
+}
+
+// The earliest start among the tasks whose deadlines rank before a chosen task's, or far_future if
+// there's none.
+pub fn Waiting.overtaken_at(self, tasks: [Task], chosen: Rank) -> VirtualTime {
+  min(@front.earliest_start_before(tasks, chosen), @forest.earliest_start_before(tasks, chosen))
+}
+
+// When a task will next be eligible, or far_future if none is waiting. If one is eligible already,
+// this is only some time that's no later than `clock`.
+pub fn Waiting.earliest_start(self, tasks: [Task], clock: VirtualTime) -> VirtualTime {
+  if not @forest.is_empty(:by_deadline) { return clock }
+  @overtaken_at(tasks, last_rank)
+}
+
+pub fn Waiting.shortest_slice(self, tasks: [Task]) -> Slice {
+  var shortest = @front.least(tasks, Int.max_value(), task => task.slice)
+  for order in Order.all {
+    shortest = min(shortest, @forest.summary(order, tasks).shortest_slice)
+  }
+
+  shortest
+}
+
+pub fn Waiting.heaviest(self, tasks: [Task]) -> Weight {
+  var heaviest = -@front.least(tasks, -1, task => -Int(task.weight))
+  for order in Order.all {
+    heaviest = max(heaviest, @forest.summary(order, tasks).heaviest)
+  }
+
+  heaviest
+}
+
+simd fn Waiting.choose_exactly(edit self, tasks: [Task], clock: VirtualTime) -> Choice? {
+  if @is_empty() { return none }
+
+  var first = @first_eligible(tasks, clock)
+  if @forest.floor(:by_deadline).is_before(first) {
+    @restock_by_deadline(tasks, @front.offset(clock))
+    first = @first_eligible(tasks, clock)
+  }
+
+  is_spare = first == last_rank
+  if is_spare {
+    first = @first_eligible(tasks, @earliest_start(tasks, clock))
+  }
+
+  @remove(tasks, first.slot)
+  Choice { slot: first.slot, is_spare, unrivaled_for: 1, is_exact: false }
+}
+
+// This leaves out the tree by deadline.
+fn Waiting.first_eligible(self, tasks: [Task], clock: VirtualTime) -> Rank {
+  @front.first_eligible(tasks, clock).earlier(@forest.first_eligible(tasks, clock))
+}
+
+simd fn Waiting.store(edit self, order: Order, tasks: [Task], slot: u32) {
+  @forest.insert(order, tasks, slot)
+  if @forest.floor(order).slot == slot { @update_limits() }
+}
+
+simd fn Waiting.restock_by_start(edit self, tasks: [Task], now: Offset) {
+  @make_room(tasks, now)
+  from = max(@start_limit, now)
+  @forest.take_first(:by_start, tasks, slot => @front.add(tasks, slot))
+  @restock_at = beyond
+  @update_limits()
+
+  // Half of these tasks will still be ahead, so a chosen task's next rival is likely to be here.
+  if from < @start_limit < beyond { @restock_at = from + (@start_limit - from) / 2 }
+}
+
+simd fn Waiting.restock_by_deadline(edit self, tasks: [Task], now: Offset) {
+  @make_room(tasks, now)
+  @forest.take_first(:by_deadline, tasks, slot => @front.add(tasks, slot))
+  @update_limits()
+}
+
+// Makes room in the front for a leaf.
+inline fn Waiting.make_room(edit self, tasks: [Task], now: Offset) {
+  if @front.room() >= full_leaf { return }
+
+  // Some tasks have only passed through on their way from one tree to the other.
+  eligible = @front.eligible(now)
+  for_each_lane(eligible & @front.no_more_urgent_than(@urgency_limit), lane => {
+    slot = @front.remove(lane)
+    @store(:by_deadline, tasks, slot)
+  })
+
+  while @front.room() < full_leaf {
+    ahead = @front.taken & ~eligible
+    if 2 * ahead.count_ones() > @front.taken.count_ones() {
+      slot = @front.remove(@front.last_to_start(ahead))
+      @store(:by_start, tasks, slot)
+    } else {
+      slot = @front.remove(@front.least_urgent(@front.taken & eligible))
+      @store(:by_deadline, tasks, slot)
+    }
+  }
+}
+
+fn Waiting.move_base(edit self, tasks: [Task], base: VirtualTime) {
+  hint.no_inline()
+  @front.move_base(tasks, base)
+  @restock_at = beyond
+  @update_limits()
+}
+
+inline fn Waiting.update_limits(edit self) {
+  @start_limit = @front.offset(@forest.floor(:by_start).time)
+  @urgency_limit = @front.urgency(@forest.floor(:by_deadline).time)
+  @restock_at = min(@restock_at, @start_limit)
+}
