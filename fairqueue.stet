@@ -6,10 +6,11 @@
 pub module
 
 import ./core/naps { Instant, Nap }
+import ./core/ranks { deadline_rank }
 import ./core/shares { CatchUp, Share, VirtualClock }
 import ./core/tasks { Task }
-import ./core/tree { Rank, Request, Tree }
-import ./core/units { FineTime, VirtualTime, floor_nanos }
+import ./core/units { FineTime, floor_nanos }
+import ./core/waiting { Choice, Waiting }
 
 pub type Nanos = units.Nanos
 pub type Slice = units.Slice
@@ -51,12 +52,24 @@ type Runner {
   is_spare: Bool,
 }
 
+// No runnable task's slice is shorter than `slice`. If a task that had it has gone, there may be
+// none that's as short.
+type Shortest { slice: Slice = Int.max_value(), is_exact: Bool = true }
+
+inline fn Shortest.add(edit self, slice: Slice) {
+  @is_exact |= slice <= @slice
+  @slice = min(@slice, slice)
+}
+
+inline fn Shortest.remove(edit self, slice: Slice) { @is_exact &= slice != @slice }
+
 pub type RunQueue {
   tasks: List<Task>,
   first_vacant: u32?,
   // Holds every runnable task except the runner.
-  waiting: Tree,
+  waiting: Waiting,
   runner: Runner?,
+  shortest: Shortest,
   clock: VirtualClock,
   pub readonly elapsed: Nanos,
   pub readonly charged_to_removed: Nanos,
@@ -87,8 +100,9 @@ pub fn RunQueue.new() -> RunQueue {
   RunQueue {
     tasks: [],
     first_vacant: none,
-    waiting: Tree.new(),
+    waiting: Waiting.new(),
     runner: none,
+    shortest: Shortest {},
     clock: VirtualClock.new(),
     elapsed: 0,
     charged_to_removed: 0,
@@ -112,6 +126,7 @@ pub fn RunQueue.add(
 
   @first_vacant = task.next_vacant()
   task.slice = slice
+  @shortest.add(slice)
   share = @clock.join(weight, 0)
   @enqueue(slot, share, slice)
   @id_of(slot)
@@ -153,12 +168,13 @@ pub fn RunQueue.sleep(edit self, id: TaskId) fails QueueError {
     @dequeue(slot)
   }
 
+  @shortest.remove(@tasks[slot].slice)
   lag = @clock.leave(share)
   @tasks[slot].sleep(Nap.new(share.weight, lag, @now()))
 }
 
 // Makes a task runnable, with a new slice and the lag that it has left. Does nothing if it's awake.
-pub fn RunQueue.wake(edit self, id: TaskId) fails QueueError {
+pub simd fn RunQueue.wake(edit self, id: TaskId) fails QueueError {
   claim never allocates
   tested claim fails == not (old self).has(id)
   tested claim every other: TaskId { other == id or @nap(other) == (old self).nap(other) }
@@ -168,6 +184,7 @@ pub fn RunQueue.wake(edit self, id: TaskId) fails QueueError {
   if not task.is_asleep() { return }
 
   slice = task.slice
+  @shortest.add(slice)
   share = @clock.join(task.weight, task.nap().lag_at(@now()))
   @enqueue(slot, share, slice)
 }
@@ -202,6 +219,11 @@ pub fn RunQueue.set_slice(edit self, id: TaskId, slice: Slice) fails QueueError 
   tested claim every other: TaskId { other == id or @nap(other) == (old self).nap(other) }
 
   slot = @slot_of(id)
+  if not @tasks[slot].is_asleep() {
+    @shortest.remove(@tasks[slot].slice)
+    @shortest.add(slice)
+  }
+
   if @tasks[slot].state is :waiting {
     share = @dequeue(slot)
     @tasks[slot].slice = slice
@@ -215,7 +237,7 @@ pub fn RunQueue.set_slice(edit self, id: TaskId, slice: Slice) fails QueueError 
 
 // Chooses who runs from now on, or returns none if no task is runnable. Call it when a turn is
 // over, and after reporting any change to the tasks. It may choose the same task again.
-pub fn RunQueue.pick(edit self) -> Turn? {
+pub simd fn RunQueue.pick(edit self) -> Turn? {
   claim never allocates
   tested claim every id: TaskId { @nap(id) == (old self).nap(id) }
 
@@ -224,28 +246,25 @@ pub fn RunQueue.pick(edit self) -> Turn? {
     @enqueue(runner.slot, runner.share, length)
   }
 
-  if @waiting.is_empty() { return none }
+  if not @shortest.is_exact {
+    @shortest = Shortest { slice: @waiting.shortest_slice(@tasks, @shortest.slice) }
+  }
 
-  // If nobody is eligible, the choice is among those who will be first.
-  runnable = @waiting.summary
-  choice = @waiting.first_eligible(max(@clock.reading, runnable.earliest_start))
-    else panic("some request has the earliest start")
-
-  @waiting.remove(choice.rank)
-  edit task = @tasks[choice.rank.slot]
+  choice = try @waiting.choose(@tasks, @clock.reading)
+  task = @tasks[choice.slot]
   if task.state is not :waiting { panic("only a waiting task is chosen") }
 
   runner = Runner {
-    slot: choice.rank.slot,
+    slot: choice.slot,
     share: task.share(),
     remaining: task.remaining(),
-    is_spare: runnable.earliest_start > @clock.reading,
+    is_spare: choice.is_spare,
   }
 
-  task.run()
+  length = @turn_length(runner, choice)
+  @tasks[choice.slot].run()
   @runner = runner
-  length = @turn_length(runner, choice.overtaken_at, runnable.shortest_slice)
-  Turn { task: @id_of(choice.rank.slot), length }
+  Turn { task: @id_of(choice.slot), length }
 }
 
 // Reports that time has passed. All of it is charged to the running task, even past the end of its
@@ -269,7 +288,12 @@ pub fn RunQueue.advance(edit self, length: Nanos) fails QueueError {
     return
   }
 
-  catch_up = catch_up_for(runner, @waiting)
+  catch_up = if runner.is_spare {
+    catch_up_for(runner.share.weight, @waiting, @tasks, @clock)
+  } else {
+    none
+  }
+
   @clock.charge(edit runner.share, length, catch_up)
   runner.remaining = max(runner.remaining - length, 0)
   @tasks[runner.slot].charged += length
@@ -297,7 +321,7 @@ fn RunQueue.add_slot(edit self) -> u32 {
   if @tasks.size >= max_slots { fail QueueError.too_many_tasks }
 
   @tasks.push(Task.new())
-  @waiting.add_slot()
+  @waiting.reserve(@tasks.size)
   u32(@tasks.size - 1)
 }
 
@@ -305,35 +329,34 @@ fn RunQueue.is_taken(self, slot: u32) -> Bool {
   slot < @tasks.size and @tasks[slot].state is not :vacant
 }
 
-fn RunQueue.enqueue(edit self, slot: u32, share: Share, length: Nanos) {
-  edit task = @tasks[slot]
-  task.wait(share, length)
-  rank = Rank { deadline: task.deadline(), slot }
-  @waiting.insert(Request { rank, start: task.start(), weight: task.weight, slice: task.slice })
+inline fn RunQueue.enqueue(edit self, slot: u32, share: Share, length: Nanos) {
+  @tasks[slot].wait(share, length)
+  @waiting.insert(@tasks, slot, @clock.reading)
 }
 
 fn RunQueue.dequeue(edit self, slot: u32) -> Share {
-  @waiting.remove(Rank { deadline: @tasks[slot].deadline(), slot })
+  @waiting.remove(@tasks, slot)
   @tasks[slot].share()
 }
 
 // A turn ends early when a task with a better claim becomes eligible, or else a long slice would
 // hold up the short ones. It isn't cut below the shortest slice that any runnable task asks for,
 // since finer turns would cost switches that nobody wants.
-fn RunQueue.turn_length(
-  self,
-  runner: Runner,
-  overtaken_at: VirtualTime,
-  shortest_slice: Slice,
-) -> Nanos {
-  if runner.remaining <= shortest_slice { return runner.remaining }
+inline fn RunQueue.turn_length(self, runner: Runner, choice: Choice) -> Nanos {
+  least = min(@shortest.slice, runner.remaining)
+  length = max(@clock.time_to_move(choice.unrivaled_for, runner.remaining), least)
+  is_settled = (choice.is_exact | (length == runner.remaining)) & (not choice.is_spare)
+  if is_settled { length } else { max(@unrivaled_time(runner), least) }
+}
 
-  uncontested = match catch_up_for(runner, @waiting) {
-    some(stretch) => @clock.time_to_catch_up(stretch, runner.remaining)
-    none => @clock.time_until(overtaken_at, runner.remaining)
+fn RunQueue.unrivaled_time(self, runner: Runner) -> Nanos {
+  if runner.is_spare {
+    stretch = catch_up_for(runner.share.weight, @waiting, @tasks, @clock)
+    return @clock.time_to_catch_up(stretch, runner.remaining)
   }
 
-  max(uncontested, shortest_slice)
+  overtaken_at = @waiting.overtaken_at(@tasks, deadline_rank(@tasks, runner.slot))
+  @clock.time_until(overtaken_at, runner.remaining)
 }
 
 fn RunQueue.exact_lag(self, slot: u32) -> FineTime {
@@ -359,11 +382,11 @@ fn RunQueue.slot_of(self, id: TaskId) -> u32 {
   id.slot
 }
 
-fn catch_up_for(runner: Runner, waiting: Tree) -> CatchUp? {
-  if not runner.is_spare { return none }
-
-  others = waiting.summary
-  CatchUp { until: others.earliest_start, heaviest: max(others.heaviest, runner.share.weight) }
+fn catch_up_for(weight: Weight, waiting: Waiting, tasks: [Task], clock: VirtualClock) -> CatchUp {
+  CatchUp {
+    until: waiting.earliest_start(tasks, clock.reading),
+    heaviest: max(waiting.heaviest(tasks), weight),
+  }
 }
 
 // The nap that a task is in, for the laws in proved.stet.

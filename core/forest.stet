@@ -209,6 +209,7 @@ fn Forest.earliest_start_below(self, node: Node, tasks: [Task], rank: Rank) -> V
 
 fn Forest.summary_of(self, node: Node, tasks: [Task]) -> Summary {
   head = @head(node)
+
   // allow(deep-input): There's one call for each level.
   if head.is_stale { @summarize(node, tasks) } else { head.summary }
 }
@@ -279,6 +280,7 @@ simd fn Forest.split_below(edit self, parent: Node, order: Order, tasks: [Task],
 
   at = @position_for(parent, rank)
   child = @child(parent, at)
+
   // allow(deep-input): There's one call for each level.
   if child.height > 0 { @split_below(child, order, tasks, rank) }
   if @is_full(child) { @split_child(parent, at, order, tasks) }
@@ -375,6 +377,7 @@ simd fn Forest.remove_below(
   at = @position_for(node, rank)
   child = @child(node, at)
   before = @head(child).summary
+
   // allow(deep-input): There's one call for each level.
   if not @remove_below(child, order, tasks, rank) { return false }
 

@@ -3,9 +3,9 @@
 
 import hint
 import masks
-import ./ranks { Rank, Summary, deadline_rank, empty_summary, last_rank }
+import ./ranks { Rank, deadline_rank, last_rank }
 import ./tasks { Task }
-import ./units { VirtualTime, far_future }
+import ./units { Slice, VirtualTime, Weight, far_future }
 
 pub const lanes = 64
 const row_size = 8
@@ -111,12 +111,20 @@ pub inline fn Front.scan(self, now: Offset) -> Scan {
   for row in 0..lanes / row_size {
     for k in 0..row_size {
       at = row * row_size + k
-      earliest[k] = if @urgencies[at] < urgency { min(earliest[k], @starts[at]) } else { earliest[k] }
+      earliest[k] = if @urgencies[at] < urgency {
+        min(earliest[k], @starts[at])
+      } else {
+        earliest[k]
+      }
     }
   }
 
   close = masks.bitmask_x64(k => (@urgencies[k] | lane_mask) == (urgency | lane_mask))
-  Scan { urgency, overtaken_at: least_of(earliest), is_close: masks.clear_first_set_bit(close) != 0 }
+  Scan {
+    urgency,
+    overtaken_at: least_of(earliest),
+    is_close: masks.clear_first_set_bit(close) != 0,
+  }
 }
 
 // Among some lanes, finds the least urgent task and the one that starts last, as near as a lane can
@@ -147,10 +155,21 @@ pub fn Front.earliest_start_before(self, tasks: [Task], rank: Rank) -> VirtualTi
   earliest
 }
 
-pub inline fn Front.least<T: Ordered + Copy>(self, tasks: [Task], most: T, of: fn(Task) -> T) -> T {
-  var least = most
-  for_each_lane(@taken, lane => { least = min(least, of(tasks[@slots[lane]])) })
-  least
+// Stops looking when it finds `at_least`.
+pub fn Front.shortest_slice(self, tasks: [Task], at_least: Slice) -> Slice {
+  var shortest = Int.max_value(), left = @taken
+  while left != 0 and shortest > at_least {
+    shortest = min(shortest, tasks[@slots[masks.first_set_bit(left)]].slice)
+    left = masks.clear_first_set_bit(left)
+  }
+
+  shortest
+}
+
+pub fn Front.heaviest(self, tasks: [Task]) -> Weight {
+  var heaviest: Weight = 1
+  for_each_lane(@taken, lane => { heaviest = max(heaviest, tasks[@slots[lane]].weight) })
+  heaviest
 }
 
 inline fn Front.fill(edit self, lane: Lane, tasks: [Task], slot: u32) {

@@ -22,7 +22,7 @@ pub inline fn Share.start_and_excess(self) -> (VirtualTime, Int) {
 }
 
 // The virtual time by which the task will have earned a turn of this length.
-pub fn Share.deadline(self, length: Nanos) -> VirtualTime {
+pub inline fn Share.deadline(self, length: Nanos) -> VirtualTime {
   @origin + ceil_div(@spent + to_fine(length), @weight)
 }
 
@@ -41,11 +41,11 @@ pub fn VirtualClock.new() -> VirtualClock {
   VirtualClock { reading: 0, total_weight: 0, total_lag: 0 }
 }
 
-pub fn VirtualClock.lag(self, share: Share) -> FineTime {
+pub inline fn VirtualClock.lag(self, share: Share) -> FineTime {
   (@reading - share.origin) * share.weight - share.spent
 }
 
-pub fn VirtualClock.join(edit self, weight: Weight, lag: FineTime) -> Share {
+pub inline fn VirtualClock.join(edit self, weight: Weight, lag: FineTime) -> Share {
   tested claim @lag(result) == lag and @reading == old @reading
 
   @total_weight += weight
@@ -54,7 +54,7 @@ pub fn VirtualClock.join(edit self, weight: Weight, lag: FineTime) -> Share {
 }
 
 // Returns the lag that the task leaves with.
-pub fn VirtualClock.leave(edit self, share: Share) -> FineTime {
+pub inline fn VirtualClock.leave(edit self, share: Share) -> FineTime {
   tested claim result == @lag(share) and @reading == old @reading
 
   lag = @lag(share)
@@ -64,7 +64,12 @@ pub fn VirtualClock.leave(edit self, share: Share) -> FineTime {
 }
 
 // Charges a task for the time that it ran, and shares that time among the runnable tasks.
-pub fn VirtualClock.charge(edit self, edit runner: Share, length: Nanos, catch_up: CatchUp?) {
+pub inline fn VirtualClock.charge(
+  edit self,
+  edit runner: Share,
+  length: Nanos,
+  catch_up: CatchUp?,
+) {
   tested claim @reading >= old @reading
 
   var unshared = to_fine(length)
@@ -95,10 +100,14 @@ pub fn VirtualClock.time_until(self, target: VirtualTime, limit: Nanos) -> Nanos
 
   // A step is rounded up, so the last one takes only a single unit of time.
   earned = (target - @reading - 1).checked_mul(@total_weight) else return limit
-  if earned >= to_fine(limit) { return limit }
+  if earned >= to_fine(limit) { limit } else { @time_to_earn(earned + 1, limit) }
+}
 
-  needed = earned + 1
-  ceil_nanos(min(needed + @total_lag.clamp(0, needed), to_fine(limit)))
+// The same, for a reading that's this far ahead.
+pub inline fn VirtualClock.time_to_move(self, distance: Int, limit: Nanos) -> Nanos {
+  require distance > 0
+
+  @time_to_earn(i128(distance - 1) * @total_weight + 1, limit)
 }
 
 // The same, for the end of a stretch of catching up.
@@ -109,7 +118,11 @@ pub fn VirtualClock.time_to_catch_up(self, stretch: CatchUp, limit: Nanos) -> Na
   ceil_nanos(min(needed, to_fine(limit)))
 }
 
-fn VirtualClock.step(edit self, step: VirtualTime, served: FineTime) {
+inline fn VirtualClock.time_to_earn(self, needed: FineTime, limit: Nanos) -> Nanos {
+  ceil_nanos(min(needed + @total_lag.clamp(0, needed), to_fine(limit)))
+}
+
+inline fn VirtualClock.step(edit self, step: VirtualTime, served: FineTime) {
   @reading += step
   @total_lag += step * @total_weight - served
 }

@@ -104,8 +104,11 @@ pub fn Waiting.earliest_start(self, tasks: [Task], clock: VirtualTime) -> Virtua
   @overtaken_at(tasks, last_rank)
 }
 
-pub fn Waiting.shortest_slice(self, tasks: [Task]) -> Slice {
-  var shortest = @front.least(tasks, Int.max_value(), task => task.slice)
+// No slice may be shorter than `at_least`, so finding that one ends the search.
+pub fn Waiting.shortest_slice(self, tasks: [Task], at_least: Slice) -> Slice {
+  var shortest = @front.shortest_slice(tasks, at_least)
+  if shortest == at_least { return shortest }
+
   for order in Order.all {
     shortest = min(shortest, @forest.summary(order, tasks).shortest_slice)
   }
@@ -114,7 +117,7 @@ pub fn Waiting.shortest_slice(self, tasks: [Task]) -> Slice {
 }
 
 pub fn Waiting.heaviest(self, tasks: [Task]) -> Weight {
-  var heaviest = -@front.least(tasks, -1, task => -Int(task.weight))
+  var heaviest = @front.heaviest(tasks)
   for order in Order.all {
     heaviest = max(heaviest, @forest.summary(order, tasks).heaviest)
   }

@@ -55,7 +55,7 @@ fn Pair.choose(edit self) {
   expect @waiting.is_empty() == @plain.is_empty()
   expect max(@waiting.earliest_start(@tasks, @clock), @clock) == max(earliest, @clock)
   expect @waiting.heaviest(@tasks) == (@plain.map(slot => @tasks[slot].weight).max() else 1)
-  expect @waiting.shortest_slice(@tasks)
+  expect @waiting.shortest_slice(@tasks, 1)
     == (@plain.map(slot => @tasks[slot].slice).min() else Int.max_value())
 
   eligible = @plain.filter(slot => @tasks[slot].start() <= max(@clock, earliest))
