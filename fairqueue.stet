@@ -5,9 +5,10 @@
 
 pub module
 
+import hint
 import ./core/naps { Instant, Nap }
 import ./core/ranks { deadline_rank }
-import ./core/shares { CatchUp, Share, VirtualClock }
+import ./core/shares { CatchUp, VirtualClock }
 import ./core/tasks { Task }
 import ./core/units { FineTime, floor_nanos }
 import ./core/waiting { Choice, Waiting }
@@ -43,14 +44,8 @@ QueueError is Shown {
   }
 }
 
-type Runner {
-  slot: u32,
-  share: Share,
-  // The part of the current slice that hasn't been used.
-  remaining: Nanos,
-  // A turn is spare if every runnable task was in debt when it was chosen.
-  is_spare: Bool,
-}
+// A turn is spare if every runnable task was in debt when it was chosen.
+type Runner { slot: u32, is_spare: Bool }
 
 // No runnable task's slice is shorter than `slice`. If a task that had it has gone, there may be
 // none that's as short.
@@ -79,11 +74,7 @@ pub type RunQueue {
 }
   // Time charged to tasks plus idle time equals elapsed time exactly.
   tested claim @tasks.sum(task => task.charged) + @charged_to_removed + @idle == @elapsed
-  tested claim every task in @tasks { task.state is not :vacant or task.charged == 0 }
-
-  tested claim if @runner is some(runner) {
-    runner.slot < @tasks.size and @tasks[runner.slot].state is :running
-  }
+  tested claim every task in @tasks { not task.is_vacant() or task.charged == 0 }
 
   // Time passes only when the caller says so, and nothing else changes the lag of a task that
   // stays.
@@ -122,13 +113,13 @@ pub fn RunQueue.add(
 
   slot = @first_vacant else { @add_slot() }
   edit task = @tasks[slot]
-  if task.state is not :vacant { panic("only vacant slots are linked together") }
+  if not task.is_vacant() { panic("only vacant slots are linked together") }
 
   @first_vacant = task.next_vacant()
   task.slice = slice
+  task.set_share(@clock.join(weight, 0))
   @shortest.add(slice)
-  share = @clock.join(weight, 0)
-  @enqueue(slot, share, slice)
+  @enqueue(slot, slice)
   @id_of(slot)
 }
 
@@ -161,16 +152,12 @@ pub fn RunQueue.sleep(edit self, id: TaskId) fails QueueError {
   slot = @slot_of(id)
   if @tasks[slot].is_asleep() { return }
 
-  share = if @runner is some(runner) and runner.slot == slot {
-    @runner = none
-    runner.share
-  } else {
-    @dequeue(slot)
-  }
+  if @runner?.slot == slot { @runner = none } else { @waiting.remove(@tasks, slot) }
 
-  @shortest.remove(@tasks[slot].slice)
-  lag = @clock.leave(share)
-  @tasks[slot].sleep(Nap.new(share.weight, lag, @now()))
+  now = @now()
+  edit task = @tasks[slot]
+  @shortest.remove(task.slice)
+  task.sleep(Nap.new(task.weight, @clock.leave(task.share()), now))
 }
 
 // Makes a task runnable, with a new slice and the lag that it has left. Does nothing if it's awake.
@@ -180,13 +167,14 @@ pub simd fn RunQueue.wake(edit self, id: TaskId) fails QueueError {
   tested claim every other: TaskId { other == id or @nap(other) == (old self).nap(other) }
 
   slot = @slot_of(id)
-  task = @tasks[slot]
+  now = @now()
+  edit task = @tasks[slot]
   if not task.is_asleep() { return }
 
   slice = task.slice
+  task.set_share(@clock.join(task.weight, task.nap().lag_at(now)))
   @shortest.add(slice)
-  share = @clock.join(task.weight, task.nap().lag_at(@now()))
-  @enqueue(slot, share, slice)
+  @enqueue(slot, slice)
 }
 
 // Changes a task's share from now on. It keeps its lag, and what's left of its slice.
@@ -196,20 +184,19 @@ pub fn RunQueue.set_weight(edit self, id: TaskId, weight: Weight) fails QueueErr
   tested claim every other: TaskId { other == id or @nap(other) == (old self).nap(other) }
 
   slot = @slot_of(id)
-  if @tasks[slot].is_asleep() {
-    now = @now()
-    edit task = @tasks[slot]
+  is_waiting = @is_waiting(slot)
+  if is_waiting { @waiting.remove(@tasks, slot) }
+
+  now = @now()
+  edit task = @tasks[slot]
+  if task.is_asleep() {
     task.sleep(Nap.new(weight, task.nap().lag_at(now), now))
-  } else if edit @runner is some(runner) and runner.slot == slot {
-    lag = @clock.leave(runner.share)
-    runner.share = @clock.join(weight, lag)
   } else {
-    remaining = @tasks[slot].remaining()
-    before = @dequeue(slot)
-    lag = @clock.leave(before)
-    share = @clock.join(weight, lag)
-    @enqueue(slot, share, remaining)
+    lag = @clock.leave(task.share())
+    task.set_share(@clock.join(weight, lag))
   }
+
+  if is_waiting { @enqueue(slot, @tasks[slot].remaining) }
 }
 
 // Changes the length of a task's turns, starting with a new slice now. It keeps its lag.
@@ -219,20 +206,16 @@ pub fn RunQueue.set_slice(edit self, id: TaskId, slice: Slice) fails QueueError 
   tested claim every other: TaskId { other == id or @nap(other) == (old self).nap(other) }
 
   slot = @slot_of(id)
-  if not @tasks[slot].is_asleep() {
-    @shortest.remove(@tasks[slot].slice)
-    @shortest.add(slice)
-  }
+  is_waiting = @is_waiting(slot)
+  if is_waiting { @waiting.remove(@tasks, slot) }
 
-  if @tasks[slot].state is :waiting {
-    share = @dequeue(slot)
-    @tasks[slot].slice = slice
-    @enqueue(slot, share, slice)
-    return
-  }
+  edit task = @tasks[slot]
+  before = replace(edit task.slice, slice)
+  if task.is_asleep() { return }
 
-  @tasks[slot].slice = slice
-  if edit @runner is some(runner) and runner.slot == slot { runner.remaining = slice }
+  @shortest.remove(before)
+  @shortest.add(slice)
+  if is_waiting { @enqueue(slot, slice) } else { task.request(slice) }
 }
 
 // Chooses who runs from now on, or returns none if no task is runnable. Call it when a turn is
@@ -242,8 +225,8 @@ pub simd fn RunQueue.pick(edit self) -> Turn? {
   tested claim every id: TaskId { @nap(id) == (old self).nap(id) }
 
   if @runner.take() is some(runner) {
-    length = if runner.remaining == 0 { @tasks[runner.slot].slice } else { runner.remaining }
-    @enqueue(runner.slot, runner.share, length)
+    @tasks[runner.slot].renew_request()
+    @waiting.insert(@tasks, runner.slot, @clock.reading)
   }
 
   if not @shortest.is_exact {
@@ -251,20 +234,8 @@ pub simd fn RunQueue.pick(edit self) -> Turn? {
   }
 
   choice = try @waiting.choose(@tasks, @clock.reading)
-  task = @tasks[choice.slot]
-  if task.state is not :waiting { panic("only a waiting task is chosen") }
-
-  runner = Runner {
-    slot: choice.slot,
-    share: task.share(),
-    remaining: task.remaining(),
-    is_spare: choice.is_spare,
-  }
-
-  length = @turn_length(runner, choice)
-  @tasks[choice.slot].run()
-  @runner = runner
-  Turn { task: @id_of(choice.slot), length }
+  @runner = Runner { slot: choice.slot, is_spare: choice.is_spare }
+  Turn { task: @id_of(choice.slot), length: @turn_length(choice) }
 }
 
 // Reports that time has passed. All of it is charged to the running task, even past the end of its
@@ -282,21 +253,19 @@ pub fn RunQueue.advance(edit self, length: Nanos) fails QueueError {
   }
 
   @elapsed = @elapsed.checked_add(length) else fail QueueError.time_overflow
-  edit runner = @runner else {
+  runner = @runner else {
     @idle += length
     if @waiting.is_empty() { @quiet += length }
     return
   }
 
-  catch_up = if runner.is_spare {
-    catch_up_for(runner.share.weight, @waiting, @tasks, @clock)
+  @tasks[runner.slot].run_for(length)
+  if runner.is_spare {
+    stretch = @stretch_for(runner.slot)
+    @clock.catch_up(length, stretch)
   } else {
-    none
+    @clock.pass(length)
   }
-
-  @clock.charge(edit runner.share, length, catch_up)
-  runner.remaining = max(runner.remaining - length, 0)
-  @tasks[runner.slot].charged += length
 }
 
 // The task that was last chosen, unless it has gone to sleep or been removed since.
@@ -326,47 +295,51 @@ fn RunQueue.add_slot(edit self) -> u32 {
 }
 
 fn RunQueue.is_taken(self, slot: u32) -> Bool {
-  slot < @tasks.size and @tasks[slot].state is not :vacant
+  slot < @tasks.size and not @tasks[slot].is_vacant()
 }
 
-inline fn RunQueue.enqueue(edit self, slot: u32, share: Share, length: Nanos) {
-  @tasks[slot].wait(share, length)
+fn RunQueue.is_waiting(self, slot: u32) -> Bool {
+  @tasks[slot].is_runnable() and @runner?.slot != slot
+}
+
+inline fn RunQueue.enqueue(edit self, slot: u32, length: Nanos) {
+  @tasks[slot].request(length)
   @waiting.insert(@tasks, slot, @clock.reading)
-}
-
-fn RunQueue.dequeue(edit self, slot: u32) -> Share {
-  @waiting.remove(@tasks, slot)
-  @tasks[slot].share()
 }
 
 // A turn ends early when a task with a better claim becomes eligible, or else a long slice would
 // hold up the short ones. It isn't cut below the shortest slice that any runnable task asks for,
 // since finer turns would cost switches that nobody wants.
-inline fn RunQueue.turn_length(self, runner: Runner, choice: Choice) -> Nanos {
-  least = min(@shortest.slice, runner.remaining)
-  length = max(@clock.time_to_move(choice.unrivaled_for, runner.remaining), least)
-  is_settled = (choice.is_exact | (length == runner.remaining)) & (not choice.is_spare)
-  if is_settled { length } else { max(@unrivaled_time(runner), least) }
+inline fn RunQueue.turn_length(self, choice: Choice) -> Nanos {
+  remaining = @tasks[choice.slot].remaining
+  least = min(@shortest.slice, remaining)
+  length = max(@clock.time_to_move(choice.unrivaled_for, remaining), least)
+  if (choice.is_exact | (length == remaining)) and not choice.is_spare { return length }
+
+  max(@unrivaled_time(choice.slot, choice.is_spare), least)
 }
 
-fn RunQueue.unrivaled_time(self, runner: Runner) -> Nanos {
-  if runner.is_spare {
-    stretch = catch_up_for(runner.share.weight, @waiting, @tasks, @clock)
-    return @clock.time_to_catch_up(stretch, runner.remaining)
+fn RunQueue.unrivaled_time(self, slot: u32, is_spare: Bool) -> Nanos {
+  hint.no_inline()
+  remaining = @tasks[slot].remaining
+  if is_spare {
+    return @clock.time_to_catch_up(@stretch_for(slot), remaining)
   }
 
-  overtaken_at = @waiting.overtaken_at(@tasks, deadline_rank(@tasks, runner.slot))
-  @clock.time_until(overtaken_at, runner.remaining)
+  @clock.time_until(@waiting.overtaken_at(@tasks, deadline_rank(@tasks, slot)), remaining)
+}
+
+fn RunQueue.stretch_for(self, runner: u32) -> CatchUp {
+  hint.no_inline()
+  CatchUp {
+    until: @waiting.earliest_start(@tasks, @clock.reading),
+    heaviest: max(@waiting.heaviest(@tasks), @tasks[runner].weight),
+  }
 }
 
 fn RunQueue.exact_lag(self, slot: u32) -> FineTime {
   task = @tasks[slot]
-  match task.state {
-    :waiting => @clock.lag(task.share())
-    :running => @clock.lag(@runner?.share else panic("a running task is the runner"))
-    :asleep_in_debt | :asleep_in_credit => task.nap().lag_at(@now())
-    :vacant => panic("a valid id has a task")
-  }
+  if task.is_asleep() { task.nap().lag_at(@now()) } else { @clock.lag(task.share()) }
 }
 
 fn RunQueue.now(self) -> Instant {
@@ -380,13 +353,6 @@ fn RunQueue.id_of(self, slot: u32) -> TaskId {
 fn RunQueue.slot_of(self, id: TaskId) -> u32 {
   if not @has(id) { fail QueueError.unknown_task }
   id.slot
-}
-
-fn catch_up_for(weight: Weight, waiting: Waiting, tasks: [Task], clock: VirtualClock) -> CatchUp {
-  CatchUp {
-    until: waiting.earliest_start(tasks, clock.reading),
-    heaviest: max(waiting.heaviest(tasks), weight),
-  }
 }
 
 // The nap that a task is in, for the laws in proved.stet.

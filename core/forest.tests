@@ -1,11 +1,12 @@
 import random
 import ./shares { Share }
 
-// A task of weight 1 starts at its origin, and each nanosecond puts its deadline 2^40 later.
+// At a weight of 1, each nanosecond puts the deadline 2^40 after the start.
 fn waiting_task(start: VirtualTime, length: Int, weight: Int = 1, slice: Int = 1) -> Task {
   var task = Task.new()
   task.slice = slice
-  task.wait(Share { weight, origin: start, spent: 0 }, length)
+  task.set_share(Share { weight, start, remainder: weight - 1 })
+  task.request(length)
   task
 }
 

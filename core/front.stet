@@ -18,15 +18,14 @@ pub type Lanes = u64
 // A virtual time, counted from the front's base. It's exact unless it's at a limit of an Int.
 pub type Offset = Int
 
-// A deadline, counted from the base in coarser units, with room for a lane in its low bits. So the
-// least of them also says where it is. If two differ only in their lanes, either may be earlier.
+// A deadline's offset, with a lane in place of its low bits. So the least of them also says where
+// it is. If two differ only in their lanes, either may be earlier.
 pub type Urgency = Int
 
 // The offset and the urgency of an empty lane.
 pub const beyond = Int.max_value()
 
 const lane_mask = lanes - 1
-const dropped_bits = 6
 
 // The base is moved up before the clock's offset passes this.
 const max_now = 1 << 62
@@ -60,7 +59,7 @@ pub inline fn Front.offset(self, time: VirtualTime) -> Offset { nearest_int(time
 
 // This has the lowest lane, so a task that's more urgent has an earlier deadline for certain.
 pub inline fn Front.urgency(self, deadline: VirtualTime) -> Urgency {
-  nearest_int((deadline - @base) >> dropped_bits) & ~lane_mask
+  @offset(deadline) & ~lane_mask
 }
 
 pub inline fn Front.needs_new_base(self, clock: VirtualTime) -> Bool { clock - @base > max_now }

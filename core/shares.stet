@@ -4,36 +4,48 @@
 // task's lag is what it has earned, less what it has run for. Unlike a weighted average of the
 // tasks' own times, this clock doesn't jump when a task joins or leaves, so only the passing of
 // time can change a lag.
+//
+// Most turns are short enough for their FineTime to fit in 64 bits. The functions that run at every
+// turn have a quicker way for those, which gives the same answer.
 
-import ./units { FineTime, Nanos, Reading, VirtualTime, Weight, ceil_div, ceil_nanos, to_fine }
+import hint
+import ./units { FineTime, Nanos, Reading, VirtualTime, Weight, ceil_nanos, max_weight, to_fine }
 
-// A runnable task's account with the clock. `spent` is the debt that it would have if the clock
-// read `origin`. Keeping that undivided means that a charge is exact, and counting from a recent
-// reading keeps the numbers small enough for the processor to multiply and divide in one step.
-pub data Share { weight: Weight, origin: VirtualTime, spent: FineTime }
-
-// The virtual time at which the task's lag is zero. It's eligible from then on.
-pub fn Share.start(self) -> VirtualTime { @start_and_excess().0 }
-
-// Also returns the lag that the task has at its start, since that's rounded up.
-pub inline fn Share.start_and_excess(self) -> (VirtualTime, Int) {
-  (wait, excess) = units.ceil_div_with_excess(@spent, @weight)
-  (@origin + wait, excess)
+// A runnable task's account with the clock.
+pub data Share {
+  weight: Weight,
+  // The virtual time at which the task's lag is zero, rounded up. It's eligible from then on.
+  start: VirtualTime,
+  // What's left over from the division that gave `start`. Keeping it means that a charge is exact.
+  remainder: Int where 0 <= it < max_weight,
 }
 
-// The virtual time by which the task will have earned a turn of this length.
-pub inline fn Share.deadline(self, length: Nanos) -> VirtualTime {
-  @origin + ceil_div(@spent + to_fine(length), @weight)
+// The share after a turn of this length.
+pub inline fn Share.after(self, length: Nanos) -> Share {
+  (window, remainder) = @divide(length)
+  Share { weight: @weight, start: @start + window, remainder }
+}
+
+// The virtual time that it takes to earn a turn of this length, from the start.
+pub inline fn Share.window(self, length: Nanos) -> VirtualTime { @divide(length).0 }
+
+inline fn Share.divide(self, length: Nanos) -> (VirtualTime, Int) {
+  if length > units.max_short {
+    return units.long_division(to_fine(length) + @remainder, @weight)
+  }
+
+  amount = units.to_short_fine(length) + u64(@remainder)
+  (amount / u64(@weight), Int(amount % u64(@weight)))
 }
 
 // Describes a stretch in which every runnable task is in debt. It ends when the clock reaches
 // `until`, where a waiting task becomes eligible.
 pub data CatchUp { until: VirtualTime, heaviest: Weight }
 
-// The totals are over the runnable tasks.
+// The totals are over the runnable tasks, of which there are at most 2^32.
 pub type VirtualClock {
   pub readonly reading: Reading,
-  pub readonly total_weight: Int,
+  pub readonly total_weight: Int where 0 <= it <= max_weight << 32,
   pub readonly total_lag: FineTime,
 }
 
@@ -42,7 +54,7 @@ pub fn VirtualClock.new() -> VirtualClock {
 }
 
 pub inline fn VirtualClock.lag(self, share: Share) -> FineTime {
-  (@reading - share.origin) * share.weight - share.spent
+  (@reading - share.start) * share.weight + (share.weight - 1 - share.remainder)
 }
 
 pub inline fn VirtualClock.join(edit self, weight: Weight, lag: FineTime) -> Share {
@@ -50,7 +62,8 @@ pub inline fn VirtualClock.join(edit self, weight: Weight, lag: FineTime) -> Sha
 
   @total_weight += weight
   @total_lag += lag
-  Share { weight, origin: @reading, spent: -lag }
+  (wait, remainder) = units.divide(weight - 1 - lag, weight)
+  Share { weight, start: @reading + wait, remainder }
 }
 
 // Returns the lag that the task leaves with.
@@ -63,34 +76,35 @@ pub inline fn VirtualClock.leave(edit self, share: Share) -> FineTime {
   lag
 }
 
-// Charges a task for the time that it ran, and shares that time among the runnable tasks.
-pub inline fn VirtualClock.charge(
-  edit self,
-  edit runner: Share,
-  length: Nanos,
-  catch_up: CatchUp?,
-) {
+// Shares the time that a task has run for among the runnable tasks.
+pub inline fn VirtualClock.pass(edit self, length: Nanos) {
+  tested claim @reading >= old @reading
+
+  if length > units.max_short { return @share_out(to_fine(length)) }
+
+  time = units.to_short_fine(length)
+  total_weight = u64(@total_weight)
+  withheld = min(@surplus(), time / 2)
+  raised = time - withheld + (total_weight - 1)
+  @reading += raised / total_weight
+  @total_lag += Int(total_weight - 1 - raised % total_weight) - Int(withheld)
+}
+
+// The same, for a turn that began with everyone in debt. The clock then hurries, but only so much
+// that the heaviest task earns all of the time that passes. Any faster, and a creditor's brief
+// sleep could erase a debt.
+pub fn VirtualClock.catch_up(edit self, length: Nanos, stretch: CatchUp) {
   tested claim @reading >= old @reading
 
   var unshared = to_fine(length)
-  runner.spent += unshared
-
-  // While everyone is in debt the clock hurries, but only so much that the heaviest task earns all
-  // of the time that passes. Any faster, and a creditor's brief sleep could erase a debt.
-  if catch_up is some(stretch) and @reading < stretch.until {
+  if @reading < stretch.until {
     step = min(unshared / stretch.heaviest, stretch.until - @reading)
     used = if @reading + step < stretch.until { unshared } else { step * stretch.heaviest }
     @step(step, used)
     unshared -= used
   }
 
-  // Lags add up to more than zero after a debtor leaves, and that surplus is paid out of the time
-  // that passes. It gets half at most: if the clock stopped, a stream of newcomers could keep their
-  // deadlines ahead of an older task's forever.
-  withheld = @total_lag.clamp(0, unshared / 2)
-
-  // Rounding up leaves somebody eligible. The excess joins the surplus, so it doesn't build up.
-  @step(ceil_div(unshared - withheld, @total_weight), unshared)
+  @share_out(unshared)
 }
 
 // How long a task can be charged for before the clock reaches a later reading, at the usual pace.
@@ -98,16 +112,28 @@ pub inline fn VirtualClock.charge(
 pub fn VirtualClock.time_until(self, target: VirtualTime, limit: Nanos) -> Nanos {
   require target > @reading
 
+  hint.no_inline()
+
   // A step is rounded up, so the last one takes only a single unit of time.
   earned = (target - @reading - 1).checked_mul(@total_weight) else return limit
-  if earned >= to_fine(limit) { limit } else { @time_to_earn(earned + 1, limit) }
+  if earned >= to_fine(limit) { return limit }
+
+  needed = earned + 1
+  ceil_nanos(min(needed + @total_lag.clamp(0, needed), to_fine(limit)))
 }
 
 // The same, for a reading that's this far ahead.
 pub inline fn VirtualClock.time_to_move(self, distance: Int, limit: Nanos) -> Nanos {
   require distance > 0
+  tested claim result == @time_until(@reading + distance, limit)
 
-  @time_to_earn(i128(distance - 1) * @total_weight + 1, limit)
+  if limit > units.max_short { return @time_until(@reading + distance, limit) }
+
+  // A sum that saturates is longer than the limit. Adding one and rounding up is the same as
+  // rounding down and adding one.
+  earned = u64(distance - 1).saturating_mul(u64(@total_weight))
+  withheld = min(@surplus(), earned.saturating_add(1))
+  min(units.floor_nanos(earned.saturating_add(withheld)) + 1, limit)
 }
 
 // The same, for the end of a stretch of catching up.
@@ -118,11 +144,27 @@ pub fn VirtualClock.time_to_catch_up(self, stretch: CatchUp, limit: Nanos) -> Na
   ceil_nanos(min(needed, to_fine(limit)))
 }
 
-inline fn VirtualClock.time_to_earn(self, needed: FineTime, limit: Nanos) -> Nanos {
-  ceil_nanos(min(needed + @total_lag.clamp(0, needed), to_fine(limit)))
+fn VirtualClock.share_out(edit self, time: FineTime) {
+  hint.no_inline()
+
+  // Lags add up to more than zero after a debtor leaves, and that surplus is paid out of the time
+  // that passes. It gets half at most: if the clock stopped, a stream of newcomers could keep their
+  // deadlines ahead of an older task's forever.
+  withheld = @total_lag.clamp(0, time / 2)
+
+  // Rounding up leaves somebody eligible. The excess joins the surplus, so it doesn't build up.
+  (step, _) = units.divide(time - withheld + (@total_weight - 1), @total_weight)
+  @step(step, time)
 }
 
-inline fn VirtualClock.step(edit self, step: VirtualTime, served: FineTime) {
+// The total lag, if it's above zero, and as much of it as 64 bits hold.
+inline fn VirtualClock.surplus(self) -> u64 {
+  high = Int(@total_lag >> 64)
+  if high > 0 { return u64.max_value() }
+  u64.wrap(@total_lag) & ~u64.wrap(high >> 63)
+}
+
+fn VirtualClock.step(edit self, step: VirtualTime, served: FineTime) {
   @reading += step
   @total_lag += step * @total_weight - served
 }

@@ -1,6 +1,12 @@
-import ./units { far_future, floor_nanos, max_weight }
+import random
+import ./units { far_future, floor_nanos }
 
 fn VirtualClock.nanos_owed(self, share: Share) -> Int { floor_nanos(@lag(share)) }
+
+fn VirtualClock.charge(edit self, edit runner: Share, length: Nanos, stretch: CatchUp?) {
+  runner = runner.after(length)
+  if stretch is some(catch_up) { @catch_up(length, catch_up) } else { @pass(length) }
+}
 
 test "time is earned in proportion to weight" {
   var clock = VirtualClock.new()
@@ -8,7 +14,7 @@ test "time is earned in proportion to weight" {
   heavy = clock.join(3, 0)
   clock.charge(edit light, 400, none)
   expect clock.nanos_owed(light) == -300 and clock.nanos_owed(heavy) == 300
-  expect heavy.start() <= clock.reading < light.start()
+  expect heavy.start <= clock.reading < light.start
 }
 
 test "rounding doesn't build up, however the time is split" {
@@ -35,7 +41,7 @@ test "the clock hurries while everyone is in debt, and then goes back to its usu
   var clock = VirtualClock.new()
   var runner = clock.join(1, to_fine(-10))
   waiter = clock.join(4, to_fine(-100))
-  catch_up = CatchUp { until: waiter.start(), heaviest: 4 }
+  catch_up = CatchUp { until: waiter.start, heaviest: 4 }
   clock.charge(edit runner, 60, catch_up)
   expect clock.nanos_owed(waiter) == -40
   clock.charge(edit runner, 40 + 50, catch_up)
@@ -54,22 +60,39 @@ test "time_until is the least time that brings the clock to its target" {
   var clock = VirtualClock.new()
   var runner = clock.join(each(1, 7, max_weight), to_fine(each(-50, 0, 9, 5000)))
   waiter = clock.join(each(1, 3), to_fine(-40))
-  length = clock.time_until(waiter.start(), Int.max_value())
-  expect clock.time_until(waiter.start(), 3) == 3
+  length = clock.time_until(waiter.start, Int.max_value())
+  expect clock.time_until(waiter.start, 3) == 3
   clock.charge(edit runner, length - 1, none)
-  expect clock.reading < waiter.start()
+  expect clock.reading < waiter.start
   clock.charge(edit runner, 1, none)
-  expect clock.reading >= waiter.start()
+  expect clock.reading >= waiter.start
 }
 
 test "time_to_catch_up is the least time that ends the stretch" {
   var clock = VirtualClock.new()
   var runner = clock.join(7, to_fine(-1))
   waiter = clock.join(3, to_fine(-40))
-  stretch = CatchUp { until: waiter.start(), heaviest: 7 }
+  stretch = CatchUp { until: waiter.start, heaviest: 7 }
   expect clock.time_to_catch_up(stretch, 1000) == 94 and clock.time_to_catch_up(stretch, 3) == 3
   clock.charge(edit runner, 93, stretch)
   expect clock.lag(waiter) < 0
   clock.charge(edit runner, 1, stretch)
   expect clock.lag(waiter) >= 0
+}
+
+test "the quick ways agree with the general ones, up to the longest short turn" (seed: u64) {
+  var rng = random.new(seed), clock = VirtualClock.new()
+  lag = ((i128(rng.next()) * 4) >> rng.below(66)) * each(-1, 1)
+  share = clock.join(1 + rng.below(1 << rng.below(21)), lag)
+  clock.total_weight = each(clock.total_weight, max_weight << 32)
+  length = each(0, 1 + rng.below(units.max_short), units.max_short, units.max_short + 1)
+
+  distance = 1 + rng.below(1 << rng.below(63))
+  expect clock.time_to_move(distance, length) == clock.time_until(distance, length)
+  expect clock.lag(share.after(length)) == lag - to_fine(length)
+
+  var general = copy clock
+  clock.pass(length)
+  general.share_out(to_fine(length))
+  expect clock == general
 }

@@ -1,83 +1,106 @@
 // What the queue stores for each slot. It takes 64 bytes, which is one line of the cache.
 
+import hint
 import ./naps { Nap }
 import ./shares { Share }
-import ./units { Nanos, Slice, VirtualTime, Weight, floor_nanos, max_weight }
+import ./units { Nanos, Slice, VirtualTime, Weight, max_weight }
 
-pub type State = waiting | running | asleep_in_debt | asleep_in_credit | vacant
-
-// A variant that held each state's numbers would be too large, so they share `first` and `second`.
-// A waiting task has its start and its deadline there, a sleeper has its nap, and a vacant slot has
-// the next vacant one. The queue itself holds the running task's numbers.
+// A variant that held each state's numbers would be too large, so the states share their fields.
 pub type Task {
-  first: i128 = 0,
-  second: i128 = 0,
+  // A runnable task's start, a sleeper's final earnings, or the next vacant slot.
+  time: i128 = -1,
+  // The part of the current slice that hasn't been used, and the virtual time that it takes to earn
+  // that. A sleeper has the two halves of its final time here.
+  pub readonly remaining: Nanos = 0,
+  window: u64 = 0,
   pub slice: Slice = 1,
   pub charged: Nanos = 0,
   // Counts the tasks that have been removed from this slot.
   pub readonly generation: Int = 0,
   pub readonly weight: u32 where 1 <= it <= max_weight = 1,
-  // A waiting task's lag at its start, which was rounded up. It's less than the weight.
-  excess_low: u16 = 0,
-  excess_high: u8 = 0,
-  pub readonly state: State = :vacant,
+  // The remainder of a runnable task's share, or one of the marks below.
+  mark: u32 = vacant,
 }
 
-pub fn Task.new() -> Task { Task { first: -1 } }
+const asleep_in_credit: u32 = max_weight
+const asleep_in_debt: u32 = max_weight + 1
+const vacant: u32 = max_weight + 2
 
-pub inline fn Task.is_asleep(self) -> Bool { @state is :asleep_in_debt | :asleep_in_credit }
+// Stands for any window that's too long to store.
+const long_window = u64.max_value()
 
-// Makes the task wait for a turn of this length.
-pub inline fn Task.wait(edit self, share: Share, length: Nanos) {
-  (start, excess) = share.start_and_excess()
-  @state = :waiting
-  @weight = u32(share.weight)
-  @first = start
-  @second = share.deadline(length)
-  @excess_low = u16.wrap(excess)
-  @excess_high = u8(excess >> 16)
-}
+pub fn Task.new() -> Task { Task {} }
 
-// These four describe a task that's waiting.
-pub inline fn Task.start(self) -> VirtualTime { @first }
-pub inline fn Task.deadline(self) -> VirtualTime { @second }
+pub inline fn Task.is_runnable(self) -> Bool { @mark < max_weight }
+pub inline fn Task.is_asleep(self) -> Bool { asleep_in_credit <= @mark <= asleep_in_debt }
+pub inline fn Task.is_vacant(self) -> Bool { @mark > asleep_in_debt }
 
 pub inline fn Task.share(self) -> Share {
-  Share { weight: @weight, origin: @start(), spent: -@excess() }
+  if not @is_runnable() { panic("the runner and the waiting tasks are runnable") }
+  Share { weight: @weight, start: @time, remainder: @mark }
 }
 
-// The length that it's waiting for. Rounding the deadline up added less than a nanosecond.
-pub inline fn Task.remaining(self) -> Nanos {
-  floor_nanos((@deadline() - @start()) * @weight + @excess())
+// Makes the task runnable. It has no deadline until it has made a request.
+pub inline fn Task.set_share(edit self, share: Share) {
+  @weight = u32(share.weight)
+  @time = share.start
+  @mark = u32(share.remainder)
 }
 
-inline fn Task.excess(self) -> Int { (Int(@excess_high) << 16) + @excess_low }
+// Asks for a turn of this length.
+pub inline fn Task.request(edit self, length: Nanos) {
+  @remaining = length
+  @window = u64.of(@share().window(length)) else long_window
+}
 
-pub inline fn Task.run(edit self) { @state = :running }
+// Asks for the rest of the slice, or for a new one if it's used up.
+pub inline fn Task.renew_request(edit self) { @request(@remaining + @slice * Int(@remaining == 0)) }
+
+pub inline fn Task.run_for(edit self, length: Nanos) {
+  @set_share(@share().after(length))
+  @remaining = max(@remaining - length, 0)
+  @charged += length
+}
+
+// These two describe a task that hasn't run since its last request.
+pub inline fn Task.start(self) -> VirtualTime { @time }
+
+pub inline fn Task.deadline(self) -> VirtualTime {
+  if @window != long_window { return @time + @window }
+
+  hint.cold_path()
+  @distant_deadline()
+}
+
+fn Task.distant_deadline(self) -> VirtualTime {
+  hint.no_inline()
+  @time + @share().window(@remaining)
+}
 
 pub inline fn Task.sleep(edit self, nap: Nap) {
-  @state = if nap.is_debt { :asleep_in_debt } else { :asleep_in_credit }
+  @mark = asleep_in_credit + u32(nap.is_debt)
   @weight = u32(nap.weight)
-  @first = nap.final_earnings
-  @second = nap.final_time
+  @time = nap.final_earnings
+  @remaining = Int(nap.final_time >> 64)
+  @window = u64.wrap(nap.final_time)
 }
 
 // This describes a task that's asleep.
 pub inline fn Task.nap(self) -> Nap {
   Nap {
     weight: @weight,
-    is_debt: @state is :asleep_in_debt,
-    final_earnings: @first,
-    final_time: @second,
+    is_debt: @mark == asleep_in_debt,
+    final_earnings: @time,
+    final_time: (i128(@remaining) << 64) + @window,
   }
 }
 
 pub fn Task.vacate(edit self, next_vacant: u32?) {
-  @state = :vacant
+  @mark = vacant
   @charged = 0
   @generation += 1
-  @first = next_vacant.map(slot => Int(slot)) else -1
+  @time = next_vacant.map(slot => Int(slot)) else -1
 }
 
 // This describes a slot that's vacant.
-pub fn Task.next_vacant(self) -> u32? { u32.of(@first) }
+pub fn Task.next_vacant(self) -> u32? { u32.of(@time) }

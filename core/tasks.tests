@@ -1,24 +1,25 @@
 import sim
+import ./naps { Instant }
 import ./units { to_fine }
 
 test "a task takes one line of the cache" {
   expect sim.bytes_allocated(() => { _ = List.filled(1000, Task.new()) }) / 1000 == 64
 }
 
-test "a task that has waited has the same account, and wants the same length" (
-  weight: Weight,
-  debt: Int,
-  fraction: u32,
-  length: Nanos,
-) {
-  share = Share { weight, origin: 1 << 40, spent: to_fine(debt) + fraction }
+test "a task keeps its share and its deadline, however distant" (weight: Weight, length: Nanos) {
+  share = Share { weight, start: -5, remainder: weight - 1 }
   var task = Task.new()
-  task.wait(share, length)
+  task.set_share(share)
+  task.request(length)
+  expect task.is_runnable() and task.share() == share and task.remaining == length
+  expect task.deadline() == share.after(length).start
+}
 
-  kept = task.share()
-  expect kept.origin * weight + kept.spent == share.origin * weight + share.spent
-  expect task.start() == share.start() and task.deadline() == share.deadline(length)
-  expect task.remaining() == length
+test "a sleeper keeps its nap" (weight: Weight, lag: Int, elapsed: Nanos) {
+  nap = Nap.new(weight, to_fine(lag), Instant { elapsed, quiet: 0, reading: 1 << 100 })
+  var task = Task.new()
+  task.sleep(nap)
+  expect task.is_asleep() and task.nap() == nap
 }
 
 test "a vacant slot remembers the next one" (next: u32?) {

@@ -34,33 +34,36 @@ pub fn floor_nanos(time: FineTime) -> Int { Int(time >> 40) }
 
 pub fn ceil_nanos(time: FineTime) -> Int { -floor_nanos(-time) }
 
-pub inline fn ceil_div(amount: i128, divisor: Int) -> i128 {
-  require divisor > 0
-  tested claim (result - 1) * divisor < amount <= result * divisor
+// The longest time whose FineTime fits in a u64, with room to add the weights of 2^32 tasks.
+pub const max_short = (1 << 24) - (1 << 12) - 1
 
-  ceil_div_with_excess(amount, divisor).0
+pub inline fn to_short_fine(nanos: Nanos) -> u64 {
+  require nanos <= max_short
+
+  u64(nanos) << 40
 }
 
-// Also returns how much the amount was raised by, to make it a multiple of the divisor.
-pub inline fn ceil_div_with_excess(amount: i128, divisor: Int) -> (i128, Int) {
+// Returns the quotient, rounded down, and the remainder.
+pub inline fn divide(amount: i128, divisor: Int) -> (i128, Int) {
   require divisor > 0
-  tested claim result.0 * divisor == amount + result.1 and 0 <= result.1 < divisor
+  tested claim result.0 * divisor + result.1 == amount and 0 <= result.1 < divisor
 
   // If the quotient fits in an Int, adding 2^63 to it makes this one unsigned division, with no
   // branch on the sign.
-  raised = amount + (i128(divisor) << 63) + (divisor - 1)
+  raised = amount + (i128(divisor) << 63)
   high = Int(raised >> 64)
-  if high < 0 or high >= divisor { return wide_ceil_div(amount, divisor) }
+  if high < 0 or high >= divisor { return long_division(amount, divisor) }
 
   (quotient, remainder) = u64(high).div_wide(u64.wrap(raised), u64(divisor))
-  (Int.wrap(quotient ^ (u64(1) << 63)), divisor - 1 - Int(remainder))
+  (Int.wrap(quotient ^ (u64(1) << 63)), Int(remainder))
 }
 
-fn wide_ceil_div(amount: i128, divisor: Int) -> (i128, Int) {
+// The same, for numbers of any size.
+pub fn long_division(amount: i128, divisor: Int) -> (i128, Int) {
   require divisor > 0
+  tested claim result.0 * divisor + result.1 == amount and 0 <= result.1 < divisor
 
   hint.no_inline()
-  quotient = amount / divisor
-  remainder = Int(amount - quotient * divisor)
-  if remainder > 0 { (quotient + 1, divisor - remainder) } else { (quotient, -remainder) }
+  quotient = amount.floor_div(divisor)
+  (quotient, Int(amount - quotient * divisor))
 }

@@ -30,7 +30,8 @@ fn Pair.insert(edit self, start: VirtualTime, length: Int, weight: Weight) {
 
   slot = @free.swap_remove(@rng.below(@free.size))
   @tasks[slot].slice = 1 + @rng.below(1000)
-  @tasks[slot].wait(Share { weight, origin: start, spent: 0 }, length)
+  @tasks[slot].set_share(Share { weight, start, remainder: weight - 1 })
+  @tasks[slot].request(length)
   @waiting.insert(@tasks, slot, @clock)
   @plain.push(slot)
 }
