@@ -226,14 +226,14 @@ pub simd fn RunQueue.pick(edit self) -> Turn? {
 
   if @runner.take() is some(runner) {
     @tasks[runner.slot].renew_request()
-    @waiting.insert(@tasks, runner.slot, @clock.reading)
+    @waiting.insert(@tasks, runner.slot)
   }
 
   if not @shortest.is_exact {
     @shortest = Shortest { slice: @waiting.shortest_slice(@tasks, @shortest.slice) }
   }
 
-  choice = try @waiting.choose(@tasks, @clock.reading)
+  choice = try @waiting.choose(@tasks)
   @runner = Runner { slot: choice.slot, is_spare: choice.is_spare }
   Turn { task: @id_of(choice.slot), length: @turn_length(choice) }
 }
@@ -266,6 +266,8 @@ pub fn RunQueue.advance(edit self, length: Nanos) fails QueueError {
   } else {
     @clock.pass(length)
   }
+
+  @waiting.set_clock(@tasks, @clock.reading)
 }
 
 // The task that was last chosen, unless it has gone to sleep or been removed since.
@@ -304,7 +306,7 @@ fn RunQueue.is_waiting(self, slot: u32) -> Bool {
 
 inline fn RunQueue.enqueue(edit self, slot: u32, length: Nanos) {
   @tasks[slot].request(length)
-  @waiting.insert(@tasks, slot, @clock.reading)
+  @waiting.insert(@tasks, slot)
 }
 
 // A turn ends early when a task with a better claim becomes eligible, or else a long slice would
@@ -332,7 +334,7 @@ fn RunQueue.unrivaled_time(self, slot: u32, is_spare: Bool) -> Nanos {
 fn RunQueue.stretch_for(self, runner: u32) -> CatchUp {
   hint.no_inline()
   CatchUp {
-    until: @waiting.earliest_start(@tasks, @clock.reading),
+    until: @waiting.earliest_start(@tasks),
     heaviest: max(@waiting.heaviest(@tasks), @tasks[runner].weight),
   }
 }

@@ -9,6 +9,7 @@
 
 import hint
 import masks
+import cpu/simd512
 import ./ranks { Key, Rank, Summary, deadline_rank, empty_summary, key_of, last_rank, no_key }
 import ./tasks { Task }
 import ./units { VirtualTime, far_future }
@@ -140,6 +141,7 @@ pub inline fn Forest.take_first(edit self, order: Order, tasks: [Task], visit: f
     @release(leaf_at(link))
     next = @first_leaf(root)
     @trees[Int(order)].floor = @leaves[next].head.floor
+    for slot in @slots(leaf_at(next)) { tasks.prefetch(slot) }
   }
 
   @trim(order)
@@ -240,7 +242,9 @@ fn Forest.update_summary(edit self, node: Node, tasks: [Task]) {
 inline fn Forest.position_for(self, parent: Node, rank: Rank) -> Size {
   key = key_of(rank.time)
   branch = @branches[parent.link]
-  at = (masks.bitmask_x32(k => branch.keys[k] <= key) >> 1).count_ones()
+  low = masks.bitmask_x16(k => key < branch.keys[k]) >> 1
+  high = masks.bitmask_x16(k => key < branch.keys[16 + k])
+  at = full_branch - 1 - low.count_ones() - high.count_ones()
   if branch.keys[at] == key { @position_among_ties(parent, rank, at) } else { at }
 }
 
@@ -278,6 +282,7 @@ simd fn Forest.split_path(edit self, order: Order, tasks: [Task], rank: Rank) {
 simd fn Forest.split_below(edit self, parent: Node, order: Order, tasks: [Task], rank: Rank) {
   claim terminates
 
+  simd512.enable()
   at = @position_for(parent, rank)
   child = @child(parent, at)
 
@@ -287,6 +292,7 @@ simd fn Forest.split_below(edit self, parent: Node, order: Order, tasks: [Task],
 }
 
 simd fn Forest.split_child(edit self, parent: Node, at: Size, order: Order, tasks: [Task]) {
+  simd512.enable()
   first = @child(parent, at)
   second = @claim_node(first.height)
   if first.height == 0 {
@@ -365,6 +371,7 @@ simd fn Forest.remove_below(
 ) -> Bool {
   claim terminates
 
+  simd512.enable()
   if node.height == 0 {
     at = @slots(node).find(rank.slot) else return false
     edit leaf = @leaves[node.link]

@@ -9,6 +9,7 @@ import ./units { Slice, VirtualTime, Weight, far_future }
 
 pub const lanes = 64
 const row_size = 8
+const all_rows = lanes / row_size
 
 pub type Lane = Int where 0 <= it < lanes
 
@@ -22,28 +23,43 @@ pub type Offset = Int
 // it is. If two differ only in their lanes, either may be earlier.
 pub type Urgency = Int
 
-// The offset and the urgency of an empty lane.
+// The start of an empty lane.
 pub const beyond = Int.max_value()
 
 const lane_mask = lanes - 1
 
+// A vector has to wait for a lane that has only just been written. So the newest task goes in this
+// one, which a scan reads by itself.
+const newest = lanes - 1
+
+// Usually only this many rows are in use.
+const usual_rows = 6
+
 // The base is moved up before the clock's offset passes this.
-const max_now = 1 << 62
+const max_now = 1 << 61
+
+pub type Now = Offset where 0 <= it <= max_now
 
 pub type Front {
   starts: [Offset; lanes] = [beyond; lanes],
   urgencies: [Urgency; lanes] = [beyond; lanes],
   slots: [u32; lanes] = [0; lanes],
+  // Hashes of the urgencies, without their lanes, which are quicker to search for a tie.
+  fingerprints: [u16; lanes] = [0; lanes],
   pub readonly taken: Lanes = 0,
   base: VirtualTime = 0,
+  pub readonly now: Now = 0,
 }
+
+// What a task is compared by. Its urgency has the lowest lane.
+pub data Keys { start: Offset, urgency: Urgency }
 
 // What a scan finds. `urgency` is the least among the eligible tasks, or `beyond` if there's none.
 pub data Scan {
   urgency: Urgency,
   // The earliest start among the tasks that are more urgent.
   overtaken_at: Offset,
-  // Whether another deadline is too close to that one for the scan to be trusted.
+  // Whether another deadline may be too close to that one for the scan to be trusted.
   is_close: Bool,
 }
 
@@ -55,6 +71,27 @@ pub inline fn Front.room(self) -> Int { lanes - @taken.count_ones() }
 
 pub inline fn Front.is_full(self) -> Bool { @taken == u64.max_value() }
 
+pub inline fn Front.clock(self) -> VirtualTime { @base + @now }
+
+// Returns whether the base has moved, which changes every offset.
+pub inline fn Front.set_clock(edit self, tasks: [Task], clock: VirtualTime) -> Bool {
+  if Int.of(clock - @base) is some(offset) and Now.of(offset) is some(now) {
+    @now = now
+    return false
+  }
+
+  hint.cold_path()
+  @move_base(tasks, clock)
+  true
+}
+
+fn Front.move_base(edit self, tasks: [Task], base: VirtualTime) {
+  hint.no_inline()
+  @base = base
+  @now = 0
+  for_each_lane(@taken, lane => @fill(lane, @slots[lane], @keys(tasks[@slots[lane]])))
+}
+
 pub inline fn Front.offset(self, time: VirtualTime) -> Offset { nearest_int(time - @base) }
 
 // This has the lowest lane, so a task that's more urgent has an earlier deadline for certain.
@@ -62,68 +99,90 @@ pub inline fn Front.urgency(self, deadline: VirtualTime) -> Urgency {
   @offset(deadline) & ~lane_mask
 }
 
-pub inline fn Front.needs_new_base(self, clock: VirtualTime) -> Bool { clock - @base > max_now }
+pub inline fn Front.keys(self, task: Task) -> Keys {
+  if Int.of(task.start() - @base) is some(start) and task.deadline_after(start) is some(deadline) {
+    return Keys { start, urgency: deadline & ~lane_mask }
+  }
 
-pub fn Front.move_base(edit self, tasks: [Task], base: VirtualTime) {
-  @base = base
-  for_each_lane(@taken, lane => @fill(lane, tasks, @slots[lane]))
+  hint.cold_path()
+  @distant_keys(task)
 }
 
-// The front mustn't be full.
-pub inline fn Front.add(edit self, tasks: [Task], slot: u32) {
+fn Front.distant_keys(self, task: Task) -> Keys {
+  hint.no_inline()
+  Keys { start: @offset(task.start()), urgency: @urgency(task.deadline()) }
+}
+
+// The front mustn't be full, here or in add_newest.
+pub inline fn Front.add(edit self, slot: u32, keys: Keys) {
   lane = Lane((~@taken).trailing_zeros())
   @taken |= u64(1) << lane
-  @fill(lane, tasks, slot)
+  @fill(lane, slot, keys)
+}
+
+// Adds a task that a scan may follow at once.
+pub inline fn Front.add_newest(edit self, slot: u32, keys: Keys) {
+  if @taken >> newest == 1 { return @add(slot, keys) }
+
+  @taken |= u64(1) << newest
+  @fill(newest, slot, keys)
 }
 
 // Returns the slot that was in the lane.
 pub inline fn Front.remove(edit self, lane: Lane) -> u32 {
   @taken &= ~(u64(1) << lane)
   @starts[lane] = beyond
-  @urgencies[lane] = beyond
   @slots[lane]
 }
 
+// The same, but the newest task moves into the lane, to make way for the next.
+pub inline fn Front.remove_chosen(edit self, lane: Lane) -> u32 {
+  slot = @slots[lane]
+  @starts[lane] = @starts[newest]
+  @urgencies[lane] = @urgencies[newest] - newest + lane
+  @slots[lane] = @slots[newest]
+  @fingerprints[lane] = @fingerprints[newest]
+  @taken ^= (~@taken >> newest) << lane
+  _ = @remove(newest)
+  slot
+}
+
 pub inline fn Front.lane_of(self, slot: u32) -> Lane? {
-  Lane.of((masks.bitmask_x64(k => @slots[k] == slot) & @taken).trailing_zeros())
+  Lane.of((lanes_where(k => @slots[k] == slot) & @taken).trailing_zeros())
 }
 
 pub inline fn Front.eligible(self, now: Offset) -> Lanes {
-  masks.bitmask_x64(k => @starts[k] <= now) & @taken
+  ~lanes_where(k => now < @starts[k]) & @taken
 }
 
 pub inline fn Front.no_more_urgent_than(self, urgency: Urgency) -> Lanes {
-  masks.bitmask_x64(k => @urgencies[k] >= urgency) & @taken
+  ~lanes_where(k => @urgencies[k] < urgency) & @taken
 }
 
-pub inline fn Front.scan(self, now: Offset) -> Scan {
-  var least = [beyond; row_size]
-  for row in 0..lanes / row_size {
-    for k in 0..row_size {
-      at = row * row_size + k
-      least[k] = if @starts[at] <= now { min(least[k], @urgencies[at]) } else { least[k] }
-    }
+// Looks for no start that's later than `limit`.
+pub inline fn Front.scan(self, limit: Offset) -> Scan {
+  if (@taken <<% 1) >> (usual_rows * row_size + 1) == 0 {
+    @scan_rows<usual_rows>(limit)
+  } else {
+    @scan_rows<all_rows>(limit)
   }
+}
 
-  urgency = least_of(least)
-  var earliest = [beyond; row_size]
-  for row in 0..lanes / row_size {
-    for k in 0..row_size {
-      at = row * row_size + k
-      earliest[k] = if @urgencies[at] < urgency {
-        min(earliest[k], @starts[at])
-      } else {
-        earliest[k]
-      }
-    }
-  }
+inline fn Front.scan_rows<rows>(self, limit: Offset) -> Scan {
+  (last_start, last_urgency) = (@starts[newest], @urgencies[newest])
+  urgency = min(
+    least_where<rows>(@urgencies, beyond, at => @starts[at] <= @now),
+    if last_start <= @now { last_urgency } else { beyond },
+  )
 
-  close = masks.bitmask_x64(k => (@urgencies[k] | lane_mask) == (urgency | lane_mask))
-  Scan {
-    urgency,
-    overtaken_at: least_of(earliest),
-    is_close: masks.clear_first_set_bit(close) != 0,
-  }
+  overtaken_at = min(
+    least_where<rows>(@starts, limit, at => @urgencies[at] < urgency),
+    if last_urgency < urgency { last_start } else { beyond },
+  )
+
+  fingerprint = fingerprint_of(urgency & ~lane_mask)
+  close = masks.bitmask_x64(k => @fingerprints[k] == fingerprint) & @taken
+  Scan { urgency, overtaken_at, is_close: masks.clear_first_set_bit(close) != 0 }
 }
 
 // Among some lanes, finds the least urgent task and the one that starts last, as near as a lane can
@@ -171,11 +230,20 @@ pub fn Front.heaviest(self, tasks: [Task]) -> Weight {
   heaviest
 }
 
-inline fn Front.fill(edit self, lane: Lane, tasks: [Task], slot: u32) {
-  task = tasks[slot]
-  @starts[lane] = @offset(task.start())
-  @urgencies[lane] = @urgency(task.deadline()) | lane
+inline fn Front.fill(edit self, lane: Lane, slot: u32, keys: Keys) {
+  @starts[lane] = keys.start
+  @urgencies[lane] = keys.urgency | lane
   @slots[lane] = slot
+  @fingerprints[lane] = fingerprint_of(keys.urgency)
+}
+
+inline fn lanes_where(is_wanted: fn(Lane) -> Bool) -> Lanes {
+  var set: Lanes = 0
+  for quarter in 0..4 {
+    set |= u64(masks.bitmask_x16(k => is_wanted(16 * quarter + k))) << (16 * quarter)
+  }
+
+  set
 }
 
 pub inline fn for_each_lane(set: Lanes, visit: fn(Lane)) {
@@ -196,10 +264,27 @@ inline fn lane_of_greatest(values: [Int; lanes], among: Lanes) -> Lane {
   greatest & lane_mask
 }
 
-inline fn least_of(row: [Int; row_size]) -> Int {
+inline fn least_where<rows>(values: [Int; lanes], most: Int, is_wanted: fn(Lane) -> Bool) -> Int {
+  var even = [most; row_size], odd = [most; row_size]
+  for pair in 0..rows / 2 {
+    for k in 0..row_size {
+      at = 2 * pair * row_size + k
+      even[k] = if is_wanted(at) { min(even[k], values[at]) } else { even[k] }
+    }
+
+    for k in 0..row_size {
+      at = (2 * pair + 1) * row_size + k
+      odd[k] = if is_wanted(at) { min(odd[k], values[at]) } else { odd[k] }
+    }
+  }
+
   var least = beyond
-  for k in 0..row_size { least = min(least, row[k]) }
+  for k in 0..row_size { least = min(least, min(even[k], odd[k])) }
   least
+}
+
+inline fn fingerprint_of(urgency: Urgency) -> u16 {
+  u16((u64.wrap(urgency) *% 0x9e37_79b9_7f4a_7c15) >> 48)
 }
 
 inline fn nearest_int(time: i128) -> Int {

@@ -35,7 +35,8 @@ inline fn Share.divide(self, length: Nanos) -> (VirtualTime, Int) {
   }
 
   amount = units.to_short_fine(length) + u64(@remainder)
-  (amount / u64(@weight), Int(amount % u64(@weight)))
+  quotient = amount / u64(@weight)
+  (quotient, Int(amount % u64(@weight)))
 }
 
 // Describes a stretch in which every runnable task is in debt. It ends when the clock reaches
@@ -86,7 +87,8 @@ pub inline fn VirtualClock.pass(edit self, length: Nanos) {
   total_weight = u64(@total_weight)
   withheld = min(@surplus(), time / 2)
   raised = time - withheld + (total_weight - 1)
-  @reading += raised / total_weight
+  step = raised / total_weight
+  @reading += step
   @total_lag += Int(total_weight - 1 - raised % total_weight) - Int(withheld)
 }
 
@@ -129,11 +131,12 @@ pub inline fn VirtualClock.time_to_move(self, distance: Int, limit: Nanos) -> Na
 
   if limit > units.max_short { return @time_until(@reading + distance, limit) }
 
-  // A sum that saturates is longer than the limit. Adding one and rounding up is the same as
-  // rounding down and adding one.
+  // This counts all but the last unit of time, and rounds down in place of up. A number that
+  // saturates is longer than the limit.
   earned = u64(distance - 1).saturating_mul(u64(@total_weight))
-  withheld = min(@surplus(), earned.saturating_add(1))
-  min(units.floor_nanos(earned.saturating_add(withheld)) + 1, limit)
+  at_half_pace = earned >> (units.fraction_bits - 1)
+  after_surplus = @surplus().saturating_add(earned) >> units.fraction_bits
+  min(Int(min(at_half_pace, after_surplus)) + 1, limit)
 }
 
 // The same, for the end of a stretch of catching up.

@@ -72,6 +72,11 @@ pub inline fn Task.deadline(self) -> VirtualTime {
   @distant_deadline()
 }
 
+// The deadline as an Int, given the start as one, if it fits.
+pub inline fn Task.deadline_after(self, start: Int) -> Int? {
+  start.checked_add(try Int.of(@window))
+}
+
 fn Task.distant_deadline(self) -> VirtualTime {
   hint.no_inline()
   @time + @share().window(@remaining)

@@ -25,12 +25,13 @@ pub type Reading = VirtualTime where 0 <= it < 1 << 103
 // A virtual time that the clock never reaches.
 pub const far_future: VirtualTime = i128.max_value()
 
-const one_nanosecond: FineTime = 1 << 40
+pub const fraction_bits = 40
+const one_nanosecond: FineTime = 1 << fraction_bits
 
 pub fn to_fine(nanos: Int) -> FineTime { nanos * one_nanosecond }
 
 // Rounds down, so that the result is negative exactly when `time` is.
-pub fn floor_nanos(time: FineTime) -> Int { Int(time >> 40) }
+pub fn floor_nanos(time: FineTime) -> Int { Int(time >> fraction_bits) }
 
 pub fn ceil_nanos(time: FineTime) -> Int { -floor_nanos(-time) }
 
@@ -40,7 +41,7 @@ pub const max_short = (1 << 24) - (1 << 12) - 1
 pub inline fn to_short_fine(nanos: Nanos) -> u64 {
   require nanos <= max_short
 
-  u64(nanos) << 40
+  u64(nanos) << fraction_bits
 }
 
 // Returns the quotient, rounded down, and the remainder.

@@ -8,8 +8,9 @@
 // eligible at once. It then finds the rest of the crowd by the summaries in the tree by start.
 
 import hint
+import cpu/simd512
 import ./forest { Forest, Order, full_leaf }
-import ./front { Front, Offset, Urgency, beyond, for_each_lane }
+import ./front { Front, Offset, Scan, Urgency, beyond, for_each_lane }
 import ./ranks { Rank, last_rank }
 import ./tasks { Task }
 import ./units { Slice, VirtualTime, Weight, far_future }
@@ -44,18 +45,25 @@ pub inline fn Waiting.is_empty(self) -> Bool {
   @front.taken == 0 and @forest.is_empty(:by_start) and @forest.is_empty(:by_deadline)
 }
 
-// The task mustn't change until it's removed or chosen, and the clock mustn't ever go back.
-pub inline fn Waiting.insert(edit self, tasks: [Task], slot: u32, clock: VirtualTime) {
-  task = tasks[slot]
-  if task.start() > clock {
-    if @front.offset(task.start()) > @start_limit or @front.is_full() {
-      return @store(:by_start, tasks, slot)
-    }
-  } else if @front.urgency(task.deadline()) > @urgency_limit or @front.is_full() {
-    return @store(:by_deadline, tasks, slot)
+// The clock starts at zero, and mustn't go back.
+pub inline fn Waiting.set_clock(edit self, tasks: [Task], clock: VirtualTime) {
+  if @front.set_clock(tasks, clock) {
+    @restock_at = beyond
+    @update_limits()
   }
+}
 
-  @front.add(tasks, slot)
+// The task mustn't change until it's removed or chosen.
+pub inline fn Waiting.insert(edit self, tasks: [Task], slot: u32) {
+  keys = @front.keys(tasks[slot])
+  is_eligible = keys.start <= @front.now
+  if keys.start > max(@start_limit, @front.now) {
+    @store(:by_start, tasks, slot)
+  } else if (keys.urgency > @urgency_limit and is_eligible) or @front.is_full() {
+    @store(if is_eligible { :by_deadline } else { :by_start }, tasks, slot)
+  } else {
+    @front.add_newest(slot, keys)
+  }
 }
 
 pub simd fn Waiting.remove(edit self, tasks: [Task], slot: u32) {
@@ -68,25 +76,25 @@ pub simd fn Waiting.remove(edit self, tasks: [Task], slot: u32) {
 
 // Removes the task whose deadline is first among those that are eligible. If none is, the choice is
 // among those that will be first.
-pub inline fn Waiting.choose(edit self, tasks: [Task], clock: VirtualTime) -> Choice? {
-  if @front.needs_new_base(clock) { @move_base(tasks, clock) }
-  now = @front.offset(clock)
-  if now >= @restock_at { @restock_by_start(tasks, now) }
+pub inline fn Waiting.choose(edit self, tasks: [Task]) -> Choice? {
+  if @front.now >= @restock_at { @restock_by_start(tasks) }
 
-  var scan = @front.scan(now)
-  if scan.urgency - scan.lane() > @urgency_limit {
-    @restock_by_deadline(tasks, now)
-    scan = @front.scan(now)
-  }
+  scan = @front.scan(@start_limit)
+  if @is_decided_by(scan) { return @choose_by(scan) }
 
-  if scan.is_close | (scan.urgency >= @urgency_limit) | (now >= @start_limit) {
-    return @choose_exactly(tasks, clock)
-  }
+  hint.cold_path()
+  @choose_carefully(tasks, scan.urgency - scan.lane() > @urgency_limit)
+}
 
+inline fn Waiting.is_decided_by(self, scan: Scan) -> Bool {
+  not scan.is_close and scan.urgency < @urgency_limit and @front.now < @start_limit
+}
+
+inline fn Waiting.choose_by(edit self, scan: Scan) -> Choice {
   Choice {
-    slot: @front.remove(scan.lane()),
+    slot: @front.remove_chosen(scan.lane()),
     is_spare: false,
-    unrivaled_for: min(scan.overtaken_at, @start_limit) - now,
+    unrivaled_for: scan.overtaken_at - @front.now,
     is_exact: scan.overtaken_at < @start_limit,
   }
 }
@@ -98,9 +106,9 @@ pub fn Waiting.overtaken_at(self, tasks: [Task], chosen: Rank) -> VirtualTime {
 }
 
 // When a task will next be eligible, or far_future if none is waiting. If one is eligible already,
-// this is only some time that's no later than `clock`.
-pub fn Waiting.earliest_start(self, tasks: [Task], clock: VirtualTime) -> VirtualTime {
-  if not @forest.is_empty(:by_deadline) { return clock }
+// this is only some time that has passed.
+pub fn Waiting.earliest_start(self, tasks: [Task]) -> VirtualTime {
+  if not @forest.is_empty(:by_deadline) { return @front.clock() }
   @overtaken_at(tasks, last_rank)
 }
 
@@ -125,19 +133,25 @@ pub fn Waiting.heaviest(self, tasks: [Task]) -> Weight {
   heaviest
 }
 
-simd fn Waiting.choose_exactly(edit self, tasks: [Task], clock: VirtualTime) -> Choice? {
+simd fn Waiting.choose_carefully(edit self, tasks: [Task], is_out_of_stock: Bool) -> Choice? {
+  hint.no_inline()
+  if is_out_of_stock {
+    @restock_by_deadline(tasks)
+    scan = @front.scan(@start_limit)
+    if @is_decided_by(scan) { return @choose_by(scan) }
+  }
+
   if @is_empty() { return none }
 
+  clock = @front.clock()
   var first = @first_eligible(tasks, clock)
   if @forest.floor(:by_deadline).is_before(first) {
-    @restock_by_deadline(tasks, @front.offset(clock))
+    @restock_by_deadline(tasks)
     first = @first_eligible(tasks, clock)
   }
 
   is_spare = first == last_rank
-  if is_spare {
-    first = @first_eligible(tasks, @earliest_start(tasks, clock))
-  }
+  if is_spare { first = @first_eligible(tasks, @earliest_start(tasks)) }
 
   @remove(tasks, first.slot)
   Choice { slot: first.slot, is_spare, unrivaled_for: 1, is_exact: false }
@@ -149,14 +163,15 @@ fn Waiting.first_eligible(self, tasks: [Task], clock: VirtualTime) -> Rank {
 }
 
 simd fn Waiting.store(edit self, order: Order, tasks: [Task], slot: u32) {
+  simd512.enable()
   @forest.insert(order, tasks, slot)
   if @forest.floor(order).slot == slot { @update_limits() }
 }
 
-simd fn Waiting.restock_by_start(edit self, tasks: [Task], now: Offset) {
-  @make_room(tasks, now)
-  from = max(@start_limit, now)
-  @forest.take_first(:by_start, tasks, slot => @front.add(tasks, slot))
+simd fn Waiting.restock_by_start(edit self, tasks: [Task]) {
+  @make_room(tasks)
+  from = max(@start_limit, @front.now)
+  @forest.take_first(:by_start, tasks, slot => @front.add(slot, @front.keys(tasks[slot])))
   @restock_at = beyond
   @update_limits()
 
@@ -164,18 +179,18 @@ simd fn Waiting.restock_by_start(edit self, tasks: [Task], now: Offset) {
   if from < @start_limit < beyond { @restock_at = from + (@start_limit - from) / 2 }
 }
 
-simd fn Waiting.restock_by_deadline(edit self, tasks: [Task], now: Offset) {
-  @make_room(tasks, now)
-  @forest.take_first(:by_deadline, tasks, slot => @front.add(tasks, slot))
+simd fn Waiting.restock_by_deadline(edit self, tasks: [Task]) {
+  @make_room(tasks)
+  @forest.take_first(:by_deadline, tasks, slot => @front.add(slot, @front.keys(tasks[slot])))
   @update_limits()
 }
 
 // Makes room in the front for a leaf.
-inline fn Waiting.make_room(edit self, tasks: [Task], now: Offset) {
+inline fn Waiting.make_room(edit self, tasks: [Task]) {
   if @front.room() >= full_leaf { return }
 
   // Some tasks have only passed through on their way from one tree to the other.
-  eligible = @front.eligible(now)
+  eligible = @front.eligible(@front.now)
   for_each_lane(eligible & @front.no_more_urgent_than(@urgency_limit), lane => {
     slot = @front.remove(lane)
     @store(:by_deadline, tasks, slot)
@@ -191,13 +206,6 @@ inline fn Waiting.make_room(edit self, tasks: [Task], now: Offset) {
       @store(:by_deadline, tasks, slot)
     }
   }
-}
-
-fn Waiting.move_base(edit self, tasks: [Task], base: VirtualTime) {
-  hint.no_inline()
-  @front.move_base(tasks, base)
-  @restock_at = beyond
-  @update_limits()
 }
 
 inline fn Waiting.update_limits(edit self) {

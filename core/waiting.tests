@@ -32,8 +32,13 @@ fn Pair.insert(edit self, start: VirtualTime, length: Int, weight: Weight) {
   @tasks[slot].slice = 1 + @rng.below(1000)
   @tasks[slot].set_share(Share { weight, start, remainder: weight - 1 })
   @tasks[slot].request(length)
-  @waiting.insert(@tasks, slot, @clock)
+  @waiting.insert(@tasks, slot)
   @plain.push(slot)
+}
+
+fn Pair.move_clock(edit self, step: VirtualTime) {
+  @clock += step
+  @waiting.set_clock(@tasks, @clock)
 }
 
 fn Pair.insert_any(edit self) {
@@ -54,13 +59,13 @@ fn Pair.remove_any(edit self) {
 fn Pair.choose(edit self) {
   earliest = @earliest_start(@plain)
   expect @waiting.is_empty() == @plain.is_empty()
-  expect max(@waiting.earliest_start(@tasks, @clock), @clock) == max(earliest, @clock)
+  expect max(@waiting.earliest_start(@tasks), @clock) == max(earliest, @clock)
   expect @waiting.heaviest(@tasks) == (@plain.map(slot => @tasks[slot].weight).max() else 1)
   expect @waiting.shortest_slice(@tasks, 1)
     == (@plain.map(slot => @tasks[slot].slice).min() else Int.max_value())
 
   eligible = @plain.filter(slot => @tasks[slot].start() <= max(@clock, earliest))
-  found = @waiting.choose(@tasks, @clock)
+  found = @waiting.choose(@tasks)
   expect found?.slot == eligible.min_by(slot => @rank(slot))
 
   choice = found else return
@@ -91,8 +96,8 @@ test "every choice agrees with a search of all the tasks" {
     while pair.plain.size < size { pair.insert_any() }
 
     // Now and then a crowd becomes eligible at once, or the clock stops until nobody is.
-    if pair.rng.below(200) == 0 { pair.clock += reach }
-    if pair.rng.below(slowness) == 0 { pair.clock += reach / size + 1 }
+    if pair.rng.below(200) == 0 { pair.move_clock(reach) }
+    if pair.rng.below(slowness) == 0 { pair.move_clock(reach / size + 1) }
   }
 
   while not pair.plain.is_empty() { pair.choose() }
@@ -102,7 +107,7 @@ test "every choice agrees with a search of all the tasks" {
 test "a choice moves only a few tasks when a crowd becomes eligible at once" {
   var pair = Pair { rng: random.new(1), reach: 0 }
   for at in 0..1000 { pair.insert(1000, 1000 - at, 1) }
-  pair.clock = 1000
+  pair.move_clock(1000)
   pair.choose()
 
   var left = 0
