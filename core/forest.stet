@@ -10,6 +10,7 @@
 import hint
 import masks
 import cpu/simd512
+import ./bits { for_each_bit }
 import ./ranks { Key, Rank, Summary, deadline_rank, empty_summary, key_of, last_rank, no_key }
 import ./tasks { Task }
 import ./units { VirtualTime, far_future }
@@ -22,7 +23,7 @@ inline fn Order.rank(self, tasks: [Task], slot: u32) -> Rank {
 }
 
 // A node is split as soon as it's full. Every node but a root is about a third full at least.
-pub const full_leaf = 16
+pub const full_leaf = 24
 const full_branch = 32
 const min_leaf = full_leaf / 3
 const min_branch = full_branch / 3
@@ -52,8 +53,18 @@ type Branch {
   head: Head = Head {},
 }
 
-// No task ranks before `floor`, which is last_rank exactly when the tree is empty.
-type Tree { root: Node, floor: Rank = last_rank }
+// New tasks wait in an inbox, and go into the tree together, so that their cache misses overlap.
+const full_inbox = 32
+
+type Inbox {
+  slots: [u32; full_inbox] = [0; full_inbox],
+  size: Size = 0,
+  // No task here has an earlier key.
+  first_key: Key = no_key,
+}
+
+// No task ranks before `floor`, which is last_rank exactly when the tree and its inbox are empty.
+type Tree { root: Node, floor: Rank = last_rank, inbox: Inbox = Inbox {} }
 
 pub type Forest {
   trees: [Tree; 2],
@@ -95,33 +106,119 @@ pub inline fn Forest.floor(self, order: Order) -> Rank { @trees[Int(order)].floo
 pub inline fn Forest.is_empty(self, order: Order) -> Bool { @floor(order).time == far_future }
 
 pub fn Forest.summary(self, order: Order, tasks: [Task]) -> Summary {
-  @summary_of(@trees[Int(order)].root, tasks)
+  var summary = @summary_of(@trees[Int(order)].root, tasks)
+  summary.include(summarize_slots(@inbox(order), tasks), tasks)
+  summary
 }
 
 pub inline fn Forest.insert(edit self, order: Order, tasks: [Task], slot: u32) {
-  rank = order.rank(tasks, slot)
-  summary = Summary.of(tasks, slot)
   edit tree = @trees[Int(order)]
-  if rank.is_before(tree.floor) { tree.floor = rank }
+  tree.floor = tree.floor.earlier(order.rank(tasks, slot))
+  @insert_above_floor(order, tasks, slot)
+}
 
-  var node = tree.root
-  while node.height > 0 {
-    @branches[node.link].head.summary.include(summary, tasks)
-    node = @child(node, @position_for(node, rank))
+// The same, for a task that's known to rank after the floor.
+pub inline fn Forest.insert_above_floor(edit self, order: Order, tasks: [Task], slot: u32) {
+  edit inbox = @trees[Int(order)].inbox
+  inbox.slots[inbox.size] = slot
+  inbox.size += 1
+  inbox.first_key = min(inbox.first_key, key_of(order.rank(tasks, slot).time))
+  if inbox.size == full_inbox { @file_inbox(order, tasks) }
+}
+
+simd fn Forest.file_inbox(edit self, order: Order, tasks: [Task]) {
+  simd512.enable()
+  hint.no_inline()
+  inbox = replace(edit @trees[Int(order)].inbox, Inbox {})
+  slots = inbox.slots[..inbox.size]
+  root = @trees[Int(order)].root
+  var keys = [0; full_inbox], summaries = [empty_summary; full_inbox]
+  for i, slot in slots {
+    keys[i] = key_of(order.rank(tasks, slot).time)
+    summaries[i] = Summary.of(tasks, slot)
   }
 
-  edit leaf = @leaves[node.link]
-  leaf.head.summary.include(summary, tasks)
-  leaf.slots[leaf.head.size] = slot
-  leaf.head.size += 1
-  if leaf.head.size == full_leaf { @split_path(order, tasks, rank) }
+  // All of the tasks go down one level before any goes down the next.
+  var links = [root.link; full_inbox]
+  for height in reverse 1..=root.height {
+    for i, slot in slots {
+      node = Node { link: links[i], height }
+      links[i] = @pass_through(node, order, tasks, keys[i], summaries[i])
+      if height == 1 { @leaves.prefetch(links[i]) }
+    }
+  }
+
+  // Splitting a leaf would change the paths, so that's left until the end.
+  var fillers: u32 = 0, left_out: u32 = 0
+  for i, slot in slots {
+    edit leaf = @leaves[links[i]]
+    if leaf.head.size == full_leaf {
+      left_out |= u32(1) << i
+    } else {
+      leaf.add(summaries[i], tasks)
+      fillers |= u32(leaf.head.size == full_leaf) << i
+    }
+  }
+
+  for_each_bit(fillers, i => {
+    for slot in @leaves[links[i]].slots { tasks.prefetch(slot) }
+  })
+
+  for_each_bit(fillers, i => @split_path(order, tasks, order.rank(tasks, slots[i])))
+  for_each_bit(left_out, i => {
+    var node = @trees[Int(order)].root
+    while node.height > 0 {
+      node = Node {
+        link: @pass_through(node, order, tasks, keys[i], summaries[i]),
+        height: node.height - 1,
+      }
+    }
+
+    @leaves[node.link].add(summaries[i], tasks)
+    if @is_full(node) { @split_path(order, tasks, order.rank(tasks, slots[i])) }
+  })
+}
+
+// Adds one task's summary to a branch's, and returns the child that the task belongs in.
+inline fn Forest.pass_through(
+  edit self,
+  parent: Node,
+  order: Order,
+  tasks: [Task],
+  key: Key,
+  task: Summary,
+) -> Link {
+  edit branch = @branches[parent.link]
+  if branch.head.summary.may_change_with(task) {
+    hint.cold_path()
+    branch.head.summary.include(task, tasks)
+  }
+
+  at = branch.position_for(key)
+  if branch.keys[at] != key { return branch.children[at] }
+
+  hint.cold_path()
+  @child(parent, @position_among_ties(parent, order.rank(tasks, task.urgent_slot), at)).link
+}
+
+inline fn Leaf.add(edit self, task: Summary, tasks: [Task]) {
+  @head.summary.include(task, tasks)
+  @slots[@head.size] = task.urgent_slot
+  @head.size += 1
 }
 
 // Returns whether the task was in this tree.
 pub simd fn Forest.remove(edit self, order: Order, tasks: [Task], slot: u32) -> Bool {
   rank = order.rank(tasks, slot)
   if rank.is_before(@floor(order)) { return false }
-  if not @remove_below(@trees[Int(order)].root, order, tasks, rank) { return false }
+
+  if @inbox(order).find(slot) is some(at) {
+    edit inbox = @trees[Int(order)].inbox
+    inbox.size -= 1
+    inbox.slots[at] = inbox.slots[inbox.size]
+  } else if not @remove_below(@trees[Int(order)].root, order, tasks, rank) {
+    return false
+  }
 
   @trim(order)
   true
@@ -130,6 +227,8 @@ pub simd fn Forest.remove(edit self, order: Order, tasks: [Task], slot: u32) -> 
 // Removes the tasks that rank first, and passes each to `visit`. There's at least one, unless the
 // tree is empty, and fewer than `full_leaf`. They all rank before the new floor.
 pub inline fn Forest.take_first(edit self, order: Order, tasks: [Task], visit: fn(u32)) {
+  if @trees[Int(order)].inbox.first_key <= @second_key(order) { @file_inbox(order, tasks) }
+
   root = @trees[Int(order)].root
   link = if root.height == 0 { root.link } else { @detach_first_leaf(root, order, tasks) }
   leaf = @leaves[link]
@@ -151,29 +250,25 @@ pub inline fn Forest.take_first(edit self, order: Order, tasks: [Task], visit: f
 // last_rank if there's none.
 pub fn Forest.first_eligible(self, tasks: [Task], clock: VirtualTime) -> Rank {
   if @floor(:by_start).time > clock { return last_rank }
-  @first_eligible_below(@trees[Int(Order.by_start)].root, tasks, clock)
+
+  first = @first_eligible_below(@trees[Int(Order.by_start)].root, tasks, clock)
+  first.earlier(first_eligible_of(@inbox(:by_start), tasks, clock))
 }
 
 // In the tree by start, finds the earliest start among the tasks whose deadlines rank before
 // `rank`. Returns far_future if there's none.
 pub fn Forest.earliest_start_before(self, tasks: [Task], rank: Rank) -> VirtualTime {
-  @earliest_start_below(@trees[Int(Order.by_start)].root, tasks, rank)
+  earliest = @earliest_start_below(@trees[Int(Order.by_start)].root, tasks, rank)
+  min(earliest, earliest_start_of(@inbox(:by_start), tasks, rank))
 }
 
 fn Forest.first_eligible_below(self, node: Node, tasks: [Task], clock: VirtualTime) -> Rank {
   claim terminates
 
-  var first = last_rank
-  if node.height == 0 {
-    for slot in @slots(node) {
-      if tasks[slot].start() <= clock { first = first.earlier(deadline_rank(tasks, slot)) }
-    }
-
-    return first
-  }
+  if node.height == 0 { return first_eligible_of(@slots(node), tasks, clock) }
 
   // A child is all eligible if the next one's floor is.
-  var at = 0
+  var first = last_rank, at = 0
   while at + 1 < @head(node).size and @head(@child(node, at + 1)).floor.time <= clock {
     first = first.earlier(@summary_of(@child(node, at), tasks).urgent_rank(tasks))
     at += 1
@@ -186,20 +281,11 @@ fn Forest.first_eligible_below(self, node: Node, tasks: [Task], clock: VirtualTi
 fn Forest.earliest_start_below(self, node: Node, tasks: [Task], rank: Rank) -> VirtualTime {
   claim terminates
 
-  var earliest = far_future
   head = @head(node)
-  if not head.is_stale and not head.summary.urgent_rank(tasks).is_before(rank) { return earliest }
+  if not head.is_stale and not head.summary.urgent_rank(tasks).is_before(rank) { return far_future }
+  if node.height == 0 { return earliest_start_of(@slots(node), tasks, rank) }
 
-  if node.height == 0 {
-    for slot in @slots(node) {
-      if deadline_rank(tasks, slot).is_before(rank) {
-        earliest = min(earliest, tasks[slot].start())
-      }
-    }
-
-    return earliest
-  }
-
+  var earliest = far_future
   for at in 0..Int(head.size) {
     // allow(deep-input): There's one call for each level.
     earliest = @earliest_start_below(@child(node, at), tasks, rank)
@@ -219,16 +305,38 @@ fn Forest.summary_of(self, node: Node, tasks: [Task]) -> Summary {
 fn Forest.summarize(self, node: Node, tasks: [Task]) -> Summary {
   claim terminates
 
+  if node.height == 0 { return summarize_slots(@slots(node), tasks) }
+
   var summary = empty_summary
-  if node.height == 0 {
-    for slot in @slots(node) { summary.include(Summary.of(tasks, slot), tasks) }
-  } else {
-    for at in 0..Int(@head(node).size) {
-      summary.include(@summary_of(@child(node, at), tasks), tasks)
-    }
+  for at in 0..Int(@head(node).size) {
+    summary.include(@summary_of(@child(node, at), tasks), tasks)
   }
 
   summary
+}
+
+fn summarize_slots(slots: [u32], tasks: [Task]) -> Summary {
+  var summary = empty_summary
+  for slot in slots { summary.include(Summary.of(tasks, slot), tasks) }
+  summary
+}
+
+fn first_eligible_of(slots: [u32], tasks: [Task], clock: VirtualTime) -> Rank {
+  var first = last_rank
+  for slot in slots {
+    if tasks[slot].start() <= clock { first = first.earlier(deadline_rank(tasks, slot)) }
+  }
+
+  first
+}
+
+fn earliest_start_of(slots: [u32], tasks: [Task], rank: Rank) -> VirtualTime {
+  var earliest = far_future
+  for slot in slots {
+    if deadline_rank(tasks, slot).is_before(rank) { earliest = min(earliest, tasks[slot].start()) }
+  }
+
+  earliest
 }
 
 fn Forest.update_summary(edit self, node: Node, tasks: [Task]) {
@@ -242,10 +350,15 @@ fn Forest.update_summary(edit self, node: Node, tasks: [Task]) {
 inline fn Forest.position_for(self, parent: Node, rank: Rank) -> Size {
   key = key_of(rank.time)
   branch = @branches[parent.link]
-  low = masks.bitmask_x16(k => key < branch.keys[k]) >> 1
-  high = masks.bitmask_x16(k => key < branch.keys[16 + k])
-  at = full_branch - 1 - low.count_ones() - high.count_ones()
+  at = branch.position_for(key)
   if branch.keys[at] == key { @position_among_ties(parent, rank, at) } else { at }
+}
+
+// Finds the last child whose key is no later than this one, or else the first.
+inline fn Branch.position_for(self, key: Key) -> Size {
+  low = masks.bitmask_x16(k => key < @keys[k]) >> 1
+  high = masks.bitmask_x16(k => key < @keys[16 + k])
+  full_branch - 1 - low.count_ones() - high.count_ones()
 }
 
 fn Forest.position_among_ties(self, parent: Node, rank: Rank, last: Size) -> Size {
@@ -448,7 +561,7 @@ fn Forest.merge_children(edit self, parent: Node, at: Size, tasks: [Task]) {
 fn Forest.trim(edit self, order: Order) {
   root = @trees[Int(order)].root
   size = @head(root).size
-  if size == 0 { @trees[Int(order)].floor = last_rank }
+  if size == 0 and @inbox(order).is_empty() { @trees[Int(order)].floor = last_rank }
   if size == 1 and root.height > 0 {
     child = @child(root, 0)
     @trees[Int(order)].root = child
@@ -494,6 +607,18 @@ fn Forest.release(edit self, node: Node) {
   } else {
     @branches[node.link].children[0] = replace(edit @unused_branch, node.link)
   }
+}
+
+// The key of the second leaf's floor, or no_key if there's only one leaf.
+fn Forest.second_key(self, order: Order) -> Key {
+  var node = @trees[Int(order)].root
+  while node.height > 1 { node = @child(node, 0) }
+  if node.height == 0 { no_key } else { @branches[node.link].keys[1] }
+}
+
+inline fn Forest.inbox(self, order: Order) -> [u32] {
+  inbox = @trees[Int(order)].inbox
+  inbox.slots[..inbox.size]
 }
 
 fn Forest.first_leaf(self, root: Node) -> Link {

@@ -90,7 +90,11 @@ fn Pair.take_first(edit self) -> List<u32> {
 fn Pair.root(self) -> Node { @forest.trees[Int(@order)].root }
 
 fn Pair.check(self) {
-  expect @forest.checked_slots(@root(), @order, @tasks, true) == @sorted
+  inbox = @forest.inbox(@order)
+  expect inbox.all(slot => @sorted.has(slot))
+  expect @forest.checked_slots(@root(), @order, @tasks, true)
+    == @sorted.filter(slot => not inbox.has(slot))
+  expect_summary(@forest.summary(@order, @tasks), @tasks, @sorted)
   expect @forest.is_empty(@order) == @sorted.is_empty()
   expect @sorted.all(slot => not @order.rank(@tasks, slot).is_before(@forest.floor(@order)))
 }
@@ -129,7 +133,7 @@ test "a search skips an earlier deadline that hasn't started, and says when it w
 
 test "a tree stays sound, and agrees with a sorted list, as it fills and empties" {
   var rng = random.new(1)
-  size = each(3, 20, 70, 600)
+  size = each(3, 40, 100, 900)
 
   // The keys are all equal, often equal, mostly different, and mostly out of range.
   spacing = i128(1) << each(0, 21, 40, 90)
@@ -176,14 +180,24 @@ test "there are enough nodes when each leaf is as empty as it can be" {
   var pair = Pair { ..Pair.new(:by_start, copy tasks[..size]), tasks }, next = 0
 
   // Ascending starts leave each leaf half full, and it's then emptied to the limit.
+  behind = 5 * full_leaf
   while pair.sorted.size < size {
     pair.insert(u32(next))
-    if next >= 2 * full_leaf and next % (full_leaf / 2) >= min_leaf {
-      _ = pair.remove(pair.sorted.size - 1 - 2 * full_leaf)
+    if next >= behind and next % (full_leaf / 2) >= min_leaf {
+      _ = pair.remove(pair.sorted.size - 1 - behind)
     }
 
     next += 1
   }
 
   pair.check()
+  expect pair.forest.count_leaves(pair.root()) > size / min_leaf - 10
+}
+
+fn Forest.count_leaves(self, node: Node) -> Int {
+  if node.height == 0 { return 1 }
+
+  var count = 0
+  for at in 0..Int(@head(node).size) { count += @count_leaves(@child(node, at)) }
+  count
 }

@@ -3,6 +3,7 @@
 
 import hint
 import masks
+import ./bits { for_each_bit }
 import ./ranks { Rank, deadline_rank, last_rank }
 import ./tasks { Task }
 import ./units { Slice, VirtualTime, Weight, far_future }
@@ -89,7 +90,7 @@ fn Front.move_base(edit self, tasks: [Task], base: VirtualTime) {
   hint.no_inline()
   @base = base
   @now = 0
-  for_each_lane(@taken, lane => @fill(lane, @slots[lane], @keys(tasks[@slots[lane]])))
+  for_each_bit(@taken, lane => @fill(lane, @slots[lane], @keys(tasks[@slots[lane]])))
 }
 
 pub inline fn Front.offset(self, time: VirtualTime) -> Offset { nearest_int(time - @base) }
@@ -193,7 +194,7 @@ pub inline fn Front.last_to_start(self, among: Lanes) -> Lane { lane_of_greatest
 // Finds the first deadline among the tasks that start by `clock`, or last_rank if there's none.
 pub simd fn Front.first_eligible(self, tasks: [Task], clock: VirtualTime) -> Rank {
   var first = last_rank
-  for_each_lane(@eligible(@offset(clock)), lane => {
+  for_each_bit(@eligible(@offset(clock)), lane => {
     slot = @slots[lane]
     if tasks[slot].start() <= clock { first = first.earlier(deadline_rank(tasks, slot)) }
   })
@@ -205,7 +206,7 @@ pub simd fn Front.first_eligible(self, tasks: [Task], clock: VirtualTime) -> Ran
 // there's none.
 pub fn Front.earliest_start_before(self, tasks: [Task], rank: Rank) -> VirtualTime {
   var earliest = far_future
-  for_each_lane(@taken, lane => {
+  for_each_bit(@taken, lane => {
     slot = @slots[lane]
     if deadline_rank(tasks, slot).is_before(rank) { earliest = min(earliest, tasks[slot].start()) }
   })
@@ -226,7 +227,7 @@ pub fn Front.shortest_slice(self, tasks: [Task], at_least: Slice) -> Slice {
 
 pub fn Front.heaviest(self, tasks: [Task]) -> Weight {
   var heaviest: Weight = 1
-  for_each_lane(@taken, lane => { heaviest = max(heaviest, tasks[@slots[lane]].weight) })
+  for_each_bit(@taken, lane => { heaviest = max(heaviest, tasks[@slots[lane]].weight) })
   heaviest
 }
 
@@ -244,14 +245,6 @@ inline fn lanes_where(is_wanted: fn(Lane) -> Bool) -> Lanes {
   }
 
   set
-}
-
-pub inline fn for_each_lane(set: Lanes, visit: fn(Lane)) {
-  var left = set
-  while left != 0 {
-    visit(masks.first_set_bit(left))
-    left = masks.clear_first_set_bit(left)
-  }
 }
 
 inline fn lane_of_greatest(values: [Int; lanes], among: Lanes) -> Lane {

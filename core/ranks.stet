@@ -31,11 +31,17 @@ pub const no_key: Key = Int.max_value()
 
 const dropped_bits = 24
 
+// Times beyond this many words of 64 bits share the first key or the last.
+const max_high = 1 << (dropped_bits - 2)
+
 pub inline fn key_of(time: VirtualTime) -> Key {
-  if Int.of(time >> dropped_bits) is some(key) and key != no_key { return key }
+  high = Int(time >> 64)
+  if -max_high <= high < max_high {
+    return (high << (64 - dropped_bits)) + Int(u64.wrap(time) >> dropped_bits)
+  }
 
   hint.cold_path()
-  if time < 0 { Int.min_value() } else { no_key - 1 }
+  if high < 0 { Int.min_value() } else { no_key - 1 }
 }
 
 // The most urgent task is the one whose deadline ranks first.
@@ -73,6 +79,13 @@ pub inline fn Summary.include(edit self, other: Summary, tasks: [Task]) {
   @urgent_key = min(@urgent_key, other.urgent_key)
   @shortest_slice = min(@shortest_slice, other.shortest_slice)
   @heaviest = max(@heaviest, other.heaviest)
+}
+
+// Whether including another summary could change this one.
+pub inline fn Summary.may_change_with(self, other: Summary) -> Bool {
+  other.urgent_key <= @urgent_key
+    or other.shortest_slice < @shortest_slice
+    or other.heaviest > @heaviest
 }
 
 // Whether this summary could change if a part of its group were taken out.

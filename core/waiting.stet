@@ -8,9 +8,9 @@
 // eligible at once. It then finds the rest of the crowd by the summaries in the tree by start.
 
 import hint
-import cpu/simd512
+import ./bits { for_each_bit }
 import ./forest { Forest, Order, full_leaf }
-import ./front { Front, Offset, Scan, Urgency, beyond, for_each_lane }
+import ./front { Front, Offset, Scan, Urgency, beyond }
 import ./ranks { Rank, last_rank }
 import ./tasks { Task }
 import ./units { Slice, VirtualTime, Weight, far_future }
@@ -58,8 +58,10 @@ pub inline fn Waiting.insert(edit self, tasks: [Task], slot: u32) {
   keys = @front.keys(tasks[slot])
   is_eligible = keys.start <= @front.now
   if keys.start > max(@start_limit, @front.now) {
-    @store(:by_start, tasks, slot)
-  } else if (keys.urgency > @urgency_limit and is_eligible) or @front.is_full() {
+    @forest.insert_above_floor(:by_start, tasks, slot)
+  } else if keys.urgency > @urgency_limit and is_eligible {
+    @forest.insert_above_floor(:by_deadline, tasks, slot)
+  } else if @front.is_full() {
     @store(if is_eligible { :by_deadline } else { :by_start }, tasks, slot)
   } else {
     @front.add_newest(slot, keys)
@@ -69,9 +71,14 @@ pub inline fn Waiting.insert(edit self, tasks: [Task], slot: u32) {
 pub simd fn Waiting.remove(edit self, tasks: [Task], slot: u32) {
   if @front.lane_of(slot) is some(lane) {
     _ = @front.remove(lane)
-  } else if not @forest.remove(:by_start, tasks, slot) {
-    if not @forest.remove(:by_deadline, tasks, slot) { panic("the task is waiting") }
+    return
   }
+
+  if not @forest.remove(:by_start, tasks, slot) and not @forest.remove(:by_deadline, tasks, slot) {
+    panic("the task is waiting")
+  }
+
+  @update_limits()
 }
 
 // Removes the task whose deadline is first among those that are eligible. If none is, the choice is
@@ -162,10 +169,10 @@ fn Waiting.first_eligible(self, tasks: [Task], clock: VirtualTime) -> Rank {
   @front.first_eligible(tasks, clock).earlier(@forest.first_eligible(tasks, clock))
 }
 
-simd fn Waiting.store(edit self, order: Order, tasks: [Task], slot: u32) {
-  simd512.enable()
+fn Waiting.store(edit self, order: Order, tasks: [Task], slot: u32) {
+  hint.no_inline()
   @forest.insert(order, tasks, slot)
-  if @forest.floor(order).slot == slot { @update_limits() }
+  @update_limits()
 }
 
 simd fn Waiting.restock_by_start(edit self, tasks: [Task]) {
@@ -191,7 +198,7 @@ inline fn Waiting.make_room(edit self, tasks: [Task]) {
 
   // Some tasks have only passed through on their way from one tree to the other.
   eligible = @front.eligible(@front.now)
-  for_each_lane(eligible & @front.no_more_urgent_than(@urgency_limit), lane => {
+  for_each_bit(eligible & @front.no_more_urgent_than(@urgency_limit), lane => {
     slot = @front.remove(lane)
     @store(:by_deadline, tasks, slot)
   })

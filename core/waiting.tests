@@ -104,6 +104,19 @@ test "every choice agrees with a search of all the tasks" {
   pair.choose()
 }
 
+test "a tree that has been emptied by removals takes tasks again" {
+  var pair = Pair { rng: random.new(1), reach: 0 }
+  is_eligible = each(true, false)
+  for at in 0..2 * lanes {
+    pair.insert(if is_eligible { 0 } else { at + 1 }, at, 1)
+  }
+
+  while not pair.plain.is_empty() { pair.remove_any() }
+
+  pair.insert(if is_eligible { 0 } else { 1000 }, 1000, 1)
+  pair.choose()
+}
+
 test "a choice moves only a few tasks when a crowd becomes eligible at once" {
   var pair = Pair { rng: random.new(1), reach: 0 }
   for at in 0..1000 { pair.insert(1000, 1000 - at, 1) }
