@@ -106,8 +106,8 @@ pub inline fn Forest.floor(self, order: Order) -> Rank { @trees[Int(order)].floo
 pub inline fn Forest.is_empty(self, order: Order) -> Bool { @floor(order).time == far_future }
 
 pub fn Forest.summary(self, order: Order, tasks: [Task]) -> Summary {
-  var summary = @summary_of(@trees[Int(order)].root, tasks)
-  summary.include(summarize_slots(@inbox(order), tasks), tasks)
+  var summary = @summary_of(@trees[Int(order)].root)
+  summary.include(summarize_slots(@inbox(order), tasks))
   summary
 }
 
@@ -155,7 +155,7 @@ simd fn Forest.file_inbox(edit self, order: Order, tasks: [Task]) {
     if leaf.head.size == full_leaf {
       left_out |= u32(1) << i
     } else {
-      leaf.add(summaries[i], tasks)
+      leaf.add(summaries[i])
       fillers |= u32(leaf.head.size == full_leaf) << i
     }
   }
@@ -174,7 +174,7 @@ simd fn Forest.file_inbox(edit self, order: Order, tasks: [Task]) {
       }
     }
 
-    @leaves[node.link].add(summaries[i], tasks)
+    @leaves[node.link].add(summaries[i])
     if @is_full(node) { @split_path(order, tasks, order.rank(tasks, slots[i])) }
   })
 }
@@ -189,21 +189,21 @@ inline fn Forest.pass_through(
   task: Summary,
 ) -> Link {
   edit branch = @branches[parent.link]
-  if branch.head.summary.may_change_with(task) {
+  if branch.head.summary.changes_with(task) {
     hint.cold_path()
-    branch.head.summary.include(task, tasks)
+    branch.head.summary.include(task)
   }
 
   at = branch.position_for(key)
   if branch.keys[at] != key { return branch.children[at] }
 
   hint.cold_path()
-  @child(parent, @position_among_ties(parent, order.rank(tasks, task.urgent_slot), at)).link
+  @child(parent, @position_among_ties(parent, order.rank(tasks, task.slot), at)).link
 }
 
-inline fn Leaf.add(edit self, task: Summary, tasks: [Task]) {
-  @head.summary.include(task, tasks)
-  @slots[@head.size] = task.urgent_slot
+inline fn Leaf.add(edit self, task: Summary) {
+  @head.summary.include(task)
+  @slots[@head.size] = task.slot
   @head.size += 1
 }
 
@@ -270,7 +270,7 @@ fn Forest.first_eligible_below(self, node: Node, tasks: [Task], clock: VirtualTi
   // A child is all eligible if the next one's floor is.
   var first = last_rank, at = 0
   while at + 1 < @head(node).size and @head(@child(node, at + 1)).floor.time <= clock {
-    first = first.earlier(@summary_of(@child(node, at), tasks).urgent_rank(tasks))
+    first = first.earlier(@summary_of(@child(node, at)).first_deadline())
     at += 1
   }
 
@@ -282,7 +282,7 @@ fn Forest.earliest_start_below(self, node: Node, tasks: [Task], rank: Rank) -> V
   claim terminates
 
   head = @head(node)
-  if not head.is_stale and not head.summary.urgent_rank(tasks).is_before(rank) { return far_future }
+  if not head.is_stale and not head.summary.first_deadline().is_before(rank) { return far_future }
   if node.height == 0 { return earliest_start_of(@slots(node), tasks, rank) }
 
   var earliest = far_future
@@ -295,29 +295,24 @@ fn Forest.earliest_start_below(self, node: Node, tasks: [Task], rank: Rank) -> V
   earliest
 }
 
-fn Forest.summary_of(self, node: Node, tasks: [Task]) -> Summary {
+inline fn Forest.summary_of(self, node: Node) -> Summary {
   head = @head(node)
-
-  // allow(deep-input): There's one call for each level.
-  if head.is_stale { @summarize(node, tasks) } else { head.summary }
+  if head.is_stale { @summarize_children(node) } else { head.summary }
 }
 
-fn Forest.summarize(self, node: Node, tasks: [Task]) -> Summary {
+fn Forest.summarize_children(self, parent: Node) -> Summary {
   claim terminates
 
-  if node.height == 0 { return summarize_slots(@slots(node), tasks) }
-
   var summary = empty_summary
-  for at in 0..Int(@head(node).size) {
-    summary.include(@summary_of(@child(node, at), tasks), tasks)
-  }
 
+  // allow(deep-input): There's one call for each level.
+  for at in 0..Int(@head(parent).size) { summary.include(@summary_of(@child(parent, at))) }
   summary
 }
 
 fn summarize_slots(slots: [u32], tasks: [Task]) -> Summary {
   var summary = empty_summary
-  for slot in slots { summary.include(Summary.of(tasks, slot), tasks) }
+  for slot in slots { summary.include(Summary.of(tasks, slot)) }
   summary
 }
 
@@ -340,7 +335,12 @@ fn earliest_start_of(slots: [u32], tasks: [Task], rank: Rank) -> VirtualTime {
 }
 
 fn Forest.update_summary(edit self, node: Node, tasks: [Task]) {
-  summary = @summarize(node, tasks)
+  summary = if node.height == 0 {
+    summarize_slots(@slots(node), tasks)
+  } else {
+    @summarize_children(node)
+  }
+
   edit head = @head(node)
   head.summary = summary
   head.is_stale = false
@@ -438,31 +438,37 @@ inline fn Leaf.split(edit self, edit right: Leaf, order: Order, tasks: [Task]) {
   var taken: u32 = 0
   for k in 0..full_leaf { taken |= u32(1) << (places[k] & 31) }
 
-  if (~taken).trailing_zeros() >= size {
-    slots = copy @slots
-    for at in 0..size { @slots[places[at]] = slots[at] }
-  } else {
-    @sort_exactly(order, tasks)
-  }
+  if (~taken).trailing_zeros() < size { places = exact_places(@slots[..size], order, tasks) }
 
+  slots = copy @slots
+  for at in 0..size { @slots[places[at]] = slots[at] }
   right.slots[..size - half].copy_from(@slots[half..size])
   right.head.size = u32(size - half)
   right.head.floor = order.rank(tasks, right.slots[0])
   @head.size = u32(half)
 }
 
-// An insertion sort, since tasks whose keys are equal have mostly come in order.
-fn Leaf.sort_exactly(edit self, order: Order, tasks: [Task]) {
-  for next in 1..Int(@head.size) {
-    rank = order.rank(tasks, @slots[next])
-    var at = next
-    while at > 0 and rank.is_before(order.rank(tasks, @slots[at - 1])) {
-      @slots[at] = @slots[at - 1]
-      at -= 1
-    }
+// Counts the tasks that rank before each one, even if their keys are equal.
+simd fn exact_places(slots: [u32], order: Order, tasks: [Task]) -> [Int; full_leaf] {
+  simd512.enable()
+  hint.no_inline()
 
-    @slots[at] = rank.slot
+  var highs = [0; full_leaf], lows = [u64(0); full_leaf], ties = [0; full_leaf]
+  for at, slot in slots {
+    time = order.rank(tasks, slot).time
+    (highs[at], lows[at], ties[at]) = (Int(time >> 64), u64.wrap(time), Int(slot))
   }
+
+  var places = [0; full_leaf]
+  for at in 0..slots.size {
+    (high, low, tie) = (highs[at], lows[at], ties[at])
+    for k in 0..full_leaf {
+      is_lower = (low < lows[k]) | ((low == lows[k]) & (tie < ties[k]))
+      places[k] += Int((high < highs[k]) | ((high == highs[k]) & is_lower))
+    }
+  }
+
+  places
 }
 
 // Moves the children from position `from` on to the end of another branch.

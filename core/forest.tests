@@ -15,7 +15,7 @@ fn Rank.pair(self) -> (VirtualTime, u32) { (@time, @slot) }
 fn plain_first(ranks: [Rank]) -> Rank { ranks.min_by(rank => rank.pair()) else last_rank }
 
 fn expect_summary(summary: Summary, tasks: [Task], slots: [u32]) {
-  expect summary.urgent_rank(tasks) == plain_first(slots.map(slot => deadline_rank(tasks, slot)))
+  expect summary.first_deadline() == plain_first(slots.map(slot => deadline_rank(tasks, slot)))
   expect summary.shortest_slice == (slots.map(slot => tasks[slot].slice).min() else Int.max_value())
   expect summary.heaviest == (slots.map(slot => tasks[slot].weight).max() else 1)
 }
@@ -50,7 +50,7 @@ fn Forest.checked_slots(
     }
   }
 
-  expect_summary(@summary_of(node, tasks), tasks, slots)
+  expect_summary(@summary_of(node), tasks, slots)
   slots
 }
 

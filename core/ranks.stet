@@ -11,7 +11,7 @@ pub data Rank { time: VirtualTime, slot: u32 }
 pub const last_rank = Rank { time: far_future, slot: 0 }
 
 pub inline fn Rank.is_before(self, other: Rank) -> Bool {
-  @time < other.time or (@time == other.time and @slot < other.slot)
+  @time < other.time + Int(@slot < other.slot)
 }
 
 pub inline fn Rank.earlier(self, other: Rank) -> Rank {
@@ -44,53 +44,39 @@ pub inline fn key_of(time: VirtualTime) -> Key {
   if high < 0 { Int.min_value() } else { no_key - 1 }
 }
 
-// The most urgent task is the one whose deadline ranks first.
-pub data Summary { urgent_key: Key, shortest_slice: Slice, urgent_slot: u32, heaviest: u32 }
+// The first deadline's rank is stored as two fields, since a Rank would be padded.
+pub data Summary { deadline: VirtualTime, shortest_slice: Slice, slot: u32, heaviest: u32 }
 
 pub const empty_summary = Summary {
-  urgent_key: no_key,
+  deadline: last_rank.time,
   shortest_slice: Int.max_value(),
-  urgent_slot: 0,
+  slot: last_rank.slot,
   heaviest: 1,
 }
 
 pub inline fn Summary.of(tasks: [Task], slot: u32) -> Summary {
   task = tasks[slot]
-  Summary {
-    urgent_key: key_of(task.deadline()),
-    shortest_slice: task.slice,
-    urgent_slot: slot,
-    heaviest: task.weight,
-  }
+  Summary { deadline: task.deadline(), shortest_slice: task.slice, slot, heaviest: task.weight }
 }
 
-pub fn Summary.urgent_rank(self, tasks: [Task]) -> Rank {
-  if @urgent_key == no_key { last_rank } else { deadline_rank(tasks, @urgent_slot) }
-}
+pub inline fn Summary.first_deadline(self) -> Rank { Rank { time: @deadline, slot: @slot } }
 
-pub inline fn Summary.include(edit self, other: Summary, tasks: [Task]) {
-  if other.urgent_key == @urgent_key {
-    hint.cold_path()
-    @urgent_slot = @urgent_rank(tasks).earlier(other.urgent_rank(tasks)).slot
-  } else {
-    @urgent_slot = if other.urgent_key < @urgent_key { other.urgent_slot } else { @urgent_slot }
-  }
-
-  @urgent_key = min(@urgent_key, other.urgent_key)
+pub inline fn Summary.include(edit self, other: Summary) {
+  first = @first_deadline().earlier(other.first_deadline())
+  @deadline = first.time
+  @slot = first.slot
   @shortest_slice = min(@shortest_slice, other.shortest_slice)
   @heaviest = max(@heaviest, other.heaviest)
 }
 
-// Whether including another summary could change this one.
-pub inline fn Summary.may_change_with(self, other: Summary) -> Bool {
-  other.urgent_key <= @urgent_key
+// Whether including another summary would change this one.
+pub inline fn Summary.changes_with(self, other: Summary) -> Bool {
+  other.first_deadline().is_before(@first_deadline())
     or other.shortest_slice < @shortest_slice
     or other.heaviest > @heaviest
 }
 
 // Whether this summary could change if a part of its group were taken out.
 pub fn Summary.depends_on(self, part: Summary) -> Bool {
-  @urgent_slot == part.urgent_slot
-    or @shortest_slice == part.shortest_slice
-    or @heaviest == part.heaviest
+  @slot == part.slot or @shortest_slice == part.shortest_slice or @heaviest == part.heaviest
 }

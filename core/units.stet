@@ -65,6 +65,8 @@ pub fn long_division(amount: i128, divisor: Int) -> (i128, Int) {
   tested claim result.0 * divisor + result.1 == amount and 0 <= result.1 < divisor
 
   hint.no_inline()
-  quotient = amount.floor_div(divisor)
-  (quotient, Int(amount - quotient * divisor))
+  high = Int(amount >> 64)
+  (upper, carried) = (high.floor_div(divisor), high.floor_mod(divisor))
+  (lower, remainder) = u64(carried).div_wide(u64.wrap(amount), u64(divisor))
+  ((i128(upper) << 64) + lower, Int(remainder))
 }
