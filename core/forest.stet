@@ -112,17 +112,17 @@ pub fn Forest.summary(self, order: Order, tasks: [Task]) -> Summary {
 }
 
 pub inline fn Forest.insert(edit self, order: Order, tasks: [Task], slot: u32) {
+  rank = order.rank(tasks, slot)
   edit tree = @trees[Int(order)]
-  tree.floor = tree.floor.earlier(order.rank(tasks, slot))
-  @insert_above_floor(order, tasks, slot)
-}
+  if rank.time <= tree.floor.time {
+    hint.cold_path()
+    tree.floor = tree.floor.earlier(rank)
+  }
 
-// The same, for a task that's known to rank after the floor.
-pub inline fn Forest.insert_above_floor(edit self, order: Order, tasks: [Task], slot: u32) {
-  edit inbox = @trees[Int(order)].inbox
+  edit inbox = tree.inbox
   inbox.slots[inbox.size] = slot
   inbox.size += 1
-  inbox.first_key = min(inbox.first_key, key_of(order.rank(tasks, slot).time))
+  inbox.first_key = min(inbox.first_key, key_of(rank.time))
   if inbox.size == full_inbox { @file_inbox(order, tasks) }
 }
 

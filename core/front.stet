@@ -20,9 +20,16 @@ pub type Lanes = u64
 // A virtual time, counted from the front's base. It's exact unless it's at a limit of an Int.
 pub type Offset = Int
 
-// A deadline's offset, with a lane in place of its low bits. So the least of them also says where
-// it is. If two differ only in their lanes, either may be earlier.
+// A deadline's rank, in one Int: the high bits of its offset, and then the low bits of its slot. If
+// two have the same high bits, they're in the right order only if the bits that they leave out are
+// the same too.
 pub type Urgency = Int
+
+const dropped_bits = 24
+const slot_bits = 16
+const slot_mask = (1 << slot_bits) - 1
+
+pub inline fn without_slot(urgency: Urgency) -> Urgency { urgency & ~slot_mask }
 
 // The start of an empty lane.
 pub const beyond = Int.max_value()
@@ -45,26 +52,31 @@ pub type Front {
   starts: [Offset; lanes] = [beyond; lanes],
   urgencies: [Urgency; lanes] = [beyond; lanes],
   slots: [u32; lanes] = [0; lanes],
-  // Hashes of the urgencies, without their lanes, which are quicker to search for a tie.
+  // The bits that each urgency leaves out.
+  leftovers: [Int; lanes] = [0; lanes],
+  // Hashes of the urgencies without their slots, which are quick to search for a tie.
   fingerprints: [u16; lanes] = [0; lanes],
   pub readonly taken: Lanes = 0,
   base: VirtualTime = 0,
   pub readonly now: Now = 0,
 }
 
-// What a task is compared by. Its urgency has the lowest lane.
-pub data Keys { start: Offset, urgency: Urgency }
+// What a task is compared by.
+pub data Keys { start: Offset, urgency: Urgency, leftover: Int }
 
 // What a scan finds. `urgency` is the least among the eligible tasks, or `beyond` if there's none.
 pub data Scan {
   urgency: Urgency,
   // The earliest start among the tasks that are more urgent.
   overtaken_at: Offset,
-  // Whether another deadline may be too close to that one for the scan to be trusted.
-  is_close: Bool,
+  // The lanes whose deadlines may be as close to that one as to share its high bits, with its own.
+  close: Lanes,
 }
 
-pub inline fn Scan.lane(self) -> Lane { @urgency & lane_mask }
+pub inline fn Scan.only_lane(self) -> Lane? {
+  if masks.clear_first_set_bit(@close) != 0 { return none }
+  Lane.of(@close.trailing_zeros())
+}
 
 pub fn Front.new() -> Front { Front {} }
 
@@ -90,28 +102,34 @@ fn Front.move_base(edit self, tasks: [Task], base: VirtualTime) {
   hint.no_inline()
   @base = base
   @now = 0
-  for_each_bit(@taken, lane => @fill(lane, @slots[lane], @keys(tasks[@slots[lane]])))
+  for_each_bit(@taken, lane => @fill(lane, @slots[lane], @keys(tasks, @slots[lane])))
 }
 
 pub inline fn Front.offset(self, time: VirtualTime) -> Offset { nearest_int(time - @base) }
 
-// This has the lowest lane, so a task that's more urgent has an earlier deadline for certain.
-pub inline fn Front.urgency(self, deadline: VirtualTime) -> Urgency {
-  @offset(deadline) & ~lane_mask
+pub inline fn Front.urgency(self, deadline: Rank) -> Urgency {
+  with_slot(nearest_int((deadline.time - @base) >> (dropped_bits - slot_bits)), deadline.slot)
 }
 
-pub inline fn Front.keys(self, task: Task) -> Keys {
+pub inline fn Front.keys(self, tasks: [Task], slot: u32) -> Keys {
+  task = tasks[slot]
   if Int.of(task.start() - @base) is some(start) and task.deadline_after(start) is some(deadline) {
-    return Keys { start, urgency: deadline & ~lane_mask }
+    urgency = with_slot(deadline >> (dropped_bits - slot_bits), slot)
+    return Keys { start, urgency, leftover: leftover_of(deadline, slot) }
   }
 
   hint.cold_path()
-  @distant_keys(task)
+  @distant_keys(task, slot)
 }
 
-fn Front.distant_keys(self, task: Task) -> Keys {
+fn Front.distant_keys(self, task: Task, slot: u32) -> Keys {
   hint.no_inline()
-  Keys { start: @offset(task.start()), urgency: @urgency(task.deadline()) }
+  deadline = task.deadline()
+  Keys {
+    start: @offset(task.start()),
+    urgency: @urgency(Rank { time: deadline, slot }),
+    leftover: leftover_of(Int.wrap(deadline - @base), slot),
+  }
 }
 
 // The front mustn't be full, here or in add_newest.
@@ -140,7 +158,8 @@ pub inline fn Front.remove(edit self, lane: Lane) -> u32 {
 pub inline fn Front.remove_chosen(edit self, lane: Lane) -> u32 {
   slot = @slots[lane]
   @starts[lane] = @starts[newest]
-  @urgencies[lane] = @urgencies[newest] - newest + lane
+  @urgencies[lane] = @urgencies[newest]
+  @leftovers[lane] = @leftovers[newest]
   @slots[lane] = @slots[newest]
   @fingerprints[lane] = @fingerprints[newest]
   @taken ^= (~@taken >> newest) << lane
@@ -181,10 +200,25 @@ inline fn Front.scan_rows<rows>(self, limit: Offset) -> Scan {
     if last_urgency < urgency { last_start } else { beyond },
   )
 
-  fingerprint = fingerprint_of(urgency & ~lane_mask)
-  close = masks.bitmask_x64(k => @fingerprints[k] == fingerprint) & @taken
-  Scan { urgency, overtaken_at, is_close: masks.clear_first_set_bit(close) != 0 }
+  fingerprint = fingerprint_of(urgency)
+  Scan {
+    urgency,
+    overtaken_at,
+    close: masks.bitmask_x64(k => @fingerprints[k] == fingerprint) & @taken,
+  }
 }
+
+// The lane that a scan chose, if it can be trusted. It can if each close deadline is the very same,
+// as those of equal tasks are, since the urgencies then differ by slot.
+pub inline fn Front.confirmed_lane(self, scan: Scan) -> Lane? {
+  if not (Int.min_value() < without_slot(scan.urgency) < without_slot(beyond)) { return none }
+
+  lane = try Lane.of((lanes_where(k => @urgencies[k] == scan.urgency) & @taken).trailing_zeros())
+  leftover = @leftovers[lane]
+  if (scan.close & ~lanes_where(k => @leftovers[k] == leftover)) == 0 { lane } else { none }
+}
+
+pub inline fn Front.slot(self, lane: Lane) -> u32 { @slots[lane] }
 
 // Among some lanes, finds the least urgent task and the one that starts last, as near as a lane can
 // tell.
@@ -233,7 +267,8 @@ pub fn Front.heaviest(self, tasks: [Task]) -> Weight {
 
 inline fn Front.fill(edit self, lane: Lane, slot: u32, keys: Keys) {
   @starts[lane] = keys.start
-  @urgencies[lane] = keys.urgency | lane
+  @urgencies[lane] = keys.urgency
+  @leftovers[lane] = keys.leftover
   @slots[lane] = slot
   @fingerprints[lane] = fingerprint_of(keys.urgency)
 }
@@ -276,8 +311,16 @@ inline fn least_where<rows>(values: [Int; lanes], most: Int, is_wanted: fn(Lane)
   least
 }
 
+inline fn with_slot(high_bits: Int, slot: u32) -> Urgency {
+  without_slot(high_bits) | (slot & slot_mask)
+}
+
+inline fn leftover_of(deadline: Offset, slot: u32) -> Int {
+  ((deadline & ((1 << dropped_bits) - 1)) << 32) | (slot >> slot_bits)
+}
+
 inline fn fingerprint_of(urgency: Urgency) -> u16 {
-  u16((u64.wrap(urgency) *% 0x9e37_79b9_7f4a_7c15) >> 48)
+  u16((u64.wrap(without_slot(urgency)) *% 0x9e37_79b9_7f4a_7c15) >> 48)
 }
 
 inline fn nearest_int(time: i128) -> Int {

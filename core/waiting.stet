@@ -8,10 +8,11 @@
 // eligible at once. It then finds the rest of the crowd by the summaries in the tree by start.
 
 import hint
+import cpu/simd512
 import ./bits { for_each_bit }
 import ./forest { Forest, Order, full_leaf }
-import ./front { Front, Offset, Scan, Urgency, beyond }
-import ./ranks { Rank, last_rank }
+import ./front { Front, Lane, Offset, Scan, Urgency, beyond, without_slot }
+import ./ranks { Rank, deadline_rank, last_rank }
 import ./tasks { Task }
 import ./units { Slice, VirtualTime, Weight, far_future }
 
@@ -21,7 +22,7 @@ pub type Waiting {
   // No task in the tree by start is before the first of these, and none in the tree by deadline is
   // before the second.
   start_limit: Offset = beyond,
-  urgency_limit: Urgency = beyond,
+  urgency_limit: Urgency = without_slot(beyond),
   // When to take more from the tree by start. It's never after start_limit.
   restock_at: Offset = beyond,
 }
@@ -55,12 +56,12 @@ pub inline fn Waiting.set_clock(edit self, tasks: [Task], clock: VirtualTime) {
 
 // The task mustn't change until it's removed or chosen.
 pub inline fn Waiting.insert(edit self, tasks: [Task], slot: u32) {
-  keys = @front.keys(tasks[slot])
+  keys = @front.keys(tasks, slot)
   is_eligible = keys.start <= @front.now
-  if keys.start > max(@start_limit, @front.now) {
-    @forest.insert_above_floor(:by_start, tasks, slot)
+  if keys.start >= max(@start_limit, @front.now + 1) {
+    @forest.insert(:by_start, tasks, slot)
   } else if keys.urgency > @urgency_limit and is_eligible {
-    @forest.insert_above_floor(:by_deadline, tasks, slot)
+    @forest.insert(:by_deadline, tasks, slot)
   } else if @front.is_full() {
     @store(if is_eligible { :by_deadline } else { :by_start }, tasks, slot)
   } else {
@@ -87,19 +88,17 @@ pub inline fn Waiting.choose(edit self, tasks: [Task]) -> Choice? {
   if @front.now >= @restock_at { @restock_by_start(tasks) }
 
   scan = @front.scan(@start_limit)
-  if @is_decided_by(scan) { return @choose_by(scan) }
+  if scan.urgency < without_slot(@urgency_limit) and @front.now < @start_limit {
+    if scan.only_lane() is some(lane) { return @choose_by(scan, lane) }
+  }
 
   hint.cold_path()
-  @choose_carefully(tasks, scan.urgency - scan.lane() > @urgency_limit)
+  @choose_carefully(tasks, scan)
 }
 
-inline fn Waiting.is_decided_by(self, scan: Scan) -> Bool {
-  not scan.is_close and scan.urgency < @urgency_limit and @front.now < @start_limit
-}
-
-inline fn Waiting.choose_by(edit self, scan: Scan) -> Choice {
+inline fn Waiting.choose_by(edit self, scan: Scan, lane: Lane) -> Choice {
   Choice {
-    slot: @front.remove_chosen(scan.lane()),
+    slot: @front.remove_chosen(lane),
     is_spare: false,
     unrivaled_for: scan.overtaken_at - @front.now,
     is_exact: scan.overtaken_at < @start_limit,
@@ -140,12 +139,18 @@ pub fn Waiting.heaviest(self, tasks: [Task]) -> Weight {
   heaviest
 }
 
-simd fn Waiting.choose_carefully(edit self, tasks: [Task], is_out_of_stock: Bool) -> Choice? {
+simd fn Waiting.choose_carefully(edit self, tasks: [Task], first_scan: Scan) -> Choice? {
+  simd512.enable()
   hint.no_inline()
-  if is_out_of_stock {
+  var scan = first_scan
+  if scan.urgency > @urgency_limit and not @forest.is_empty(:by_deadline) {
     @restock_by_deadline(tasks)
     scan = @front.scan(@start_limit)
-    if @is_decided_by(scan) { return @choose_by(scan) }
+  }
+
+  if @front.now < @start_limit and @front.confirmed_lane(scan) is some(lane) {
+    rank = deadline_rank(tasks, @front.slot(lane))
+    if rank.is_before(@forest.floor(:by_deadline)) { return @choose_by(scan, lane) }
   }
 
   if @is_empty() { return none }
@@ -178,7 +183,7 @@ fn Waiting.store(edit self, order: Order, tasks: [Task], slot: u32) {
 simd fn Waiting.restock_by_start(edit self, tasks: [Task]) {
   @make_room(tasks)
   from = max(@start_limit, @front.now)
-  @forest.take_first(:by_start, tasks, slot => @front.add(slot, @front.keys(tasks[slot])))
+  @forest.take_first(:by_start, tasks, slot => @front.add(slot, @front.keys(tasks, slot)))
   @restock_at = beyond
   @update_limits()
 
@@ -188,7 +193,7 @@ simd fn Waiting.restock_by_start(edit self, tasks: [Task]) {
 
 simd fn Waiting.restock_by_deadline(edit self, tasks: [Task]) {
   @make_room(tasks)
-  @forest.take_first(:by_deadline, tasks, slot => @front.add(slot, @front.keys(tasks[slot])))
+  @forest.take_first(:by_deadline, tasks, slot => @front.add(slot, @front.keys(tasks, slot)))
   @update_limits()
 }
 
@@ -217,6 +222,6 @@ inline fn Waiting.make_room(edit self, tasks: [Task]) {
 
 inline fn Waiting.update_limits(edit self) {
   @start_limit = @front.offset(@forest.floor(:by_start).time)
-  @urgency_limit = @front.urgency(@forest.floor(:by_deadline).time)
+  @urgency_limit = @front.urgency(@forest.floor(:by_deadline))
   @restock_at = min(@restock_at, @start_limit)
 }
