@@ -141,7 +141,7 @@ simd fn Forest.file_inbox(edit self, order: Order, tasks: [Task]) {
   // All of the tasks go down one level before any goes down the next.
   var links = [root.link; full_inbox]
   for height in reverse 1..=root.height {
-    for i, slot in slots {
+    for i in 0..slots.size {
       node = Node { link: links[i], height }
       links[i] = @pass_through(node, order, tasks, keys[i], summaries[i])
       if height == 1 { @leaves.prefetch(links[i]) }
@@ -150,7 +150,7 @@ simd fn Forest.file_inbox(edit self, order: Order, tasks: [Task]) {
 
   // Splitting a leaf would change the paths, so that's left until the end.
   var fillers: u32 = 0, left_out: u32 = 0
-  for i, slot in slots {
+  for i in 0..slots.size {
     edit leaf = @leaves[links[i]]
     if leaf.head.size == full_leaf {
       left_out |= u32(1) << i

@@ -5,7 +5,8 @@
 // end of each tree as the clock moves on, so a choice seldom has to look beyond it.
 //
 // A choice only restocks a little, so that its time is logarithmic even when a crowd becomes
-// eligible at once. It then finds the rest of the crowd by the summaries in the tree by start.
+// eligible at once. The rest of the crowd stays in the tree by start, whose summaries say whether
+// it has a better choice than the front.
 
 import hint
 import cpu/simd512
@@ -23,8 +24,11 @@ pub type Waiting {
   // before the second.
   start_limit: Offset = beyond,
   urgency_limit: Urgency = without_slot(beyond),
-  // When to take more from the tree by start. It's never after start_limit.
+  // When to take more from the tree by start.
   restock_at: Offset = beyond,
+  // This is kept while the tree by start holds tasks that are eligible. No deadline there ranks
+  // before it, so they can stay there until the front has nothing earlier.
+  crowd_floor: Rank? = none,
 }
 
 pub data Choice {
@@ -59,7 +63,7 @@ pub inline fn Waiting.insert(edit self, tasks: [Task], slot: u32) {
   keys = @front.keys(tasks, slot)
   is_eligible = keys.start <= @front.now
   if keys.start >= max(@start_limit, @front.now + 1) {
-    @forest.insert(:by_start, tasks, slot)
+    @store_by_start(tasks, slot)
   } else if keys.urgency > @urgency_limit and is_eligible {
     @forest.insert(:by_deadline, tasks, slot)
   } else if @front.is_full() {
@@ -70,6 +74,7 @@ pub inline fn Waiting.insert(edit self, tasks: [Task], slot: u32) {
 }
 
 pub simd fn Waiting.remove(edit self, tasks: [Task], slot: u32) {
+  simd512.enable()
   if @front.lane_of(slot) is some(lane) {
     _ = @front.remove(lane)
     return
@@ -87,7 +92,7 @@ pub simd fn Waiting.remove(edit self, tasks: [Task], slot: u32) {
 pub inline fn Waiting.choose(edit self, tasks: [Task]) -> Choice? {
   if @front.now >= @restock_at { @restock_by_start(tasks) }
 
-  scan = @front.scan(@start_limit)
+  scan = @front.scan(@horizon())
   if scan.urgency < without_slot(@urgency_limit) and @front.now < @start_limit {
     if scan.only_lane() is some(lane) { return @choose_by(scan, lane) }
   }
@@ -96,12 +101,18 @@ pub inline fn Waiting.choose(edit self, tasks: [Task]) -> Choice? {
   @choose_carefully(tasks, scan)
 }
 
+// How far ahead the front knows all of a chosen task's rivals. While a crowd is eligible, a scan
+// only counts if its choice ranks before the whole tree by start, which then has no rival at all.
+inline fn Waiting.horizon(self) -> Offset {
+  if @front.now < @start_limit { @start_limit } else { beyond }
+}
+
 inline fn Waiting.choose_by(edit self, scan: Scan, lane: Lane) -> Choice {
   Choice {
     slot: @front.remove_chosen(lane),
     is_spare: false,
     unrivaled_for: scan.overtaken_at - @front.now,
-    is_exact: scan.overtaken_at < @start_limit,
+    is_exact: scan.overtaken_at < @horizon(),
   }
 }
 
@@ -145,14 +156,30 @@ simd fn Waiting.choose_carefully(edit self, tasks: [Task], first_scan: Scan) -> 
   var scan = first_scan
   if scan.urgency > @urgency_limit and not @forest.is_empty(:by_deadline) {
     @restock_by_deadline(tasks)
-    scan = @front.scan(@start_limit)
+    scan = @front.scan(@horizon())
   }
 
-  if @front.now < @start_limit and @front.confirmed_lane(scan) is some(lane) {
-    rank = deadline_rank(tasks, @front.slot(lane))
-    if rank.is_before(@forest.floor(:by_deadline)) { return @choose_by(scan, lane) }
+  if @confirmed_lane(tasks, scan) is some(lane) { return @choose_by(scan, lane) }
+
+  if @crowd_floor is not none {
+    @restock_by_start(tasks)
+    scan = @front.scan(@horizon())
+    if @confirmed_lane(tasks, scan) is some(lane) { return @choose_by(scan, lane) }
   }
 
+  @choose_exactly(tasks)
+}
+
+// The lane that a scan chose, if nothing in the front or in the trees can be a better choice.
+inline fn Waiting.confirmed_lane(self, tasks: [Task], scan: Scan) -> Lane? {
+  lane = try @front.confirmed_lane(scan)
+  rank = deadline_rank(tasks, @front.slot(lane))
+  if not rank.is_before(@forest.floor(:by_deadline)) { return none }
+  if @front.now < @start_limit or rank.is_before(try @crowd_floor) { lane } else { none }
+}
+
+fn Waiting.choose_exactly(edit self, tasks: [Task]) -> Choice? {
+  hint.no_inline()
   if @is_empty() { return none }
 
   clock = @front.clock()
@@ -176,15 +203,26 @@ fn Waiting.first_eligible(self, tasks: [Task], clock: VirtualTime) -> Rank {
 
 fn Waiting.store(edit self, order: Order, tasks: [Task], slot: u32) {
   hint.no_inline()
-  @forest.insert(order, tasks, slot)
+  if order is :by_start { @store_by_start(tasks, slot) } else { @forest.insert(order, tasks, slot) }
   @update_limits()
 }
 
+inline fn Waiting.store_by_start(edit self, tasks: [Task], slot: u32) {
+  @forest.insert(:by_start, tasks, slot)
+  if @crowd_floor is some(floor) { @crowd_floor = floor.earlier(deadline_rank(tasks, slot)) }
+}
+
 simd fn Waiting.restock_by_start(edit self, tasks: [Task]) {
+  simd512.enable()
   @make_room(tasks)
   from = max(@start_limit, @front.now)
   @forest.take_first(:by_start, tasks, slot => @front.add(slot, @front.keys(tasks, slot)))
   @restock_at = beyond
+  @crowd_floor = none
+  if @forest.floor(:by_start).time <= @front.clock() {
+    @crowd_floor = @forest.summary(:by_start, tasks).first_deadline()
+  }
+
   @update_limits()
 
   // Half of these tasks will still be ahead, so a chosen task's next rival is likely to be here.
@@ -192,6 +230,7 @@ simd fn Waiting.restock_by_start(edit self, tasks: [Task]) {
 }
 
 simd fn Waiting.restock_by_deadline(edit self, tasks: [Task]) {
+  simd512.enable()
   @make_room(tasks)
   @forest.take_first(:by_deadline, tasks, slot => @front.add(slot, @front.keys(tasks, slot)))
   @update_limits()
@@ -223,5 +262,5 @@ inline fn Waiting.make_room(edit self, tasks: [Task]) {
 inline fn Waiting.update_limits(edit self) {
   @start_limit = @front.offset(@forest.floor(:by_start).time)
   @urgency_limit = @front.urgency(@forest.floor(:by_deadline))
-  @restock_at = min(@restock_at, @start_limit)
+  if @crowd_floor is none { @restock_at = min(@restock_at, @start_limit) }
 }

@@ -130,3 +130,16 @@ test "a choice moves only a few tasks when a crowd becomes eligible at once" {
 
   expect left >= 1000 - 2 * lanes
 }
+
+test "a task that joins the tree behind a crowd is chosen as soon as it's eligible" {
+  var pair = Pair { rng: random.new(1), reach: 0 }
+  for _ in 0..300 { pair.insert(1000, 50, 1) }
+  pair.move_clock(1000)
+  pair.choose()
+  expect pair.waiting.crowd_floor is not none
+
+  pair.insert(1001, 1, 1)
+  pair.choose()
+  pair.move_clock(1)
+  while not pair.plain.is_empty() { pair.choose() }
+}
