@@ -52,7 +52,7 @@ pub type Front {
   starts: [Offset; lanes] = [beyond; lanes],
   urgencies: [Urgency; lanes] = [beyond; lanes],
   slots: [u32; lanes] = [0; lanes],
-  // The bits that each urgency leaves out.
+  // The bits of each deadline that its urgency leaves out, and then the whole slot.
   leftovers: [Int; lanes] = [0; lanes],
   // Hashes of the urgencies without their slots, which are quick to search for a tie.
   fingerprints: [u16; lanes] = [0; lanes],
@@ -73,9 +73,13 @@ pub data Scan {
   close: Lanes,
 }
 
-pub inline fn Scan.only_lane(self) -> Lane? {
+// The lane of the first eligible deadline, and the earliest start among the tasks that rank before.
+pub data Winner { lane: Lane, overtaken_at: Offset }
+
+// Returns none if the scan has to be settled.
+pub inline fn Scan.clear_winner(self) -> Winner? {
   if masks.clear_first_set_bit(@close) != 0 { return none }
-  Lane.of(@close.trailing_zeros())
+  Winner { lane: try Lane.of(@close.trailing_zeros()), overtaken_at: @overtaken_at }
 }
 
 pub fn Front.new() -> Front { Front {} }
@@ -208,14 +212,29 @@ inline fn Front.scan_rows<rows>(self, limit: Offset) -> Scan {
   }
 }
 
-// The lane that a scan chose, if it can be trusted. It can if each close deadline is the very same,
-// as those of equal tasks are, since the urgencies then differ by slot.
-pub inline fn Front.confirmed_lane(self, scan: Scan) -> Lane? {
-  if not (Int.min_value() < without_slot(scan.urgency) < without_slot(beyond)) { return none }
+// Corrects a scan that found close deadlines, by the bits that their urgencies leave out. Returns
+// none if no task is eligible, or the first deadline is too distant for an urgency.
+pub inline fn Front.settle(self, scan: Scan, limit: Offset) -> Winner? {
+  high = without_slot(scan.urgency)
+  if not (Int.min_value() < high < without_slot(beyond)) { return none }
 
-  lane = try Lane.of((lanes_where(k => @urgencies[k] == scan.urgency) & @taken).trailing_zeros())
-  leftover = @leftovers[lane]
-  if (scan.close & ~lanes_where(k => @leftovers[k] == leftover)) == 0 { lane } else { none }
+  // Equal tasks have the very same deadline, so the slots in their urgencies are usually enough.
+  found = @lane_where(k => @urgencies[k] == scan.urgency)
+  left_out = without_slot(@leftovers[found])
+  if (scan.close & ~lanes_where(k => without_slot(@leftovers[k]) == left_out)) == 0 {
+    return Winner { lane: found, overtaken_at: scan.overtaken_at }
+  }
+
+  leftover = least_where<all_rows>(@leftovers, beyond, at => {
+    (@starts[at] <= @now) & (without_slot(@urgencies[at]) == high)
+  })
+
+  Winner {
+    lane: @lane_where(k => @leftovers[k] == leftover),
+    overtaken_at: least_where<all_rows>(@starts, limit, at => {
+      without_slot(@urgencies[at]) < high + Int(@leftovers[at] < leftover)
+    }),
+  }
 }
 
 pub inline fn Front.slot(self, lane: Lane) -> u32 { @slots[lane] }
@@ -238,11 +257,14 @@ pub simd fn Front.first_eligible(self, tasks: [Task], clock: VirtualTime) -> Ran
 
 // Finds the earliest start among the tasks whose deadlines rank before `rank`, or far_future if
 // there's none.
-pub fn Front.earliest_start_before(self, tasks: [Task], rank: Rank) -> VirtualTime {
+pub inline fn Front.earliest_start_before(self, tasks: [Task], rank: Rank) -> VirtualTime {
+  high = without_slot(@urgency(rank))
   var earliest = far_future
-  for_each_bit(@taken, lane => {
+  for_each_bit(lanes_where(k => without_slot(@urgencies[k]) <= high) & @taken, lane => {
     slot = @slots[lane]
-    if deadline_rank(tasks, slot).is_before(rank) { earliest = min(earliest, tasks[slot].start()) }
+    if @urgencies[lane] < high or deadline_rank(tasks, slot).is_before(rank) {
+      earliest = min(earliest, tasks[slot].start())
+    }
   })
 
   earliest
@@ -263,6 +285,11 @@ pub fn Front.heaviest(self, tasks: [Task]) -> Weight {
   var heaviest: Weight = 1
   for_each_bit(@taken, lane => { heaviest = max(heaviest, tasks[@slots[lane]].weight) })
   heaviest
+}
+
+// Some taken lane has to match.
+inline fn Front.lane_where(self, is_wanted: fn(Lane) -> Bool) -> Lane {
+  Lane((lanes_where(is_wanted) & @taken).trailing_zeros())
 }
 
 inline fn Front.fill(edit self, lane: Lane, slot: u32, keys: Keys) {
@@ -316,7 +343,7 @@ inline fn with_slot(high_bits: Int, slot: u32) -> Urgency {
 }
 
 inline fn leftover_of(deadline: Offset, slot: u32) -> Int {
-  ((deadline & ((1 << dropped_bits) - 1)) << 32) | (slot >> slot_bits)
+  ((deadline & ((1 << dropped_bits) - 1)) << 32) | slot
 }
 
 inline fn fingerprint_of(urgency: Urgency) -> u16 {

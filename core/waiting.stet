@@ -12,7 +12,7 @@ import hint
 import cpu/simd512
 import ./bits { for_each_bit }
 import ./forest { Forest, Order, full_leaf }
-import ./front { Front, Lane, Offset, Scan, Urgency, beyond, without_slot }
+import ./front { Front, Offset, Scan, Urgency, Winner, beyond, without_slot }
 import ./ranks { Rank, deadline_rank, last_rank }
 import ./tasks { Task }
 import ./units { Slice, VirtualTime, Weight, far_future }
@@ -94,7 +94,7 @@ pub inline fn Waiting.choose(edit self, tasks: [Task]) -> Choice? {
 
   scan = @front.scan(@horizon())
   if scan.urgency < without_slot(@urgency_limit) and @front.now < @start_limit {
-    if scan.only_lane() is some(lane) { return @choose_by(scan, lane) }
+    if scan.clear_winner() is some(winner) { return @take_winner(winner) }
   }
 
   hint.cold_path()
@@ -107,18 +107,19 @@ inline fn Waiting.horizon(self) -> Offset {
   if @front.now < @start_limit { @start_limit } else { beyond }
 }
 
-inline fn Waiting.choose_by(edit self, scan: Scan, lane: Lane) -> Choice {
+inline fn Waiting.take_winner(edit self, winner: Winner) -> Choice {
   Choice {
-    slot: @front.remove_chosen(lane),
+    slot: @front.remove_chosen(winner.lane),
     is_spare: false,
-    unrivaled_for: scan.overtaken_at - @front.now,
-    is_exact: scan.overtaken_at < @horizon(),
+    unrivaled_for: winner.overtaken_at - @front.now,
+    is_exact: winner.overtaken_at < @horizon(),
   }
 }
 
 // The earliest start among the tasks whose deadlines rank before a chosen task's, or far_future if
 // there's none.
-pub fn Waiting.overtaken_at(self, tasks: [Task], chosen: Rank) -> VirtualTime {
+pub simd fn Waiting.overtaken_at(self, tasks: [Task], chosen: Rank) -> VirtualTime {
+  simd512.enable()
   min(@front.earliest_start_before(tasks, chosen), @forest.earliest_start_before(tasks, chosen))
 }
 
@@ -159,23 +160,23 @@ simd fn Waiting.choose_carefully(edit self, tasks: [Task], first_scan: Scan) -> 
     scan = @front.scan(@horizon())
   }
 
-  if @confirmed_lane(tasks, scan) is some(lane) { return @choose_by(scan, lane) }
+  if @confirmed_winner(tasks, scan) is some(winner) { return @take_winner(winner) }
 
   if @crowd_floor is not none {
     @restock_by_start(tasks)
     scan = @front.scan(@horizon())
-    if @confirmed_lane(tasks, scan) is some(lane) { return @choose_by(scan, lane) }
+    if @confirmed_winner(tasks, scan) is some(winner) { return @take_winner(winner) }
   }
 
   @choose_exactly(tasks)
 }
 
-// The lane that a scan chose, if nothing in the front or in the trees can be a better choice.
-inline fn Waiting.confirmed_lane(self, tasks: [Task], scan: Scan) -> Lane? {
-  lane = try @front.confirmed_lane(scan)
-  rank = deadline_rank(tasks, @front.slot(lane))
+// The front's winner, if nothing in the trees can be a better choice.
+inline fn Waiting.confirmed_winner(self, tasks: [Task], scan: Scan) -> Winner? {
+  winner = try @front.settle(scan, @horizon())
+  rank = deadline_rank(tasks, @front.slot(winner.lane))
   if not rank.is_before(@forest.floor(:by_deadline)) { return none }
-  if @front.now < @start_limit or rank.is_before(try @crowd_floor) { lane } else { none }
+  if @front.now < @start_limit or rank.is_before(try @crowd_floor) { winner } else { none }
 }
 
 fn Waiting.choose_exactly(edit self, tasks: [Task]) -> Choice? {

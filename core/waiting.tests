@@ -143,3 +143,17 @@ test "a task that joins the tree behind a crowd is chosen as soon as it's eligib
   pair.move_clock(1)
   while not pair.plain.is_empty() { pair.choose() }
 }
+
+test "a tie goes to the lower slot, though a lane's urgency holds only part of it" {
+  var pair = Pair { rng: random.new(1), reach: 0, tasks: List.filled(4 << 16, Task.new()) }
+  size = each(12, 200)
+  pair.waiting.reserve(size)
+  pair.free = List.filled_by(size, at => u32((at % 4) * (1 << 16) + at / 4))
+  for _ in 0..size {
+    start = pair.rng.below(3)
+    pair.insert(start, 1, 1)
+  }
+
+  pair.move_clock(each(0, 2))
+  while not pair.plain.is_empty() { pair.choose() }
+}
