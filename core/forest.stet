@@ -89,6 +89,9 @@ pub fn Forest.new() -> Forest {
 
 // Makes room for this many tasks in all.
 pub fn Forest.reserve(edit self, count: Size) {
+  // So few tasks fit in the roots.
+  if count < full_leaf { return }
+
   // There's one more node for each root, and one that's borrowed to even out two others.
   while @leaves.size < count / min_leaf + 3 {
     @leaves.push(Leaf {})

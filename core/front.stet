@@ -20,14 +20,18 @@ pub type Lanes = u64
 // A virtual time, counted from the front's base. It's exact unless it's at a limit of an Int.
 pub type Offset = Int
 
-// A deadline's rank, in one Int: the high bits of its offset, and then the low bits of its slot. If
-// two have the same high bits, they're in the right order only if the bits that they leave out are
-// the same too.
+// A deadline's rank, in one Int: its high bits, counted from the front's origin, and then the low
+// bits of its slot. If two have the same high bits, they're in the right order only if the bits
+// that they leave out are the same too.
 pub type Urgency = Int
 
 const dropped_bits = 24
+const dropped_mask = (1 << dropped_bits) - 1
 const slot_bits = 16
 const slot_mask = (1 << slot_bits) - 1
+
+// An urgency reaches 2^this times as far as an offset.
+const extra_bits = dropped_bits - slot_bits
 
 pub inline fn without_slot(urgency: Urgency) -> Urgency { urgency & ~slot_mask }
 
@@ -57,7 +61,10 @@ pub type Front {
   // Hashes of the urgencies without their slots, which are quick to search for a tie.
   fingerprints: [u16; lanes] = [0; lanes],
   pub readonly taken: Lanes = 0,
+  // The dropped bits of these two are zero. The origin follows the base, but moves less often.
   base: VirtualTime = 0,
+  origin: VirtualTime = 0,
+  base_urgency: Now = 0,
   pub readonly now: Now = 0,
 }
 
@@ -102,23 +109,31 @@ pub inline fn Front.set_clock(edit self, tasks: [Task], clock: VirtualTime) -> B
   true
 }
 
-fn Front.move_base(edit self, tasks: [Task], base: VirtualTime) {
+fn Front.move_base(edit self, tasks: [Task], clock: VirtualTime) {
   hint.no_inline()
-  @base = base
-  @now = 0
+  @now = Int(clock & dropped_mask)
+  @base = clock - @now
+  if Int.of((@base - @origin) >> extra_bits) is some(moved) and Now.of(moved) is some(urgency) {
+    @base_urgency = urgency
+    for_each_bit(@taken, lane => { @starts[lane] = @offset(tasks[@slots[lane]].start()) })
+    return
+  }
+
+  @origin = @base
+  @base_urgency = 0
   for_each_bit(@taken, lane => @fill(lane, @slots[lane], @keys(tasks, @slots[lane])))
 }
 
 pub inline fn Front.offset(self, time: VirtualTime) -> Offset { nearest_int(time - @base) }
 
 pub inline fn Front.urgency(self, deadline: Rank) -> Urgency {
-  with_slot(nearest_int((deadline.time - @base) >> (dropped_bits - slot_bits)), deadline.slot)
+  with_slot(nearest_int((deadline.time - @origin) >> extra_bits), deadline.slot)
 }
 
 pub inline fn Front.keys(self, tasks: [Task], slot: u32) -> Keys {
   task = tasks[slot]
   if Int.of(task.start() - @base) is some(start) and task.deadline_after(start) is some(deadline) {
-    urgency = with_slot(deadline >> (dropped_bits - slot_bits), slot)
+    urgency = with_slot(@base_urgency + (deadline >> extra_bits), slot)
     return Keys { start, urgency, leftover: leftover_of(deadline, slot) }
   }
 
@@ -132,7 +147,7 @@ fn Front.distant_keys(self, task: Task, slot: u32) -> Keys {
   Keys {
     start: @offset(task.start()),
     urgency: @urgency(Rank { time: deadline, slot }),
-    leftover: leftover_of(Int.wrap(deadline - @base), slot),
+    leftover: leftover_of(Int.wrap(deadline), slot),
   }
 }
 
@@ -343,7 +358,7 @@ inline fn with_slot(high_bits: Int, slot: u32) -> Urgency {
 }
 
 inline fn leftover_of(deadline: Offset, slot: u32) -> Int {
-  ((deadline & ((1 << dropped_bits) - 1)) << 32) | slot
+  ((deadline & dropped_mask) << 32) | slot
 }
 
 inline fn fingerprint_of(urgency: Urgency) -> u16 {
