@@ -1,4 +1,4 @@
-import fairqueue { RunQueue, TaskId, Weight, max_weight }
+import fairqueue { RunQueue, Slice, TaskId, Weight, max_weight }
 import random
 import ./plain { PlainQueue, nanosecond }
 
@@ -18,12 +18,7 @@ fn Pair.new() -> Pair {
 
 fn Pair.apply(edit self, step: Step) {
   match step {
-    :add(weight, slice) => {
-      task = @queue.add(weight, slice)
-      expect not @plain.tasks.has(task.slot)
-      @plain.add(task.slot, weight, slice)
-      @tasks.push(task)
-    }
+    :add(weight, slice) => @add(weight, slice)
     :change(number, change) => if not @tasks.is_empty() {
       @change(Int(number) % @tasks.size, change)
     }
@@ -32,6 +27,17 @@ fn Pair.apply(edit self, step: Step) {
     :run_turn => if @pick() is some(length) { @advance(length) }
   }
 
+  @compare()
+}
+
+fn Pair.add(edit self, weight: Weight, slice: Slice) {
+  task = @queue.add(weight, slice)
+  expect not @plain.tasks.has(task.slot)
+  @plain.add(task.slot, weight, slice)
+  @tasks.push(task)
+}
+
+fn Pair.compare(self) {
   expect @queue.running()?.slot == @plain.running and @queue.idle == @plain.idle
   for task in @tasks {
     plain = @plain.tasks[task.slot]
@@ -60,11 +66,13 @@ fn Pair.change(edit self, at: Int, change: Change) {
       @queue.set_weight(task, weight)
       @plain.set_weight(task.slot, weight)
     }
-    :set_slice(slice) => {
-      @queue.set_slice(task, slice)
-      @plain.set_slice(task.slot, slice)
-    }
+    :set_slice(slice) => @set_slice(task, slice)
   }
+}
+
+fn Pair.set_slice(edit self, task: TaskId, slice: Slice) {
+  @queue.set_slice(task, slice)
+  @plain.set_slice(task.slot, slice)
 }
 
 fn Pair.pick(edit self) -> Int? {
@@ -108,4 +116,51 @@ test "the queue agrees with a plain scheduler over long runs" (seed: u64) {
   heaviest = each(1, 5, max_weight)
   for _ in 0..each(3, 12, 40) { pair.apply(:add(1 + rng.below(heaviest), 1 + rng.below(24))) }
   for _ in 0..400 { pair.apply(random_step(edit rng, heaviest)) }
+}
+
+// Runs a turn of any length, which may be cut short or end in a sleep, and may change a task.
+fn Pair.run_busy_turn(edit self, edit rng: random.Rng, weight: Weight, slice: Slice) {
+  turn = @queue.pick() else panic("most of the tasks are runnable")
+  @plain.pick()
+  expect @plain.running == turn.task.slot and @plain.is_turn_length(turn.task.slot, turn.length)
+
+  ending = rng.below(30)
+  @advance(if ending < 13 { rng.below(turn.length) } else { turn.length })
+  if ending < 10 {
+    @change(@tasks.find(turn.task) else panic("the runner was added"), :sleep)
+  }
+
+  at = rng.below(@tasks.size)
+  match rng.below(20) {
+    0 => @change(at, :set_weight(weight))
+    1 => @set_slice(@tasks[at], slice)
+    2 => {
+      @change(at, :remove)
+      @add(weight, slice)
+    }
+    else => @change(at, :wake)
+  }
+
+  @compare()
+}
+
+test "the queue agrees with a plain scheduler on long slices, with more tasks than its front holds" {
+  var rng = random.new(1), pair = Pair.new()
+
+  // The tasks are like a kernel's, or all equal, or so light that their times need 128 bits.
+  (weights, slices) = each(
+    ((15, 88_761), (100_000, 10_000_000)),
+    ((1024, 1024), (3_000_000, 3_000_000)),
+    ((1, 3), (10_000_000, 1_000_000_000)),
+  )
+
+  for _ in 0..each(50, 200) {
+    pair.add(rng.between(weights.0, weights.1), rng.between(slices.0, slices.1))
+  }
+
+  for _ in 0..1500 {
+    weight = rng.between(weights.0, weights.1)
+    slice = rng.between(slices.0, slices.1)
+    pair.run_busy_turn(edit rng, weight, slice)
+  }
 }

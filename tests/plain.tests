@@ -85,22 +85,44 @@ pub fn PlainQueue.pick(edit self) {
   @is_spare = @runnable().all(slot => @tasks[slot].lag < 0)
 }
 
-// Finds how long the turn that was just picked lasts, by trying one length after another.
-pub fn PlainQueue.turn_length(self, runner: u32) -> Int {
-  task = @tasks[runner]
-  rivals = @runnable().filter(slot => {
-    is_earlier = (@tasks[slot].deadline(), slot) < (task.deadline(), runner)
+// The tasks that end the runner's turn by becoming eligible.
+fn PlainQueue.rivals(self, runner: u32) -> List<u32> {
+  @runnable().filter(slot => {
+    is_earlier = (@tasks[slot].deadline(), slot) < (@tasks[runner].deadline(), runner)
     slot != runner and (is_earlier or @is_spare)
   })
+}
 
-  shortest = @runnable().map(slot => @tasks[slot].slice).min() else panic("the runner is runnable")
-  for length in shortest..task.remaining {
-    var later = copy self
-    later.advance(length)
-    if rivals.any(slot => later.tasks[slot].lag >= 0) { return length }
+fn PlainQueue.is_any_eligible_after(self, slots: [u32], length: Int) -> Bool {
+  var later = copy self
+  later.advance(length)
+  slots.any(slot => later.tasks[slot].lag >= 0)
+}
+
+fn PlainQueue.shortest_slice(self) -> Int {
+  @runnable().map(slot => @tasks[slot].slice).min() else panic("the runner is runnable")
+}
+
+// Finds how long the turn that was just picked lasts, by trying one length after another.
+pub fn PlainQueue.turn_length(self, runner: u32) -> Int {
+  rivals = @rivals(runner)
+  remaining = @tasks[runner].remaining
+  for length in @shortest_slice()..remaining {
+    if @is_any_eligible_after(rivals, length) { return length }
   }
 
-  task.remaining
+  remaining
+}
+
+// Whether that search would stop at this length. It's for turns that are too long to search, and
+// relies on a waiting task's lag never falling.
+pub fn PlainQueue.is_turn_length(self, runner: u32, length: Int) -> Bool {
+  rivals = @rivals(runner)
+  remaining = @tasks[runner].remaining
+  least = min(@shortest_slice(), remaining)
+  least <= length <= remaining
+    and (length == remaining or @is_any_eligible_after(rivals, length))
+    and (length == least or not @is_any_eligible_after(rivals, length - 1))
 }
 
 pub fn PlainQueue.advance(edit self, length: Int) {
