@@ -73,8 +73,11 @@ pub type RunQueue {
   quiet: Nanos,
 }
   // Time charged to tasks plus idle time equals elapsed time exactly.
-  tested claim @tasks.sum(task => task.charged) + @charged_to_removed + @idle == @elapsed
-  tested claim every task in @tasks { not task.is_vacant() or task.charged == 0 }
+  claim @tasks.sum(task => task.charged) + @charged_to_removed + @idle == @elapsed
+  claim every task in @tasks { not task.is_vacant() or task.charged == 0 }
+
+  // No clock ever goes back.
+  claim every pub method { (old self).now().is_no_later_than(@now()) }
 
   // Time passes only when the caller says so, and nothing else changes the lag of a task that
   // stays.
@@ -109,7 +112,7 @@ pub fn RunQueue.add(
   weight: Weight = default_weight,
   slice: Slice = default_slice,
 ) -> TaskId fails QueueError {
-  tested claim every id: TaskId { @nap(id) == (old self).nap(id) }
+  claim every id: TaskId { @nap(id) == (old self).nap(id) }
 
   slot = @first_vacant else { @add_slot() }
   edit task = @tasks[slot]
@@ -126,9 +129,9 @@ pub fn RunQueue.add(
 // Removes a task, awake or asleep, and returns all the time that it ran for.
 pub fn RunQueue.remove(edit self, id: TaskId) -> Nanos fails QueueError {
   claim never allocates
-  tested claim fails == not (old self).has(id)
-  tested claim every other: TaskId { other == id or @nap(other) == (old self).nap(other) }
-  tested claim if succeeds { result == (old self).charged(id) and not @has(id) }
+  claim fails == not (old self).has(id)
+  claim every other: TaskId { other == id or @nap(other) == (old self).nap(other) }
+  claim if succeeds { result == (old self).charged(id) and not @has(id) }
 
   @sleep(id)
 
@@ -143,9 +146,9 @@ pub fn RunQueue.remove(edit self, id: TaskId) -> Nanos fails QueueError {
 // Reports that a task has stopped wanting the processor. Does nothing if it's asleep already.
 pub fn RunQueue.sleep(edit self, id: TaskId) fails QueueError {
   claim never allocates
-  tested claim fails == not (old self).has(id)
-  tested claim every other: TaskId { other == id or @nap(other) == (old self).nap(other) }
-  tested claim if succeeds and (old self).nap(id) is none {
+  claim fails == not (old self).has(id)
+  claim every other: TaskId { other == id or @nap(other) == (old self).nap(other) }
+  claim if succeeds and (old self).nap(id) is none {
     @nap(id) is some(nap) and nap == Nap.new(nap.weight, (old self).exact_lag(id.slot), @now())
   }
 
@@ -163,8 +166,11 @@ pub fn RunQueue.sleep(edit self, id: TaskId) fails QueueError {
 // Makes a task runnable, with a new slice and the lag that it has left. Does nothing if it's awake.
 pub simd fn RunQueue.wake(edit self, id: TaskId) fails QueueError {
   claim never allocates
-  tested claim fails == not (old self).has(id)
-  tested claim every other: TaskId { other == id or @nap(other) == (old self).nap(other) }
+  claim fails == not (old self).has(id)
+  claim every other: TaskId { other == id or @nap(other) == (old self).nap(other) }
+  claim if (old self).nap(id) is some(nap) {
+    @has(id) and @exact_lag(id.slot) == nap.lag_at(@now())
+  }
 
   slot = @slot_of(id)
   now = @now()
@@ -180,8 +186,8 @@ pub simd fn RunQueue.wake(edit self, id: TaskId) fails QueueError {
 // Changes a task's share from now on. It keeps its lag, and what's left of its slice.
 pub fn RunQueue.set_weight(edit self, id: TaskId, weight: Weight) fails QueueError {
   claim never allocates
-  tested claim fails == not (old self).has(id)
-  tested claim every other: TaskId { other == id or @nap(other) == (old self).nap(other) }
+  claim fails == not (old self).has(id)
+  claim every other: TaskId { other == id or @nap(other) == (old self).nap(other) }
 
   slot = @slot_of(id)
   is_waiting = @is_waiting(slot)
@@ -202,8 +208,8 @@ pub fn RunQueue.set_weight(edit self, id: TaskId, weight: Weight) fails QueueErr
 // Changes the length of a task's turns, starting with a new slice now. It keeps its lag.
 pub fn RunQueue.set_slice(edit self, id: TaskId, slice: Slice) fails QueueError {
   claim never allocates
-  tested claim fails == not (old self).has(id)
-  tested claim every other: TaskId { other == id or @nap(other) == (old self).nap(other) }
+  claim fails == not (old self).has(id)
+  claim every other: TaskId { other == id or @nap(other) == (old self).nap(other) }
 
   slot = @slot_of(id)
   is_waiting = @is_waiting(slot)
@@ -222,7 +228,7 @@ pub fn RunQueue.set_slice(edit self, id: TaskId, slice: Slice) fails QueueError 
 // over, and after reporting any change to the tasks. It may choose the same task again.
 pub simd fn RunQueue.pick(edit self) -> Turn? {
   claim never allocates
-  tested claim every id: TaskId { @nap(id) == (old self).nap(id) }
+  claim every id: TaskId { @nap(id) == (old self).nap(id) }
 
   if @runner.take() is some(runner) {
     @tasks[runner.slot].renew_request()
@@ -242,10 +248,10 @@ pub simd fn RunQueue.pick(edit self) -> Turn? {
 // turn. If no task is running, it's idle time.
 pub fn RunQueue.advance(edit self, length: Nanos) fails QueueError {
   claim never allocates
-  tested claim every id: TaskId { @nap(id) == (old self).nap(id) }
-  tested claim fails == (old @elapsed + length > Int.max_value())
-  tested claim if succeeds { @elapsed == old @elapsed + length } else { identical(self, old self) }
-  tested claim if succeeds {
+  claim every id: TaskId { @nap(id) == (old self).nap(id) }
+  claim fails == (old @elapsed + length > Int.max_value())
+  claim if succeeds { @elapsed == old @elapsed + length } else { identical(self, old self) }
+  claim if succeeds {
     match old @runner {
       some(runner) => @tasks[runner.slot].charged == (old @tasks)[runner.slot].charged + length
       none => @idle == old @idle + length
@@ -344,7 +350,7 @@ fn RunQueue.exact_lag(self, slot: u32) -> FineTime {
   if task.is_asleep() { task.nap().lag_at(@now()) } else { @clock.lag(task.share()) }
 }
 
-fn RunQueue.now(self) -> Instant {
+internal fn RunQueue.now(self) -> Instant {
   Instant { elapsed: @elapsed, quiet: @quiet, reading: @clock.reading }
 }
 

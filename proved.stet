@@ -7,8 +7,8 @@ pub type Event = add(Weight, Slice) | change(TaskId, Change) | pick | advance(Na
 
 // Whatever the other tasks do meanwhile, a sleep pays off no more debt than its own length.
 pub fn sleep_through(edit queue: RunQueue, sleeper: TaskId, events: [Event]) fails QueueError {
-  tested claim fails == not (old queue).has(sleeper)
-  tested claim if succeeds {
+  claim fails == not (old queue).has(sleeper)
+  claim if succeeds {
     queue.lag(sleeper) <= (old queue).lag(sleeper) + (queue.elapsed - old queue.elapsed)
   }
 
@@ -16,8 +16,9 @@ pub fn sleep_through(edit queue: RunQueue, sleeper: TaskId, events: [Event]) fai
 
   queue.sleep(sleeper)
   spec nap = queue.nap(sleeper)
+  spec began = queue.now()
   for event in events {
-    invariant queue.nap(sleeper) == nap
+    invariant queue.nap(sleeper) == nap and began.is_no_later_than(queue.now())
 
     if event is :change(task, _) and task == sleeper { continue }
 

@@ -266,6 +266,7 @@ pub fn Forest.earliest_start_before(self, tasks: [Task], rank: Rank) -> VirtualT
 }
 
 fn Forest.first_eligible_below(self, node: Node, tasks: [Task], clock: VirtualTime) -> Rank {
+  decreases node.height
   claim terminates
 
   if node.height == 0 { return first_eligible_of(@slots(node), tasks, clock) }
@@ -282,6 +283,7 @@ fn Forest.first_eligible_below(self, node: Node, tasks: [Task], clock: VirtualTi
 }
 
 fn Forest.earliest_start_below(self, node: Node, tasks: [Task], rank: Rank) -> VirtualTime {
+  decreases node.height
   claim terminates
 
   head = @head(node)
@@ -300,10 +302,13 @@ fn Forest.earliest_start_below(self, node: Node, tasks: [Task], rank: Rank) -> V
 
 inline fn Forest.summary_of(self, node: Node) -> Summary {
   head = @head(node)
+
+  // allow(deep-input): There's one call for each level.
   if head.is_stale { @summarize_children(node) } else { head.summary }
 }
 
 fn Forest.summarize_children(self, parent: Node) -> Summary {
+  decreases parent.height
   claim terminates
 
   var summary = empty_summary
@@ -396,6 +401,7 @@ simd fn Forest.split_path(edit self, order: Order, tasks: [Task], rank: Rank) {
 }
 
 simd fn Forest.split_below(edit self, parent: Node, order: Order, tasks: [Task], rank: Rank) {
+  decreases parent.height
   claim terminates
 
   simd512.enable()
@@ -491,6 +497,7 @@ simd fn Forest.remove_below(
   tasks: [Task],
   rank: Rank,
 ) -> Bool {
+  decreases node.height
   claim terminates
 
   simd512.enable()
@@ -520,6 +527,7 @@ simd fn Forest.remove_below(
 }
 
 fn Forest.detach_first_leaf(edit self, parent: Node, order: Order, tasks: [Task]) -> Link {
+  decreases parent.height
   claim terminates
 
   @head(parent).is_stale = true

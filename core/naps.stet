@@ -9,6 +9,10 @@ import ./units { FineTime, Nanos, Reading, Weight, to_fine }
 // One moment, by each of the scheduler's clocks. `quiet` counts the time with no runnable task.
 pub data Instant { elapsed: Nanos, quiet: Nanos, reading: Reading }
 
+pub spec fn Instant.is_no_later_than(self, other: Instant) -> Bool {
+  @elapsed <= other.elapsed and @quiet <= other.quiet and @reading <= other.reading
+}
+
 // All that a task of this weight could have earned so far. It could have had all of any quiet time.
 inline fn Instant.earnings(self, weight: Weight) -> FineTime { @reading * weight + to_fine(@quiet) }
 
@@ -17,7 +21,17 @@ inline fn Instant.earnings(self, weight: Weight) -> FineTime { @reading * weight
 pub data Nap { weight: Weight, is_debt: Bool, final_earnings: FineTime, final_time: FineTime }
 
 pub inline fn Nap.new(weight: Weight, lag: FineTime, now: Instant) -> Nap {
-  tested claim result.lag_at(now) == lag
+  claim result.lag_at(now) == lag
+  claim every later: Instant {
+    if now.is_no_later_than(later) {
+      spec left = result.lag_at(later)
+      spec slept = to_fine(later.elapsed - now.elapsed)
+
+      // A sleep changes a lag by no more than its own length, and never earns credit or runs up
+      // debt.
+      lag - slept <= left <= lag + slept and min(lag, 0) <= left <= max(lag, 0)
+    }
+  }
 
   Nap {
     weight,
@@ -30,17 +44,4 @@ pub inline fn Nap.new(weight: Weight, lag: FineTime, now: Instant) -> Nap {
 pub inline fn Nap.lag_at(self, now: Instant) -> FineTime {
   left = max(max(@final_earnings - now.earnings(@weight), @final_time - to_fine(now.elapsed)), 0)
   if @is_debt { -left } else { left }
-}
-
-pub proof fn lag_fades(weight: Weight, lag: FineTime, began: Instant, now: Instant) {
-  require now.elapsed >= began.elapsed, now.quiet >= began.quiet, now.reading >= began.reading
-
-  spec left = Nap.new(weight, lag, began).lag_at(now)
-  spec slept = to_fine(now.elapsed - began.elapsed)
-
-  // A sleep changes a lag by no more than its own length.
-  claim lag - slept <= left <= lag + slept
-
-  // Sleeping never earns credit or runs up debt.
-  claim min(lag, 0) <= left <= max(lag, 0)
 }

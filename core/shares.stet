@@ -59,7 +59,7 @@ pub inline fn VirtualClock.lag(self, share: Share) -> FineTime {
 }
 
 pub inline fn VirtualClock.join(edit self, weight: Weight, lag: FineTime) -> Share {
-  tested claim @lag(result) == lag and @reading == old @reading
+  claim @lag(result) == lag and @reading == old @reading
 
   @total_weight += weight
   @total_lag += lag
@@ -69,7 +69,7 @@ pub inline fn VirtualClock.join(edit self, weight: Weight, lag: FineTime) -> Sha
 
 // Returns the lag that the task leaves with.
 pub inline fn VirtualClock.leave(edit self, share: Share) -> FineTime {
-  tested claim result == @lag(share) and @reading == old @reading
+  claim result == @lag(share) and @reading == old @reading
 
   lag = @lag(share)
   @total_weight -= share.weight
@@ -79,7 +79,7 @@ pub inline fn VirtualClock.leave(edit self, share: Share) -> FineTime {
 
 // Shares the time that a task has run for among the runnable tasks.
 pub inline fn VirtualClock.pass(edit self, length: Nanos) {
-  tested claim @reading >= old @reading
+  claim @reading >= old @reading
 
   if length > units.max_short { return @share_out(to_fine(length)) }
 
@@ -96,7 +96,7 @@ pub inline fn VirtualClock.pass(edit self, length: Nanos) {
 // that the heaviest task earns all of the time that passes. Any faster, and a creditor's brief
 // sleep could erase a debt.
 pub fn VirtualClock.catch_up(edit self, length: Nanos, stretch: CatchUp) {
-  tested claim @reading >= old @reading
+  claim @reading >= old @reading
 
   var unshared = to_fine(length)
   if @reading < stretch.until {
@@ -127,7 +127,7 @@ pub fn VirtualClock.time_until(self, target: VirtualTime, limit: Nanos) -> Nanos
 // The same, for a reading that's this far ahead.
 pub inline fn VirtualClock.time_to_move(self, distance: Int, limit: Nanos) -> Nanos {
   require distance > 0
-  tested claim result == @time_until(@reading + distance, limit)
+  claim result == @time_until(@reading + distance, limit)
 
   if limit > units.max_short { return @time_until(@reading + distance, limit) }
 

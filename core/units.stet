@@ -47,7 +47,7 @@ pub inline fn to_short_fine(nanos: Nanos) -> u64 {
 // Returns the quotient, rounded down, and the remainder.
 pub inline fn divide(amount: i128, divisor: Int) -> (i128, Int) {
   require divisor > 0
-  tested claim result.0 * divisor + result.1 == amount and 0 <= result.1 < divisor
+  claim result.0 * divisor + result.1 == amount and 0 <= result.1 < divisor
 
   // If the quotient fits in an Int, adding 2^63 to it makes this one unsigned division, with no
   // branch on the sign.
@@ -56,13 +56,13 @@ pub inline fn divide(amount: i128, divisor: Int) -> (i128, Int) {
   if high < 0 or high >= divisor { return long_division(amount, divisor) }
 
   (quotient, remainder) = u64(high).div_wide(u64.wrap(raised), u64(divisor))
-  (Int.wrap(quotient ^ (u64(1) << 63)), Int(remainder))
+  (Int(i128(quotient) - (1 << 63)), Int(remainder))
 }
 
 // The same, for numbers of any size.
 pub fn long_division(amount: i128, divisor: Int) -> (i128, Int) {
   require divisor > 0
-  tested claim result.0 * divisor + result.1 == amount and 0 <= result.1 < divisor
+  claim result.0 * divisor + result.1 == amount and 0 <= result.1 < divisor
 
   hint.no_inline()
   high = Int(amount >> 64)
