@@ -5,7 +5,6 @@
 
 pub module
 
-import hint
 import ./core/naps { Instant, Nap }
 import ./core/ranks { deadline_rank }
 import ./core/shares { CatchUp, VirtualClock }
@@ -328,7 +327,6 @@ inline fn RunQueue.turn_length(self, choice: Choice) -> Nanos {
 }
 
 fn RunQueue.unrivaled_time(self, slot: u32, is_spare: Bool) -> Nanos {
-  hint.no_inline()
   remaining = @tasks[slot].remaining
   if is_spare {
     return @clock.time_to_catch_up(@stretch_for(slot), remaining)
@@ -338,7 +336,6 @@ fn RunQueue.unrivaled_time(self, slot: u32, is_spare: Bool) -> Nanos {
 }
 
 fn RunQueue.stretch_for(self, runner: u32) -> CatchUp {
-  hint.no_inline()
   CatchUp {
     until: @waiting.earliest_start(@tasks),
     heaviest: max(@waiting.heaviest(@tasks), @tasks[runner].weight),

@@ -7,7 +7,6 @@
 //
 // The trees share their nodes, which are set aside as slots are added, so nothing else allocates.
 
-import hint
 import masks
 import cpu/simd512
 import ./bits { for_each_bit }
@@ -117,10 +116,7 @@ pub fn Forest.summary(self, order: Order, tasks: [Task]) -> Summary {
 pub inline fn Forest.insert(edit self, order: Order, tasks: [Task], slot: u32) {
   rank = order.rank(tasks, slot)
   edit tree = @trees[Int(order)]
-  if rank.time <= tree.floor.time {
-    hint.cold_path()
-    tree.floor = tree.floor.earlier(rank)
-  }
+  if rank.time <= tree.floor.time { tree.floor = tree.floor.earlier(rank) }
 
   edit inbox = tree.inbox
   inbox.slots[inbox.size] = slot
@@ -131,7 +127,6 @@ pub inline fn Forest.insert(edit self, order: Order, tasks: [Task], slot: u32) {
 
 simd fn Forest.file_inbox(edit self, order: Order, tasks: [Task]) {
   simd512.enable()
-  hint.no_inline()
   inbox = replace(edit @trees[Int(order)].inbox, Inbox {})
   slots = inbox.slots[..inbox.size]
   root = @trees[Int(order)].root
@@ -192,15 +187,11 @@ inline fn Forest.pass_through(
   task: Summary,
 ) -> Link {
   edit branch = @branches[parent.link]
-  if branch.head.summary.changes_with(task) {
-    hint.cold_path()
-    branch.head.summary.include(task)
-  }
+  if branch.head.summary.changes_with(task) { branch.head.summary.include(task) }
 
   at = branch.position_for(key)
   if branch.keys[at] != key { return branch.children[at] }
 
-  hint.cold_path()
   @child(parent, @position_among_ties(parent, order.rank(tasks, task.slot), at)).link
 }
 
@@ -370,8 +361,6 @@ inline fn Branch.position_for(self, key: Key) -> Size {
 }
 
 fn Forest.position_among_ties(self, parent: Node, rank: Rank, last: Size) -> Size {
-  hint.no_inline()
-
   // Equal tasks take turns in order of slot, so the last child is the likeliest.
   var low: Size = 0, high = last, middle = last
   while low < high {
@@ -460,7 +449,6 @@ inline fn Leaf.split(edit self, edit right: Leaf, order: Order, tasks: [Task]) {
 // Counts the tasks that rank before each one, even if their keys are equal.
 simd fn exact_places(slots: [u32], order: Order, tasks: [Task]) -> [Int; full_leaf] {
   simd512.enable()
-  hint.no_inline()
 
   var highs = [0; full_leaf], lows = [u64(0); full_leaf], ties = [0; full_leaf]
   for at, slot in slots {

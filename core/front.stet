@@ -1,7 +1,6 @@
 // The few waiting tasks that may be chosen soon. They're kept in no order, one to a lane, since
 // vector instructions can scan them all in less time than it takes to sort them.
 
-import hint
 import masks
 import ./bits { for_each_bit }
 import ./ranks { Rank, deadline_rank, last_rank }
@@ -104,13 +103,11 @@ pub inline fn Front.set_clock(edit self, tasks: [Task], clock: VirtualTime) -> B
     return false
   }
 
-  hint.cold_path()
   @move_base(tasks, clock)
   true
 }
 
 fn Front.move_base(edit self, tasks: [Task], clock: VirtualTime) {
-  hint.no_inline()
   @now = Int(clock & dropped_mask)
   @base = clock - @now
   if Int.of((@base - @origin) >> extra_bits) is some(moved) and Now.of(moved) is some(urgency) {
@@ -137,12 +134,10 @@ pub inline fn Front.keys(self, tasks: [Task], slot: u32) -> Keys {
     return Keys { start, urgency, leftover: leftover_of(deadline, slot) }
   }
 
-  hint.cold_path()
   @distant_keys(task, slot)
 }
 
 fn Front.distant_keys(self, task: Task, slot: u32) -> Keys {
-  hint.no_inline()
   deadline = task.deadline()
   Keys {
     start: @offset(task.start()),
@@ -368,6 +363,5 @@ inline fn fingerprint_of(urgency: Urgency) -> u16 {
 inline fn nearest_int(time: i128) -> Int {
   if Int.of(time) is some(fitted) { return fitted }
 
-  hint.cold_path()
   if time < 0 { Int.min_value() } else { Int.max_value() }
 }

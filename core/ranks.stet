@@ -1,6 +1,5 @@
 // How waiting tasks are compared, and what a tree knows of a group of them.
 
-import hint
 import ./tasks { Task }
 import ./units { Slice, VirtualTime, far_future }
 
@@ -40,7 +39,6 @@ pub inline fn key_of(time: VirtualTime) -> Key {
     return (high << (64 - dropped_bits)) + Int(u64.wrap(time) >> dropped_bits)
   }
 
-  hint.cold_path()
   if high < 0 { Int.min_value() } else { no_key - 1 }
 }
 

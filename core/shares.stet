@@ -8,7 +8,6 @@
 // Most turns are short enough for their FineTime to fit in 64 bits. The functions that run at every
 // turn have a quicker way for those, which gives the same answer.
 
-import hint
 import ./units { FineTime, Nanos, Reading, VirtualTime, Weight, ceil_nanos, max_weight, to_fine }
 
 // A runnable task's account with the clock.
@@ -114,8 +113,6 @@ pub fn VirtualClock.catch_up(edit self, length: Nanos, stretch: CatchUp) {
 pub fn VirtualClock.time_until(self, target: VirtualTime, limit: Nanos) -> Nanos {
   require target > @reading
 
-  hint.no_inline()
-
   // A step is rounded up, so the last one takes only a single unit of time.
   earned = (target - @reading - 1).checked_mul(@total_weight) else return limit
   if earned >= to_fine(limit) { return limit }
@@ -148,8 +145,6 @@ pub fn VirtualClock.time_to_catch_up(self, stretch: CatchUp, limit: Nanos) -> Na
 }
 
 fn VirtualClock.share_out(edit self, time: FineTime) {
-  hint.no_inline()
-
   // Lags add up to more than zero after a debtor leaves, and that surplus is paid out of the time
   // that passes. It gets half at most: if the clock stopped, a stream of newcomers could keep their
   // deadlines ahead of an older task's forever.

@@ -1,6 +1,5 @@
 // What the queue stores for each slot. It takes 64 bytes, which is one line of the cache.
 
-import hint
 import ./naps { Nap }
 import ./shares { Share }
 import ./units { Nanos, Slice, VirtualTime, Weight, max_weight }
@@ -66,10 +65,7 @@ pub inline fn Task.run_for(edit self, length: Nanos) {
 pub inline fn Task.start(self) -> VirtualTime { @time }
 
 pub inline fn Task.deadline(self) -> VirtualTime {
-  if @window != long_window { return @time + @window }
-
-  hint.cold_path()
-  @distant_deadline()
+  if @window == long_window { @distant_deadline() } else { @time + @window }
 }
 
 // The deadline as an Int, given the start as one, if it fits.
@@ -77,10 +73,7 @@ pub inline fn Task.deadline_after(self, start: Int) -> Int? {
   start.checked_add(try Int.of(@window))
 }
 
-fn Task.distant_deadline(self) -> VirtualTime {
-  hint.no_inline()
-  @time + @share().window(@remaining)
-}
+fn Task.distant_deadline(self) -> VirtualTime { @time + @share().window(@remaining) }
 
 pub inline fn Task.sleep(edit self, nap: Nap) {
   @mark = asleep_in_credit + u32(nap.is_debt)

@@ -1,7 +1,5 @@
 // The scheduler's numbers, and the fixed-point format that it keeps shares in.
 
-import hint
-
 pub type Nanos = Int where it >= 0
 
 // The length of the turns that a task asks for, in nanoseconds.
@@ -64,7 +62,6 @@ pub fn long_division(amount: i128, divisor: Int) -> (i128, Int) {
   require divisor > 0
   claim result.0 * divisor + result.1 == amount and 0 <= result.1 < divisor
 
-  hint.no_inline()
   high = Int(amount >> 64)
   (upper, carried) = (high.floor_div(divisor), high.floor_mod(divisor))
   (lower, remainder) = u64(carried).div_wide(u64.wrap(amount), u64(divisor))

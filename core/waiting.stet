@@ -8,7 +8,6 @@
 // eligible at once. The rest of the crowd stays in the tree by start, whose summaries say whether
 // it has a better choice than the front.
 
-import hint
 import cpu/simd512
 import ./bits { for_each_bit }
 import ./forest { Forest, Order, full_leaf }
@@ -97,7 +96,6 @@ pub inline fn Waiting.choose(edit self, tasks: [Task]) -> Choice? {
     if scan.clear_winner() is some(winner) { return @take_winner(winner) }
   }
 
-  hint.cold_path()
   @choose_carefully(tasks, scan)
 }
 
@@ -153,7 +151,6 @@ pub fn Waiting.heaviest(self, tasks: [Task]) -> Weight {
 
 simd fn Waiting.choose_carefully(edit self, tasks: [Task], first_scan: Scan) -> Choice? {
   simd512.enable()
-  hint.no_inline()
   var scan = first_scan
   if scan.urgency > @urgency_limit and not @forest.is_empty(:by_deadline) {
     @restock_by_deadline(tasks)
@@ -180,7 +177,6 @@ inline fn Waiting.confirmed_winner(self, tasks: [Task], scan: Scan) -> Winner? {
 }
 
 fn Waiting.choose_exactly(edit self, tasks: [Task]) -> Choice? {
-  hint.no_inline()
   if @is_empty() { return none }
 
   clock = @front.clock()
@@ -203,7 +199,6 @@ fn Waiting.first_eligible(self, tasks: [Task], clock: VirtualTime) -> Rank {
 }
 
 fn Waiting.store(edit self, order: Order, tasks: [Task], slot: u32) {
-  hint.no_inline()
   if order is :by_start { @store_by_start(tasks, slot) } else { @forest.insert(order, tasks, slot) }
   @update_limits()
 }
