@@ -48,14 +48,18 @@ demo/main.stet is a toy kernel in which an audio mixer wakes every 8 ms. `stet r
 
 ## Speed
 
-Waiting tasks are kept in an augmented B+ tree, and shares in 128-bit fixed point. `advance` takes constant time, and the other changes take logarithmic time (amortized for `add`). A task takes about 350 bytes. These times are from bench/main.stet, on one core of a Xeon server:
+Up to 64 tasks that may run soon are kept in a *front*, which vector instructions scan, and the rest wait in two augmented B+ trees. Shares are in 128-bit fixed point. No call takes more than logarithmic time (amortized for `add`). A task takes about 90 bytes, and an empty queue about 3 KB.
+
+These times are from bench/main.stet, on one core of a shared Xeon server with AVX-512:
 
 | Tasks | `pick` and `advance` | `sleep` and `wake` |
 |-:|-:|-:|
-| 10 | 0.12 µs | 0.14 µs |
-| 1,000 | 0.32 µs | 0.24 µs |
-| 100,000 | 0.73 µs | 0.73 µs |
-| 1,000,000 | 1.1 µs | 1.3 µs |
+| 10 | 0.07 µs | 0.06 µs |
+| 1,000 | 0.12 µs | 0.23 µs |
+| 100,000 | 0.18 µs | 0.74 µs |
+| 1,000,000 | 0.20 µs | 1.2 µs |
+
+bench/kernel.stet makes a busy kernel's mix of calls. With the caller's own work, a turn there takes 0.31 µs with 100,000 tasks and 0.09 µs with 50, or 0.39 and 0.14 µs with only AVX2. bench/unusual.stet times other loads, of which the slowest has slices of a few nanoseconds, and takes 0.8 µs a turn.
 
 ## What's proved
 
@@ -68,7 +72,7 @@ These hold for every call that returns. That no call panics is only tested.
 
 ## What's only tested
 
-- **The choice.** A task in debt is never chosen while a runnable one is owed time, and the earliest eligible deadline wins. Choices, turn lengths and lags are compared with a plain scheduler that has no tree, and the tree with a sorted list.
+- **The choice.** A task in debt is never chosen while a runnable one is owed time, and the earliest eligible deadline wins. Choices, turn lengths and lags are compared with a plain scheduler that has no tree, the front with a search of every task, and the trees with a sorted list.
 - **Debts.** A runnable task's debt shrinks no faster than time passes, so another task's brief sleep can't erase it either. If no turn is overrun, no debt outgrows the longest slice.
 - **Shares.** In a fixed set of runnable tasks, each stays within two of its own slices of its ideal share. Sleeping after each turn gains a task nothing, and a stream of newcomers starves nobody.
-- **Scale.** test/scale.stet checks shares, the accounts, that debtors wait and that short turns are prompt, with a hundred thousand tasks.
+- **Scale.** test/scale.stet checks shares, the accounts, that debtors wait and that short turns are prompt, with a hundred thousand tasks. test/answers.sh checks that the kernel's load and the unusual ones get the answers that a simpler version of the queue gave, with and without AVX-512.
