@@ -75,6 +75,11 @@ pub type RunQueue {
   claim @tasks.sum(task => task.charged) + @charged_to_removed + @idle == @elapsed
   claim every task in @tasks { not task.is_vacant() or task.charged == 0 }
 
+  // A call that's refused changes nothing.
+  claim every pub method except [pick] {
+    if fails { identical(self, old self) }
+  }
+
   // No clock ever goes back.
   claim every pub method { (old self).now().is_no_later_than(@now()) }
 
@@ -111,6 +116,11 @@ pub fn RunQueue.add(
   weight: Weight = default_weight,
   slice: Slice = default_slice,
 ) -> TaskId fails QueueError {
+  claim fails == (old @first_vacant is none and old @tasks.size >= 1 << 32)
+  claim if succeeds {
+    @has(result) and not (old self).has(result) and @exact_lag(result.slot) == 0
+  }
+
   claim every id: TaskId { @nap(id) == (old self).nap(id) }
 
   slot = @first_vacant else { @add_slot() }
