@@ -86,7 +86,7 @@ pub type RunQueue {
   // Time passes only when the caller says so, and nothing else changes the lag of a task that
   // stays.
   claim every pub method except [advance] {
-    @elapsed == old @elapsed and @idle == old @idle and every slot: u32 {
+    @now() == (old self).now() and @idle == old @idle and every slot: u32 {
       if (old self).is_taken(slot) and @is_taken(slot) {
         @exact_lag(slot) == (old self).exact_lag(slot)
           and @tasks[slot].charged == (old @tasks)[slot].charged
@@ -197,6 +197,9 @@ pub fn RunQueue.set_weight(edit self, id: TaskId, weight: Weight) fails QueueErr
   claim never allocates
   claim fails == not (old self).has(id)
   claim every other: TaskId { other == id or @nap(other) == (old self).nap(other) }
+  claim if (old self).nap(id) is some(nap) {
+    @nap(id) == Nap.new(weight, nap.lag_at(@now()), @now())
+  }
 
   slot = @slot_of(id)
   is_waiting = @is_waiting(slot)
@@ -218,7 +221,7 @@ pub fn RunQueue.set_weight(edit self, id: TaskId, weight: Weight) fails QueueErr
 pub fn RunQueue.set_slice(edit self, id: TaskId, slice: Slice) fails QueueError {
   claim never allocates
   claim fails == not (old self).has(id)
-  claim every other: TaskId { other == id or @nap(other) == (old self).nap(other) }
+  claim every other: TaskId { @nap(other) == (old self).nap(other) }
 
   slot = @slot_of(id)
   is_waiting = @is_waiting(slot)
@@ -352,7 +355,7 @@ fn RunQueue.stretch_for(self, runner: u32) -> CatchUp {
   }
 }
 
-fn RunQueue.exact_lag(self, slot: u32) -> FineTime {
+internal fn RunQueue.exact_lag(self, slot: u32) -> FineTime {
   task = @tasks[slot]
   if task.is_asleep() { task.nap().lag_at(@now()) } else { @clock.lag(task.share()) }
 }

@@ -1,11 +1,14 @@
 // Laws about several calls. This file is only here for its proofs, and users can't import it.
 
 import ./fairqueue { Nanos, QueueError, RunQueue, Slice, TaskId, Weight }
+import ./core/naps { ceiling_rises_slowly }
+import ./core/units { to_fine }
 
 pub type Change = sleep | wake | remove | set_weight(Weight) | set_slice(Slice)
 pub type Event = add(Weight, Slice) | change(TaskId, Change) | pick | advance(Nanos)
 
-// Whatever the other tasks do meanwhile, a sleep pays off no more debt than its own length.
+// A sleep pays off no more debt than its own length, whatever the other tasks do meanwhile, and
+// however the sleeper's own weight and slice change.
 pub fn sleep_through(edit queue: RunQueue, sleeper: TaskId, events: [Event]) fails QueueError {
   claim fails == not (old queue).has(sleeper)
   claim if succeeds {
@@ -15,15 +18,22 @@ pub fn sleep_through(edit queue: RunQueue, sleeper: TaskId, events: [Event]) fai
   if queue.is_asleep(sleeper) { return }
 
   queue.sleep(sleeper)
-  spec nap = queue.nap(sleeper)
-  spec began = queue.now()
+  spec lag = queue.exact_lag(sleeper.slot)
+  spec began = queue.elapsed
   for event in events {
-    invariant queue.nap(sleeper) == nap and began.is_no_later_than(queue.now())
+    invariant began <= queue.elapsed
+    invariant queue.nap(sleeper) is some(nap)
+      and nap.ceiling_at(queue.now()) <= lag + to_fine(queue.elapsed - began)
 
-    if event is :change(task, _) and task == sleeper { continue }
+    if event is :change(task, :wake | :remove) and task == sleeper { continue }
+
+    spec before = queue
 
     // A call that's refused doesn't end the sleep.
     report(edit queue, event) catch _ {}
+    proof if before.nap(sleeper) is some(nap) {
+      ceiling_rises_slowly(nap, before.now(), queue.now())
+    }
   }
 
   queue.wake(sleeper)
@@ -39,6 +49,12 @@ fn report(edit queue: RunQueue, event: Event) {
 }
 
 fn apply(edit queue: RunQueue, task: TaskId, change: Change) {
+  claim queue.now() == (old queue).now()
+  claim every other: TaskId { other == task or queue.nap(other) == (old queue).nap(other) }
+  claim if (old queue).nap(task) is some(before) and change is not :wake | :remove {
+    queue.nap(task) is some(nap) and nap.ceiling_at(queue.now()) <= before.ceiling_at(queue.now())
+  }
+
   match change {
     :sleep => queue.sleep(task)
     :wake => queue.wake(task)
