@@ -1,0 +1,150 @@
+// Checks that no call's time grows with the number of tasks, by timing the same calls on a small
+// queue and a large one. A call that visited every task would be hundreds of times slower on the
+// large one, where taller trees and cache misses explain about ten times.
+//
+// Each time is the best of several tries, so a busy machine can only make this take longer.
+
+import fairqueue { Nanos, RunQueue, Slice, TaskId, Weight, default_slice, max_weight }
+import random
+
+const small_size = 200
+const large_size = 100_000
+const most_growth = 50
+
+const rounds = 2000
+const most_tries = 20
+
+// Weights and slices are spread evenly over their ranges.
+table Mix | weights: (Weight, Weight) | slices: (Slice, Slice) {
+  varied  | (1, 2000)                 | (100_000, 10_000_000)
+  equal   | (1024, 1024)              | (3_000_000, 3_000_000)
+  light   | (1, 3)                    | (10_000_000, 1_000_000_000)
+  hurried | (1, max_weight)           | (1, 20)
+}
+
+type Work =
+  | turn
+  // Every runnable task is in debt.
+  | spare_turn
+  // The runner overruns its turn so far that all of the other tasks become eligible at once.
+  | overrun
+  | idle
+  | nap
+  | reweigh
+  // The shortest slice comes and goes, so `pick` has to find the next shortest.
+  | reslice
+  | turnover
+  | query
+
+type Load { mix: Mix, queue: RunQueue, tasks: List<TaskId>, rng: random.Rng }
+
+fn Load.new(mix: Mix, size: Size, work: Work) -> Load {
+  var load = Load { mix, queue: RunQueue.new(), tasks: [], rng: random.new(1) }
+  for _ in 0..size {
+    task = load.add_task()
+    load.tasks.push(task)
+  }
+
+  if work is :spare_turn {
+    load.run_into_debt()
+  } else {
+    for _ in 0..size { load.run_turn() }
+  }
+
+  load
+}
+
+fn Load.any_weight(edit self) -> Weight { @rng.between(@mix.weights.0, @mix.weights.1) }
+
+fn Load.add_task(edit self) -> TaskId {
+  weight = @any_weight()
+  @queue.add(weight, @rng.between(@mix.slices.0, @mix.slices.1))
+}
+
+fn Load.run_turn(edit self, overrun: Nanos = 0) {
+  turn = @queue.pick() else panic("the load has runnable tasks")
+  @queue.advance(turn.length + overrun)
+}
+
+// Each task overruns a turn and sleeps. The creditors outweigh them so far that the debts don't
+// fade, and then leave.
+fn Load.run_into_debt(edit self) {
+  creditors = List.filled_by(4 * @tasks.size, _ => @queue.add(max_weight, Int.max_value()))
+  for _ in 0..@tasks.size {
+    task = @queue.pick()?.task else panic("the creditors are runnable")
+    @queue.advance(1000 * @mix.slices.1)
+    @queue.sleep(task)
+  }
+
+  for creditor in creditors { _ = @queue.remove(creditor) }
+  for task in @tasks { @queue.wake(task) }
+}
+
+fn Load.run_round(edit self, work: Work) {
+  at = @rng.below(@tasks.size)
+  task = @tasks[at]
+  match work {
+    :turn => @run_turn()
+    :spare_turn => {
+      turn = @queue.pick() else panic("the debtors are runnable")
+      if @queue.lag(turn.task) >= 0 { panic("every task is in debt") }
+      @queue.advance(1)
+    }
+    :overrun => @run_turn(overrun: @tasks.size * @mix.slices.1)
+    :idle => {
+      if @queue.running() is some(runner) { @queue.sleep(runner) }
+      @queue.advance(1)
+    }
+    :nap => {
+      @queue.sleep(task)
+      @queue.wake(task)
+    }
+    :reweigh => {
+      weight = @any_weight()
+      @queue.set_weight(task, weight)
+    }
+    :reslice => {
+      for slice in [1, @mix.slices.1] { @queue.set_slice(task, slice) }
+      _ = @queue.pick()
+    }
+    :turnover => {
+      _ = @queue.remove(task)
+      @tasks[at] = @add_task()
+    }
+    :query => if @queue.is_asleep(task) or @queue.lag(task) + @queue.charged(task) < 0 {
+      panic("each task is awake, and has earned what it ran for or owes it")
+    }
+  }
+}
+
+// This counts a few microseconds at least, since the clock can't tell shorter times apart.
+fn Load.time(self, work: Work, count: Int) -> Duration {
+  var load = copy self
+  start = Clock.monotonic()
+  for _ in 0..count { load.run_round(work) }
+  max(Clock.monotonic() - start, 3us)
+}
+
+fn check_growth(mix: Mix, work: Work) {
+  small = Load.new(mix, small_size, work)
+  large = Load.new(mix, large_size, work)
+
+  // One round is timed by itself too, since an average would hide a call that pays for later ones.
+  for count in [1, rounds] {
+    usual = List.filled_by(5, _ => small.time(work, count)).sorted()[0]
+    var best = large.time(work, count), tries = 1
+    while best > usual * most_growth and tries < most_tries {
+      best = min(best, large.time(work, count))
+      tries += 1
+    }
+
+    Log.line("{count} × {work} on {mix} tasks: {usual}, and then {best}")
+    if best > usual * most_growth { panic("a call's time grows with the number of tasks") }
+  }
+}
+
+fn main() {
+  for mix in Mix.all {
+    for work in Work.all { check_growth(mix, work) }
+  }
+}
