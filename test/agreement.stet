@@ -1,0 +1,148 @@
+// Compares every choice and turn length with a simple scheduler's, with a hundred thousand tasks.
+
+import fairqueue { Nanos, RunQueue, Slice, TaskId, Weight, max_weight }
+import random
+import ./sorted_queue { SortedQueue }
+
+const crowd_size = 100_000
+
+// Weights and slices are spread evenly over their ranges.
+table Mix | weights: (Weight, Weight) | slices: (Slice, Slice) {
+  varied  | (15, 88_761)              | (100_000, 10_000_000)
+  equal   | (1024, 1024)              | (3_000_000, 3_000_000)
+  light   | (1, 3)                    | (10_000_000, 1_000_000_000)
+  hurried | (1, max_weight)           | (1, 20)
+}
+
+type Pair {
+  mix: Mix,
+  queue: RunQueue = RunQueue.new(),
+  simple: SortedQueue = SortedQueue.new(),
+  tasks: List<TaskId> = [],
+  rng: random.Rng = random.new(1),
+  spare_turns: Int = 0,
+}
+
+fn Pair.check(self, holds: Bool, problem: Str) {
+  if holds { return }
+
+  Log.line("{problem}, with {@mix} tasks after {@queue.elapsed} ns")
+  panic("the comparison failed")
+}
+
+fn Pair.any_weight(edit self) -> Weight { @rng.between(@mix.weights.0, @mix.weights.1) }
+fn Pair.any_slice(edit self) -> Slice { @rng.between(@mix.slices.0, @mix.slices.1) }
+
+fn Pair.add(edit self) -> TaskId {
+  weight = @any_weight()
+  slice = @any_slice()
+  task = @queue.add(weight, slice)
+  @simple.add(task.slot, weight, slice)
+  task
+}
+
+fn Pair.sleep(edit self, task: TaskId) {
+  @queue.sleep(task)
+  @simple.sleep(task.slot)
+}
+
+fn Pair.wake(edit self, task: TaskId) {
+  @queue.wake(task)
+  @simple.wake(task.slot)
+}
+
+fn Pair.advance(edit self, length: Nanos) {
+  @queue.advance(length)
+  @simple.advance(length)
+}
+
+fn Pair.compare(self, task: TaskId) {
+  @check(@queue.lag(task) == @simple.lag(task.slot), "a lag differs")
+  @check(@queue.charged(task) == @simple.charged(task.slot), "a charge differs")
+}
+
+// A turn may be cut short, end in a sleep, or be overrun.
+fn Pair.run_turn(edit self) {
+  found = @queue.pick()
+  expected = @simple.pick()
+  @check(found.map(turn => (turn.task.slot, Int(turn.length))) == expected, "a turn differs")
+
+  turn = found else return
+  @compare(turn.task)
+  @spare_turns += Int(@queue.lag(turn.task) < 0)
+  ending = @rng.below(30)
+  length = match ending {
+    0..=7 => @rng.below(turn.length)
+    8 => 3 * turn.length
+    else => turn.length
+  }
+
+  @advance(length)
+  if ending < 4 { @sleep(turn.task) }
+}
+
+fn Pair.change_a_task(edit self) {
+  at = @rng.below(crowd_size)
+  task = @tasks[at]
+  match @rng.below(20) {
+    0 => {
+      weight = @any_weight()
+      @queue.set_weight(task, weight)
+      @simple.set_weight(task.slot, weight)
+    }
+    1 => {
+      slice = @any_slice()
+      @queue.set_slice(task, slice)
+      @simple.set_slice(task.slot, slice)
+    }
+    2 => {
+      _ = @queue.remove(task)
+      @simple.remove(task.slot)
+      @tasks[at] = @add()
+    }
+    3 => @sleep(task)
+    else => @wake(task)
+  }
+}
+
+fn Pair.run_busily(edit self, turns: Int) {
+  for _ in 0..turns {
+    @run_turn()
+    @change_a_task()
+  }
+
+  for task in @tasks { @compare(task) }
+}
+
+fn compare_on(mix: Mix) {
+  var pair = Pair { mix }
+  for _ in 0..crowd_size {
+    task = pair.add()
+    pair.tasks.push(task)
+  }
+
+  pair.run_busily(3 * crowd_size)
+
+  // A long overrun makes nearly every task eligible at once.
+  while pair.queue.running() is none { pair.run_turn() }
+  pair.advance(crowd_size * mix.slices.1 / 2)
+  pair.run_busily(2 * crowd_size)
+
+  // The creditors sleep, which leaves spare turns, and then the rest do, which empties the trees.
+  for task in copy pair.tasks {
+    if pair.queue.lag(task) > -mix.slices.1 / 2 { pair.sleep(task) }
+  }
+
+  for _ in 0..8 * crowd_size { pair.run_turn() }
+  pair.check(pair.spare_turns > 0, "no turn was spare")
+  for task in copy pair.tasks { pair.sleep(task) }
+  pair.run_turn()
+
+  pair.advance(mix.slices.0)
+  for task in copy pair.tasks { pair.wake(task) }
+  pair.run_busily(crowd_size)
+}
+
+fn main() {
+  for mix in Mix.all { compare_on(mix) }
+}

@@ -1,0 +1,222 @@
+// A scheduler for scripts to compare with, at sizes where tests/plain.tests would take hours. It
+// keeps its tasks in std's sorted maps, and calls nothing of the package's.
+
+import sorted { SortedMap }
+
+// Lags are in units of 2^-40 ns.
+const nanosecond: i128 = 1 << 40
+
+// What the clocks said when a task went to sleep.
+data Bedtime { lag: i128, elapsed: Int, quiet: Int, clock: i128 }
+
+data Entry {
+  weight: Int,
+  slice: Int,
+  remaining: Int,
+  // A runnable task's lag is its weight times the clock, less this.
+  spent: i128 = 0,
+  charged: Int = 0,
+  bedtime: Bedtime? = none,
+}
+
+fn divide_up(amount: i128, divisor: i128) -> i128 { -(-amount).floor_div(divisor) }
+
+fn Entry.start(self) -> i128 { divide_up(@spent, @weight) }
+fn Entry.deadline(self) -> i128 { divide_up(@spent + @remaining * nanosecond, @weight) }
+
+// Slots, in the order of some number.
+type Index = SortedMap<(i128, u32), ()>
+
+pub type SortedQueue {
+  tasks: Map<u32, Entry> = Map(),
+  running: u32? = none,
+  is_spare: Bool = false,
+  clock: i128 = 0,
+  elapsed: Int = 0,
+  quiet: Int = 0,
+  // Each waiting task is in one of these two.
+  eligible_by_deadline: Index = SortedMap.new(),
+  debtors_by_start: Index = SortedMap.new(),
+  // These four cover the runner too.
+  by_weight: Index = SortedMap.new(),
+  by_slice: Index = SortedMap.new(),
+  total_weight: Int = 0,
+  total_lag: i128 = 0,
+}
+
+pub fn SortedQueue.new() -> SortedQueue { SortedQueue {} }
+
+pub fn SortedQueue.lag(self, slot: u32) -> i128 { @exact_lag(slot).floor_div(nanosecond) }
+pub fn SortedQueue.charged(self, slot: u32) -> Int { @tasks[slot].charged }
+
+fn SortedQueue.exact_lag(self, slot: u32) -> i128 {
+  task = @tasks[slot]
+  bedtime = task.bedtime else return @clock * task.weight - task.spent
+  slept = (@elapsed - bedtime.elapsed) * nanosecond
+  forgone = (@clock - bedtime.clock) * task.weight + (@quiet - bedtime.quiet) * nanosecond
+  bedtime.lag.sign() * max(bedtime.lag.abs() - min(slept, forgone), 0)
+}
+
+pub fn SortedQueue.add(edit self, slot: u32, weight: Int, slice: Int) {
+  @tasks[slot] = Entry { weight, slice, remaining: slice }
+  @join(slot, 0)
+}
+
+pub fn SortedQueue.remove(edit self, slot: u32) {
+  @sleep(slot)
+  _ = @tasks.swap_remove(slot)
+}
+
+pub fn SortedQueue.sleep(edit self, slot: u32) {
+  task = copy @tasks[slot]
+  if task.bedtime is not none { return }
+
+  if @running == slot { @running = none } else { @dequeue(slot) }
+  _ = @by_weight.remove((task.weight, slot))
+  _ = @by_slice.remove((task.slice, slot))
+  @total_weight -= task.weight
+  @total_lag -= @exact_lag(slot)
+  @start_nap(slot)
+}
+
+pub fn SortedQueue.wake(edit self, slot: u32) {
+  if @tasks[slot].bedtime is none { return }
+
+  @tasks[slot].remaining = @tasks[slot].slice
+  @join(slot, @exact_lag(slot))
+}
+
+pub fn SortedQueue.set_weight(edit self, slot: u32, weight: Int) {
+  if @tasks[slot].bedtime is not none { @start_nap(slot) }
+  @change(slot, (edit task) => task.weight = weight)
+}
+
+pub fn SortedQueue.set_slice(edit self, slot: u32, slice: Int) {
+  @change(slot, (edit task) => { (task.slice, task.remaining) = (slice, slice) })
+}
+
+// Takes a task out of the indexes while it changes.
+fn SortedQueue.change(edit self, slot: u32, change: fn(edit Entry)) {
+  (was_running, was_awake) = (@running == slot, @tasks[slot].bedtime is none)
+  @sleep(slot)
+  change(edit @tasks[slot])
+  if was_running { @running = slot }
+  if was_awake { @join(slot, @exact_lag(slot)) }
+}
+
+// Returns the slot that runs, and the length of its turn.
+pub fn SortedQueue.pick(edit self) -> (u32, Int)? {
+  if @running.take() is some(slot) {
+    if @tasks[slot].remaining == 0 { @tasks[slot].remaining = @tasks[slot].slice }
+    @enqueue(slot)
+  }
+
+  @is_spare = @eligible_by_deadline.is_empty()
+  slot = try if @is_spare { @first_debtor() } else { @eligible_by_deadline.first()?.key.1 }
+  @dequeue(slot)
+  @running = slot
+  (slot, @turn_length(slot))
+}
+
+fn SortedQueue.first_debtor(self) -> u32? {
+  (earliest, slot) = (try @debtors_by_start.first()).key
+  var first = slot
+  for ((start, other), _) in @debtors_by_start.pairs() {
+    if start > earliest { break }
+    if @tasks[other].deadline() < @tasks[first].deadline() { first = other }
+  }
+
+  first
+}
+
+// Finds the shortest turn after which a rival is eligible, by halving.
+fn SortedQueue.turn_length(self, runner: u32) -> Int {
+  remaining = @tasks[runner].remaining
+  shortest = @by_slice.first()?.key.0 else panic("the runner is runnable")
+  if shortest >= remaining { return remaining }
+
+  rival_start = @first_rival_start(runner, @clock_after(remaining)) else return remaining
+  var low = Int(shortest), high = remaining
+  while low < high {
+    middle = low + (high - low) / 2
+    if @clock_after(middle) >= rival_start { high = middle } else { low = middle + 1 }
+  }
+
+  low
+}
+
+fn SortedQueue.first_rival_start(self, runner: u32, latest: i128) -> i128? {
+  rank = (@tasks[runner].deadline(), runner)
+  for ((start, slot), _) in @debtors_by_start.pairs() {
+    if start > latest { break }
+    if @is_spare or (@tasks[slot].deadline(), slot) < rank { return start }
+  }
+
+  none
+}
+
+pub fn SortedQueue.advance(edit self, length: Int) {
+  @elapsed += length
+  if @total_weight == 0 { @quiet += length }
+
+  runner = @running else return
+  clock = @clock_after(length)
+  @total_lag += (clock - @clock) * @total_weight - length * nanosecond
+  @clock = clock
+
+  edit task = @tasks[runner]
+  task.spent += length * nanosecond
+  task.charged += length
+  task.remaining = max(task.remaining - length, 0)
+  while @debtors_by_start.first()?.key is some((start, slot)) and start <= clock {
+    @dequeue(slot)
+    @enqueue(slot)
+  }
+}
+
+// What the clock would say if the runner ran for this long.
+fn SortedQueue.clock_after(self, length: Int) -> i128 {
+  var clock = @clock, left = length * nanosecond, surplus = @total_lag
+  if @is_spare and @eligible_by_deadline.is_empty() {
+    heaviest = @by_weight.last()?.key.0 else panic("the runner is runnable")
+    hurried = clock + left / heaviest
+    start = @debtors_by_start.first()?.key.0 else return hurried
+    if hurried < start { return hurried }
+
+    left -= (start - clock) * heaviest
+    surplus += (start - clock) * (@total_weight - heaviest)
+    clock = start
+  }
+
+  clock + divide_up(left - min(max(surplus, 0), left / 2), @total_weight)
+}
+
+fn SortedQueue.start_nap(edit self, slot: u32) {
+  lag = @exact_lag(slot)
+  @tasks[slot].bedtime = Bedtime { lag, elapsed: @elapsed, quiet: @quiet, clock: @clock }
+}
+
+fn SortedQueue.join(edit self, slot: u32, lag: i128) {
+  edit task = @tasks[slot]
+  task.bedtime = none
+  task.spent = @clock * task.weight - lag
+  _ = @by_weight.put((task.weight, slot), ())
+  _ = @by_slice.put((task.slice, slot), ())
+  @total_weight += task.weight
+  @total_lag += lag
+  if @running != slot { @enqueue(slot) }
+}
+
+fn SortedQueue.enqueue(edit self, slot: u32) {
+  task = @tasks[slot]
+  if task.start() <= @clock {
+    _ = @eligible_by_deadline.put((task.deadline(), slot), ())
+  } else {
+    _ = @debtors_by_start.put((task.start(), slot), ())
+  }
+}
+
+fn SortedQueue.dequeue(edit self, slot: u32) {
+  _ = @eligible_by_deadline.remove((@tasks[slot].deadline(), slot))
+  _ = @debtors_by_start.remove((@tasks[slot].start(), slot))
+}
