@@ -6,10 +6,19 @@ import ./units { Slice, VirtualTime, far_future }
 // A task's place in the order of starts, or of deadlines. The lower slot wins a tie.
 pub data Rank { time: VirtualTime, slot: u32 }
 
+// No task ranks before this.
+pub const first_rank = Rank { time: i128.min_value(), slot: 0 }
+
 // Ranks after every task.
 pub const last_rank = Rank { time: far_future, slot: 0 }
 
+// A rank as one number, so that claims can compare ranks with `<`.
+pub spec fn ordinal_of(time: Int, slot: u32) -> Int { time * (1 << 32) + slot }
+pub spec fn Rank.ordinal(self) -> Int { ordinal_of(@time, @slot) }
+
 pub inline fn Rank.is_before(self, other: Rank) -> Bool {
+  claim result == (@ordinal() < other.ordinal())
+
   @time < other.time + Int(@slot < other.slot)
 }
 
@@ -33,7 +42,14 @@ const dropped_bits = 24
 // Times beyond this many words of 64 bits share the first key or the last.
 const max_high = 1 << (dropped_bits - 2)
 
+pub spec fn rounded_time(time: Int) -> Int {
+  if time >= 1 << 86 { return no_key - 1 }
+  if time < -(1 << 86) { Int.min_value() } else { time >> dropped_bits }
+}
+
 pub inline fn key_of(time: VirtualTime) -> Key {
+  claim result == rounded_time(time)
+
   high = Int(time >> 64)
   if -max_high <= high < max_high {
     return (high << (64 - dropped_bits)) + Int(u64.wrap(time) >> dropped_bits)

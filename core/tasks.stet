@@ -65,11 +65,24 @@ pub inline fn Task.run_for(edit self, length: Nanos) {
 pub inline fn Task.start(self) -> VirtualTime { @time }
 
 pub inline fn Task.deadline(self) -> VirtualTime {
+  claim result == @due()
+
   if @window == long_window { @distant_deadline() } else { @time + @window }
+}
+
+// The deadline, for claims. Its arithmetic can't overflow.
+pub spec fn Task.due(self) -> Int {
+  opaque
+
+  claim result >= @time
+
+  @time + if @window == long_window { ((@remaining << 40) + @mark) / @weight } else { Int(@window) }
 }
 
 // The deadline as an Int, given the start as one, if it fits.
 pub inline fn Task.deadline_after(self, start: Int) -> Int? {
+  claim if result is some(deadline) { deadline - start == @due() - @start() }
+
   start.checked_add(try Int.of(@window))
 }
 
