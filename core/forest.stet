@@ -7,14 +7,14 @@
 //
 // The trees share their nodes, which are set aside as slots are added, so nothing else allocates.
 
-part proofs/nodes
+part proofs/nodes, proofs/shape, proofs/searches
 
 import masks
 import cpu/simd512
 import ./bits { for_each_bit }
 import ./ranks {
   Key, Rank, Summary, deadline_rank, empty_summary, key_of, last_rank, no_key, first_rank,
-  ordinal_of, rounded_time,
+  ordinal_of, deadline_ordinal, task_in, rounded_time,
 }
 import ./tasks { Task }
 import ./units { VirtualTime, far_future }
@@ -22,6 +22,8 @@ import ./units { VirtualTime, far_future }
 pub type Order = by_start | by_deadline
 
 inline fn Order.rank(self, tasks: [Task], slot: u32) -> Rank {
+  claim slot < tasks.size and result.slot == slot and result.time == @time(tasks, slot)
+
   task = tasks[slot]
   Rank { time: if self is :by_start { task.start() } else { task.deadline() }, slot }
 }
@@ -76,6 +78,34 @@ pub type Forest {
   branches: List<Branch>,
   unused_leaf: Link,
   unused_branch: Link,
+  // proofs/shape.stet ties these to the fields above.
+  ledger: ProofOnly<Ledger>,
+  spans: ProofOnly<Spans>,
+  unused_leaves: ProofOnly<List<Link>> = proof_only([]),
+  unused_branches: ProofOnly<List<Link>> = proof_only([]),
+}
+
+// The tasks that the trees hold, by slot.
+pub spec fn Forest.entries(self) -> Entries { @ledger.entries }
+
+pub spec fn Forest.holds(self, order: Order, slot: u32) -> Bool {
+  @entries().get(slot)?.order == order
+}
+
+// Each of those tasks is where a search would look for it, and nothing else is in a tree.
+pub spec fn Forest.is_sound(self) -> Bool {
+  opaque
+
+  @has_sound_nodes() and @has_sound_inboxes()
+}
+
+// None of these tasks has changed since it went in.
+pub spec fn are_current(entries: Entries, tasks: [Task]) -> Bool {
+  every slot: u32 {
+    if entries.get(slot) is some(entry) {
+      slot < tasks.size and identical(entry.task, tasks[slot]) and entry.task.due() < far_future
+    }
+  }
 }
 
 // Ends a list of unused nodes.
@@ -88,6 +118,13 @@ pub fn Forest.new() -> Forest {
     branches: [],
     unused_leaf: no_link,
     unused_branch: no_link,
+    ledger: proof_only(Ledger { entries: SpecMap(), filed: SpecSet() }),
+    spans: proof_only(
+      SpecMap<Node,
+      Span>()
+        .with_entry(leaf_at(0), Order.by_start.whole_span())
+        .with_entry(leaf_at(1), Order.by_deadline.whole_span()),
+    ),
   }
 }
 
@@ -113,6 +150,15 @@ pub inline fn Forest.floor(self, order: Order) -> Rank { @trees[Int(order)].floo
 pub inline fn Forest.is_empty(self, order: Order) -> Bool { @floor(order).time == far_future }
 
 pub fn Forest.summary(self, order: Order, tasks: [Task]) -> Summary {
+  proved require @is_sound() and are_current(@entries(), tasks)
+  claim every slot: u32 {
+    if @holds(order, slot) { result.covers(task_in(tasks, slot), slot) }
+  }
+
+  proof unfold @is_sound()
+  proof @inbox_has_its_tasks(order)
+  proof @node_is_summarized(@root(order), any_height)
+
   var summary = @summary_of(@trees[Int(order)].root)
   summary.include(summarize_slots(@inbox(order), tasks))
   summary
@@ -250,6 +296,20 @@ pub inline fn Forest.take_first(edit self, order: Order, tasks: [Task], visit: f
 // In the tree by start, finds the first deadline among the tasks that start by `clock`. Returns
 // last_rank if there's none.
 pub fn Forest.first_eligible(self, tasks: [Task], clock: VirtualTime) -> Rank {
+  proved require @is_sound() and are_current(@entries(), tasks)
+  claim every slot: u32 {
+    if @holds(:by_start, slot) and task_in(tasks, slot).start() <= clock {
+      result.ordinal() <= deadline_ordinal(tasks, slot)
+    }
+  }
+
+  claim result == last_rank
+    or (@holds(:by_start, result.slot) and result.is_eligible_deadline(tasks, clock))
+
+  proof unfold @is_sound()
+  proof unfold @ledger.fits(@trees[0], :by_start)
+  proof @inbox_has_its_tasks(:by_start)
+
   if @floor(:by_start).time > clock { return last_rank }
 
   first = @first_eligible_below(@trees[Int(Order.by_start)].root, tasks, clock)
@@ -265,16 +325,48 @@ pub fn Forest.earliest_start_before(self, tasks: [Task], rank: Rank) -> VirtualT
 
 fn Forest.first_eligible_below(self, node: Node, tasks: [Task], clock: VirtualTime) -> Rank {
   decreases node.height
+  proved require @is_sound_below(any_height) and @is_in_tree(node, :by_start)
+  proved require are_current(@entries(), tasks)
+  claim every slot: u32 {
+    if @ledger.is_filed_in(@span(node), slot) and task_in(tasks, slot).start() <= clock {
+      result.ordinal() <= deadline_ordinal(tasks, slot)
+    }
+  }
+
+  claim result == last_rank
+    or (@holds(:by_start, result.slot) and result.is_eligible_deadline(tasks, clock))
   claim terminates
+
+  proof if node.height == 0 {
+    @leaf_has_its_tasks(node)
+  } else {
+    @node_is_ordered(node)
+    @child_has_its_part(node, 0)
+  }
 
   if node.height == 0 { return first_eligible_of(@slots(node), tasks, clock) }
 
   // A child is all eligible if the next one's floor is.
   var first = last_rank, at = 0
   while at + 1 < @head(node).size and @head(@child(node, at + 1)).floor.time <= clock {
+    invariant 0 <= at < @size(node)
+    invariant first == last_rank
+      or (@holds(:by_start, first.slot) and first.is_eligible_deadline(tasks, clock))
+    invariant every slot: u32 {
+      if @ledger.is_filed_in(@span_before(node, at), slot) {
+        first.ordinal() <= deadline_ordinal(tasks, slot)
+      }
+    }
+
+    proof @child_has_its_part(node, at)
+    proof @child_has_its_part(node, at + 1)
+    proof @node_is_summarized(@child_at(node, at), any_height)
     first = first.earlier(@summary_of(@child(node, at)).first_deadline())
     at += 1
   }
+
+  proof @child_has_its_part(node, at)
+  proof if at + 1 < @size(node) { @child_has_its_part(node, at + 1) }
 
   // allow(deep-input): There's one call for each level, and 2^32 tasks make at most ten.
   first.earlier(@first_eligible_below(@child(node, at), tasks, clock))
@@ -299,6 +391,14 @@ fn Forest.earliest_start_below(self, node: Node, tasks: [Task], rank: Rank) -> V
 }
 
 inline fn Forest.summary_of(self, node: Node) -> Summary {
+  decreases (node.height, 1)
+  proved require @is_in_order() and @is_summarized_below(node.height + 1) and @spans.has(node)
+
+  claim @ledger.is_summary(result, @span(node))
+  claim terminates
+
+  proof @node_is_summarized(node, node.height + 1)
+
   head = @head(node)
 
   // allow(deep-input): There's one call for each level.
@@ -306,23 +406,52 @@ inline fn Forest.summary_of(self, node: Node) -> Summary {
 }
 
 fn Forest.summarize_children(self, parent: Node) -> Summary {
-  decreases parent.height
+  decreases (parent.height, 0)
+  proved require @is_in_order() and @is_summarized_below(parent.height)
+  proved require @spans.has(parent) and parent.height > 0
+  claim @ledger.is_summary(result, @span(parent))
   claim terminates
 
   var summary = empty_summary
+  proof @node_is_ordered(parent)
+  proof @child_has_its_part(parent, 0)
+  for at in 0..Int(@head(parent).size) {
+    invariant @ledger.is_summary(summary, @span_before(parent, at))
 
-  // allow(deep-input): There's one call for each level.
-  for at in 0..Int(@head(parent).size) { summary.include(@summary_of(@child(parent, at))) }
+    proof @child_has_its_part(parent, at)
+
+    // allow(deep-input): There's one call for each level.
+    summary.include(@summary_of(@child(parent, at)))
+  }
+
   summary
 }
 
 fn summarize_slots(slots: [u32], tasks: [Task]) -> Summary {
+  claim every slot in slots { result.covers(task_in(tasks, slot), slot) }
+  claim result.first_deadline() == last_rank
+    or (slots.has(result.slot) and result.deadline == task_in(tasks, result.slot).due())
+
   var summary = empty_summary
-  for slot in slots { summary.include(Summary.of(tasks, slot)) }
+  for at, slot in slots {
+    invariant every done in slots[..at] { summary.covers(task_in(tasks, done), done) }
+    invariant summary.first_deadline() == last_rank
+      or (slots.has(summary.slot) and summary.deadline == task_in(tasks, summary.slot).due())
+
+    summary.include(Summary.of(tasks, slot))
+  }
+
   summary
 }
 
 fn first_eligible_of(slots: [u32], tasks: [Task], clock: VirtualTime) -> Rank {
+  claim every slot in slots {
+    if task_in(tasks, slot).start() <= clock { result.ordinal() <= deadline_ordinal(tasks, slot) }
+  }
+
+  claim result == last_rank
+    or (slots.has(result.slot) and result.is_eligible_deadline(tasks, clock))
+
   var first = last_rank
   for slot in slots {
     if tasks[slot].start() <= clock { first = first.earlier(deadline_rank(tasks, slot)) }
@@ -354,9 +483,16 @@ fn Forest.update_summary(edit self, node: Node, tasks: [Task]) {
 
 // Finds the child whose range has this rank.
 inline fn Forest.position_for(self, parent: Node, rank: Rank) -> Size {
+  proved require @is_in_order() and @spans.has(parent) and parent.height > 0
+  proved require @span(parent).has(rank.ordinal())
+  claim result < @size(parent) and @span(@child_at(parent, result)).has(rank.ordinal())
+
+  proof @keys_are_sorted(parent)
+
   key = key_of(rank.time)
   branch = @branches[parent.link]
   at = branch.position_for(key)
+  proof @key_finds_its_child(parent, rank, at)
   if branch.keys[at] == key { @position_among_ties(parent, rank, at) } else { at }
 }
 
@@ -381,9 +517,23 @@ inline fn Branch.position_for(self, key: Key) -> Size {
 }
 
 fn Forest.position_among_ties(self, parent: Node, rank: Rank, last: Size) -> Size {
+  proved require @is_in_order() and @spans.has(parent) and parent.height > 0
+  proved require @span(parent).has(rank.ordinal())
+  proved require last < @size(parent)
+    and rank.ordinal() < @span(@child_at(parent, last)).high.ordinal()
+  claim result < @size(parent) and @span(@child_at(parent, result)).has(rank.ordinal())
+
   // Equal tasks take turns in order of slot, so the last child is the likeliest.
   var low: Size = 0, high = last, middle = last
+  proof @child_has_its_part(parent, 0)
   while low < high {
+    invariant low <= high <= last and (low == high or low < middle <= high)
+    invariant @span(@child_at(parent, low)).low.ordinal() <= rank.ordinal()
+    invariant rank.ordinal() < @span(@child_at(parent, high)).high.ordinal()
+    decreases high - low
+
+    proof @child_has_its_part(parent, middle - 1)
+    proof @child_has_its_part(parent, middle)
     if rank.is_before(@head(@child(parent, middle)).floor) {
       high = middle - 1
     } else {

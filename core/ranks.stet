@@ -27,7 +27,21 @@ pub inline fn Rank.earlier(self, other: Rank) -> Rank {
 }
 
 pub inline fn deadline_rank(tasks: [Task], slot: u32) -> Rank {
+  claim slot < tasks.size and result.slot == slot and result.time == tasks[slot].due()
+
   Rank { time: tasks[slot].deadline(), slot }
+}
+
+// The same as `deadline_rank(tasks, slot).ordinal()`, but it has a value for every slot.
+pub spec fn deadline_ordinal(tasks: [Task], slot: u32) -> Int {
+  ordinal_of(task_in(tasks, slot).due(), slot)
+}
+
+pub spec fn task_in(tasks: [Task], slot: u32) -> Task { tasks.get(slot) else Task.new() }
+
+// The rank is the deadline of a task that starts by `clock`.
+pub spec fn Rank.is_eligible_deadline(self, tasks: [Task], clock: Int) -> Bool {
+  task_in(tasks, @slot).start() <= clock and @time == task_in(tasks, @slot).due()
 }
 
 // A virtual time without its lowest bits, which fits in a lane of a vector. Keys that differ are in
@@ -74,6 +88,13 @@ pub inline fn Summary.of(tasks: [Task], slot: u32) -> Summary {
 }
 
 pub inline fn Summary.first_deadline(self) -> Rank { Rank { time: @deadline, slot: @slot } }
+
+// The summary takes account of this task.
+pub spec fn Summary.covers(self, task: Task, slot: u32) -> Bool {
+  @first_deadline().ordinal() <= ordinal_of(task.due(), slot)
+    and @shortest_slice <= task.slice
+    and @heaviest >= task.weight
+}
 
 pub inline fn Summary.include(edit self, other: Summary) {
   first = @first_deadline().earlier(other.first_deadline())
