@@ -232,14 +232,14 @@ spec fn Forest.is_filled_except(self, short: Node?) -> Bool {
 
 // What holds partway through a change, which may have left the higher summaries out of date.
 spec fn Forest.is_sound_below(self, height: Int) -> Bool {
-  @is_pooled() and @is_in_order() and @is_summarized_below(height)
+  @is_pooled() and @is_rooted() and @is_in_order() and @is_summarized_below(height)
 }
 
 // Higher than any node.
 const any_height = 1 << 32
 
 spec fn Forest.has_sound_nodes(self) -> Bool {
-  @is_sound_below(any_height) and @is_rooted() and @is_filled_except(none)
+  @is_sound_below(any_height) and @is_filled_except(none)
 }
 
 spec fn Inbox.members(self) -> [u32] { @slots[..min(@size, full_inbox)] }
