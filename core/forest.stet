@@ -7,7 +7,7 @@
 //
 // The trees share their nodes, which are set aside as slots are added, so nothing else allocates.
 
-part proofs/nodes, proofs/shape, proofs/searches, proofs/edits
+part proofs/nodes, proofs/shape, proofs/searches, proofs/edits, proofs/filing
 
 import masks
 import cpu/simd512
@@ -112,6 +112,8 @@ pub spec fn are_current(entries: Entries, tasks: [Task]) -> Bool {
 const no_link: Link = u32.max_value()
 
 pub fn Forest.new() -> Forest {
+  claim result.is_sound(), every slot: u32 { not result.entries().has(slot) }
+
   Forest {
     trees: [Tree { root: leaf_at(0) }, Tree { root: leaf_at(1) }],
     leaves: [Leaf {}, Leaf {}],
@@ -130,19 +132,52 @@ pub fn Forest.new() -> Forest {
 
 // Makes room for this many tasks in all.
 pub fn Forest.reserve(edit self, count: Size) {
+  proved require @is_sound()
+  claim @is_sound(), identical(@entries(), (old self).entries())
+
   // So few tasks fit in the roots.
   if count < full_leaf { return }
 
   // There's one more node for each root, and one that's borrowed to even out two others.
-  while @leaves.size < count / min_leaf + 3 {
-    @leaves.push(Leaf {})
-    @release(leaf_at(Link(@leaves.size - 1)))
+  for _ in @leaves.size..count / min_leaf + 3 {
+    invariant @is_sound() and identical(@ledger, old @ledger)
+
+    @add_unused_leaf()
   }
 
-  while @branches.size < @leaves.size / (min_branch - 1) + 3 {
-    @branches.push(Branch {})
-    @release(Node { link: Link(@branches.size - 1), height: 1 })
+  for _ in @branches.size..@leaves.size / (min_branch - 1) + 3 {
+    invariant @is_sound() and identical(@ledger, old @ledger)
+
+    @add_unused_branch()
   }
+}
+
+fn Forest.add_unused_leaf(edit self) {
+  require @leaves.size < no_link
+  proved require @is_sound()
+  claim @is_sound(), identical(@ledger, old @ledger), @leaves.size == old @leaves.size + 1
+
+  proof unfold @is_sound()
+  proof unfold are_leaves_pooled(@leaves, @unused_leaf, @unused_leaves, @spans)
+  var leaf = Leaf {}
+  leaf.slots[0] = replace(edit @unused_leaf, Link(@leaves.size))
+  @leaves.push(leaf)
+  @unused_leaves = proof_only(@unused_leaves + [@unused_leaf])
+  proof @reserving_is_sound(old self)
+}
+
+fn Forest.add_unused_branch(edit self) {
+  require @branches.size < no_link
+  proved require @is_sound()
+  claim @is_sound(), identical(@ledger, old @ledger), @branches.size == old @branches.size + 1
+
+  proof unfold @is_sound()
+  proof unfold are_branches_pooled(@branches, @unused_branch, @unused_branches, @spans)
+  var branch = Branch {}
+  branch.children[0] = replace(edit @unused_branch, Link(@branches.size))
+  @branches.push(branch)
+  @unused_branches = proof_only(@unused_branches + [@unused_branch])
+  proof @reserving_is_sound(old self)
 }
 
 pub inline fn Forest.floor(self, order: Order) -> Rank { @trees[Int(order)].floor }
@@ -165,6 +200,16 @@ pub fn Forest.summary(self, order: Order, tasks: [Task]) -> Summary {
 }
 
 pub inline fn Forest.insert(edit self, order: Order, tasks: [Task], slot: u32) {
+  proved require @is_sound() and are_current(@entries(), tasks)
+  proved require not @entries().has(slot) and task_in(tasks, slot).due() < far_future
+  claim @is_sound(), are_current(@entries(), tasks)
+  claim identical(
+    @entries(),
+    (old self).entries().with_entry(slot, Entry { order, task: task_in(tasks, slot) }),
+  )
+
+  proof unfold @is_sound()
+
   rank = order.rank(tasks, slot)
   edit tree = @trees[Int(order)]
   if rank.time <= tree.floor.time { tree.floor = tree.floor.earlier(rank) }
@@ -173,39 +218,99 @@ pub inline fn Forest.insert(edit self, order: Order, tasks: [Task], slot: u32) {
   inbox.slots[inbox.size] = slot
   inbox.size += 1
   inbox.first_key = min(inbox.first_key, key_of(rank.time))
-  if inbox.size == full_inbox { @file_inbox(order, tasks) }
+  is_full = inbox.size == full_inbox
+  spec entry = Entry { order, task: task_in(tasks, slot) }
+  @ledger = proof_only(@ledger.with_task(slot, entry))
+  proof {
+    @bookkeeping_is_sound(old self)
+    (old self).inbox_fits(order)
+    @ledger.push_fits(old @ledger, @tree(order), (old self).tree(order), slot, entry)
+    @ledger.still_fits(
+      old @ledger,
+      @tree(order.other()),
+      (old self).tree(order.other()),
+      order.other(),
+    )
+    @inbox_fits(order)
+  }
+
+  if is_full { @file_inbox(order, tasks) }
 }
 
 simd fn Forest.file_inbox(edit self, order: Order, tasks: [Task]) {
+  proved require @is_sound() and are_current(@entries(), tasks)
+  claim @is_sound(), identical(@entries(), (old self).entries()), @tree(order).inbox.size == 0
+
   simd512.enable()
+  proof unfold @is_sound()
+  proof @inbox_has_its_tasks(order)
   inbox = replace(edit @trees[Int(order)].inbox, Inbox {})
+  @ledger = proof_only(Ledger { ..@ledger, filing: order })
+  proof @bookkeeping_is_sound(old self)
+
   slots = inbox.slots[..inbox.size]
-  root = @trees[Int(order)].root
   var keys = [0; full_inbox], summaries = [empty_summary; full_inbox]
   for i, slot in slots {
+    invariant every k in 0..i {
+      summaries[k].slot == slots[k] and is_arrival(keys[k], summaries[k], order, @entries())
+    }
+
     keys[i] = key_of(order.rank(tasks, slot).time)
     summaries[i] = Summary.of(tasks, slot)
   }
 
-  // All of the tasks go down one level before any goes down the next.
-  var links = [root.link; full_inbox]
-  for height in reverse 1..=root.height {
-    for i in 0..slots.size {
-      node = Node { link: links[i], height }
-      links[i] = @pass_through(node, order, tasks, keys[i], summaries[i])
-      if height == 1 { @leaves.prefetch(links[i]) }
+  @file_all(order, tasks, keys[..slots.size], summaries[..slots.size])
+  spec filed = self
+  prove every slot in slots { @ledger.filed.has(slot) }
+  prove every slot: u32 { not @ledger.is_unfiled(order, slot) }
+  @ledger = proof_only(Ledger { ..@ledger, filing: none })
+  proof {
+    @bookkeeping_is_sound(filed)
+    (old self).inbox_fits(order)
+    prove @ledger.fits(@tree(order), order) by {
+      unfold (old @ledger).fits((old self).tree(order), order)
     }
+
+    @ledger.still_fits(
+      old @ledger,
+      @tree(order.other()),
+      (old self).tree(order.other()),
+      order.other(),
+    )
+    @inbox_fits(order)
   }
+}
+
+inline fn Forest.file_all(
+  edit self,
+  order: Order,
+  tasks: [Task],
+  keys: [Key],
+  summaries: [Summary],
+) {
+  proved require @can_file(order, tasks) and are_arrivals(keys, summaries, order, @entries())
+  proved require every task in summaries { not @ledger.filed.has(task.slot) }
+  claim @is_filing(old self, order), every task in summaries { @ledger.filed.has(task.slot) }
+
+  links = @find_leaves(order, tasks, keys, summaries)
 
   // Splitting a leaf would change the paths, so that's left until the end.
-  var fillers: u32 = 0, left_out: u32 = 0
-  for i in 0..slots.size {
-    edit leaf = @leaves[links[i]]
-    if leaf.head.size == full_leaf {
-      left_out |= u32(1) << i
+  var fillers: u64 = 0, left_out: u64 = 0
+  for i, task in summaries {
+    invariant @is_filing(old self, order)
+    invariant every k in i..summaries.size { @has_reached(summaries[k].slot, leaf_at(links[k])) }
+    invariant every k in i..64 { not has_bit(left_out, k) }
+    invariant every k in 0..summaries.size {
+      @ledger.filed.has(summaries[k].slot) == (k < i and not has_bit(left_out, k))
+    }
+
+    leaf = leaf_at(links[i])
+    if @is_full(leaf) {
+      proof set_bit_if(left_out, i, true)
+      left_out |= u64(1) << i
     } else {
-      leaf.add(summaries[i])
-      fillers |= u32(leaf.head.size == full_leaf) << i
+      @file_in(leaf, task)
+      fillers |= u64(@is_full(leaf)) << i
     }
   }
 
@@ -213,19 +318,119 @@ simd fn Forest.file_inbox(edit self, order: Order, tasks: [Task]) {
     for slot in @leaves[links[i]].slots { tasks.prefetch(slot) }
   })
 
-  for_each_bit(fillers, i => @split_path(order, tasks, order.rank(tasks, slots[i])))
+  spec ledger = @ledger
+  for_each_bit(fillers, i => {
+    invariant @has_sound_nodes() and @has_same_inboxes(old self) and identical(@ledger, ledger)
+
+    @split_path(order, tasks, order.rank(tasks, summaries[i].slot))
+  })
+
   for_each_bit(left_out, i => {
-    var node = @trees[Int(order)].root
-    while node.height > 0 {
-      node = Node {
-        link: @pass_through(node, order, tasks, keys[i], summaries[i]),
-        height: node.height - 1,
-      }
+    invariant @is_filing(old self, order)
+    invariant every k in 0..summaries.size {
+      @ledger.filed.has(summaries[k].slot) == (k < i or not has_bit(left_out, k))
     }
 
-    @leaves[node.link].add(summaries[i])
-    if @is_full(node) { @split_path(order, tasks, order.rank(tasks, slots[i])) }
+    @file_alone(order, tasks, keys[i], summaries[i])
   })
+}
+
+// All of the tasks go down one level before any goes down the next.
+inline fn Forest.find_leaves(
+  edit self,
+  order: Order,
+  tasks: [Task],
+  keys: [Key],
+  summaries: [Summary],
+) -> [Link; full_inbox] {
+  proved require @can_file(order, tasks) and are_arrivals(keys, summaries, order, @entries())
+  claim @has_sound_nodes(), identical(@ledger, old @ledger), identical(@trees, old @trees)
+  claim every k in 0..summaries.size { @has_reached(summaries[k].slot, leaf_at(result[k])) }
+
+  root = @trees[Int(order)].root
+  prove every task in summaries { @has_reached(task.slot, root) } by {
+    @root_is_reached(order, task.slot, tasks)
+  }
+
+  var links = [root.link; full_inbox], height = root.height
+  while height > 0 {
+    invariant @has_sound_nodes()
+      and identical(@ledger, old @ledger)
+      and identical(@trees, old @trees)
+    invariant every k in 0..summaries.size {
+      @has_reached(summaries[k].slot, Node { link: links[k], height })
+    }
+
+    for i, task in summaries {
+      invariant @has_sound_nodes()
+        and identical(@ledger, old @ledger)
+        and identical(@trees, old @trees)
+      invariant every k in 0..i {
+        @has_reached(summaries[k].slot, Node { link: links[k], height: height - 1 })
+      }
+
+      invariant every k in i..summaries.size {
+        @has_reached(summaries[k].slot, Node { link: links[k], height })
+      }
+
+      links[i] = @pass_through(Node { link: links[i], height }, order, tasks, keys[i], task)
+      if height == 1 { @leaves.prefetch(links[i]) }
+    }
+
+    height -= 1
+  }
+
+  links
+}
+
+inline fn Forest.file_alone(edit self, order: Order, tasks: [Task], key: Key, task: Summary) {
+  proved require @can_file(order, tasks) and is_arrival(key, task, order, @entries())
+  proved require not @ledger.filed.has(task.slot)
+  claim @has_sound_nodes(),
+    @has_same_inboxes(old self),
+    identical(@ledger, (old @ledger).with_filed(task.slot))
+
+  var node = @trees[Int(order)].root
+  proof @root_is_reached(order, task.slot, tasks)
+  while node.height > 0 {
+    invariant @has_sound_nodes()
+      and identical(@ledger, old @ledger)
+      and identical(@trees, old @trees)
+    invariant @has_reached(task.slot, node)
+
+    node = Node { link: @pass_through(node, order, tasks, key, task), height: node.height - 1 }
+  }
+
+  @file_in(node, task)
+  if @is_full(node) { @split_path(order, tasks, order.rank(tasks, task.slot)) }
+}
+
+inline fn Forest.file_in(edit self, leaf: Node, task: Summary) {
+  proved require @has_sound_nodes() and @has_reached(task.slot, leaf) and leaf.height == 0
+  proved require describes(task, @entries()) and not @ledger.filed.has(task.slot)
+  claim @has_sound_nodes(),
+    identical(@trees, old @trees),
+    identical(@ledger, (old @ledger).with_filed(task.slot))
+  claim @keeps_paths(old self)
+
+  proof {
+    unfold @has_reached(task.slot, leaf)
+    @node_is_ordered(leaf)
+    @node_is_summarized(leaf, any_height)
+  }
+
+  @leaves[leaf.link].add(task)
+  @ledger = proof_only(@ledger.with_filed(task.slot))
+  proof {
+    @ledger.push_is_listed(old @ledger, (old self).leaf(leaf).members(), @span(leaf), task.slot)
+    @leaf_edit_is_sound(old self, leaf)
+    prove every node: Node { @is_summarized(node) } by {
+      (old self).node_is_summarized(node, any_height)
+      cases node.height == 0
+    }
+
+    prove every node: Node { @is_filled(node) } by { prove (old self).is_filled(node) }
+  }
 }
 
 // Adds one task's summary to a branch's, and returns the child that the task belongs in.
@@ -237,17 +442,46 @@ inline fn Forest.pass_through(
   key: Key,
   task: Summary,
 ) -> Link {
-  edit branch = @branches[parent.link]
-  if branch.head.summary.changes_with(task) { branch.head.summary.include(task) }
+  proved require @can_file(order, tasks) and is_arrival(key, task, order, @entries())
+  proved require @has_reached(task.slot, parent) and parent.height > 0
+  claim @has_sound_nodes(), identical(@ledger, old @ledger), identical(@trees, old @trees)
+  claim @has_reached(task.slot, Node { link: result, height: parent.height - 1 }),
+    @keeps_paths(old self)
 
-  at = branch.position_for(key)
-  if branch.keys[at] != key { return branch.children[at] }
+  prove @is_in_tree(parent, order) and @ledger.is_in(@span(parent), task.slot)
+  @count_in(parent, task)
+  spec rank = order.rank(tasks, task.slot)
+  prove @span(parent).has(rank.ordinal()), key == rounded_time(rank.time)
+  proof @keys_are_sorted(parent)
+  branch = @branches[parent.link]
+  var at = branch.position_for(key)
+  proof @key_finds_its_child(parent, rank, at)
+  if branch.keys[at] == key {
+    at = @position_among_ties(parent, order.rank(tasks, task.slot), at)
+  }
 
-  @child(parent, @position_among_ties(parent, order.rank(tasks, task.slot), at)).link
+  proof @child_is_reached(parent, at, task.slot)
+  branch.children[at]
+}
+
+inline fn Forest.count_in(edit self, parent: Node, task: Summary) {
+  proved require @has_sound_nodes() and @spans.has(parent) and parent.height > 0
+  proved require describes(task, @entries()) and @ledger.can_be_first(task.slot)
+  proved require @ledger.is_in(@span(parent), task.slot)
+  claim @has_sound_nodes(), @has_same_books(old self), identical(@trees, old @trees)
+  claim @ledger.is_counted(@branch(parent).head.summary, task.slot), @keeps_paths(old self)
+
+  proof @node_is_summarized(parent, any_height)
+  edit summary = @branches[parent.link].head.summary
+  if summary.changes_with(task) { summary.include(task) }
+
+  proof @summarizing_is_sound(old self, parent)
+  prove @is_summarized(parent)
 }
 
 inline fn Leaf.add(edit self, task: Summary) {
-  claim @members() == (old self).members() + [task.slot]
+  claim @members() == (old self).members() + [task.slot], @head.size <= full_leaf
+  claim @head == Head { ..old @head, size: old @head.size + 1, summary: @head.summary }
 
   @head.summary.include(task)
   @slots[@head.size] = task.slot

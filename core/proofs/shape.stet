@@ -10,8 +10,8 @@ pub data Entry { order: Order, task: Task }
 
 pub type Entries = SpecMap<u32, Entry>
 
-// A task that isn't filed in a leaf is in an inbox.
-spec data Ledger { entries: Entries, filed: SpecSet<u32> }
+// A task that isn't filed in a leaf is in an inbox, unless its tree is the one that's `filing`.
+spec data Ledger { entries: Entries, filed: SpecSet<u32>, filing: Order? = none }
 
 // The ranks from `low` up to, but not including, `high`.
 data Span { order: Order, low: Rank, high: Rank }
@@ -45,9 +45,17 @@ spec fn Ledger.is_counted(self, summary: Summary, slot: u32) -> Bool {
   @entries.get(slot) is some(entry) and summary.covers(entry.task, slot)
 }
 
+// A task's deadline gets into the summaries just before the task gets into its leaf.
+spec fn Ledger.can_be_first(self, slot: u32) -> Bool {
+  @entries.get(slot) is some(entry) and (@filed.has(slot) or @filing == entry.order)
+}
+
 // The rank is last_rank, or the deadline of a task in the span.
 spec fn Ledger.is_deadline_in(self, span: Span, rank: Rank) -> Bool {
-  rank == last_rank or (@is_in(span, rank.slot) and @entries[rank.slot].task.due() == rank.time)
+  rank == last_rank
+    or (@is_in(span, rank.slot)
+      and @can_be_first(rank.slot)
+      and @entries[rank.slot].task.due() == rank.time)
 }
 
 spec fn Ledger.is_summary(self, summary: Summary, span: Span) -> Bool {
@@ -112,6 +120,7 @@ spec fn are_apart(spans: Spans) -> Bool {
 spec fn Forest.leaf(self, node: Node) -> Leaf { @leaves.get(node.link) else Leaf {} }
 spec fn Forest.branch(self, node: Node) -> Branch { @branches.get(node.link) else Branch {} }
 spec fn Forest.span(self, node: Node) -> Span { span_of(@spans, node) }
+spec fn Forest.tree(self, order: Order) -> Tree { @trees[Int(order)] }
 spec fn Forest.root(self, order: Order) -> Node { @trees[Int(order)].root }
 
 spec fn Forest.head_of(self, node: Node) -> Head {
@@ -265,7 +274,9 @@ spec fn Ledger.fits(self, tree: Tree, order: Order) -> Bool {
 }
 
 spec fn Forest.has_sound_inboxes(self) -> Bool {
-  @ledger.fits(@trees[0], :by_start) and @ledger.fits(@trees[1], :by_deadline)
+  @ledger.filing is none
+    and @ledger.fits(@trees[0], :by_start)
+    and @ledger.fits(@trees[1], :by_deadline)
 }
 
 // The rest describe what a change leaves alone.
