@@ -7,7 +7,7 @@
 //
 // The trees share their nodes, which are set aside as slots are added, so nothing else allocates.
 
-part proofs/nodes, proofs/shape, proofs/searches, proofs/edits, proofs/filing
+part proofs/nodes, proofs/shape, proofs/searches, proofs/edits, proofs/filing, proofs/removal
 
 import masks
 import cpu/simd512
@@ -108,6 +108,11 @@ pub spec fn are_current(entries: Entries, tasks: [Task]) -> Bool {
   }
 }
 
+// A leaf's tasks, which all rank before `limit`.
+pub type Batch { slots: [u32; full_leaf], size: u32 where it <= full_leaf, limit: Rank }
+
+pub inline fn Batch.members(self) -> [u32] { @slots[..@size] }
+
 // Ends a list of unused nodes.
 const no_link: Link = u32.max_value()
 
@@ -183,6 +188,19 @@ fn Forest.add_unused_branch(edit self) {
 pub inline fn Forest.floor(self, order: Order) -> Rank { @trees[Int(order)].floor }
 
 pub inline fn Forest.is_empty(self, order: Order) -> Bool { @floor(order).time == far_future }
+
+pub proof fn Forest.floors_are_low(self) {
+  require @is_sound()
+  claim every slot: u32 {
+    if @entries().get(slot) is some(entry) {
+      @floor(entry.order).ordinal() <= ordinal_of(entry.time(), slot)
+    }
+  }
+
+  unfold @is_sound()
+  unfold @ledger.fits(@trees[0], :by_start)
+  unfold @ledger.fits(@trees[1], :by_deadline)
+}
 
 pub fn Forest.summary(self, order: Order, tasks: [Task]) -> Summary {
   proved require @is_sound() and are_current(@entries(), tasks)
@@ -450,7 +468,7 @@ inline fn Forest.pass_through(
 
   prove @is_in_tree(parent, order) and @ledger.is_in(@span(parent), task.slot)
   @count_in(parent, task)
-  spec rank = order.rank(tasks, task.slot)
+  spec rank = Rank { time: @entries()[task.slot].time(), slot: task.slot }
   prove @span(parent).has(rank.ordinal()), key == rounded_time(rank.time)
   proof @keys_are_sorted(parent)
   branch = @branches[parent.link]
@@ -490,14 +508,32 @@ inline fn Leaf.add(edit self, task: Summary) {
 
 // Returns whether the task was in this tree.
 pub simd fn Forest.remove(edit self, order: Order, tasks: [Task], slot: u32) -> Bool {
+  proved require @is_sound()
+    and are_current(@entries(), tasks)
+    and task_in(tasks, slot).due() < far_future
+  claim @is_sound(), result == (old self).holds(order, slot)
+  claim identical(
+    @entries(),
+    if result { (old self).entries().without(slot) } else { (old self).entries() },
+  )
+
+  proof {
+    unfold @is_sound()
+    @floors_are_low()
+    @inbox_has_its_tasks(order)
+    @inbox_fits(order)
+  }
+
   rank = order.rank(tasks, slot)
   if rank.is_before(@floor(order)) { return false }
 
+  prove @spans.get(@root(order)) == order.whole_span()
   if @inbox(order).find(slot) is some(at) {
-    edit inbox = @trees[Int(order)].inbox
-    inbox.size -= 1
-    inbox.slots[at] = inbox.slots[inbox.size]
-  } else if not @remove_below(@trees[Int(order)].root, order, tasks, rank) {
+    @remove_from_inbox(order, at)
+  } else if @remove_below(@trees[Int(order)].root, order, tasks, rank) {
+    proof @inboxes_still_fit(old self, order)
+  } else {
+    prove not @tree(order).inbox.members().has(slot)
     return false
   }
 
@@ -505,26 +541,123 @@ pub simd fn Forest.remove(edit self, order: Order, tasks: [Task], slot: u32) -> 
   true
 }
 
-// Removes the tasks that rank first, and passes each to `visit`. There's at least one, unless the
-// tree is empty, and fewer than `full_leaf`. They all rank before the new floor.
-pub inline fn Forest.take_first(edit self, order: Order, tasks: [Task], visit: fn(u32)) {
+inline fn Forest.remove_from_inbox(edit self, order: Order, at: Size) {
+  spec members = (old self).tree(order).inbox.members()
+
+  proved require @has_sound_nodes() and @has_sound_inboxes() and at < members.size
+  claim @is_sound_below(any_height), @is_filled_except(@root(order)), @has_sound_inboxes()
+  claim identical(@ledger, (old @ledger).without(members[at]))
+
+  proof {
+    @inbox_has_its_tasks(order)
+    @inbox_fits(order)
+    prove @ledger.is_unfiled(order, members[at])
+  }
+
+  edit inbox = @trees[Int(order)].inbox
+  fill_gap(edit inbox.slots[..inbox.size], at)
+  inbox.size -= 1
+  @ledger = proof_only(@ledger.without(members[at]))
+  proof {
+    @bookkeeping_is_sound(old self)
+    prove every slot: u32 {
+      @tree(order).inbox.members().count_of(slot)
+        == members.count_of(slot) - Int(slot == members[at])
+    }
+
+    prove @ledger.fits(@tree(order), order) by {
+      unfold (old @ledger).fits((old self).tree(order), order)
+    }
+
+    @ledger.still_fits(
+      old @ledger,
+      @tree(order.other()),
+      (old self).tree(order.other()),
+      order.other(),
+    )
+    @inbox_fits(order)
+  }
+}
+
+// Overwrites a slot with the last one, which the caller then drops.
+inline fn fill_gap(edit slots: [u32], at: Size) {
+  require at < slots.size
+  claim every slot: u32 {
+    slots[..slots.size - 1].count_of(slot)
+      == (old slots).count_of(slot) - Int(slot == (old slots)[at])
+  }
+
+  slots[at] = slots[slots.size - 1]
+}
+
+// Removes the tasks that rank first. There's at least one, unless the tree is empty, and fewer than
+// `full_leaf`. They all rank before the new floor.
+pub inline fn Forest.take_first(edit self, order: Order, tasks: [Task]) -> Batch {
+  spec before = (old self).entries()
+
+  proved require @is_sound() and are_current(@entries(), tasks)
+  claim @is_sound(),
+    has_no_repeats(result.members()),
+    result.members().size > 0 or @floor(order) == last_rank
+  claim every slot: u32 {
+    if result.members().has(slot) {
+      (old self).holds(order, slot)
+        and not @entries().has(slot)
+        and ordinal_of(before[slot].time(), slot) < @floor(order).ordinal()
+    } else {
+      identical(@entries().get(slot), before.get(slot))
+    }
+  }
+
+  proof unfold @is_sound()
   if @trees[Int(order)].inbox.first_key <= @second_key(order) { @file_inbox(order, tasks) }
 
+  spec filed = self
+  proof unfold @is_sound()
+  prove @spans.get(@root(order)) == order.whole_span()
   root = @trees[Int(order)].root
-  link = if root.height == 0 { root.link } else { @detach_first_leaf(root, order, tasks) }
-  leaf = @leaves[link]
-  for slot in leaf.slots[..leaf.head.size] { visit(slot) }
-
-  if root.height == 0 {
-    @leaves[link].head = Head {}
-  } else {
-    @release(leaf_at(link))
-    next = @first_leaf(root)
-    @trees[Int(order)].floor = @leaves[next].head.floor
-    for slot in @slots(leaf_at(next)) { tasks.prefetch(slot) }
+  batch = if root.height == 0 { @empty_root(order) } else { @detach_first_leaf(root, order, tasks) }
+  prove filed.tree(order).inbox.size == 0
+    or filed.tree(order).inbox.first_key > rounded_time(batch.limit.time)
+  spec detached = self
+  @trees[Int(order)].floor = batch.limit
+  proof {
+    @bookkeeping_is_sound(detached)
+    filed.ledger.listed_once_each(batch.members(), batch.span(order))
+    filed.inbox_fits(order)
+    @ledger.rest_is_above(filed.ledger, filed.tree(order), batch, order)
+    @inboxes_still_fit(filed, order)
   }
 
   @trim(order)
+  batch
+}
+
+// The root has to be a leaf.
+inline fn Forest.empty_root(edit self, order: Order) -> Batch {
+  proved require @has_sound_nodes() and @root(order).height == 0
+  claim @is_sound_below(any_height), @is_filled_except(@root(order)), identical(@trees, old @trees)
+  claim @ledger.has_given(old @ledger, result, order), result.limit == last_rank
+
+  root = @trees[Int(order)].root
+  prove @spans.get(root) == order.whole_span()
+  proof @node_is_ordered(root)
+  proof @leaf_has_its_tasks(root)
+  edit leaf = @leaves[root.link]
+  batch = Batch { slots: leaf.slots, size: leaf.head.size, limit: last_rank }
+  leaf.head = Head {}
+  @ledger = proof_only(@ledger.without_all(batch.members()))
+  proof {
+    prove batch.members() == (old self).leaf(root).members()
+    prove every slot: u32 { not @ledger.is_filed_in(@span(root), slot) }
+    @leaf_edit_is_sound(old self, root)
+    prove every node: Node { node.height == 0 or @is_summarized(node) } by {
+      (old self).node_is_summarized(node, any_height)
+      @ledger.stays_summary(old @ledger, @head_of(node).summary, @span(node), @span(root))
+    }
+  }
+
+  batch
 }
 
 // In the tree by start, finds the first deadline among the tasks that start by `clock`. Returns
@@ -1107,49 +1240,154 @@ simd fn Forest.remove_below(
   rank: Rank,
 ) -> Bool {
   decreases node.height
+  proved require @has_sound_nodes() and @ledger.filing is none and are_current(@entries(), tasks)
+  proved require @is_in_tree(node, order) and @span(node).has(rank.ordinal())
+  proved require rank.time == order.time(tasks, rank.slot)
+  claim result == ((old self).holds(order, rank.slot) and (old @ledger).filed.has(rank.slot))
+  claim if result { @has_removed(old self, node, rank.slot) } else { identical(self, old self) }
+  claim if (old self).head_of(node).is_stale { @head_of(node).is_stale }
   claim terminates
 
   simd512.enable()
-  if node.height == 0 {
-    at = @slots(node).find(rank.slot) else return false
-    edit leaf = @leaves[node.link]
-    leaf.head.size -= 1
-    leaf.slots[at] = leaf.slots[leaf.head.size]
-    if leaf.head.summary.depends_on(Summary.of(tasks, rank.slot)) { @update_summary(node, tasks) }
-    return true
-  }
+  proof @node_is_summarized(node, any_height)
+  if node.height == 0 { return @remove_from_leaf(node, tasks, rank.slot) }
 
   at = @position_for(node, rank)
   child = @child(node, at)
+  proof @child_has_its_part(node, at)
   before = @head(child).summary
 
   // allow(deep-input): There's one call for each level.
   if not @remove_below(child, order, tasks, rank) { return false }
 
+  proof @removal_reaches(old self, node, at, rank.slot)
   has_changed = @head(child).is_stale or @head(child).summary != before
   if has_changed and not @head(node).is_stale {
     if @head(node).summary.depends_on(Summary.of(tasks, rank.slot)) { @update_summary(node, tasks) }
   }
 
+  spec summarized = self
+  prove @is_summarized(node)
+  prove @is_summarized_below(node.height + 1),
+    @differs_within(old self, node),
+    @child_at(node, at) == child
+  proof @node_is_summarized(node, node.height + 1)
   @refill_child(node, at, order, tasks)
+  proof @rearranging_is_sound(summarized, node)
   true
 }
 
-fn Forest.detach_first_leaf(edit self, parent: Node, order: Order, tasks: [Task]) -> Link {
+inline fn Forest.remove_from_leaf(edit self, node: Node, tasks: [Task], slot: u32) -> Bool {
+  proved require @has_sound_nodes()
+    and are_current(@entries(), tasks)
+    and @spans.has(node)
+    and node.height == 0
+  claim result == (old @ledger).is_filed_in((old self).span(node), slot)
+  claim if result { @has_removed(old self, node, slot) } else { identical(self, old self) }
+
+  spec members = @leaf(node).members()
+  proof {
+    @node_is_ordered(node)
+    @node_is_summarized(node, any_height)
+    @leaf_has_its_tasks(node)
+    prove members.has(slot) == @ledger.is_filed_in(@span(node), slot)
+  }
+
+  at = @slots(node).find(slot) else return false
+  edit leaf = @leaves[node.link]
+  fill_gap(edit leaf.slots[..leaf.head.size], at)
+  leaf.head.size -= 1
+  prove every other: u32 {
+    leaf.members().count_of(other) == members.count_of(other) - Int(other == slot)
+  }
+
+  @ledger = proof_only(@ledger.without(slot))
+  prove @ledger.is_listed(leaf.members(), span_of(@spans, node))
+  spec rest = leaf.members()
+  proof @ledger.listed_once_each(rest, span_of(@spans, node))
+  if leaf.head.summary.depends_on(Summary.of(tasks, slot)) {
+    leaf.head.summary = summarize_slots(leaf.slots[..leaf.head.size], tasks)
+    prove every other: u32 {
+      if @ledger.is_filed_in(span_of(@spans, node), other) {
+        @ledger.is_counted(leaf.head.summary, other)
+      }
+    } by {
+      prove rest.has(other)
+    }
+  }
+
+  proof @leaf_edit_is_sound(old self, node)
+  true
+}
+
+fn Forest.detach_first_leaf(edit self, parent: Node, order: Order, tasks: [Task]) -> Batch {
   decreases parent.height
+  proved require @has_sound_nodes() and are_current(@entries(), tasks) and @is_stale_above(parent)
+  proved require @is_in_tree(parent, order)
+    and parent.height > 0
+    and @span(parent).low == first_rank
+  claim @has_detached(old self, parent, result, order)
   claim terminates
 
-  @head(parent).is_stale = true
+  @branches[parent.link].head.is_stale = true
   child = @child(parent, 0)
+  proof {
+    @summarizing_is_sound(old self, parent)
+    @child_has_its_part(parent, 0)
+    prove every node: Node {
+      if @is_in_tree(node, order) and node.height == parent.height and node != parent {
+        @span(parent).high.ordinal() <= @span(node).low.ordinal()
+      }
+    } by {
+      @overlap_is_one_node(node, parent)
+      @node_is_ordered(node)
+    }
+
+    prove @is_stale_above(child), @has_sound_nodes()
+  }
+
   if child.height == 0 {
-    @remove_child(parent, 0)
-    return child.link
+    for slot in @slots(@child(parent, 1)) { tasks.prefetch(slot) }
+    return @detach_first_child(parent)
   }
 
   // allow(deep-input): There's one call for each level.
-  link = @detach_first_leaf(child, order, tasks)
+  batch = @detach_first_leaf(child, order, tasks)
+  spec detached = self
+  prove @differs_within(old self, parent), @child_at(parent, 0) == child
+  proof @node_is_summarized(parent, any_height)
   @refill_child(parent, 0, order, tasks)
-  link
+  proof @rearranging_is_sound(detached, parent)
+  batch
+}
+
+inline fn Forest.detach_first_child(edit self, parent: Node) -> Batch {
+  proved require @has_sound_nodes() and @spans.has(parent) and parent.height == 1
+  proved require @span(parent).low == first_rank and @is_stale_above(@child_at(parent, 0))
+  claim @has_detached(old self, parent, result, (old self).span(parent).order)
+
+  (first, second) = (@child(parent, 0), @child(parent, 1))
+  proof {
+    prove @is_filled(parent)
+    @child_has_its_part(parent, 0)
+    @child_has_its_part(parent, 1)
+    @keys_are_sorted(parent)
+    @node_is_ordered(first)
+    @leaf_has_its_tasks(first)
+    prove @is_filled(first), @is_first_leaf(first, @span(parent).order)
+  }
+
+  leaf = @leaves[first.link]
+  batch = Batch { slots: leaf.slots, size: leaf.head.size, limit: @leaves[second.link].head.floor }
+  prove batch.members() == @leaf(first).members(), batch.span(@span(parent).order) == @span(first)
+  @remove_child(parent, 0)
+  @release(first)
+  spec released = self
+  @spans = proof_only(after_detach(old @spans, first, second))
+  @ledger = proof_only(@ledger.without_all(batch.members()))
+  proof @stays_pooled(released)
+  proof @detaching_is_sound(old self, parent)
+  batch
 }
 
 // Merges a child that's too small with a neighbor, or with half of one if they wouldn't fit.
@@ -1272,14 +1510,36 @@ inline fn Leaf.append(edit self, other: Leaf) {
 
 // Drops a root that has only one child, and notices when a tree has become empty.
 fn Forest.trim(edit self, order: Order) {
+  proved require @is_sound_below(any_height)
+    and @is_filled_except(@root(order))
+    and @has_sound_inboxes()
+  claim @is_sound(), identical(@ledger, old @ledger)
+  claim @floor(order) == (old self).floor(order) or @floor(order) == last_rank
+
   root = @trees[Int(order)].root
+  prove @spans.get(root) == order.whole_span()
+  proof @node_is_ordered(root)
   size = @head(root).size
-  if size == 0 and @inbox(order).is_empty() { @trees[Int(order)].floor = last_rank }
   if size == 1 and root.height > 0 {
     child = @child(root, 0)
-    @trees[Int(order)].root = child
     @release(root)
+    @trees[Int(order)].root = child
+    proof @dropping_the_root_is_sound(old self, order)
+  } else {
+    prove @is_filled_except(none) by { prove @is_filled(root) }
+    if size == 0 and @inbox(order).is_empty() {
+      proof @leaf_has_its_tasks(root)
+      proof @inbox_has_its_tasks(order)
+      prove every slot: u32 { not @ledger.is_in(order.whole_span(), slot) } by {
+        prove not @leaf(root).members().has(slot), not @tree(order).inbox.members().has(slot)
+      }
+
+      @trees[Int(order)].floor = last_rank
+      proof @bookkeeping_is_sound(old self)
+    }
   }
+
+  proof @inboxes_still_fit(old self, order)
 }
 
 fn Forest.add_child(edit self, parent: Node, at: Size, child: Node) {
@@ -1362,20 +1622,44 @@ fn Forest.release(edit self, node: Node) {
 
 // The key of the second leaf's floor, or no_key if there's only one leaf.
 fn Forest.second_key(self, order: Order) -> Key {
+  proved require @has_sound_nodes()
+  claim if @root(order).height == 0 {
+    result == no_key
+  } else {
+    every leaf: Node {
+      if @is_first_leaf(leaf, order) { result == rounded_time(@span(leaf).high.time) }
+    }
+  }
+
   var node = @trees[Int(order)].root
-  while node.height > 1 { node = @child(node, 0) }
-  if node.height == 0 { no_key } else { @branches[node.link].keys[1] }
+  if node.height == 0 { return no_key }
+
+  while node.height > 1 {
+    invariant node.height >= 1 and @is_in_tree(node, order) and @span(node).low == first_rank
+    decreases node.height
+
+    proof @child_has_its_part(node, 0)
+    node = @child(node, 0)
+  }
+
+  proof {
+    prove @is_filled(node)
+    @child_has_its_part(node, 0)
+    @child_has_its_part(node, 1)
+    prove every leaf: Node {
+      if @is_first_leaf(leaf, order) { leaf == @child_at(node, 0) }
+    } by {
+      @overlap_is_one_node(leaf, @child_at(node, 0))
+      @node_is_ordered(leaf)
+    }
+  }
+
+  @branches[node.link].keys[1]
 }
 
 inline fn Forest.inbox(self, order: Order) -> [u32] {
   inbox = @trees[Int(order)].inbox
   inbox.slots[..inbox.size]
-}
-
-fn Forest.first_leaf(self, root: Node) -> Link {
-  var node = root
-  while node.height > 0 { node = @child(node, 0) }
-  node.link
 }
 
 fn Forest.is_full(self, node: Node) -> Bool {

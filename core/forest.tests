@@ -78,8 +78,8 @@ fn Pair.remove(edit self, at: Size) -> u32 {
 }
 
 fn Pair.take_first(edit self) -> List<u32> {
-  var taken = List<u32>()
-  @forest.take_first(@order, @tasks, slot => taken.push(slot))
+  batch = @forest.take_first(@order, @tasks)
+  taken = copy batch.members()
   expect taken.size < full_leaf and taken.is_empty() == @sorted.is_empty()
   expect taken.sorted() == @sorted[..taken.size].sorted()
   expect taken.all(slot => @order.rank(@tasks, slot).is_before(@forest.floor(@order)))

@@ -212,7 +212,7 @@ simd fn Waiting.restock_by_start(edit self, tasks: [Task]) {
   simd512.enable()
   @make_room(tasks)
   from = max(@start_limit, @front.now)
-  @forest.take_first(:by_start, tasks, slot => @front.add(slot, @front.keys(tasks, slot)))
+  @move_to_front(:by_start, tasks)
   @restock_at = beyond
   @crowd_floor = none
   if @forest.floor(:by_start).time <= @front.clock() {
@@ -228,8 +228,13 @@ simd fn Waiting.restock_by_start(edit self, tasks: [Task]) {
 simd fn Waiting.restock_by_deadline(edit self, tasks: [Task]) {
   simd512.enable()
   @make_room(tasks)
-  @forest.take_first(:by_deadline, tasks, slot => @front.add(slot, @front.keys(tasks, slot)))
+  @move_to_front(:by_deadline, tasks)
   @update_limits()
+}
+
+inline fn Waiting.move_to_front(edit self, order: Order, tasks: [Task]) {
+  batch = @forest.take_first(order, tasks)
+  for slot in batch.members() { @front.add(slot, @front.keys(tasks, slot)) }
 }
 
 // Makes room in the front for a leaf.

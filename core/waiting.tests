@@ -125,7 +125,7 @@ test "a choice moves only a few tasks when a crowd becomes eligible at once" {
 
   var left = 0
   while not pair.waiting.forest.is_empty(:by_start) {
-    pair.waiting.forest.take_first(:by_start, pair.tasks, _ => { left += 1 })
+    left += pair.waiting.forest.take_first(:by_start, pair.tasks).members().size
   }
 
   expect left >= 1000 - 2 * lanes

@@ -13,7 +13,7 @@ spec fn Order.ordinal(self, tasks: [Task], slot: u32) -> Int {
 
 spec fn Leaf.members(self) -> [u32] { @slots[..min(@head.size, full_leaf)] }
 
-spec fn has_no_repeats(slots: [u32]) -> Bool {
+pub spec fn has_no_repeats(slots: [u32]) -> Bool {
   every j in 0..slots.size {
     every i in 0..j { slots[i] != slots[j] }
   }

@@ -142,6 +142,7 @@ spec fn Forest.is_ordered(self, node: Node) -> Bool {
   span = @span(node)
   if @spans.has(node) {
     (span.low == first_rank or @head_of(node).floor == span.low)
+      and span.high.ordinal() <= last_rank.ordinal()
       and if node.height == 0 {
         @size(node) <= full_leaf and @ledger.is_listed(@leaf(node).members(), span)
       } else {
