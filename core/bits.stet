@@ -16,3 +16,30 @@ pub inline fn for_each_bit(set: u64, visit: fn(Int)) {
     left = masks.clear_first_set_bit(left)
   }
 }
+
+// These say what the usual operations do to each position, for proofs.
+pub inline fn both(a: u64, b: u64) -> u64 {
+  claim every k in 0..64 { has_bit(result, k) == (has_bit(a, k) and has_bit(b, k)) }
+  claim (result == 0) == every k in 0..64 { not (has_bit(a, k) and has_bit(b, k)) }
+
+  a & b
+}
+
+pub inline fn excluding(a: u64, b: u64) -> u64 {
+  claim every k in 0..64 { has_bit(result, k) == (has_bit(a, k) and not has_bit(b, k)) }
+  claim (result == 0) == every k in 0..64 { not has_bit(a, k) or has_bit(b, k) }
+
+  a & ~b
+}
+
+pub inline fn with_bit(set: u64, at: masks.Lane64) -> u64 {
+  claim every k in 0..64 { has_bit(result, k) == (has_bit(set, k) or k == at) }
+
+  set | (u64(1) << at)
+}
+
+pub inline fn without_bit(set: u64, at: masks.Lane64) -> u64 {
+  claim every k in 0..64 { has_bit(result, k) == (has_bit(set, k) and k != at) }
+
+  set & ~(u64(1) << at)
+}

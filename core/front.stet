@@ -1,9 +1,11 @@
 // The few waiting tasks that may be chosen soon. They're kept in no order, one to a lane, since
 // vector instructions can scan them all in less time than it takes to sort them.
 
+part proofs/lanes
+
 import masks
-import ./bits { for_each_bit }
-import ./ranks { Rank, deadline_rank, last_rank }
+import ./bits { both, excluding, for_each_bit, with_bit, without_bit }
+import ./ranks { Rank, deadline_ordinal, deadline_rank, last_rank, task_in }
 import ./tasks { Task }
 import ./units { Slice, VirtualTime, Weight, far_future }
 
@@ -26,13 +28,17 @@ pub type Urgency = Int
 
 const dropped_bits = 24
 const dropped_mask = (1 << dropped_bits) - 1
-const slot_bits = 16
+pub const slot_bits = 16
 const slot_mask = (1 << slot_bits) - 1
 
 // An urgency reaches 2^this times as far as an offset.
 const extra_bits = dropped_bits - slot_bits
 
-pub inline fn without_slot(urgency: Urgency) -> Urgency { urgency & ~slot_mask }
+pub inline fn without_slot(urgency: Urgency) -> Urgency {
+  claim result == (urgency >> slot_bits) << slot_bits
+
+  urgency & ~slot_mask
+}
 
 // The start of an empty lane.
 pub const beyond = Int.max_value()
@@ -84,6 +90,11 @@ pub data Winner { lane: Lane, overtaken_at: Offset }
 
 // Returns none if the scan has to be settled.
 pub inline fn Scan.clear_winner(self) -> Winner? {
+  claim if result is some(winner) {
+    winner.overtaken_at == @overtaken_at
+      and every k in 0..64 { has_bit(@close, k) == (k == winner.lane) }
+  }
+
   if masks.clear_first_set_bit(@close) != 0 { return none }
   Winner { lane: try Lane.of(@close.trailing_zeros()), overtaken_at: @overtaken_at }
 }
@@ -98,6 +109,14 @@ pub inline fn Front.clock(self) -> VirtualTime { @base + @now }
 
 // Returns whether the base has moved, which changes every offset.
 pub inline fn Front.set_clock(edit self, tasks: [Task], clock: VirtualTime) -> Bool {
+  proved require @is_sound(tasks)
+  claim @is_sound(tasks),
+    @reading() == clock,
+    every slot: u32 { @holds(slot) == (old self).holds(slot) }
+  claim result or @has_same_base(old self)
+
+  proof unfold @is_sound(tasks)
+
   if Int.of(clock - @base) is some(offset) and Now.of(offset) is some(now) {
     @now = now
     return false
@@ -108,26 +127,67 @@ pub inline fn Front.set_clock(edit self, tasks: [Task], clock: VirtualTime) -> B
 }
 
 fn Front.move_base(edit self, tasks: [Task], clock: VirtualTime) {
+  proved require @is_sound(tasks)
+  claim @is_sound(tasks),
+    @reading() == clock,
+    every slot: u32 { @holds(slot) == (old self).holds(slot) }
+
+  proof unfold @is_sound(tasks)
+
   @now = Int(clock & dropped_mask)
   @base = clock - @now
   if Int.of((@base - @origin) >> extra_bits) is some(moved) and Now.of(moved) is some(urgency) {
     @base_urgency = urgency
-    for_each_bit(@taken, lane => { @starts[lane] = @offset(tasks[@slots[lane]].start()) })
+    spec moved_front = self
+    prove @is_aligned()
+    for_each_bit(@taken, lane => {
+      invariant identical(self, Front { ..moved_front, starts: @starts })
+      invariant every k in 0..lanes {
+        @starts[k]
+          == if k < lane and @is_taken(k) {
+            @offset_of(task_in(tasks, @slots[k]).start())
+          } else {
+            (old @starts)[k]
+          }
+      }
+
+      @starts[lane] = @offset(tasks[@slots[lane]].start())
+    })
+
     return
   }
 
   @origin = @base
   @base_urgency = 0
-  for_each_bit(@taken, lane => @fill(lane, @slots[lane], @keys(tasks, @slots[lane])))
+  prove @is_aligned()
+  for_each_bit(@taken, lane => {
+    invariant @is_aligned()
+      and @reading() == clock
+      and @taken == old @taken
+      and @slots == old @slots
+    invariant every k in 0..lanes {
+      if @is_taken(k) { k >= lane or @describes(tasks, k) } else { @starts[k] == beyond }
+    }
+
+    @fill(lane, @slots[lane], @keys(tasks, @slots[lane]))
+  })
 }
 
-pub inline fn Front.offset(self, time: VirtualTime) -> Offset { nearest_int(time - @base) }
+pub inline fn Front.offset(self, time: VirtualTime) -> Offset {
+  claim result == @offset_of(time)
+
+  nearest_int(time - @base)
+}
 
 pub inline fn Front.urgency(self, deadline: Rank) -> Urgency {
+  claim result == (@high_bits(deadline.time) << slot_bits) + deadline.slot % (1 << slot_bits)
+
   with_slot(nearest_int((deadline.time - @origin) >> extra_bits), deadline.slot)
 }
 
 pub inline fn Front.keys(self, tasks: [Task], slot: u32) -> Keys {
+  claim slot < tasks.size, if @is_aligned() { @are_keys(result, tasks[slot], slot) }
+
   task = tasks[slot]
   if Int.of(task.start() - @base) is some(start) and task.deadline_after(start) is some(deadline) {
     urgency = with_slot(@base_urgency + (deadline >> extra_bits), slot)
@@ -138,6 +198,8 @@ pub inline fn Front.keys(self, tasks: [Task], slot: u32) -> Keys {
 }
 
 fn Front.distant_keys(self, task: Task, slot: u32) -> Keys {
+  claim @are_keys(result, task, slot)
+
   deadline = task.deadline()
   Keys {
     start: @offset(task.start()),
@@ -147,29 +209,73 @@ fn Front.distant_keys(self, task: Task, slot: u32) -> Keys {
 }
 
 // The front mustn't be full, here or in add_newest.
-pub inline fn Front.add(edit self, slot: u32, keys: Keys) {
-  lane = Lane((~@taken).trailing_zeros())
-  @taken |= u64(1) << lane
-  @fill(lane, slot, keys)
+pub inline fn Front.add(edit self, tasks: [Task], slot: u32, keys: Keys) {
+  proved require @is_sound(tasks)
+    and not @holds(slot)
+    and slot < tasks.size
+    and @are_keys(keys, tasks[slot], slot)
+  claim @is_sound(tasks), @has_gained(old self, slot)
+
+  @occupy(Lane(masks.first_set_bit(excluding(u64.max_value(), @taken))), tasks, slot, keys)
 }
 
 // Adds a task that a scan may follow at once.
-pub inline fn Front.add_newest(edit self, slot: u32, keys: Keys) {
-  if @taken >> newest == 1 { return @add(slot, keys) }
+pub inline fn Front.add_newest(edit self, tasks: [Task], slot: u32, keys: Keys) {
+  proved require @is_sound(tasks)
+    and not @holds(slot)
+    and slot < tasks.size
+    and @are_keys(keys, tasks[slot], slot)
+  claim @is_sound(tasks), @has_gained(old self, slot)
 
-  @taken |= u64(1) << newest
-  @fill(newest, slot, keys)
+  if @taken >> newest == 1 { @add(tasks, slot, keys) } else { @occupy(newest, tasks, slot, keys) }
+}
+
+inline fn Front.occupy(edit self, lane: Lane, _tasks: [Task], slot: u32, keys: Keys) {
+  proved require not @is_taken(lane)
+  proved require @is_sound(_tasks)
+    and not @holds(slot)
+    and slot < _tasks.size
+    and @are_keys(keys, _tasks[slot], slot)
+  claim @is_sound(_tasks), @has_gained(old self, slot)
+
+  proof unfold @is_sound(_tasks)
+  prove every k in 0..lanes { not @is_taken(k) or @slots[k] != slot }
+  @taken = with_bit(@taken, lane)
+  @fill(lane, slot, keys)
+  prove @is_taken(lane) and @describes(_tasks, lane), @holds(slot)
+  prove every k in 0..lanes {
+    if k != lane and @is_taken(k) { @describes(_tasks, k) }
+  }
 }
 
 // Returns the slot that was in the lane.
-pub inline fn Front.remove(edit self, lane: Lane) -> u32 {
-  @taken &= ~(u64(1) << lane)
-  @starts[lane] = beyond
+pub inline fn Front.remove(edit self, _tasks: [Task], lane: Lane) -> u32 {
+  proved require @is_sound(_tasks) and @is_taken(lane)
+  claim @is_sound(_tasks), @has_lost(old self, result), result == (old self).slot_in(lane)
+  claim every k in 0..lanes { @is_taken(k) == ((old self).is_taken(k) and k != lane) }
+  claim every k in 0..lanes { @slot_in(k) == (old self).slot_in(k) }
+
+  proof unfold @is_sound(_tasks)
+  @vacate(lane)
+  prove every k in 0..lanes {
+    if @is_taken(k) { @describes(_tasks, k) }
+  }
+
   @slots[lane]
 }
 
+inline fn Front.vacate(edit self, lane: Lane) {
+  @taken = without_bit(@taken, lane)
+  @starts[lane] = beyond
+}
+
 // The same, but the newest task moves into the lane, to make way for the next.
-pub inline fn Front.remove_chosen(edit self, lane: Lane) -> u32 {
+pub inline fn Front.remove_chosen(edit self, _tasks: [Task], lane: Lane) -> u32 {
+  proved require @is_sound(_tasks) and @is_taken(lane)
+  claim @is_sound(_tasks), @has_lost(old self, result), result == (old self).slot_in(lane)
+
+  proof unfold @is_sound(_tasks)
+
   slot = @slots[lane]
   @starts[lane] = @starts[newest]
   @urgencies[lane] = @urgencies[newest]
@@ -177,16 +283,49 @@ pub inline fn Front.remove_chosen(edit self, lane: Lane) -> u32 {
   @slots[lane] = @slots[newest]
   @fingerprints[lane] = @fingerprints[newest]
   @taken ^= (~@taken >> newest) << lane
-  _ = @remove(newest)
+  prove every k in 0..64 {
+    has_bit(@taken, k) == (has_bit(old @taken, k) and (k != lane or has_bit(old @taken, newest)))
+  }
+
+  @vacate(newest)
+  prove every k in 0..lanes {
+    if @is_taken(k) { @describes(_tasks, k) }
+  } by {
+    cases k == lane
+  }
+
+  prove every k in 0..lanes {
+    if @is_taken(k) { (old self).holds(@slots[k]) and @slots[k] != slot }
+  }
+
+  prove every k in 0..lanes {
+    if (old self).is_taken(k) and k != lane { @holds((old @slots)[k]) }
+  } by {
+    prove @is_taken(if k == newest { lane } else { k })
+  }
+
   slot
 }
 
 pub inline fn Front.lane_of(self, slot: u32) -> Lane? {
-  Lane.of((lanes_where(k => @slots[k] == slot) & @taken).trailing_zeros())
+  claim if result is some(lane) {
+    @is_taken(lane) and @slot_in(lane) == slot
+  } else {
+    not @holds(slot)
+  }
+
+  Lane.of(masks.first_set_bit(both(lanes_where(k => @slots[k] == slot), @taken)))
 }
 
-pub inline fn Front.eligible(self, now: Offset) -> Lanes {
-  ~lanes_where(k => now < @starts[k]) & @taken
+pub inline fn Front.eligible(self, _tasks: [Task], now: Offset) -> Lanes {
+  proved require @is_sound(_tasks)
+  claim every k in 0..lanes {
+    has_bit(result, k) == (@is_taken(k) and @offset_of(task_in(_tasks, @slot_in(k)).start()) <= now)
+  } by {
+    @lane_is_sound(_tasks, k)
+  }
+
+  excluding(@taken, lanes_where(k => now < @starts[k]))
 }
 
 pub inline fn Front.no_more_urgent_than(self, urgency: Urgency) -> Lanes {
@@ -194,8 +333,14 @@ pub inline fn Front.no_more_urgent_than(self, urgency: Urgency) -> Lanes {
 }
 
 // Looks for no start that's later than `limit`.
-pub inline fn Front.scan(self, limit: Offset) -> Scan {
+pub inline fn Front.scan(self, _tasks: [Task], limit: Offset) -> Scan {
+  proved require @is_sound(_tasks)
+  claim @is_scan(result), limit <= @now or result.overtaken_at > @now
+
+  prove every k in 0..lanes { @is_taken(k) or @starts[k] == beyond }
+
   if (@taken <<% 1) >> (usual_rows * row_size + 1) == 0 {
+    prove every k in 48..63 { not has_bit(@taken, k) }
     @scan_rows<usual_rows>(limit)
   } else {
     @scan_rows<all_rows>(limit)
@@ -203,6 +348,9 @@ pub inline fn Front.scan(self, limit: Offset) -> Scan {
 }
 
 inline fn Front.scan_rows<rows>(self, limit: Offset) -> Scan {
+  proved require every k in rows * row_size..newest { @starts[k] == beyond }
+  claim @is_scan(result), limit <= @now or result.overtaken_at > @now
+
   (last_start, last_urgency) = (@starts[newest], @urgencies[newest])
   urgency = min(
     least_where<rows>(@urgencies, beyond, at => @starts[at] <= @now),
@@ -215,23 +363,28 @@ inline fn Front.scan_rows<rows>(self, limit: Offset) -> Scan {
   )
 
   fingerprint = fingerprint_of(urgency)
+  prove fingerprint == fingerprint_for(urgency)
   Scan {
     urgency,
     overtaken_at,
-    close: masks.bitmask_x64(k => @fingerprints[k] == fingerprint) & @taken,
+    close: both(masks.bitmask_x64(k => @fingerprints[k] == fingerprint), @taken),
   }
 }
 
 // Corrects a scan that found close deadlines, by the bits that their urgencies leave out. Returns
 // none if no task is eligible, or the first deadline is too distant for an urgency.
-pub inline fn Front.settle(self, scan: Scan, limit: Offset) -> Winner? {
+pub inline fn Front.settle(self, _tasks: [Task], scan: Scan, limit: Offset) -> Winner? {
+  proved require @is_sound(_tasks) and @is_scan(scan)
+  claim if result is some(winner) { @is_winner(_tasks, winner.lane) }
+
   high = without_slot(scan.urgency)
   if not (Int.min_value() < high < without_slot(beyond)) { return none }
 
   // Equal tasks have the very same deadline, so the slots in their urgencies are usually enough.
   found = @lane_where(k => @urgencies[k] == scan.urgency)
   left_out = without_slot(@leftovers[found])
-  if (scan.close & ~lanes_where(k => without_slot(@leftovers[k]) == left_out)) == 0 {
+  if excluding(scan.close, lanes_where(k => without_slot(@leftovers[k]) == left_out)) == 0 {
+    proof @equal_leftovers_settle(_tasks, scan, found)
     return Winner { lane: found, overtaken_at: scan.overtaken_at }
   }
 
@@ -239,8 +392,28 @@ pub inline fn Front.settle(self, scan: Scan, limit: Offset) -> Winner? {
     (@starts[at] <= @now) & (without_slot(@urgencies[at]) == high)
   })
 
+  lane = @lane_where(k => @leftovers[k] == leftover)
+  proof {
+    @lane_is_sound(_tasks, lane)
+    prove every k in 0..lanes {
+      if @starts[k] <= @now and @leftovers[k] == leftover { k == lane }
+    } by {
+      @lane_is_sound(_tasks, k)
+      @keys_give_the_order(_tasks, lane, k)
+    }
+
+    prove @starts[lane] <= @now and @level(lane) == scan.urgency >> slot_bits
+    prove every k in 0..lanes {
+      if @starts[k] <= @now { @level(lane) <= @level(k) }
+    } by {
+      @scan_covers(_tasks, scan, k)
+    }
+
+    @least_keys_win(_tasks, lane)
+  }
+
   Winner {
-    lane: @lane_where(k => @leftovers[k] == leftover),
+    lane,
     overtaken_at: least_where<all_rows>(@starts, limit, at => {
       without_slot(@urgencies[at]) < high + Int(@leftovers[at] < leftover)
     }),
@@ -251,13 +424,40 @@ pub inline fn Front.slot(self, lane: Lane) -> u32 { @slots[lane] }
 
 // Among some lanes, finds the least urgent task and the one that starts last, as near as a lane can
 // tell.
-pub inline fn Front.least_urgent(self, among: Lanes) -> Lane { lane_of_greatest(@urgencies, among) }
-pub inline fn Front.last_to_start(self, among: Lanes) -> Lane { lane_of_greatest(@starts, among) }
+pub inline fn Front.least_urgent(self, among: Lanes) -> Lane {
+  claim among == 0 or has_bit(among, result)
+
+  lane_of_greatest(@urgencies, among)
+}
+
+pub inline fn Front.last_to_start(self, among: Lanes) -> Lane {
+  claim among == 0 or has_bit(among, result)
+
+  lane_of_greatest(@starts, among)
+}
 
 // Finds the first deadline among the tasks that start by `clock`, or last_rank if there's none.
 pub simd fn Front.first_eligible(self, tasks: [Task], clock: VirtualTime) -> Rank {
+  proved require @is_sound(tasks)
+  claim every slot: u32 {
+    if @holds(slot) and task_in(tasks, slot).start() <= clock {
+      result.ordinal() <= deadline_ordinal(tasks, slot)
+    }
+  }
+
+  claim result == last_rank or (@holds(result.slot) and result.is_eligible_deadline(tasks, clock))
+
   var first = last_rank
-  for_each_bit(@eligible(@offset(clock)), lane => {
+  for_each_bit(@eligible(tasks, @offset(clock)), lane => {
+    invariant first == last_rank
+      or (@holds(first.slot) and first.is_eligible_deadline(tasks, clock))
+    invariant every k in 0..min(lane, lanes) {
+      if @is_taken(k) and task_in(tasks, @slots[k]).start() <= clock {
+        first.ordinal() <= deadline_ordinal(tasks, @slots[k])
+      }
+    }
+
+    proof @lane_is_sound(tasks, lane)
     slot = @slots[lane]
     if tasks[slot].start() <= clock { first = first.earlier(deadline_rank(tasks, slot)) }
   })
@@ -292,14 +492,27 @@ pub fn Front.shortest_slice(self, tasks: [Task], at_least: Slice) -> Slice {
 }
 
 pub fn Front.heaviest(self, tasks: [Task]) -> Weight {
+  claim every slot: u32 {
+    if @holds(slot) { task_in(tasks, slot).weight <= result }
+  }
+
   var heaviest: Weight = 1
-  for_each_bit(@taken, lane => { heaviest = max(heaviest, tasks[@slots[lane]].weight) })
+  for_each_bit(@taken, lane => {
+    invariant every k in 0..min(lane, lanes) {
+      if @is_taken(k) { task_in(tasks, @slots[k]).weight <= heaviest }
+    }
+
+    heaviest = max(heaviest, tasks[@slots[lane]].weight)
+  })
+
   heaviest
 }
 
 // Some taken lane has to match.
 inline fn Front.lane_where(self, is_wanted: fn(Lane) -> Bool) -> Lane {
-  Lane((lanes_where(is_wanted) & @taken).trailing_zeros())
+  claim @is_taken(result) and is_wanted(result)
+
+  Lane(masks.first_set_bit(both(lanes_where(is_wanted), @taken)))
 }
 
 inline fn Front.fill(edit self, lane: Lane, slot: u32, keys: Keys) {
@@ -311,48 +524,112 @@ inline fn Front.fill(edit self, lane: Lane, slot: u32, keys: Keys) {
 }
 
 inline fn lanes_where(is_wanted: fn(Lane) -> Bool) -> Lanes {
+  claim every k in 0..lanes { has_bit(result, k) == is_wanted(k) }
+
   var set: Lanes = 0
   for quarter in 0..4 {
-    set |= u64(masks.bitmask_x16(k => is_wanted(16 * quarter + k))) << (16 * quarter)
+    invariant every k in 0..lanes { has_bit(set, k) == (k < 16 * quarter and is_wanted(k)) }
+
+    set = with_quarter(set, quarter, masks.bitmask_x16(k => is_wanted(16 * quarter + k)))
   }
 
   set
 }
 
+inline fn with_quarter(set: Lanes, quarter: Int, bits: u16) -> Lanes {
+  require 0 <= quarter < 4
+  claim every k in 0..64 {
+    has_bit(result, k) == (has_bit(set, k) or has_bit(bits, k - 16 * quarter))
+  }
+
+  set | (u64(bits) << (16 * quarter))
+}
+
 inline fn lane_of_greatest(values: [Int; lanes], among: Lanes) -> Lane {
+  claim among == 0 or has_bit(among, result)
+
   var greatest = Int.min_value()
   for k in 0..lanes {
+    invariant has_bit(among, greatest & lane_mask)
+      or (greatest == Int.min_value() and every j in 0..k { not has_bit(among, j) })
+
     tagged = (values[k] & ~lane_mask) | k
+    prove tagged & lane_mask == k
     greatest = max(greatest, if (among >> k) & 1 == 1 { tagged } else { Int.min_value() })
   }
 
+  prove among == 0 or has_bit(among, masks.first_set_bit(among))
   greatest & lane_mask
 }
 
 inline fn least_where<rows>(values: [Int; lanes], most: Int, is_wanted: fn(Lane) -> Bool) -> Int {
+  claim every at in 0..rows * row_size {
+    if is_wanted(at) { result <= values[at] }
+  }
+
+  claim result == most or any at in 0..lanes { is_wanted(at) and result == values[at] }
+
   var even = [most; row_size], odd = [most; row_size]
   for pair in 0..rows / 2 {
-    for k in 0..row_size {
-      at = 2 * pair * row_size + k
-      even[k] = if is_wanted(at) { min(even[k], values[at]) } else { even[k] }
+    invariant every k in 0..row_size {
+      even[k] == most or any at in 0..lanes { is_wanted(at) and even[k] == values[at] }
     }
 
-    for k in 0..row_size {
-      at = (2 * pair + 1) * row_size + k
-      odd[k] = if is_wanted(at) { min(odd[k], values[at]) } else { odd[k] }
+    invariant every k in 0..row_size {
+      odd[k] == most or any at in 0..lanes { is_wanted(at) and odd[k] == values[at] }
     }
+
+    invariant every at in 0..2 * pair * row_size {
+      if is_wanted(at) { min(even[at % row_size], odd[at % row_size]) <= values[at] }
+    }
+
+    lower_to_row(edit even, values, 2 * pair, is_wanted)
+    lower_to_row(edit odd, values, 2 * pair + 1, is_wanted)
   }
 
   var least = beyond
-  for k in 0..row_size { least = min(least, min(even[k], odd[k])) }
+  for k in 0..row_size {
+    invariant if k == 0 {
+      least == beyond
+    } else {
+      least == most or any at in 0..lanes { is_wanted(at) and least == values[at] }
+    }
+
+    invariant every j in 0..k { least <= min(even[j], odd[j]) }
+
+    least = min(least, min(even[k], odd[k]))
+  }
+
   least
 }
 
+inline fn lower_to_row(
+  edit least: [Int; row_size],
+  values: [Int; lanes],
+  row: Int,
+  is_wanted: fn(Lane) -> Bool,
+) {
+  require 0 <= row < all_rows
+  claim every k in 0..row_size {
+    at = row * row_size + k
+    least[k] == if is_wanted(at) { min((old least)[k], values[at]) } else { (old least)[k] }
+  }
+
+  for k in 0..row_size {
+    at = row * row_size + k
+    least[k] = if is_wanted(at) { min(least[k], values[at]) } else { least[k] }
+  }
+}
+
 inline fn with_slot(high_bits: Int, slot: u32) -> Urgency {
+  claim result == ((high_bits >> slot_bits) << slot_bits) + slot % (1 << slot_bits)
+
   without_slot(high_bits) | (slot & slot_mask)
 }
 
 inline fn leftover_of(deadline: Offset, slot: u32) -> Int {
+  claim result == (low_bits(deadline) << 32) + slot
+
   ((deadline & dropped_mask) << 32) | slot
 }
 

@@ -68,14 +68,14 @@ pub inline fn Waiting.insert(edit self, tasks: [Task], slot: u32) {
   } else if @front.is_full() {
     @store(if is_eligible { :by_deadline } else { :by_start }, tasks, slot)
   } else {
-    @front.add_newest(slot, keys)
+    @front.add_newest(tasks, slot, keys)
   }
 }
 
 pub simd fn Waiting.remove(edit self, tasks: [Task], slot: u32) {
   simd512.enable()
   if @front.lane_of(slot) is some(lane) {
-    _ = @front.remove(lane)
+    _ = @front.remove(tasks, lane)
     return
   }
 
@@ -91,9 +91,9 @@ pub simd fn Waiting.remove(edit self, tasks: [Task], slot: u32) {
 pub inline fn Waiting.choose(edit self, tasks: [Task]) -> Choice? {
   if @front.now >= @restock_at { @restock_by_start(tasks) }
 
-  scan = @front.scan(@horizon())
+  scan = @front.scan(tasks, @horizon())
   if scan.urgency < without_slot(@urgency_limit) and @front.now < @start_limit {
-    if scan.clear_winner() is some(winner) { return @take_winner(winner) }
+    if scan.clear_winner() is some(winner) { return @take_winner(tasks, winner) }
   }
 
   @choose_carefully(tasks, scan)
@@ -105,9 +105,9 @@ inline fn Waiting.horizon(self) -> Offset {
   if @front.now < @start_limit { @start_limit } else { beyond }
 }
 
-inline fn Waiting.take_winner(edit self, winner: Winner) -> Choice {
+inline fn Waiting.take_winner(edit self, tasks: [Task], winner: Winner) -> Choice {
   Choice {
-    slot: @front.remove_chosen(winner.lane),
+    slot: @front.remove_chosen(tasks, winner.lane),
     is_spare: false,
     unrivaled_for: winner.overtaken_at - @front.now,
     is_exact: winner.overtaken_at < @horizon(),
@@ -154,15 +154,15 @@ simd fn Waiting.choose_carefully(edit self, tasks: [Task], first_scan: Scan) -> 
   var scan = first_scan
   if scan.urgency > @urgency_limit and not @forest.is_empty(:by_deadline) {
     @restock_by_deadline(tasks)
-    scan = @front.scan(@horizon())
+    scan = @front.scan(tasks, @horizon())
   }
 
-  if @confirmed_winner(tasks, scan) is some(winner) { return @take_winner(winner) }
+  if @confirmed_winner(tasks, scan) is some(winner) { return @take_winner(tasks, winner) }
 
   if @crowd_floor is not none {
     @restock_by_start(tasks)
-    scan = @front.scan(@horizon())
-    if @confirmed_winner(tasks, scan) is some(winner) { return @take_winner(winner) }
+    scan = @front.scan(tasks, @horizon())
+    if @confirmed_winner(tasks, scan) is some(winner) { return @take_winner(tasks, winner) }
   }
 
   @choose_exactly(tasks)
@@ -170,7 +170,7 @@ simd fn Waiting.choose_carefully(edit self, tasks: [Task], first_scan: Scan) -> 
 
 // The front's winner, if nothing in the trees can be a better choice.
 inline fn Waiting.confirmed_winner(self, tasks: [Task], scan: Scan) -> Winner? {
-  winner = try @front.settle(scan, @horizon())
+  winner = try @front.settle(tasks, scan, @horizon())
   rank = deadline_rank(tasks, @front.slot(winner.lane))
   if not rank.is_before(@forest.floor(:by_deadline)) { return none }
   if @front.now < @start_limit or rank.is_before(try @crowd_floor) { winner } else { none }
@@ -234,7 +234,7 @@ simd fn Waiting.restock_by_deadline(edit self, tasks: [Task]) {
 
 inline fn Waiting.move_to_front(edit self, order: Order, tasks: [Task]) {
   batch = @forest.take_first(order, tasks)
-  for slot in batch.members() { @front.add(slot, @front.keys(tasks, slot)) }
+  for slot in batch.members() { @front.add(tasks, slot, @front.keys(tasks, slot)) }
 }
 
 // Makes room in the front for a leaf.
@@ -242,19 +242,19 @@ inline fn Waiting.make_room(edit self, tasks: [Task]) {
   if @front.room() >= full_leaf { return }
 
   // Some tasks have only passed through on their way from one tree to the other.
-  eligible = @front.eligible(@front.now)
+  eligible = @front.eligible(tasks, @front.now)
   for_each_bit(eligible & @front.no_more_urgent_than(@urgency_limit), lane => {
-    slot = @front.remove(lane)
+    slot = @front.remove(tasks, lane)
     @store(:by_deadline, tasks, slot)
   })
 
   while @front.room() < full_leaf {
     ahead = @front.taken & ~eligible
     if 2 * ahead.count_ones() > @front.taken.count_ones() {
-      slot = @front.remove(@front.last_to_start(ahead))
+      slot = @front.remove(tasks, @front.last_to_start(ahead))
       @store(:by_start, tasks, slot)
     } else {
-      slot = @front.remove(@front.least_urgent(@front.taken & eligible))
+      slot = @front.remove(tasks, @front.least_urgent(@front.taken & eligible))
       @store(:by_deadline, tasks, slot)
     }
   }
