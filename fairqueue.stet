@@ -310,7 +310,7 @@ fn RunQueue.add_slot(edit self) -> u32 {
   if @tasks.size >= max_slots { fail QueueError.too_many_tasks }
 
   @tasks.push(Task.new())
-  @waiting.reserve(@tasks.size)
+  @waiting.reserve(@tasks, @tasks.size)
   u32(@tasks.size - 1)
 }
 

@@ -686,6 +686,22 @@ pub fn Forest.first_eligible(self, tasks: [Task], clock: VirtualTime) -> Rank {
 // In the tree by start, finds the earliest start among the tasks whose deadlines rank before
 // `rank`. Returns far_future if there's none.
 pub fn Forest.earliest_start_before(self, tasks: [Task], rank: Rank) -> VirtualTime {
+  proved require @is_sound() and are_current(@entries(), tasks)
+  claim every slot: u32 {
+    if @holds(:by_start, slot) and rank.has_rival(tasks, slot) {
+      result <= task_in(tasks, slot).start()
+    }
+  }
+
+  claim result == far_future or any slot: u32 {
+    @holds(:by_start, slot)
+      and rank.has_rival(tasks, slot)
+      and result == task_in(tasks, slot).start()
+  }
+
+  proof unfold @is_sound()
+  proof @inbox_has_its_tasks(:by_start)
+
   earliest = @earliest_start_below(@trees[Int(Order.by_start)].root, tasks, rank)
   min(earliest, earliest_start_of(@inbox(:by_start), tasks, rank))
 }
@@ -741,20 +757,42 @@ fn Forest.first_eligible_below(self, node: Node, tasks: [Task], clock: VirtualTi
 
 fn Forest.earliest_start_below(self, node: Node, tasks: [Task], rank: Rank) -> VirtualTime {
   decreases node.height
+  proved require @is_sound_below(any_height) and @is_in_tree(node, :by_start)
+  proved require are_current(@entries(), tasks)
+  claim every slot: u32 {
+    if @ledger.is_filed_in(@span(node), slot) and rank.has_rival(tasks, slot) {
+      result <= task_in(tasks, slot).start()
+    }
+  }
+
+  claim result == far_future or any slot: u32 {
+    @ledger.is_filed_in(@span(node), slot)
+      and rank.has_rival(tasks, slot)
+      and result == task_in(tasks, slot).start()
+  }
+
   claim terminates
 
+  proof @node_is_summarized(node, any_height)
+  proof @node_is_ordered(node)
+  proof if node.height == 0 { @leaf_has_its_tasks(node) } else { @child_has_its_part(node, 0) }
   head = @head(node)
   if not head.is_stale and not head.summary.first_deadline().is_before(rank) { return far_future }
   if node.height == 0 { return earliest_start_of(@slots(node), tasks, rank) }
 
-  var earliest = far_future
   for at in 0..Int(head.size) {
+    invariant every slot: u32 {
+      if @ledger.is_filed_in(@span_before(node, at), slot) { not rank.has_rival(tasks, slot) }
+    }
+
+    proof @child_has_its_part(node, at)
+
     // allow(deep-input): There's one call for each level.
     earliest = @earliest_start_below(@child(node, at), tasks, rank)
-    if earliest != far_future { break }
+    if earliest != far_future { return earliest }
   }
 
-  earliest
+  far_future
 }
 
 inline fn Forest.summary_of(self, node: Node) -> Summary {
@@ -828,6 +866,14 @@ fn first_eligible_of(slots: [u32], tasks: [Task], clock: VirtualTime) -> Rank {
 }
 
 fn earliest_start_of(slots: [u32], tasks: [Task], rank: Rank) -> VirtualTime {
+  claim every slot in slots {
+    if rank.has_rival(tasks, slot) { result <= task_in(tasks, slot).start() }
+  }
+
+  claim result == far_future or any slot in slots {
+    rank.has_rival(tasks, slot) and result == task_in(tasks, slot).start()
+  }
+
   var earliest = far_future
   for slot in slots {
     if deadline_rank(tasks, slot).is_before(rank) { earliest = min(earliest, tasks[slot].start()) }

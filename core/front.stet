@@ -99,7 +99,11 @@ pub inline fn Scan.clear_winner(self) -> Winner? {
   Winner { lane: try Lane.of(@close.trailing_zeros()), overtaken_at: @overtaken_at }
 }
 
-pub fn Front.new() -> Front { Front {} }
+pub fn Front.new() -> Front {
+  claim result.is_sound([]), result.reading() == 0, result.taken == 0
+
+  Front {}
+}
 
 pub inline fn Front.room(self) -> Int { lanes - @taken.count_ones() }
 
@@ -253,7 +257,7 @@ pub inline fn Front.remove(edit self, _tasks: [Task], lane: Lane) -> u32 {
   proved require @is_sound(_tasks) and @is_taken(lane)
   claim @is_sound(_tasks), @has_lost(old self, result), result == (old self).slot_in(lane)
   claim every k in 0..lanes { @is_taken(k) == ((old self).is_taken(k) and k != lane) }
-  claim every k in 0..lanes { @slot_in(k) == (old self).slot_in(k) }
+  claim every k in 0..lanes { @slot_in(k) == (old self).slot_in(k) }, @taken < old @taken
 
   proof unfold @is_sound(_tasks)
   @vacate(lane)
@@ -468,9 +472,36 @@ pub simd fn Front.first_eligible(self, tasks: [Task], clock: VirtualTime) -> Ran
 // Finds the earliest start among the tasks whose deadlines rank before `rank`, or far_future if
 // there's none.
 pub inline fn Front.earliest_start_before(self, tasks: [Task], rank: Rank) -> VirtualTime {
+  proved require @is_sound(tasks)
+  claim every slot: u32 {
+    if @holds(slot) and rank.has_rival(tasks, slot) { result <= task_in(tasks, slot).start() }
+  }
+
+  claim result == far_future or any slot: u32 {
+    @holds(slot) and rank.has_rival(tasks, slot) and result == task_in(tasks, slot).start()
+  }
+
   high = without_slot(@urgency(rank))
   var earliest = far_future
-  for_each_bit(lanes_where(k => without_slot(@urgencies[k]) <= high) & @taken, lane => {
+  urgent = both(lanes_where(k => without_slot(@urgencies[k]) <= high), @taken)
+  prove every k in 0..lanes {
+    if @is_taken(k) and rank.has_rival(tasks, @slots[k]) { has_bit(urgent, k) }
+  } by {
+    @lane_is_sound(tasks, k)
+  }
+
+  for_each_bit(urgent, lane => {
+    invariant every k in 0..min(lane, lanes) {
+      if @is_taken(k) and rank.has_rival(tasks, @slots[k]) {
+        earliest <= task_in(tasks, @slots[k]).start()
+      }
+    }
+
+    invariant earliest == far_future or any rival: u32 {
+      @holds(rival) and rank.has_rival(tasks, rival) and earliest == task_in(tasks, rival).start()
+    }
+
+    proof @lane_is_sound(tasks, lane)
     slot = @slots[lane]
     if @urgencies[lane] < high or deadline_rank(tasks, slot).is_before(rank) {
       earliest = min(earliest, tasks[slot].start())

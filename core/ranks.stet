@@ -44,6 +44,11 @@ pub spec fn Rank.is_eligible_deadline(self, tasks: [Task], clock: Int) -> Bool {
   task_in(tasks, @slot).start() <= clock and @time == task_in(tasks, @slot).due()
 }
 
+// The task's deadline ranks before this, so it will be the better choice once it's eligible.
+pub spec fn Rank.has_rival(self, tasks: [Task], slot: u32) -> Bool {
+  deadline_ordinal(tasks, slot) < @ordinal()
+}
+
 // A virtual time without its lowest bits, which fits in a lane of a vector. Keys that differ are in
 // the same order as their times. Equal ones say nothing, so then the times have to be compared.
 pub type Key = Int

@@ -25,7 +25,7 @@ fn Pair.insert(edit self, start: VirtualTime, length: Int, weight: Weight) {
   if @free.is_empty() {
     @free.push(u32(@tasks.size))
     @tasks.push(Task.new())
-    @waiting.reserve(@tasks.size)
+    @waiting.reserve(@tasks, @tasks.size)
   }
 
   slot = @free.swap_remove(@rng.below(@free.size))
@@ -147,7 +147,7 @@ test "a task that joins the tree behind a crowd is chosen as soon as it's eligib
 test "a tie goes to the lower slot, though a lane's urgency holds only part of it" {
   var pair = Pair { rng: random.new(1), reach: 0, tasks: List.filled(4 << 16, Task.new()) }
   size = each(12, 200)
-  pair.waiting.reserve(size)
+  pair.waiting.reserve(pair.tasks, size)
   pair.free = List.filled_by(size, at => u32((at % 4) * (1 << 16) + at / 4))
   for _ in 0..size {
     start = pair.rng.below(3)
