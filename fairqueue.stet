@@ -6,10 +6,10 @@
 pub module
 
 import ./core/naps { Instant, Nap }
-import ./core/ranks { deadline_rank }
-import ./core/shares { CatchUp, VirtualClock }
+import ./core/ranks { deadline_rank, ordinal_of, task_in }
+import ./core/shares { CatchUp, VirtualClock, is_paced }
 import ./core/tasks { Task }
-import ./core/units { FineTime, floor_nanos }
+import ./core/units { FineTime, floor_nanos, to_fine }
 import ./core/waiting { Choice, Waiting }
 
 pub type Nanos = units.Nanos
@@ -75,6 +75,23 @@ pub type RunQueue {
   claim @tasks.sum(task => task.charged) + @charged_to_removed + @idle == @elapsed
   claim every task in @tasks { not task.is_vacant() or task.charged == 0 }
 
+  // Every runnable task is running or waiting, and no other task is either.
+  claim every slot: u32 {
+    @waiting.holds(slot) == (task_in(@tasks, slot).is_runnable() and @runner?.slot != slot)
+  }
+  claim if @runner is some(runner) { task_in(@tasks, runner.slot).is_runnable() }
+
+  // All that's kept to save time is up to date.
+  claim @waiting.is_sound(@tasks), @waiting.reading() == @clock.reading
+  claim every slot: u32 {
+    task = task_in(@tasks, slot)
+    if @waiting.holds(slot) { task.due() == task.virtual_deadline() and task.remaining > 0 }
+  }
+  claim @clock.total_weight == @tasks.sum(task => runnable_weight(task))
+  claim every task in @tasks {
+    task.is_sound_at(Instant { elapsed: @elapsed, quiet: @quiet, reading: @clock.reading })
+  }
+
   // A call that's refused changes nothing.
   claim every pub method except [pick] {
     if fails { identical(self, old self) }
@@ -124,6 +141,7 @@ pub fn RunQueue.add(
   claim every id: TaskId { @nap(id) == (old self).nap(id) }
 
   slot = @first_vacant else { @add_slot() }
+  spec before = @tasks
   edit task = @tasks[slot]
   if not task.is_vacant() { panic("only vacant slots are linked together") }
 
@@ -131,7 +149,14 @@ pub fn RunQueue.add(
   task.slice = slice
   task.set_share(@clock.join(weight, 0))
   @shortest.add(slice)
-  @enqueue(slot, slice)
+  task.request(slice)
+  prove task.owed_at((old self).now()) == 0
+  proof {
+    @waiting.stays_sound(before, @tasks)
+    @tasks[slot].start_tells_debt((old self).now())
+  }
+
+  @waiting.insert(@tasks, slot)
   @id_of(slot)
 }
 
@@ -144,11 +169,13 @@ pub fn RunQueue.remove(edit self, id: TaskId) -> Nanos fails QueueError {
 
   @sleep(id)
 
+  spec before = @tasks
   edit task = @tasks[id.slot]
   charged = task.charged
   @charged_to_removed += charged
   task.vacate(@first_vacant)
   @first_vacant = id.slot
+  proof @waiting.stays_sound(before, @tasks)
   charged
 }
 
@@ -164,12 +191,14 @@ pub fn RunQueue.sleep(edit self, id: TaskId) fails QueueError {
   slot = @slot_of(id)
   if @tasks[slot].is_asleep() { return }
 
+  now = @now()
   if @runner?.slot == slot { @runner = none } else { @waiting.remove(@tasks, slot) }
 
-  now = @now()
   edit task = @tasks[slot]
   @shortest.remove(task.slice)
   task.sleep(Nap.new(task.weight, @clock.leave(task.share()), now))
+  prove @tasks[slot].owed_at(now) == (old @tasks)[slot].owed_at(now)
+  proof @waiting.stays_sound(old @tasks, @tasks)
 }
 
 // Makes a task runnable, with a new slice and the lag that it has left. Does nothing if it's awake.
@@ -189,7 +218,14 @@ pub simd fn RunQueue.wake(edit self, id: TaskId) fails QueueError {
   slice = task.slice
   task.set_share(@clock.join(task.weight, task.nap().lag_at(now)))
   @shortest.add(slice)
-  @enqueue(slot, slice)
+  task.request(slice)
+  prove @tasks[slot].owed_at(now) == (old @tasks)[slot].owed_at(now)
+  proof {
+    @waiting.stays_sound(old @tasks, @tasks)
+    @tasks[slot].start_tells_debt((old self).now())
+  }
+
+  @waiting.insert(@tasks, slot)
 }
 
 // Changes a task's share from now on. It keeps its lag, and what's left of its slice.
@@ -202,19 +238,25 @@ pub fn RunQueue.set_weight(edit self, id: TaskId, weight: Weight) fails QueueErr
   }
 
   slot = @slot_of(id)
+  now = @now()
   is_waiting = @is_waiting(slot)
   if is_waiting { @waiting.remove(@tasks, slot) }
 
-  now = @now()
   edit task = @tasks[slot]
   if task.is_asleep() {
     task.sleep(Nap.new(weight, task.nap().lag_at(now), now))
   } else {
     lag = @clock.leave(task.share())
     task.set_share(@clock.join(weight, lag))
+    if is_waiting { task.request(task.remaining) }
   }
 
-  if is_waiting { @enqueue(slot, @tasks[slot].remaining) }
+  prove @tasks[slot].owed_at(now) == (old @tasks)[slot].owed_at(now)
+  proof @waiting.stays_sound(old @tasks, @tasks)
+  if is_waiting {
+    proof @tasks[slot].start_tells_debt(now)
+    @waiting.insert(@tasks, slot)
+  }
 }
 
 // Changes the length of a task's turns, starting with a new slice now. It keeps its lag.
@@ -224,16 +266,24 @@ pub fn RunQueue.set_slice(edit self, id: TaskId, slice: Slice) fails QueueError 
   claim every other: TaskId { @nap(other) == (old self).nap(other) }
 
   slot = @slot_of(id)
+  spec now = @now()
   is_waiting = @is_waiting(slot)
   if is_waiting { @waiting.remove(@tasks, slot) }
 
   edit task = @tasks[slot]
   before = replace(edit task.slice, slice)
-  if task.is_asleep() { return }
+  if not task.is_asleep() {
+    @shortest.remove(before)
+    @shortest.add(slice)
+    task.request(slice)
+  }
 
-  @shortest.remove(before)
-  @shortest.add(slice)
-  if is_waiting { @enqueue(slot, slice) } else { task.request(slice) }
+  prove @tasks[slot].owed_at(now) == (old @tasks)[slot].owed_at(now)
+  proof @waiting.stays_sound(old @tasks, @tasks)
+  if is_waiting {
+    proof @tasks[slot].start_tells_debt(now)
+    @waiting.insert(@tasks, slot)
+  }
 }
 
 // Chooses who runs from now on, or returns none if no task is runnable. Call it when a turn is
@@ -241,18 +291,38 @@ pub fn RunQueue.set_slice(edit self, id: TaskId, slice: Slice) fails QueueError 
 pub simd fn RunQueue.pick(edit self) -> Turn? {
   claim never allocates
   claim every id: TaskId { @nap(id) == (old self).nap(id) }
+  claim every slot: u32 { @is_runnable(slot) == (old self).is_runnable(slot) }
 
-  if @runner.take() is some(runner) {
-    @tasks[runner.slot].renew_request()
-    @waiting.insert(@tasks, runner.slot)
+  // Somebody runs if anybody can, and it's never a sleeper. A turn isn't empty, or longer than a
+  // slice.
+  claim result?.task == @running()
+  claim match result {
+    some(turn) => @is_runnable(turn.task.slot) and 0 < turn.length <= @tasks[turn.task.slot].slice
+    none => every slot: u32 { not @is_runnable(slot) }
   }
 
+  claim if result is some(turn) {
+    every other: u32 {
+      if @is_runnable(other) { @may_precede(turn.task.slot, other) }
+    }
+  }
+
+  if @runner is some(runner) { @stop_running(runner.slot) }
   if not @shortest.is_exact {
     @shortest = Shortest { slice: @waiting.shortest_slice(@tasks, @shortest.slice) }
   }
 
+  spec before = self
   choice = try @waiting.choose(@tasks)
   @runner = Runner { slot: choice.slot, is_spare: choice.is_spare }
+  prove every other: u32 {
+    if @is_runnable(other) { @may_precede(choice.slot, other) }
+  } by {
+    prove before.waiting.holds(other)
+    @tasks[choice.slot].start_tells_debt(@now())
+    @tasks[other].start_tells_debt(@now())
+  }
+
   Turn { task: @id_of(choice.slot), length: @turn_length(choice) }
 }
 
@@ -270,22 +340,55 @@ pub fn RunQueue.advance(edit self, length: Nanos) fails QueueError {
     }
   }
 
-  @elapsed = @elapsed.checked_add(length) else fail QueueError.time_overflow
-  runner = @runner else {
+  // No runnable task earns more than the time that passes, apart from the clock's rounding, which
+  // is less than a millionth of a nanosecond.
+  claim every slot: u32 {
+    @is_runnable(slot) == (old self).is_runnable(slot)
+      and if @is_runnable(slot) {
+        @owed(slot)
+          <= (old self).owed(slot) + to_fine(@elapsed - old @elapsed) + min(length, 1) * max_weight
+      } else {
+        true
+      }
+  }
+
+  elapsed = @elapsed.checked_add(length) else fail QueueError.time_overflow
+  spec before = @now()
+  if @runner is some(runner) {
+    if runner.is_spare {
+      stretch = @stretch_for(runner.slot)
+      @clock.catch_up(length, stretch)
+    } else {
+      @clock.pass(length)
+    }
+
+    spec step = @clock.reading - before.reading
+    prove every slot: u32 {
+      if (old self).is_runnable(slot) {
+        step * @tasks[slot].weight <= to_fine(length) + min(length, 1) * max_weight
+      }
+    } by {
+      weight_is_within_total(@tasks, slot)
+      prove is_paced(step, @tasks[slot].weight, to_fine(length))
+    }
+
+    @tasks[runner.slot].run_for(length)
+    proof @waiting.stays_sound(old @tasks, @tasks)
+    @waiting.set_clock(@tasks, @clock.reading)
+  } else {
     @idle += length
     if @waiting.is_empty() { @quiet += length }
-    return
   }
 
-  @tasks[runner.slot].run_for(length)
-  if runner.is_spare {
-    stretch = @stretch_for(runner.slot)
-    @clock.catch_up(length, stretch)
-  } else {
-    @clock.pass(length)
+  @elapsed = elapsed
+  spec now = Instant { elapsed, quiet: @quiet, reading: @clock.reading }
+  prove every task in old @tasks {
+    task.is_sound_at(now)
+      and (not task.is_runnable()
+        or task.owed_at(now) == task.owed_at(before) + (now.reading - before.reading) * task.weight)
+  } by {
+    task.time_adds_no_debt(before, now)
   }
-
-  @waiting.set_clock(@tasks, @clock.reading)
 }
 
 // The task that was last chosen, unless it has gone to sleep or been removed since.
@@ -310,8 +413,26 @@ fn RunQueue.add_slot(edit self) -> u32 {
   if @tasks.size >= max_slots { fail QueueError.too_many_tasks }
 
   @tasks.push(Task.new())
+  proof @waiting.stays_sound(old @tasks, @tasks)
   @waiting.reserve(@tasks, @tasks.size)
   u32(@tasks.size - 1)
+}
+
+inline fn RunQueue.stop_running(edit self, slot: u32) {
+  proved require @runner?.slot == slot
+  claim identical(self, RunQueue { ..old self, tasks: @tasks, waiting: @waiting, runner: none })
+  claim identical(@tasks, (old @tasks).with_item_at(slot, @tasks[slot]))
+  claim @tasks[slot].has_same_account((old @tasks)[slot])
+
+  @runner = none
+  @tasks[slot].renew_request()
+  prove @tasks[slot].owed_at((old self).now()) == (old self).owed(slot)
+  proof {
+    @waiting.stays_sound(old @tasks, @tasks)
+    @tasks[slot].start_tells_debt((old self).now())
+  }
+
+  @waiting.insert(@tasks, slot)
 }
 
 fn RunQueue.is_taken(self, slot: u32) -> Bool {
@@ -322,15 +443,12 @@ fn RunQueue.is_waiting(self, slot: u32) -> Bool {
   @tasks[slot].is_runnable() and @runner?.slot != slot
 }
 
-inline fn RunQueue.enqueue(edit self, slot: u32, length: Nanos) {
-  @tasks[slot].request(length)
-  @waiting.insert(@tasks, slot)
-}
-
 // A turn ends early when a task with a better claim becomes eligible, or else a long slice would
 // hold up the short ones. It isn't cut below the shortest slice that any runnable task asks for,
 // since finer turns would cost switches that nobody wants.
 inline fn RunQueue.turn_length(self, choice: Choice) -> Nanos {
+  claim min(1, @tasks[choice.slot].remaining) <= result <= @tasks[choice.slot].remaining
+
   remaining = @tasks[choice.slot].remaining
   least = min(@shortest.slice, remaining)
   length = max(@clock.time_to_move(choice.unrivaled_for, remaining), least)
@@ -349,6 +467,10 @@ fn RunQueue.unrivaled_time(self, slot: u32, is_spare: Bool) -> Nanos {
 }
 
 fn RunQueue.stretch_for(self, runner: u32) -> CatchUp {
+  claim every slot: u32 {
+    if @waiting.holds(slot) or slot == runner { task_in(@tasks, slot).weight <= result.heaviest }
+  }
+
   CatchUp {
     until: @waiting.earliest_start(@tasks),
     heaviest: max(@waiting.heaviest(@tasks), @tasks[runner].weight),
@@ -356,6 +478,8 @@ fn RunQueue.stretch_for(self, runner: u32) -> CatchUp {
 }
 
 internal fn RunQueue.exact_lag(self, slot: u32) -> FineTime {
+  claim result == @owed(slot)
+
   task = @tasks[slot]
   if task.is_asleep() { task.nap().lag_at(@now()) } else { @clock.lag(task.share()) }
 }
@@ -373,7 +497,36 @@ fn RunQueue.slot_of(self, id: TaskId) -> u32 {
   id.slot
 }
 
-// The nap that a task is in, for the laws in proved.stet.
+// The rest are for claims, here and in proved.stet.
+internal spec fn RunQueue.is_runnable(self, slot: u32) -> Bool {
+  task_in(@tasks, slot).is_runnable()
+}
+
+internal spec fn RunQueue.owed(self, slot: u32) -> Int { task_in(@tasks, slot).owed_at(@now()) }
+
+// A debtor never goes ahead of a task that isn't in debt, and otherwise the earlier deadline goes
+// first. If both are in debt, it's the one that will have paid first.
+internal spec fn RunQueue.may_precede(self, first: u32, second: u32) -> Bool {
+  (one, other) = (task_in(@tasks, first), task_in(@tasks, second))
+  is_more_urgent =
+    ordinal_of(one.virtual_deadline(), first) <= ordinal_of(other.virtual_deadline(), second)
+  if @owed(second) >= 0 { return @owed(first) >= 0 and is_more_urgent }
+
+  @owed(first) >= 0
+    or one.start() < other.start()
+    or (one.start() == other.start() and is_more_urgent)
+}
+
+spec fn runnable_weight(task: Task) -> Int {
+  if task.is_runnable() { task.weight } else { 0 }
+}
+
+proof fn weight_is_within_total(tasks: [Task], slot: u32) {
+  require slot < tasks.size
+  claim runnable_weight(tasks[slot]) <= tasks.sum(task => runnable_weight(task))
+}
+
+// The nap that a task is in.
 internal spec fn RunQueue.nap(self, id: TaskId) -> Nap? {
   task = try @tasks.get(id.slot)
   if task.is_asleep() and task.generation == id.generation { task.nap() } else { none }

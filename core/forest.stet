@@ -11,7 +11,7 @@ part proofs/nodes, proofs/shape, proofs/searches, proofs/edits, proofs/filing, p
 
 import masks
 import cpu/simd512
-import ./bits { for_each_bit }
+import ./bits { for_each_bit, pop_bit }
 import ./ranks {
   Key, Rank, Summary, deadline_rank, empty_summary, key_of, last_rank, no_key, first_rank,
   ordinal_of, deadline_ordinal, task_in, rounded_time,
@@ -337,20 +337,25 @@ inline fn Forest.file_all(
   })
 
   spec ledger = @ledger
-  for_each_bit(fillers, i => {
+  while fillers != 0 {
     invariant @has_sound_nodes() and @has_same_inboxes(old self) and identical(@ledger, ledger)
+    decreases fillers
 
+    i = pop_bit(edit fillers)
     @split_path(order, tasks, order.rank(tasks, summaries[i].slot))
-  })
+  }
 
-  for_each_bit(left_out, i => {
+  while left_out != 0 {
     invariant @is_filing(old self, order)
     invariant every k in 0..summaries.size {
-      @ledger.filed.has(summaries[k].slot) == (k < i or not has_bit(left_out, k))
+      @ledger.filed.has(summaries[k].slot) != has_bit(left_out, k)
     }
 
+    decreases left_out
+
+    i = pop_bit(edit left_out)
     @file_alone(order, tasks, keys[i], summaries[i])
-  })
+  }
 }
 
 // All of the tasks go down one level before any goes down the next.

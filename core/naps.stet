@@ -42,7 +42,16 @@ pub inline fn Nap.new(weight: Weight, lag: FineTime, now: Instant) -> Nap {
 }
 
 pub inline fn Nap.lag_at(self, now: Instant) -> FineTime {
+  claim result == @owed_at(now)
+
   left = max(max(@final_earnings - now.earnings(@weight), @final_time - to_fine(now.elapsed)), 0)
+  if @is_debt { -left } else { left }
+}
+
+// The same, for claims. Its arithmetic can't overflow.
+pub spec fn Nap.owed_at(self, now: Instant) -> Int {
+  unearned: Int = @final_earnings - now.reading * @weight - to_fine(now.quiet)
+  left = max(max(unearned, @final_time - to_fine(now.elapsed)), 0)
   if @is_debt { -left } else { left }
 }
 

@@ -21,6 +21,9 @@ pub data Share {
 
 // The share after a turn of this length.
 pub inline fn Share.after(self, length: Nanos) -> Share {
+  claim result.weight == @weight
+  claim result.start * @weight + result.remainder == @start * @weight + @remainder + to_fine(length)
+
   (window, remainder) = @divide(length)
   Share { weight: @weight, start: @start + window, remainder }
 }
@@ -29,6 +32,8 @@ pub inline fn Share.after(self, length: Nanos) -> Share {
 pub inline fn Share.window(self, length: Nanos) -> VirtualTime { @divide(length).0 }
 
 inline fn Share.divide(self, length: Nanos) -> (VirtualTime, Int) {
+  claim result.0 * @weight + result.1 == to_fine(length) + @remainder and 0 <= result.1 < @weight
+
   if length > units.max_short {
     return units.long_division(to_fine(length) + @remainder, @weight)
   }
@@ -76,9 +81,16 @@ pub inline fn VirtualClock.leave(edit self, share: Share) -> FineTime {
   lag
 }
 
+// In a step of the clock, this weight earns no more than the time that passed, except that the step
+// is rounded up.
+pub spec fn is_paced(step: Int, weight: Int, time: Int) -> Bool {
+  step == 0 or (step - 1) * weight < time
+}
+
 // Shares the time that a task has run for among the runnable tasks.
 pub inline fn VirtualClock.pass(edit self, length: Nanos) {
-  claim @reading >= old @reading
+  claim @reading >= old @reading, @total_weight == old @total_weight
+  claim is_paced(@reading - old @reading, @total_weight, to_fine(length))
 
   if length > units.max_short { return @share_out(to_fine(length)) }
 
@@ -95,7 +107,8 @@ pub inline fn VirtualClock.pass(edit self, length: Nanos) {
 // that the heaviest task earns all of the time that passes. Any faster, and a creditor's brief
 // sleep could erase a debt.
 pub fn VirtualClock.catch_up(edit self, length: Nanos, stretch: CatchUp) {
-  claim @reading >= old @reading
+  claim @reading >= old @reading, @total_weight == old @total_weight
+  claim is_paced(@reading - old @reading, min(@total_weight, stretch.heaviest), to_fine(length))
 
   var unshared = to_fine(length)
   if @reading < stretch.until {
@@ -145,6 +158,10 @@ pub fn VirtualClock.time_to_catch_up(self, stretch: CatchUp, limit: Nanos) -> Na
 }
 
 fn VirtualClock.share_out(edit self, time: FineTime) {
+  require time >= 0
+  claim @reading >= old @reading, @total_weight == old @total_weight
+  claim is_paced(@reading - old @reading, @total_weight, time)
+
   // Lags add up to more than zero after a debtor leaves, and that surplus is paid out of the time
   // that passes. It gets half at most: if the clock stopped, a stream of newcomers could keep their
   // deadlines ahead of an older task's forever.

@@ -1,8 +1,8 @@
 // What the queue stores for each slot. It takes 64 bytes, which is one line of the cache.
 
-import ./naps { Nap }
+import ./naps { Instant, Nap }
 import ./shares { Share }
-import ./units { Nanos, Slice, VirtualTime, Weight, max_weight }
+import ./units { Nanos, Slice, VirtualTime, Weight, max_weight, to_fine }
 
 // A variant that held each state's numbers would be too large, so the states share their fields.
 pub type Task {
@@ -48,6 +48,9 @@ pub inline fn Task.set_share(edit self, share: Share) {
 
 // Asks for a turn of this length.
 pub inline fn Task.request(edit self, length: Nanos) {
+  claim @due() == @virtual_deadline(), @is_runnable()
+  claim self == Task { ..old self, remaining: length, window: @window }
+
   @remaining = length
   @window = u64.of(@share().window(length)) else long_window
 }
@@ -56,6 +59,16 @@ pub inline fn Task.request(edit self, length: Nanos) {
 pub inline fn Task.renew_request(edit self) { @request(@remaining + @slice * Int(@remaining == 0)) }
 
 pub inline fn Task.run_for(edit self, length: Nanos) {
+  claim every now: Instant { @owed_at(now) == (old self).owed_at(now) - to_fine(length) }
+  claim (old self).is_runnable(), @mark < @weight
+  claim self == Task {
+    ..old self,
+    time: @time,
+    mark: @mark,
+    remaining: max(old @remaining - length, 0),
+    charged: old @charged + length,
+  }
+
   @set_share(@share().after(length))
   @remaining = max(@remaining - length, 0)
   @charged += length
@@ -77,6 +90,13 @@ pub spec fn Task.due(self) -> Int {
   claim result >= @time
 
   @time + if @window == long_window { ((@remaining << 40) + @mark) / @weight } else { Int(@window) }
+}
+
+// What `due` has to be: the virtual time by which the task will have earned the rest of its slice.
+pub spec fn Task.virtual_deadline(self) -> Int {
+  opaque
+
+  @time + (to_fine(@remaining) + @mark) / @weight
 }
 
 // The deadline as an Int, given the start as one, if it fits.
@@ -115,3 +135,42 @@ pub fn Task.vacate(edit self, next_vacant: u32?) {
 
 // This describes a slot that's vacant.
 pub fn Task.next_vacant(self) -> u32? { u32.of(@time) }
+
+// The task's lag, for claims. Its arithmetic can't overflow.
+pub spec fn Task.owed_at(self, now: Instant) -> Int {
+  opaque
+
+  if @is_runnable() {
+    return (now.reading - @time) * @weight + (@weight - 1 - Int(@mark))
+  }
+
+  if @is_asleep() { @nap().owed_at(now) } else { 0 }
+}
+
+// Only the request differs.
+pub spec fn Task.has_same_account(self, other: Task) -> Bool {
+  self == Task { ..other, remaining: @remaining, window: @window }
+}
+
+// A task can't owe more time than it has run for, or have more than a slice left.
+pub spec fn Task.is_sound_at(self, now: Instant) -> Bool {
+  @owed_at(now) >= -to_fine(@charged)
+    and (not @is_runnable() or (@mark < @weight and @remaining <= @slice))
+}
+
+pub proof fn Task.start_tells_debt(self, now: Instant) {
+  require @is_sound_at(now), @is_runnable()
+  claim (@start() <= now.reading) == (@owed_at(now) >= 0)
+  claim @start() < 1 << 105, @virtual_deadline() < 1 << 106
+
+  unfold @owed_at(now)
+  prove @start() < 1 << 105
+}
+
+pub proof fn Task.time_adds_no_debt(self, now: Instant, later: Instant) {
+  require now.is_no_later_than(later)
+  claim @owed_at(later) >= min(@owed_at(now), 0)
+  claim if @is_runnable() {
+    @owed_at(later) == @owed_at(now) + (later.reading - now.reading) * @weight
+  }
+}

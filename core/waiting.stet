@@ -11,7 +11,7 @@
 part proofs/limits
 
 import cpu/simd512
-import ./bits { both, excluding, for_each_bit }
+import ./bits { both, excluding, pop_bit }
 import ./forest { Forest, Order, are_current, full_leaf }
 import ./front { Front, Lane, Offset, Scan, Urgency, Winner, beyond, slot_bits, without_slot }
 import ./ranks { Rank, deadline_ordinal, deadline_rank, last_rank, task_in }
@@ -436,12 +436,18 @@ inline fn Waiting.make_room(edit self, tasks: [Task]) {
   // Some tasks have only passed through on their way from one tree to the other.
   proof unfold @is_sound(tasks)
   eligible = @front.eligible(tasks, @front.now)
-  for_each_bit(both(eligible, @front.no_more_urgent_than(@urgency_limit)), lane => {
+  var passing = both(eligible, @front.no_more_urgent_than(@urgency_limit))
+  while passing != 0 {
     invariant @is_sound(tasks) and @has_only_evicted(old self)
-    invariant every k in lane..64 { @front.is_taken(k) == (old @front).is_taken(k) }
+    invariant every k in 0..64 {
+      if has_bit(passing, k) { @front.is_taken(k) and has_bit(eligible, k) }
+    }
 
+    decreases passing
+
+    lane = pop_bit(edit passing)
     @evict(:by_deadline, tasks, lane)
-  })
+  }
 
   while @front.room() < full_leaf {
     invariant @is_sound(tasks) and @has_only_evicted(old self)
