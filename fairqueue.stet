@@ -105,9 +105,22 @@ pub type RunQueue {
   claim every pub method except [advance] {
     @now() == (old self).now() and @idle == old @idle and every slot: u32 {
       if (old self).is_taken(slot) and @is_taken(slot) {
-        @exact_lag(slot) == (old self).exact_lag(slot)
-          and @tasks[slot].charged == (old @tasks)[slot].charged
+        @owed(slot) == (old self).owed(slot) and @tasks[slot].charged == (old @tasks)[slot].charged
       }
+    }
+  }
+
+  // Nor does anything else bring forward the end of a sleeper's debt.
+  claim every pub method except [advance] {
+    every slot: u32 {
+      not @is_taken(slot) or @ceiling(slot) <= (old self).ceiling(slot)
+    }
+  }
+
+  // An id is valid until its task is removed.
+  claim every pub method except [remove] {
+    every id: TaskId {
+      if (old self).has(id) { @has(id) }
     }
   }
 
@@ -135,7 +148,7 @@ pub fn RunQueue.add(
 ) -> TaskId fails QueueError {
   claim fails == (old @first_vacant is none and old @tasks.size >= 1 << 32)
   claim if succeeds {
-    @has(result) and not (old self).has(result) and @exact_lag(result.slot) == 0
+    @has(result) and not (old self).has(result) and @owed(result.slot) == 0
   }
 
   claim every id: TaskId { @nap(id) == (old self).nap(id) }
@@ -165,6 +178,7 @@ pub fn RunQueue.remove(edit self, id: TaskId) -> Nanos fails QueueError {
   claim never allocates
   claim fails == not (old self).has(id)
   claim every other: TaskId { other == id or @nap(other) == (old self).nap(other) }
+  claim every other: TaskId { other == id or @has(other) == (old self).has(other) }
   claim if succeeds { result == (old self).charged(id) and not @has(id) }
 
   @sleep(id)
@@ -198,6 +212,7 @@ pub fn RunQueue.sleep(edit self, id: TaskId) fails QueueError {
   @shortest.remove(task.slice)
   task.sleep(Nap.new(task.weight, @clock.leave(task.share()), now))
   prove @tasks[slot].owed_at(now) == (old @tasks)[slot].owed_at(now)
+  prove @tasks[slot].ceiling_at(now) <= (old @tasks)[slot].ceiling_at(now)
   proof @waiting.stays_sound(old @tasks, @tasks)
 }
 
@@ -206,9 +221,7 @@ pub simd fn RunQueue.wake(edit self, id: TaskId) fails QueueError {
   claim never allocates
   claim fails == not (old self).has(id)
   claim every other: TaskId { other == id or @nap(other) == (old self).nap(other) }
-  claim if (old self).nap(id) is some(nap) {
-    @has(id) and @exact_lag(id.slot) == nap.lag_at(@now())
-  }
+  claim if (old self).nap(id) is some(nap) { @has(id) and @owed(id.slot) == nap.owed_at(@now()) }
 
   slot = @slot_of(id)
   now = @now()
@@ -252,6 +265,7 @@ pub fn RunQueue.set_weight(edit self, id: TaskId, weight: Weight) fails QueueErr
   }
 
   prove @tasks[slot].owed_at(now) == (old @tasks)[slot].owed_at(now)
+  prove @tasks[slot].ceiling_at(now) <= (old @tasks)[slot].ceiling_at(now)
   proof @waiting.stays_sound(old @tasks, @tasks)
   if is_waiting {
     proof @tasks[slot].start_tells_debt(now)
@@ -279,6 +293,7 @@ pub fn RunQueue.set_slice(edit self, id: TaskId, slice: Slice) fails QueueError 
   }
 
   prove @tasks[slot].owed_at(now) == (old @tasks)[slot].owed_at(now)
+  prove @tasks[slot].ceiling_at(now) <= (old @tasks)[slot].ceiling_at(now)
   proof @waiting.stays_sound(old @tasks, @tasks)
   if is_waiting {
     proof @tasks[slot].start_tells_debt(now)
@@ -340,6 +355,13 @@ pub fn RunQueue.advance(edit self, length: Nanos) fails QueueError {
     }
   }
 
+  claim every slot: u32 {
+    @is_runnable(slot)
+      or @ceiling(slot) <= (old self).ceiling(slot) + to_fine(@elapsed - old @elapsed)
+  } by {
+    task_in(@tasks, slot).lag_follows_the_clocks((old self).now(), @now())
+  }
+
   // No runnable task earns more than the time that passes, apart from the clock's rounding, which
   // is less than a millionth of a nanosecond.
   claim every slot: u32 {
@@ -387,7 +409,7 @@ pub fn RunQueue.advance(edit self, length: Nanos) fails QueueError {
       and (not task.is_runnable()
         or task.owed_at(now) == task.owed_at(before) + (now.reading - before.reading) * task.weight)
   } by {
-    task.time_adds_no_debt(before, now)
+    task.lag_follows_the_clocks(before, now)
   }
 }
 
@@ -396,6 +418,9 @@ pub fn RunQueue.running(self) -> TaskId? { @runner.map(runner => @id_of(runner.s
 
 // The time that a task is owed, rounded down. It's negative for a task that's ahead of its share.
 pub fn RunQueue.lag(self, id: TaskId) -> Int fails QueueError {
+  claim fails == not @has(id)
+  claim if succeeds { result == @owed(id.slot) >> units.fraction_bits }
+
   floor_nanos(@exact_lag(@slot_of(id)))
 }
 
@@ -477,14 +502,14 @@ fn RunQueue.stretch_for(self, runner: u32) -> CatchUp {
   }
 }
 
-internal fn RunQueue.exact_lag(self, slot: u32) -> FineTime {
+fn RunQueue.exact_lag(self, slot: u32) -> FineTime {
   claim result == @owed(slot)
 
   task = @tasks[slot]
   if task.is_asleep() { task.nap().lag_at(@now()) } else { @clock.lag(task.share()) }
 }
 
-internal fn RunQueue.now(self) -> Instant {
+fn RunQueue.now(self) -> Instant {
   Instant { elapsed: @elapsed, quiet: @quiet, reading: @clock.reading }
 }
 
@@ -503,6 +528,10 @@ internal spec fn RunQueue.is_runnable(self, slot: u32) -> Bool {
 }
 
 internal spec fn RunQueue.owed(self, slot: u32) -> Int { task_in(@tasks, slot).owed_at(@now()) }
+
+internal spec fn RunQueue.ceiling(self, slot: u32) -> Int {
+  task_in(@tasks, slot).ceiling_at(@now())
+}
 
 // A debtor never goes ahead of a task that isn't in debt, and otherwise the earlier deadline goes
 // first. If both are in debt, it's the one that will have paid first.

@@ -1,7 +1,6 @@
 // Laws about several calls. This file is only here for its proofs, and users can't import it.
 
 import ./fairqueue { Nanos, QueueError, RunQueue, Slice, TaskId, Weight }
-import ./core/naps { ceiling_rises_slowly }
 import ./core/units { to_fine }
 
 pub type Change = sleep | wake | remove | set_weight(Weight) | set_slice(Slice)
@@ -18,28 +17,66 @@ pub fn sleep_through(edit queue: RunQueue, sleeper: TaskId, events: [Event]) fai
   if queue.is_asleep(sleeper) { return }
 
   queue.sleep(sleeper)
-  spec lag = queue.exact_lag(sleeper.slot)
-  spec began = queue.elapsed
   for event in events {
-    invariant began <= queue.elapsed
-    invariant queue.nap(sleeper) is some(nap)
-      and nap.ceiling_at(queue.now()) <= lag + to_fine(queue.elapsed - began)
+    invariant queue.nap(sleeper) is not none and old queue.elapsed <= queue.elapsed
+    invariant queue.ceiling(sleeper.slot)
+      <= (old queue).owed(sleeper.slot) + to_fine(queue.elapsed - old queue.elapsed)
 
     if event is :change(task, :wake | :remove) and task == sleeper { continue }
 
-    spec before = queue
-
     // A call that's refused doesn't end the sleep.
     report(edit queue, event) catch _ {}
-    proof if before.nap(sleeper) is some(nap) {
-      ceiling_rises_slowly(nap, before.now(), queue.now())
-    }
   }
 
   queue.wake(sleeper)
 }
 
+// Whoever sleeps and wakes, and however often, a task's debt is paid off no faster than time
+// passes. The clock's rounding may add a millionth to that time.
+pub fn live_through(edit queue: RunQueue, debtor: TaskId, events: [Event]) fails QueueError {
+  claim fails == not (old queue).has(debtor)
+  claim if succeeds {
+    passed = queue.elapsed - old queue.elapsed
+    queue.lag(debtor) <= (old queue).lag(debtor) + passed + (passed + 999_999) / 1_000_000
+  }
+
+  queue.wake(debtor)
+  for event in events {
+    invariant queue.has(debtor) and old queue.elapsed <= queue.elapsed
+    invariant queue.ceiling(debtor.slot)
+      <= (old queue).owed(debtor.slot) + with_rounding(queue.elapsed - old queue.elapsed)
+
+    if event is :change(task, :remove) and task == debtor { continue }
+
+    report(edit queue, event) catch _ {}
+  }
+}
+
+spec fn with_rounding(nanos: Int) -> Int { nanos * ((1 << 40) + (1 << 20)) }
+
 fn report(edit queue: RunQueue, event: Event) {
+  claim queue.elapsed >= old queue.elapsed
+  claim every id: TaskId {
+    if (old queue).has(id) and event != :change(id, :remove) { queue.has(id) }
+  }
+
+  claim every id: TaskId {
+    if queue.has(id) {
+      queue.ceiling(id.slot)
+        <= (old queue).ceiling(id.slot) + with_rounding(queue.elapsed - old queue.elapsed)
+    }
+  }
+
+  claim every id: TaskId {
+    if (old queue).nap(id) is not none
+        and event != :change(id, :remove)
+        and event != :change(id, :wake) {
+      queue.nap(id) is not none
+        and queue.ceiling(id.slot)
+          <= (old queue).ceiling(id.slot) + to_fine(queue.elapsed - old queue.elapsed)
+    }
+  }
+
   match event {
     :add(weight, slice) => _ = queue.add(weight, slice)
     :change(task, change) => apply(edit queue, task, change)
@@ -49,12 +86,6 @@ fn report(edit queue: RunQueue, event: Event) {
 }
 
 fn apply(edit queue: RunQueue, task: TaskId, change: Change) {
-  claim queue.now() == (old queue).now()
-  claim every other: TaskId { other == task or queue.nap(other) == (old queue).nap(other) }
-  claim if (old queue).nap(task) is some(before) and change is not :wake | :remove {
-    queue.nap(task) is some(nap) and nap.ceiling_at(queue.now()) <= before.ceiling_at(queue.now())
-  }
-
   match change {
     :sleep => queue.sleep(task)
     :wake => queue.wake(task)

@@ -57,11 +57,6 @@ pub spec fn Nap.owed_at(self, now: Instant) -> Int {
 
 // The lag is never above this, which rises no faster than time passes. The lag itself can rise
 // faster for a while, if it has fallen behind.
-pub spec fn Nap.ceiling_at(self, now: Instant) -> FineTime {
-  if @is_debt { min(to_fine(now.elapsed) - @final_time, 0) } else { @lag_at(now) }
-}
-
-pub proof fn ceiling_rises_slowly(nap: Nap, now: Instant, later: Instant) {
-  require now.is_no_later_than(later)
-  claim nap.ceiling_at(later) <= nap.ceiling_at(now) + to_fine(later.elapsed - now.elapsed)
+pub spec fn Nap.ceiling_at(self, now: Instant) -> Int {
+  if @is_debt { min(to_fine(now.elapsed) - @final_time, 0) } else { @owed_at(now) }
 }

@@ -147,6 +147,15 @@ pub spec fn Task.owed_at(self, now: Instant) -> Int {
   if @is_asleep() { @nap().owed_at(now) } else { 0 }
 }
 
+// The most that its lag could be, which is the lag itself unless it's asleep in debt.
+pub spec fn Task.ceiling_at(self, now: Instant) -> Int {
+  opaque
+
+  claim if @is_asleep() { result >= @owed_at(now) } else { result == @owed_at(now) }
+
+  if @is_asleep() { @nap().ceiling_at(now) } else { @owed_at(now) }
+}
+
 // Only the request differs.
 pub spec fn Task.has_same_account(self, other: Task) -> Bool {
   self == Task { ..other, remaining: @remaining, window: @window }
@@ -167,9 +176,11 @@ pub proof fn Task.start_tells_debt(self, now: Instant) {
   prove @start() < 1 << 105
 }
 
-pub proof fn Task.time_adds_no_debt(self, now: Instant, later: Instant) {
+pub proof fn Task.lag_follows_the_clocks(self, now: Instant, later: Instant) {
   require now.is_no_later_than(later)
   claim @owed_at(later) >= min(@owed_at(now), 0)
+  claim @is_runnable()
+    or @ceiling_at(later) <= @ceiling_at(now) + to_fine(later.elapsed - now.elapsed)
   claim if @is_runnable() {
     @owed_at(later) == @owed_at(now) + (later.reading - now.reading) * @weight
   }
