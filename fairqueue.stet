@@ -146,6 +146,7 @@ pub fn RunQueue.add(
   weight: Weight = default_weight,
   slice: Slice = default_slice,
 ) -> TaskId fails QueueError {
+  claim terminates
   claim fails == (old @first_vacant is none and old @tasks.size >= 1 << 32)
   claim if succeeds {
     @has(result) and not (old self).has(result) and @owed(result.slot) == 0
@@ -175,6 +176,7 @@ pub fn RunQueue.add(
 
 // Removes a task, awake or asleep, and returns all the time that it ran for.
 pub fn RunQueue.remove(edit self, id: TaskId) -> Nanos fails QueueError {
+  claim terminates
   claim never allocates
   claim fails == not (old self).has(id)
   claim every other: TaskId { other == id or @nap(other) == (old self).nap(other) }
@@ -195,6 +197,7 @@ pub fn RunQueue.remove(edit self, id: TaskId) -> Nanos fails QueueError {
 
 // Reports that a task has stopped wanting the processor. Does nothing if it's asleep already.
 pub fn RunQueue.sleep(edit self, id: TaskId) fails QueueError {
+  claim terminates
   claim never allocates
   claim fails == not (old self).has(id)
   claim every other: TaskId { other == id or @nap(other) == (old self).nap(other) }
@@ -218,6 +221,7 @@ pub fn RunQueue.sleep(edit self, id: TaskId) fails QueueError {
 
 // Makes a task runnable, with a new slice and the lag that it has left. Does nothing if it's awake.
 pub simd fn RunQueue.wake(edit self, id: TaskId) fails QueueError {
+  claim terminates
   claim never allocates
   claim fails == not (old self).has(id)
   claim every other: TaskId { other == id or @nap(other) == (old self).nap(other) }
@@ -243,6 +247,7 @@ pub simd fn RunQueue.wake(edit self, id: TaskId) fails QueueError {
 
 // Changes a task's share from now on. It keeps its lag, and what's left of its slice.
 pub fn RunQueue.set_weight(edit self, id: TaskId, weight: Weight) fails QueueError {
+  claim terminates
   claim never allocates
   claim fails == not (old self).has(id)
   claim every other: TaskId { other == id or @nap(other) == (old self).nap(other) }
@@ -275,6 +280,7 @@ pub fn RunQueue.set_weight(edit self, id: TaskId, weight: Weight) fails QueueErr
 
 // Changes the length of a task's turns, starting with a new slice now. It keeps its lag.
 pub fn RunQueue.set_slice(edit self, id: TaskId, slice: Slice) fails QueueError {
+  claim terminates
   claim never allocates
   claim fails == not (old self).has(id)
   claim every other: TaskId { @nap(other) == (old self).nap(other) }
@@ -304,6 +310,7 @@ pub fn RunQueue.set_slice(edit self, id: TaskId, slice: Slice) fails QueueError 
 // Chooses who runs from now on, or returns none if no task is runnable. Call it when a turn is
 // over, and after reporting any change to the tasks. It may choose the same task again.
 pub simd fn RunQueue.pick(edit self) -> Turn? {
+  claim terminates
   claim never allocates
   claim every id: TaskId { @nap(id) == (old self).nap(id) }
   claim every slot: u32 { @is_runnable(slot) == (old self).is_runnable(slot) }
@@ -344,6 +351,7 @@ pub simd fn RunQueue.pick(edit self) -> Turn? {
 // Reports that time has passed. All of it is charged to the running task, even past the end of its
 // turn. If no task is running, it's idle time.
 pub fn RunQueue.advance(edit self, length: Nanos) fails QueueError {
+  claim terminates
   claim never allocates
   claim every id: TaskId { @nap(id) == (old self).nap(id) }
   claim fails == (old @elapsed + length > Int.max_value())
