@@ -7,11 +7,13 @@
 //
 // The trees share their nodes, which are set aside as slots are added, so nothing else allocates.
 
+must only panic explicitly
+
 part proofs/nodes, proofs/shape, proofs/searches, proofs/edits, proofs/filing, proofs/removal
 
 import masks
 import cpu/simd512
-import ./bits { for_each_bit, pop_bit }
+import ./bits { for_each_bit, pop_bit, with_bit }
 import ./ranks {
   Key, Rank, Summary, deadline_rank, empty_summary, key_of, last_rank, no_key, first_rank,
   ordinal_of, deadline_ordinal, task_in, rounded_time,
@@ -22,6 +24,7 @@ import ./units { VirtualTime, far_future }
 pub type Order = by_start | by_deadline
 
 inline fn Order.rank(self, tasks: [Task], slot: u32) -> Rank {
+  proved require slot < tasks.size
   claim slot < tasks.size and result.slot == slot and result.time == @time(tasks, slot)
 
   task = tasks[slot]
@@ -96,7 +99,11 @@ pub spec fn Forest.holds(self, order: Order, slot: u32) -> Bool {
 pub spec fn Forest.is_sound(self) -> Bool {
   opaque
 
-  @has_sound_nodes() and @has_sound_inboxes()
+  @has_sound_nodes()
+    and @has_sound_inboxes()
+    and @has_room()
+    and @trees[0].inbox.size < full_inbox
+    and @trees[1].inbox.size < full_inbox
 }
 
 // None of these tasks has changed since it went in.
@@ -137,20 +144,24 @@ pub fn Forest.new() -> Forest {
 
 // Makes room for this many tasks in all.
 pub fn Forest.reserve(edit self, count: Size) {
-  proved require @is_sound()
+  proved require @is_sound() and count <= 1 << 32
   claim @is_sound(), identical(@entries(), (old self).entries())
 
   // So few tasks fit in the roots.
   if count < full_leaf { return }
 
   // There's one more node for each root, and one that's borrowed to even out two others.
-  for _ in @leaves.size..count / min_leaf + 3 {
+  while @leaves.size < count / min_leaf + 3 {
+    decreases count / min_leaf + 3 - @leaves.size
     invariant @is_sound() and identical(@ledger, old @ledger)
 
     @add_unused_leaf()
   }
 
-  for _ in @branches.size..@leaves.size / (min_branch - 1) + 3 {
+  branch_count = @leaves.size / (min_branch - 1) + 3
+  prove @leaves.size <= no_link
+  while @branches.size < branch_count {
+    decreases branch_count - @branches.size
     invariant @is_sound() and identical(@ledger, old @ledger)
 
     @add_unused_branch()
@@ -218,6 +229,7 @@ pub fn Forest.summary(self, order: Order, tasks: [Task]) -> Summary {
 }
 
 pub inline fn Forest.insert(edit self, order: Order, tasks: [Task], slot: u32) {
+  proved require slot < tasks.size
   proved require @is_sound() and are_current(@entries(), tasks)
   proved require not @entries().has(slot) and task_in(tasks, slot).due() < far_future
   claim @is_sound(), are_current(@entries(), tasks)
@@ -256,11 +268,11 @@ pub inline fn Forest.insert(edit self, order: Order, tasks: [Task], slot: u32) {
 }
 
 simd fn Forest.file_inbox(edit self, order: Order, tasks: [Task]) {
-  proved require @is_sound() and are_current(@entries(), tasks)
+  proved require @has_sound_nodes() and @has_sound_inboxes() and @has_room()
+  proved require @tree(order.other()).inbox.size < full_inbox and are_current(@entries(), tasks)
   claim @is_sound(), identical(@entries(), (old self).entries()), @tree(order).inbox.size == 0
 
   simd512.enable()
-  proof unfold @is_sound()
   proof @inbox_has_its_tasks(order)
   inbox = replace(edit @trees[Int(order)].inbox, Inbox {})
   @ledger = proof_only(Ledger { ..@ledger, filing: order })
@@ -306,8 +318,10 @@ inline fn Forest.file_all(
   keys: [Key],
   summaries: [Summary],
 ) {
+  proved require @has_room()
   proved require @can_file(order, tasks) and are_arrivals(keys, summaries, order, @entries())
   proved require every task in summaries { not @ledger.filed.has(task.slot) }
+  claim @has_room()
   claim @is_filing(old self, order), every task in summaries { @ledger.filed.has(task.slot) }
 
   links = @find_leaves(order, tasks, keys, summaries)
@@ -317,18 +331,25 @@ inline fn Forest.file_all(
   for i, task in summaries {
     invariant @is_filing(old self, order)
     invariant every k in i..summaries.size { @has_reached(summaries[k].slot, leaf_at(links[k])) }
-    invariant every k in i..64 { not has_bit(left_out, k) }
+    invariant every k in i..64 { not has_bit(left_out, k) and not has_bit(fillers, k) }
+    invariant @are_fillers(fillers, summaries)
+    invariant every k in 0..i { @spans.has(leaf_at(links[k])) }
     invariant every k in 0..summaries.size {
       @ledger.filed.has(summaries[k].slot) == (k < i and not has_bit(left_out, k))
     }
 
     leaf = leaf_at(links[i])
+    prove @spans.has(leaf) and @ledger.is_in(@span(leaf), task.slot) by {
+      unfold @has_reached(task.slot, leaf)
+    }
+
+    proof @node_is_ordered(leaf)
     if @is_full(leaf) {
-      proof set_bit_if(left_out, i, true)
-      left_out |= u64(1) << i
+      left_out = with_bit(left_out, i)
     } else {
       @file_in(leaf, task)
-      fillers |= u64(@is_full(leaf)) << i
+      proof @node_is_ordered(leaf)
+      if @is_full(leaf) { fillers = with_bit(fillers, i) }
     }
   }
 
@@ -339,6 +360,8 @@ inline fn Forest.file_all(
   spec ledger = @ledger
   while fillers != 0 {
     invariant @has_sound_nodes() and @has_same_inboxes(old self) and identical(@ledger, ledger)
+    invariant @are_fillers(fillers, summaries),
+      every k in summaries.size..64 { not has_bit(fillers, k) }
     decreases fillers
 
     i = pop_bit(edit fillers)
@@ -351,6 +374,7 @@ inline fn Forest.file_all(
       @ledger.filed.has(summaries[k].slot) != has_bit(left_out, k)
     }
 
+    invariant @has_room(), every k in summaries.size..64 { not has_bit(left_out, k) }
     decreases left_out
 
     i = pop_bit(edit left_out)
@@ -367,6 +391,7 @@ inline fn Forest.find_leaves(
   summaries: [Summary],
 ) -> [Link; full_inbox] {
   proved require @can_file(order, tasks) and are_arrivals(keys, summaries, order, @entries())
+  claim @has_same_sizes(old self)
   claim @has_sound_nodes(), identical(@ledger, old @ledger), identical(@trees, old @trees)
   claim every k in 0..summaries.size { @has_reached(summaries[k].slot, leaf_at(result[k])) }
 
@@ -377,6 +402,7 @@ inline fn Forest.find_leaves(
 
   var links = [root.link; full_inbox], height = root.height
   while height > 0 {
+    invariant @has_same_sizes(old self)
     invariant @has_sound_nodes()
       and identical(@ledger, old @ledger)
       and identical(@trees, old @trees)
@@ -385,6 +411,7 @@ inline fn Forest.find_leaves(
     }
 
     for i, task in summaries {
+      invariant @has_same_sizes(old self)
       invariant @has_sound_nodes()
         and identical(@ledger, old @ledger)
         and identical(@trees, old @trees)
@@ -407,8 +434,10 @@ inline fn Forest.find_leaves(
 }
 
 inline fn Forest.file_alone(edit self, order: Order, tasks: [Task], key: Key, task: Summary) {
+  proved require @has_room()
   proved require @can_file(order, tasks) and is_arrival(key, task, order, @entries())
   proved require not @ledger.filed.has(task.slot)
+  claim @has_room()
   claim @has_sound_nodes(),
     @has_same_inboxes(old self),
     identical(@ledger, (old @ledger).with_filed(task.slot))
@@ -419,7 +448,7 @@ inline fn Forest.file_alone(edit self, order: Order, tasks: [Task], key: Key, ta
     invariant @has_sound_nodes()
       and identical(@ledger, old @ledger)
       and identical(@trees, old @trees)
-    invariant @has_reached(task.slot, node)
+    invariant @has_reached(task.slot, node), @has_room()
 
     node = Node { link: @pass_through(node, order, tasks, key, task), height: node.height - 1 }
   }
@@ -429,8 +458,11 @@ inline fn Forest.file_alone(edit self, order: Order, tasks: [Task], key: Key, ta
 }
 
 inline fn Forest.file_in(edit self, leaf: Node, task: Summary) {
+  proved require @is_roomy(leaf)
   proved require @has_sound_nodes() and @has_reached(task.slot, leaf) and leaf.height == 0
   proved require describes(task, @entries()) and not @ledger.filed.has(task.slot)
+  claim identical(@spans, old @spans),
+    every node: Node { node == leaf or @is_roomy(node) == (old self).is_roomy(node) }
   claim @has_sound_nodes(),
     identical(@trees, old @trees),
     identical(@ledger, (old @ledger).with_filed(task.slot))
@@ -467,6 +499,7 @@ inline fn Forest.pass_through(
 ) -> Link {
   proved require @can_file(order, tasks) and is_arrival(key, task, order, @entries())
   proved require @has_reached(task.slot, parent) and parent.height > 0
+  claim @has_same_sizes(old self)
   claim @has_sound_nodes(), identical(@ledger, old @ledger), identical(@trees, old @trees)
   claim @has_reached(task.slot, Node { link: result, height: parent.height - 1 }),
     @keeps_paths(old self)
@@ -491,6 +524,7 @@ inline fn Forest.count_in(edit self, parent: Node, task: Summary) {
   proved require @has_sound_nodes() and @spans.has(parent) and parent.height > 0
   proved require describes(task, @entries()) and @ledger.can_be_first(task.slot)
   proved require @ledger.is_in(@span(parent), task.slot)
+  claim @has_same_sizes(old self)
   claim @has_sound_nodes(), @has_same_books(old self), identical(@trees, old @trees)
   claim @ledger.is_counted(@branch(parent).head.summary, task.slot), @keeps_paths(old self)
 
@@ -503,6 +537,7 @@ inline fn Forest.count_in(edit self, parent: Node, task: Summary) {
 }
 
 inline fn Leaf.add(edit self, task: Summary) {
+  proved require @head.size < full_leaf
   claim @members() == (old self).members() + [task.slot], @head.size <= full_leaf
   claim @head == Head { ..old @head, size: old @head.size + 1, summary: @head.summary }
 
@@ -513,9 +548,11 @@ inline fn Leaf.add(edit self, task: Summary) {
 
 // Returns whether the task was in this tree.
 pub simd fn Forest.remove(edit self, order: Order, tasks: [Task], slot: u32) -> Bool {
+  proved require slot < tasks.size
   proved require @is_sound()
     and are_current(@entries(), tasks)
     and task_in(tasks, slot).due() < far_future
+  claim if (old self).is_empty(:by_deadline) { @is_empty(:by_deadline) }
   claim @is_sound(), result == (old self).holds(order, slot)
   claim identical(
     @entries(),
@@ -550,6 +587,14 @@ inline fn Forest.remove_from_inbox(edit self, order: Order, at: Size) {
   spec members = (old self).tree(order).inbox.members()
 
   proved require @has_sound_nodes() and @has_sound_inboxes() and at < members.size
+  claim every i in 0..2 {
+    @trees[i].inbox.size <= (old @trees)[i].inbox.size and @trees[i].floor == (old @trees)[i].floor
+  }
+
+  claim every other: Node {
+    if (old self).is_roomy(other) { @is_roomy(other) }
+  }
+
   claim @is_sound_below(any_height), @is_filled_except(@root(order)), @has_sound_inboxes()
   claim identical(@ledger, (old @ledger).without(members[at]))
 
@@ -641,6 +686,10 @@ pub inline fn Forest.take_first(edit self, order: Order, tasks: [Task]) -> Batch
 // The root has to be a leaf.
 inline fn Forest.empty_root(edit self, order: Order) -> Batch {
   proved require @has_sound_nodes() and @root(order).height == 0
+  claim every other: Node {
+    if (old self).is_roomy(other) { @is_roomy(other) }
+  }
+
   claim @is_sound_below(any_height), @is_filled_except(@root(order)), identical(@trees, old @trees)
   claim @ledger.has_given(old @ledger, result, order), result.limit == last_rank
 
@@ -802,7 +851,10 @@ fn Forest.earliest_start_below(self, node: Node, tasks: [Task], rank: Rank) -> V
 
 inline fn Forest.summary_of(self, node: Node) -> Summary {
   decreases (node.height, 1)
-  proved require @is_in_order() and @is_summarized_below(node.height + 1) and @spans.has(node)
+  proved require @is_pooled()
+    and @is_in_order()
+    and @is_summarized_below(node.height + 1)
+    and @spans.has(node)
 
   claim @ledger.is_summary(result, @span(node))
   claim terminates
@@ -817,7 +869,7 @@ inline fn Forest.summary_of(self, node: Node) -> Summary {
 
 fn Forest.summarize_children(self, parent: Node) -> Summary {
   decreases (parent.height, 0)
-  proved require @is_in_order() and @is_summarized_below(parent.height)
+  proved require @is_pooled() and @is_in_order() and @is_summarized_below(parent.height)
   proved require @spans.has(parent) and parent.height > 0
   claim @ledger.is_summary(result, @span(parent))
   claim terminates
@@ -838,6 +890,7 @@ fn Forest.summarize_children(self, parent: Node) -> Summary {
 }
 
 fn summarize_slots(slots: [u32], tasks: [Task]) -> Summary {
+  proved require every slot in slots { slot < tasks.size }
   claim every slot in slots { result.covers(task_in(tasks, slot), slot) }
   claim result.first_deadline() == last_rank
     or (slots.has(result.slot) and result.deadline == task_in(tasks, result.slot).due())
@@ -855,6 +908,7 @@ fn summarize_slots(slots: [u32], tasks: [Task]) -> Summary {
 }
 
 fn first_eligible_of(slots: [u32], tasks: [Task], clock: VirtualTime) -> Rank {
+  proved require every slot in slots { slot < tasks.size }
   claim every slot in slots {
     if task_in(tasks, slot).start() <= clock { result.ordinal() <= deadline_ordinal(tasks, slot) }
   }
@@ -871,6 +925,7 @@ fn first_eligible_of(slots: [u32], tasks: [Task], clock: VirtualTime) -> Rank {
 }
 
 fn earliest_start_of(slots: [u32], tasks: [Task], rank: Rank) -> VirtualTime {
+  proved require every slot in slots { slot < tasks.size }
   claim every slot in slots {
     if rank.has_rival(tasks, slot) { result <= task_in(tasks, slot).start() }
   }
@@ -891,6 +946,7 @@ fn Forest.update_summary(edit self, node: Node, tasks: [Task]) {
   proved require @is_sound_below(node.height)
     and @spans.has(node)
     and are_current(@entries(), tasks)
+  claim @has_same_sizes(old self)
   claim @is_pooled(),
     @is_rooted(),
     @is_in_order(),
@@ -913,7 +969,7 @@ fn Forest.update_summary(edit self, node: Node, tasks: [Task]) {
   }
 
   prove @ledger.is_summary(summary, @span(node))
-  edit head = @head(node)
+  edit head = if node.height == 0 { @leaves[node.link].head } else { @branches[node.link].head }
   head.summary = summary
   head.is_stale = false
   proof @summarizing_is_sound(old self, node)
@@ -921,7 +977,7 @@ fn Forest.update_summary(edit self, node: Node, tasks: [Task]) {
 
 // Finds the child whose range has this rank.
 inline fn Forest.position_for(self, parent: Node, rank: Rank) -> Size {
-  proved require @is_in_order() and @spans.has(parent) and parent.height > 0
+  proved require @is_pooled() and @is_in_order() and @spans.has(parent) and parent.height > 0
   proved require @span(parent).has(rank.ordinal())
   claim result < @size(parent) and @span(@child_at(parent, result)).has(rank.ordinal())
 
@@ -955,7 +1011,7 @@ inline fn Branch.position_for(self, key: Key) -> Size {
 }
 
 fn Forest.position_among_ties(self, parent: Node, rank: Rank, last: Size) -> Size {
-  proved require @is_in_order() and @spans.has(parent) and parent.height > 0
+  proved require @is_pooled() and @is_in_order() and @spans.has(parent) and parent.height > 0
   proved require @span(parent).has(rank.ordinal())
   proved require last < @size(parent)
     and rank.ordinal() < @span(@child_at(parent, last)).high.ordinal()
@@ -986,11 +1042,24 @@ fn Forest.position_among_ties(self, parent: Node, rank: Rank, last: Size) -> Siz
 
 // Splits the full leaf that has this rank, and each node above it that fills up.
 simd fn Forest.split_path(edit self, order: Order, tasks: [Task], rank: Rank) {
+  proved require every node: Node { node.height == 0 or @is_roomy(node) }
   proved require @has_sound_nodes() and are_current(@entries(), tasks) and rank.time < far_future
+  claim every node: Node { @was_split_for(old self, node, order, rank) }
   claim @has_sound_nodes(), identical(@ledger, old @ledger), @has_same_inboxes(old self)
 
   root = @trees[Int(order)].root
+  prove @spans.get(root) == order.whole_span()
+  prove every node: Node {
+    if @is_in_tree(node, order) and node.height == root.height and @span(node).has(rank.ordinal()) {
+      node == root
+    }
+  } by {
+    @overlap_is_one_node(node, root)
+  }
+
   if root.height > 0 { @split_below(root, order, tasks, rank) }
+  prove every node: Node { node == root or @was_split_for(old self, node, order, rank) }
+  proof @node_is_ordered(root)
   if not @is_full(root) { return }
 
   above = @add_root(order, tasks)
@@ -1004,6 +1073,10 @@ simd fn Forest.split_path(edit self, order: Order, tasks: [Task], rank: Rank) {
 inline fn Forest.add_root(edit self, order: Order, tasks: [Task]) -> Node {
   proved require @has_sound_nodes() and are_current(@entries(), tasks)
   proved require @size(@root(order)) >= @root(order).least_size()
+  claim every node: Node {
+    @is_roomy(node) or (not (old self).is_roomy(node) and @span(node) == (old self).span(node))
+  }
+
   claim @is_sound_below(any_height), @is_filled_except(result)
   claim identical(@ledger, old @ledger), @has_same_inboxes(old self)
   claim result == @root(order), result.height > 0, @size(result) == 1
@@ -1011,7 +1084,8 @@ inline fn Forest.add_root(edit self, order: Order, tasks: [Task]) -> Node {
   claim @size(@child_at(result, 0)) == (old self).size((old self).root(order))
 
   root = @trees[Int(order)].root
-  above = @claim_node(root.height + 1, proof_only(order.whole_span()))
+  height = root.height.checked_add(1) else out_of_nodes()
+  above = @claim_node(height, proof_only(order.whole_span()))
   @add_child(above, 0, root)
   @trees[Int(order)].root = above
   proof @new_root_is_sound(old self, order)
@@ -1021,10 +1095,15 @@ inline fn Forest.add_root(edit self, order: Order, tasks: [Task]) -> Node {
 
 simd fn Forest.split_below(edit self, parent: Node, order: Order, tasks: [Task], rank: Rank) {
   decreases parent.height
+  proved require every node: Node { node.height == 0 or @is_roomy(node) }
   proved require @has_sound_nodes() and are_current(@entries(), tasks)
   proved require @is_in_tree(parent, order)
     and parent.height > 0
     and @span(parent).has(rank.ordinal())
+  claim every node: Node {
+    node == parent or @was_split_for(old self, node, order, rank)
+  }
+
   claim @has_sound_nodes(), identical(@ledger, old @ledger), @differs_within(old self, parent)
   claim terminates
 
@@ -1032,10 +1111,21 @@ simd fn Forest.split_below(edit self, parent: Node, order: Order, tasks: [Task],
   at = @position_for(parent, rank)
   child = @child(parent, at)
   proof @child_has_its_part(parent, at)
+  prove every node: Node {
+    if @is_in_tree(node, order)
+        and node.height == child.height
+        and @span(node).has(rank.ordinal()) {
+      node == child
+    }
+  } by {
+    @overlap_is_one_node(node, child)
+  }
 
   // allow(deep-input): There's one call for each level.
   if child.height > 0 { @split_below(child, order, tasks, rank) }
   prove @differs_within(old self, parent), @child_at(parent, at) == child
+  prove every node: Node { node == child or @was_split_for(old self, node, order, rank) }
+  proof @node_is_ordered(child)
   if not @is_full(child) { return }
 
   spec before = self
@@ -1045,9 +1135,25 @@ simd fn Forest.split_below(edit self, parent: Node, order: Order, tasks: [Task],
 }
 
 simd fn Forest.split_child(edit self, parent: Node, at: Size, order: Order, tasks: [Task]) {
+  proved require @is_roomy(parent)
   proved require @is_sound_below(parent.height) and are_current(@entries(), tasks)
   proved require @is_in_tree(parent, order) and parent.height > 0 and at < @size(parent)
   proved require @size(@child_at(parent, at)) >= 2 * @child_at(parent, at).least_size()
+  claim every node: Node {
+    node == parent
+      or @is_roomy(node)
+      or (node != (old self).child_at(parent, at)
+        and not (old self).is_roomy(node)
+        and @span(node) == (old self).span(node))
+  }
+
+  claim @is_half_empty(@child_at(parent, at)), @is_half_empty(@child_at(parent, at + 1))
+  claim every node: Node {
+    if (old @spans).has(node) and node != parent and node != (old self).child_at(parent, at) {
+      @size(node) == (old self).size(node)
+    }
+  }
+
   claim @is_rearranged(old self, parent), @size(parent) == (old self).size(parent) + 1
   claim every node: Node {
     if (old self).is_filled(node) { @is_filled(node) }
@@ -1067,7 +1173,8 @@ simd fn Forest.split_child(edit self, parent: Node, at: Size, order: Order, task
   prove identical(@branch(parent), (old self).branch(parent))
   @add_child(parent, at + 1, second)
   proof @splitting_is_sound(old self, midway, parent, at, second)
-  prove @is_filled(first), @is_filled(second)
+  prove @is_filled(first), @is_filled(second), @is_half_empty(first), @is_half_empty(second)
+  prove @child_at(parent, at) == first, @child_at(parent, at + 1) == second
   @update_summary(first, tasks)
   @update_summary(second, tasks)
 }
@@ -1076,6 +1183,7 @@ simd fn Forest.split_child(edit self, parent: Node, at: Size, order: Order, task
 inline fn Forest.split_leaf(edit self, first: Node, order: Order, tasks: [Task]) -> Node {
   proved require @is_pooled() and @is_in_order() and are_current(@entries(), tasks)
   proved require @is_in_tree(first, order) and first.height == 0 and @size(first) >= 2 * min_leaf
+  claim @is_half_empty(first), @is_half_empty(result)
   claim @has_split(old self, first, result), @is_pooled(), @is_filled(first), @is_filled(result)
 
   spec span = @span(first)
@@ -1103,6 +1211,7 @@ inline fn Forest.split_leaf(edit self, first: Node, order: Order, tasks: [Task])
 inline fn Forest.split_branch(edit self, first: Node) -> Node {
   proved require @is_pooled() and @is_in_order()
   proved require @spans.has(first) and first.height > 0 and @size(first) >= 2 * min_branch
+  claim @is_half_empty(first), @is_half_empty(result)
   claim @has_split(old self, first, result), @is_pooled(), @is_filled(first), @is_filled(result)
 
   spec (span, whole) = (@span(first), @branch(first))
@@ -1137,6 +1246,7 @@ inline fn Forest.split_branch(edit self, first: Node) -> Node {
 
 // Moves the later half of the tasks to an empty leaf.
 inline fn Leaf.split(edit self, edit right: Leaf, order: Order, tasks: [Task]) {
+  proved require 0 < @head.size <= full_leaf and every slot in @members() { slot < tasks.size }
   proved require has_no_repeats(@members())
   claim is_permutation(@members() + right.members(), (old self).members())
   claim @head == Head { ..old @head, size: old @head.size / 2 }
@@ -1165,6 +1275,7 @@ inline fn Leaf.split(edit self, edit right: Leaf, order: Order, tasks: [Task]) {
 
 // Finds where each task would be if they were sorted.
 inline fn places_of(slots: [u32], order: Order, tasks: [Task]) -> [Int; full_leaf] {
+  proved require every slot in slots { slot < tasks.size }
   proved require slots.size <= full_leaf and has_no_repeats(slots)
   claim are_places(result[..slots.size], slots, order, tasks)
 
@@ -1227,6 +1338,7 @@ inline fn has_every_place(places: [Int; full_leaf], size: Size) -> Bool {
 
 // Counts the tasks that rank before each one, even if their keys are equal.
 simd fn exact_places(slots: [u32], order: Order, tasks: [Task]) -> [Int; full_leaf] {
+  proved require every slot in slots { slot < tasks.size }
   proved require slots.size <= full_leaf and has_no_repeats(slots)
   claim are_places(result[..slots.size], slots, order, tasks)
 
@@ -1266,6 +1378,8 @@ simd fn exact_places(slots: [u32], order: Order, tasks: [Task]) -> [Int; full_le
 
 // Moves the children from position `from` on to the end of another branch.
 fn Branch.move_to(edit self, edit other: Branch, from: Size) {
+  proved require from <= @head.size <= full_branch
+    and other.head.size + @head.size - from <= full_branch
   proved require other.has_size(other.head.size)
   claim @has_size(from),
     @has_run(0, from, old self, 0),
@@ -1291,9 +1405,11 @@ simd fn Forest.remove_below(
   rank: Rank,
 ) -> Bool {
   decreases node.height
+  proved require @has_room()
   proved require @has_sound_nodes() and @ledger.filing is none and are_current(@entries(), tasks)
   proved require @is_in_tree(node, order) and @span(node).has(rank.ordinal())
   proved require rank.time == order.time(tasks, rank.slot)
+  claim @has_room()
   claim result == ((old self).holds(order, rank.slot) and (old @ledger).filed.has(rank.slot))
   claim if result { @has_removed(old self, node, rank.slot) } else { identical(self, old self) }
   claim if (old self).head_of(node).is_stale { @head_of(node).is_stale }
@@ -1333,6 +1449,10 @@ inline fn Forest.remove_from_leaf(edit self, node: Node, tasks: [Task], slot: u3
     and are_current(@entries(), tasks)
     and @spans.has(node)
     and node.height == 0
+  claim every other: Node {
+    if (old self).is_roomy(other) { @is_roomy(other) }
+  }
+
   claim result == (old @ledger).is_filed_in((old self).span(node), slot)
   claim if result { @has_removed(old self, node, slot) } else { identical(self, old self) }
 
@@ -1373,10 +1493,12 @@ inline fn Forest.remove_from_leaf(edit self, node: Node, tasks: [Task], slot: u3
 
 fn Forest.detach_first_leaf(edit self, parent: Node, order: Order, tasks: [Task]) -> Batch {
   decreases parent.height
+  proved require @has_room()
   proved require @has_sound_nodes() and are_current(@entries(), tasks) and @is_stale_above(parent)
   proved require @is_in_tree(parent, order)
     and parent.height > 0
     and @span(parent).low == first_rank
+  claim @has_room()
   claim @has_detached(old self, parent, result, order)
   claim terminates
 
@@ -1398,6 +1520,9 @@ fn Forest.detach_first_leaf(edit self, parent: Node, order: Order, tasks: [Task]
   }
 
   if child.height == 0 {
+    prove @is_filled(parent)
+    proof @child_has_its_part(parent, 1)
+    proof @node_is_ordered(@child_at(parent, 1))
     for slot in @slots(@child(parent, 1)) { tasks.prefetch(slot) }
     return @detach_first_child(parent)
   }
@@ -1415,6 +1540,10 @@ fn Forest.detach_first_leaf(edit self, parent: Node, order: Order, tasks: [Task]
 inline fn Forest.detach_first_child(edit self, parent: Node) -> Batch {
   proved require @has_sound_nodes() and @spans.has(parent) and parent.height == 1
   proved require @span(parent).low == first_rank and @is_stale_above(@child_at(parent, 0))
+  claim every other: Node {
+    if (old self).is_roomy(other) { @is_roomy(other) }
+  }
+
   claim @has_detached(old self, parent, result, (old self).span(parent).order)
 
   (first, second) = (@child(parent, 0), @child(parent, 1))
@@ -1443,9 +1572,11 @@ inline fn Forest.detach_first_child(edit self, parent: Node) -> Batch {
 
 // Merges a child that's too small with a neighbor, or with half of one if they wouldn't fit.
 fn Forest.refill_child(edit self, parent: Node, at: Size, order: Order, tasks: [Task]) {
+  proved require @has_room()
   proved require @is_sound_below(parent.height) and are_current(@entries(), tasks)
   proved require @is_in_tree(parent, order) and parent.height > 0 and at < @size(parent)
   proved require @is_filled_except(@child_at(parent, at))
+  claim @has_room()
   claim @is_rearranged(old self, parent), @is_filled_except(parent)
 
   proof unfold @is_filled_except(@child_at(parent, at))
@@ -1466,10 +1597,17 @@ fn Forest.refill_child(edit self, parent: Node, at: Size, order: Order, tasks: [
 
 // Merges the children at `at` and `at + 1`.
 fn Forest.merge_children(edit self, parent: Node, at: Size, tasks: [Task]) {
+  proved require @size(@child_at(parent, at)) + @size(@child_at(parent, at + 1))
+    < @child_at(parent, at).full_size()
   proved require @is_sound_below(parent.height) and are_current(@entries(), tasks)
   proved require @spans.has(parent) and parent.height > 0 and at + 1 < @size(parent)
   proved require @is_filled_except(@child_at(parent, at))
     or @is_filled_except(@child_at(parent, at + 1))
+  claim @is_roomy(parent),
+    every node: Node {
+      if (old self).is_roomy(node) { @is_roomy(node) }
+    }
+
   claim @is_rearranged(old self, parent), @is_filled_except(parent)
 
   proof @child_has_its_part(parent, at)
@@ -1491,6 +1629,7 @@ fn Forest.merge_children(edit self, parent: Node, at: Size, tasks: [Task]) {
 }
 
 inline fn Forest.merge_nodes(edit self, first: Node, second: Node) {
+  proved require @size(first) + @size(second) < first.full_size()
   proved require @is_pooled()
     and @is_in_order()
     and @spans.has(first)
@@ -1549,6 +1688,7 @@ inline fn Forest.merge_nodes(edit self, first: Node, second: Node) {
 }
 
 inline fn Leaf.append(edit self, other: Leaf) {
+  proved require @head.size + other.head.size <= full_leaf
   claim @members() == (old self).members() + other.members()
   claim @head.size == old @head.size + other.head.size,
     @head.size <= full_leaf,
@@ -1561,9 +1701,13 @@ inline fn Leaf.append(edit self, other: Leaf) {
 
 // Drops a root that has only one child, and notices when a tree has become empty.
 fn Forest.trim(edit self, order: Order) {
+  proved require @has_room()
+    and @trees[0].inbox.size < full_inbox
+    and @trees[1].inbox.size < full_inbox
   proved require @is_sound_below(any_height)
     and @is_filled_except(@root(order))
     and @has_sound_inboxes()
+  claim if (old self).is_empty(:by_deadline) { @is_empty(:by_deadline) }
   claim @is_sound(), identical(@ledger, old @ledger)
   claim @floor(order) == (old self).floor(order) or @floor(order) == last_rank
 
@@ -1594,6 +1738,7 @@ fn Forest.trim(edit self, order: Order) {
 }
 
 fn Forest.add_child(edit self, parent: Node, at: Size, child: Node) {
+  proved require at <= @size(parent) < full_branch and @spans.has(child)
   proved require @is_pooled() and @spans.has(parent) and parent.height > 0
   proved require @branch(parent).has_size(@size(parent))
   claim @is_pooled(), @differs_at(old self, parent), @has_same_books(old self)
@@ -1613,6 +1758,7 @@ fn Forest.add_child(edit self, parent: Node, at: Size, child: Node) {
 }
 
 fn Forest.remove_child(edit self, parent: Node, at: Size) {
+  proved require at < @size(parent)
   proved require @is_pooled() and @spans.has(parent) and parent.height > 0
   proved require @branch(parent).has_size(@size(parent))
   claim @is_pooled(), @differs_at(old self, parent), @has_same_books(old self)
@@ -1638,6 +1784,8 @@ fn Forest.claim_node(edit self, height: u32, _span: ProofOnly<Span>) -> Node {
   proof unfold are_leaves_pooled(@leaves, @unused_leaf, @unused_leaves, @spans)
   proof unfold are_branches_pooled(@branches, @unused_branch, @unused_branches, @spans)
   node = Node { link: if height == 0 { @unused_leaf } else { @unused_branch }, height }
+  if node.link == no_link { out_of_nodes() }
+
   if height == 0 {
     @unused_leaf = @leaves[node.link].slots[0]
     @leaves[node.link].head = Head {}
@@ -1651,6 +1799,9 @@ fn Forest.claim_node(edit self, height: u32, _span: ProofOnly<Span>) -> Node {
   @spans = proof_only(@spans.with_entry(node, _span))
   node
 }
+
+// That `reserve` sets aside enough is tested, and not proved.
+fn out_of_nodes() -> never { panic("enough nodes were reserved") }
 
 fn Forest.release(edit self, node: Node) {
   proved require @is_pooled() and @spans.has(node)
@@ -1714,10 +1865,12 @@ inline fn Forest.inbox(self, order: Order) -> [u32] {
 }
 
 fn Forest.is_full(self, node: Node) -> Bool {
+  proved require @is_stored(node)
+
   @head(node).size == if node.height == 0 { full_leaf } else { full_branch }
 }
 
-inline fn Forest.head(self, node: Node) -> edit Head {
+inline fn Forest.head(self, node: Node) -> read Head {
   if node.height == 0 { @leaves[node.link].head } else { @branches[node.link].head }
 }
 

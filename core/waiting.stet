@@ -97,7 +97,7 @@ pub fn Waiting.new() -> Waiting {
 
 // Makes room for this many tasks in all.
 pub fn Waiting.reserve(edit self, _tasks: [Task], count: Size) {
-  proved require @is_sound(_tasks)
+  proved require @is_sound(_tasks) and count <= 1 << 32
   claim @is_sound(_tasks), @has_same_tasks(old self)
 
   proof unfold @is_sound(_tasks)

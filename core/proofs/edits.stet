@@ -207,6 +207,7 @@ proof fn Forest.summarizing_is_sound(self, before: Forest, changed: Node) {
   }
 
   claim every node: Node { @is_filled(node) == before.is_filled(node) }
+  claim @has_same_sizes(before)
 
   before.node_is_stored(changed)
   @stays_pooled(before)
@@ -435,6 +436,12 @@ proof fn Forest.splitting_is_sound(
 
   claim @is_in_order(), @is_rooted(), @differs_within(before, parent)
   claim every node: Node {
+    if @spans.has(node) and node != first and node != second and node != parent {
+      @spans.get(node) == before.spans.get(node) and @size(node) == before.size(node)
+    }
+  }
+
+  claim every node: Node {
     if node != first and node != second and before.is_summarized(node) { @is_summarized(node) }
   }
 
@@ -501,6 +508,10 @@ proof fn Forest.merging_is_sound(self, before: Forest, midway: Forest, parent: N
   require @branch(parent).has_lost(before.branch(parent), at + 1)
 
   claim @is_in_order(), @is_rooted(), @differs_within(before, parent)
+  claim every node: Node {
+    if node != first and before.is_roomy(node) { @is_roomy(node) }
+  }
+
   claim every node: Node {
     if node != first and before.is_summarized(node) { @is_summarized(node) }
   }

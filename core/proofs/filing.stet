@@ -39,6 +39,16 @@ spec fn Forest.can_file(self, order: Order, tasks: [Task]) -> Bool {
   @has_sound_nodes() and @ledger.filing == order and are_current(@entries(), tasks)
 }
 
+// Each full node is a leaf, which one of these tasks filled.
+spec fn Forest.are_fillers(self, fillers: u64, summaries: [Summary]) -> Bool {
+  every node: Node {
+    @is_roomy(node)
+      or (node.height == 0 and any k in 0..summaries.size {
+        has_bit(fillers, k) and @ledger.is_in(@span(node), summaries[k].slot)
+      })
+  }
+}
+
 spec fn Forest.keeps_paths(self, before: Forest) -> Bool {
   every slot: u32 {
     every node: Node {
@@ -92,6 +102,7 @@ proof fn Forest.bookkeeping_is_sound(self, before: Forest) {
   }
 
   claim @is_sound_below(any_height), every node: Node { @is_filled(node) == before.is_filled(node) }
+  claim every node: Node { @is_roomy(node) == before.is_roomy(node) }
   claim if before.is_filled_except(none) { @is_filled_except(none) }
 
   prove are_apart(before.spans)
@@ -113,6 +124,7 @@ proof fn Forest.leaf_edit_is_sound(self, before: Forest, leaf: Node) {
   require identical(@leaves, before.leaves.with_item_at(leaf.link, @leaf(leaf)))
   require @ledger.differs_in(before.ledger, @span(leaf)), @is_ordered(leaf), @is_summarized(leaf)
   claim @is_sound_below(1), @is_filled_except(leaf), @differs_within(before, leaf)
+  claim every node: Node { node == leaf or @is_roomy(node) == before.is_roomy(node) }
 
   before.node_is_stored(leaf)
   @stays_pooled(before)
@@ -200,6 +212,7 @@ proof fn Forest.reserving_is_sound(self, before: Forest) {
   prove every node: Node { @is_summarized(node) } by { before.node_is_summarized(node, any_height) }
   prove every node: Node { @is_filled(node) } by { prove before.is_filled(node) }
   prove @has_sound_nodes()
+  prove every node: Node { @is_roomy(node) } by { prove before.is_roomy(node) }
 }
 
 proof fn Forest.root_is_reached(self, order: Order, slot: u32, tasks: [Task]) {

@@ -169,10 +169,31 @@ spec fn Node.least_size(self) -> Int {
   if @height == 0 { min_leaf } else { min_branch }
 }
 
+spec fn Node.full_size(self) -> Int {
+  if @height == 0 { full_leaf } else { full_branch }
+}
+
+spec fn Forest.is_roomy(self, node: Node) -> Bool {
+  not @spans.has(node) or @size(node) < node.full_size()
+}
+
+spec fn Forest.is_half_empty(self, node: Node) -> Bool { 2 * @size(node) <= node.full_size() }
+
+spec fn Forest.has_room(self) -> Bool {
+  every node: Node { @is_roomy(node) }
+}
+
+spec fn Forest.is_stored(self, node: Node) -> Bool {
+  node.link < if node.height == 0 { @leaves.size } else { @branches.size }
+}
+
 // The lists of unused nodes are linked as they should be, and no node has two uses.
 spec fn Forest.is_pooled(self) -> Bool {
   are_leaves_pooled(@leaves, @unused_leaf, @unused_leaves, @spans)
     and are_branches_pooled(@branches, @unused_branch, @unused_branches, @spans)
+    and every node: Node {
+      if @spans.has(node) { @is_stored(node) }
+    }
 }
 
 spec fn are_leaves_pooled(leaves: [Leaf], first: Link, unused: [Link], spans: Spans) -> Bool {
@@ -322,4 +343,19 @@ spec fn Forest.differs_in_summary(self, before: Forest, node: Node) -> Bool {
       }))
       and identical(self, Forest { ..before, branches: @branches })
   }
+}
+
+spec fn Forest.has_same_sizes(self, before: Forest) -> Bool {
+  identical(@spans, before.spans) and every node: Node {
+    if @spans.has(node) { @size(node) == before.size(node) }
+  }
+}
+
+// If this node is full, it's a leaf that was full before, and doesn't have this rank.
+spec fn Forest.was_split_for(self, before: Forest, node: Node, order: Order, rank: Rank) -> Bool {
+  @is_roomy(node)
+    or (node.height == 0
+      and not before.is_roomy(node)
+      and @span(node) == before.span(node)
+      and not (@span(node).order == order and @span(node).has(rank.ordinal())))
 }
