@@ -5,8 +5,12 @@
 
 pub module
 
+// Every index and sum is proved safe, here and in core/.
+must only panic explicitly
+
+import ./core/forest { has_no_repeats }
 import ./core/naps { Instant, Nap }
-import ./core/ranks { deadline_rank, ordinal_of, task_in }
+import ./core/ranks { can_wait, deadline_rank, ordinal_of, task_in }
 import ./core/shares { CatchUp, VirtualClock, is_paced }
 import ./core/tasks { Task }
 import ./core/units { FineTime, floor_nanos, to_fine }
@@ -60,6 +64,8 @@ inline fn Shortest.remove(edit self, slice: Slice) { @is_exact &= slice != @slic
 pub type RunQueue {
   tasks: List<Task>,
   first_vacant: u32?,
+  // The slots that are linked from there, last first.
+  vacancies: ProofOnly<List<u32>> = proof_only([]),
   // Holds every runnable task except the runner.
   waiting: Waiting,
   runner: Runner?,
@@ -91,6 +97,16 @@ pub type RunQueue {
   claim every task in @tasks {
     task.is_sound_at(Instant { elapsed: @elapsed, quiet: @quiet, reading: @clock.reading })
   }
+
+  // Only vacant slots are linked together, each once.
+  claim @first_vacant == @vacancies.last(), has_no_repeats(@vacancies)
+  claim every at, slot in @vacancies {
+    slot < @tasks.size
+      and @tasks[slot].is_vacant()
+      and @tasks[slot].next_vacant() == @vacancies.get(at - 1)
+  }
+
+  claim @tasks.size <= max_slots, @quiet <= @elapsed, @clock.reading <= to_fine(@elapsed)
 
   // A call that's refused changes nothing.
   claim every pub method except [pick] {
@@ -157,9 +173,10 @@ pub fn RunQueue.add(
   slot = @first_vacant else { @add_slot() }
   spec before = @tasks
   edit task = @tasks[slot]
-  if not task.is_vacant() { panic("only vacant slots are linked together") }
-
+  prove task.is_vacant()
+  proof weight_is_within_total(before, slot)
   @first_vacant = task.next_vacant()
+  @vacancies = proof_only(@vacancies[..max(@vacancies.size - 1, 0)])
   task.slice = slice
   task.set_share(@clock.join(weight, 0))
   @shortest.add(slice)
@@ -191,6 +208,7 @@ pub fn RunQueue.remove(edit self, id: TaskId) -> Nanos fails QueueError {
   @charged_to_removed += charged
   task.vacate(@first_vacant)
   @first_vacant = id.slot
+  @vacancies = proof_only(@vacancies + [id.slot])
   proof @waiting.stays_sound(before, @tasks)
   charged
 }
@@ -202,13 +220,15 @@ pub fn RunQueue.sleep(edit self, id: TaskId) fails QueueError {
   claim fails == not (old self).has(id)
   claim every other: TaskId { other == id or @nap(other) == (old self).nap(other) }
   claim if succeeds and (old self).nap(id) is none {
-    @nap(id) is some(nap) and nap == Nap.new(nap.weight, (old self).exact_lag(id.slot), @now())
+    lag = (old self).owed(id.slot)
+    @nap(id) is some(nap) and lag.abs() <= 1 << 104 and nap == Nap.new(nap.weight, lag, @now())
   }
 
   slot = @slot_of(id)
   if @tasks[slot].is_asleep() { return }
 
   now = @now()
+  proof @task_is_in_range(slot)
   if @runner?.slot == slot { @runner = none } else { @waiting.remove(@tasks, slot) }
 
   edit task = @tasks[slot]
@@ -224,11 +244,13 @@ pub simd fn RunQueue.wake(edit self, id: TaskId) fails QueueError {
   claim terminates
   claim never allocates
   claim fails == not (old self).has(id)
+  claim if succeeds { @is_runnable(id.slot) }
   claim every other: TaskId { other == id or @nap(other) == (old self).nap(other) }
   claim if (old self).nap(id) is some(nap) { @has(id) and @owed(id.slot) == nap.owed_at(@now()) }
 
   slot = @slot_of(id)
   now = @now()
+  proof @task_is_in_range(slot)
   edit task = @tasks[slot]
   if not task.is_asleep() { return }
 
@@ -250,13 +272,19 @@ pub fn RunQueue.set_weight(edit self, id: TaskId, weight: Weight) fails QueueErr
   claim terminates
   claim never allocates
   claim fails == not (old self).has(id)
+  claim if succeeds {
+    @tasks[id.slot].weight == weight and @is_runnable(id.slot) == (old self).is_runnable(id.slot)
+  }
+
   claim every other: TaskId { other == id or @nap(other) == (old self).nap(other) }
   claim if (old self).nap(id) is some(nap) {
-    @nap(id) == Nap.new(weight, nap.lag_at(@now()), @now())
+    lag = nap.owed_at(@now())
+    lag.abs() <= 1 << 104 and @nap(id) == Nap.new(weight, lag, @now())
   }
 
   slot = @slot_of(id)
   now = @now()
+  proof @task_is_in_range(slot)
   is_waiting = @is_waiting(slot)
   if is_waiting { @waiting.remove(@tasks, slot) }
 
@@ -283,6 +311,7 @@ pub fn RunQueue.set_slice(edit self, id: TaskId, slice: Slice) fails QueueError 
   claim terminates
   claim never allocates
   claim fails == not (old self).has(id)
+  claim if succeeds { @tasks[id.slot].slice == slice }
   claim every other: TaskId { @nap(other) == (old self).nap(other) }
 
   slot = @slot_of(id)
@@ -385,6 +414,7 @@ pub fn RunQueue.advance(edit self, length: Nanos) fails QueueError {
   elapsed = @elapsed.checked_add(length) else fail QueueError.time_overflow
   spec before = @now()
   if @runner is some(runner) {
+    proof @task_is_in_range(runner.slot)
     if runner.is_spare {
       stretch = @stretch_for(runner.slot)
       @clock.catch_up(length, stretch)
@@ -427,7 +457,7 @@ pub fn RunQueue.running(self) -> TaskId? { @runner.map(runner => @id_of(runner.s
 // The time that a task is owed, rounded down. It's negative for a task that's ahead of its share.
 pub fn RunQueue.lag(self, id: TaskId) -> Int fails QueueError {
   claim fails == not @has(id)
-  claim if succeeds { result == @owed(id.slot) >> units.fraction_bits }
+  claim if succeeds { result == @rounded_lag(id) }
 
   floor_nanos(@exact_lag(@slot_of(id)))
 }
@@ -473,6 +503,8 @@ fn RunQueue.is_taken(self, slot: u32) -> Bool {
 }
 
 fn RunQueue.is_waiting(self, slot: u32) -> Bool {
+  proved require slot < @tasks.size
+
   @tasks[slot].is_runnable() and @runner?.slot != slot
 }
 
@@ -480,6 +512,7 @@ fn RunQueue.is_waiting(self, slot: u32) -> Bool {
 // hold up the short ones. It isn't cut below the shortest slice that any runnable task asks for,
 // since finer turns would cost switches that nobody wants.
 inline fn RunQueue.turn_length(self, choice: Choice) -> Nanos {
+  proved require @has_no_rival_yet(choice.slot, choice.is_spare) and choice.unrivaled_for > 0
   claim min(1, @tasks[choice.slot].remaining) <= result <= @tasks[choice.slot].remaining
 
   remaining = @tasks[choice.slot].remaining
@@ -491,6 +524,8 @@ inline fn RunQueue.turn_length(self, choice: Choice) -> Nanos {
 }
 
 fn RunQueue.unrivaled_time(self, slot: u32, is_spare: Bool) -> Nanos {
+  proved require @has_no_rival_yet(slot, is_spare)
+
   remaining = @tasks[slot].remaining
   if is_spare {
     return @clock.time_to_catch_up(@stretch_for(slot), remaining)
@@ -500,6 +535,7 @@ fn RunQueue.unrivaled_time(self, slot: u32, is_spare: Bool) -> Nanos {
 }
 
 fn RunQueue.stretch_for(self, runner: u32) -> CatchUp {
+  proved require runner < @tasks.size
   claim every slot: u32 {
     if @waiting.holds(slot) or slot == runner { task_in(@tasks, slot).weight <= result.heaviest }
   }
@@ -511,8 +547,10 @@ fn RunQueue.stretch_for(self, runner: u32) -> CatchUp {
 }
 
 fn RunQueue.exact_lag(self, slot: u32) -> FineTime {
+  proved require @is_taken(slot)
   claim result == @owed(slot)
 
+  proof @task_is_in_range(slot)
   task = @tasks[slot]
   if task.is_asleep() { task.nap().lag_at(@now()) } else { @clock.lag(task.share()) }
 }
@@ -522,6 +560,8 @@ fn RunQueue.now(self) -> Instant {
 }
 
 fn RunQueue.id_of(self, slot: u32) -> TaskId {
+  require slot < @tasks.size
+
   TaskId { slot, generation: @tasks[slot].generation }
 }
 
@@ -536,6 +576,11 @@ internal spec fn RunQueue.is_runnable(self, slot: u32) -> Bool {
 }
 
 internal spec fn RunQueue.owed(self, slot: u32) -> Int { task_in(@tasks, slot).owed_at(@now()) }
+
+// What `lag` returns.
+internal spec fn RunQueue.rounded_lag(self, id: TaskId) -> Int {
+  @owed(id.slot) >> units.fraction_bits
+}
 
 internal spec fn RunQueue.ceiling(self, slot: u32) -> Int {
   task_in(@tasks, slot).ceiling_at(@now())
@@ -554,13 +599,42 @@ internal spec fn RunQueue.may_precede(self, first: u32, second: u32) -> Bool {
     or (one.start() == other.start() and is_more_urgent)
 }
 
+// No task that could end this one's turn is eligible.
+spec fn RunQueue.has_no_rival_yet(self, chosen: u32, is_spare: Bool) -> Bool {
+  can_wait(@tasks, chosen)
+    and if is_spare {
+      @waiting.has_only_debtors(@tasks)
+    } else {
+      @waiting.is_first(@tasks, chosen, @clock.reading)
+    }
+}
+
 spec fn runnable_weight(task: Task) -> Int {
   if task.is_runnable() { task.weight } else { 0 }
 }
 
 proof fn weight_is_within_total(tasks: [Task], slot: u32) {
+  spec others = tasks.sum(task => runnable_weight(task)) - runnable_weight(tasks[slot])
+
   require slot < tasks.size
-  claim runnable_weight(tasks[slot]) <= tasks.sum(task => runnable_weight(task))
+
+  claim 0 <= others <= max_weight * (tasks.size - 1)
+
+  sum_without(tasks, slot, task => runnable_weight(task))
+  prove 0 <= tasks.without(slot).sum(task => runnable_weight(task)) <= max_weight * (tasks.size - 1)
+}
+
+proof fn RunQueue.task_is_in_range(self, slot: u32) {
+  spec task = @tasks[slot]
+
+  require slot < @tasks.size
+
+  claim task.is_sound_at(@now()), task.charged <= @elapsed, @owed(slot).abs() <= 1 << 104
+  claim 0 <= @clock.total_weight - runnable_weight(task) <= max_weight * (max_slots - 1)
+  claim if task.is_runnable() { -(1 << 105) < task.start() < 1 << 105 }
+
+  weight_is_within_total(@tasks, slot)
+  if task.is_runnable() { task.start_tells_debt(@now()) }
 }
 
 // The nap that a task is in.

@@ -6,12 +6,25 @@ import ./core/units { to_fine }
 pub type Change = sleep | wake | remove | set_weight(Weight) | set_slice(Slice)
 pub type Event = add(Weight, Slice) | change(TaskId, Change) | pick | advance(Nanos)
 
+// A task that's awake and not in debt never waits for a debtor, a sleeper or an idle processor.
+// This uses only what a caller can see.
+pub fn is_treated_fairly(edit queue: RunQueue, task: TaskId) -> Bool fails QueueError {
+  claim if (old queue).has(task) { succeeds and result }
+
+  if queue.is_asleep(task) or queue.lag(task) < 0 { return true }
+
+  prove queue.is_runnable(task.slot)
+  turn = queue.pick() else return false
+  not queue.is_asleep(turn.task) and queue.lag(turn.task) >= 0
+}
+
 // A sleep pays off no more debt than its own length, whatever the other tasks do meanwhile, and
 // however the sleeper's own weight and slice change.
 pub fn sleep_through(edit queue: RunQueue, sleeper: TaskId, events: [Event]) fails QueueError {
   claim fails == not (old queue).has(sleeper)
   claim if succeeds {
-    queue.lag(sleeper) <= (old queue).lag(sleeper) + (queue.elapsed - old queue.elapsed)
+    queue.rounded_lag(sleeper)
+      <= (old queue).rounded_lag(sleeper) + (queue.elapsed - old queue.elapsed)
   }
 
   if queue.is_asleep(sleeper) { return }
@@ -37,7 +50,8 @@ pub fn live_through(edit queue: RunQueue, debtor: TaskId, events: [Event]) fails
   claim fails == not (old queue).has(debtor)
   claim if succeeds {
     passed = queue.elapsed - old queue.elapsed
-    queue.lag(debtor) <= (old queue).lag(debtor) + passed + (passed + 999_999) / 1_000_000
+    queue.rounded_lag(debtor)
+      <= (old queue).rounded_lag(debtor) + passed + (passed + 999_999) / 1_000_000
   }
 
   queue.wake(debtor)

@@ -2,23 +2,11 @@
 
 import masks
 
-// Visits the positions from the lowest up.
-pub inline fn for_each_bit(set: u64, visit: fn(Int)) {
-  var left = set
-  while left != 0 {
-    invariant every k in 0..64 {
-      has_bit(left, k) == (has_bit(set, k) and k >= masks.first_set_bit(left))
-    }
-
-    decreases left
-
-    visit(masks.first_set_bit(left))
-    left = masks.clear_first_set_bit(left)
-  }
+pub spec fn is_subset(part: u64, set: u64) -> Bool {
+  every k in 0..64 { not has_bit(part, k) or has_bit(set, k) }
 }
 
-// Removes the lowest position, and returns it. A loop whose body has a `proved require` uses this,
-// since `for_each_bit` would have to meet that itself.
+// Removes the lowest position, and returns it.
 pub inline fn pop_bit(edit set: u64) -> masks.Lane64 {
   require set != 0
   claim has_bit(old set, result), set < old set
@@ -45,6 +33,7 @@ pub inline fn excluding(a: u64, b: u64) -> u64 {
 }
 
 pub inline fn with_bit(set: u64, at: masks.Lane64) -> u64 {
+  claim result.count_ones() <= set.count_ones() + 1 by { cases at }
   claim every k in 0..64 { has_bit(result, k) == (has_bit(set, k) or k == at) }
 
   set | (u64(1) << at)

@@ -7,16 +7,14 @@
 //
 // The trees share their nodes, which are set aside as slots are added, so nothing else allocates.
 
-must only panic explicitly
-
 part proofs/nodes, proofs/shape, proofs/searches, proofs/edits, proofs/filing, proofs/removal
 
 import masks
 import cpu/simd512
-import ./bits { for_each_bit, pop_bit, with_bit }
+import ./bits { is_subset, pop_bit, with_bit }
 import ./ranks {
   Key, Rank, Summary, deadline_rank, empty_summary, key_of, last_rank, no_key, first_rank,
-  ordinal_of, deadline_ordinal, task_in, rounded_time,
+  ordinal_of, can_wait, deadline_ordinal, task_in, rounded_time,
 }
 import ./tasks { Task }
 import ./units { VirtualTime, far_future }
@@ -24,7 +22,7 @@ import ./units { VirtualTime, far_future }
 pub type Order = by_start | by_deadline
 
 inline fn Order.rank(self, tasks: [Task], slot: u32) -> Rank {
-  proved require slot < tasks.size
+  proved require can_wait(tasks, slot)
   claim slot < tasks.size and result.slot == slot and result.time == @time(tasks, slot)
 
   task = tasks[slot]
@@ -110,7 +108,7 @@ pub spec fn Forest.is_sound(self) -> Bool {
 pub spec fn are_current(entries: Entries, tasks: [Task]) -> Bool {
   every slot: u32 {
     if entries.get(slot) is some(entry) {
-      slot < tasks.size and identical(entry.task, tasks[slot]) and entry.task.due() < far_future
+      can_wait(tasks, slot) and identical(entry.task, tasks[slot])
     }
   }
 }
@@ -118,7 +116,11 @@ pub spec fn are_current(entries: Entries, tasks: [Task]) -> Bool {
 // A leaf's tasks, which all rank before `limit`.
 pub type Batch { slots: [u32; full_leaf], size: u32 where it <= full_leaf, limit: Rank }
 
-pub inline fn Batch.members(self) -> [u32] { @slots[..@size] }
+pub inline fn Batch.members(self) -> [u32] {
+  claim result.size <= full_leaf
+
+  @slots[..@size]
+}
 
 // Ends a list of unused nodes.
 const no_link: Link = u32.max_value()
@@ -229,9 +231,9 @@ pub fn Forest.summary(self, order: Order, tasks: [Task]) -> Summary {
 }
 
 pub inline fn Forest.insert(edit self, order: Order, tasks: [Task], slot: u32) {
-  proved require slot < tasks.size
+  proved require can_wait(tasks, slot)
   proved require @is_sound() and are_current(@entries(), tasks)
-  proved require not @entries().has(slot) and task_in(tasks, slot).due() < far_future
+  proved require not @entries().has(slot)
   claim @is_sound(), are_current(@entries(), tasks)
   claim identical(
     @entries(),
@@ -353,9 +355,14 @@ inline fn Forest.file_all(
     }
   }
 
-  for_each_bit(fillers, i => {
+  var left = fillers
+  while left != 0 {
+    invariant is_subset(left, fillers)
+    decreases left
+
+    i = pop_bit(edit left)
     for slot in @leaves[links[i]].slots { tasks.prefetch(slot) }
-  })
+  }
 
   spec ledger = @ledger
   while fillers != 0 {
@@ -548,10 +555,9 @@ inline fn Leaf.add(edit self, task: Summary) {
 
 // Returns whether the task was in this tree.
 pub simd fn Forest.remove(edit self, order: Order, tasks: [Task], slot: u32) -> Bool {
-  proved require slot < tasks.size
-  proved require @is_sound()
-    and are_current(@entries(), tasks)
-    and task_in(tasks, slot).due() < far_future
+  proved require can_wait(tasks, slot)
+  proved require @is_sound() and are_current(@entries(), tasks)
+
   claim if (old self).is_empty(:by_deadline) { @is_empty(:by_deadline) }
   claim @is_sound(), result == (old self).holds(order, slot)
   claim identical(
@@ -890,7 +896,7 @@ fn Forest.summarize_children(self, parent: Node) -> Summary {
 }
 
 fn summarize_slots(slots: [u32], tasks: [Task]) -> Summary {
-  proved require every slot in slots { slot < tasks.size }
+  proved require every slot in slots { can_wait(tasks, slot) }
   claim every slot in slots { result.covers(task_in(tasks, slot), slot) }
   claim result.first_deadline() == last_rank
     or (slots.has(result.slot) and result.deadline == task_in(tasks, result.slot).due())
@@ -908,7 +914,7 @@ fn summarize_slots(slots: [u32], tasks: [Task]) -> Summary {
 }
 
 fn first_eligible_of(slots: [u32], tasks: [Task], clock: VirtualTime) -> Rank {
-  proved require every slot in slots { slot < tasks.size }
+  proved require every slot in slots { can_wait(tasks, slot) }
   claim every slot in slots {
     if task_in(tasks, slot).start() <= clock { result.ordinal() <= deadline_ordinal(tasks, slot) }
   }
@@ -925,7 +931,7 @@ fn first_eligible_of(slots: [u32], tasks: [Task], clock: VirtualTime) -> Rank {
 }
 
 fn earliest_start_of(slots: [u32], tasks: [Task], rank: Rank) -> VirtualTime {
-  proved require every slot in slots { slot < tasks.size }
+  proved require every slot in slots { can_wait(tasks, slot) }
   claim every slot in slots {
     if rank.has_rival(tasks, slot) { result <= task_in(tasks, slot).start() }
   }
@@ -1246,7 +1252,7 @@ inline fn Forest.split_branch(edit self, first: Node) -> Node {
 
 // Moves the later half of the tasks to an empty leaf.
 inline fn Leaf.split(edit self, edit right: Leaf, order: Order, tasks: [Task]) {
-  proved require 0 < @head.size <= full_leaf and every slot in @members() { slot < tasks.size }
+  proved require 0 < @head.size <= full_leaf and every slot in @members() { can_wait(tasks, slot) }
   proved require has_no_repeats(@members())
   claim is_permutation(@members() + right.members(), (old self).members())
   claim @head == Head { ..old @head, size: old @head.size / 2 }
@@ -1275,7 +1281,7 @@ inline fn Leaf.split(edit self, edit right: Leaf, order: Order, tasks: [Task]) {
 
 // Finds where each task would be if they were sorted.
 inline fn places_of(slots: [u32], order: Order, tasks: [Task]) -> [Int; full_leaf] {
-  proved require every slot in slots { slot < tasks.size }
+  proved require every slot in slots { can_wait(tasks, slot) }
   proved require slots.size <= full_leaf and has_no_repeats(slots)
   claim are_places(result[..slots.size], slots, order, tasks)
 
@@ -1338,7 +1344,7 @@ inline fn has_every_place(places: [Int; full_leaf], size: Size) -> Bool {
 
 // Counts the tasks that rank before each one, even if their keys are equal.
 simd fn exact_places(slots: [u32], order: Order, tasks: [Task]) -> [Int; full_leaf] {
-  proved require every slot in slots { slot < tasks.size }
+  proved require every slot in slots { can_wait(tasks, slot) }
   proved require slots.size <= full_leaf and has_no_repeats(slots)
   claim are_places(result[..slots.size], slots, order, tasks)
 

@@ -4,10 +4,10 @@
 part proofs/lanes
 
 import masks
-import ./bits { both, excluding, for_each_bit, with_bit, without_bit }
-import ./ranks { Rank, deadline_ordinal, deadline_rank, last_rank, task_in }
+import ./bits { both, excluding, is_subset, pop_bit, with_bit, without_bit }
+import ./ranks { Rank, can_wait, deadline_ordinal, deadline_rank, last_rank, task_in }
 import ./tasks { Task }
-import ./units { Slice, VirtualTime, Weight, far_future }
+import ./units { Reading, Slice, VirtualTime, Weight, far_future }
 
 pub const lanes = 64
 const row_size = 8
@@ -67,8 +67,8 @@ pub type Front {
   fingerprints: [u16; lanes] = [0; lanes],
   pub readonly taken: Lanes = 0,
   // The dropped bits of these two are zero. The origin follows the base, but moves less often.
-  base: VirtualTime = 0,
-  origin: VirtualTime = 0,
+  base: Reading = 0,
+  origin: Reading = 0,
   base_urgency: Now = 0,
   pub readonly now: Now = 0,
 }
@@ -105,7 +105,11 @@ pub fn Front.new() -> Front {
   Front {}
 }
 
-pub inline fn Front.room(self) -> Int { lanes - @taken.count_ones() }
+pub inline fn Front.room(self) -> Int {
+  claim result == 0 or not @is_full() by bits
+
+  lanes - @taken.count_ones()
+}
 
 pub inline fn Front.is_full(self) -> Bool { @taken == u64.max_value() }
 
@@ -113,6 +117,7 @@ pub inline fn Front.clock(self) -> VirtualTime { @base + @now }
 
 // Returns whether the base has moved, which changes every offset.
 pub inline fn Front.set_clock(edit self, tasks: [Task], clock: VirtualTime) -> Bool {
+  proved require 0 <= clock < 1 << 103
   proved require @is_sound(tasks)
   claim @is_sound(tasks),
     @reading() == clock,
@@ -131,6 +136,7 @@ pub inline fn Front.set_clock(edit self, tasks: [Task], clock: VirtualTime) -> B
 }
 
 fn Front.move_base(edit self, tasks: [Task], clock: VirtualTime) {
+  proved require 0 <= clock < 1 << 103
   proved require @is_sound(tasks)
   claim @is_sound(tasks),
     @reading() == clock,
@@ -144,19 +150,24 @@ fn Front.move_base(edit self, tasks: [Task], clock: VirtualTime) {
     @base_urgency = urgency
     spec moved_front = self
     prove @is_aligned()
-    for_each_bit(@taken, lane => {
+    var left = @taken
+    while left != 0 {
+      invariant is_subset(left, @taken)
       invariant identical(self, Front { ..moved_front, starts: @starts })
       invariant every k in 0..lanes {
         @starts[k]
-          == if k < lane and @is_taken(k) {
+          == if @is_taken(k) and not has_bit(left, k) {
             @offset_of(task_in(tasks, @slots[k]).start())
           } else {
             (old @starts)[k]
           }
       }
 
+      decreases left
+
+      lane = pop_bit(edit left)
       @starts[lane] = @offset(tasks[@slots[lane]].start())
-    })
+    }
 
     return
   }
@@ -164,7 +175,7 @@ fn Front.move_base(edit self, tasks: [Task], clock: VirtualTime) {
   @origin = @base
   @base_urgency = 0
   prove @is_aligned()
-  for_each_bit(@taken, lane => {
+  for lane in 0..lanes {
     invariant @is_aligned()
       and @reading() == clock
       and @taken == old @taken
@@ -173,24 +184,25 @@ fn Front.move_base(edit self, tasks: [Task], clock: VirtualTime) {
       if @is_taken(k) { k >= lane or @describes(tasks, k) } else { @starts[k] == beyond }
     }
 
-    @fill(lane, @slots[lane], @keys(tasks, @slots[lane]))
-  })
+    if (@taken >> lane) & 1 == 1 { @fill(lane, @slots[lane], @keys(tasks, @slots[lane])) }
+  }
 }
 
 pub inline fn Front.offset(self, time: VirtualTime) -> Offset {
   claim result == @offset_of(time)
 
-  nearest_int(time - @base)
+  nearest_int(time_since(@base, time))
 }
 
 pub inline fn Front.urgency(self, deadline: Rank) -> Urgency {
   claim result == (@high_bits(deadline.time) << slot_bits) + deadline.slot % (1 << slot_bits)
 
-  with_slot(nearest_int((deadline.time - @origin) >> extra_bits), deadline.slot)
+  with_slot(nearest_int(time_since(@origin, deadline.time) >> extra_bits), deadline.slot)
 }
 
 pub inline fn Front.keys(self, tasks: [Task], slot: u32) -> Keys {
-  claim slot < tasks.size, if @is_aligned() { @are_keys(result, tasks[slot], slot) }
+  proved require can_wait(tasks, slot) and @is_aligned()
+  claim @are_keys(result, tasks[slot], slot)
 
   task = tasks[slot]
   if Int.of(task.start() - @base) is some(start) and task.deadline_after(start) is some(deadline) {
@@ -202,6 +214,7 @@ pub inline fn Front.keys(self, tasks: [Task], slot: u32) -> Keys {
 }
 
 fn Front.distant_keys(self, task: Task, slot: u32) -> Keys {
+  proved require task.is_runnable() and task.due() < far_future
   claim @are_keys(result, task, slot)
 
   deadline = task.deadline()
@@ -214,20 +227,24 @@ fn Front.distant_keys(self, task: Task, slot: u32) -> Keys {
 
 // The front mustn't be full, here or in add_newest.
 pub inline fn Front.add(edit self, tasks: [Task], slot: u32, keys: Keys) {
+  proved require not @is_full()
   proved require @is_sound(tasks)
     and not @holds(slot)
-    and slot < tasks.size
+    and can_wait(tasks, slot)
     and @are_keys(keys, tasks[slot], slot)
-  claim @is_sound(tasks), @has_gained(old self, slot)
+  claim @is_sound(tasks), @has_gained(old self, slot), @room() >= (old self).room() - 1
 
-  @occupy(Lane(masks.first_set_bit(excluding(u64.max_value(), @taken))), tasks, slot, keys)
+  free = excluding(u64.max_value(), @taken)
+  prove free != 0
+  @occupy(Lane(masks.first_set_bit(free)), tasks, slot, keys)
 }
 
 // Adds a task that a scan may follow at once.
 pub inline fn Front.add_newest(edit self, tasks: [Task], slot: u32, keys: Keys) {
+  proved require not @is_full()
   proved require @is_sound(tasks)
     and not @holds(slot)
-    and slot < tasks.size
+    and can_wait(tasks, slot)
     and @are_keys(keys, tasks[slot], slot)
   claim @is_sound(tasks), @has_gained(old self, slot)
 
@@ -238,9 +255,9 @@ inline fn Front.occupy(edit self, lane: Lane, _tasks: [Task], slot: u32, keys: K
   proved require not @is_taken(lane)
   proved require @is_sound(_tasks)
     and not @holds(slot)
-    and slot < _tasks.size
+    and can_wait(_tasks, slot)
     and @are_keys(keys, _tasks[slot], slot)
-  claim @is_sound(_tasks), @has_gained(old self, slot)
+  claim @is_sound(_tasks), @has_gained(old self, slot), @room() >= (old self).room() - 1
 
   proof unfold @is_sound(_tasks)
   prove every k in 0..lanes { not @is_taken(k) or @slots[k] != slot }
@@ -339,7 +356,8 @@ pub inline fn Front.no_more_urgent_than(self, urgency: Urgency) -> Lanes {
 // Looks for no start that's later than `limit`.
 pub inline fn Front.scan(self, _tasks: [Task], limit: Offset) -> Scan {
   proved require @is_sound(_tasks)
-  claim @is_scan(result), limit <= @now or result.overtaken_at > @now
+  proved require limit > @now
+  claim @is_scan(result)
 
   prove every k in 0..lanes { @is_taken(k) or @starts[k] == beyond }
 
@@ -353,7 +371,8 @@ pub inline fn Front.scan(self, _tasks: [Task], limit: Offset) -> Scan {
 
 inline fn Front.scan_rows<rows>(self, limit: Offset) -> Scan {
   proved require every k in rows * row_size..newest { @starts[k] == beyond }
-  claim @is_scan(result), limit <= @now or result.overtaken_at > @now
+  proved require limit > @now
+  claim @is_scan(result)
 
   (last_start, last_urgency) = (@starts[newest], @urgencies[newest])
   urgency = min(
@@ -378,8 +397,10 @@ inline fn Front.scan_rows<rows>(self, limit: Offset) -> Scan {
 // Corrects a scan that found close deadlines, by the bits that their urgencies leave out. Returns
 // none if no task is eligible, or the first deadline is too distant for an urgency.
 pub inline fn Front.settle(self, _tasks: [Task], scan: Scan, limit: Offset) -> Winner? {
-  proved require @is_sound(_tasks) and @is_scan(scan)
-  claim if result is some(winner) { @is_winner(_tasks, winner.lane) }
+  proved require @is_sound(_tasks) and @is_scan(scan) and limit > @now
+  claim if result is some(winner) {
+    @is_winner(_tasks, winner.lane) and winner.overtaken_at > @now
+  }
 
   high = without_slot(scan.urgency)
   if not (Int.min_value() < high < without_slot(beyond)) { return none }
@@ -452,19 +473,25 @@ pub simd fn Front.first_eligible(self, tasks: [Task], clock: VirtualTime) -> Ran
   claim result == last_rank or (@holds(result.slot) and result.is_eligible_deadline(tasks, clock))
 
   var first = last_rank
-  for_each_bit(@eligible(tasks, @offset(clock)), lane => {
+  eligible = @eligible(tasks, @offset(clock))
+  var left = eligible
+  while left != 0 {
+    invariant is_subset(left, eligible)
     invariant first == last_rank
       or (@holds(first.slot) and first.is_eligible_deadline(tasks, clock))
-    invariant every k in 0..min(lane, lanes) {
-      if @is_taken(k) and task_in(tasks, @slots[k]).start() <= clock {
+    invariant every k in 0..lanes {
+      if @is_taken(k) and not has_bit(left, k) and task_in(tasks, @slots[k]).start() <= clock {
         first.ordinal() <= deadline_ordinal(tasks, @slots[k])
       }
     }
 
+    decreases left
+
+    lane = pop_bit(edit left)
     proof @lane_is_sound(tasks, lane)
     slot = @slots[lane]
     if tasks[slot].start() <= clock { first = first.earlier(deadline_rank(tasks, slot)) }
-  })
+  }
 
   first
 }
@@ -490,9 +517,11 @@ pub inline fn Front.earliest_start_before(self, tasks: [Task], rank: Rank) -> Vi
     @lane_is_sound(tasks, k)
   }
 
-  for_each_bit(urgent, lane => {
-    invariant every k in 0..min(lane, lanes) {
-      if @is_taken(k) and rank.has_rival(tasks, @slots[k]) {
+  var left = urgent
+  while left != 0 {
+    invariant is_subset(left, urgent)
+    invariant every k in 0..lanes {
+      if @is_taken(k) and not has_bit(left, k) and rank.has_rival(tasks, @slots[k]) {
         earliest <= task_in(tasks, @slots[k]).start()
       }
     }
@@ -501,20 +530,29 @@ pub inline fn Front.earliest_start_before(self, tasks: [Task], rank: Rank) -> Vi
       @holds(rival) and rank.has_rival(tasks, rival) and earliest == task_in(tasks, rival).start()
     }
 
+    decreases left
+
+    lane = pop_bit(edit left)
     proof @lane_is_sound(tasks, lane)
     slot = @slots[lane]
     if @urgencies[lane] < high or deadline_rank(tasks, slot).is_before(rank) {
       earliest = min(earliest, tasks[slot].start())
     }
-  })
+  }
 
   earliest
 }
 
 // Stops looking when it finds `at_least`.
 pub fn Front.shortest_slice(self, tasks: [Task], at_least: Slice) -> Slice {
+  proved require @is_sound(tasks)
+
   var shortest = Int.max_value(), left = @taken
   while left != 0 and shortest > at_least {
+    invariant every k in 0..lanes {
+      if has_bit(left, k) { @is_taken(k) }
+    }
+
     shortest = min(shortest, tasks[@slots[masks.first_set_bit(left)]].slice)
     left = masks.clear_first_set_bit(left)
   }
@@ -523,18 +561,24 @@ pub fn Front.shortest_slice(self, tasks: [Task], at_least: Slice) -> Slice {
 }
 
 pub fn Front.heaviest(self, tasks: [Task]) -> Weight {
+  proved require @is_sound(tasks)
   claim every slot: u32 {
     if @holds(slot) { task_in(tasks, slot).weight <= result }
   }
 
   var heaviest: Weight = 1
-  for_each_bit(@taken, lane => {
-    invariant every k in 0..min(lane, lanes) {
-      if @is_taken(k) { task_in(tasks, @slots[k]).weight <= heaviest }
+  var left = @taken
+  while left != 0 {
+    invariant is_subset(left, @taken)
+    invariant every k in 0..lanes {
+      if @is_taken(k) and not has_bit(left, k) { task_in(tasks, @slots[k]).weight <= heaviest }
     }
 
+    decreases left
+
+    lane = pop_bit(edit left)
     heaviest = max(heaviest, tasks[@slots[lane]].weight)
-  })
+  }
 
   heaviest
 }
@@ -666,6 +710,11 @@ inline fn leftover_of(deadline: Offset, slot: u32) -> Int {
 
 inline fn fingerprint_of(urgency: Urgency) -> u16 {
   u16((u64.wrap(without_slot(urgency)) *% 0x9e37_79b9_7f4a_7c15) >> 48)
+}
+
+// A time that's too long ago for an i128 is at the limit of an offset or an urgency anyway.
+inline fn time_since(zero: Reading, time: VirtualTime) -> i128 {
+  time.checked_sub(zero) else i128.min_value()
 }
 
 inline fn nearest_int(time: i128) -> Int {

@@ -21,10 +21,11 @@ inline fn Instant.earnings(self, weight: Weight) -> FineTime { @reading * weight
 pub data Nap { weight: Weight, is_debt: Bool, final_earnings: FineTime, final_time: FineTime }
 
 pub inline fn Nap.new(weight: Weight, lag: FineTime, now: Instant) -> Nap {
-  claim result.lag_at(now) == lag
+  proved require -(1 << 104) <= lag <= 1 << 104
+  claim result.owed_at(now) == lag
   claim every later: Instant {
     if now.is_no_later_than(later) {
-      spec left = result.lag_at(later)
+      spec left = result.owed_at(later)
       spec slept = to_fine(later.elapsed - now.elapsed)
 
       // A sleep changes a lag by no more than its own length, and never earns credit or runs up
@@ -42,6 +43,7 @@ pub inline fn Nap.new(weight: Weight, lag: FineTime, now: Instant) -> Nap {
 }
 
 pub inline fn Nap.lag_at(self, now: Instant) -> FineTime {
+  proved require @final_earnings >= 0 and @final_time >= 0
   claim result == @owed_at(now)
 
   left = max(max(@final_earnings - now.earnings(@weight), @final_time - to_fine(now.elapsed)), 0)

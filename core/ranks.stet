@@ -1,7 +1,7 @@
 // How waiting tasks are compared, and what a tree knows of a group of them.
 
 import ./tasks { Task }
-import ./units { Slice, VirtualTime, far_future }
+import ./units { Slice, VirtualTime, far_future, max_weight }
 
 // A task's place in the order of starts, or of deadlines. The lower slot wins a tie.
 pub data Rank { time: VirtualTime, slot: u32 }
@@ -27,6 +27,7 @@ pub inline fn Rank.earlier(self, other: Rank) -> Rank {
 }
 
 pub inline fn deadline_rank(tasks: [Task], slot: u32) -> Rank {
+  proved require can_wait(tasks, slot)
   claim slot < tasks.size and result.slot == slot and result.time == tasks[slot].due()
 
   Rank { time: tasks[slot].deadline(), slot }
@@ -38,6 +39,14 @@ pub spec fn deadline_ordinal(tasks: [Task], slot: u32) -> Int {
 }
 
 pub spec fn task_in(tasks: [Task], slot: u32) -> Task { tasks.get(slot) else Task.new() }
+
+// The task exists, and its times are far from the limits of an i128.
+pub spec fn can_wait(tasks: [Task], slot: u32) -> Bool {
+  slot < tasks.size
+    and -(1 << 110) < tasks[slot].start()
+    and tasks[slot].due() < 1 << 110
+    and tasks[slot].is_runnable()
+}
 
 // The rank is the deadline of a task that starts by `clock`.
 pub spec fn Rank.is_eligible_deadline(self, tasks: [Task], clock: Int) -> Bool {
@@ -78,7 +87,12 @@ pub inline fn key_of(time: VirtualTime) -> Key {
 }
 
 // The first deadline's rank is stored as two fields, since a Rank would be padded.
-pub data Summary { deadline: VirtualTime, shortest_slice: Slice, slot: u32, heaviest: u32 }
+pub data Summary {
+  deadline: VirtualTime,
+  shortest_slice: Slice,
+  slot: u32,
+  heaviest: u32 where it <= max_weight,
+}
 
 pub const empty_summary = Summary {
   deadline: last_rank.time,
@@ -88,6 +102,8 @@ pub const empty_summary = Summary {
 }
 
 pub inline fn Summary.of(tasks: [Task], slot: u32) -> Summary {
+  proved require can_wait(tasks, slot)
+
   task = tasks[slot]
   Summary { deadline: task.deadline(), shortest_slice: task.slice, slot, heaviest: task.weight }
 }

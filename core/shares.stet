@@ -8,7 +8,9 @@
 // Most turns are short enough for their FineTime to fit in 64 bits. The functions that run at every
 // turn have a quicker way for those, which gives the same answer.
 
-import ./units { FineTime, Nanos, Reading, VirtualTime, Weight, ceil_nanos, max_weight, to_fine }
+import ./units {
+  FineTime, Nanos, Reading, VirtualTime, Weight, ceil_nanos, lag_overflow, max_weight, to_fine,
+}
 
 // A runnable task's account with the clock.
 pub data Share {
@@ -21,6 +23,7 @@ pub data Share {
 
 // The share after a turn of this length.
 pub inline fn Share.after(self, length: Nanos) -> Share {
+  proved require @start < 1 << 110
   claim result.weight == @weight
   claim result.start * @weight + result.remainder == @start * @weight + @remainder + to_fine(length)
 
@@ -59,25 +62,29 @@ pub fn VirtualClock.new() -> VirtualClock {
 }
 
 pub inline fn VirtualClock.lag(self, share: Share) -> FineTime {
+  proved require -(1 << 106) < share.start < 1 << 106
+
   (@reading - share.start) * share.weight + (share.weight - 1 - share.remainder)
 }
 
 pub inline fn VirtualClock.join(edit self, weight: Weight, lag: FineTime) -> Share {
+  proved require -(1 << 104) <= lag <= 1 << 104 and @total_weight + weight <= max_weight << 32
   claim @lag(result) == lag and @reading == old @reading
 
   @total_weight += weight
-  @total_lag += lag
+  @add_lag(lag)
   (wait, remainder) = units.divide(weight - 1 - lag, weight)
   Share { weight, start: @reading + wait, remainder }
 }
 
 // Returns the lag that the task leaves with.
 pub inline fn VirtualClock.leave(edit self, share: Share) -> FineTime {
+  proved require -(1 << 106) < share.start < 1 << 106 and share.weight <= @total_weight
   claim result == @lag(share) and @reading == old @reading
 
   lag = @lag(share)
   @total_weight -= share.weight
-  @total_lag -= lag
+  @add_lag(-lag)
   lag
 }
 
@@ -87,8 +94,13 @@ pub spec fn is_paced(step: Int, weight: Int, time: Int) -> Bool {
   step == 0 or (step - 1) * weight < time
 }
 
+pub spec fn VirtualClock.can_share(self, time: Int) -> Bool {
+  @total_weight > 0 and @reading + time < 1 << 103
+}
+
 // Shares the time that a task has run for among the runnable tasks.
 pub inline fn VirtualClock.pass(edit self, length: Nanos) {
+  proved require @can_share(to_fine(length))
   claim @reading >= old @reading, @total_weight == old @total_weight
   claim is_paced(@reading - old @reading, @total_weight, to_fine(length))
 
@@ -100,13 +112,14 @@ pub inline fn VirtualClock.pass(edit self, length: Nanos) {
   raised = time - withheld + (total_weight - 1)
   step = raised / total_weight
   @reading += step
-  @total_lag += Int(total_weight - 1 - raised % total_weight) - Int(withheld)
+  @add_lag(Int(total_weight - 1 - raised % total_weight) - Int(withheld))
 }
 
 // The same, for a turn that began with everyone in debt. The clock then hurries, but only so much
 // that the heaviest task earns all of the time that passes. Any faster, and a creditor's brief
 // sleep could erase a debt.
 pub fn VirtualClock.catch_up(edit self, length: Nanos, stretch: CatchUp) {
+  proved require @can_share(to_fine(length))
   claim @reading >= old @reading, @total_weight == old @total_weight
   claim is_paced(@reading - old @reading, min(@total_weight, stretch.heaviest), to_fine(length))
 
@@ -159,6 +172,7 @@ pub fn VirtualClock.time_to_catch_up(self, stretch: CatchUp, limit: Nanos) -> Na
 
 fn VirtualClock.share_out(edit self, time: FineTime) {
   require time >= 0
+  proved require @can_share(time)
   claim @reading >= old @reading, @total_weight == old @total_weight
   claim is_paced(@reading - old @reading, @total_weight, time)
 
@@ -180,6 +194,13 @@ inline fn VirtualClock.surplus(self) -> u64 {
 }
 
 fn VirtualClock.step(edit self, step: VirtualTime, served: FineTime) {
+  proved require step >= 0 and @reading + step < 1 << 103 and served >= 0
+
   @reading += step
-  @total_lag += step * @total_weight - served
+  earned = step.checked_mul(@total_weight) else lag_overflow()
+  @add_lag(earned - served)
+}
+
+inline fn VirtualClock.add_lag(edit self, lag: FineTime) {
+  @total_lag = @total_lag.checked_add(lag) else lag_overflow()
 }

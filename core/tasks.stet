@@ -2,7 +2,7 @@
 
 import ./naps { Instant, Nap }
 import ./shares { Share }
-import ./units { Nanos, Slice, VirtualTime, Weight, max_weight, to_fine }
+import ./units { Nanos, Slice, VirtualTime, Weight, far_future, max_weight, to_fine }
 
 // A variant that held each state's numbers would be too large, so the states share their fields.
 pub type Task {
@@ -35,7 +35,8 @@ pub inline fn Task.is_asleep(self) -> Bool { asleep_in_credit <= @mark <= asleep
 pub inline fn Task.is_vacant(self) -> Bool { @mark > asleep_in_debt }
 
 pub inline fn Task.share(self) -> Share {
-  if not @is_runnable() { panic("the runner and the waiting tasks are runnable") }
+  require @is_runnable()
+
   Share { weight: @weight, start: @time, remainder: @mark }
 }
 
@@ -48,6 +49,7 @@ pub inline fn Task.set_share(edit self, share: Share) {
 
 // Asks for a turn of this length.
 pub inline fn Task.request(edit self, length: Nanos) {
+  proved require @is_runnable()
   claim @due() == @virtual_deadline(), @is_runnable()
   claim self == Task { ..old self, remaining: length, window: @window }
 
@@ -56,11 +58,16 @@ pub inline fn Task.request(edit self, length: Nanos) {
 }
 
 // Asks for the rest of the slice, or for a new one if it's used up.
-pub inline fn Task.renew_request(edit self) { @request(@remaining + @slice * Int(@remaining == 0)) }
+pub inline fn Task.renew_request(edit self) {
+  proved require @is_runnable()
+
+  @request(@remaining + @slice * Int(@remaining == 0))
+}
 
 pub inline fn Task.run_for(edit self, length: Nanos) {
+  proved require @is_runnable() and @start() < 1 << 110 and @charged + length <= Int.max_value()
   claim every now: Instant { @owed_at(now) == (old self).owed_at(now) - to_fine(length) }
-  claim (old self).is_runnable(), @mark < @weight
+  claim @mark < @weight
   claim self == Task {
     ..old self,
     time: @time,
@@ -78,6 +85,7 @@ pub inline fn Task.run_for(edit self, length: Nanos) {
 pub inline fn Task.start(self) -> VirtualTime { @time }
 
 pub inline fn Task.deadline(self) -> VirtualTime {
+  proved require @is_runnable() and @due() < far_future
   claim result == @due()
 
   if @window == long_window { @distant_deadline() } else { @time + @window }
@@ -106,9 +114,15 @@ pub inline fn Task.deadline_after(self, start: Int) -> Int? {
   start.checked_add(try Int.of(@window))
 }
 
-fn Task.distant_deadline(self) -> VirtualTime { @time + @share().window(@remaining) }
+fn Task.distant_deadline(self) -> VirtualTime {
+  proved require @is_runnable() and @due() < far_future and @window == long_window
+
+  @time + @share().window(@remaining)
+}
 
 pub inline fn Task.sleep(edit self, nap: Nap) {
+  proved require nap.final_time >= 0
+
   @mark = asleep_in_credit + u32(nap.is_debt)
   @weight = u32(nap.weight)
   @time = nap.final_earnings
@@ -161,16 +175,19 @@ pub spec fn Task.has_same_account(self, other: Task) -> Bool {
   self == Task { ..other, remaining: @remaining, window: @window }
 }
 
-// A task can't owe more time than it has run for, or have more than a slice left.
+// A task can't owe more time than it has run for, be owed twice the time that has passed, or have
+// more than a slice left.
 pub spec fn Task.is_sound_at(self, now: Instant) -> Bool {
   @owed_at(now) >= -to_fine(@charged)
+    and @ceiling_at(now) <= 2 * to_fine(now.elapsed)
+    and (not @is_asleep() or @time >= 0)
     and (not @is_runnable() or (@mark < @weight and @remaining <= @slice))
 }
 
 pub proof fn Task.start_tells_debt(self, now: Instant) {
   require @is_sound_at(now), @is_runnable()
   claim (@start() <= now.reading) == (@owed_at(now) >= 0)
-  claim @start() < 1 << 105, @virtual_deadline() < 1 << 106
+  claim -(1 << 105) < @start() < 1 << 105, @virtual_deadline() < 1 << 106
 
   unfold @owed_at(now)
   prove @start() < 1 << 105

@@ -28,10 +28,18 @@ const one_nanosecond: FineTime = 1 << fraction_bits
 
 pub fn to_fine(nanos: Int) -> FineTime { nanos * one_nanosecond }
 
-// Rounds down, so that the result is negative exactly when `time` is.
-pub fn floor_nanos(time: FineTime) -> Int { Int(time >> fraction_bits) }
+// That a lag fits in an Int of nanoseconds, and the total of the lags in a FineTime, is only
+// tested.
+pub fn lag_overflow() -> never { panic("lags come to little more than the elapsed time") }
 
-pub fn ceil_nanos(time: FineTime) -> Int { -floor_nanos(-time) }
+// Rounds down, so that the result is negative exactly when `time` is.
+pub fn floor_nanos(time: FineTime) -> Int { Int.of(time >> fraction_bits) else lag_overflow() }
+
+pub fn ceil_nanos(time: FineTime) -> Nanos {
+  require 0 <= time <= to_fine(Int.max_value())
+
+  Int((time + (one_nanosecond - 1)) >> fraction_bits)
+}
 
 // The longest time whose FineTime fits in a u64, with room to add the weights of 2^32 tasks.
 pub const max_short = (1 << 24) - (1 << 12) - 1
@@ -45,6 +53,7 @@ pub inline fn to_short_fine(nanos: Nanos) -> u64 {
 // Returns the quotient, rounded down, and the remainder.
 pub inline fn divide(amount: i128, divisor: Int) -> (i128, Int) {
   require divisor > 0
+  proved require amount < 1 << 120
   claim result.0 * divisor + result.1 == amount and 0 <= result.1 < divisor
 
   // If the quotient fits in an Int, adding 2^63 to it makes this one unsigned division, with no

@@ -14,7 +14,7 @@ import cpu/simd512
 import ./bits { both, excluding, pop_bit }
 import ./forest { Forest, Order, are_current, full_leaf }
 import ./front { Front, Lane, Offset, Scan, Urgency, Winner, beyond, slot_bits, without_slot }
-import ./ranks { Rank, deadline_ordinal, deadline_rank, last_rank, task_in }
+import ./ranks { Rank, can_wait, deadline_ordinal, deadline_rank, last_rank, task_in }
 import ./tasks { Task }
 import ./units { Slice, VirtualTime, Weight, far_future }
 
@@ -69,8 +69,17 @@ pub spec fn Waiting.is_right_choice(self, tasks: [Task], choice: Choice) -> Bool
 // There's a choice unless no task was waiting. It's the right one, and only that task has left.
 pub spec fn Waiting.has_chosen(self, before: Waiting, tasks: [Task], found: Choice?) -> Bool {
   match found {
-    some(choice) => before.is_right_choice(tasks, choice) and @has_lost(before, choice.slot)
+    some(choice) => before.is_right_choice(tasks, choice)
+      and choice.unrivaled_for > 0
+      and (not choice.is_spare or @has_only_debtors(tasks))
+      and @has_lost(before, choice.slot)
     none => @has_same_tasks(before) and every slot: u32 { not @holds(slot) }
+  }
+}
+
+pub spec fn Waiting.has_only_debtors(self, tasks: [Task]) -> Bool {
+  @forest.is_empty(:by_deadline) and every slot: u32 {
+    if @holds(slot) { task_in(tasks, slot).start() > @reading() }
   }
 }
 
@@ -112,7 +121,7 @@ pub inline fn Waiting.is_empty(self) -> Bool {
 // The clock starts at zero, and mustn't go back.
 pub inline fn Waiting.set_clock(edit self, tasks: [Task], clock: VirtualTime) {
   proved require @is_sound(tasks)
-  proved require clock >= @reading()
+  proved require @reading() <= clock < 1 << 103
   claim @is_sound(tasks),
     @reading() == clock,
     every slot: u32 { @holds(slot) == (old self).holds(slot) }
@@ -147,6 +156,7 @@ pub inline fn Waiting.insert(edit self, tasks: [Task], slot: u32) {
 
 pub simd fn Waiting.remove(edit self, tasks: [Task], slot: u32) {
   proved require @is_sound(tasks) and @holds(slot)
+  claim if (old @forest).is_empty(:by_deadline) { @forest.is_empty(:by_deadline) }
   claim @is_sound(tasks), @has_lost(old self, slot)
 
   proof unfold @is_sound(tasks)
@@ -157,9 +167,7 @@ pub simd fn Waiting.remove(edit self, tasks: [Task], slot: u32) {
     return
   }
 
-  if not @forest.remove(:by_start, tasks, slot) and not @forest.remove(:by_deadline, tasks, slot) {
-    panic("the task is waiting")
-  }
+  if not @forest.remove(:by_start, tasks, slot) { _ = @forest.remove(:by_deadline, tasks, slot) }
 
   @update_limits(tasks)
 }
@@ -230,6 +238,7 @@ pub simd fn Waiting.overtaken_at(self, tasks: [Task], chosen: Rank) -> VirtualTi
 // this is only some time that has passed.
 pub fn Waiting.earliest_start(self, tasks: [Task]) -> VirtualTime {
   proved require @is_sound(tasks)
+  claim if @has_only_debtors(tasks) { result > @reading() }
   claim every slot: u32 {
     if @holds(slot) { result <= max(task_in(tasks, slot).start(), @reading()) }
   }
@@ -265,7 +274,7 @@ pub fn Waiting.heaviest(self, tasks: [Task]) -> Weight {
 
   proof unfold @is_sound(tasks)
 
-  var heaviest = @front.heaviest(tasks)
+  var heaviest: Weight = @front.heaviest(tasks)
   for order in Order.all {
     heaviest = max(heaviest, @forest.summary(order, tasks).heaviest)
   }
@@ -331,6 +340,8 @@ fn Waiting.choose_exactly(edit self, tasks: [Task]) -> Choice? {
   if is_spare {
     prove every slot: u32 { not @forest.holds(:by_deadline, slot) }
     first = @first_eligible(tasks, @overtaken_at(tasks, last_rank))
+
+    // `is_empty` has ruled this out, but only tests show that it notices every empty tree.
     if first == last_rank { return none }
   }
 
@@ -407,7 +418,7 @@ simd fn Waiting.restock_by_deadline(edit self, tasks: [Task]) {
 }
 
 inline fn Waiting.move_to_front(edit self, order: Order, tasks: [Task]) {
-  proved require @is_sound(tasks)
+  proved require @is_sound(tasks) and @front.room() >= full_leaf
   claim @is_sound(tasks), @has_same_tasks(old self), order is :by_start or @front_leads(tasks)
 
   proof unfold @is_sound(tasks)
@@ -415,6 +426,7 @@ inline fn Waiting.move_to_front(edit self, order: Order, tasks: [Task]) {
   slots = batch.members()
   prove every slot in slots { (old @forest).holds(order, slot) and not @front.holds(slot) }
   for at, slot in slots {
+    invariant @front.room() >= full_leaf - at
     invariant @front.is_sound(tasks) and @front.has_same_times(old @front)
     invariant every other: u32 {
       @front.holds(other) == ((old @front).holds(other) or slots[..at].has(other))
@@ -429,7 +441,7 @@ inline fn Waiting.move_to_front(edit self, order: Order, tasks: [Task]) {
 // Makes room in the front for a leaf.
 inline fn Waiting.make_room(edit self, tasks: [Task]) {
   proved require @is_sound(tasks)
-  claim @is_sound(tasks), @has_same_tasks(old self)
+  claim @is_sound(tasks), @has_same_tasks(old self), @front.room() >= full_leaf
 
   if @front.room() >= full_leaf { return }
 

@@ -36,7 +36,7 @@ spec fn Front.describes(self, tasks: [Task], lane: Int) -> Bool {
 
   slot = @slots[lane]
   keys = Keys { start: @starts[lane], urgency: @urgencies[lane], leftover: @leftovers[lane] }
-  slot < tasks.size
+  can_wait(tasks, slot)
     and @are_keys(keys, tasks[slot], slot)
     and @fingerprints[lane] == fingerprint_for(keys.urgency)
 }
@@ -89,9 +89,10 @@ pub spec fn Front.has_lost(self, before: Front, slot: u32) -> Bool {
 pub spec fn Front.is_scan(self, scan: Scan) -> Bool {
   opaque
 
-  (every lane in 0..lanes {
-    if @starts[lane] <= @now { scan.urgency <= @urgencies[lane] }
-  })
+  scan.overtaken_at > @now
+    and (every lane in 0..lanes {
+      if @starts[lane] <= @now { scan.urgency <= @urgencies[lane] }
+    })
     and (scan.urgency == beyond
       or any lane in 0..lanes { @starts[lane] <= @now and scan.urgency == @urgencies[lane] })
     and every lane in 0..lanes {
@@ -220,6 +221,7 @@ proof fn Front.least_keys_win(self, tasks: [Task], winner: Int) {
 pub proof fn Front.clear_winner_wins(self, tasks: [Task], scan: Scan, winner: Int) {
   require @is_sound(tasks), @is_scan(scan), scan.urgency != beyond
   require every lane in 0..lanes { has_bit(scan.close, lane) == (lane == winner) }
+  claim scan.overtaken_at > @now
   claim @is_winner(tasks, winner),
     scan.urgency >> slot_bits == @high_bits(task_in(tasks, @slot_in(winner)).due())
 

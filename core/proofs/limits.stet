@@ -8,17 +8,15 @@ pub spec fn Waiting.is_sound(self, tasks: [Task]) -> Bool {
   @has_sound_parts(tasks) and @is_above_crowd_floor(tasks) and @is_above_limits(tasks)
 }
 
-pub spec fn can_wait(tasks: [Task], slot: u32) -> Bool {
-  slot < tasks.size and tasks[slot].due() < far_future
-}
-
 // No task is in two places, and those in the tree by deadline are eligible.
 spec fn Waiting.has_sound_parts(self, tasks: [Task]) -> Bool {
   @front.is_sound(tasks)
     and @forest.is_sound()
     and are_current(@forest.entries(), tasks)
     and (every slot: u32 {
-      if @front.holds(slot) { can_wait(tasks, slot) and not @forest.entries().has(slot) }
+      if @holds(slot) {
+        can_wait(tasks, slot) and @front.holds(slot) != @forest.entries().has(slot)
+      }
     })
     and every slot: u32 {
       if @forest.holds(:by_deadline, slot) { task_in(tasks, slot).start() <= @reading() }
@@ -46,7 +44,9 @@ spec fn Waiting.is_above_limits(self, tasks: [Task]) -> Bool {
 }
 
 spec fn Waiting.is_winner(self, tasks: [Task], winner: Winner) -> Bool {
-  @front.is_taken(winner.lane) and @is_first(tasks, @front.slot_in(winner.lane), @reading())
+  @front.is_taken(winner.lane)
+    and winner.overtaken_at > @front.now
+    and @is_first(tasks, @front.slot_in(winner.lane), @reading())
 }
 
 // The front has a better choice than any in the tree by deadline.
