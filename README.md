@@ -63,16 +63,20 @@ bench/kernel.stet makes a busy kernel's mix of calls. With the caller's own work
 
 ## What's proved
 
-These hold for every call that returns. That no call panics is only tested.
+These hold after any series of calls, with any number of tasks. The proofs cover the code that runs, including the vector scans and the trees. The claims are in fairqueue.stet and proved.stet.
 
-- Time charged to tasks, including removed ones, plus idle time equals elapsed time exactly. `advance` gives all of its time to the running task, or to idle time if there's none.
-- A sleep pays off no more of the sleeper's debt than its own length, whatever the other tasks do meanwhile (proved.stet).
-- No call but `advance` changes the lag of a task that's in the queue before and after it.
-- Once a queue has been made, only `add` allocates among the calls that change it.
+- **The choice.** `pick` chooses a runnable task whenever there's one, and never a sleeper. It chooses a debtor only if every runnable task is in debt, and then the one that will have paid first. Otherwise the earliest virtual deadline wins, among the tasks that aren't in debt, and a tie goes to the lower slot. A turn is never empty, or longer than the task's slice.
+- **Debts.** A sleep pays off no more of the sleeper's debt than its own length, whatever the other tasks do, and however its own weight and slice change meanwhile. Whoever sleeps and wakes, and however often, the debt of a task that's awake now is paid off no faster than time passes. That second limit allows one part in a million, rounded up, for the clock's rounding.
+- **The accounts.** Time charged to tasks, including removed ones, plus idle time equals elapsed time exactly. `advance` gives all of its time to the running task, or to idle time if there's none. No other call changes the lag of a task that's in the queue before and after it.
+- **Refusals.** A call that changes the queue is refused only for the reasons above, and then changes nothing.
+- **No hangs.** Every call that changes the queue ends, and only `add` allocates.
+- **No bad index or overflow, with four exceptions.** These are checked at run time, and would panic: running out of reserved tree nodes, a lag or the total of the lags outgrowing its type, a counter passing 2^63 (as when one slot is reused that often), and running out of stack in a recursion that makes a call or two for each level of a tree. The tests try the first two with the emptiest trees and the largest numbers.
 
 ## What's only tested
 
-- **The choice.** A task in debt is never chosen while a runnable one is owed time, and the earliest eligible deadline wins. Choices, turn lengths and lags are compared with a plain scheduler that has no tree, the front with a search of every task, and the trees with a sorted list.
-- **Debts.** A runnable task's debt shrinks no faster than time passes, so another task's brief sleep can't erase it either. If no turn is overrun, no debt outgrows the longest slice.
-- **Shares.** In a fixed set of runnable tasks, each stays within two of its own slices of its ideal share. Sleeping after each turn gains a task nothing, and a stream of newcomers starves nobody.
-- **Scale.** test/scale.stet checks shares, the accounts, that debtors wait and that short turns are prompt, with a hundred thousand tasks. test/answers.sh checks that the kernel's load and the unusual ones get the answers that a simpler version of the queue gave, with and without AVX-512.
+- **Turn lengths and exact lags.** They're compared, along with the choices, with a plain scheduler that visits every task (tests/plain.tests). That also covers how much of its slice a task has left, which its deadline is counted from.
+- **Shares.** In a fixed set of runnable tasks, each stays within two of its own slices of its ideal share. Sleeping after each turn gains a task nothing, and a stream of newcomers starves nobody. If no turn is overrun, no debt outgrows the longest slice.
+- **Logarithmic time.** The trees are proved to stay balanced, but the time that a call takes is only measured. test/growth.stet fails if any of nine kinds of work is 50 times slower with 100,000 tasks than with 200. That catches a scan of every task, but may miss milder growth.
+- **Scale.** With a hundred thousand tasks, test/agreement.stet compares every choice and turn length with a simple scheduler that's built on sorted maps, with and without AVX-512. test/scale.stet checks shares, the accounts and that short turns are prompt. test/answers.sh checks that the benchmarks still get their recorded answers.
+
+A change to a scheduling rule has to be made in tests/plain.tests and test/sorted_queue.stet too. Record test/answers.txt again only once both agree with the queue.
