@@ -250,7 +250,6 @@ pub simd fn RunQueue.wake(edit self, id: TaskId) fails QueueError {
 
   slot = @slot_of(id)
   now = @now()
-  proof @task_is_in_range(slot)
   edit task = @tasks[slot]
   if not task.is_asleep() { return }
 
@@ -259,10 +258,7 @@ pub simd fn RunQueue.wake(edit self, id: TaskId) fails QueueError {
   @shortest.add(slice)
   task.request(slice)
   prove @tasks[slot].owed_at(now) == (old @tasks)[slot].owed_at(now)
-  proof {
-    @waiting.stays_sound(old @tasks, @tasks)
-    @tasks[slot].start_tells_debt((old self).now())
-  }
+  proof @waiting.stays_sound(old @tasks, @tasks)
 
   @waiting.insert(@tasks, slot)
 }
@@ -490,10 +486,7 @@ inline fn RunQueue.stop_running(edit self, slot: u32) {
   @runner = none
   @tasks[slot].renew_request()
   prove @tasks[slot].owed_at((old self).now()) == (old self).owed(slot)
-  proof {
-    @waiting.stays_sound(old @tasks, @tasks)
-    @tasks[slot].start_tells_debt((old self).now())
-  }
+  proof @waiting.stays_sound(old @tasks, @tasks)
 
   @waiting.insert(@tasks, slot)
 }
@@ -550,7 +543,6 @@ fn RunQueue.exact_lag(self, slot: u32) -> FineTime {
   proved require @is_taken(slot)
   claim result == @owed(slot)
 
-  proof @task_is_in_range(slot)
   task = @tasks[slot]
   if task.is_asleep() { task.nap().lag_at(@now()) } else { @clock.lag(task.share()) }
 }
@@ -619,9 +611,6 @@ proof fn weight_is_within_total(tasks: [Task], slot: u32) {
   require slot < tasks.size
 
   claim 0 <= others <= max_weight * (tasks.size - 1)
-
-  sum_without(tasks, slot, task => runnable_weight(task))
-  prove 0 <= tasks.without(slot).sum(task => runnable_weight(task)) <= max_weight * (tasks.size - 1)
 }
 
 proof fn RunQueue.task_is_in_range(self, slot: u32) {
@@ -632,9 +621,6 @@ proof fn RunQueue.task_is_in_range(self, slot: u32) {
   claim task.is_sound_at(@now()), task.charged <= @elapsed, @owed(slot).abs() <= 1 << 104
   claim 0 <= @clock.total_weight - runnable_weight(task) <= max_weight * (max_slots - 1)
   claim if task.is_runnable() { -(1 << 105) < task.start() < 1 << 105 }
-
-  weight_is_within_total(@tasks, slot)
-  if task.is_runnable() { task.start_tells_debt(@now()) }
 }
 
 // The nap that a task is in.

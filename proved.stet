@@ -13,7 +13,6 @@ pub fn is_treated_fairly(edit queue: RunQueue, task: TaskId) -> Bool fails Queue
 
   if queue.is_asleep(task) or queue.lag(task) < 0 { return true }
 
-  prove queue.is_runnable(task.slot)
   turn = queue.pick() else return false
   not queue.is_asleep(turn.task) and queue.lag(turn.task) >= 0
 }

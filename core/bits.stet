@@ -33,7 +33,7 @@ pub inline fn excluding(a: u64, b: u64) -> u64 {
 }
 
 pub inline fn with_bit(set: u64, at: masks.Lane64) -> u64 {
-  claim result.count_ones() <= set.count_ones() + 1 by { cases at }
+  claim result.count_ones() <= set.count_ones() + 1
   claim every k in 0..64 { has_bit(result, k) == (has_bit(set, k) or k == at) }
 
   set | (u64(1) << at)

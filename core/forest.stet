@@ -159,16 +159,13 @@ pub fn Forest.reserve(edit self, count: Size) {
   // There's one more node for each root, and one that's borrowed to even out two others.
   while @leaves.size < count / min_leaf + 3 {
     decreases count / min_leaf + 3 - @leaves.size
-    invariant @is_sound() and identical(@ledger, old @ledger)
 
     @add_unused_leaf()
   }
 
   branch_count = @leaves.size / (min_branch - 1) + 3
-  prove @leaves.size <= no_link
   while @branches.size < branch_count {
     decreases branch_count - @branches.size
-    invariant @is_sound() and identical(@ledger, old @ledger)
 
     @add_unused_branch()
   }
@@ -179,8 +176,6 @@ fn Forest.add_unused_leaf(edit self) {
   proved require @is_sound()
   claim @is_sound(), identical(@ledger, old @ledger), @leaves.size == old @leaves.size + 1
 
-  proof unfold @is_sound()
-  proof unfold are_leaves_pooled(@leaves, @unused_leaf, @unused_leaves, @spans)
   var leaf = Leaf {}
   leaf.slots[0] = replace(edit @unused_leaf, Link(@leaves.size))
   @leaves.push(leaf)
@@ -199,7 +194,6 @@ fn Forest.add_unused_branch(edit self) {
   branch.children[0] = replace(edit @unused_branch, Link(@branches.size))
   @branches.push(branch)
   @unused_branches = proof_only(@unused_branches + [@unused_branch])
-  proof @reserving_is_sound(old self)
 }
 
 pub inline fn Forest.floor(self, order: Order) -> Rank { @trees[Int(order)].floor }
@@ -213,10 +207,6 @@ pub proof fn Forest.floors_are_low(self) {
       @floor(entry.order).ordinal() <= ordinal_of(entry.time(), slot)
     }
   }
-
-  unfold @is_sound()
-  unfold @ledger.fits(@trees[0], :by_start)
-  unfold @ledger.fits(@trees[1], :by_deadline)
 }
 
 fn Forest.claim_node(edit self, height: u32, _span: ProofOnly<Span>) -> Node {
@@ -226,8 +216,6 @@ fn Forest.claim_node(edit self, height: u32, _span: ProofOnly<Span>) -> Node {
   claim result.height == height, @head_of(result) == Head {}
   claim height == 0 or @branch(result).has_size(0)
 
-  proof unfold are_leaves_pooled(@leaves, @unused_leaf, @unused_leaves, @spans)
-  proof unfold are_branches_pooled(@branches, @unused_branch, @unused_branches, @spans)
   node = Node { link: if height == 0 { @unused_leaf } else { @unused_branch }, height }
   if node.link == no_link { out_of_nodes() }
 

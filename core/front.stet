@@ -124,8 +124,6 @@ pub inline fn Front.set_clock(edit self, tasks: [Task], clock: VirtualTime) -> B
     every slot: u32 { @holds(slot) == (old self).holds(slot) }
   claim result or @has_same_base(old self)
 
-  proof unfold @is_sound(tasks)
-
   if Int.of(clock - @base) is some(offset) and Now.of(offset) is some(now) {
     @now = now
     return false
@@ -142,18 +140,13 @@ fn Front.move_base(edit self, tasks: [Task], clock: VirtualTime) {
     @reading() == clock,
     every slot: u32 { @holds(slot) == (old self).holds(slot) }
 
-  proof unfold @is_sound(tasks)
-
   @now = Int(clock & dropped_mask)
   @base = clock - @now
   if Int.of((@base - @origin) >> extra_bits) is some(moved) and Now.of(moved) is some(urgency) {
     @base_urgency = urgency
-    spec moved_front = self
-    prove @is_aligned()
     var left = @taken
     while left != 0 {
       invariant is_subset(left, @taken)
-      invariant identical(self, Front { ..moved_front, starts: @starts })
       invariant every k in 0..lanes {
         @starts[k]
           == if @is_taken(k) and not has_bit(left, k) {
@@ -174,7 +167,6 @@ fn Front.move_base(edit self, tasks: [Task], clock: VirtualTime) {
 
   @origin = @base
   @base_urgency = 0
-  prove @is_aligned()
   for lane in 0..lanes {
     invariant @is_aligned()
       and @reading() == clock
@@ -235,7 +227,6 @@ pub inline fn Front.add(edit self, tasks: [Task], slot: u32, keys: Keys) {
   claim @is_sound(tasks), @has_gained(old self, slot), @room() >= (old self).room() - 1
 
   free = excluding(u64.max_value(), @taken)
-  prove free != 0
   @occupy(Lane(masks.first_set_bit(free)), tasks, slot, keys)
 }
 
@@ -259,7 +250,6 @@ inline fn Front.occupy(edit self, lane: Lane, _tasks: [Task], slot: u32, keys: K
     and @are_keys(keys, _tasks[slot], slot)
   claim @is_sound(_tasks), @has_gained(old self, slot), @room() >= (old self).room() - 1
 
-  proof unfold @is_sound(_tasks)
   prove every k in 0..lanes { not @is_taken(k) or @slots[k] != slot }
   @taken = with_bit(@taken, lane)
   @fill(lane, slot, keys)
@@ -276,7 +266,6 @@ pub inline fn Front.remove(edit self, _tasks: [Task], lane: Lane) -> u32 {
   claim every k in 0..lanes { @is_taken(k) == ((old self).is_taken(k) and k != lane) }
   claim every k in 0..lanes { @slot_in(k) == (old self).slot_in(k) }, @taken < old @taken
 
-  proof unfold @is_sound(_tasks)
   @vacate(lane)
   prove every k in 0..lanes {
     if @is_taken(k) { @describes(_tasks, k) }
@@ -295,8 +284,6 @@ pub inline fn Front.remove_chosen(edit self, _tasks: [Task], lane: Lane) -> u32 
   proved require @is_sound(_tasks) and @is_taken(lane)
   claim @is_sound(_tasks), @has_lost(old self, result), result == (old self).slot_in(lane)
 
-  proof unfold @is_sound(_tasks)
-
   slot = @slots[lane]
   @starts[lane] = @starts[newest]
   @urgencies[lane] = @urgencies[newest]
@@ -304,25 +291,14 @@ pub inline fn Front.remove_chosen(edit self, _tasks: [Task], lane: Lane) -> u32 
   @slots[lane] = @slots[newest]
   @fingerprints[lane] = @fingerprints[newest]
   @taken ^= (~@taken >> newest) << lane
-  prove every k in 0..64 {
-    has_bit(@taken, k) == (has_bit(old @taken, k) and (k != lane or has_bit(old @taken, newest)))
-  }
 
   @vacate(newest)
   prove every k in 0..lanes {
     if @is_taken(k) { @describes(_tasks, k) }
-  } by {
-    cases k == lane
   }
 
   prove every k in 0..lanes {
     if @is_taken(k) { (old self).holds(@slots[k]) and @slots[k] != slot }
-  }
-
-  prove every k in 0..lanes {
-    if (old self).is_taken(k) and k != lane { @holds((old @slots)[k]) }
-  } by {
-    prove @is_taken(if k == newest { lane } else { k })
   }
 
   slot
@@ -342,8 +318,6 @@ pub inline fn Front.eligible(self, _tasks: [Task], now: Offset) -> Lanes {
   proved require @is_sound(_tasks)
   claim every k in 0..lanes {
     has_bit(result, k) == (@is_taken(k) and @offset_of(task_in(_tasks, @slot_in(k)).start()) <= now)
-  } by {
-    @lane_is_sound(_tasks, k)
   }
 
   excluding(@taken, lanes_where(k => now < @starts[k]))
@@ -362,7 +336,6 @@ pub inline fn Front.scan(self, _tasks: [Task], limit: Offset) -> Scan {
   prove every k in 0..lanes { @is_taken(k) or @starts[k] == beyond }
 
   if (@taken <<% 1) >> (usual_rows * row_size + 1) == 0 {
-    prove every k in 48..63 { not has_bit(@taken, k) }
     @scan_rows<usual_rows>(limit)
   } else {
     @scan_rows<all_rows>(limit)
@@ -386,7 +359,6 @@ inline fn Front.scan_rows<rows>(self, limit: Offset) -> Scan {
   )
 
   fingerprint = fingerprint_of(urgency)
-  prove fingerprint == fingerprint_for(urgency)
   Scan {
     urgency,
     overtaken_at,
@@ -419,19 +391,8 @@ pub inline fn Front.settle(self, _tasks: [Task], scan: Scan, limit: Offset) -> W
 
   lane = @lane_where(k => @leftovers[k] == leftover)
   proof {
-    @lane_is_sound(_tasks, lane)
     prove every k in 0..lanes {
       if @starts[k] <= @now and @leftovers[k] == leftover { k == lane }
-    } by {
-      @lane_is_sound(_tasks, k)
-      @keys_give_the_order(_tasks, lane, k)
-    }
-
-    prove @starts[lane] <= @now and @level(lane) == scan.urgency >> slot_bits
-    prove every k in 0..lanes {
-      if @starts[k] <= @now { @level(lane) <= @level(k) }
-    } by {
-      @scan_covers(_tasks, scan, k)
     }
 
     @least_keys_win(_tasks, lane)
@@ -477,8 +438,6 @@ pub simd fn Front.first_eligible(self, tasks: [Task], clock: VirtualTime) -> Ran
   var left = eligible
   while left != 0 {
     invariant is_subset(left, eligible)
-    invariant first == last_rank
-      or (@holds(first.slot) and first.is_eligible_deadline(tasks, clock))
     invariant every k in 0..lanes {
       if @is_taken(k) and not has_bit(left, k) and task_in(tasks, @slots[k]).start() <= clock {
         first.ordinal() <= deadline_ordinal(tasks, @slots[k])
@@ -488,7 +447,6 @@ pub simd fn Front.first_eligible(self, tasks: [Task], clock: VirtualTime) -> Ran
     decreases left
 
     lane = pop_bit(edit left)
-    proof @lane_is_sound(tasks, lane)
     slot = @slots[lane]
     if tasks[slot].start() <= clock { first = first.earlier(deadline_rank(tasks, slot)) }
   }
@@ -511,11 +469,6 @@ pub inline fn Front.earliest_start_before(self, tasks: [Task], rank: Rank) -> Vi
   high = without_slot(@urgency(rank))
   var earliest = far_future
   urgent = both(lanes_where(k => without_slot(@urgencies[k]) <= high), @taken)
-  prove every k in 0..lanes {
-    if @is_taken(k) and rank.has_rival(tasks, @slots[k]) { has_bit(urgent, k) }
-  } by {
-    @lane_is_sound(tasks, k)
-  }
 
   var left = urgent
   while left != 0 {
@@ -549,10 +502,6 @@ pub fn Front.shortest_slice(self, tasks: [Task], at_least: Slice) -> Slice {
 
   var shortest = Int.max_value(), left = @taken
   while left != 0 and shortest > at_least {
-    invariant every k in 0..lanes {
-      if has_bit(left, k) { @is_taken(k) }
-    }
-
     shortest = min(shortest, tasks[@slots[masks.first_set_bit(left)]].slice)
     left = masks.clear_first_set_bit(left)
   }
@@ -629,11 +578,9 @@ inline fn lane_of_greatest(values: [Int; lanes], among: Lanes) -> Lane {
       or (greatest == Int.min_value() and every j in 0..k { not has_bit(among, j) })
 
     tagged = (values[k] & ~lane_mask) | k
-    prove tagged & lane_mask == k
     greatest = max(greatest, if (among >> k) & 1 == 1 { tagged } else { Int.min_value() })
   }
 
-  prove among == 0 or has_bit(among, masks.first_set_bit(among))
   greatest & lane_mask
 }
 

@@ -188,9 +188,6 @@ pub proof fn Task.start_tells_debt(self, now: Instant) {
   require @is_sound_at(now), @is_runnable()
   claim (@start() <= now.reading) == (@owed_at(now) >= 0)
   claim -(1 << 105) < @start() < 1 << 105, @virtual_deadline() < 1 << 106
-
-  unfold @owed_at(now)
-  prove @start() < 1 << 105
 }
 
 pub proof fn Task.lag_follows_the_clocks(self, now: Instant, later: Instant) {

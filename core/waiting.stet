@@ -109,8 +109,6 @@ pub fn Waiting.reserve(edit self, _tasks: [Task], count: Size) {
   proved require @is_sound(_tasks) and count <= 1 << 32
   claim @is_sound(_tasks), @has_same_tasks(old self)
 
-  proof unfold @is_sound(_tasks)
-
   @forest.reserve(count)
 }
 
@@ -126,8 +124,6 @@ pub inline fn Waiting.set_clock(edit self, tasks: [Task], clock: VirtualTime) {
     @reading() == clock,
     every slot: u32 { @holds(slot) == (old self).holds(slot) }
 
-  proof unfold @is_sound(tasks)
-
   if @front.set_clock(tasks, clock) {
     @restock_at = beyond
     @update_limits(tasks)
@@ -138,8 +134,6 @@ pub inline fn Waiting.set_clock(edit self, tasks: [Task], clock: VirtualTime) {
 pub inline fn Waiting.insert(edit self, tasks: [Task], slot: u32) {
   proved require @is_sound(tasks) and not @holds(slot) and can_wait(tasks, slot)
   claim @is_sound(tasks), @has_gained(old self, slot)
-
-  proof unfold @is_sound(tasks)
 
   keys = @front.keys(tasks, slot)
   is_eligible = keys.start <= @front.now
@@ -158,8 +152,6 @@ pub simd fn Waiting.remove(edit self, tasks: [Task], slot: u32) {
   proved require @is_sound(tasks) and @holds(slot)
   claim if (old @forest).is_empty(:by_deadline) { @forest.is_empty(:by_deadline) }
   claim @is_sound(tasks), @has_lost(old self, slot)
-
-  proof unfold @is_sound(tasks)
 
   simd512.enable()
   if @front.lane_of(slot) is some(lane) {
@@ -183,7 +175,6 @@ pub inline fn Waiting.choose(edit self, tasks: [Task]) -> Choice? {
   scan = @front.scan(tasks, @horizon())
   if scan.urgency < without_slot(@urgency_limit) and @front.now < @start_limit {
     if scan.clear_winner() is some(winner) {
-      proof unfold @is_sound(tasks)
       proof @front.clear_winner_wins(tasks, scan, winner.lane)
       return @take_winner(tasks, winner)
     }
@@ -201,8 +192,6 @@ inline fn Waiting.horizon(self) -> Offset {
 inline fn Waiting.take_winner(edit self, tasks: [Task], winner: Winner) -> Choice {
   proved require @is_sound(tasks) and @is_winner(tasks, winner)
   claim @is_sound(tasks), @has_chosen(old self, tasks, result)
-
-  proof unfold @is_sound(tasks)
 
   Choice {
     slot: @front.remove_chosen(tasks, winner.lane),
@@ -228,8 +217,6 @@ pub simd fn Waiting.overtaken_at(self, tasks: [Task], chosen: Rank) -> VirtualTi
       and result == task_in(tasks, slot).start()
   }
 
-  proof unfold @is_sound(tasks)
-
   simd512.enable()
   min(@front.earliest_start_before(tasks, chosen), @forest.earliest_start_before(tasks, chosen))
 }
@@ -243,7 +230,6 @@ pub fn Waiting.earliest_start(self, tasks: [Task]) -> VirtualTime {
     if @holds(slot) { result <= max(task_in(tasks, slot).start(), @reading()) }
   }
 
-  proof unfold @is_sound(tasks)
   proof @forest.floors_are_low()
 
   if not @forest.is_empty(:by_deadline) { return @front.clock() }
@@ -253,8 +239,6 @@ pub fn Waiting.earliest_start(self, tasks: [Task]) -> VirtualTime {
 // No slice may be shorter than `at_least`, so finding that one ends the search.
 pub fn Waiting.shortest_slice(self, tasks: [Task], at_least: Slice) -> Slice {
   proved require @is_sound(tasks)
-
-  proof unfold @is_sound(tasks)
 
   var shortest = @front.shortest_slice(tasks, at_least)
   if shortest == at_least { return shortest }
@@ -271,8 +255,6 @@ pub fn Waiting.heaviest(self, tasks: [Task]) -> Weight {
   claim every slot: u32 {
     if @holds(slot) { task_in(tasks, slot).weight <= result }
   }
-
-  proof unfold @is_sound(tasks)
 
   var heaviest: Weight = @front.heaviest(tasks)
   for order in Order.all {
@@ -309,7 +291,6 @@ inline fn Waiting.confirmed_winner(self, tasks: [Task], scan: Scan) -> Winner? {
   proved require @is_sound(tasks) and @front.is_scan(scan)
   claim if result is some(found) { @is_winner(tasks, found) }
 
-  proof unfold @is_sound(tasks)
   proof @forest.floors_are_low()
 
   winner = try @front.settle(tasks, scan, @horizon())
@@ -322,7 +303,6 @@ fn Waiting.choose_exactly(edit self, tasks: [Task]) -> Choice? {
   proved require @is_sound(tasks)
   claim @is_sound(tasks), @has_chosen(old self, tasks, result)
 
-  proof unfold @is_sound(tasks)
   proof @forest.floors_are_low()
   if @is_empty() { return none }
 
@@ -333,7 +313,6 @@ fn Waiting.choose_exactly(edit self, tasks: [Task]) -> Choice? {
     first = @first_eligible(tasks, clock)
   }
 
-  proof unfold @is_sound(tasks)
   proof @forest.floors_are_low()
   prove first.ordinal() <= @forest.floor(:by_deadline).ordinal()
   is_spare = first == last_rank
@@ -363,8 +342,6 @@ fn Waiting.first_eligible(self, tasks: [Task], clock: VirtualTime) -> Rank {
 
   claim result == last_rank or (@holds(result.slot) and result.is_eligible_deadline(tasks, clock))
 
-  proof unfold @is_sound(tasks)
-
   @front.first_eligible(tasks, clock).earlier(@forest.first_eligible(tasks, clock))
 }
 
@@ -372,8 +349,6 @@ fn Waiting.store(edit self, order: Order, tasks: [Task], slot: u32) {
   proved require @is_sound(tasks) and not @holds(slot) and can_wait(tasks, slot)
   proved require order is :by_start or task_in(tasks, slot).start() <= @reading()
   claim @is_sound(tasks), @has_gained(old self, slot), identical(@front, old @front)
-
-  proof unfold @is_sound(tasks)
 
   if order is :by_start { @store_by_start(tasks, slot) } else { @forest.insert(order, tasks, slot) }
   @update_limits(tasks)
@@ -392,7 +367,6 @@ simd fn Waiting.restock_by_start(edit self, tasks: [Task]) {
   @make_room(tasks)
   from = max(@start_limit, @front.now)
   @move_to_front(:by_start, tasks)
-  proof unfold @is_sound(tasks)
   @restock_at = beyond
   @crowd_floor = none
   if @forest.floor(:by_start).time <= @front.clock() {
@@ -413,7 +387,6 @@ simd fn Waiting.restock_by_deadline(edit self, tasks: [Task]) {
   simd512.enable()
   @make_room(tasks)
   @move_to_front(:by_deadline, tasks)
-  proof unfold @is_sound(tasks)
   @update_limits(tasks)
 }
 
@@ -421,7 +394,6 @@ inline fn Waiting.move_to_front(edit self, order: Order, tasks: [Task]) {
   proved require @is_sound(tasks) and @front.room() >= full_leaf
   claim @is_sound(tasks), @has_same_tasks(old self), order is :by_start or @front_leads(tasks)
 
-  proof unfold @is_sound(tasks)
   batch = @forest.take_first(order, tasks)
   slots = batch.members()
   prove every slot in slots { (old @forest).holds(order, slot) and not @front.holds(slot) }
@@ -450,7 +422,6 @@ inline fn Waiting.make_room(edit self, tasks: [Task]) {
   eligible = @front.eligible(tasks, @front.now)
   var passing = both(eligible, @front.no_more_urgent_than(@urgency_limit))
   while passing != 0 {
-    invariant @is_sound(tasks) and @has_only_evicted(old self)
     invariant every k in 0..64 {
       if has_bit(passing, k) { @front.is_taken(k) and has_bit(eligible, k) }
     }
@@ -481,7 +452,6 @@ inline fn Waiting.evict(edit self, order: Order, tasks: [Task], lane: Lane) {
   claim @is_sound(tasks), @has_only_evicted(old self), @front.taken < old @front.taken
   claim every k in 0..64 { k == lane or @front.is_taken(k) == (old @front).is_taken(k) }
 
-  proof unfold @is_sound(tasks)
   slot = @front.remove(tasks, lane)
   @store(order, tasks, slot)
 }

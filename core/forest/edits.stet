@@ -20,7 +20,6 @@ simd fn Forest.split_path(edit self, order: Order, tasks: [Task], rank: Rank) {
   }
 
   if root.height > 0 { @split_below(root, order, tasks, rank) }
-  prove every node: Node { node == root or @was_split_for(old self, node, order, rank) }
   proof @node_is_ordered(root)
   if not @is_full(root) { return }
 
@@ -127,7 +126,6 @@ simd fn Forest.split_child(edit self, parent: Node, at: Size, order: Order, task
   simd512.enable()
   proof @child_has_its_part(parent, at)
   proof @keys_are_sorted(parent)
-  proof unfold @is_summarized_below(parent.height)
   first = @child(parent, at)
   second = if first.height == 0 { @split_leaf(first, order, tasks) } else { @split_branch(first) }
   spec midway = self
@@ -153,8 +151,6 @@ inline fn Forest.split_leaf(edit self, first: Node, order: Order, tasks: [Task])
   proof @leaf_has_its_tasks(first)
   second = @claim_node(0, proof_only(span))
   spec claimed = self
-  proof @node_is_stored(first)
-  proof @node_is_stored(second)
   prove identical(@leaves[first.link], (old self).leaf(first))
   @leaves.edit_two(first.link, second.link, (left, right) => left.split(edit right, order, tasks))
   @spans = proof_only(after_split(old @spans, first, second, @head_of(second).floor))
@@ -179,7 +175,6 @@ inline fn Forest.split_branch(edit self, first: Node) -> Node {
   spec (span, whole) = (@span(first), @branch(first))
   proof @node_is_ordered(first)
   kept = @head(first).size / 2
-  proof @child_has_its_part(first, 0)
   proof @child_has_its_part(first, kept - 1)
   proof @child_has_its_part(first, kept)
   proof @child_has_its_part(first, @size(first) - 1)
@@ -215,9 +210,6 @@ fn Forest.refill_child(edit self, parent: Node, at: Size, order: Order, tasks: [
   claim @has_room()
   claim @is_rearranged(old self, parent), @is_filled_except(parent)
 
-  proof unfold @is_filled_except(@child_at(parent, at))
-  prove @is_filled(parent)
-
   child = @child(parent, at)
   (least, full) = if child.height == 0 { (min_leaf, full_leaf) } else { (min_branch, full_branch) }
   if @head(child).size >= least { return }
@@ -249,11 +241,8 @@ fn Forest.merge_children(edit self, parent: Node, at: Size, tasks: [Task]) {
   proof @child_has_its_part(parent, at)
   proof @child_has_its_part(parent, at + 1)
   proof @keys_are_sorted(parent)
-  proof unfold @is_summarized_below(parent.height)
   first = @child(parent, at)
   second = @child(parent, at + 1)
-  prove every node: Node { node == first or node == second or @is_filled(node) }
-  prove @is_filled(first) or @is_filled(second)
   prove @size(first) + @size(second) >= first.least_size()
   @merge_nodes(first, second)
   spec midway = self
@@ -292,7 +281,6 @@ inline fn Forest.merge_nodes(edit self, first: Node, second: Node) {
       high,
     )
   } else {
-    proof @keys_are_sorted(first)
     @branches.edit_two(first.link, second.link, (left, right) => right.move_to(edit left, 0))
     proof @branch(first).join_divides(
       (old self).branch(first),
@@ -315,9 +303,6 @@ inline fn Forest.merge_nodes(edit self, first: Node, second: Node) {
   proof @stays_pooled(old self)
   spec joined = self
   prove @is_ordered(first), @size(first) == (old self).size(first) + (old self).size(second)
-  prove every node: Node {
-    if @spans.has(node) and node != first and node != second { @is_same(old self, node) }
-  }
 
   @release(second)
   proof @stays_ordered(joined, first)
@@ -364,8 +349,6 @@ fn Forest.add_child(edit self, parent: Node, at: Size, child: Node) {
   claim @branch(parent)
     .has_gained((old self).branch(parent), at, child, (old self).head_of(child).floor)
 
-  proof @node_is_stored(parent)
-
   key = key_of(@head(child).floor.time)
   edit branch = @branches[parent.link]
   branch.keys.copy_items(at, at + 1, branch.head.size - at)
@@ -382,8 +365,6 @@ fn Forest.remove_child(edit self, parent: Node, at: Size) {
   proved require @branch(parent).has_size(@size(parent))
   claim @is_pooled(), @differs_at(old self, parent), @has_same_books(old self)
   claim @branch(parent).has_lost((old self).branch(parent), at)
-
-  proof @node_is_stored(parent)
 
   edit branch = @branches[parent.link]
   branch.head.size -= 1

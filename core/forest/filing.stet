@@ -12,8 +12,6 @@ pub inline fn Forest.insert(edit self, order: Order, tasks: [Task], slot: u32) {
     (old self).entries().with_entry(slot, Entry { order, task: task_in(tasks, slot) }),
   )
 
-  proof unfold @is_sound()
-
   rank = order.rank(tasks, slot)
   edit tree = @trees[Int(order)]
   if rank.time <= tree.floor.time { tree.floor = tree.floor.earlier(rank) }
@@ -35,7 +33,6 @@ pub inline fn Forest.insert(edit self, order: Order, tasks: [Task], slot: u32) {
       (old self).tree(order.other()),
       order.other(),
     )
-    @inbox_fits(order)
   }
 
   if is_full { @file_inbox(order, tasks) }
@@ -66,14 +63,10 @@ simd fn Forest.file_inbox(edit self, order: Order, tasks: [Task]) {
   @file_all(order, tasks, keys[..slots.size], summaries[..slots.size])
   spec filed = self
   prove every slot in slots { @ledger.filed.has(slot) }
-  prove every slot: u32 { not @ledger.is_unfiled(order, slot) }
   @ledger = proof_only(Ledger { ..@ledger, filing: none })
   proof {
     @bookkeeping_is_sound(filed)
-    (old self).inbox_fits(order)
-    prove @ledger.fits(@tree(order), order) by {
-      unfold (old @ledger).fits((old self).tree(order), order)
-    }
+    prove @ledger.fits(@tree(order), order)
 
     @ledger.still_fits(
       old @ledger,
@@ -81,7 +74,6 @@ simd fn Forest.file_inbox(edit self, order: Order, tasks: [Task]) {
       (old self).tree(order.other()),
       order.other(),
     )
-    @inbox_fits(order)
   }
 }
 
@@ -175,25 +167,15 @@ inline fn Forest.find_leaves(
   claim every k in 0..summaries.size { @has_reached(summaries[k].slot, leaf_at(result[k])) }
 
   root = @trees[Int(order)].root
-  prove every task in summaries { @has_reached(task.slot, root) } by {
-    @root_is_reached(order, task.slot, tasks)
-  }
+  prove every task in summaries { @has_reached(task.slot, root) }
 
   var links = [root.link; full_inbox], height = root.height
   while height > 0 {
-    invariant @has_same_sizes(old self)
-    invariant @has_sound_nodes()
-      and identical(@ledger, old @ledger)
-      and identical(@trees, old @trees)
     invariant every k in 0..summaries.size {
       @has_reached(summaries[k].slot, Node { link: links[k], height })
     }
 
     for i, task in summaries {
-      invariant @has_same_sizes(old self)
-      invariant @has_sound_nodes()
-        and identical(@ledger, old @ledger)
-        and identical(@trees, old @trees)
       invariant every k in 0..i {
         @has_reached(summaries[k].slot, Node { link: links[k], height: height - 1 })
       }
@@ -224,9 +206,6 @@ inline fn Forest.file_alone(edit self, order: Order, tasks: [Task], key: Key, ta
   var node = @trees[Int(order)].root
   proof @root_is_reached(order, task.slot, tasks)
   while node.height > 0 {
-    invariant @has_sound_nodes()
-      and identical(@ledger, old @ledger)
-      and identical(@trees, old @trees)
     invariant @has_reached(task.slot, node), @has_room()
 
     node = Node { link: @pass_through(node, order, tasks, key, task), height: node.height - 1 }
@@ -247,11 +226,7 @@ inline fn Forest.file_in(edit self, leaf: Node, task: Summary) {
     identical(@ledger, (old @ledger).with_filed(task.slot))
   claim @keeps_paths(old self)
 
-  proof {
-    unfold @has_reached(task.slot, leaf)
-    @node_is_ordered(leaf)
-    @node_is_summarized(leaf, any_height)
-  }
+  proof @node_is_summarized(leaf, any_height)
 
   @leaves[leaf.link].add(task)
   @ledger = proof_only(@ledger.with_filed(task.slot))
@@ -260,10 +235,7 @@ inline fn Forest.file_in(edit self, leaf: Node, task: Summary) {
     @leaf_edit_is_sound(old self, leaf)
     prove every node: Node { @is_summarized(node) } by {
       (old self).node_is_summarized(node, any_height)
-      cases node.height == 0
     }
-
-    prove every node: Node { @is_filled(node) } by { prove (old self).is_filled(node) }
   }
 }
 
@@ -283,10 +255,8 @@ inline fn Forest.pass_through(
   claim @has_reached(task.slot, Node { link: result, height: parent.height - 1 }),
     @keeps_paths(old self)
 
-  prove @is_in_tree(parent, order) and @ledger.is_in(@span(parent), task.slot)
   @count_in(parent, task)
   spec rank = Rank { time: @entries()[task.slot].time(), slot: task.slot }
-  prove @span(parent).has(rank.ordinal()), key == rounded_time(rank.time)
   proof @keys_are_sorted(parent)
   branch = @branches[parent.link]
   var at = branch.position_for(key)

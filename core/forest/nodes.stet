@@ -39,11 +39,7 @@ inline fn Leaf.split(edit self, edit right: Leaf, order: Order, tasks: [Task]) {
   half = size / 2
   places = places_of(@slots[..size], order, tasks)
   slots = copy @slots
-  for at in 0..size {
-    invariant every done in 0..at { @slots[places[done]] == slots[done] }
-
-    @slots[places[at]] = slots[at]
-  }
+  for at in 0..size { @slots[places[at]] = slots[at] }
 
   proof placing_sorts(slots[..size], @slots[..size], places[..size], order, tasks)
   right.slots[..size - half].copy_from(@slots[half..size])
@@ -60,12 +56,7 @@ inline fn places_of(slots: [u32], order: Order, tasks: [Task]) -> [Int; full_lea
   claim are_places(result[..slots.size], slots, order, tasks)
 
   var keys = [no_key; full_leaf]
-  for at, slot in slots {
-    invariant every k in 0..at { keys[k] == rounded_time(order.time(tasks, slots[k])) }
-    invariant every k in at..full_leaf { keys[k] == no_key }
-
-    keys[at] = key_of(order.rank(tasks, slot).time)
-  }
+  for at, slot in slots { keys[at] = key_of(order.rank(tasks, slot).time) }
 
   // Counting the keys before each one sorts them with no branches.
   places = count_lower(keys)
@@ -82,12 +73,7 @@ inline fn count_lower(keys: [Key; full_leaf]) -> [Int; full_leaf] {
   for at, key in keys {
     invariant every k in 0..full_leaf { counts[k] == count_below(keys, keys[k], at) }
 
-    for k in 0..full_leaf {
-      invariant every j in 0..k { counts[j] == count_below(keys, keys[j], at + 1) }
-      invariant every j in k..full_leaf { counts[j] == count_below(keys, keys[j], at) }
-
-      counts[k] += Int(key < keys[k])
-    }
+    for k in 0..full_leaf { counts[k] += Int(key < keys[k]) }
   }
 
   counts
@@ -105,13 +91,8 @@ inline fn has_every_place(places: [Int; full_leaf], size: Size) -> Bool {
       if has_bit32(taken, place) { places.has(place) }
     }
 
-    proof set_bit_if32(taken, places[k], true)
     taken |= u32(1) << (places[k] & 31)
   }
-
-  prove every place in 0..32 {
-    place >= (~taken).trailing_zeros() or has_bit32(taken, place)
-  } by bits
 
   (~taken).trailing_zeros() >= size
 }
@@ -141,12 +122,6 @@ simd fn exact_places(slots: [u32], order: Order, tasks: [Task]) -> [Int; full_le
 
     (high, low, tie) = (highs[at], lows[at], ties[at])
     for k in 0..full_leaf {
-      invariant every j in 0..min(k, slots.size) {
-        places[j] == count_below(ordinals, ordinals[j], at + 1)
-      }
-
-      invariant every j in k..slots.size { places[j] == count_below(ordinals, ordinals[j], at) }
-
       is_lower = (low < lows[k]) | ((low == lows[k]) & (tie < ties[k]))
       places[k] += Int((high < highs[k]) | ((high == highs[k]) & is_lower))
     }
@@ -168,11 +143,8 @@ inline fn Branch.position_for(self, key: Key) -> Size {
   low = masks.bitmask_x16(k => key < @keys[k]) >> 1
   high = masks.bitmask_x16(k => key < @keys[16 + k])
   prove every k in 0..16 { has_bit(low, k) == (k < 15 and key < @keys[k + 1]) }
-  prove every k in 0..16 { has_bit(high, k) == (key < @keys[16 + k]) }
   proof ones_at_the_top(low, 15)
   proof ones_at_the_top(high, 16)
-  prove every at in 1..16 { (key < @keys[at]) == has_bit(low, at - 1) }
-  prove every at in 16..32 { (key < @keys[at]) == has_bit(high, at - 16) }
   full_branch - 1 - low.count_ones() - high.count_ones()
 }
 

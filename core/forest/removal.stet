@@ -30,7 +30,6 @@ pub simd fn Forest.remove(edit self, order: Order, tasks: [Task], slot: u32) -> 
   } else if @remove_below(@trees[Int(order)].root, order, tasks, rank) {
     proof @inboxes_still_fit(old self, order)
   } else {
-    prove not @tree(order).inbox.members().has(slot)
     return false
   }
 
@@ -103,7 +102,6 @@ simd fn Forest.remove_below(
   claim terminates
 
   simd512.enable()
-  proof @node_is_summarized(node, any_height)
   if node.height == 0 { return @remove_from_leaf(node, tasks, rank.slot) }
 
   at = @position_for(node, rank)
@@ -121,7 +119,6 @@ simd fn Forest.remove_below(
   }
 
   spec summarized = self
-  prove @is_summarized(node)
   prove @is_summarized_below(node.height + 1),
     @differs_within(old self, node),
     @child_at(node, at) == child
@@ -160,7 +157,6 @@ inline fn Forest.remove_from_leaf(edit self, node: Node, tasks: [Task], slot: u3
   }
 
   @ledger = proof_only(@ledger.without(slot))
-  prove @ledger.is_listed(leaf.members(), span_of(@spans, node))
   spec rest = leaf.members()
   proof @ledger.listed_once_each(rest, span_of(@spans, node))
   if leaf.head.summary.depends_on(Summary.of(tasks, slot)) {
@@ -208,14 +204,14 @@ pub inline fn Forest.take_first(edit self, order: Order, tasks: [Task]) -> Batch
     }
   }
 
-  proof unfold @is_sound()
   if @trees[Int(order)].inbox.first_key <= @second_key(order) { @file_inbox(order, tasks) }
 
   spec filed = self
-  proof unfold @is_sound()
   prove @spans.get(@root(order)) == order.whole_span()
   root = @trees[Int(order)].root
   batch = if root.height == 0 { @empty_root(order) } else { @detach_first_leaf(root, order, tasks) }
+
+  // Nothing that's left in the inbox ranks among the tasks that were taken.
   prove filed.tree(order).inbox.size == 0
     or filed.tree(order).inbox.first_key > rounded_time(batch.limit.time)
   spec detached = self
@@ -223,7 +219,6 @@ pub inline fn Forest.take_first(edit self, order: Order, tasks: [Task]) -> Batch
   proof {
     @bookkeeping_is_sound(detached)
     filed.ledger.listed_once_each(batch.members(), batch.span(order))
-    filed.inbox_fits(order)
     @ledger.rest_is_above(filed.ledger, filed.tree(order), batch, order)
     @inboxes_still_fit(filed, order)
   }
@@ -255,7 +250,6 @@ fn Forest.second_key(self, order: Order) -> Key {
   }
 
   proof {
-    prove @is_filled(node)
     @child_has_its_part(node, 0)
     @child_has_its_part(node, 1)
     prove every leaf: Node {
@@ -281,7 +275,6 @@ inline fn Forest.empty_root(edit self, order: Order) -> Batch {
 
   root = @trees[Int(order)].root
   prove @spans.get(root) == order.whole_span()
-  proof @node_is_ordered(root)
   proof @leaf_has_its_tasks(root)
   edit leaf = @leaves[root.link]
   batch = Batch { slots: leaf.slots, size: leaf.head.size, limit: last_rank }
@@ -329,9 +322,6 @@ fn Forest.detach_first_leaf(edit self, parent: Node, order: Order, tasks: [Task]
   }
 
   if child.height == 0 {
-    prove @is_filled(parent)
-    proof @child_has_its_part(parent, 1)
-    proof @node_is_ordered(@child_at(parent, 1))
     for slot in @slots(@child(parent, 1)) { tasks.prefetch(slot) }
     return @detach_first_child(parent)
   }
@@ -357,7 +347,6 @@ inline fn Forest.detach_first_child(edit self, parent: Node) -> Batch {
 
   (first, second) = (@child(parent, 0), @child(parent, 1))
   proof {
-    prove @is_filled(parent)
     @child_has_its_part(parent, 0)
     @child_has_its_part(parent, 1)
     @keys_are_sorted(parent)
@@ -405,9 +394,6 @@ fn Forest.trim(edit self, order: Order) {
     if size == 0 and @inbox(order).is_empty() {
       proof @leaf_has_its_tasks(root)
       proof @inbox_has_its_tasks(order)
-      prove every slot: u32 { not @ledger.is_in(order.whole_span(), slot) } by {
-        prove not @leaf(root).members().has(slot), not @tree(order).inbox.members().has(slot)
-      }
 
       @trees[Int(order)].floor = last_rank
       proof @bookkeeping_is_sound(old self)

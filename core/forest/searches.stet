@@ -8,9 +8,7 @@ pub fn Forest.summary(self, order: Order, tasks: [Task]) -> Summary {
     if @holds(order, slot) { result.covers(task_in(tasks, slot), slot) }
   }
 
-  proof unfold @is_sound()
   proof @inbox_has_its_tasks(order)
-  proof @node_is_summarized(@root(order), any_height)
 
   var summary = @summary_of(@trees[Int(order)].root)
   summary.include(summarize_slots(@inbox(order), tasks))
@@ -30,8 +28,6 @@ pub fn Forest.first_eligible(self, tasks: [Task], clock: VirtualTime) -> Rank {
   claim result == last_rank
     or (@holds(:by_start, result.slot) and result.is_eligible_deadline(tasks, clock))
 
-  proof unfold @is_sound()
-  proof unfold @ledger.fits(@trees[0], :by_start)
   proof @inbox_has_its_tasks(:by_start)
 
   if @floor(:by_start).time > clock { return last_rank }
@@ -56,7 +52,6 @@ pub fn Forest.earliest_start_before(self, tasks: [Task], rank: Rank) -> VirtualT
       and result == task_in(tasks, slot).start()
   }
 
-  proof unfold @is_sound()
   proof @inbox_has_its_tasks(:by_start)
 
   earliest = @earliest_start_below(@trees[Int(Order.by_start)].root, tasks, rank)
@@ -77,19 +72,13 @@ fn Forest.first_eligible_below(self, node: Node, tasks: [Task], clock: VirtualTi
     or (@holds(:by_start, result.slot) and result.is_eligible_deadline(tasks, clock))
   claim terminates
 
-  proof if node.height == 0 {
-    @leaf_has_its_tasks(node)
-  } else {
-    @node_is_ordered(node)
-    @child_has_its_part(node, 0)
-  }
+  proof if node.height == 0 { @leaf_has_its_tasks(node) } else { @node_is_ordered(node) }
 
   if node.height == 0 { return first_eligible_of(@slots(node), tasks, clock) }
 
   // A child is all eligible if the next one's floor is.
   var first = last_rank, at = 0
   while at + 1 < @head(node).size and @head(@child(node, at + 1)).floor.time <= clock {
-    invariant 0 <= at < @size(node)
     invariant first == last_rank
       or (@holds(:by_start, first.slot) and first.is_eligible_deadline(tasks, clock))
     invariant every slot: u32 {
@@ -100,7 +89,6 @@ fn Forest.first_eligible_below(self, node: Node, tasks: [Task], clock: VirtualTi
 
     proof @child_has_its_part(node, at)
     proof @child_has_its_part(node, at + 1)
-    proof @node_is_summarized(@child_at(node, at), any_height)
     first = first.earlier(@summary_of(@child(node, at)).first_deadline())
     at += 1
   }
@@ -130,7 +118,6 @@ fn Forest.earliest_start_below(self, node: Node, tasks: [Task], rank: Rank) -> V
 
   claim terminates
 
-  proof @node_is_summarized(node, any_height)
   proof @node_is_ordered(node)
   proof if node.height == 0 { @leaf_has_its_tasks(node) } else { @child_has_its_part(node, 0) }
   head = @head(node)
@@ -162,8 +149,6 @@ inline fn Forest.summary_of(self, node: Node) -> Summary {
   claim @ledger.is_summary(result, @span(node))
   claim terminates
 
-  proof @node_is_summarized(node, node.height + 1)
-
   head = @head(node)
 
   // allow(deep-input): There's one call for each level.
@@ -179,7 +164,6 @@ fn Forest.summarize_children(self, parent: Node) -> Summary {
 
   var summary = empty_summary
   proof @node_is_ordered(parent)
-  proof @child_has_its_part(parent, 0)
   for at in 0..Int(@head(parent).size) {
     invariant @ledger.is_summary(summary, @span_before(parent, at))
 
@@ -199,13 +183,7 @@ fn summarize_slots(slots: [u32], tasks: [Task]) -> Summary {
     or (slots.has(result.slot) and result.deadline == task_in(tasks, result.slot).due())
 
   var summary = empty_summary
-  for at, slot in slots {
-    invariant every done in slots[..at] { summary.covers(task_in(tasks, done), done) }
-    invariant summary.first_deadline() == last_rank
-      or (slots.has(summary.slot) and summary.deadline == task_in(tasks, summary.slot).due())
-
-    summary.include(Summary.of(tasks, slot))
-  }
+  for slot in slots { summary.include(Summary.of(tasks, slot)) }
 
   summary
 }
@@ -269,7 +247,6 @@ fn Forest.position_among_ties(self, parent: Node, rank: Rank, last: Size) -> Siz
 
   // Equal tasks take turns in order of slot, so the last child is the likeliest.
   var low: Size = 0, high = last, middle = last
-  proof @child_has_its_part(parent, 0)
   while low < high {
     invariant low <= high <= last and (low == high or low < middle <= high)
     invariant @span(@child_at(parent, low)).low.ordinal() <= rank.ordinal()

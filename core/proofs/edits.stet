@@ -111,9 +111,6 @@ proof fn Forest.node_is_stored(self, node: Node) {
       other == node
     }
   }
-
-  unfold are_leaves_pooled(@leaves, @unused_leaf, @unused_leaves, @spans)
-  unfold are_branches_pooled(@branches, @unused_branch, @unused_branches, @spans)
 }
 
 proof fn Forest.stays_pooled(self, before: Forest) {
@@ -132,11 +129,6 @@ proof fn Forest.stays_pooled(self, before: Forest) {
   }
 
   claim @is_pooled()
-
-  unfold are_leaves_pooled(before.leaves, before.unused_leaf, before.unused_leaves, before.spans)
-  unfold are_branches_pooled(
-    before.branches, before.unused_branch, before.unused_branches, before.spans,
-  )
 }
 
 proof fn Ledger.stays_listed(self, before: Ledger, slots: [u32], span: Span) {
@@ -152,9 +144,6 @@ proof fn Branch.still_divides(self, span: Span, height: u32, before: Spans, afte
   }
 
   claim @divides(span, height, after)
-
-  unfold @divides(span, height, before)
-  unfold @divides(span, height, after)
 }
 
 proof fn Forest.stays_ordered(self, before: Forest, node: Node) {
@@ -174,9 +163,7 @@ proof fn Forest.stays_ordered(self, before: Forest, node: Node) {
 
   claim @is_ordered(node)
 
-  if node.height == 0 {
-    @ledger.stays_listed(before.ledger, before.leaf(node).members(), span)
-  } else {
+  if node.height > 0 {
     before.branch(node).still_divides(span, node.height, before.spans, @spans)
   }
 }
@@ -187,10 +174,6 @@ proof fn Forest.child_has_one_parent(self, parent: Node, at: Int, other: Node) {
   claim every k in 0..@size(other) {
     @spans.has(@child_at(other, k))
       and (other == parent or @child_at(other, k) != @child_at(parent, at))
-  } by {
-    @child_has_its_part(parent, at)
-    @child_has_its_part(other, k)
-    @overlap_is_one_node(parent, other)
   }
 }
 
@@ -211,21 +194,14 @@ proof fn Forest.summarizing_is_sound(self, before: Forest, changed: Node) {
 
   before.node_is_stored(changed)
   @stays_pooled(before)
-  prove @differs_at(before, changed)
   prove @is_ordered(changed) by {
-    before.node_is_ordered(changed)
     if changed.height > 0 {
       before.branch(changed)
         .ignores_summary(@branch(changed), @span(changed), changed.height, @spans)
     }
   }
 
-  prove every node: Node { @is_ordered(node) } by {
-    before.node_is_ordered(node)
-    @stays_ordered(before, node)
-  }
-
-  prove are_apart(before.spans)
+  prove every node: Node { @is_ordered(node) }
 }
 
 proof fn Branch.ignores_summary(self, other: Branch, span: Span, height: u32, spans: Spans) {
@@ -234,9 +210,6 @@ proof fn Branch.ignores_summary(self, other: Branch, span: Span, height: u32, sp
     @head.size == other.head.size
   require @divides(span, height, spans)
   claim other.divides(span, height, spans)
-
-  unfold @divides(span, height, spans)
-  unfold other.divides(span, height, spans)
 }
 
 proof fn Ledger.halves_are_listed(
@@ -256,21 +229,14 @@ proof fn Ledger.halves_are_listed(
   claim @is_listed(left, Span { ..span, high: middle }),
     @is_listed(right, Span { ..span, low: middle })
 
-  unfold @is_listed(whole, span)
   prove every slot: u32 {
     is_low = span.order.ordinal(tasks, slot) < middle.ordinal()
     left.count_of(slot) == Int(@is_filed_in(span, slot) and is_low)
       and right.count_of(slot) == Int(@is_filed_in(span, slot) and not is_low)
-  } by {
-    permutation_count_of(left + right, whole, slot)
-    count_of_concat(left, right, slot)
-    count_of_positive(left, slot)
-    count_of_positive(right, slot)
   }
 
   count_of_positive(left, left[0])
   count_of_positive(right, right[0])
-  prove span.low.ordinal() < middle.ordinal() < span.high.ordinal()
 }
 
 proof fn Ledger.join_is_listed(
@@ -285,12 +251,6 @@ proof fn Ledger.join_is_listed(
   require low.order == high.order, low.high == high.low
   require low.low.ordinal() <= low.high.ordinal() <= high.high.ordinal()
   claim @is_listed(whole, Span { ..low, high: high.high })
-
-  prove every slot: u32 {
-    whole.count_of(slot) == left.count_of(slot) + right.count_of(slot)
-  } by {
-    count_of_concat(left, right, slot)
-  }
 }
 
 // Any run of a branch's children divides up a part of its span.
@@ -306,8 +266,6 @@ proof fn Branch.run_divides(self, whole: Branch, from: Int, span: Span, height: 
 
   claim @divides(part, height, spans)
 
-  unfold whole.divides(span, height, spans)
-  unfold @divides(part, height, spans)
   prove every at in 0..Int(@head.size) { @child(height, at) == whole.child(height, at + from) }
 }
 
@@ -328,9 +286,6 @@ proof fn Branch.join_divides(
 
   claim @divides(Span { ..low, high: high.high }, height, spans)
 
-  unfold left.divides(low, height, spans)
-  unfold right.divides(high, height, spans)
-  unfold @divides(Span { ..low, high: high.high }, height, spans)
   prove every at in 0..Int(@head.size) {
     @child(height, at)
       == if at < middle { left.child(height, at) } else { right.child(height, at - middle) }
@@ -361,8 +316,6 @@ proof fn Branch.gain_divides(
 
   claim @divides(span, height, after)
 
-  unfold before.divides(span, height, spans)
-  prove every k in 0..Int(before.head.size) { k == at or before.child(height, k) != first }
   prove every k in 0..at {
     after.get(@child(height, k)) == spans.get(before.child(height, k))
   }
@@ -372,8 +325,6 @@ proof fn Branch.gain_divides(
   prove every k in at + 2..Int(@head.size) {
     after.get(@child(height, k)) == spans.get(before.child(height, k - 1))
   }
-
-  unfold @divides(span, height, after)
 }
 
 proof fn Branch.loss_divides(
@@ -397,9 +348,6 @@ proof fn Branch.loss_divides(
 
   claim @divides(span, height, after)
 
-  unfold before.divides(span, height, spans)
-  prove every k in 0..Int(before.head.size) { k == at or before.child(height, k) != first }
-  prove every k in 0..Int(before.head.size) { k == at + 1 or before.child(height, k) != second }
   prove every k in 0..at {
     after.get(@child(height, k)) == spans.get(before.child(height, k))
   }
@@ -409,8 +357,6 @@ proof fn Branch.loss_divides(
   prove every k in at + 1..Int(@head.size) {
     after.get(@child(height, k)) == spans.get(before.child(height, k + 1))
   }
-
-  unfold @divides(span, height, after)
 }
 
 proof fn Forest.splitting_is_sound(
@@ -450,7 +396,6 @@ proof fn Forest.splitting_is_sound(
   }
 
   before.child_has_its_part(parent, at)
-  prove are_apart(before.spans)
   splitting_keeps_apart(before.spans, @spans, first, second, middle)
   prove @is_ordered(parent) by {
     before.node_is_ordered(parent)
@@ -522,7 +467,6 @@ proof fn Forest.merging_is_sound(self, before: Forest, midway: Forest, parent: N
 
   before.child_has_its_part(parent, at)
   before.child_has_its_part(parent, at + 1)
-  prove are_apart(before.spans)
   merging_keeps_apart(before.spans, @spans, first, second)
   prove @is_ordered(parent) by {
     before.node_is_ordered(parent)
@@ -564,12 +508,6 @@ proof fn Forest.rearranging_is_sound(self, before: Forest, parent: Node) {
   require @is_rearranged(before, parent)
   claim if before.is_summarized_below(any_height) { @is_summarized_below(any_height) }
   claim if before.is_summarized_below(parent.height + 1) { @is_summarized_below(parent.height + 1) }
-
-  prove every node: Node {
-    if before.is_summarized(node) { @is_summarized(node) }
-  } by {
-    cases node.height < parent.height
-  }
 }
 
 spec fn Order.other(self) -> Order {
@@ -597,16 +535,12 @@ proof fn Forest.new_root_is_sound(self, before: Forest, order: Order) {
   prove before.spans.get(root) == order.whole_span()
   prove are_apart(before.spans)
   prove are_apart(@spans)
-  prove @is_ordered(above)
   prove every node: Node { @is_ordered(node) } by {
     before.node_is_ordered(node)
-    before.children_are_in_use(node)
     @stays_ordered(before, node)
   }
 
-  prove every node: Node { node == above or @is_summarized(node) } by {
-    before.node_is_summarized(node, any_height)
-  }
+  prove every node: Node { node == above or @is_summarized(node) }
 
   prove every node: Node { node == above or @is_filled(node) } by { prove before.is_filled(node) }
 }
@@ -616,7 +550,4 @@ proof fn Forest.children_are_in_use(self, node: Node) {
   claim if node.height > 0 {
     every at in 0..@size(node) { @is_in_tree(@child_at(node, at), @span(node).order) }
   }
-
-  @node_is_ordered(node)
-  unfold @branch(node).divides(@span(node), node.height, @spans)
 }

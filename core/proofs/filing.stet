@@ -105,14 +105,12 @@ proof fn Forest.bookkeeping_is_sound(self, before: Forest) {
   claim every node: Node { @is_roomy(node) == before.is_roomy(node) }
   claim if before.is_filled_except(none) { @is_filled_except(none) }
 
-  prove are_apart(before.spans)
   prove every node: Node { @is_ordered(node) } by {
     before.node_is_ordered(node)
     @stays_ordered(before, node)
   }
 
   prove every node: Node { @is_summarized(node) } by { before.node_is_summarized(node, any_height) }
-  prove every node: Node { @is_filled(node) == before.is_filled(node) }
 }
 
 proof fn Forest.leaf_edit_is_sound(self, before: Forest, leaf: Node) {
@@ -126,7 +124,6 @@ proof fn Forest.leaf_edit_is_sound(self, before: Forest, leaf: Node) {
   claim @is_sound_below(1), @is_filled_except(leaf), @differs_within(before, leaf)
   claim every node: Node { node == leaf or @is_roomy(node) == before.is_roomy(node) }
 
-  before.node_is_stored(leaf)
   @stays_pooled(before)
   prove are_apart(before.spans)
   prove every node: Node { @is_ordered(node) } by {
@@ -136,8 +133,6 @@ proof fn Forest.leaf_edit_is_sound(self, before: Forest, leaf: Node) {
   }
 
   prove every node: Node { node.height > 0 or @is_summarized(node) } by {
-    before.node_is_summarized(node, any_height)
-    before.overlap_is_one_node(node, leaf)
     @ledger.stays_summary(before.ledger, @head_of(node).summary, @span(node), @span(leaf))
   }
 
@@ -193,9 +188,6 @@ proof fn Ledger.still_fits(self, before: Ledger, tree: Tree, old_tree: Tree, ord
   }
 
   claim @fits(tree, order)
-
-  unfold before.fits(old_tree, order)
-  unfold @fits(tree, order)
 }
 
 proof fn Forest.reserving_is_sound(self, before: Forest) {
@@ -206,20 +198,15 @@ proof fn Forest.reserving_is_sound(self, before: Forest) {
 
   claim @is_sound()
 
-  unfold before.is_sound()
-  prove are_apart(before.spans)
-  prove every node: Node { @is_ordered(node) } by { before.node_is_ordered(node) }
-  prove every node: Node { @is_summarized(node) } by { before.node_is_summarized(node, any_height) }
+  prove every node: Node { @is_ordered(node) }
+  prove every node: Node { @is_summarized(node) }
   prove every node: Node { @is_filled(node) } by { prove before.is_filled(node) }
-  prove @has_sound_nodes()
   prove every node: Node { @is_roomy(node) } by { prove before.is_roomy(node) }
 }
 
 proof fn Forest.root_is_reached(self, order: Order, slot: u32, tasks: [Task]) {
   require @is_rooted(), @holds(order, slot), are_current(@entries(), tasks)
   claim @has_reached(slot, @root(order))
-
-  prove @spans.get(@root(order)) == order.whole_span()
 }
 
 proof fn Forest.child_is_reached(self, parent: Node, at: Int, slot: u32) {
@@ -227,23 +214,11 @@ proof fn Forest.child_is_reached(self, parent: Node, at: Int, slot: u32) {
   require @ledger.is_counted(@branch(parent).head.summary, slot),
     @ledger.is_in(Span { ..@span(@child_at(parent, at)), order: @span(parent).order }, slot)
   claim @has_reached(slot, @child_at(parent, at))
-
-  unfold @has_reached(slot, parent)
-  @child_has_its_part(parent, at)
-  prove every node: Node {
-    if node.height == parent.height and @spans.has(node) and @ledger.is_in(@span(node), slot) {
-      node == parent
-    }
-  } by {
-    @overlap_is_one_node(node, parent)
-  }
 }
 
 proof fn Forest.inbox_fits(self, order: Order) {
   claim @has_sound_inboxes()
-      == (@ledger.filing is none
-        and @ledger.fits(@tree(order), order)
-        and @ledger.fits(@tree(order.other()), order.other())) by {
-    cases order
-  }
+    == (@ledger.filing is none
+      and @ledger.fits(@tree(order), order)
+      and @ledger.fits(@tree(order.other()), order.other()))
 }

@@ -117,15 +117,6 @@ pub proof fn Front.stays_sound(self, tasks: [Task], later: [Task]) {
     }
 
   claim @is_sound(later)
-
-  unfold @is_sound(tasks)
-  prove every lane in 0..lanes {
-    if @is_taken(lane) { @holds(@slots[lane]) }
-  }
-
-  prove every lane in 0..lanes {
-    if @is_taken(lane) { @describes(later, lane) }
-  }
 }
 
 proof fn Front.lane_is_sound(self, tasks: [Task], lane: Int) {
@@ -133,14 +124,6 @@ proof fn Front.lane_is_sound(self, tasks: [Task], lane: Int) {
   claim @is_aligned(), if @is_taken(lane) { @describes(tasks, lane) and @holds(@slots[lane]) }
   claim (@starts[lane] <= @now)
     == (@is_taken(lane) and task_in(tasks, @slots[lane]).start() <= @reading())
-
-  unfold @is_sound(tasks)
-}
-
-proof fn close_fingerprints_match(a: Urgency, b: Urgency) {
-  claim if a >> slot_bits == b >> slot_bits { fingerprint_for(a) == fingerprint_for(b) } by {
-    prove without_slot(a) == without_slot(b)
-  }
 }
 
 spec fn Front.level(self, lane: Int) -> Int { (@urgencies.get(lane) else 0) >> slot_bits }
@@ -159,9 +142,8 @@ proof fn Front.keys_give_the_order(self, tasks: [Task], a: Int, b: Int) {
     @urgencies[a] - @urgencies[b] == @leftovers[a] - @leftovers[b]
   }
 
-  claim if @leftovers[a] == @leftovers[b] { a == b } by { prove @slots[a] == @slots[b] }
+  claim if @leftovers[a] == @leftovers[b] { a == b }
 
-  @lane_is_sound(tasks, a)
   @lane_is_sound(tasks, b)
   prove @level(a) == @high_bits(tasks[@slots[a]].due()),
     @level(b) == @high_bits(tasks[@slots[b]].due())
@@ -175,8 +157,6 @@ proof fn Front.scan_covers(self, tasks: [Task], scan: Scan, lane: Int) {
   }
 
   unfold @is_scan(scan)
-  @lane_is_sound(tasks, lane)
-  close_fingerprints_match(@urgencies[lane], scan.urgency)
 }
 
 // The lane that a scan's urgency came from.
@@ -207,13 +187,11 @@ proof fn Front.least_keys_win(self, tasks: [Task], winner: Int) {
 
   claim @is_winner(tasks, winner)
 
-  @lane_is_sound(tasks, winner)
   prove every lane in 0..lanes {
     if @is_taken(lane) and task_in(tasks, @slots[lane]).start() <= @reading() {
       deadline_ordinal(tasks, @slots[winner]) <= deadline_ordinal(tasks, @slots[lane])
     }
   } by {
-    @lane_is_sound(tasks, lane)
     @keys_give_the_order(tasks, winner, lane)
   }
 }
@@ -226,15 +204,11 @@ pub proof fn Front.clear_winner_wins(self, tasks: [Task], scan: Scan, winner: In
     scan.urgency >> slot_bits == @high_bits(task_in(tasks, @slot_in(winner)).due())
 
   @scan_covers(tasks, scan, @source_of(scan))
+
+  // The least urgency is close to itself, and only one lane is close.
   prove winner == @source_of(scan)
-  prove every lane in 0..lanes {
-    if @starts[lane] <= @now and lane != winner { @level(lane) > @level(winner) }
-  } by {
-    @scan_covers(tasks, scan, lane)
-  }
 
   @least_keys_win(tasks, winner)
-  @lane_is_sound(tasks, winner)
 }
 
 proof fn Front.equal_leftovers_settle(self, tasks: [Task], scan: Scan, found: Int) {
@@ -249,7 +223,6 @@ proof fn Front.equal_leftovers_settle(self, tasks: [Task], scan: Scan, found: In
   claim @is_winner(tasks, found)
 
   @scan_covers(tasks, scan, @source_of(scan))
-  @keys_give_the_order(tasks, found, @source_of(scan))
   prove found == @source_of(scan)
   prove every lane in 0..lanes {
     if @starts[lane] <= @now and @level(lane) <= @level(found) {
@@ -257,7 +230,6 @@ proof fn Front.equal_leftovers_settle(self, tasks: [Task], scan: Scan, found: In
     }
   } by {
     @scan_covers(tasks, scan, lane)
-    @keys_give_the_order(tasks, found, lane)
   }
 
   @least_keys_win(tasks, found)

@@ -77,11 +77,5 @@ pub proof fn Waiting.stays_sound(self, tasks: [Task], later: [Task]) {
 
   claim @is_sound(later)
 
-  unfold @is_sound(tasks)
   @front.stays_sound(tasks, later)
-  prove every slot: u32 {
-    if @holds(slot) {
-      slot < later.size and identical(task_in(later, slot), task_in(tasks, slot))
-    }
-  }
 }

@@ -47,21 +47,6 @@ spec fn count_below(values: [Int], limit: Int, size: Int) -> Int {
   }
 }
 
-proof fn count_rises(values: [Int], low: Int, high: Int, size: Int) {
-  require 0 <= size <= values.size
-  claim if low <= high {
-    count_below(values, low, size) <= count_below(values, high, size)
-  }
-
-  claim every at in 0..size {
-    if low <= values[at] < high {
-      count_below(values, low, size) < count_below(values, high, size)
-    }
-  }
-
-  if size > 0 { count_rises(values, low, high, size - 1) }
-}
-
 proof fn count_has_prefix(values: [Int], limit: Int, prefix: Int, size: Int) {
   require 0 <= size <= values.size, 0 <= prefix <= values.size
   require every at in 0..prefix { values[at] < limit }
@@ -81,22 +66,6 @@ proof fn ordinals_give_places(
   require every k in 0..slots.size { ordinals[k] == order.ordinal(tasks, slots[k]) }
   require every k in 0..slots.size { places[k] == count_below(ordinals, ordinals[k], slots.size) }
   claim are_places(places, slots, order, tasks)
-
-  prove every i in 0..slots.size { places[i] < slots.size } by {
-    count_rises(ordinals, ordinals[i], ordinals[i] + 1, slots.size)
-  }
-
-  prove every j in 0..slots.size {
-    every i in 0..j { ordinals[i] != ordinals[j] }
-  }
-
-  prove every j in 0..slots.size {
-    every i in 0..slots.size {
-      if ordinals[i] < ordinals[j] { places[i] < places[j] }
-    }
-  } by {
-    count_rises(ordinals, ordinals[i], ordinals[j], slots.size)
-  }
 }
 
 // If every place is used, no two keys are equal.
@@ -109,18 +78,8 @@ proof fn keys_give_places(keys: [Int], places: [Int], slots: [u32], order: Order
   claim are_places(places[..slots.size], slots, order, tasks)
 
   count_has_prefix(keys, no_key, slots.size, keys.size)
-  prove every place in 0..slots.size { places[..slots.size].has(place) } by {
-    prove places.has(place)
-  }
 
   all_places_are_distinct(places[..slots.size])
-  prove every j in 0..slots.size {
-    every i in 0..slots.size {
-      if places[i] < places[j] { keys[i] < keys[j] }
-    }
-  } by {
-    count_rises(keys, keys[j], keys[i], keys.size)
-  }
 }
 
 proof fn all_places_are_distinct(places: [Int]) {
@@ -133,14 +92,9 @@ proof fn all_places_are_distinct(places: [Int]) {
   decreases places.size
 
   if places.size > 0 {
-    prove places.has(places.size - 1)
     if places.find(places.size - 1) is some(last) {
       rest = places.without(last)
-      prove every place in 0..rest.size { rest.has(place) } by { prove places.has(place) }
       all_places_are_distinct(rest)
-      prove every i in 0..places.size {
-        i == last or places[i] == rest[if i < last { i } else { i - 1 }]
-      }
     }
   }
 }
@@ -182,13 +136,6 @@ proof fn placing_sorts(slots: [u32], sorted: [u32], places: [Int], order: Order,
   }
 
   prove every i in 0..sorted.size { slots.has(sorted[i]) } by { distinct_places_are_all(places, i) }
-  prove has_no_repeats(sorted)
-
-  counts_without_repeats(slots)
-  counts_without_repeats(sorted)
-  prove every slot: u32 { sorted.count_of(slot) == slots.count_of(slot) } by {
-    prove sorted.has(slot) == slots.has(slot)
-  }
 }
 
 proof fn ones_at_the_top(mask: u16, width: Int) {

@@ -65,11 +65,7 @@ proof fn Ledger.listed_once_each(self, slots: [u32], span: Span) {
   require @is_listed(slots, span)
   claim has_no_repeats(slots), every slot: u32 { slots.has(slot) == @is_filed_in(span, slot) }
 
-  unfold @is_listed(slots, span)
   counts_without_repeats(slots)
-  prove every slot: u32 { slots.has(slot) == @is_filed_in(span, slot) } by {
-    count_of_positive(slots, slot)
-  }
 }
 
 // A branch's summary is still right, unless it named the task, and then so did its child's.
@@ -101,13 +97,10 @@ proof fn Forest.removal_reaches(self, before: Forest, parent: Node, at: Int, slo
   before.node_is_summarized(parent, any_height)
   before.node_is_summarized(child, any_height)
   @node_is_summarized(child, parent.height)
-  prove identical(@branch(parent), before.branch(parent))
   prove every node: Node {
     if node.height == parent.height and node != parent { @is_summarized(node) }
   } by {
-    before.node_is_summarized(node, any_height)
     before.overlap_is_one_node(node, parent)
-    @ledger.stays_summary(before.ledger, @head_of(node).summary, @span(node), before.span(parent))
   }
 }
 
@@ -131,15 +124,10 @@ proof fn Branch.rest_divides(
 
   claim @divides(span, height, after)
 
-  unfold before.divides(span, height, spans)
-  prove every k in 1..Int(before.head.size) { before.child(height, k) != first }
-  prove every k in 2..Int(before.head.size) { before.child(height, k) != second }
   prove after.get(@child(height, 0)) == Span { ..span_of(spans, second), low: first_rank }
   prove every k in 1..Int(@head.size) {
     after.get(@child(height, k)) == spans.get(before.child(height, k + 1))
   }
-
-  unfold @divides(span, height, after)
 }
 
 spec fn after_detach(spans: Spans, first: Node, second: Node) -> Spans {
@@ -176,7 +164,6 @@ proof fn Forest.detaching_is_sound(self, before: Forest, parent: Node) {
 
   before.child_has_its_part(parent, 0)
   before.child_has_its_part(parent, 1)
-  prove are_apart(before.spans)
   detaching_keeps_apart(before.spans, @spans, first, second)
   prove @is_ordered(parent) by {
     before.node_is_ordered(parent)
@@ -244,12 +231,11 @@ proof fn Forest.dropping_the_root_is_sound(self, before: Forest, order: Order) {
   prove are_apart(before.spans)
   prove are_apart(@spans)
   prove every node: Node { @is_ordered(node) } by {
-    before.node_is_ordered(node)
     before.children_are_in_use(node)
     @stays_ordered(before, node)
   }
 
-  prove every node: Node { @is_summarized(node) } by { before.node_is_summarized(node, any_height) }
+  prove every node: Node { @is_summarized(node) }
   prove every node: Node { @is_filled(node) } by { prove before.is_filled(node) }
 }
 
@@ -267,10 +253,8 @@ proof fn Forest.inboxes_still_fit(self, before: Forest, order: Order) {
   require @floor(order) == before.floor(order) or @ledger.is_above(@floor(order), order)
   claim @has_sound_inboxes()
 
-  before.inbox_fits(order)
   @ledger.still_fits(before.ledger, @tree(order), before.tree(order), order)
   @ledger.still_fits(before.ledger, @tree(order.other()), before.tree(order.other()), order.other())
-  @inbox_fits(order)
 }
 
 spec fn Ledger.is_above(self, floor: Rank, order: Order) -> Bool {
@@ -285,11 +269,4 @@ proof fn Ledger.rest_is_above(self, before: Ledger, tree: Tree, batch: Batch, or
   require before.fits(tree, order), @has_given(before, batch, order)
   require tree.inbox.size == 0 or tree.inbox.first_key > rounded_time(batch.limit.time)
   claim @is_above(batch.limit, order)
-
-  unfold before.fits(tree, order)
-  before.listed_once_each(batch.members(), batch.span(order))
-  prove every slot: u32 { not @is_in(batch.span(order), slot) } by {
-    prove not batch.members().has(slot)
-    prove tree.inbox.members().count_of(slot) == 1
-  }
 }

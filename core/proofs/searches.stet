@@ -6,8 +6,6 @@ proof fn Forest.node_is_ordered(self, node: Node) {
   require @is_in_order(), @spans.has(node)
   claim @is_ordered(node), @span(node).low.ordinal() < @span(node).high.ordinal()
   claim node.height == 0 or 1 <= @size(node) <= full_branch
-
-  prove @is_ordered(node)
 }
 
 proof fn Forest.node_is_summarized(self, node: Node, height: Int) {
@@ -24,8 +22,6 @@ proof fn Forest.overlap_is_one_node(self, a: Node, b: Node) {
       or @span(a).high.ordinal() <= @span(b).low.ordinal()
       or @span(b).high.ordinal() <= @span(a).low.ordinal()
   }
-
-  prove are_apart(@spans)
 }
 
 proof fn Forest.child_has_its_part(self, parent: Node, at: Int) {
@@ -49,11 +45,6 @@ proof fn Forest.child_has_its_part(self, parent: Node, at: Int) {
     == if at + 1 == @size(parent) { span.high } else { @span(@child_at(parent, at + 1)).low }
 
   @node_is_ordered(parent)
-  unfold @branch(parent).divides(span, parent.height, @spans)
-  prove @spans.has(child)
-  @node_is_ordered(child)
-  prove at == 0
-    or span.low.ordinal() < @span(@child_at(parent, 0)).high.ordinal() <= part.low.ordinal()
 }
 
 proof fn Forest.leaf_has_its_tasks(self, node: Node) {
@@ -65,12 +56,7 @@ proof fn Forest.leaf_has_its_tasks(self, node: Node) {
   claim every slot: u32 { slots.has(slot) == @ledger.is_filed_in(@span(node), slot) }
   claim every slot in slots { @ledger.is_filed_in(@span(node), slot) }
 
-  @node_is_ordered(node)
-  unfold @ledger.is_listed(slots, @span(node))
   counts_without_repeats(slots)
-  prove every slot: u32 { slots.has(slot) == @ledger.is_filed_in(@span(node), slot) } by {
-    count_of_positive(slots, slot)
-  }
 }
 
 proof fn Forest.inbox_has_its_tasks(self, order: Order) {
@@ -83,11 +69,7 @@ proof fn Forest.inbox_has_its_tasks(self, order: Order) {
   claim every slot in slots { @ledger.is_unfiled(order, slot) }
 
   prove @ledger.fits(@trees[Int(order)], order) by { cases order }
-  unfold @ledger.fits(@trees[Int(order)], order)
   counts_without_repeats(slots)
-  prove every slot: u32 { slots.has(slot) == @ledger.is_unfiled(order, slot) } by {
-    count_of_positive(slots, slot)
-  }
 }
 
 proof fn Forest.keys_are_sorted(self, parent: Node) {
@@ -101,20 +83,6 @@ proof fn Forest.keys_are_sorted(self, parent: Node) {
 
   claim 1 <= @size(parent) <= full_branch,
     every at in @size(parent)..full_branch { keys[at] == no_key }
-
-  @node_is_ordered(parent)
-  unfold @branch(parent).divides(@span(parent), parent.height, @spans)
-  prove every at in 1..@size(parent) {
-    keys[at] == rounded_time(@span(@child_at(parent, at)).low.time)
-  } by {
-    @child_has_its_part(parent, at)
-  }
-
-  prove every j in 1..@size(parent) {
-    every i in 1..j {
-      @span(@child_at(parent, i)).low.time <= @span(@child_at(parent, j)).low.time
-    }
-  }
 }
 
 // The part of a branch's span that's before this child.
@@ -134,11 +102,6 @@ proof fn Forest.key_finds_its_child(self, parent: Node, rank: Rank, at: Int) {
   claim at < @size(parent), rank.ordinal() < part.high.ordinal()
   claim keys[at] == key or part.has(rank.ordinal())
 
-  @keys_are_sorted(parent)
-  prove at == 0 or keys[at] <= key < no_key
   @child_has_its_part(parent, at)
-  if at + 1 < @size(parent) {
-    @child_has_its_part(parent, at + 1)
-    prove key < keys[at + 1]
-  }
+  if at + 1 < @size(parent) { @child_has_its_part(parent, at + 1) }
 }
