@@ -70,7 +70,7 @@ These hold after any series of calls, with any number of tasks. The proofs cover
 - **The accounts.** Time charged to tasks, including removed ones, plus idle time equals elapsed time exactly. `advance` gives all of its time to the running task, or to idle time if there's none. No other call changes the lag of a task that's in the queue before and after it.
 - **Refusals.** A call that changes the queue is refused only for the reasons above, and then changes nothing.
 - **No hangs.** Every call that changes the queue ends, and only `add` allocates.
-- **No bad index or overflow, with four exceptions.** These are checked at run time, and would panic: running out of reserved tree nodes, a lag or the total of the lags outgrowing its type, a counter passing 2^63 (as when one slot is reused that often), and running out of stack in a recursion that makes a call or two for each level of a tree. The tests try the first two with the emptiest trees and the largest numbers.
+- **No bad index or overflow, with four exceptions.** These are checked at run time, and would panic: running out of reserved tree nodes, a lag or the total of the lags outgrowing its type, overflow in the four additions that Stet treats as counting (such as of a slot's reuses, which would take 2^63), and running out of stack in a recursion that makes a call or two for each level of a tree. The tests try the first two with the emptiest trees and the largest numbers.
 
 ## What's only tested
 
