@@ -159,7 +159,7 @@ fn Front.move_base(edit self, tasks: [Task], clock: VirtualTime) {
       decreases left
 
       lane = pop_bit(edit left)
-      @starts[lane] = @offset(tasks[@slots[lane]].start())
+      @starts[lane] = nearest_int(tasks[@slots[lane]].start() - @base)
     }
 
     return
