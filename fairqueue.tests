@@ -155,6 +155,22 @@ test "a heavy sleeper's debt fades no faster than time passes" {
   expect queue.lag(heavy[0]) == -490
 }
 
+test "a creditor's brief sleep doesn't erase the debt of a task that's asleep" {
+  var queue = RunQueue.new()
+  debtor = queue.add(1024)
+  _ = queue.pick()
+  creditor = queue.add(88_761)
+  queue.advance(default_slice)
+  queue.sleep(debtor)
+  _ = queue.add(1)
+  expect queue.run_turn().task == creditor and queue.lag(debtor) == -2_948_481
+
+  queue.sleep(creditor)
+  _ = queue.pick()
+  queue.advance(6000)
+  expect queue.lag(debtor) == -2_948_481 + 6000
+}
+
 test "a long sleep leaves neither debt nor credit" {
   var queue = RunQueue.new()
   (debtor, creditor) = queue.add_debtor_and_creditor()

@@ -178,6 +178,38 @@ test "a task can't get more than its share by sleeping after each turn" {
   }
 }
 
+test "a task that sleeps after each turn gains no more than the time that a heavy task blocks for" {
+  var queue = RunQueue.new()
+  (server_weight, cheat_weight) = (88_761, each(1024, 1277))
+  (burst, block, nap) = (3000, each(10, 100), each(3500, 7000))
+  server = queue.add(server_weight, burst)
+  cheat = queue.add(cheat_weight, burst)
+  _background = queue.add(each(1, 15, 512), burst)
+  var wakes_at = Map<u32, Int>(), blocked = 0
+  while queue.elapsed < 3_000_000 {
+    for task in [server, cheat] {
+      if wakes_at.get(task.slot) == queue.elapsed { queue.wake(task) }
+    }
+
+    turn = queue.pick() else panic("the background task is runnable")
+    var length = turn.length
+    for _, time in wakes_at {
+      if time > queue.elapsed { length = min(length, time - queue.elapsed) }
+    }
+
+    if turn.task == server { length = min(length, burst - queue.charged(server) % burst) }
+    if queue.is_asleep(server) { blocked += length }
+    queue.advance(length)
+    if turn.task == cheat or (turn.task == server and queue.charged(server) % burst == 0) {
+      queue.sleep(turn.task)
+      wakes_at[turn.task.slot] = queue.elapsed + if turn.task == cheat { nap } else { block }
+    }
+  }
+
+  share = queue.elapsed * cheat_weight / server_weight
+  expect queue.charged(cheat) <= share + blocked + burst
+}
+
 test "when a crowd leaves, the heavy tasks that stay neither starve nor shut out a newcomer" {
   var queue = RunQueue.new()
   crowd = List.filled_by(1000, _ => queue.add(1, 1000))
