@@ -388,6 +388,12 @@ pub fn RunQueue.advance(edit self, length: Nanos) fails QueueError {
     }
   }
 
+  // A sleeper's debt or credit fades by no more than the time that passes.
+  claim every slot: u32 {
+    @is_runnable(slot)
+      or (@owed(slot) - (old self).owed(slot)).abs() <= to_fine(@elapsed - old @elapsed)
+  }
+
   claim every slot: u32 {
     @is_runnable(slot)
       or @ceiling(slot) <= (old self).ceiling(slot) + to_fine(@elapsed - old @elapsed)

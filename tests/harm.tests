@@ -9,13 +9,11 @@ type Change = sleep | wake | remove | set_weight(Weight) | set_slice(Slice)
 // A change's number chooses one of the tasks.
 type Step = add(Weight, Slice) | change(u8, Change) | pick | advance(Nanos) | run_turn
 
-data Bedtime { lag: Int, elapsed: Nanos }
-
 // A queue whose every call is checked against the rules.
 type Watched {
   queue: RunQueue = RunQueue.new(),
   tasks: List<TaskId> = [],
-  sleepers: Map<u32, Bedtime> = Map(),
+  sleepers: Set<u32> = Set(),
   time_reported: Int = 0,
   time_returned: Int = 0,
 }
@@ -47,7 +45,7 @@ fn Watched.change(edit self, at: Int, change: Change) {
   var lags = @lags()
   match change {
     :sleep => {
-      _ = @sleepers.get_or_insert(task.slot, Bedtime { lag: lags[at], elapsed: @time_reported })
+      @sleepers.add(task.slot)
       @queue.sleep(task)
     }
     :wake => {
@@ -88,11 +86,9 @@ fn Watched.advance(edit self, length: Nanos) {
   before = @lags()
   @queue.advance(length)
   @time_reported += length
-  for at, task in @tasks {
-    since = @sleepers.get(task.slot)
-      else Bedtime { lag: before[at], elapsed: @time_reported - length }
-    expect @queue.lag(task) <= i128(since.lag) + (@time_reported - since.elapsed)
-  }
+
+  // Awake or asleep, no task gains or loses more than the time that has passed.
+  for at, task in @tasks { expect (i128(@queue.lag(task)) - before[at]).abs() <= length }
 }
 
 test "the rules hold for any calls, with numbers of any size" (steps: List<Step>) {
