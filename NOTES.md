@@ -18,6 +18,7 @@
 - Every `pick` is a fresh choice. A task that's interrupted keeps the rest of its slice, and one that wakes or changes its slice starts a new one.
 - A turn ends early if a task with an earlier deadline will become eligible, but isn't cut below the shortest slice among the runnable tasks. A debtor's turn ends in the same way when any other task will become eligible.
 - A sleeper's credit fades just as a debt does, so a long sleep leaves neither.
+- However light the runnable tasks are, a sleeper's lag fades no faster than time passes. Its top pace is its weight divided by the power of two that the weight rounds up to, so that's all of the time for a weight of 1024, and half for 1025.
 - Idle time fades a sleeper's lag only while no task is runnable. It never changes a runnable task's lag.
 - Lags needn't add up to zero, since a task that sleeps or leaves doesn't hand its lag to the others.
 - While the runnable tasks' lags add up to more than zero, they earn time at half the usual rate. So a task that competes with a stream of short-lived ones may get as little as half of its share.

@@ -9,7 +9,7 @@ pub module
 must only panic explicitly
 
 import ./core/forest { has_no_repeats }
-import ./core/naps { Instant, Nap }
+import ./core/naps { Instant, Nap, NapClock }
 import ./core/ranks { can_wait, deadline_rank, ordinal_of, task_in }
 import ./core/shares { CatchUp, VirtualClock, is_paced }
 import ./core/tasks { Task }
@@ -71,11 +71,10 @@ pub type RunQueue {
   runner: Runner?,
   shortest: Shortest,
   clock: VirtualClock,
+  nap_clock: NapClock,
   pub readonly elapsed: Nanos,
   pub readonly charged_to_removed: Nanos,
   pub readonly idle: Nanos,
-  // The part of the idle time in which no task was runnable.
-  quiet: Nanos,
 }
   // Time charged to tasks plus idle time equals elapsed time exactly.
   claim @tasks.sum(task => task.charged) + @charged_to_removed + @idle == @elapsed
@@ -95,7 +94,7 @@ pub type RunQueue {
   }
   claim @clock.total_weight == @tasks.sum(task => runnable_weight(task))
   claim every task in @tasks {
-    task.is_sound_at(Instant { elapsed: @elapsed, quiet: @quiet, reading: @clock.reading })
+    task.is_sound_at(Instant { elapsed: @elapsed, reading: @clock.reading, naps: @nap_clock })
   }
 
   // Only vacant slots are linked together, each once.
@@ -106,7 +105,8 @@ pub type RunQueue {
       and @tasks[slot].next_vacant() == @vacancies.get(at - 1)
   }
 
-  claim @tasks.size <= max_slots, @quiet <= @elapsed, @clock.reading <= to_fine(@elapsed)
+  claim @tasks.size <= max_slots, @clock.reading <= to_fine(@elapsed)
+  claim @nap_clock.reading == @clock.reading, @nap_clock.quiet <= @elapsed
 
   // A call that's refused changes nothing.
   claim every pub method except [pick] {
@@ -126,13 +126,6 @@ pub type RunQueue {
     }
   }
 
-  // Nor does anything else bring forward the end of a sleeper's debt.
-  claim every pub method except [advance] {
-    every slot: u32 {
-      not @is_taken(slot) or @ceiling(slot) <= (old self).ceiling(slot)
-    }
-  }
-
   // An id is valid until its task is removed.
   claim every pub method except [remove] {
     every id: TaskId {
@@ -148,10 +141,10 @@ pub fn RunQueue.new() -> RunQueue {
     runner: none,
     shortest: Shortest {},
     clock: VirtualClock.new(),
+    nap_clock: NapClock.new(),
     elapsed: 0,
     charged_to_removed: 0,
     idle: 0,
-    quiet: 0,
   }
 }
 
@@ -221,21 +214,20 @@ pub fn RunQueue.sleep(edit self, id: TaskId) fails QueueError {
   claim every other: TaskId { other == id or @nap(other) == (old self).nap(other) }
   claim if succeeds and (old self).nap(id) is none {
     lag = (old self).owed(id.slot)
-    @nap(id) is some(nap) and lag.abs() <= 1 << 104 and nap == Nap.new(nap.weight, lag, @now())
+    @nap(id) is some(nap) and lag.abs() <= 1 << 104 and nap == Nap.new(nap.weight, lag, @nap_clock)
   }
 
   slot = @slot_of(id)
   if @tasks[slot].is_asleep() { return }
 
-  now = @now()
+  spec now = @now()
   proof @task_is_in_range(slot)
   if @runner?.slot == slot { @runner = none } else { @waiting.remove(@tasks, slot) }
 
   edit task = @tasks[slot]
   @shortest.remove(task.slice)
-  task.sleep(Nap.new(task.weight, @clock.leave(task.share()), now))
+  task.sleep(Nap.new(task.weight, @clock.leave(task.share()), @nap_clock))
   prove @tasks[slot].owed_at(now) == (old @tasks)[slot].owed_at(now)
-  prove @tasks[slot].ceiling_at(now) <= (old @tasks)[slot].ceiling_at(now)
   proof @waiting.stays_sound(old @tasks, @tasks)
 }
 
@@ -246,15 +238,17 @@ pub simd fn RunQueue.wake(edit self, id: TaskId) fails QueueError {
   claim fails == not (old self).has(id)
   claim if succeeds { @is_runnable(id.slot) }
   claim every other: TaskId { other == id or @nap(other) == (old self).nap(other) }
-  claim if (old self).nap(id) is some(nap) { @has(id) and @owed(id.slot) == nap.owed_at(@now()) }
+  claim if (old self).nap(id) is some(nap) {
+    @has(id) and @owed(id.slot) == nap.owed_at(@nap_clock)
+  }
 
   slot = @slot_of(id)
-  now = @now()
+  spec now = @now()
   edit task = @tasks[slot]
   if not task.is_asleep() { return }
 
   slice = task.slice
-  task.set_share(@clock.join(task.weight, task.nap().lag_at(now)))
+  task.set_share(@clock.join(task.weight, task.nap().lag_at(@nap_clock)))
   @shortest.add(slice)
   task.request(slice)
   prove @tasks[slot].owed_at(now) == (old @tasks)[slot].owed_at(now)
@@ -274,19 +268,19 @@ pub fn RunQueue.set_weight(edit self, id: TaskId, weight: Weight) fails QueueErr
 
   claim every other: TaskId { other == id or @nap(other) == (old self).nap(other) }
   claim if (old self).nap(id) is some(nap) {
-    lag = nap.owed_at(@now())
-    lag.abs() <= 1 << 104 and @nap(id) == Nap.new(weight, lag, @now())
+    lag = nap.owed_at(@nap_clock)
+    lag.abs() <= 1 << 104 and @nap(id) == Nap.new(weight, lag, @nap_clock)
   }
 
   slot = @slot_of(id)
-  now = @now()
+  spec now = @now()
   proof @task_is_in_range(slot)
   is_waiting = @is_waiting(slot)
   if is_waiting { @waiting.remove(@tasks, slot) }
 
   edit task = @tasks[slot]
   if task.is_asleep() {
-    task.sleep(Nap.new(weight, task.nap().lag_at(now), now))
+    task.sleep(Nap.new(weight, task.nap().lag_at(@nap_clock), @nap_clock))
   } else {
     lag = @clock.leave(task.share())
     task.set_share(@clock.join(weight, lag))
@@ -294,7 +288,6 @@ pub fn RunQueue.set_weight(edit self, id: TaskId, weight: Weight) fails QueueErr
   }
 
   prove @tasks[slot].owed_at(now) == (old @tasks)[slot].owed_at(now)
-  prove @tasks[slot].ceiling_at(now) <= (old @tasks)[slot].ceiling_at(now)
   proof @waiting.stays_sound(old @tasks, @tasks)
   if is_waiting {
     proof @tasks[slot].start_tells_debt(now)
@@ -324,7 +317,6 @@ pub fn RunQueue.set_slice(edit self, id: TaskId, slice: Slice) fails QueueError 
   }
 
   prove @tasks[slot].owed_at(now) == (old @tasks)[slot].owed_at(now)
-  prove @tasks[slot].ceiling_at(now) <= (old @tasks)[slot].ceiling_at(now)
   proof @waiting.stays_sound(old @tasks, @tasks)
   if is_waiting {
     proof @tasks[slot].start_tells_debt(now)
@@ -392,11 +384,6 @@ pub fn RunQueue.advance(edit self, length: Nanos) fails QueueError {
   claim every slot: u32 {
     @is_runnable(slot)
       or (@owed(slot) - (old self).owed(slot)).abs() <= to_fine(@elapsed - old @elapsed)
-  }
-
-  claim every slot: u32 {
-    @is_runnable(slot)
-      or @ceiling(slot) <= (old self).ceiling(slot) + to_fine(@elapsed - old @elapsed)
   } by {
     task_in(@tasks, slot).lag_follows_the_clocks((old self).now(), @now())
   }
@@ -437,13 +424,14 @@ pub fn RunQueue.advance(edit self, length: Nanos) fails QueueError {
     @tasks[runner.slot].run_for(length)
     proof @waiting.stays_sound(old @tasks, @tasks)
     @waiting.set_clock(@tasks, @clock.reading)
+    @nap_clock.follow(@clock.reading, length)
   } else {
     @idle += length
-    if @waiting.is_empty() { @quiet += length }
+    if @waiting.is_empty() { @nap_clock.pass_quietly(length) }
   }
 
   @elapsed = elapsed
-  spec now = Instant { elapsed, quiet: @quiet, reading: @clock.reading }
+  spec now = Instant { elapsed, reading: @clock.reading, naps: @nap_clock }
   prove every task in old @tasks {
     task.is_sound_at(now)
       and (not task.is_runnable()
@@ -550,11 +538,7 @@ fn RunQueue.exact_lag(self, slot: u32) -> FineTime {
   claim result == @owed(slot)
 
   task = @tasks[slot]
-  if task.is_asleep() { task.nap().lag_at(@now()) } else { @clock.lag(task.share()) }
-}
-
-fn RunQueue.now(self) -> Instant {
-  Instant { elapsed: @elapsed, quiet: @quiet, reading: @clock.reading }
+  if task.is_asleep() { task.nap().lag_at(@nap_clock) } else { @clock.lag(task.share()) }
 }
 
 fn RunQueue.id_of(self, slot: u32) -> TaskId {
@@ -569,6 +553,10 @@ fn RunQueue.slot_of(self, id: TaskId) -> u32 {
 }
 
 // The rest are for claims, here and in proved.stet.
+spec fn RunQueue.now(self) -> Instant {
+  Instant { elapsed: @elapsed, reading: @clock.reading, naps: @nap_clock }
+}
+
 internal spec fn RunQueue.is_runnable(self, slot: u32) -> Bool {
   task_in(@tasks, slot).is_runnable()
 }
@@ -578,10 +566,6 @@ internal spec fn RunQueue.owed(self, slot: u32) -> Int { task_in(@tasks, slot).o
 // What `lag` returns.
 internal spec fn RunQueue.rounded_lag(self, id: TaskId) -> Int {
   @owed(id.slot) >> units.fraction_bits
-}
-
-internal spec fn RunQueue.ceiling(self, slot: u32) -> Int {
-  task_in(@tasks, slot).ceiling_at(@now())
 }
 
 // A debtor never goes ahead of a task that isn't in debt, and otherwise the earlier deadline goes

@@ -171,6 +171,18 @@ test "a creditor's brief sleep doesn't erase the debt of a task that's asleep" {
   expect queue.lag(debtor) == -2_948_481 + 6000
 }
 
+test "a sleeper that outweighs the runner earns its weight's part of the next power of two" {
+  var queue = RunQueue.new()
+  (weight, paid) = each((1024, 2048), (1025, 1025), (1536, 1536), (2048, 2048))
+  heavy = [queue.add(weight, 10_000), queue.add(weight, 10_000)]
+  _ = queue.run_turn()
+  _ = queue.add(1)
+  for task in heavy { queue.sleep(task) }
+  _ = queue.pick()
+  queue.advance(2048)
+  expect queue.lag(heavy[0]) == -5000 + paid and queue.lag(heavy[1]) == 5000 - paid
+}
+
 test "a long sleep leaves neither debt nor credit" {
   var queue = RunQueue.new()
   (debtor, creditor) = queue.add_debtor_and_creditor()

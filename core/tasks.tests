@@ -1,5 +1,5 @@
 import sim
-import ./naps { Instant }
+import ./naps { NapClock }
 import ./units { to_fine }
 
 test "a task takes one line of the cache" {
@@ -16,7 +16,9 @@ test "a task keeps its share and its deadline, however distant" (weight: Weight,
 }
 
 test "a sleeper keeps its nap" (weight: Weight, lag: Int, elapsed: Nanos) {
-  nap = Nap.new(weight, to_fine(lag), Instant { elapsed, quiet: 0, reading: 1 << 100 })
+  var clock = NapClock.new()
+  clock.follow(1 << 100, elapsed)
+  nap = Nap.new(weight, to_fine(lag), clock)
   var task = Task.new()
   task.sleep(nap)
   expect task.is_asleep() and task.nap() == nap

@@ -7,7 +7,8 @@ pub type Slice = Int where it >= 1
 
 // The limit comes from the fixed-point format: 63 bits of nanoseconds, 40 of fraction and 20 of
 // weight have to fit in an i128, with room to add.
-pub const max_weight = 1 << 20
+pub const weight_bits = 20
+pub const max_weight = 1 << weight_bits
 
 pub type Weight = Int where 1 <= it <= max_weight
 

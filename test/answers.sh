@@ -1,7 +1,6 @@
 #!/bin/sh
 # Runs the benchmarks' loads in full, with and without AVX-512, and compares the digests of their
-# answers with those in answers.txt. Those came from the queue as it was before it was tuned, when
-# it had one tree and no vector code.
+# answers with those in answers.txt. README.md says when to record those again.
 set -eu
 
 work=$(mktemp -d)

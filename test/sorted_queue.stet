@@ -6,8 +6,8 @@ import sorted { SortedMap }
 // Lags are in units of 2^-40 ns.
 const nanosecond: i128 = 1 << 40
 
-// What the clocks said when a task went to sleep.
-data Bedtime { lag: i128, elapsed: Int, quiet: Int, clock: i128 }
+// A task's lag when it went to sleep, and what a sleeper of its weight had forgone by then.
+data Bedtime { lag: i128, forgone: i128 }
 
 data Entry {
   weight: Int,
@@ -32,7 +32,9 @@ pub type SortedQueue {
   running: u32? = none,
   is_spare: Bool = false,
   clock: i128 = 0,
-  elapsed: Int = 0,
+  // A clock for each power of two, at which no sleeper of that weight earns faster than time
+  // passes.
+  slow_clocks: List<i128> = List.filled(21, i128(0)),
   quiet: Int = 0,
   // Each waiting task is in one of these two.
   eligible_by_deadline: Index = SortedMap.new(),
@@ -52,9 +54,13 @@ pub fn SortedQueue.charged(self, slot: u32) -> Int { @tasks[slot].charged }
 fn SortedQueue.exact_lag(self, slot: u32) -> i128 {
   task = @tasks[slot]
   bedtime = task.bedtime else return @clock * task.weight - task.spent
-  slept = (@elapsed - bedtime.elapsed) * nanosecond
-  forgone = (@clock - bedtime.clock) * task.weight + (@quiet - bedtime.quiet) * nanosecond
-  bedtime.lag.sign() * max(bedtime.lag.abs() - min(slept, forgone), 0)
+  bedtime.lag.sign() * max(bedtime.lag.abs() - (@forgone(task.weight) - bedtime.forgone), 0)
+}
+
+fn SortedQueue.forgone(self, weight: Int) -> i128 {
+  var power = 0
+  while 1 << power < weight { power += 1 }
+  @slow_clocks[power] * weight + @quiet * nanosecond
 }
 
 pub fn SortedQueue.add(edit self, slot: u32, weight: Int, slice: Int) {
@@ -75,8 +81,9 @@ pub fn SortedQueue.sleep(edit self, slot: u32) {
   _ = @by_weight.remove((task.weight, slot))
   _ = @by_slice.remove((task.slice, slot))
   @total_weight -= task.weight
-  @total_lag -= @exact_lag(slot)
-  @start_nap(slot)
+  lag = @exact_lag(slot)
+  @total_lag -= lag
+  @start_nap(slot, lag)
 }
 
 pub fn SortedQueue.wake(edit self, slot: u32) {
@@ -87,7 +94,6 @@ pub fn SortedQueue.wake(edit self, slot: u32) {
 }
 
 pub fn SortedQueue.set_weight(edit self, slot: u32, weight: Int) {
-  if @tasks[slot].bedtime is not none { @start_nap(slot) }
   @change(slot, (edit task) => task.weight = weight)
 }
 
@@ -99,9 +105,10 @@ pub fn SortedQueue.set_slice(edit self, slot: u32, slice: Int) {
 fn SortedQueue.change(edit self, slot: u32, change: fn(edit Entry)) {
   (was_running, was_awake) = (@running == slot, @tasks[slot].bedtime is none)
   @sleep(slot)
+  lag = @exact_lag(slot)
   change(edit @tasks[slot])
   if was_running { @running = slot }
-  if was_awake { @join(slot, @exact_lag(slot)) }
+  if was_awake { @join(slot, lag) } else { @start_nap(slot, lag) }
 }
 
 // Returns the slot that runs, and the length of its turn.
@@ -156,12 +163,15 @@ fn SortedQueue.first_rival_start(self, runner: u32, latest: i128) -> i128? {
 }
 
 pub fn SortedQueue.advance(edit self, length: Int) {
-  @elapsed += length
   if @total_weight == 0 { @quiet += length }
 
   runner = @running else return
   clock = @clock_after(length)
   @total_lag += (clock - @clock) * @total_weight - length * nanosecond
+  for power, edit slow in @slow_clocks {
+    slow += min(clock - @clock, length * nanosecond / (1 << power))
+  }
+
   @clock = clock
 
   edit task = @tasks[runner]
@@ -191,9 +201,9 @@ fn SortedQueue.clock_after(self, length: Int) -> i128 {
   clock + divide_up(left - min(max(surplus, 0), left / 2), @total_weight)
 }
 
-fn SortedQueue.start_nap(edit self, slot: u32) {
-  lag = @exact_lag(slot)
-  @tasks[slot].bedtime = Bedtime { lag, elapsed: @elapsed, quiet: @quiet, clock: @clock }
+fn SortedQueue.start_nap(edit self, slot: u32, lag: i128) {
+  forgone = @forgone(@tasks[slot].weight)
+  @tasks[slot].bedtime = Bedtime { lag, forgone }
 }
 
 fn SortedQueue.join(edit self, slot: u32, lag: i128) {

@@ -11,8 +11,7 @@ pub data PlainTask {
   lag: i128 = 0,
   charged: Int = 0,
   is_asleep: Bool = false,
-  // While the task sleeps, `lag` stays as it was, and these two count up.
-  slept: i128 = 0,
+  // While the task sleeps, `lag` stays as it was, and this counts up.
   forgone: i128 = 0,
 }
 
@@ -25,9 +24,7 @@ pub data PlainQueue {
 
 fn divide_up(amount: i128, divisor: i128) -> i128 { -(-amount).floor_div(divisor) }
 
-pub fn PlainTask.current_lag(self) -> i128 {
-  @lag.sign() * max(@lag.abs() - min(@slept, @forgone), 0)
-}
+pub fn PlainTask.current_lag(self) -> i128 { @lag.sign() * max(@lag.abs() - @forgone, 0) }
 
 // These two are in virtual time from now.
 fn PlainTask.wait(self) -> i128 { max(divide_up(-@lag, @weight), 0) }
@@ -35,7 +32,6 @@ fn PlainTask.deadline(self) -> i128 { divide_up(@remaining * nanosecond - @lag, 
 
 fn PlainTask.settle(edit self) {
   @lag = @current_lag()
-  @slept = 0
   @forgone = 0
 }
 
@@ -128,9 +124,8 @@ pub fn PlainQueue.is_turn_length(self, runner: u32, length: Int) -> Bool {
 pub fn PlainQueue.advance(edit self, length: Int) {
   time = length * nanosecond
   runnable = @runnable()
-  for _, edit task in @tasks {
-    if task.is_asleep { task.slept += time }
-    if runnable.is_empty() { task.forgone += time }
+  if runnable.is_empty() {
+    for _, edit task in @tasks { task.forgone += time }
   }
 
   runner = @running else {
@@ -138,23 +133,27 @@ pub fn PlainQueue.advance(edit self, length: Int) {
     return
   }
 
-  var left = time
+  var left = time, earned_per_weight: i128 = 0
   wait = runnable.filter(slot => slot != runner).map(slot => @tasks[slot].wait()).min()
   if @is_spare and wait != 0 {
     heaviest = runnable.map(slot => @tasks[slot].weight).max() else panic("the runner is runnable")
     if wait is some(needed) and needed * heaviest <= time {
-      @serve(runner, needed * heaviest, needed)
+      earned_per_weight = needed
       left -= needed * heaviest
     } else {
-      @serve(runner, time, time / heaviest)
+      earned_per_weight = time / heaviest
       left = 0
     }
+
+    @serve(runner, time - left, earned_per_weight)
   }
 
   var surplus: i128 = 0
   for slot in runnable { surplus += @tasks[slot].lag }
   shared = left - min(max(surplus, 0), left / 2)
-  @serve(runner, left, divide_up(shared, runnable.sum(slot => @tasks[slot].weight)))
+  shared_per_weight = divide_up(shared, runnable.sum(slot => @tasks[slot].weight))
+  @serve(runner, left, shared_per_weight)
+  @fade(time, earned_per_weight + shared_per_weight)
   @tasks[runner].charged += length
   @tasks[runner].remaining = max(@tasks[runner].remaining - length, 0)
 }
@@ -162,7 +161,16 @@ pub fn PlainQueue.advance(edit self, length: Int) {
 fn PlainQueue.serve(edit self, runner: u32, time: i128, earned_per_weight: i128) {
   @tasks[runner].lag -= time
   for _, edit task in @tasks {
-    earned = earned_per_weight * task.weight
-    if task.is_asleep { task.forgone += earned } else { task.lag += earned }
+    if not task.is_asleep { task.lag += earned_per_weight * task.weight }
+  }
+}
+
+fn PlainQueue.fade(edit self, time: i128, earned_per_weight: i128) {
+  for _, edit task in @tasks {
+    if not task.is_asleep { continue }
+
+    var rounded_weight = 1
+    while rounded_weight < task.weight { rounded_weight *= 2 }
+    task.forgone += min(earned_per_weight, time / rounded_weight) * task.weight
   }
 }
