@@ -66,6 +66,7 @@ bench/kernel.stet makes a busy kernel's mix of calls. With the caller's own work
 These hold after any series of calls, with any number of tasks. The proofs cover the code that runs, including the vector scans and the trees. The claims are in fairqueue.stet and proved.stet.
 
 - **The choice.** `pick` chooses a runnable task whenever there's one, and never a sleeper. It chooses a debtor only if every runnable task is in debt, and then the one that will have paid first. Otherwise the earliest virtual deadline wins, among the tasks that aren't in debt, and a tie goes to the lower slot. A turn is never empty, or longer than the task's slice.
+- **Lags.** As time passes, the runnable tasks earn in proportion to their weights, and the running task's lag also falls by all that it runs for. Together they earn from half of that time to all of it, apart from rounding, unless the running task was in debt when it was chosen.
 - **Debts.** A sleep pays off no more of the sleeper's debt than its own length, whatever the other tasks do, and however its own weight and slice change meanwhile. Whoever sleeps and wakes, and however often, no task's debt is paid off faster than time passes, whether it's awake or asleep. That second limit allows one part in a million, rounded up, for the clock's rounding.
 - **The accounts.** Time charged to tasks, including removed ones, plus idle time equals elapsed time exactly. `advance` gives all of its time to the running task, or to idle time if there's none. No other call changes the lag of a task that's in the queue before and after it.
 - **Refusals.** A call that changes the queue is refused only for the reasons above, and then changes nothing.
@@ -74,7 +75,7 @@ These hold after any series of calls, with any number of tasks. The proofs cover
 
 ## What's only tested
 
-- **Turn lengths and exact lags.** They're compared, along with the choices, with a plain scheduler that visits every task (tests/plain.tests). That also covers how much of its slice a task has left, which its deadline is counted from.
+- **Turn lengths and exact lags.** They're compared, along with the choices, with a plain scheduler that visits every task (tests/plain.tests). That also covers the exact pace at which tasks earn, that a sleeper's lag does fade, and how much of its slice a task has left, which its deadline is counted from.
 - **Shares.** In a fixed set of runnable tasks, each stays within two of its own slices of its ideal share. Sleeping after each turn gains a task nothing against one that stays runnable, and no more than the time that it blocks for against one that doesn't. A stream of newcomers starves nobody. If no turn is overrun, no debt outgrows the longest slice.
 - **Logarithmic time.** The trees are proved to stay balanced, but the time that a call takes is only measured. test/growth.stet fails if any of nine kinds of work is 50 times slower with 100,000 tasks than with 200. That catches a scan of every task, but may miss milder growth.
 - **Scale.** With a hundred thousand tasks, test/agreement.stet compares every choice and turn length with a simple scheduler that's built on sorted maps, with and without AVX-512. test/scale.stet checks shares, the accounts and that short turns are prompt. test/answers.sh checks that the benchmarks still get their recorded answers.

@@ -11,7 +11,7 @@ must only panic explicitly
 import ./core/forest { has_no_repeats }
 import ./core/naps { Instant, Nap, NapClock }
 import ./core/ranks { can_wait, deadline_rank, ordinal_of, task_in }
-import ./core/shares { CatchUp, VirtualClock, is_paced }
+import ./core/shares { CatchUp, VirtualClock, is_paced, is_shared }
 import ./core/tasks { Task }
 import ./core/units { FineTime, floor_nanos, to_fine }
 import ./core/waiting { Choice, Waiting }
@@ -340,6 +340,7 @@ pub simd fn RunQueue.pick(edit self) -> Turn? {
     none => every slot: u32 { not @is_runnable(slot) }
   }
 
+  claim if @runner is some(runner) { runner.is_spare == (@owed(runner.slot) < 0) }
   claim if result is some(turn) {
     every other: u32 {
       if @is_runnable(other) { @may_precede(turn.task.slot, other) }
@@ -372,11 +373,30 @@ pub fn RunQueue.advance(edit self, length: Nanos) fails QueueError {
   claim never allocates
   claim every id: TaskId { @nap(id) == (old self).nap(id) }
   claim fails == (old @elapsed + length > Int.max_value())
+  claim @runner == old @runner
   claim if succeeds { @elapsed == old @elapsed + length } else { identical(self, old self) }
   claim if succeeds {
-    match old @runner {
-      some(runner) => @tasks[runner.slot].charged == (old @tasks)[runner.slot].charged + length
-      none => @idle == old @idle + length
+    @idle == old @idle + (if @runner is none { length } else { 0 }) and every slot: u32 {
+      task_in(@tasks, slot).charged == task_in(old @tasks, slot).charged + @time_run(slot, length)
+    }
+  }
+
+  // Runnable tasks earn in proportion to their weights, and the runner pays for all of its time.
+  claim if succeeds {
+    every slot: u32 {
+      earned = (@clock.reading - old @clock.reading) * task_in(@tasks, slot).weight
+      if @is_runnable(slot) {
+        @owed(slot) == (old self).owed(slot) + earned - to_fine(@time_run(slot, length))
+      }
+    }
+  }
+
+  // Together they earn from half of that time to all of it, rounded up, unless the turn is spare.
+  claim if succeeds {
+    step = @clock.reading - old @clock.reading
+    match @runner {
+      some(runner) => runner.is_spare or is_shared(step, @clock.total_weight, to_fine(length))
+      none => step == 0
     }
   }
 
@@ -562,6 +582,11 @@ internal spec fn RunQueue.is_runnable(self, slot: u32) -> Bool {
 }
 
 internal spec fn RunQueue.owed(self, slot: u32) -> Int { task_in(@tasks, slot).owed_at(@now()) }
+
+// How much of an advance a task runs for.
+spec fn RunQueue.time_run(self, slot: u32, length: Int) -> Int {
+  if @runner?.slot == slot { length } else { 0 }
+}
 
 // What `lag` returns.
 internal spec fn RunQueue.rounded_lag(self, id: TaskId) -> Int {
