@@ -69,6 +69,7 @@ These hold after any series of calls, with any number of tasks. The proofs cover
 - **Lags.** As time passes, the runnable tasks earn in proportion to their weights, and the running task's lag also falls by all that it runs for. Together they earn from half of that time to all of it, apart from rounding, unless the running task was in debt when it was chosen.
 - **Debts.** A sleep pays off no more of the sleeper's debt than its own length, whatever the other tasks do, and however its own weight and slice change meanwhile. Whoever sleeps and wakes, and however often, no task's debt is paid off faster than time passes, whether it's awake or asleep. That second limit allows one part in a million, rounded up, for the clock's rounding.
 - **The accounts.** Time charged to tasks, including removed ones, plus idle time equals elapsed time exactly. `advance` gives all of its time to the running task, or to idle time if there's none. No other call changes the lag of a task that's in the queue before and after it.
+- **Tasks.** A new task is runnable and has no lag. It keeps the weight and the slice that it was last given. Once chosen, it's the running task until the next `pick`, unless it sleeps or is removed. A removed task's id is never valid again.
 - **Refusals.** A call that changes the queue is refused only for the reasons above, and then changes nothing.
 - **No hangs.** Every call that changes the queue ends, and only `add` allocates.
 - **No bad index or overflow, with four exceptions.** These are checked at run time, and would panic: running out of reserved tree nodes, a lag or the total of the lags outgrowing its type, overflow in the four additions that Stet treats as counting (such as of a slot's reuses, which would take 2^63), and running out of stack in a recursion that makes a call or two for each level of a tree. The tests try the first two with the emptiest trees and the largest numbers.

@@ -133,6 +133,31 @@ pub type RunQueue {
     }
   }
 
+  // After that, it's never valid again.
+  claim every pub method {
+    every id: TaskId {
+      if (old self).has_removed(id) { @has_removed(id) and not @has(id) }
+    }
+  }
+
+  // A task keeps the weight and the slice that it was last given.
+  claim every pub method except [set_weight] {
+    every slot: u32 {
+      if (old self).is_taken(slot) { @tasks[slot].weight == (old @tasks)[slot].weight }
+    }
+  }
+
+  claim every pub method except [set_slice] {
+    every slot: u32 {
+      if (old self).is_taken(slot) { @tasks[slot].slice == (old @tasks)[slot].slice }
+    }
+  }
+
+  // The task that was chosen runs until the next choice, or until it stops being runnable.
+  claim every pub method except [pick] {
+    @runner == if old @runner is some(runner) and @is_runnable(runner.slot) { runner } else { none }
+  }
+
 pub fn RunQueue.new() -> RunQueue {
   RunQueue {
     tasks: [],
@@ -159,6 +184,11 @@ pub fn RunQueue.add(
   claim fails == (old @first_vacant is none and old @tasks.size >= 1 << 32)
   claim if succeeds {
     @has(result) and not (old self).has(result) and @owed(result.slot) == 0
+  }
+
+  claim if succeeds {
+    task = @tasks[result.slot]
+    task.is_runnable() and task.weight == weight and task.slice == slice and task.charged == 0
   }
 
   claim every id: TaskId { @nap(id) == (old self).nap(id) }
@@ -191,7 +221,9 @@ pub fn RunQueue.remove(edit self, id: TaskId) -> Nanos fails QueueError {
   claim fails == not (old self).has(id)
   claim every other: TaskId { other == id or @nap(other) == (old self).nap(other) }
   claim every other: TaskId { other == id or @has(other) == (old self).has(other) }
-  claim if succeeds { result == (old self).charged(id) and not @has(id) }
+  claim if succeeds {
+    result == (old self).charged(id) and not @has(id) and @has_removed(id)
+  }
 
   @sleep(id)
 
@@ -266,6 +298,10 @@ pub fn RunQueue.set_weight(edit self, id: TaskId, weight: Weight) fails QueueErr
     @tasks[id.slot].weight == weight and @is_runnable(id.slot) == (old self).is_runnable(id.slot)
   }
 
+  claim every slot: u32 {
+    slot == id.slot or task_in(@tasks, slot).weight == task_in(old @tasks, slot).weight
+  }
+
   claim every other: TaskId { other == id or @nap(other) == (old self).nap(other) }
   claim if (old self).nap(id) is some(nap) {
     lag = nap.owed_at(@nap_clock)
@@ -301,6 +337,10 @@ pub fn RunQueue.set_slice(edit self, id: TaskId, slice: Slice) fails QueueError 
   claim never allocates
   claim fails == not (old self).has(id)
   claim if succeeds { @tasks[id.slot].slice == slice }
+  claim every slot: u32 {
+    slot == id.slot or task_in(@tasks, slot).slice == task_in(old @tasks, slot).slice
+  }
+
   claim every other: TaskId { @nap(other) == (old self).nap(other) }
 
   slot = @slot_of(id)
@@ -582,6 +622,11 @@ internal spec fn RunQueue.is_runnable(self, slot: u32) -> Bool {
 }
 
 internal spec fn RunQueue.owed(self, slot: u32) -> Int { task_in(@tasks, slot).owed_at(@now()) }
+
+// The id's slot has moved on to a later generation.
+spec fn RunQueue.has_removed(self, id: TaskId) -> Bool {
+  id.slot < @tasks.size and id.generation < @tasks[id.slot].generation
+}
 
 // How much of an advance a task runs for.
 spec fn RunQueue.time_run(self, slot: u32, length: Int) -> Int {
