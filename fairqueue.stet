@@ -97,7 +97,10 @@ pub type RunQueue {
     task.is_sound_at(Instant { elapsed: @elapsed, reading: @clock.reading, naps: @nap_clock })
   }
 
-  // Only vacant slots are linked together, each once.
+  // All vacant slots are linked together, each once, and no others are.
+  claim every slot: u32 {
+    if slot < @tasks.size and @tasks[slot].is_vacant() { @vacancies.has(slot) }
+  }
   claim @first_vacant == @vacancies.last(), has_no_repeats(@vacancies)
   claim every at, slot in @vacancies {
     slot < @tasks.size
@@ -181,7 +184,8 @@ pub fn RunQueue.add(
   slice: Slice = default_slice,
 ) -> TaskId fails QueueError {
   claim terminates
-  claim fails == (old @first_vacant is none and old @tasks.size >= 1 << 32)
+  claim fails == (old @tasks.size >= 1 << 32 and (old self).is_full())
+  claim @tasks.size == old @tasks.size or (old self).is_full()
   claim if succeeds {
     @has(result) and not (old self).has(result) and @owed(result.slot) == 0
   }
@@ -523,12 +527,17 @@ pub fn RunQueue.is_asleep(self, id: TaskId) -> Bool fails QueueError {
 }
 
 fn RunQueue.add_slot(edit self) -> u32 {
+  proved require @first_vacant is none
+
   if @tasks.size >= max_slots { fail QueueError.too_many_tasks }
 
+  slot = u32(@tasks.size)
   @tasks.push(Task.new())
+  @first_vacant = slot
+  @vacancies = proof_only([slot])
   proof @waiting.stays_sound(old @tasks, @tasks)
   @waiting.reserve(@tasks, @tasks.size)
-  u32(@tasks.size - 1)
+  slot
 }
 
 inline fn RunQueue.stop_running(edit self, slot: u32) {
@@ -622,6 +631,11 @@ internal spec fn RunQueue.is_runnable(self, slot: u32) -> Bool {
 }
 
 internal spec fn RunQueue.owed(self, slot: u32) -> Int { task_in(@tasks, slot).owed_at(@now()) }
+
+// No slot is vacant.
+spec fn RunQueue.is_full(self) -> Bool {
+  every slot: u32 { slot >= @tasks.size or @is_taken(slot) }
+}
 
 // The id's slot has moved on to a later generation.
 spec fn RunQueue.has_removed(self, id: TaskId) -> Bool {
