@@ -164,3 +164,22 @@ test "the queue agrees with a plain scheduler on long slices, with more tasks th
     pair.run_busy_turn(edit rng, weight, slice)
   }
 }
+
+// Returns a number from 1 to 2^bits, of which each size is about as likely.
+fn spread(edit rng: random.Rng, bits: Int) -> Int { 1 + rng.below(1 << rng.below(bits + 1)) }
+
+test "the queue agrees with a plain scheduler when weights and slices of every size are mixed" (
+  seed: u64,
+) {
+  var rng = random.new(seed), pair = Pair.new()
+  (weight_bits, slice_bits) = (rng.below(21), rng.below(56))
+  for _ in 0..80 {
+    pair.add(spread(edit rng, weight_bits), spread(edit rng, slice_bits))
+  }
+
+  for _ in 0..75 {
+    weight = spread(edit rng, weight_bits)
+    slice = spread(edit rng, slice_bits)
+    pair.run_busy_turn(edit rng, weight, slice)
+  }
+}
