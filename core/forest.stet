@@ -180,7 +180,6 @@ fn Forest.add_unused_leaf(edit self) {
   leaf.slots[0] = replace(edit @unused_leaf, Link(@leaves.size))
   @leaves.push(leaf)
   @unused_leaves = proof_only(@unused_leaves + [@unused_leaf])
-  proof @reserving_is_sound(old self)
 }
 
 fn Forest.add_unused_branch(edit self) {

@@ -303,7 +303,6 @@ fn Waiting.choose_exactly(edit self, tasks: [Task]) -> Choice? {
   proved require @is_sound(tasks)
   claim @is_sound(tasks), @has_chosen(old self, tasks, result)
 
-  proof @forest.floors_are_low()
   if @is_empty() { return none }
 
   clock = @front.clock()

@@ -134,7 +134,6 @@ simd fn Forest.split_child(edit self, parent: Node, at: Size, order: Order, task
   @add_child(parent, at + 1, second)
   proof @splitting_is_sound(old self, midway, parent, at, second)
   prove @is_filled(first), @is_filled(second), @is_half_empty(first), @is_half_empty(second)
-  prove @child_at(parent, at) == first, @child_at(parent, at + 1) == second
   @update_summary(first, tasks)
   @update_summary(second, tasks)
 }
@@ -371,5 +370,4 @@ fn Forest.remove_child(edit self, parent: Node, at: Size) {
   branch.keys.copy_items(at + 1, at, branch.head.size - at)
   branch.children.copy_items(at + 1, at, branch.head.size - at)
   branch.keys[branch.head.size] = no_key
-  proof @stays_pooled(old self)
 }

@@ -15,7 +15,6 @@ pub simd fn Forest.remove(edit self, order: Order, tasks: [Task], slot: u32) -> 
   )
 
   proof {
-    unfold @is_sound()
     @floors_are_low()
     @inbox_has_its_tasks(order)
     @inbox_fits(order)
@@ -52,11 +51,7 @@ inline fn Forest.remove_from_inbox(edit self, order: Order, at: Size) {
   claim @is_sound_below(any_height), @is_filled_except(@root(order)), @has_sound_inboxes()
   claim identical(@ledger, (old @ledger).without(members[at]))
 
-  proof {
-    @inbox_has_its_tasks(order)
-    @inbox_fits(order)
-    prove @ledger.is_unfiled(order, members[at])
-  }
+  proof { @inbox_has_its_tasks(order) }
 
   edit inbox = @trees[Int(order)].inbox
   fill_gap(edit inbox.slots[..inbox.size], at)
@@ -69,9 +64,7 @@ inline fn Forest.remove_from_inbox(edit self, order: Order, at: Size) {
         == members.count_of(slot) - Int(slot == members[at])
     }
 
-    prove @ledger.fits(@tree(order), order) by {
-      unfold (old @ledger).fits((old self).tree(order), order)
-    }
+    prove @ledger.fits(@tree(order), order)
 
     @ledger.still_fits(
       old @ledger,
@@ -79,7 +72,6 @@ inline fn Forest.remove_from_inbox(edit self, order: Order, at: Size) {
       (old self).tree(order.other()),
       order.other(),
     )
-    @inbox_fits(order)
   }
 }
 
@@ -119,9 +111,6 @@ simd fn Forest.remove_below(
   }
 
   spec summarized = self
-  prove @is_summarized_below(node.height + 1),
-    @differs_within(old self, node),
-    @child_at(node, at) == child
   proof @node_is_summarized(node, node.height + 1)
   @refill_child(node, at, order, tasks)
   proof @rearranging_is_sound(summarized, node)
@@ -282,11 +271,9 @@ inline fn Forest.empty_root(edit self, order: Order) -> Batch {
   @ledger = proof_only(@ledger.without_all(batch.members()))
   proof {
     prove batch.members() == (old self).leaf(root).members()
-    prove every slot: u32 { not @ledger.is_filed_in(@span(root), slot) }
     @leaf_edit_is_sound(old self, root)
     prove every node: Node { node.height == 0 or @is_summarized(node) } by {
       (old self).node_is_summarized(node, any_height)
-      @ledger.stays_summary(old @ledger, @head_of(node).summary, @span(node), @span(root))
     }
   }
 

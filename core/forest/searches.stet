@@ -167,8 +167,6 @@ fn Forest.summarize_children(self, parent: Node) -> Summary {
   for at in 0..Int(@head(parent).size) {
     invariant @ledger.is_summary(summary, @span_before(parent, at))
 
-    proof @child_has_its_part(parent, at)
-
     // allow(deep-input): There's one call for each level.
     summary.include(@summary_of(@child(parent, at)))
   }

@@ -190,20 +190,6 @@ proof fn Ledger.still_fits(self, before: Ledger, tree: Tree, old_tree: Tree, ord
   claim @fits(tree, order)
 }
 
-proof fn Forest.reserving_is_sound(self, before: Forest) {
-  require before.is_sound(), @is_pooled(), @has_same_books(before), identical(@trees, before.trees)
-  require every node: Node {
-    if @spans.has(node) { @is_same(before, node) }
-  }
-
-  claim @is_sound()
-
-  prove every node: Node { @is_ordered(node) }
-  prove every node: Node { @is_summarized(node) }
-  prove every node: Node { @is_filled(node) } by { prove before.is_filled(node) }
-  prove every node: Node { @is_roomy(node) } by { prove before.is_roomy(node) }
-}
-
 proof fn Forest.root_is_reached(self, order: Order, slot: u32, tasks: [Task]) {
   require @is_rooted(), @holds(order, slot), are_current(@entries(), tasks)
   claim @has_reached(slot, @root(order))

@@ -128,6 +128,7 @@ proof fn Front.lane_is_sound(self, tasks: [Task], lane: Int) {
 
 spec fn Front.level(self, lane: Int) -> Int { (@urgencies.get(lane) else 0) >> slot_bits }
 
+// The prover can do without this, but it says why comparing lanes compares their deadlines.
 proof fn Front.keys_give_the_order(self, tasks: [Task], a: Int, b: Int) {
   spec is_before = deadline_ordinal(tasks, @slots[a]) <= deadline_ordinal(tasks, @slots[b])
 
@@ -155,8 +156,6 @@ proof fn Front.scan_covers(self, tasks: [Task], scan: Scan, lane: Int) {
   claim if @is_taken(lane) and @level(lane) == scan.urgency >> slot_bits {
     has_bit(scan.close, lane)
   }
-
-  unfold @is_scan(scan)
 }
 
 // The lane that a scan's urgency came from.
@@ -203,8 +202,6 @@ pub proof fn Front.clear_winner_wins(self, tasks: [Task], scan: Scan, winner: In
   claim @is_winner(tasks, winner),
     scan.urgency >> slot_bits == @high_bits(task_in(tasks, @slot_in(winner)).due())
 
-  @scan_covers(tasks, scan, @source_of(scan))
-
   // The least urgency is close to itself, and only one lane is close.
   prove winner == @source_of(scan)
 
@@ -222,8 +219,6 @@ proof fn Front.equal_leftovers_settle(self, tasks: [Task], scan: Scan, found: In
 
   claim @is_winner(tasks, found)
 
-  @scan_covers(tasks, scan, @source_of(scan))
-  prove found == @source_of(scan)
   prove every lane in 0..lanes {
     if @starts[lane] <= @now and @level(lane) <= @level(found) {
       @level(lane) == @level(found) and @leftovers[found] <= @leftovers[lane]

@@ -253,7 +253,6 @@ proof fn Forest.inboxes_still_fit(self, before: Forest, order: Order) {
   require @floor(order) == before.floor(order) or @ledger.is_above(@floor(order), order)
   claim @has_sound_inboxes()
 
-  @ledger.still_fits(before.ledger, @tree(order), before.tree(order), order)
   @ledger.still_fits(before.ledger, @tree(order.other()), before.tree(order.other()), order.other())
 }
 
