@@ -54,12 +54,12 @@ These times are from bench/main.stet, on one core of a shared Xeon server with A
 
 | Tasks | `pick` and `advance` | `sleep` and `wake` |
 |-:|-:|-:|
-| 10 | 0.07 µs | 0.06 µs |
+| 10 | 0.09 µs | 0.06 µs |
 | 1,000 | 0.12 µs | 0.23 µs |
 | 100,000 | 0.18 µs | 0.74 µs |
 | 1,000,000 | 0.20 µs | 1.2 µs |
 
-bench/kernel.stet makes a busy kernel's mix of calls. With the caller's own work, a turn there takes 0.31 µs with 100,000 tasks and 0.09 µs with 50, or 0.39 and 0.14 µs with only AVX2. bench/unusual.stet times other loads, of which the slowest has slices of a few nanoseconds, and takes 0.8 µs a turn.
+bench/kernel.stet makes a busy kernel's mix of calls. With the caller's own work, a turn there takes 0.31 µs with 100,000 tasks and 0.10 µs with 50, or 0.39 and 0.14 µs with only AVX2. bench/unusual.stet times other loads, of which the slowest has slices of a few nanoseconds, and takes 0.8 µs a turn.
 
 ## What's proved
 
@@ -77,7 +77,7 @@ These hold after any series of calls, with any number of tasks. The proofs cover
 ## What's only tested
 
 - **Turn lengths and exact lags.** They're compared, along with the choices, with a plain scheduler that visits every task (tests/plain.tests). That also covers the exact pace at which tasks earn, that a sleeper's lag does fade, and how much of its slice a task has left, which its deadline is counted from.
-- **Shares.** In a fixed set of runnable tasks, each stays within two of its own slices of its ideal share. Sleeping after each turn gains a task nothing against one that stays runnable, and no more than the time that it blocks for against one that doesn't. A stream of newcomers starves nobody. If no turn is overrun, no debt outgrows the longest slice.
+- **Shares.** If no turn is overrun, each of a fixed set of runnable tasks stays within two of its own slices of its ideal share, and no debt outgrows the longest slice. A stream of newcomers starves nobody. Sleeping after each turn gains a task nothing against a rival that stays runnable. If the rival blocks now and then, the task gets no more than its share plus the time that the rival is blocked.
 - **Logarithmic time.** The trees are proved to stay balanced, but the time that a call takes is only measured. test/growth.stet fails if any of nine kinds of work is 50 times slower with 100,000 tasks than with 200. That catches a scan of every task, but may miss milder growth.
 - **Scale.** With a hundred thousand tasks, test/agreement.stet compares every choice and turn length with a simple scheduler that's built on sorted maps, with and without AVX-512. test/scale.stet checks shares, the accounts and that short turns are prompt. test/answers.sh checks that the benchmarks still get their recorded answers.
 
