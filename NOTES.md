@@ -1,23 +1,29 @@
 # Notes
 
 ## Open questions about the spec
-- **How brief is a brief sleep?** The spec sets no threshold, so there is none. A sleeper's debt fades as it goes without its share, and never faster than time passes.
-- **Who runs when every runnable task is in debt?** That happens when the tasks that are owed time sleep or leave. Idling would waste the processor, and canceling the debts would let a brief sleep erase them. So the task that's closest to its share runs, and stays in debt.
-- **Should a sleeping debtor still count toward the total weight?** It doesn't, so while a heavy task is blocked, a sleeper can earn more than it would awake. With weights of 88,761, 1,024 and 512, where the first blocks for 0.1 ms after each 3 ms, the second gets 4% of the processor by sleeping after each turn, and 3% by staying awake. Counting it until it has paid would close that gap, but `advance` would then have to find each nap that ends, and could no longer promise logarithmic time.
-- **Who pays when a task leaves in debt?** The tasks that stay do: while their lags add up to more than zero, they earn time at half the usual rate. So a task that competes with a stream of short-lived ones may get as little as half of its share, as it does when they have short slices and each leaves after one turn. At the full rate, that surplus would never be paid off, and newcomers would wait behind the tasks that hold it.
-- **Should a queue refuse another queue's ids?** It doesn't, since the spec has one processor, and may take such an id for one of its own tasks. To tell them apart, `new` would need a number from the caller.
+None.
 
 ## Rules that must always hold
+Rules 1, 2, 3 and 5 hold among the groups and lone tasks, where a group counts as one task, and among each group's members.
+
 1. A task that has had more than its share is never chosen while a runnable one is owed time.
 2. Of the tasks that aren't ahead of their share, the one with the earliest virtual deadline is chosen, so a task that asks for short turns gets them promptly.
 3. A brief sleep can't erase a task's debt, whether the sleep is its own or another task's.
-4. Time charged to tasks plus idle time equals elapsed time exactly.
+4. Time charged to tasks plus idle time equals elapsed time exactly. A member's time is charged to its group too, and counts once.
 5. Tasks that stay runnable share the processor by weight, and none of them starves.
-6. A choice takes logarithmic time, even with a hundred thousand tasks.
+6. A call takes logarithmic time, even with a hundred thousand tasks, whether they're lone, in one group or in ten thousand.
+7. No job gains time by having more tasks in its group, or by replacing them. Adding, removing, moving, reweighting, waking or putting to sleep a member never changes the lag of a group, or of any task that stays.
+8. A refused call changes nothing, and only adding a task, creating a group and moving a task may allocate memory.
+9. A queue that never has a group pays next to nothing for them, in time or memory, and they change none of its answers.
 
 ## Other rules
 - A new task starts with no lag.
-- A tie between deadlines goes to the task with the lower slot.
+- A tie between deadlines goes to the lower slot. A group has a slot too, from the same series as the tasks.
+- There's no threshold for a brief sleep. A sleeper's debt fades as it goes without its share, and never faster than time passes.
+- When every runnable task is in debt, the one that's closest to its share runs, and stays in debt.
+- A sleeping debtor doesn't count toward the total weight. So while a heavy task is blocked, a sleeper can earn a little more than it would awake.
+- Those that stay pay for a task that leaves in debt: while their lags add up to more than zero, they earn time at half the usual rate. A group confines that cost to its own members.
+- Keeping different queues' ids apart is the caller's job. A queue may take another's id for one of its own.
 - Every `pick` is a fresh choice. A task that's interrupted keeps the rest of its slice, and one that wakes or changes its slice starts a new one.
 - A turn ends early if a task with an earlier deadline will become eligible, but isn't cut below the shortest slice among the runnable tasks. A debtor's turn ends in the same way when any other task will become eligible.
 - A sleeper's credit fades just as a debt does, so a long sleep leaves neither.
@@ -26,4 +32,15 @@
 - Lags needn't add up to zero, since a task that sleeps or leaves doesn't hand its lag to the others.
 - While every runnable task is in debt, they earn time faster, but never faster than it passes. A debtor that runs alone keeps its debt.
 - Putting a sleeper to sleep, or waking a task that's awake, does nothing.
-- Memory is reused, but never given back.
+- Memory is reused, and never given back, except that removing a group frees what the group itself held.
+
+## Rules for groups
+- A group starts empty, with no lag. Groups don't nest, and each counts toward the limit on tasks.
+- If a group wins a choice, its members compete by the same rules, and the turn is the shorter of the two lengths.
+- A group is runnable while any member is. Otherwise it's asleep, even when it's empty, and its lag fades as a sleeper's does.
+- A group's slice is the shortest among its runnable members. It starts a new one when it wakes, or when a call leaves that shortest slice different.
+- If the running member sleeps, or is removed or moved, nothing runs until the next choice, even if its group is still runnable.
+- A member's lag is measured against its fellow members alone. While the group is runnable, only the time that it runs for moves their lags. While it's asleep, their lags fade as sleepers' do when nothing is runnable.
+- A task that's moved keeps its id, weight, slice, charged time and lag, stays awake or asleep, and starts a new slice. Time that was charged to a group stays there. Moving a task to where it already is does nothing.
+- A group can't be removed while it has any member, even a sleeper. Its charged time is returned, and isn't added to `charged_to_removed`. Its id is never valid again.
+- A move that's given both a removed task and a removed group is refused for the task.
