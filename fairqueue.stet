@@ -8,13 +8,13 @@ pub module
 // Every index and sum is proved safe, here and in core/.
 must only panic explicitly
 
+import ./core/contest { Contest, max_slots }
 import ./core/forest { has_no_repeats }
-import ./core/naps { Instant, Nap, NapClock }
-import ./core/ranks { can_wait, deadline_rank, ordinal_of, task_in }
-import ./core/shares { CatchUp, VirtualClock, is_paced, is_shared }
+import ./core/naps { Instant, Nap }
+import ./core/ranks { task_in }
+import ./core/shares { is_shared }
 import ./core/tasks { Task }
-import ./core/units { FineTime, floor_nanos, to_fine }
-import ./core/waiting { Choice, Waiting }
+import ./core/units { floor_nanos, to_fine }
 
 pub type Nanos = units.Nanos
 pub type Slice = units.Slice
@@ -23,8 +23,6 @@ pub type Weight = units.Weight
 pub const max_weight = units.max_weight
 pub const default_weight: Weight = 1024
 pub const default_slice: Slice = 3_000_000
-
-const max_slots = 1 << 32
 
 // Refers to a task, and only in the queue that returned it. Slots count up from 0 and are reused,
 // so a kernel can index its own table of tasks by them. A removed task's id is never valid again.
@@ -47,31 +45,12 @@ QueueError is Shown {
   }
 }
 
-// A turn is spare if every runnable task was in debt when it was chosen.
-type Runner { slot: u32, is_spare: Bool }
-
-// No runnable task's slice is shorter than `slice`. If a task that had it has gone, there may be
-// none that's as short.
-type Shortest { slice: Slice = Int.max_value(), is_exact: Bool = true }
-
-inline fn Shortest.add(edit self, slice: Slice) {
-  @is_exact |= slice <= @slice
-  @slice = min(@slice, slice)
-}
-
-inline fn Shortest.remove(edit self, slice: Slice) { @is_exact &= slice != @slice }
-
 pub type RunQueue {
   tasks: List<Task>,
   first_vacant: u32?,
   // The slots that are linked from there, last first.
   vacancies: ProofOnly<List<u32>> = proof_only([]),
-  // Holds every runnable task except the runner.
-  waiting: Waiting,
-  runner: Runner?,
-  shortest: Shortest,
-  clock: VirtualClock,
-  nap_clock: NapClock,
+  top: Contest,
   pub readonly elapsed: Nanos,
   pub readonly charged_to_removed: Nanos,
   pub readonly idle: Nanos,
@@ -80,22 +59,9 @@ pub type RunQueue {
   claim @tasks.sum(task => task.charged) + @charged_to_removed + @idle == @elapsed
   claim every task in @tasks { not task.is_vacant() or task.charged == 0 }
 
-  // Every runnable task is running or waiting, and no other task is either.
-  claim every slot: u32 {
-    @waiting.holds(slot) == (task_in(@tasks, slot).is_runnable() and @runner?.slot != slot)
-  }
-  claim if @runner is some(runner) { task_in(@tasks, runner.slot).is_runnable() }
-
-  // All that's kept to save time is up to date.
-  claim @waiting.is_sound(@tasks), @waiting.reading() == @clock.reading
-  claim every slot: u32 {
-    task = task_in(@tasks, slot)
-    if @waiting.holds(slot) { task.due() == task.virtual_deadline() and task.remaining > 0 }
-  }
-  claim @clock.total_weight == @tasks.sum(task => runnable_weight(task))
-  claim every task in @tasks {
-    task.is_sound_at(Instant { elapsed: @elapsed, reading: @clock.reading, naps: @nap_clock })
-  }
+  // Every task competes, and the contest is up to date.
+  claim every slot: u32 { @top.has(slot) == @is_taken(slot) }
+  claim @top.is_current(@tasks), @top.elapsed == @elapsed
 
   // All vacant slots are linked together, each once, and no others are.
   claim every slot: u32 {
@@ -108,8 +74,7 @@ pub type RunQueue {
       and @tasks[slot].next_vacant() == @vacancies.get(at - 1)
   }
 
-  claim @tasks.size <= max_slots, @clock.reading <= to_fine(@elapsed)
-  claim @nap_clock.reading == @clock.reading, @nap_clock.quiet <= @elapsed
+  claim @tasks.size <= max_slots
 
   // A call that's refused changes nothing.
   claim every pub method except [pick] {
@@ -158,18 +123,15 @@ pub type RunQueue {
 
   // The task that was chosen runs until the next choice, or until it stops being runnable.
   claim every pub method except [pick] {
-    @runner == if old @runner is some(runner) and @is_runnable(runner.slot) { runner } else { none }
+    @top.runner
+      == if old @top.runner is some(runner) and @is_runnable(runner.slot) { runner } else { none }
   }
 
 pub fn RunQueue.new() -> RunQueue {
   RunQueue {
     tasks: [],
     first_vacant: none,
-    waiting: Waiting.new(),
-    runner: none,
-    shortest: Shortest {},
-    clock: VirtualClock.new(),
-    nap_clock: NapClock.new(),
+    top: Contest.new(),
     elapsed: 0,
     charged_to_removed: 0,
     idle: 0,
@@ -198,23 +160,11 @@ pub fn RunQueue.add(
   claim every id: TaskId { @nap(id) == (old self).nap(id) }
 
   slot = @first_vacant else { @add_slot() }
-  spec before = @tasks
-  edit task = @tasks[slot]
-  prove task.is_vacant()
-  proof weight_is_within_total(before, slot)
-  @first_vacant = task.next_vacant()
+  @first_vacant = @tasks[slot].next_vacant()
   @vacancies = proof_only(@vacancies[..max(@vacancies.size - 1, 0)])
-  task.slice = slice
-  task.set_share(@clock.join(weight, 0))
-  @shortest.add(slice)
-  task.request(slice)
-  prove task.owed_at((old self).now()) == 0
-  proof {
-    @waiting.stays_sound(before, @tasks)
-    @tasks[slot].start_tells_debt((old self).now())
-  }
-
-  @waiting.insert(@tasks, slot)
+  @tasks[slot].slice = slice
+  @top.admit(edit @tasks, slot, weight, 0)
+  @top.wake(edit @tasks, slot)
   @id_of(slot)
 }
 
@@ -231,14 +181,13 @@ pub fn RunQueue.remove(edit self, id: TaskId) -> Nanos fails QueueError {
 
   @sleep(id)
 
-  spec before = @tasks
+  @top.release(id.slot)
   edit task = @tasks[id.slot]
   charged = task.charged
   @charged_to_removed += charged
   task.vacate(@first_vacant)
   @first_vacant = id.slot
   @vacancies = proof_only(@vacancies + [id.slot])
-  proof @waiting.stays_sound(before, @tasks)
   charged
 }
 
@@ -250,21 +199,11 @@ pub fn RunQueue.sleep(edit self, id: TaskId) fails QueueError {
   claim every other: TaskId { other == id or @nap(other) == (old self).nap(other) }
   claim if succeeds and (old self).nap(id) is none {
     lag = (old self).owed(id.slot)
-    @nap(id) is some(nap) and lag.abs() <= 1 << 104 and nap == Nap.new(nap.weight, lag, @nap_clock)
+    @nap(id) is some(nap) and lag.abs() <= 1 << 104 and nap == Nap.new(nap.weight, lag, @now().naps)
   }
 
   slot = @slot_of(id)
-  if @tasks[slot].is_asleep() { return }
-
-  spec now = @now()
-  proof @task_is_in_range(slot)
-  if @runner?.slot == slot { @runner = none } else { @waiting.remove(@tasks, slot) }
-
-  edit task = @tasks[slot]
-  @shortest.remove(task.slice)
-  task.sleep(Nap.new(task.weight, @clock.leave(task.share()), @nap_clock))
-  prove @tasks[slot].owed_at(now) == (old @tasks)[slot].owed_at(now)
-  proof @waiting.stays_sound(old @tasks, @tasks)
+  @top.sleep(edit @tasks, slot)
 }
 
 // Makes a task runnable, with a new slice and the lag that it has left. Does nothing if it's awake.
@@ -275,22 +214,11 @@ pub simd fn RunQueue.wake(edit self, id: TaskId) fails QueueError {
   claim if succeeds { @is_runnable(id.slot) }
   claim every other: TaskId { other == id or @nap(other) == (old self).nap(other) }
   claim if (old self).nap(id) is some(nap) {
-    @has(id) and @owed(id.slot) == nap.owed_at(@nap_clock)
+    @has(id) and @owed(id.slot) == nap.owed_at(@now().naps)
   }
 
   slot = @slot_of(id)
-  spec now = @now()
-  edit task = @tasks[slot]
-  if not task.is_asleep() { return }
-
-  slice = task.slice
-  task.set_share(@clock.join(task.weight, task.nap().lag_at(@nap_clock)))
-  @shortest.add(slice)
-  task.request(slice)
-  prove @tasks[slot].owed_at(now) == (old @tasks)[slot].owed_at(now)
-  proof @waiting.stays_sound(old @tasks, @tasks)
-
-  @waiting.insert(@tasks, slot)
+  @top.wake(edit @tasks, slot)
 }
 
 // Changes a task's share from now on. It keeps its lag, and what's left of its slice.
@@ -308,31 +236,12 @@ pub fn RunQueue.set_weight(edit self, id: TaskId, weight: Weight) fails QueueErr
 
   claim every other: TaskId { other == id or @nap(other) == (old self).nap(other) }
   claim if (old self).nap(id) is some(nap) {
-    lag = nap.owed_at(@nap_clock)
-    lag.abs() <= 1 << 104 and @nap(id) == Nap.new(weight, lag, @nap_clock)
+    lag = nap.owed_at(@now().naps)
+    lag.abs() <= 1 << 104 and @nap(id) == Nap.new(weight, lag, @now().naps)
   }
 
   slot = @slot_of(id)
-  spec now = @now()
-  proof @task_is_in_range(slot)
-  is_waiting = @is_waiting(slot)
-  if is_waiting { @waiting.remove(@tasks, slot) }
-
-  edit task = @tasks[slot]
-  if task.is_asleep() {
-    task.sleep(Nap.new(weight, task.nap().lag_at(@nap_clock), @nap_clock))
-  } else {
-    lag = @clock.leave(task.share())
-    task.set_share(@clock.join(weight, lag))
-    if is_waiting { task.request(task.remaining) }
-  }
-
-  prove @tasks[slot].owed_at(now) == (old @tasks)[slot].owed_at(now)
-  proof @waiting.stays_sound(old @tasks, @tasks)
-  if is_waiting {
-    proof @tasks[slot].start_tells_debt(now)
-    @waiting.insert(@tasks, slot)
-  }
+  @top.set_weight(edit @tasks, slot, weight)
 }
 
 // Changes the length of a task's turns, starting with a new slice now. It keeps its lag.
@@ -348,24 +257,7 @@ pub fn RunQueue.set_slice(edit self, id: TaskId, slice: Slice) fails QueueError 
   claim every other: TaskId { @nap(other) == (old self).nap(other) }
 
   slot = @slot_of(id)
-  spec now = @now()
-  is_waiting = @is_waiting(slot)
-  if is_waiting { @waiting.remove(@tasks, slot) }
-
-  edit task = @tasks[slot]
-  before = replace(edit task.slice, slice)
-  if not task.is_asleep() {
-    @shortest.remove(before)
-    @shortest.add(slice)
-    task.request(slice)
-  }
-
-  prove @tasks[slot].owed_at(now) == (old @tasks)[slot].owed_at(now)
-  proof @waiting.stays_sound(old @tasks, @tasks)
-  if is_waiting {
-    proof @tasks[slot].start_tells_debt(now)
-    @waiting.insert(@tasks, slot)
-  }
+  @top.set_slice(edit @tasks, slot, slice)
 }
 
 // Chooses who runs from now on, or returns none if no task is runnable. Call it when a turn is
@@ -384,30 +276,12 @@ pub simd fn RunQueue.pick(edit self) -> Turn? {
     none => every slot: u32 { not @is_runnable(slot) }
   }
 
-  claim if @runner is some(runner) { runner.is_spare == (@owed(runner.slot) < 0) }
-  claim if result is some(turn) {
-    every other: u32 {
-      if @is_runnable(other) { @may_precede(turn.task.slot, other) }
-    }
-  }
+  claim if result is some(turn) { @top.has_chosen(turn.task.slot) }
 
-  if @runner is some(runner) { @stop_running(runner.slot) }
-  if not @shortest.is_exact {
-    @shortest = Shortest { slice: @waiting.shortest_slice(@tasks, @shortest.slice) }
-  }
+  if @top.runner is some(runner) { @top.stop_running(edit @tasks, runner.slot) }
 
-  spec before = self
-  choice = try @waiting.choose(@tasks)
-  @runner = Runner { slot: choice.slot, is_spare: choice.is_spare }
-  prove every other: u32 {
-    if @is_runnable(other) { @may_precede(choice.slot, other) }
-  } by {
-    prove before.waiting.holds(other)
-    @tasks[choice.slot].start_tells_debt(@now())
-    @tasks[other].start_tells_debt(@now())
-  }
-
-  Turn { task: @id_of(choice.slot), length: @turn_length(choice) }
+  (slot, length) = try @top.pick(@tasks)
+  Turn { task: @id_of(slot), length }
 }
 
 // Reports that time has passed. All of it is charged to the running task, even past the end of its
@@ -417,29 +291,30 @@ pub fn RunQueue.advance(edit self, length: Nanos) fails QueueError {
   claim never allocates
   claim every id: TaskId { @nap(id) == (old self).nap(id) }
   claim fails == (old @elapsed + length > Int.max_value())
-  claim @runner == old @runner
+  claim @top.runner == old @top.runner
   claim if succeeds { @elapsed == old @elapsed + length } else { identical(self, old self) }
   claim if succeeds {
-    @idle == old @idle + (if @runner is none { length } else { 0 }) and every slot: u32 {
-      task_in(@tasks, slot).charged == task_in(old @tasks, slot).charged + @time_run(slot, length)
+    @idle == old @idle + (if @top.runner is none { length } else { 0 }) and every slot: u32 {
+      task_in(@tasks, slot).charged
+        == task_in(old @tasks, slot).charged + @top.time_run(slot, length)
     }
   }
 
   // Runnable tasks earn in proportion to their weights, and the runner pays for all of its time.
   claim if succeeds {
     every slot: u32 {
-      earned = (@clock.reading - old @clock.reading) * task_in(@tasks, slot).weight
+      earned = (@top.clock.reading - old @top.clock.reading) * task_in(@tasks, slot).weight
       if @is_runnable(slot) {
-        @owed(slot) == (old self).owed(slot) + earned - to_fine(@time_run(slot, length))
+        @owed(slot) == (old self).owed(slot) + earned - to_fine(@top.time_run(slot, length))
       }
     }
   }
 
   // Together they earn from half of that time to all of it, rounded up, unless the turn is spare.
   claim if succeeds {
-    step = @clock.reading - old @clock.reading
-    match @runner {
-      some(runner) => runner.is_spare or is_shared(step, @clock.total_weight, to_fine(length))
+    step = @top.clock.reading - old @top.clock.reading
+    match @top.runner {
+      some(runner) => runner.is_spare or is_shared(step, @top.clock.total_weight, to_fine(length))
       none => step == 0
     }
   }
@@ -465,55 +340,25 @@ pub fn RunQueue.advance(edit self, length: Nanos) fails QueueError {
   }
 
   elapsed = @elapsed.checked_add(length) else fail QueueError.time_overflow
-  spec before = @now()
-  if @runner is some(runner) {
-    proof @task_is_in_range(runner.slot)
-    if runner.is_spare {
-      stretch = @stretch_for(runner.slot)
-      @clock.catch_up(length, stretch)
-    } else {
-      @clock.pass(length)
-    }
-
-    spec step = @clock.reading - before.reading
-    prove every slot: u32 {
-      if (old self).is_runnable(slot) {
-        step * @tasks[slot].weight <= to_fine(length) + min(length, 1) * max_weight
-      }
-    } by {
-      weight_is_within_total(@tasks, slot)
-      prove is_paced(step, @tasks[slot].weight, to_fine(length))
-    }
-
-    @tasks[runner.slot].run_for(length)
-    proof @waiting.stays_sound(old @tasks, @tasks)
-    @waiting.set_clock(@tasks, @clock.reading)
-    @nap_clock.follow(@clock.reading, length)
+  if @top.runner is some(runner) {
+    @top.run(edit @tasks, runner, length)
   } else {
     @idle += length
-    if @waiting.is_empty() { @nap_clock.pass_quietly(length) }
+    @top.idle_until(elapsed)
   }
 
   @elapsed = elapsed
-  spec now = Instant { elapsed, reading: @clock.reading, naps: @nap_clock }
-  prove every task in old @tasks {
-    task.is_sound_at(now)
-      and (not task.is_runnable()
-        or task.owed_at(now) == task.owed_at(before) + (now.reading - before.reading) * task.weight)
-  } by {
-    task.lag_follows_the_clocks(before, now)
-  }
 }
 
 // The task that was last chosen, unless it has gone to sleep or been removed since.
-pub fn RunQueue.running(self) -> TaskId? { @runner.map(runner => @id_of(runner.slot)) }
+pub fn RunQueue.running(self) -> TaskId? { @top.runner.map(runner => @id_of(runner.slot)) }
 
 // The time that a task is owed, rounded down. It's negative for a task that's ahead of its share.
 pub fn RunQueue.lag(self, id: TaskId) -> Int fails QueueError {
   claim fails == not @has(id)
   claim if succeeds { result == @rounded_lag(id) }
 
-  floor_nanos(@exact_lag(@slot_of(id)))
+  floor_nanos(@top.lag(@tasks, @slot_of(id)))
 }
 
 // All the time that a task has run for.
@@ -535,79 +380,11 @@ fn RunQueue.add_slot(edit self) -> u32 {
   @tasks.push(Task.new())
   @first_vacant = slot
   @vacancies = proof_only([slot])
-  proof @waiting.stays_sound(old @tasks, @tasks)
-  @waiting.reserve(@tasks, @tasks.size)
   slot
-}
-
-inline fn RunQueue.stop_running(edit self, slot: u32) {
-  proved require @runner?.slot == slot
-  claim identical(self, RunQueue { ..old self, tasks: @tasks, waiting: @waiting, runner: none })
-  claim identical(@tasks, (old @tasks).with_item_at(slot, @tasks[slot]))
-  claim @tasks[slot].has_same_account((old @tasks)[slot])
-
-  @runner = none
-  @tasks[slot].renew_request()
-  prove @tasks[slot].owed_at((old self).now()) == (old self).owed(slot)
-  proof @waiting.stays_sound(old @tasks, @tasks)
-
-  @waiting.insert(@tasks, slot)
 }
 
 fn RunQueue.is_taken(self, slot: u32) -> Bool {
   slot < @tasks.size and not @tasks[slot].is_vacant()
-}
-
-fn RunQueue.is_waiting(self, slot: u32) -> Bool {
-  proved require slot < @tasks.size
-
-  @tasks[slot].is_runnable() and @runner?.slot != slot
-}
-
-// A turn ends early when a task with a better claim becomes eligible, or else a long slice would
-// hold up the short ones. It isn't cut below the shortest slice that any runnable task asks for,
-// since finer turns would cost switches that nobody wants.
-inline fn RunQueue.turn_length(self, choice: Choice) -> Nanos {
-  proved require @has_no_rival_yet(choice.slot, choice.is_spare) and choice.unrivaled_for > 0
-  claim min(1, @tasks[choice.slot].remaining) <= result <= @tasks[choice.slot].remaining
-
-  remaining = @tasks[choice.slot].remaining
-  least = min(@shortest.slice, remaining)
-  length = max(@clock.time_to_move(choice.unrivaled_for, remaining), least)
-  if (choice.is_exact | (length == remaining)) and not choice.is_spare { return length }
-
-  max(@unrivaled_time(choice.slot, choice.is_spare), least)
-}
-
-fn RunQueue.unrivaled_time(self, slot: u32, is_spare: Bool) -> Nanos {
-  proved require @has_no_rival_yet(slot, is_spare)
-
-  remaining = @tasks[slot].remaining
-  if is_spare {
-    return @clock.time_to_catch_up(@stretch_for(slot), remaining)
-  }
-
-  @clock.time_until(@waiting.overtaken_at(@tasks, deadline_rank(@tasks, slot)), remaining)
-}
-
-fn RunQueue.stretch_for(self, runner: u32) -> CatchUp {
-  proved require runner < @tasks.size
-  claim every slot: u32 {
-    if @waiting.holds(slot) or slot == runner { task_in(@tasks, slot).weight <= result.heaviest }
-  }
-
-  CatchUp {
-    until: @waiting.earliest_start(@tasks),
-    heaviest: max(@waiting.heaviest(@tasks), @tasks[runner].weight),
-  }
-}
-
-fn RunQueue.exact_lag(self, slot: u32) -> FineTime {
-  proved require @is_taken(slot)
-  claim result == @owed(slot)
-
-  task = @tasks[slot]
-  if task.is_asleep() { task.nap().lag_at(@nap_clock) } else { @clock.lag(task.share()) }
 }
 
 fn RunQueue.id_of(self, slot: u32) -> TaskId {
@@ -622,9 +399,7 @@ fn RunQueue.slot_of(self, id: TaskId) -> u32 {
 }
 
 // The rest are for claims, here and in proved.stet.
-spec fn RunQueue.now(self) -> Instant {
-  Instant { elapsed: @elapsed, reading: @clock.reading, naps: @nap_clock }
-}
+spec fn RunQueue.now(self) -> Instant { @top.now() }
 
 internal spec fn RunQueue.is_runnable(self, slot: u32) -> Bool {
   task_in(@tasks, slot).is_runnable()
@@ -642,59 +417,9 @@ spec fn RunQueue.has_removed(self, id: TaskId) -> Bool {
   id.slot < @tasks.size and id.generation < @tasks[id.slot].generation
 }
 
-// How much of an advance a task runs for.
-spec fn RunQueue.time_run(self, slot: u32, length: Int) -> Int {
-  if @runner?.slot == slot { length } else { 0 }
-}
-
 // What `lag` returns.
 internal spec fn RunQueue.rounded_lag(self, id: TaskId) -> Int {
   @owed(id.slot) >> units.fraction_bits
-}
-
-// A debtor never goes ahead of a task that isn't in debt, and otherwise the earlier deadline goes
-// first. If both are in debt, it's the one that will have paid first.
-internal spec fn RunQueue.may_precede(self, first: u32, second: u32) -> Bool {
-  (one, other) = (task_in(@tasks, first), task_in(@tasks, second))
-  is_more_urgent =
-    ordinal_of(one.virtual_deadline(), first) <= ordinal_of(other.virtual_deadline(), second)
-  if @owed(second) >= 0 { return @owed(first) >= 0 and is_more_urgent }
-
-  @owed(first) >= 0
-    or one.start() < other.start()
-    or (one.start() == other.start() and is_more_urgent)
-}
-
-// No task that could end this one's turn is eligible.
-spec fn RunQueue.has_no_rival_yet(self, chosen: u32, is_spare: Bool) -> Bool {
-  can_wait(@tasks, chosen)
-    and if is_spare {
-      @waiting.has_only_debtors(@tasks)
-    } else {
-      @waiting.is_first(@tasks, chosen, @clock.reading)
-    }
-}
-
-spec fn runnable_weight(task: Task) -> Int {
-  if task.is_runnable() { task.weight } else { 0 }
-}
-
-proof fn weight_is_within_total(tasks: [Task], slot: u32) {
-  spec others = tasks.sum(task => runnable_weight(task)) - runnable_weight(tasks[slot])
-
-  require slot < tasks.size
-
-  claim 0 <= others <= max_weight * (tasks.size - 1)
-}
-
-proof fn RunQueue.task_is_in_range(self, slot: u32) {
-  spec task = @tasks[slot]
-
-  require slot < @tasks.size
-
-  claim task.is_sound_at(@now()), task.charged <= @elapsed, @owed(slot).abs() <= 1 << 104
-  claim 0 <= @clock.total_weight - runnable_weight(task) <= max_weight * (max_slots - 1)
-  claim if task.is_runnable() { -(1 << 105) < task.start() < 1 << 105 }
 }
 
 // The nap that a task is in.

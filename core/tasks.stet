@@ -157,6 +157,18 @@ pub spec fn Task.has_same_account(self, other: Task) -> Bool {
   self == Task { ..other, remaining: @remaining, window: @window }
 }
 
+pub spec fn Task.has_same_terms(self, other: Task) -> Bool {
+  @weight == other.weight and @slice == other.slice
+}
+
+// It's the same task, which is still runnable and has been charged for this much more.
+pub spec fn Task.has_run(self, before: Task, length: Int) -> Bool {
+  @is_runnable()
+    and @has_same_terms(before)
+    and @generation == before.generation
+    and @charged == before.charged + length
+}
+
 // A task can't owe more time than it has run for, be owed twice the time that has passed, or have
 // more than a slice left.
 pub spec fn Task.is_sound_at(self, now: Instant) -> Bool {

@@ -1,0 +1,511 @@
+// Tasks that compete for a processor, with the clocks that their lags are measured by.
+//
+// The tasks themselves are in the queue's table, which each call is given.
+
+import ./naps { Instant, Nap, NapClock }
+import ./ranks { can_wait, deadline_rank, ordinal_of, task_in }
+import ./shares { CatchUp, VirtualClock, is_paced, is_shared }
+import ./tasks { Task }
+import ./units { FineTime, Nanos, Slice, Weight, max_weight, to_fine }
+import ./waiting { Choice, Waiting }
+
+pub const max_slots = 1 << 32
+
+// A turn is spare if every runnable task was in debt when it was chosen.
+pub data Runner { slot: u32, is_spare: Bool }
+
+// No runnable task's slice is shorter than `slice`. If a task that had it has gone, there may be
+// none that's as short.
+type Shortest { slice: Slice = Int.max_value(), is_exact: Bool = true }
+
+inline fn Shortest.add(edit self, slice: Slice) {
+  @is_exact |= slice <= @slice
+  @slice = min(@slice, slice)
+}
+
+inline fn Shortest.remove(edit self, slice: Slice) { @is_exact &= slice != @slice }
+
+pub type Contest {
+  // A copy of each task that competes here, by slot. Every other slot is vacant.
+  entrants: ProofOnly<List<Task>>,
+  pub readonly size: Size,
+  // Holds every runnable task except the runner.
+  waiting: Waiting,
+  pub readonly runner: Runner?,
+  shortest: Shortest,
+  pub readonly clock: VirtualClock,
+  nap_clock: NapClock,
+  pub readonly elapsed: Nanos,
+}
+  claim @entrants.size == max_slots, @size == @entrants.count(task => not task.is_vacant())
+
+  // Every runnable task is running or waiting, and no other task is either.
+  claim every slot: u32 {
+    @waiting.holds(slot) == (@is_runnable(slot) and @runner?.slot != slot)
+  }
+  claim if @runner is some(runner) { @is_runnable(runner.slot) }
+
+  // All that's kept to save time is up to date.
+  claim @waiting.is_sound(@entrants), @waiting.reading() == @clock.reading
+  claim every slot: u32 {
+    task = task_in(@entrants, slot)
+    if @waiting.holds(slot) { task.due() == task.virtual_deadline() and task.remaining > 0 }
+  }
+  claim @clock.total_weight == @entrants.sum(task => runnable_weight(task))
+  claim every task in @entrants {
+    task.charged <= @elapsed
+      and task.is_sound_at(Instant { elapsed: @elapsed, reading: @clock.reading, naps: @nap_clock })
+  }
+
+  claim @clock.reading <= to_fine(@elapsed)
+  claim @nap_clock.reading == @clock.reading, @nap_clock.quiet <= @elapsed
+
+pub fn Contest.new() -> Contest {
+  claim result.elapsed == 0, result.runner is none, every slot: u32 { not result.has(slot) }
+
+  Contest {
+    entrants: proof_only(List.filled(max_slots, Task.new())),
+    size: 0,
+    waiting: Waiting.new(),
+    runner: none,
+    shortest: Shortest {},
+    clock: VirtualClock.new(),
+    nap_clock: NapClock.new(),
+    elapsed: 0,
+  }
+}
+
+// Takes in a task as a sleeper, with this weight and lag.
+pub inline fn Contest.admit(
+  edit self,
+  edit tasks: [Task],
+  slot: u32,
+  weight: Weight,
+  lag: FineTime,
+) {
+  proved require @is_current(tasks) and slot < tasks.size and not @has(slot)
+  proved require tasks[slot].charged <= @elapsed
+  proved require -to_fine(tasks[slot].charged) <= lag <= 2 * to_fine(@elapsed)
+  claim @differs_at(old self, slot, tasks[slot]), differ_at(tasks, old tasks, slot)
+  claim @runner == old @runner, @clock == old @clock, @owed(slot) == lag
+  claim tasks[slot].is_asleep(), tasks[slot].weight == weight
+  claim tasks[slot].slice == (old tasks)[slot].slice
+
+  @size += 1
+  proof @waiting.stays_sound(@entrants, tasks)
+  @waiting.reserve(tasks, @size)
+  tasks[slot].sleep(Nap.new(weight, lag, @nap_clock))
+  @entrants = proof_only(@entrants.with_item_at(slot, tasks[slot]))
+  proof @waiting.stays_sound(old tasks, @entrants)
+}
+
+// Lets a sleeper go.
+pub inline fn Contest.release(edit self, _slot: u32) {
+  proved require @entrant(_slot).is_asleep()
+  claim @differs_at(old self, _slot, Task.new()), @runner == old @runner, @clock == old @clock
+
+  @size -= 1
+  @entrants = proof_only(@entrants.with_item_at(_slot, Task.new()))
+  proof @waiting.stays_sound(old @entrants, @entrants)
+}
+
+// Does nothing if the task is asleep already.
+pub inline fn Contest.sleep(edit self, edit tasks: [Task], slot: u32) {
+  proved require @is_current(tasks) and @has(slot)
+  claim @has_changed(old self, slot, tasks[slot]), differ_at(tasks, old tasks, slot)
+  claim tasks[slot].is_asleep(), tasks[slot].has_same_terms((old tasks)[slot])
+  claim tasks[slot].nap()
+    == if (old tasks)[slot].is_asleep() { (old tasks)[slot].nap() } else { @nap_for(slot) }
+
+  if tasks[slot].is_asleep() { return }
+
+  spec now = @now()
+  proof @task_is_in_range(slot)
+  proof @waiting.stays_sound(@entrants, tasks)
+  if @runner?.slot == slot { @runner = none } else { @waiting.remove(tasks, slot) }
+
+  edit task = tasks[slot]
+  @shortest.remove(task.slice)
+  task.sleep(Nap.new(task.weight, @clock.leave(task.share()), @nap_clock))
+  prove tasks[slot].owed_at(now) == (old tasks)[slot].owed_at(now)
+  @entrants = proof_only(@entrants.with_item_at(slot, tasks[slot]))
+  proof @waiting.stays_sound(old tasks, @entrants)
+}
+
+// Makes a task runnable, with a new slice and the lag that it has left. Does nothing if it's awake.
+pub inline fn Contest.wake(edit self, edit tasks: [Task], slot: u32) {
+  proved require @is_current(tasks) and @has(slot)
+  claim @has_changed(old self, slot, tasks[slot]), differ_at(tasks, old tasks, slot)
+  claim tasks[slot].is_runnable(), tasks[slot].has_same_terms((old tasks)[slot])
+
+  if not tasks[slot].is_asleep() { return }
+
+  spec now = @now()
+  proof @task_is_in_range(slot)
+  edit task = tasks[slot]
+  slice = task.slice
+  task.set_share(@clock.join(task.weight, task.nap().lag_at(@nap_clock)))
+  @shortest.add(slice)
+  task.request(slice)
+  prove tasks[slot].owed_at(now) == (old tasks)[slot].owed_at(now)
+  proof @waiting.stays_sound(@entrants, tasks)
+  proof tasks[slot].start_tells_debt(now)
+
+  @waiting.insert(tasks, slot)
+  @entrants = proof_only(@entrants.with_item_at(slot, tasks[slot]))
+  proof @waiting.stays_sound(tasks, @entrants)
+}
+
+// The task keeps its lag, and what's left of its slice.
+pub inline fn Contest.set_weight(edit self, edit tasks: [Task], slot: u32, weight: Weight) {
+  proved require @is_current(tasks) and @has(slot)
+  claim @has_changed(old self, slot, tasks[slot]), differ_at(tasks, old tasks, slot)
+  claim tasks[slot].weight == weight, tasks[slot].slice == (old tasks)[slot].slice
+  claim tasks[slot].is_runnable() == (old tasks)[slot].is_runnable()
+  claim if tasks[slot].is_asleep() { tasks[slot].nap() == @nap_for(slot) }
+
+  spec now = @now()
+  proof @task_is_in_range(slot)
+  proof @waiting.stays_sound(@entrants, tasks)
+  is_waiting = @is_waiting(tasks, slot)
+  if is_waiting { @waiting.remove(tasks, slot) }
+
+  edit task = tasks[slot]
+  if task.is_asleep() {
+    task.sleep(Nap.new(weight, task.nap().lag_at(@nap_clock), @nap_clock))
+  } else {
+    lag = @clock.leave(task.share())
+    task.set_share(@clock.join(weight, lag))
+    if is_waiting { task.request(task.remaining) }
+  }
+
+  prove tasks[slot].owed_at(now) == (old tasks)[slot].owed_at(now)
+  proof @waiting.stays_sound(old tasks, tasks)
+  if is_waiting {
+    proof tasks[slot].start_tells_debt(now)
+    @waiting.insert(tasks, slot)
+  }
+
+  @entrants = proof_only(@entrants.with_item_at(slot, tasks[slot]))
+  proof @waiting.stays_sound(tasks, @entrants)
+}
+
+// The task starts a new slice now, and keeps its lag.
+pub inline fn Contest.set_slice(edit self, edit tasks: [Task], slot: u32, slice: Slice) {
+  proved require @is_current(tasks) and @has(slot)
+  claim @has_changed(old self, slot, tasks[slot]), differ_at(tasks, old tasks, slot)
+  claim tasks[slot].slice == slice, tasks[slot].nap() == (old tasks)[slot].nap()
+  claim tasks[slot].is_runnable() == (old tasks)[slot].is_runnable()
+
+  spec now = @now()
+  proof @waiting.stays_sound(@entrants, tasks)
+  is_waiting = @is_waiting(tasks, slot)
+  if is_waiting { @waiting.remove(tasks, slot) }
+
+  edit task = tasks[slot]
+  before = replace(edit task.slice, slice)
+  if not task.is_asleep() {
+    @shortest.remove(before)
+    @shortest.add(slice)
+    task.request(slice)
+  }
+
+  prove tasks[slot].owed_at(now) == (old tasks)[slot].owed_at(now)
+  proof @waiting.stays_sound(old tasks, tasks)
+  if is_waiting {
+    proof tasks[slot].start_tells_debt(now)
+    @waiting.insert(tasks, slot)
+  }
+
+  @entrants = proof_only(@entrants.with_item_at(slot, tasks[slot]))
+  proof @waiting.stays_sound(tasks, @entrants)
+}
+
+// The runner goes back to wait, with the rest of its slice or a new one.
+pub inline fn Contest.stop_running(edit self, edit tasks: [Task], slot: u32) {
+  proved require @is_current(tasks) and @runner?.slot == slot
+  claim @differs_at(old self, slot, tasks[slot]), differ_at(tasks, old tasks, slot)
+  claim @runner is none, @clock == old @clock, @owed(slot) == (old self).owed(slot)
+  claim tasks[slot].has_same_account((old tasks)[slot])
+
+  spec now = @now()
+  @runner = none
+  tasks[slot].renew_request()
+  prove tasks[slot].owed_at(now) == (old tasks)[slot].owed_at(now)
+  proof @waiting.stays_sound(@entrants, tasks)
+  proof tasks[slot].start_tells_debt(now)
+
+  @waiting.insert(tasks, slot)
+  @entrants = proof_only(@entrants.with_item_at(slot, tasks[slot]))
+  proof @waiting.stays_sound(tasks, @entrants)
+}
+
+// Chooses the runner, and returns its slot and the length of its turn.
+pub inline fn Contest.pick(edit self, tasks: [Task]) -> (u32, Nanos)? {
+  proved require @is_current(tasks) and @runner is none
+  claim @has_same_entrants(old self), @now() == (old self).now()
+  claim result?.0 == @runner?.slot
+  claim match result {
+    some((slot, length)) => 0 < length <= @entrant(slot).slice and @has_chosen(slot)
+    none => every slot: u32 { not @is_runnable(slot) }
+  }
+
+  proof @waiting.stays_sound(@entrants, tasks)
+  if not @shortest.is_exact {
+    @shortest = Shortest { slice: @waiting.shortest_slice(tasks, @shortest.slice) }
+  }
+
+  spec before = self
+  found = @waiting.choose(tasks)
+  proof @waiting.stays_sound(tasks, @entrants)
+  choice = try found
+  @runner = Runner { slot: choice.slot, is_spare: choice.is_spare }
+  prove every other: u32 {
+    if @is_runnable(other) { @may_precede(choice.slot, other) }
+  } by {
+    prove before.waiting.holds(other)
+    tasks[choice.slot].start_tells_debt(@now())
+    tasks[other].start_tells_debt(@now())
+  }
+
+  (choice.slot, @turn_length(tasks, choice))
+}
+
+// Charges this much time to the runner.
+pub inline fn Contest.run(edit self, edit tasks: [Task], runner: Runner, length: Nanos) {
+  proved require @is_current(tasks) and @runner == runner and @elapsed + length <= Int.max_value()
+  claim @runner == old @runner, @elapsed == old @elapsed + length
+  claim @clock.total_weight == old @clock.total_weight, (old self).now().is_no_later_than(@now())
+  claim identical(tasks, (old tasks).with_item_at(runner.slot, tasks[runner.slot]))
+  claim tasks[runner.slot].has_run((old tasks)[runner.slot], length)
+  claim every slot: u32 {
+    @entrant(slot) == if slot == runner.slot { tasks[slot] } else { (old self).entrant(slot) }
+  }
+
+  claim runner.is_spare
+    or is_shared(@clock.reading - old @clock.reading, @clock.total_weight, to_fine(length))
+  claim every slot: u32 {
+    earned = (@clock.reading - old @clock.reading) * @entrant(slot).weight
+    if @is_runnable(slot) {
+      @owed(slot) == (old self).owed(slot) + earned - to_fine(@time_run(slot, length))
+        and earned <= to_fine(length) + min(length, 1) * max_weight
+    }
+  }
+
+  spec before = @now()
+  proof @task_is_in_range(runner.slot)
+  proof @waiting.stays_sound(@entrants, tasks)
+  if runner.is_spare {
+    stretch = @stretch_for(tasks, runner.slot)
+    @clock.catch_up(length, stretch)
+  } else {
+    @clock.pass(length)
+  }
+
+  spec step = @clock.reading - before.reading
+  prove every slot: u32 {
+    if (old self).is_runnable(slot) {
+      step * @entrants[slot].weight <= to_fine(length) + min(length, 1) * max_weight
+    }
+  } by {
+    weight_is_within_total(@entrants, slot)
+    prove is_paced(step, @entrants[slot].weight, to_fine(length))
+  }
+
+  tasks[runner.slot].run_for(length)
+  proof @waiting.stays_sound(old tasks, tasks)
+  @waiting.set_clock(tasks, @clock.reading)
+  @nap_clock.follow(@clock.reading, length)
+  @elapsed += length
+  @entrants = proof_only(@entrants.with_item_at(runner.slot, tasks[runner.slot]))
+  proof @waiting.stays_sound(tasks, @entrants)
+
+  spec now = Instant { elapsed: @elapsed, reading: @clock.reading, naps: @nap_clock }
+  prove every task in old @entrants {
+    task.is_sound_at(now)
+      and (not task.is_runnable()
+        or task.owed_at(now) == task.owed_at(before) + (now.reading - before.reading) * task.weight)
+  } by {
+    task.lag_follows_the_clocks(before, now)
+  }
+}
+
+// Lets time pass with nobody running.
+pub inline fn Contest.idle_until(edit self, elapsed: Nanos) {
+  proved require elapsed >= @elapsed and (@runner is none or elapsed == @elapsed)
+  claim @has_same_entrants(old self), @runner == old @runner, @elapsed == elapsed
+  claim (old self).now().is_no_later_than(@now()), @clock == old @clock
+
+  spec before = @now()
+  if @is_quiet() { @nap_clock.pass_quietly(elapsed - @elapsed) }
+  @elapsed = elapsed
+
+  spec now = Instant { elapsed, reading: @clock.reading, naps: @nap_clock }
+  prove every task in @entrants { task.is_sound_at(now) } by {
+    task.lag_follows_the_clocks(before, now)
+  }
+}
+
+// Whether no task is runnable.
+pub inline fn Contest.is_quiet(self) -> Bool { @clock.total_weight == 0 }
+
+pub inline fn Contest.lag(self, tasks: [Task], slot: u32) -> FineTime {
+  proved require @is_current(tasks) and @has(slot)
+  claim result == @owed(slot)
+
+  proof @task_is_in_range(slot)
+  task = tasks[slot]
+  if task.is_asleep() { task.nap().lag_at(@nap_clock) } else { @clock.lag(task.share()) }
+}
+
+fn Contest.is_waiting(self, tasks: [Task], slot: u32) -> Bool {
+  proved require slot < tasks.size
+
+  tasks[slot].is_runnable() and @runner?.slot != slot
+}
+
+// A turn ends early when a task with a better claim becomes eligible, or else a long slice would
+// hold up the short ones. It isn't cut below the shortest slice that any runnable task asks for,
+// since finer turns would cost switches that nobody wants.
+inline fn Contest.turn_length(self, tasks: [Task], choice: Choice) -> Nanos {
+  proved require @has_no_rival_yet(tasks, choice.slot, choice.is_spare) and choice.unrivaled_for > 0
+  claim min(1, tasks[choice.slot].remaining) <= result <= tasks[choice.slot].remaining
+
+  remaining = tasks[choice.slot].remaining
+  least = min(@shortest.slice, remaining)
+  length = max(@clock.time_to_move(choice.unrivaled_for, remaining), least)
+  if (choice.is_exact | (length == remaining)) and not choice.is_spare { return length }
+
+  max(@unrivaled_time(tasks, choice.slot, choice.is_spare), least)
+}
+
+fn Contest.unrivaled_time(self, tasks: [Task], slot: u32, is_spare: Bool) -> Nanos {
+  proved require @has_no_rival_yet(tasks, slot, is_spare)
+
+  remaining = tasks[slot].remaining
+  if is_spare {
+    return @clock.time_to_catch_up(@stretch_for(tasks, slot), remaining)
+  }
+
+  @clock.time_until(@waiting.overtaken_at(tasks, deadline_rank(tasks, slot)), remaining)
+}
+
+fn Contest.stretch_for(self, tasks: [Task], runner: u32) -> CatchUp {
+  proved require @waiting.is_sound(tasks) and runner < tasks.size
+  claim every slot: u32 {
+    if @waiting.holds(slot) or slot == runner { task_in(tasks, slot).weight <= result.heaviest }
+  }
+
+  CatchUp {
+    until: @waiting.earliest_start(tasks),
+    heaviest: max(@waiting.heaviest(tasks), tasks[runner].weight),
+  }
+}
+
+// The rest are for claims.
+pub spec fn Contest.now(self) -> Instant {
+  Instant { elapsed: @elapsed, reading: @clock.reading, naps: @nap_clock }
+}
+
+pub spec fn Contest.entrant(self, slot: u32) -> Task { task_in(@entrants, slot) }
+pub spec fn Contest.has(self, slot: u32) -> Bool { not @entrant(slot).is_vacant() }
+pub spec fn Contest.is_runnable(self, slot: u32) -> Bool { @entrant(slot).is_runnable() }
+pub spec fn Contest.owed(self, slot: u32) -> Int { @entrant(slot).owed_at(@now()) }
+
+// Nothing else has changed the tasks that compete here.
+pub spec fn Contest.is_current(self, tasks: [Task]) -> Bool {
+  every slot: u32 {
+    if @has(slot) { slot < tasks.size and tasks[slot] == @entrant(slot) }
+  }
+}
+
+pub spec fn Contest.has_same_entrants(self, before: Contest) -> Bool {
+  identical(@entrants, before.entrants)
+}
+
+// No time has passed, and only this slot has changed, which now holds `task`.
+pub spec fn Contest.differs_at(self, before: Contest, slot: u32, task: Task) -> Bool {
+  @now() == before.now() and every other: u32 {
+    @entrant(other) == if other == slot { task } else { before.entrant(other) }
+  }
+}
+
+// Also, that task still competes and has kept its lag. The runner runs on if it's runnable.
+pub spec fn Contest.has_changed(self, before: Contest, slot: u32, task: Task) -> Bool {
+  @differs_at(before, slot, task)
+    and @has(slot)
+    and @owed(slot) == before.owed(slot)
+    and @runner
+      == if before.runner is some(runner) and @is_runnable(runner.slot) { runner } else { none }
+}
+
+// Only this slot has changed. It still has the same task, which hasn't been charged.
+pub spec fn differ_at(tasks: [Task], before: [Task], slot: u32) -> Bool {
+  slot < tasks.size
+    and identical(tasks, before.with_item_at(slot, tasks[slot]))
+    and tasks[slot].generation == before[slot].generation
+    and tasks[slot].charged == before[slot].charged
+}
+
+// How much of an advance a task runs for.
+pub spec fn Contest.time_run(self, slot: u32, length: Int) -> Int {
+  if @runner?.slot == slot { length } else { 0 }
+}
+
+// The nap that a task would start now.
+pub spec fn Contest.nap_for(self, slot: u32) -> Nap {
+  Nap.new(@entrant(slot).weight, @owed(slot), @nap_clock)
+}
+
+// This task is the runner, and rightly so.
+pub spec fn Contest.has_chosen(self, slot: u32) -> Bool {
+  @runner == Runner { slot, is_spare: @owed(slot) < 0 } and every other: u32 {
+    if @is_runnable(other) { @may_precede(slot, other) }
+  }
+}
+
+// A debtor never goes ahead of a task that isn't in debt, and otherwise the earlier deadline goes
+// first. If both are in debt, it's the one that will have paid first.
+pub spec fn Contest.may_precede(self, first: u32, second: u32) -> Bool {
+  (one, other) = (@entrant(first), @entrant(second))
+  is_more_urgent =
+    ordinal_of(one.virtual_deadline(), first) <= ordinal_of(other.virtual_deadline(), second)
+  if @owed(second) >= 0 { return @owed(first) >= 0 and is_more_urgent }
+
+  @owed(first) >= 0
+    or one.start() < other.start()
+    or (one.start() == other.start() and is_more_urgent)
+}
+
+// No task that could end this one's turn is eligible.
+spec fn Contest.has_no_rival_yet(self, tasks: [Task], chosen: u32, is_spare: Bool) -> Bool {
+  @waiting.is_sound(tasks)
+    and can_wait(tasks, chosen)
+    and if is_spare {
+      @waiting.has_only_debtors(tasks)
+    } else {
+      @waiting.is_first(tasks, chosen, @clock.reading)
+    }
+}
+
+spec fn runnable_weight(task: Task) -> Int {
+  if task.is_runnable() { task.weight } else { 0 }
+}
+
+proof fn weight_is_within_total(tasks: [Task], slot: u32) {
+  spec others = tasks.sum(task => runnable_weight(task)) - runnable_weight(tasks[slot])
+
+  require slot < tasks.size
+
+  claim 0 <= others <= max_weight * (tasks.size - 1)
+}
+
+pub proof fn Contest.task_is_in_range(self, slot: u32) {
+  spec task = @entrant(slot)
+
+  claim task.is_sound_at(@now()), task.charged <= @elapsed, @owed(slot).abs() <= 1 << 104
+  claim 0 <= @clock.total_weight - runnable_weight(task) <= max_weight * (max_slots - 1)
+  claim if task.is_runnable() { -(1 << 105) < task.start() < 1 << 105 }
+
+  weight_is_within_total(@entrants, slot)
+}
