@@ -30,27 +30,38 @@ pub type TaskId { pub readonly slot: u32, generation: Int }
 
 TaskId is Equal
 
+// Refers to a group in the same way. Its slot is one that no task has.
+pub type GroupId { pub readonly slot: u32, generation: Int }
+
+GroupId is Equal
+
 // A task should run for `length`, unless something happens first.
 pub data Turn { task: TaskId, length: Nanos }
 
-pub type QueueError = unknown_task | too_many_tasks | time_overflow
+pub type QueueError = unknown_task | too_many_tasks | time_overflow | unknown_group
 
 QueueError is Shown {
   fn text(self) -> Text {
     match self {
       :unknown_task => "the task isn't in this run queue"
-      :too_many_tasks => "a run queue holds at most 2^32 tasks"
+      :too_many_tasks => "a run queue holds at most 2^32 tasks and groups"
       :time_overflow => "a run queue counts at most 2^63 - 1 nanoseconds"
+      :unknown_group => "the group isn't in this run queue"
     }
   }
 }
 
 pub type RunQueue {
+  // A group has a slot here too, since it competes as one task.
   tasks: List<Task>,
   first_vacant: u32?,
   // The slots that are linked from there, last first.
   vacancies: ProofOnly<List<u32>> = proof_only([]),
+  // The contest among the groups and lone tasks.
   top: Contest,
+  // The contest among each group's members, by the group's slot. The list ends at the last slot
+  // that has needed it, so it costs nothing in a queue that has had no group.
+  groups: List<Box<Contest>?>,
   pub readonly elapsed: Nanos,
   pub readonly charged_to_removed: Nanos,
   pub readonly idle: Nanos,
@@ -94,10 +105,16 @@ pub type RunQueue {
     }
   }
 
-  // An id is valid until its task is removed.
+  // An id is valid until its task or group is removed.
   claim every pub method except [remove] {
     every id: TaskId {
       if (old self).has(id) { @has(id) }
+    }
+  }
+
+  claim every pub method except [remove_group] {
+    every id: GroupId {
+      if (old self).has_group(id) { @has_group(id) }
     }
   }
 
@@ -108,8 +125,14 @@ pub type RunQueue {
     }
   }
 
+  claim every pub method {
+    every id: GroupId {
+      if (old self).has_removed_group(id) { @has_removed_group(id) and not @has_group(id) }
+    }
+  }
+
   // A task keeps the weight and the slice that it was last given.
-  claim every pub method except [set_weight] {
+  claim every pub method except [set_weight, set_group_weight] {
     every slot: u32 {
       if (old self).is_taken(slot) { @tasks[slot].weight == (old @tasks)[slot].weight }
     }
@@ -132,6 +155,7 @@ pub fn RunQueue.new() -> RunQueue {
     tasks: [],
     first_vacant: none,
     top: Contest.new(),
+    groups: [],
     elapsed: 0,
     charged_to_removed: 0,
     idle: 0,
@@ -159,11 +183,7 @@ pub fn RunQueue.add(
 
   claim every id: TaskId { @nap(id) == (old self).nap(id) }
 
-  slot = @first_vacant else { @add_slot() }
-  @first_vacant = @tasks[slot].next_vacant()
-  @vacancies = proof_only(@vacancies[..max(@vacancies.size - 1, 0)])
-  @tasks[slot].slice = slice
-  @top.admit(edit @tasks, slot, weight, 0)
+  slot = @add_sleeper(weight, slice)
   @top.wake(edit @tasks, slot)
   @id_of(slot)
 }
@@ -181,13 +201,9 @@ pub fn RunQueue.remove(edit self, id: TaskId) -> Nanos fails QueueError {
 
   @sleep(id)
 
-  @top.release(id.slot)
-  edit task = @tasks[id.slot]
-  charged = task.charged
+  charged = @tasks[id.slot].charged
   @charged_to_removed += charged
-  task.vacate(@first_vacant)
-  @first_vacant = id.slot
-  @vacancies = proof_only(@vacancies + [id.slot])
+  @vacate(id.slot)
   charged
 }
 
@@ -365,10 +381,103 @@ pub fn RunQueue.lag(self, id: TaskId) -> Int fails QueueError {
 pub fn RunQueue.charged(self, id: TaskId) -> Nanos fails QueueError { @tasks[@slot_of(id)].charged }
 
 // Whether a task has been added and not removed.
-pub fn RunQueue.has(self, id: TaskId) -> Bool { @is_taken(id.slot) and @id_of(id.slot) == id }
+pub fn RunQueue.has(self, id: TaskId) -> Bool { @is_task(id.slot) and @id_of(id.slot) == id }
 
 pub fn RunQueue.is_asleep(self, id: TaskId) -> Bool fails QueueError {
   @tasks[@slot_of(id)].is_asleep()
+}
+
+// Creates an empty group, which neither owes time nor is owed any. Its members will have one share
+// of the processor between them, which its weight sets.
+pub fn RunQueue.add_group(edit self, weight: Weight = default_weight) -> GroupId fails QueueError {
+  claim terminates
+  claim fails == (old @tasks.size >= 1 << 32 and (old self).is_full())
+  claim @tasks.size == old @tasks.size or (old self).is_full()
+  claim if succeeds {
+    @has_group(result) and not (old self).is_taken(result.slot) and @owed(result.slot) == 0
+  }
+
+  claim if succeeds {
+    @tasks[result.slot].weight == weight and @tasks[result.slot].charged == 0
+  }
+
+  slot = @add_sleeper(weight, default_slice)
+  @groups.grow_to(Int(slot) + 1, none)
+  @groups[slot] = Box.of(Contest.new())
+  @group_id_of(slot)
+}
+
+// Removes a group, and returns all the time that its members ran for while they were in it.
+pub fn RunQueue.remove_group(edit self, id: GroupId) -> Nanos fails QueueError {
+  claim terminates
+  claim never allocates
+  claim fails == not (old self).has_group(id)
+  claim every other: GroupId {
+    other == id or @has_group(other) == (old self).has_group(other)
+  }
+
+  claim if succeeds {
+    result == (old self).group_charged(id) and @has_removed_group(id)
+  }
+
+  slot = @slot_of_group(id)
+  charged = @tasks[slot].charged
+  @groups[slot] = none
+  @vacate(slot)
+  charged
+}
+
+// Changes a group's share from now on. It keeps its lag, and what's left of its slice.
+pub fn RunQueue.set_group_weight(edit self, id: GroupId, weight: Weight) fails QueueError {
+  claim terminates
+  claim never allocates
+  claim fails == not (old self).has_group(id)
+  claim if succeeds { @tasks[id.slot].weight == weight }
+  claim every slot: u32 {
+    slot == id.slot or task_in(@tasks, slot).weight == task_in(old @tasks, slot).weight
+  }
+
+  slot = @slot_of_group(id)
+  @top.set_weight(edit @tasks, slot, weight)
+}
+
+pub fn RunQueue.group_weight(self, id: GroupId) -> Weight fails QueueError {
+  @tasks[@slot_of_group(id)].weight
+}
+
+// The time that a group is owed, rounded down. It's negative for one that's ahead of its share.
+pub fn RunQueue.group_lag(self, id: GroupId) -> Int fails QueueError {
+  claim fails == not @has_group(id)
+  claim if succeeds { result == @owed(id.slot) >> units.fraction_bits }
+
+  floor_nanos(@top.lag(@tasks, @slot_of_group(id)))
+}
+
+// All the time that tasks have run for while they were in a group.
+pub fn RunQueue.group_charged(self, id: GroupId) -> Nanos fails QueueError {
+  @tasks[@slot_of_group(id)].charged
+}
+
+// Whether a group has been created and not removed.
+pub fn RunQueue.has_group(self, id: GroupId) -> Bool {
+  @is_group(id.slot) and @group_id_of(id.slot) == id
+}
+
+// Fills a slot with a task that's asleep and has no lag.
+inline fn RunQueue.add_sleeper(edit self, weight: Weight, slice: Slice) -> u32 {
+  slot = @first_vacant else { @add_slot() }
+  @first_vacant = @tasks[slot].next_vacant()
+  @vacancies = proof_only(@vacancies[..max(@vacancies.size - 1, 0)])
+  @tasks[slot].slice = slice
+  @top.admit(edit @tasks, slot, weight, 0)
+  slot
+}
+
+inline fn RunQueue.vacate(edit self, slot: u32) {
+  @top.release(slot)
+  @tasks[slot].vacate(@first_vacant)
+  @first_vacant = slot
+  @vacancies = proof_only(@vacancies + [slot])
 }
 
 fn RunQueue.add_slot(edit self) -> u32 {
@@ -387,6 +496,10 @@ fn RunQueue.is_taken(self, slot: u32) -> Bool {
   slot < @tasks.size and not @tasks[slot].is_vacant()
 }
 
+fn RunQueue.is_group(self, slot: u32) -> Bool { slot < @groups.size and @groups[slot] is not none }
+
+fn RunQueue.is_task(self, slot: u32) -> Bool { @is_taken(slot) and not @is_group(slot) }
+
 fn RunQueue.id_of(self, slot: u32) -> TaskId {
   require slot < @tasks.size
 
@@ -395,6 +508,17 @@ fn RunQueue.id_of(self, slot: u32) -> TaskId {
 
 fn RunQueue.slot_of(self, id: TaskId) -> u32 {
   if not @has(id) { fail QueueError.unknown_task }
+  id.slot
+}
+
+fn RunQueue.group_id_of(self, slot: u32) -> GroupId {
+  require slot < @tasks.size
+
+  GroupId { slot, generation: @tasks[slot].generation }
+}
+
+fn RunQueue.slot_of_group(self, id: GroupId) -> u32 {
+  if not @has_group(id) { fail QueueError.unknown_group }
   id.slot
 }
 
@@ -414,6 +538,10 @@ spec fn RunQueue.is_full(self) -> Bool {
 
 // The id's slot has moved on to a later generation.
 spec fn RunQueue.has_removed(self, id: TaskId) -> Bool {
+  id.slot < @tasks.size and id.generation < @tasks[id.slot].generation
+}
+
+spec fn RunQueue.has_removed_group(self, id: GroupId) -> Bool {
   id.slot < @tasks.size and id.generation < @tasks[id.slot].generation
 }
 
