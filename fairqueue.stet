@@ -8,13 +8,13 @@ pub module
 // Every index and sum is proved safe, here and in core/.
 must only panic explicitly
 
-import ./core/contest { Contest, max_slots }
+import ./core/contest { Change, Contest, differ_at, max_slots }
 import ./core/forest { has_no_repeats }
 import ./core/naps { Instant, Nap }
 import ./core/ranks { task_in }
 import ./core/shares { is_shared }
 import ./core/tasks { Task }
-import ./core/units { floor_nanos, to_fine }
+import ./core/units { FineTime, floor_nanos, to_fine }
 
 pub type Nanos = units.Nanos
 pub type Slice = units.Slice
@@ -38,7 +38,12 @@ GroupId is Equal
 // A task should run for `length`, unless something happens first.
 pub data Turn { task: TaskId, length: Nanos }
 
-pub type QueueError = unknown_task | too_many_tasks | time_overflow | unknown_group
+pub type QueueError =
+  | unknown_task
+  | too_many_tasks
+  | time_overflow
+  | unknown_group
+  | group_not_empty
 
 QueueError is Shown {
   fn text(self) -> Text {
@@ -47,6 +52,7 @@ QueueError is Shown {
       :too_many_tasks => "a run queue holds at most 2^32 tasks and groups"
       :time_overflow => "a run queue counts at most 2^63 - 1 nanoseconds"
       :unknown_group => "the group isn't in this run queue"
+      :group_not_empty => "a group can't be removed while it has members"
     }
   }
 }
@@ -59,20 +65,52 @@ pub type RunQueue {
   vacancies: ProofOnly<List<u32>> = proof_only([]),
   // The contest among the groups and lone tasks.
   top: Contest,
-  // The contest among each group's members, by the group's slot. The list ends at the last slot
-  // that has needed it, so it costs nothing in a queue that has had no group.
+  // By slot, the contest among a group's members, and the group that a member is in. Each list
+  // ends at the last slot that has needed it, so they cost nothing until there's a group.
   groups: List<Box<Contest>?>,
+  homes: List<u32?>,
+  // What each slot adds to the accounts.
+  charges: ProofOnly<List<Nanos>> = proof_only(List.filled(max_slots, 0)),
   pub readonly elapsed: Nanos,
   pub readonly charged_to_removed: Nanos,
   pub readonly idle: Nanos,
 }
-  // Time charged to tasks plus idle time equals elapsed time exactly.
-  claim @tasks.sum(task => task.charged) + @charged_to_removed + @idle == @elapsed
+  // Time charged to tasks plus idle time equals elapsed time exactly. Groups aren't counted again.
+  claim @charges.size == max_slots, @charges.sum() + @charged_to_removed + @idle == @elapsed
+  claim every slot: u32 {
+    @charges[slot] == if @is_task(slot) { @tasks[slot].charged } else { 0 }
+  }
   claim every task in @tasks { not task.is_vacant() or task.charged == 0 }
 
-  // Every task competes, and the contest is up to date.
-  claim every slot: u32 { @top.has(slot) == @is_taken(slot) }
+  // Each group and task is in the contest that it should be in, and no other. Groups don't nest.
   claim @top.is_current(@tasks), @top.elapsed == @elapsed
+  claim every slot: u32 { @top.has(slot) == (@is_taken(slot) and @home(slot) is none) }
+  claim every slot: u32 {
+    if @home(slot) is some(group) { @is_group(group) and @is_task(slot) }
+  }
+
+  claim every group: u32 {
+    every slot: u32 {
+      if @is_group(group) { @contest(group).has(slot) == (@home(slot) == group) }
+    }
+  }
+
+  claim every group: u32 {
+    members = @contest(group)
+    if @is_group(group) {
+      @is_taken(group) and members.is_current(@tasks) and members.elapsed <= @elapsed
+    }
+  }
+
+  // A group is runnable while any member is, and runs while one does.
+  claim every group: u32 {
+    members = @contest(group)
+    if @is_group(group) {
+      @is_runnable(group) == not members.is_quiet()
+        and (@top.runner?.slot == group) == (members.runner is not none)
+        and (members.runner is none or members.elapsed == @elapsed)
+    }
+  }
 
   // All vacant slots are linked together, each once, and no others are.
   claim every slot: u32 {
@@ -93,17 +131,17 @@ pub type RunQueue {
   }
 
   // No clock ever goes back.
-  claim every pub method { (old self).now().is_no_later_than(@now()) }
-
-  // Time passes only when the caller says so, and nothing else changes the lag of a task that
-  // stays.
-  claim every pub method except [advance] {
-    @now() == (old self).now() and @idle == old @idle and every slot: u32 {
-      if (old self).is_taken(slot) and @is_taken(slot) {
-        @owed(slot) == (old self).owed(slot) and @tasks[slot].charged == (old @tasks)[slot].charged
+  claim every pub method {
+    every home: u32? {
+      if (old self).has_contest(home) and @has_contest(home) {
+        (old self).now_in(home).is_no_later_than(@now_in(home))
       }
     }
   }
+
+  // Time passes only when the caller says so, and nothing else changes the lag of a group or a task
+  // that stays.
+  claim every pub method except [advance] { @has_same_accounts(old self) }
 
   // An id is valid until its task or group is removed.
   claim every pub method except [remove] {
@@ -140,15 +178,12 @@ pub type RunQueue {
 
   claim every pub method except [set_slice] {
     every slot: u32 {
-      if (old self).is_taken(slot) { @tasks[slot].slice == (old @tasks)[slot].slice }
+      if (old self).is_task(slot) { @tasks[slot].slice == (old @tasks)[slot].slice }
     }
   }
 
   // The task that was chosen runs until the next choice, or until it stops being runnable.
-  claim every pub method except [pick] {
-    @top.runner
-      == if old @top.runner is some(runner) and @is_runnable(runner.slot) { runner } else { none }
-  }
+  claim every pub method except [pick] { @runs_on(old self) }
 
 pub fn RunQueue.new() -> RunQueue {
   RunQueue {
@@ -156,6 +191,7 @@ pub fn RunQueue.new() -> RunQueue {
     first_vacant: none,
     top: Contest.new(),
     groups: [],
+    homes: [],
     elapsed: 0,
     charged_to_removed: 0,
     idle: 0,
@@ -163,14 +199,18 @@ pub fn RunQueue.new() -> RunQueue {
 }
 
 // Adds a runnable task that neither owes time nor is owed any. Its weight sets its share of the
-// processor. A shorter slice gets it the same share in shorter, prompter turns.
+// processor. A shorter slice gets it the same share in shorter, prompter turns. If it's given a
+// group, its weight sets its part of that group's share.
 pub fn RunQueue.add(
   edit self,
   weight: Weight = default_weight,
   slice: Slice = default_slice,
+  group: GroupId? = none,
 ) -> TaskId fails QueueError {
   claim terminates
-  claim fails == (old @tasks.size >= 1 << 32 and (old self).is_full())
+  claim fails
+    == (not (old self).can_join(group) or (old @tasks.size >= 1 << 32 and (old self).is_full()))
+  claim if succeeds { @home(result.slot) == group?.slot }
   claim @tasks.size == old @tasks.size or (old self).is_full()
   claim if succeeds {
     @has(result) and not (old self).has(result) and @owed(result.slot) == 0
@@ -183,8 +223,10 @@ pub fn RunQueue.add(
 
   claim every id: TaskId { @nap(id) == (old self).nap(id) }
 
+  home = @home_for(group)
   slot = @add_sleeper(weight, slice)
-  @top.wake(edit @tasks, slot)
+  if home is not none { @move_sleeper(slot, home) }
+  @apply(slot, :wake)
   @id_of(slot)
 }
 
@@ -201,10 +243,7 @@ pub fn RunQueue.remove(edit self, id: TaskId) -> Nanos fails QueueError {
 
   @sleep(id)
 
-  charged = @tasks[id.slot].charged
-  @charged_to_removed += charged
   @vacate(id.slot)
-  charged
 }
 
 // Reports that a task has stopped wanting the processor. Does nothing if it's asleep already.
@@ -215,11 +254,12 @@ pub fn RunQueue.sleep(edit self, id: TaskId) fails QueueError {
   claim every other: TaskId { other == id or @nap(other) == (old self).nap(other) }
   claim if succeeds and (old self).nap(id) is none {
     lag = (old self).owed(id.slot)
-    @nap(id) is some(nap) and lag.abs() <= 1 << 104 and nap == Nap.new(nap.weight, lag, @now().naps)
+    @nap(id) is some(nap)
+      and lag.abs() <= 1 << 104
+      and nap == Nap.new(nap.weight, lag, @now_for(id.slot).naps)
   }
 
-  slot = @slot_of(id)
-  @top.sleep(edit @tasks, slot)
+  @apply(@slot_of(id), :sleep)
 }
 
 // Makes a task runnable, with a new slice and the lag that it has left. Does nothing if it's awake.
@@ -230,11 +270,10 @@ pub simd fn RunQueue.wake(edit self, id: TaskId) fails QueueError {
   claim if succeeds { @is_runnable(id.slot) }
   claim every other: TaskId { other == id or @nap(other) == (old self).nap(other) }
   claim if (old self).nap(id) is some(nap) {
-    @has(id) and @owed(id.slot) == nap.owed_at(@now().naps)
+    @has(id) and @owed(id.slot) == nap.owed_at(@now_for(id.slot).naps)
   }
 
-  slot = @slot_of(id)
-  @top.wake(edit @tasks, slot)
+  @apply(@slot_of(id), :wake)
 }
 
 // Changes a task's share from now on. It keeps its lag, and what's left of its slice.
@@ -252,12 +291,11 @@ pub fn RunQueue.set_weight(edit self, id: TaskId, weight: Weight) fails QueueErr
 
   claim every other: TaskId { other == id or @nap(other) == (old self).nap(other) }
   claim if (old self).nap(id) is some(nap) {
-    lag = nap.owed_at(@now().naps)
-    lag.abs() <= 1 << 104 and @nap(id) == Nap.new(weight, lag, @now().naps)
+    lag = nap.owed_at(@now_for(id.slot).naps)
+    lag.abs() <= 1 << 104 and @nap(id) == Nap.new(weight, lag, @now_for(id.slot).naps)
   }
 
-  slot = @slot_of(id)
-  @top.set_weight(edit @tasks, slot, weight)
+  @apply(@slot_of(id), :set_weight(weight))
 }
 
 // Changes the length of a task's turns, starting with a new slice now. It keeps its lag.
@@ -267,13 +305,14 @@ pub fn RunQueue.set_slice(edit self, id: TaskId, slice: Slice) fails QueueError 
   claim fails == not (old self).has(id)
   claim if succeeds { @tasks[id.slot].slice == slice }
   claim every slot: u32 {
-    slot == id.slot or task_in(@tasks, slot).slice == task_in(old @tasks, slot).slice
+    slot == id.slot
+      or @is_group(slot)
+      or task_in(@tasks, slot).slice == task_in(old @tasks, slot).slice
   }
 
   claim every other: TaskId { @nap(other) == (old self).nap(other) }
 
-  slot = @slot_of(id)
-  @top.set_slice(edit @tasks, slot, slice)
+  @apply(@slot_of(id), :set_slice(slice))
 }
 
 // Chooses who runs from now on, or returns none if no task is runnable. Call it when a turn is
@@ -292,46 +331,58 @@ pub simd fn RunQueue.pick(edit self) -> Turn? {
     none => every slot: u32 { not @is_runnable(slot) }
   }
 
-  claim if result is some(turn) { @top.has_chosen(turn.task.slot) }
+  // The task has won its own contest, and its group has won among the groups and lone tasks.
+  claim if result is some(turn) {
+    home = @home(turn.task.slot)
+    @has(turn.task)
+      and @contest(home).has_chosen(turn.task.slot)
+      and @top.has_chosen(home else turn.task.slot)
+  }
 
-  if @top.runner is some(runner) { @top.stop_running(edit @tasks, runner.slot) }
-
+  @stop_running()
   (slot, length) = try @top.pick(@tasks)
-  Turn { task: @id_of(slot), length }
+  edit members = members_of(edit @groups, slot) else return Turn { task: @id_of(slot), length }
+  members.idle_until(@elapsed)
+  (member, member_length) = try members.pick(@tasks)
+  Turn { task: @id_of(member), length: min(length, member_length) }
 }
 
-// Reports that time has passed. All of it is charged to the running task, even past the end of its
-// turn. If no task is running, it's idle time.
+// Reports that time has passed. All of it is charged to the running task, and to its group if it
+// has one, even past the end of its turn. If no task is running, it's idle time.
 pub fn RunQueue.advance(edit self, length: Nanos) fails QueueError {
   claim terminates
   claim never allocates
   claim every id: TaskId { @nap(id) == (old self).nap(id) }
   claim fails == (old @elapsed + length > Int.max_value())
-  claim @top.runner == old @top.runner
   claim if succeeds { @elapsed == old @elapsed + length } else { identical(self, old self) }
   claim if succeeds {
     @idle == old @idle + (if @top.runner is none { length } else { 0 }) and every slot: u32 {
-      task_in(@tasks, slot).charged
-        == task_in(old @tasks, slot).charged + @top.time_run(slot, length)
+      task_in(@tasks, slot).charged == task_in(old @tasks, slot).charged + @time_run(slot, length)
     }
   }
 
   // Runnable tasks earn in proportion to their weights, and the runner pays for all of its time.
   claim if succeeds {
     every slot: u32 {
-      earned = (@top.clock.reading - old @top.clock.reading) * task_in(@tasks, slot).weight
+      step = @now_for(slot).reading - (old self).now_for(slot).reading
+      earned = step * task_in(@tasks, slot).weight
       if @is_runnable(slot) {
-        @owed(slot) == (old self).owed(slot) + earned - to_fine(@top.time_run(slot, length))
+        @owed(slot) == (old self).owed(slot) + earned - to_fine(@time_run(slot, length))
       }
     }
   }
 
-  // Together they earn from half of that time to all of it, rounded up, unless the turn is spare.
+  // In each contest, they earn from half of that time to all of it, rounded up, unless the turn is
+  // spare. The members of a group that isn't running earn nothing.
   claim if succeeds {
-    step = @top.clock.reading - old @top.clock.reading
-    match @top.runner {
-      some(runner) => runner.is_spare or is_shared(step, @top.clock.total_weight, to_fine(length))
-      none => step == 0
+    every home: u32? {
+      contest = @contest(home)
+      step = contest.clock.reading - (old self).contest(home).clock.reading
+      match contest.runner {
+        some(runner) =>
+          runner.is_spare or is_shared(step, contest.clock.total_weight, to_fine(length))
+        none => step == 0
+      }
     }
   }
 
@@ -340,7 +391,7 @@ pub fn RunQueue.advance(edit self, length: Nanos) fails QueueError {
     @is_runnable(slot)
       or (@owed(slot) - (old self).owed(slot)).abs() <= to_fine(@elapsed - old @elapsed)
   } by {
-    task_in(@tasks, slot).lag_follows_the_clocks((old self).now(), @now())
+    task_in(@tasks, slot).lag_follows_the_clocks((old self).now_for(slot), @now_for(slot))
   }
 
   // No runnable task earns more than the time that passes, apart from the clock's rounding, which
@@ -358,6 +409,13 @@ pub fn RunQueue.advance(edit self, length: Nanos) fails QueueError {
   elapsed = @elapsed.checked_add(length) else fail QueueError.time_overflow
   if @top.runner is some(runner) {
     @top.run(edit @tasks, runner, length)
+    var slot = runner.slot
+    if edit members_of(edit @groups, slot) is some(members) and members.runner is some(member) {
+      members.run(edit @tasks, member, length)
+      slot = member.slot
+    }
+
+    @charges = proof_only(@charges.with_item_at(slot, @tasks[slot].charged))
   } else {
     @idle += length
     @top.idle_until(elapsed)
@@ -367,14 +425,19 @@ pub fn RunQueue.advance(edit self, length: Nanos) fails QueueError {
 }
 
 // The task that was last chosen, unless it has gone to sleep or been removed since.
-pub fn RunQueue.running(self) -> TaskId? { @top.runner.map(runner => @id_of(runner.slot)) }
+pub fn RunQueue.running(self) -> TaskId? {
+  slot = try @top.runner?.slot
+  members = members_of(@groups, slot) else return @id_of(slot)
+  members.runner.map(member => @id_of(member.slot))
+}
 
 // The time that a task is owed, rounded down. It's negative for a task that's ahead of its share.
+// A member's is measured against its fellow members alone.
 pub fn RunQueue.lag(self, id: TaskId) -> Int fails QueueError {
   claim fails == not @has(id)
   claim if succeeds { result == @rounded_lag(id) }
 
-  floor_nanos(@top.lag(@tasks, @slot_of(id)))
+  floor_nanos(@exact_lag(@slot_of(id)))
 }
 
 // All the time that a task has run for.
@@ -385,6 +448,14 @@ pub fn RunQueue.has(self, id: TaskId) -> Bool { @is_task(id.slot) and @id_of(id.
 
 pub fn RunQueue.is_asleep(self, id: TaskId) -> Bool fails QueueError {
   @tasks[@slot_of(id)].is_asleep()
+}
+
+// The group that a task is in, or none if it's lone.
+pub fn RunQueue.group_of(self, id: TaskId) -> GroupId? fails QueueError {
+  claim fails == not @has(id)
+  claim if succeeds { result?.slot == @home(id.slot) and @can_join(result) }
+
+  @home(@slot_of(id)).map(group => @group_id_of(group))
 }
 
 // Creates an empty group, which neither owes time nor is owed any. Its members will have one share
@@ -407,11 +478,13 @@ pub fn RunQueue.add_group(edit self, weight: Weight = default_weight) -> GroupId
   @group_id_of(slot)
 }
 
-// Removes a group, and returns all the time that its members ran for while they were in it.
+// Removes a group that has no members, and returns all the time that its members ran for while they
+// were in it.
 pub fn RunQueue.remove_group(edit self, id: GroupId) -> Nanos fails QueueError {
   claim terminates
   claim never allocates
-  claim fails == not (old self).has_group(id)
+  claim fails
+    == not ((old self).has_group(id) and every slot: u32 { (old self).home(slot) != id.slot })
   claim every other: GroupId {
     other == id or @has_group(other) == (old self).has_group(other)
   }
@@ -421,10 +494,8 @@ pub fn RunQueue.remove_group(edit self, id: GroupId) -> Nanos fails QueueError {
   }
 
   slot = @slot_of_group(id)
-  charged = @tasks[slot].charged
-  @groups[slot] = none
+  if members_at(@groups, slot).size > 0 { fail QueueError.group_not_empty }
   @vacate(slot)
-  charged
 }
 
 // Changes a group's share from now on. It keeps its lag, and what's left of its slice.
@@ -437,8 +508,7 @@ pub fn RunQueue.set_group_weight(edit self, id: GroupId, weight: Weight) fails Q
     slot == id.slot or task_in(@tasks, slot).weight == task_in(old @tasks, slot).weight
   }
 
-  slot = @slot_of_group(id)
-  @top.set_weight(edit @tasks, slot, weight)
+  @apply(@slot_of_group(id), :set_weight(weight))
 }
 
 pub fn RunQueue.group_weight(self, id: GroupId) -> Weight fails QueueError {
@@ -450,7 +520,7 @@ pub fn RunQueue.group_lag(self, id: GroupId) -> Int fails QueueError {
   claim fails == not @has_group(id)
   claim if succeeds { result == @owed(id.slot) >> units.fraction_bits }
 
-  floor_nanos(@top.lag(@tasks, @slot_of_group(id)))
+  floor_nanos(@exact_lag(@slot_of_group(id)))
 }
 
 // All the time that tasks have run for while they were in a group.
@@ -473,12 +543,90 @@ inline fn RunQueue.add_sleeper(edit self, weight: Weight, slice: Slice) -> u32 {
   slot
 }
 
-inline fn RunQueue.vacate(edit self, slot: u32) {
-  @top.release(slot)
+// Removes a sleeper or an empty group, and returns the time that it was charged.
+inline fn RunQueue.vacate(edit self, slot: u32) -> Nanos {
+  charged = @tasks[slot].charged
+  if @is_group(slot) { @groups[slot] = none } else { @charged_to_removed += charged }
+  if home_in(@homes, slot) is some(group) {
+    members_at(edit @groups, group).release(slot)
+    @homes[slot] = none
+  } else {
+    @top.release(slot)
+  }
+
   @tasks[slot].vacate(@first_vacant)
   @first_vacant = slot
   @vacancies = proof_only(@vacancies + [slot])
+  @charges = proof_only(@charges.with_item_at(slot, 0))
+  charged
 }
+
+// Takes a sleeper to another contest, with its lag. No group is changed by that.
+fn RunQueue.move_sleeper(edit self, slot: u32, home: u32?) {
+  lag = @exact_lag(slot)
+  edit from = if @home(slot) is some(group) { members_at(edit @groups, group) } else { @top }
+  from.release(slot)
+
+  edit to = if home is some(group) { members_at(edit @groups, group) } else { @top }
+  to.idle_until(@elapsed)
+  to.admit(edit @tasks, slot, @tasks[slot].weight, lag)
+  @homes.grow_to(Int(slot) + 1, none)
+  @homes[slot] = home
+}
+
+inline fn RunQueue.apply(edit self, slot: u32, change: Change) {
+  group = @home(slot) else return @top.apply(edit @tasks, slot, change)
+  @apply_in(group, slot, change)
+}
+
+simd fn RunQueue.apply_in(edit self, group: u32, slot: u32, change: Change) {
+  edit members = members_at(edit @groups, group)
+  members.idle_until(@elapsed)
+  members.apply(edit @tasks, slot, change)
+  @top.represent(edit @tasks, group, edit members)
+}
+
+inline fn RunQueue.stop_running(edit self) {
+  runner = @top.runner else return
+  @top.stop_running(edit @tasks, runner.slot)
+  if edit members_of(edit @groups, runner.slot) is some(members)
+      and members.runner is some(member) {
+    members.stop_running(edit @tasks, member.slot)
+  }
+}
+
+fn RunQueue.exact_lag(self, slot: u32) -> FineTime {
+  proved require @is_taken(slot)
+  claim result == @owed(slot)
+
+  contest = if @home(slot) is some(group) { members_at(@groups, group) } else { @top }
+  contest.lag(@tasks, slot, @elapsed)
+}
+
+// The contest among a group's members, or none if the slot isn't a group's.
+inline fn members_of(groups: [Box<Contest>?], slot: u32) -> edit Contest? {
+  if slot < groups.size and edit groups[slot] is some(members) { members.value } else { none }
+}
+
+// The same, for a slot that's known to be a group's.
+inline fn members_at(groups: [Box<Contest>?], group: u32) -> edit Contest {
+  members_of(edit groups, group) else not_a_group()
+}
+
+fn not_a_group() -> never {
+  proved require false
+
+  panic("every caller proves that it doesn't get here")
+}
+
+inline fn home_in(homes: [u32?], slot: u32) -> u32? {
+  if slot < homes.size { homes[slot] } else { none }
+}
+
+// The slot of the group that a task is in.
+inline fn RunQueue.home(self, slot: u32) -> u32? { home_in(@homes, slot) }
+
+inline fn RunQueue.home_for(self, group: GroupId?) -> u32? { @slot_of_group(try group) }
 
 fn RunQueue.add_slot(edit self) -> u32 {
   proved require @first_vacant is none
@@ -523,13 +671,61 @@ fn RunQueue.slot_of_group(self, id: GroupId) -> u32 {
 }
 
 // The rest are for claims, here and in proved.stet.
-spec fn RunQueue.now(self) -> Instant { @top.now() }
+spec fn RunQueue.has_contest(self, home: u32?) -> Bool {
+  if home is some(group) { @is_group(group) } else { true }
+}
+
+// The contest among a group's members, or else the one among the groups and lone tasks.
+spec fn RunQueue.contest(self, home: u32?) -> Contest {
+  if home is some(group) and members_of(@groups, group) is some(members) { members } else { @top }
+}
+
+spec fn RunQueue.now_in(self, home: u32?) -> Instant { @contest(home).at(@elapsed) }
+spec fn RunQueue.now_for(self, slot: u32) -> Instant { @now_in(@home(slot)) }
+
+spec fn RunQueue.can_join(self, group: GroupId?) -> Bool {
+  if group is some(id) { @has_group(id) } else { true }
+}
+
+// The running task, and its group.
+spec fn RunQueue.is_running(self, slot: u32) -> Bool { @contest(@home(slot)).runner?.slot == slot }
+
+// How much of an advance a task or a group runs for.
+spec fn RunQueue.time_run(self, slot: u32, length: Int) -> Int {
+  if @is_running(slot) { length } else { 0 }
+}
+
+// The same task is running, on the same terms, unless it has stopped being runnable.
+spec fn RunQueue.runs_on(self, before: RunQueue) -> Bool {
+  if before.running() is some(task) and @is_runnable(task.slot) {
+    home = before.home(task.slot)
+    @top.runner == before.top.runner and @contest(home).runner == before.contest(home).runner
+  } else {
+    @top.runner is none
+  }
+}
+
+// No time has passed, and each group or task that has stayed has the same lag and charged time.
+spec fn RunQueue.has_same_accounts(self, before: RunQueue) -> Bool {
+  @elapsed == before.elapsed
+    and @idle == before.idle
+    and (every home: u32? {
+      if before.has_contest(home) and @has_contest(home) { @now_in(home) == before.now_in(home) }
+    })
+    and every slot: u32 {
+      if before.is_taken(slot) and @is_taken(slot) {
+        @owed(slot) == before.owed(slot) and @tasks[slot].charged == before.tasks[slot].charged
+      }
+    }
+}
 
 internal spec fn RunQueue.is_runnable(self, slot: u32) -> Bool {
   task_in(@tasks, slot).is_runnable()
 }
 
-internal spec fn RunQueue.owed(self, slot: u32) -> Int { task_in(@tasks, slot).owed_at(@now()) }
+internal spec fn RunQueue.owed(self, slot: u32) -> Int {
+  task_in(@tasks, slot).owed_at(@now_for(slot))
+}
 
 // No slot is vacant.
 spec fn RunQueue.is_full(self) -> Bool {
@@ -553,5 +749,5 @@ internal spec fn RunQueue.rounded_lag(self, id: TaskId) -> Int {
 // The nap that a task is in.
 internal spec fn RunQueue.nap(self, id: TaskId) -> Nap? {
   task = try @tasks.get(id.slot)
-  if task.is_asleep() and task.generation == id.generation { task.nap() } else { none }
+  if task.is_asleep() and @has(id) { task.nap() } else { none }
 }

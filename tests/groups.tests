@@ -1,4 +1,19 @@
-import fairqueue { RunQueue, default_weight, max_weight }
+import fairqueue { GroupId, RunQueue, TaskId, Turn, default_weight, max_weight }
+
+const us = 1000
+const ms = 1_000_000
+
+// Runs the next turn in full.
+fn run_turn(edit queue: RunQueue) -> Turn {
+  turn = queue.pick() else panic("the test has a runnable task")
+  queue.advance(turn.length)
+  turn
+}
+
+fn run_until(edit queue: RunQueue, end: Int) {
+  while queue.elapsed < end { _ = run_turn(edit queue) }
+  expect queue.elapsed == end
+}
 
 test "a group starts empty, with no lag, and keeps the weight that it was last given" {
   var queue = RunQueue.new()
@@ -27,6 +42,7 @@ test "a removed group's id is refused, even after its slot is reused" {
   expect queue.group_weight(gone) fails :unknown_group
   expect queue.group_lag(gone) fails :unknown_group
   expect queue.group_charged(gone) fails :unknown_group
+  expect queue.add(group: gone) fails :unknown_group
 }
 
 test "a removed task's id is refused after a group has taken its slot" {
@@ -35,4 +51,119 @@ test "a removed task's id is refused after a group has taken its slot" {
   _ = queue.remove(gone)
   expect queue.add_group().slot == gone.slot
   expect queue.wake(gone) fails :unknown_task
+  expect queue.group_of(gone) fails :unknown_task
+}
+
+test "a group of four gets as much as one lone task" {
+  var queue = RunQueue.new()
+  lone = queue.add()
+  group = queue.add_group()
+  members = List.filled_by(4, _ => queue.add(group: group))
+  expect queue.group_of(lone) is none and members.all(member => queue.group_of(member) == group)
+  run_until(edit queue, 2400 * ms)
+  expect queue.charged(lone) == 1200 * ms and queue.group_charged(group) == 1200 * ms
+  expect members.all(member => queue.charged(member) == 300 * ms)
+}
+
+test "groups share the processor by weight, and so do a group's members" {
+  var queue = RunQueue.new()
+  (a, b) = (queue.add_group(2048), queue.add_group())
+  tasks = [queue.add(3072, group: a), queue.add(1024, group: a), queue.add(1, group: b)]
+  run_until(edit queue, 3600 * ms)
+  for at, share in [1800, 600, 1200] {
+    expect (queue.charged(tasks[at]) - share * ms).abs() <= 6 * ms
+  }
+}
+
+// A group runs one command after another for 10 s, beside a lone task. Returns its charged time.
+fn time_for_commands(weight: Int, slice: Int, command: Int) -> Int {
+  var queue = RunQueue.new()
+  _ = queue.add()
+  group = queue.add_group(weight)
+  var member = queue.add(slice: slice, group: group)
+  while queue.elapsed < 10_000 * ms {
+    turn = queue.pick() else panic("the lone task is runnable")
+    length = min(turn.length, 10_000 * ms - queue.elapsed)
+    queue.advance(
+      if turn.task == member { min(length, command - queue.charged(member)) } else { length }
+    )
+    if queue.charged(member) == command {
+      _ = queue.remove(member)
+      member = queue.add(slice: slice, group: group)
+    }
+  }
+
+  queue.group_charged(group)
+}
+
+test "a group gains nothing by replacing its members" {
+  expect 141 * ms <= time_for_commands(15, 3 * ms, 2 * ms) <= 148 * ms
+  expect (time_for_commands(1024, 100 * us, 100 * us) - 5000 * ms).abs() <= 3 * ms
+}
+
+test "a group keeps its debt when its only member is replaced" {
+  var queue = RunQueue.new()
+  lone = queue.add()
+  group = queue.add_group()
+  member = queue.add(slice: 2 * ms, group: group)
+  expect run_turn(edit queue) == Turn { task: member, length: 2 * ms }
+  expect queue.group_lag(group) == -ms and queue.lag(member) == 0 and queue.lag(lone) == ms
+  expect queue.remove(member) == 2 * ms
+  _ = queue.add(slice: 100 * us, group: group)
+  expect queue.group_lag(group) == -ms and queue.group_charged(group) == 2 * ms
+  expect queue.pick() == Turn { task: lone, length: 2 * ms }
+}
+
+test "a member with a short slice gets a prompt turn" {
+  var queue = RunQueue.new()
+  for _ in 0..8 { _ = queue.add() }
+  group = queue.add_group()
+  _ = queue.add(group: group)
+  second = queue.add(slice: 500 * us, group: group)
+  expect queue.pick() == Turn { task: second, length: 500 * us }
+}
+
+// Returns a group and its two members, of which the first owes the second 0.5 ms, and is running.
+fn add_uneven_group(edit queue: RunQueue) -> (GroupId, TaskId, TaskId) {
+  group = queue.add_group()
+  (a, b) = (queue.add(slice: ms, group: group), queue.add(group: group))
+  expect run_turn(edit queue) == Turn { task: a, length: ms } and queue.running() == a
+  expect queue.lag(a) == -500 * us and queue.lag(b) == 500 * us and queue.group_lag(group) == 0
+  (group, a, b)
+}
+
+test "members' lags stand still while their group waits, and fade while it sleeps" {
+  var queue = RunQueue.new()
+  (group, a, b) = add_uneven_group(edit queue)
+  lone = queue.add(slice: 200 * us)
+  expect run_turn(edit queue) == Turn { task: lone, length: 200 * us }
+  expect queue.group_lag(group) == 100 * us
+  expect queue.lag(a) == -500 * us and queue.lag(b) == 500 * us
+  for task in [a, b] { queue.sleep(task) }
+  expect run_turn(edit queue) == Turn { task: lone, length: 200 * us }
+  if each(false, true) { queue.wake(a) }
+  expect queue.lag(a) == -300 * us and queue.lag(b) == 300 * us and queue.group_lag(group) == 0
+}
+
+test "nothing runs after the running member sleeps, though its group is still runnable" {
+  var queue = RunQueue.new()
+  (group, a, b) = add_uneven_group(edit queue)
+  queue.sleep(a)
+  expect queue.running() is none
+  queue.advance(ms)
+  expect queue.idle == ms and queue.group_charged(group) == ms and queue.lag(a) == -500 * us
+  expect queue.pick()?.task == b
+}
+
+test "a group starts a new slice only when its shortest slice changes" {
+  var queue = RunQueue.new()
+  group = queue.add_group()
+  (short, long) = (queue.add(slice: 100, group: group), queue.add(slice: 200, group: group))
+  _ = queue.pick()
+  queue.advance(30)
+  (changed, slices, left) =
+    each((long, [300, 200], 70), (short, [100, 100], 70), (long, [99, 200], 100))
+  for slice in slices { queue.set_slice(changed, slice) }
+  queue.set_weight(short, 1)
+  expect queue.pick() == Turn { task: long, length: left }
 }
