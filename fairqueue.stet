@@ -182,8 +182,16 @@ pub type RunQueue {
     }
   }
 
-  // The task that was chosen runs until the next choice, or until it stops being runnable.
-  claim every pub method except [pick] { @runs_on(old self) }
+  // It stays in its group, or lone, until it's moved.
+  claim every pub method except [move] {
+    every slot: u32 {
+      if (old self).is_taken(slot) and @is_taken(slot) { @home(slot) == (old self).home(slot) }
+    }
+  }
+
+  // The task that was chosen runs until the next choice, or until it's moved or stops being
+  // runnable.
+  claim every pub method except [pick, move] { @runs_on(old self) }
 
 pub fn RunQueue.new() -> RunQueue {
   RunQueue {
@@ -313,6 +321,32 @@ pub fn RunQueue.set_slice(edit self, id: TaskId, slice: Slice) fails QueueError 
   claim every other: TaskId { @nap(other) == (old self).nap(other) }
 
   @apply(@slot_of(id), :set_slice(slice))
+}
+
+// Moves a task into a group, or out to be lone if it's given none. It keeps its lag and starts a
+// new slice, and if it was running, nothing is now. Does nothing if the task is there already.
+pub fn RunQueue.move(edit self, id: TaskId, group: GroupId?) fails QueueError {
+  claim terminates
+  claim fails == not ((old self).has(id) and (old self).can_join(group))
+  claim if (old self).home(id.slot) == group?.slot { identical(self, old self) }
+  claim if succeeds { @home(id.slot) == group?.slot }
+  claim @is_runnable(id.slot) == (old self).is_runnable(id.slot)
+  claim every slot: u32 { slot == id.slot or @home(slot) == (old self).home(slot) }
+  claim every other: TaskId { other == id or @nap(other) == (old self).nap(other) }
+  claim if (old self).running() == id and @home(id.slot) != (old self).home(id.slot) {
+    @top.runner is none
+  } else {
+    @runs_on(old self)
+  }
+
+  slot = @slot_of(id)
+  home = @home_for(group)
+  if home == @home(slot) { return }
+
+  was_awake = @tasks[slot].is_runnable()
+  @apply(slot, :sleep)
+  @move_sleeper(slot, home)
+  if was_awake { @apply(slot, :wake) }
 }
 
 // Chooses who runs from now on, or returns none if no task is runnable. Call it when a turn is

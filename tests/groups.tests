@@ -51,6 +51,7 @@ test "a removed task's id is refused after a group has taken its slot" {
   _ = queue.remove(gone)
   expect queue.add_group().slot == gone.slot
   expect queue.wake(gone) fails :unknown_task
+  expect queue.move(gone, none) fails :unknown_task
   expect queue.group_of(gone) fails :unknown_task
 }
 
@@ -166,4 +167,58 @@ test "a group starts a new slice only when its shortest slice changes" {
   for slice in slices { queue.set_slice(changed, slice) }
   queue.set_weight(short, 1)
   expect queue.pick() == Turn { task: long, length: left }
+}
+
+test "a running member that's moved out keeps its lag, and leaves its time with the group" {
+  var queue = RunQueue.new()
+  (group, a, b) = add_uneven_group(edit queue)
+  queue.move(a, none)
+  expect queue.running() is none and queue.group_of(a) is none
+  expect queue.lag(a) == -500 * us and queue.lag(b) == 500 * us and queue.group_lag(group) == 0
+  expect queue.charged(a) == ms and queue.group_charged(group) == ms
+  expect queue.pick() == Turn { task: b, length: ms }
+}
+
+test "a task that's moved starts a new slice, unless it's there already" {
+  var queue = RunQueue.new()
+  (first, second) = (queue.add_group(), queue.add_group())
+  places: List<GroupId?> = [none, first, second]
+  (from, to) = (each(places), each(places))
+  task = queue.add(slice: 100, group: from)
+  _ = queue.pick()
+  queue.advance(30)
+  queue.move(task, to)
+  expect queue.group_of(task) == to and (queue.running() == task) == (from == to)
+  expect queue.pick() == Turn { task, length: if from == to { 70 } else { 100 } }
+}
+
+test "a sleeper's debt doesn't fade for the time that its new group had slept before it came" {
+  var queue = RunQueue.new()
+  empty = queue.add_group()
+  queue.advance(1000 * ms)
+  (_, a, _) = add_uneven_group(edit queue)
+  queue.sleep(a)
+  queue.move(a, empty)
+  expect queue.is_asleep(a) and queue.lag(a) == -500 * us
+  queue.advance(10)
+  expect queue.lag(a) == -500 * us + 10
+}
+
+test "a group can be removed only once its last sleeper has left" {
+  var queue = RunQueue.new()
+  group = queue.add_group()
+  expect queue.pick() is none
+  member = queue.add(group: group)
+  expect run_turn(edit queue) == Turn { task: member, length: 3 * ms }
+  queue.sleep(member)
+  expect queue.remove_group(group) fails :group_not_empty
+  queue.move(member, none)
+  expect queue.is_asleep(member) and queue.remove_group(group) == 3 * ms
+
+  _ = queue.add_group()
+  expect queue.add(group: group) fails :unknown_group
+  expect queue.move(member, group) fails :unknown_group
+  expect queue.group_lag(group) fails :unknown_group
+  expect queue.elapsed == 3 * ms and queue.charged(member) == 3 * ms
+  expect queue.idle == 0 and queue.charged_to_removed == 0
 }
