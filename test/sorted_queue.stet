@@ -29,7 +29,7 @@ type Index = SortedMap<(i128, u32), ()>
 
 pub type SortedQueue {
   tasks: Map<u32, Entry> = Map(),
-  running: u32? = none,
+  pub readonly running: u32? = none,
   is_spare: Bool = false,
   clock: i128 = 0,
   // A clock for each power of two, at which no sleeper of that weight earns faster than time
@@ -50,6 +50,8 @@ pub fn SortedQueue.new() -> SortedQueue { SortedQueue {} }
 
 pub fn SortedQueue.lag(self, slot: u32) -> i128 { @exact_lag(slot).floor_div(nanosecond) }
 pub fn SortedQueue.charged(self, slot: u32) -> Int { @tasks[slot].charged }
+pub fn SortedQueue.slice(self, slot: u32) -> Int { @tasks[slot].slice }
+pub fn SortedQueue.shortest_slice(self) -> Int? { @by_slice.first().map(first => Int(first.key.0)) }
 
 fn SortedQueue.exact_lag(self, slot: u32) -> i128 {
   task = @tasks[slot]
@@ -71,6 +73,14 @@ pub fn SortedQueue.add(edit self, slot: u32, weight: Int, slice: Int) {
 pub fn SortedQueue.remove(edit self, slot: u32) {
   @sleep(slot)
   _ = @tasks.swap_remove(slot)
+}
+
+// Hands a task to another queue, with its lag and a new slice.
+pub fn SortedQueue.give(edit self, edit other: SortedQueue, slot: u32) {
+  (task, lag) = (copy @tasks[slot], @exact_lag(slot))
+  @remove(slot)
+  other.tasks[slot] = Entry { ..task, remaining: task.slice }
+  if task.bedtime is none { other.join(slot, lag) } else { other.start_nap(slot, lag) }
 }
 
 pub fn SortedQueue.sleep(edit self, slot: u32) {
@@ -111,13 +121,15 @@ fn SortedQueue.change(edit self, slot: u32, change: fn(edit Entry)) {
   if was_awake { @join(slot, lag) } else { @start_nap(slot, lag) }
 }
 
+pub fn SortedQueue.stop(edit self) {
+  slot = @running.take() else return
+  if @tasks[slot].remaining == 0 { @tasks[slot].remaining = @tasks[slot].slice }
+  @enqueue(slot)
+}
+
 // Returns the slot that runs, and the length of its turn.
 pub fn SortedQueue.pick(edit self) -> (u32, Int)? {
-  if @running.take() is some(slot) {
-    if @tasks[slot].remaining == 0 { @tasks[slot].remaining = @tasks[slot].slice }
-    @enqueue(slot)
-  }
-
+  @stop()
   @is_spare = @eligible_by_deadline.is_empty()
   slot = try if @is_spare { @first_debtor() } else { @eligible_by_deadline.first()?.key.1 }
   @dequeue(slot)

@@ -1,0 +1,167 @@
+// Compares every choice and turn length with a simple scheduler's, with a hundred thousand tasks in
+// one group, in a few hundred and in ten thousand.
+
+import fairqueue { GroupId, RunQueue, Slice, TaskId, Weight, max_weight }
+import random
+import ./sorted_groups { SortedGroups }
+
+const crowd_size = 100_000
+
+// Weights and slices are spread evenly over their ranges.
+table Mix | weights: (Weight, Weight) | slices: (Slice, Slice) {
+  varied  | (15, 88_761)              | (100_000, 10_000_000)
+  equal   | (1024, 1024)              | (3_000_000, 3_000_000)
+  light   | (1, 3)                    | (10_000_000, 1_000_000_000)
+  hurried | (1, max_weight)           | (1, 20)
+}
+
+type Pair {
+  mix: Mix,
+  queue: RunQueue = RunQueue.new(),
+  simple: SortedGroups = SortedGroups.new(),
+  tasks: List<TaskId> = [],
+  groups: List<GroupId> = [],
+  rng: random.Rng = random.new(1),
+}
+
+fn Pair.check(self, holds: Bool, problem: Str) {
+  if holds { return }
+
+  Log.line("{problem}, with {@mix} tasks in {@groups.size} groups after {@queue.elapsed} ns")
+  panic("the comparison failed")
+}
+
+fn Pair.any_weight(edit self) -> Weight { @rng.between(@mix.weights.0, @mix.weights.1) }
+fn Pair.any_slice(edit self) -> Slice { @rng.between(@mix.slices.0, @mix.slices.1) }
+
+// There are about as many lone tasks as groups, so that both get turns.
+fn Pair.any_place(edit self) -> GroupId? {
+  if @rng.below(crowd_size) < @groups.size { none } else { @groups[@rng.below(@groups.size)] }
+}
+
+fn Pair.add(edit self) -> TaskId {
+  weight = @any_weight()
+  slice = @any_slice()
+  group = @any_place()
+  task = @queue.add(weight, slice, group)
+  @simple.add(task.slot, weight, slice, group?.slot)
+  task
+}
+
+fn Pair.sleep(edit self, task: TaskId) {
+  @queue.sleep(task)
+  @simple.change(task.slot, (edit simple) => simple.sleep(task.slot))
+}
+
+fn Pair.compare(edit self, slot: u32, lag: Int, charged: Int) {
+  expected = (@simple.queue_of(slot).lag(slot), @simple.queue_of(slot).charged(slot))
+  @check((i128(lag), charged) == expected, "a lag or a charge differs")
+}
+
+// A turn may be cut short, end in a sleep, or be overrun.
+fn Pair.run_turn(edit self) {
+  found = @queue.pick()
+  expected = @simple.pick()
+  @check(found.map(turn => (turn.task.slot, Int(turn.length))) == expected, "a turn differs")
+
+  turn = found else return
+  ending = @rng.below(30)
+  length = match ending {
+    0..=7 => @rng.below(turn.length)
+    8 => 3 * turn.length
+    else => turn.length
+  }
+
+  @queue.advance(length)
+  @simple.advance(length)
+  if ending < 4 { @sleep(turn.task) }
+}
+
+// One change in ten is to the running task.
+fn Pair.change_a_task(edit self) {
+  at = @rng.below(crowd_size)
+  task = if @rng.below(10) == 0 { @queue.running() else @tasks[at] } else { @tasks[at] }
+  weight = @any_weight()
+  slice = @any_slice()
+  group = @any_place()
+  match @rng.below(20) {
+    0 => {
+      @queue.set_weight(task, weight)
+      @simple.change(task.slot, (edit simple) => simple.set_weight(task.slot, weight))
+    }
+    1 => {
+      @queue.set_slice(task, slice)
+      @simple.change(task.slot, (edit simple) => simple.set_slice(task.slot, slice))
+    }
+    2 => {
+      leaver = @tasks[at]
+      _ = @queue.remove(leaver)
+      @simple.change(leaver.slot, (edit simple) => simple.remove(leaver.slot))
+      @tasks[at] = @add()
+    }
+    3 => if group is some(id) {
+      @queue.set_group_weight(id, weight)
+      @simple.change(id.slot, (edit simple) => simple.set_weight(id.slot, weight))
+    }
+    4 | 5 => {
+      @queue.move(task, group)
+      @simple.move(task.slot, group?.slot)
+    }
+    6 => @sleep(task)
+    else => {
+      @queue.wake(task)
+      @simple.change(task.slot, (edit simple) => simple.wake(task.slot))
+    }
+  }
+}
+
+fn Pair.run_busily(edit self, turns: Int) {
+  for _ in 0..turns {
+    @run_turn()
+    @change_a_task()
+  }
+
+  var total = @queue.charged_to_removed + @queue.idle
+  for task in copy @tasks {
+    @compare(task.slot, @queue.lag(task), @queue.charged(task))
+    total += @queue.charged(task)
+  }
+
+  for group in copy @groups {
+    @compare(group.slot, @queue.group_lag(group), @queue.group_charged(group))
+  }
+
+  @check(total == @queue.elapsed, "the accounts don't add up")
+}
+
+fn compare_on(mix: Mix, group_count: Size) {
+  var pair = Pair { mix }
+  for _ in 0..group_count {
+    weight = pair.any_weight()
+    group = pair.queue.add_group(weight)
+    pair.simple.add_group(group.slot, weight)
+    pair.groups.push(group)
+  }
+
+  for _ in 0..crowd_size {
+    task = pair.add()
+    pair.tasks.push(task)
+  }
+
+  pair.run_busily(3 * crowd_size / 2)
+
+  // The creditors sleep, which leaves spare turns, and then the rest do, and so do their groups.
+  for task in copy pair.tasks {
+    if pair.queue.lag(task) >= 0 { pair.sleep(task) }
+  }
+
+  for _ in 0..crowd_size / 4 { pair.run_turn() }
+  for task in copy pair.tasks { pair.sleep(task) }
+  pair.run_busily(crowd_size / 2)
+}
+
+fn main() {
+  for mix in Mix.all {
+    for group_count in [1, 300, 10_000] { compare_on(mix, group_count) }
+  }
+}
