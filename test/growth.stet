@@ -1,10 +1,11 @@
 // Checks that no call's time grows with the number of tasks, by timing the same calls on a small
 // queue and a large one. A call that visited every task would be hundreds of times slower on the
-// large one, where taller trees and cache misses explain about ten times.
+// large one, where taller trees and cache misses explain about ten times. The tasks are lone, or
+// all in one group, or in groups of ten.
 //
 // Each time is the best of several tries, so a busy machine can only make this take longer.
 
-import fairqueue { Nanos, RunQueue, Slice, TaskId, Weight, default_slice, max_weight }
+import fairqueue { GroupId, Nanos, RunQueue, Slice, TaskId, Weight, default_slice, max_weight }
 import random
 
 const small_size = 200
@@ -22,6 +23,8 @@ table Mix | weights: (Weight, Weight) | slices: (Slice, Slice) {
   hurried | (1, max_weight)           | (1, 20)
 }
 
+type Layout = lone | one_group | groups_of_ten
+
 type Work =
   | turn
   // Every runnable task is in debt.
@@ -35,16 +38,32 @@ type Work =
   | reslice
   | turnover
   | query
+  // A task goes out to be lone, and back.
+  | move
+  // A group comes and goes, with a member.
+  | regroup
 
-type Load { mix: Mix, queue: RunQueue, tasks: List<TaskId>, rng: random.Rng }
+type Load {
+  mix: Mix,
+  queue: RunQueue = RunQueue.new(),
+  tasks: List<TaskId> = [],
+  rng: random.Rng = random.new(1),
+}
 
-fn Load.new(mix: Mix, size: Size, work: Work) -> Load {
-  var load = Load { mix, queue: RunQueue.new(), tasks: [], rng: random.new(1) }
-  for _ in 0..size {
-    task = load.add_task()
+fn Load.new(mix: Mix, layout: Layout, size: Size, work: Work) -> Load {
+  var load = Load { mix }, group: GroupId? = none
+  for at in 0..size {
+    if (layout is :one_group and at == 0) or (layout is :groups_of_ten and at % 10 == 0) {
+      weight = load.any_weight()
+      group = load.queue.add_group(weight)
+    }
+
+    task = load.add_task(group)
     load.tasks.push(task)
   }
 
+  // The first round lengthens the queue's tables, which takes logarithmic time only on average.
+  if work is :regroup { load.run_round(work) }
   if work is :spare_turn {
     load.run_into_debt()
   } else {
@@ -56,9 +75,9 @@ fn Load.new(mix: Mix, size: Size, work: Work) -> Load {
 
 fn Load.any_weight(edit self) -> Weight { @rng.between(@mix.weights.0, @mix.weights.1) }
 
-fn Load.add_task(edit self) -> TaskId {
+fn Load.add_task(edit self, group: GroupId?) -> TaskId {
   weight = @any_weight()
-  @queue.add(weight, @rng.between(@mix.slices.0, @mix.slices.1))
+  @queue.add(weight, @rng.between(@mix.slices.0, @mix.slices.1), group)
 }
 
 fn Load.run_turn(edit self, overrun: Nanos = 0) {
@@ -67,8 +86,14 @@ fn Load.run_turn(edit self, overrun: Nanos = 0) {
 }
 
 // Each task overruns a turn and sleeps. The creditors outweigh them so far that the debts don't
-// fade, and then leave.
+// fade, and then leave. Members do that as lone tasks, and take their debts back to their groups.
 fn Load.run_into_debt(edit self) {
+  var homes = List<GroupId?>()
+  for task in @tasks {
+    homes.push(@queue.group_of(task))
+    @queue.move(task, none)
+  }
+
   creditors = List.filled_by(4 * @tasks.size, _ => @queue.add(max_weight, Int.max_value()))
   for _ in 0..@tasks.size {
     task = @queue.pick()?.task else panic("the creditors are runnable")
@@ -77,7 +102,10 @@ fn Load.run_into_debt(edit self) {
   }
 
   for creditor in creditors { _ = @queue.remove(creditor) }
-  for task in @tasks { @queue.wake(task) }
+  for at, task in @tasks {
+    @queue.move(task, homes[at])
+    @queue.wake(task)
+  }
 }
 
 fn Load.run_round(edit self, work: Work) {
@@ -108,8 +136,19 @@ fn Load.run_round(edit self, work: Work) {
       _ = @queue.pick()
     }
     :turnover => {
+      group = @queue.group_of(task)
       _ = @queue.remove(task)
-      @tasks[at] = @add_task()
+      @tasks[at] = @add_task(group)
+    }
+    :move => {
+      group = @queue.group_of(task)
+      for place in [none, group] { @queue.move(task, place) }
+    }
+    :regroup => {
+      group = @queue.add_group()
+      member = @add_task(group)
+      _ = @queue.remove(member)
+      _ = @queue.remove_group(group)
     }
     :query => if @queue.is_asleep(task) or @queue.lag(task) + @queue.charged(task) < 0 {
       panic("each task is awake, and has earned what it ran for or owes it")
@@ -122,12 +161,16 @@ fn Load.time(self, work: Work, count: Int) -> Duration {
   var load = copy self
   start = Clock.monotonic()
   for _ in 0..count { load.run_round(work) }
-  max(Clock.monotonic() - start, 3us)
+  took = Clock.monotonic() - start
+
+  // This later use keeps the time that it takes to free the copy out of the measurement.
+  load.run_round(:query)
+  max(took, 3us)
 }
 
-fn check_growth(mix: Mix, work: Work) {
-  small = Load.new(mix, small_size, work)
-  large = Load.new(mix, large_size, work)
+fn check_growth(mix: Mix, layout: Layout, work: Work) {
+  small = Load.new(mix, layout, small_size, work)
+  large = Load.new(mix, layout, large_size, work)
 
   // One round is timed by itself too, since an average would hide a call that pays for later ones.
   for count in [1, rounds] {
@@ -138,13 +181,15 @@ fn check_growth(mix: Mix, work: Work) {
       tries += 1
     }
 
-    Log.line("{count} × {work} on {mix} tasks: {usual}, and then {best}")
+    Log.line("{count} × {work} on {mix} tasks, {layout}: {usual}, and then {best}")
     if best > usual * most_growth { panic("a call's time grows with the number of tasks") }
   }
 }
 
 fn main() {
   for mix in Mix.all {
-    for work in Work.all { check_growth(mix, work) }
+    for layout in Layout.all {
+      for work in Work.all { check_growth(mix, layout, work) }
+    }
   }
 }
