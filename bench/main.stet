@@ -1,6 +1,6 @@
-// Times the queue's calls at several sizes.
+// Times the queue's calls at several sizes, on lone tasks and then on members of groups.
 
-import fairqueue { RunQueue, TaskId }
+import fairqueue { GroupId, RunQueue, TaskId }
 import random
 
 const rounds = 1_000_000
@@ -8,8 +8,8 @@ const rounds = 1_000_000
 type Load { queue: RunQueue, tasks: List<TaskId>, rng: random.Rng }
 
 // Weights and slices vary, so that deadlines land all over the tree.
-fn Load.add_task(edit self) -> TaskId {
-  @queue.add(1 + @rng.below(2000), 100_000 + @rng.below(10_000_000))
+fn Load.add_task(edit self, group: GroupId?) -> TaskId {
+  @queue.add(1 + @rng.below(2000), 100_000 + @rng.below(10_000_000), group)
 }
 
 fn Load.run_turn(edit self) {
@@ -23,10 +23,11 @@ fn nanos_per_round(round: fn() fails fairqueue.QueueError) -> Int {
   (Clock.monotonic() - start).micros() * 1000 / rounds
 }
 
-fn measure(size: Size) -> List<Int> {
+fn measure(size: Size, group_count: Size) -> List<Int> {
   var load = Load { queue: RunQueue.new(), tasks: [], rng: random.new(1) }
-  for _ in 0..size {
-    task = load.add_task()
+  groups = List.filled_by(group_count, _ => load.queue.add_group(1 + load.rng.below(2000)))
+  for at in 0..size {
+    task = load.add_task(groups.get(at * group_count / size))
     load.tasks.push(task)
   }
 
@@ -47,7 +48,7 @@ fn measure(size: Size) -> List<Int> {
   turnover = nanos_per_round(() => {
     at = load.rng.below(size)
     _ = load.queue.remove(load.tasks[at])
-    load.tasks[at] = load.add_task()
+    load.tasks[at] = load.add_task(groups.get(at * group_count / size))
   })
 
   [turn, nap, reweight, turnover]
@@ -58,8 +59,10 @@ fn print_row(cells: [Text]) {
 }
 
 fn main() {
-  print_row(["tasks", "pick+advance", "sleep+wake", "set_weight", "remove+add"])
-  for size in [10, 1000, 100_000, 1_000_000] {
-    print_row([size.with_commas()] + measure(size).map(nanos => "{nanos} ns"))
+  print_row(["tasks", "groups", "pick+advance", "sleep+wake", "set_weight", "remove+add"])
+  lone = [(10, 0), (1000, 0), (100_000, 0), (1_000_000, 0)]
+  for (size, group_count) in lone[..] + [(10, 2), (100_000, 1), (100_000, 10_000)] {
+    times = measure(size, group_count).map(nanos => "{nanos} ns")
+    print_row([size.with_commas(), group_count.with_commas()] + times)
   }
 }
