@@ -233,8 +233,13 @@ pub fn RunQueue.add(
 
   home = @home_for(group)
   slot = @add_sleeper(weight, slice)
-  if home is not none { @move_sleeper(slot, home) }
-  @apply(slot, :wake)
+  if home is none {
+    @top.wake_with(edit @tasks, slot, 0)
+  } else {
+    @move_sleeper(slot, home)
+    @apply(slot, :wake)
+  }
+
   @id_of(slot)
 }
 
