@@ -574,6 +574,25 @@ pub fn RunQueue.has_group(self, id: GroupId) -> Bool {
 
 // Fills a slot with a task that's asleep and has no lag.
 inline fn RunQueue.add_sleeper(edit self, weight: Weight, slice: Slice) -> u32 {
+  claim fails == (old @tasks.size >= max_slots and (old self).is_full())
+  claim if fails { identical(self, old self) }
+  claim @tasks.size == old @tasks.size or (old self).is_full()
+  claim @tasks.size >= old @tasks.size, @has_same_accounts(old self), @has_same_runners(old self)
+  claim if succeeds {
+    @is_task(result) and not (old self).is_taken(result) and @differs_at(old self, result)
+  }
+
+  claim if succeeds {
+    task = @tasks[result]
+    task.is_asleep()
+      and task.weight == weight
+      and task.slice == slice
+      and task.charged == 0
+      and task.generation == task_in(old @tasks, result).generation
+      and @home(result) is none
+      and @owed(result) == 0
+  }
+
   slot = @first_vacant else { @add_slot() }
   @first_vacant = @tasks[slot].next_vacant()
   @vacancies = proof_only(@vacancies[..max(@vacancies.size - 1, 0)])
@@ -584,6 +603,12 @@ inline fn RunQueue.add_sleeper(edit self, weight: Weight, slice: Slice) -> u32 {
 
 // Removes a sleeper or an empty group, and returns the time that it was charged.
 inline fn RunQueue.vacate(edit self, slot: u32) -> Nanos {
+  proved require task_in(@tasks, slot).is_asleep() and every other: u32 { @home(other) != slot }
+  claim @differs_at(old self, slot), @has_same_accounts(old self), @has_same_runners(old self)
+  claim @tasks.size == old @tasks.size, not @is_taken(slot), result == (old @tasks)[slot].charged
+  claim @tasks[slot].generation > (old @tasks)[slot].generation
+  claim @tasks[slot].has_same_terms((old @tasks)[slot])
+
   charged = @tasks[slot].charged
   if @is_group(slot) { @groups[slot] = none } else { @charged_to_removed += charged }
   if home_in(@homes, slot) is some(group) {
@@ -602,6 +627,11 @@ inline fn RunQueue.vacate(edit self, slot: u32) -> Nanos {
 
 // Takes a sleeper to another contest, with its lag. No group is changed by that.
 fn RunQueue.move_sleeper(edit self, slot: u32, home: u32?) {
+  proved require @is_task(slot) and @tasks[slot].is_asleep() and @has_contest(home)
+  claim @differs_at(old self, slot), @has_same_accounts(old self), @has_same_runners(old self)
+  claim differ_at(@tasks, old @tasks, slot), @tasks[slot].has_same_terms((old @tasks)[slot])
+  claim @is_task(slot), @tasks[slot].is_asleep(), @home(slot) == home
+
   lag = @exact_lag(slot)
   edit from = if @home(slot) is some(group) { members_at(edit @groups, group) } else { @top }
   from.release(slot)
@@ -614,11 +644,17 @@ fn RunQueue.move_sleeper(edit self, slot: u32, home: u32?) {
 }
 
 inline fn RunQueue.apply(edit self, slot: u32, change: Change) {
+  proved require @is_task(slot) or (@is_group(slot) and change is :set_weight(_))
+  claim @has_applied(old self, slot, change)
+
   group = @home(slot) else return @top.apply(edit @tasks, slot, change)
   @apply_in(group, slot, change)
 }
 
 simd fn RunQueue.apply_in(edit self, group: u32, slot: u32, change: Change) {
+  proved require @home(slot) == group
+  claim @has_applied(old self, slot, change)
+
   edit members = members_at(edit @groups, group)
   members.idle_until(@elapsed)
   members.apply(edit @tasks, slot, change)
@@ -626,6 +662,13 @@ simd fn RunQueue.apply_in(edit self, group: u32, slot: u32, change: Change) {
 }
 
 inline fn RunQueue.stop_running(edit self) {
+  claim @top.runner is none, @has_same_accounts(old self), @tasks.size == old @tasks.size
+  claim every slot: u32 {
+    @home(slot) == (old self).home(slot)
+      and @is_group(slot) == (old self).is_group(slot)
+      and task_in(@tasks, slot).has_same_account(task_in(old @tasks, slot))
+  }
+
   runner = @top.runner else return
   @top.stop_running(edit @tasks, runner.slot)
   if edit members_of(edit @groups, runner.slot) is some(members)
@@ -716,7 +759,11 @@ spec fn RunQueue.has_contest(self, home: u32?) -> Bool {
 
 // The contest among a group's members, or else the one among the groups and lone tasks.
 spec fn RunQueue.contest(self, home: u32?) -> Contest {
-  if home is some(group) and members_of(@groups, group) is some(members) { members } else { @top }
+  if home is some(group) and @is_group(group) and @groups[group] is some(members) {
+    members.value
+  } else {
+    @top
+  }
 }
 
 spec fn RunQueue.now_in(self, home: u32?) -> Instant { @contest(home).at(@elapsed) }
@@ -734,14 +781,43 @@ spec fn RunQueue.time_run(self, slot: u32, length: Int) -> Int {
   if @is_running(slot) { length } else { 0 }
 }
 
-// The same task is running, on the same terms, unless it has stopped being runnable.
+spec fn RunQueue.has_same_runners(self, before: RunQueue) -> Bool {
+  @top.runner == before.top.runner
+    and @contest(@top.runner?.slot).runner == before.contest(@top.runner?.slot).runner
+}
+
+// The same task is running, unless it has stopped being runnable, and then none is.
 spec fn RunQueue.runs_on(self, before: RunQueue) -> Bool {
-  if before.running() is some(task) and @is_runnable(task.slot) {
-    home = before.home(task.slot)
-    @top.runner == before.top.runner and @contest(home).runner == before.contest(home).runner
+  if before.contest(before.top.runner?.slot).runner is some(runner) and @is_runnable(runner.slot) {
+    @has_same_runners(before)
   } else {
     @top.runner is none
   }
+}
+
+// Every other slot holds what it did, though a group may have followed its members.
+spec fn RunQueue.differs_at(self, before: RunQueue, slot: u32) -> Bool {
+  every other: u32 {
+    (task, was) = (task_in(@tasks, other), task_in(before.tasks, other))
+    other == slot
+      or (@home(other) == before.home(other)
+        and @is_group(other) == before.is_group(other)
+        and task.generation == was.generation
+        and task.weight == was.weight
+        and (@is_group(other) or task == was))
+  }
+}
+
+spec fn RunQueue.has_applied(self, before: RunQueue, slot: u32, change: Change) -> Bool {
+  @differs_at(before, slot)
+    and @has_same_accounts(before)
+    and @runs_on(before)
+    and @tasks.size == before.tasks.size
+    and @is_taken(slot)
+    and @is_group(slot) == before.is_group(slot)
+    and @home(slot) == before.home(slot)
+    and @tasks[slot].generation == before.tasks[slot].generation
+    and change.leads_to(before.tasks[slot], @tasks[slot], @now_for(slot))
 }
 
 // No time has passed, and each group or task that has stayed has the same lag and charged time.

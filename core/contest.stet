@@ -475,7 +475,10 @@ pub spec fn Contest.at(self, elapsed: Nanos) -> Instant {
   Instant { elapsed, reading: @clock.reading, naps: @nap_clock.after_quiet(quiet) }
 }
 
-pub spec fn Contest.entrant(self, slot: u32) -> Task { task_in(@entrants, slot) }
+pub spec fn Contest.entrant(self, slot: u32) -> Task {
+  if slot < @entrants.size { @entrants[slot] } else { Task.new() }
+}
+
 pub spec fn Contest.has(self, slot: u32) -> Bool { not @entrant(slot).is_vacant() }
 pub spec fn Contest.is_runnable(self, slot: u32) -> Bool { @entrant(slot).is_runnable() }
 pub spec fn Contest.owed(self, slot: u32) -> Int { @entrant(slot).owed_at(@now()) }
