@@ -143,6 +143,13 @@ pub type RunQueue {
   // that stays.
   claim every pub method except [advance] { @has_same_accounts(old self) }
 
+  // No task appears unless it's added.
+  claim every pub method except [add] {
+    every id: TaskId {
+      if @has(id) { (old self).has(id) }
+    }
+  }
+
   // An id is valid until its task or group is removed.
   claim every pub method except [remove] {
     every id: TaskId {
@@ -219,6 +226,11 @@ pub fn RunQueue.add(
   claim fails
     == (not (old self).can_join(group) or (old @tasks.size >= 1 << 32 and (old self).is_full()))
   claim if succeeds { @home(result.slot) == group?.slot }
+  claim if succeeds {
+    not (old self).is_taken(result.slot)
+      and every id: TaskId { id == result or @has(id) == (old self).has(id) }
+  }
+
   claim @tasks.size == old @tasks.size or (old self).is_full()
   claim if succeeds {
     @has(result) and not (old self).has(result) and @owed(result.slot) == 0
@@ -265,6 +277,7 @@ pub fn RunQueue.sleep(edit self, id: TaskId) fails QueueError {
   claim never allocates
   claim fails == not (old self).has(id)
   claim every other: TaskId { other == id or @nap(other) == (old self).nap(other) }
+  claim (old self).nap(id) is none or @nap(id) == (old self).nap(id)
   claim if succeeds and (old self).nap(id) is none {
     lag = (old self).owed(id.slot)
     @nap(id) is some(nap)
@@ -336,6 +349,7 @@ pub fn RunQueue.move(edit self, id: TaskId, group: GroupId?) fails QueueError {
   claim if (old self).home(id.slot) == group?.slot { identical(self, old self) }
   claim if succeeds { @home(id.slot) == group?.slot }
   claim @is_runnable(id.slot) == (old self).is_runnable(id.slot)
+  claim (@nap(id) is none) == ((old self).nap(id) is none)
   claim every slot: u32 { slot == id.slot or @home(slot) == (old self).home(slot) }
   claim every other: TaskId { other == id or @nap(other) == (old self).nap(other) }
   claim if (old self).running() == id and @home(id.slot) != (old self).home(id.slot) {
@@ -375,7 +389,7 @@ pub simd fn RunQueue.pick(edit self) -> Turn? {
     home = @home(turn.task.slot)
     @has(turn.task)
       and @contest(home).has_chosen(turn.task.slot)
-      and @top.has_chosen(home else turn.task.slot)
+      and @top.has_chosen(@outer(turn.task.slot))
   }
 
   @stop_running()
@@ -422,6 +436,13 @@ pub fn RunQueue.advance(edit self, length: Nanos) fails QueueError {
           runner.is_spare or is_shared(step, contest.clock.total_weight, to_fine(length))
         none => step == 0
       }
+    }
+  }
+
+  // While a group waits for its turn, no member's lag moves, even a sleeper's.
+  claim every slot: u32 {
+    if @home(slot) is some(group) and @is_runnable(group) and not @is_running(group) {
+      @owed(slot) == (old self).owed(slot)
     }
   }
 
@@ -511,6 +532,8 @@ pub fn RunQueue.add_group(edit self, weight: Weight = default_weight) -> GroupId
     @tasks[result.slot].weight == weight and @tasks[result.slot].charged == 0
   }
 
+  claim every task: TaskId { @nap(task) == (old self).nap(task) }
+
   slot = @add_sleeper(weight, default_slice)
   @groups.grow_to(Int(slot) + 1, none)
   @groups[slot] = Box.of(Contest.new())
@@ -532,6 +555,8 @@ pub fn RunQueue.remove_group(edit self, id: GroupId) -> Nanos fails QueueError {
     result == (old self).group_charged(id) and @has_removed_group(id)
   }
 
+  claim every task: TaskId { @nap(task) == (old self).nap(task) }
+
   slot = @slot_of_group(id)
   if members_at(@groups, slot).size > 0 { fail QueueError.group_not_empty }
   @vacate(slot)
@@ -547,6 +572,8 @@ pub fn RunQueue.set_group_weight(edit self, id: GroupId, weight: Weight) fails Q
     slot == id.slot or task_in(@tasks, slot).weight == task_in(old @tasks, slot).weight
   }
 
+  claim every task: TaskId { @nap(task) == (old self).nap(task) }
+
   @apply(@slot_of_group(id), :set_weight(weight))
 }
 
@@ -557,7 +584,7 @@ pub fn RunQueue.group_weight(self, id: GroupId) -> Weight fails QueueError {
 // The time that a group is owed, rounded down. It's negative for one that's ahead of its share.
 pub fn RunQueue.group_lag(self, id: GroupId) -> Int fails QueueError {
   claim fails == not @has_group(id)
-  claim if succeeds { result == @owed(id.slot) >> units.fraction_bits }
+  claim if succeeds { result == @rounded_group_lag(id) }
 
   floor_nanos(@exact_lag(@slot_of_group(id)))
 }
@@ -769,6 +796,9 @@ spec fn RunQueue.contest(self, home: u32?) -> Contest {
 spec fn RunQueue.now_in(self, home: u32?) -> Instant { @contest(home).at(@elapsed) }
 spec fn RunQueue.now_for(self, slot: u32) -> Instant { @now_in(@home(slot)) }
 
+// The slot that a task competes by among the groups and lone tasks.
+internal spec fn RunQueue.outer(self, slot: u32) -> u32 { @home(slot) else slot }
+
 spec fn RunQueue.can_join(self, group: GroupId?) -> Bool {
   if group is some(id) { @has_group(id) } else { true }
 }
@@ -856,8 +886,12 @@ spec fn RunQueue.has_removed_group(self, id: GroupId) -> Bool {
   id.slot < @tasks.size and id.generation < @tasks[id.slot].generation
 }
 
-// What `lag` returns.
+// What `lag` and `group_lag` return.
 internal spec fn RunQueue.rounded_lag(self, id: TaskId) -> Int {
+  @owed(id.slot) >> units.fraction_bits
+}
+
+internal spec fn RunQueue.rounded_group_lag(self, id: GroupId) -> Int {
   @owed(id.slot) >> units.fraction_bits
 }
 
@@ -865,4 +899,14 @@ internal spec fn RunQueue.rounded_lag(self, id: TaskId) -> Int {
 internal spec fn RunQueue.nap(self, id: TaskId) -> Nap? {
   task = try @tasks.get(id.slot)
   if task.is_asleep() and @has(id) { task.nap() } else { none }
+}
+
+// A debtor doesn't rightly win while a runnable task, or the group that it's in, isn't in debt.
+internal proof fn RunQueue.debtors_wait(self, chosen: u32, other: u32) {
+  claim if @top.has_chosen(@outer(chosen)) and @is_runnable(other) and @owed(@outer(other)) >= 0 {
+    @owed(@outer(chosen)) >= 0
+  }
+
+  @contest(@home(other)).task_is_in_range(other)
+  prove if @is_runnable(other) { @top.is_runnable(@outer(other)) }
 }

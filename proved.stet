@@ -1,24 +1,51 @@
 // Laws about several calls. This file is only here for its proofs, and users can't import it.
 
-import ./fairqueue { Nanos, QueueError, RunQueue, Slice, TaskId, Weight }
+import ./fairqueue { GroupId, Nanos, QueueError, RunQueue, Slice, TaskId, Weight }
 import ./core/units { to_fine }
 
-pub type Change = sleep | wake | remove | set_weight(Weight) | set_slice(Slice)
-pub type Event = add(Weight, Slice) | change(TaskId, Change) | pick | advance(Nanos)
+pub type Change = sleep | wake | remove | set_weight(Weight) | set_slice(Slice) | move(GroupId?)
 
-// A task that's awake and not in debt never waits for a debtor, a sleeper or an idle processor.
-// This uses only what a caller can see.
+pub type Event =
+  | add(Weight, Slice, GroupId?)
+  | change(TaskId, Change)
+  | add_group(Weight)
+  | set_group_weight(GroupId, Weight)
+  | remove_group(GroupId)
+  | pick
+  | advance(Nanos)
+
+// A task that's awake and not in debt never waits for a debtor, a sleeper or an idle processor. A
+// member's group stands for it here. This uses only what a caller can see.
 pub fn is_treated_fairly(edit queue: RunQueue, task: TaskId) -> Bool fails QueueError {
+  claim if (old queue).has(task) { succeeds and result }
+
+  if queue.is_asleep(task) or outer_lag(queue, task) < 0 { return true }
+
+  turn = queue.pick() else return false
+  proof queue.debtors_wait(turn.task.slot, task.slot)
+  not queue.is_asleep(turn.task) and outer_lag(queue, turn.task) >= 0
+}
+
+// The lag that a task competes with among the groups and lone tasks.
+fn outer_lag(queue: RunQueue, task: TaskId) -> Int {
+  claim fails == not queue.has(task)
+  claim if succeeds { (result < 0) == (queue.owed(queue.outer(task.slot)) < 0) }
+
+  if queue.group_of(task) is some(group) { queue.group_lag(group) } else { queue.lag(task) }
+}
+
+// Nor does a member that's awake and not in debt wait for a fellow member that is.
+pub fn is_treated_fairly_by_fellows(edit queue: RunQueue, task: TaskId) -> Bool fails QueueError {
   claim if (old queue).has(task) { succeeds and result }
 
   if queue.is_asleep(task) or queue.lag(task) < 0 { return true }
 
   turn = queue.pick() else return false
-  not queue.is_asleep(turn.task) and queue.lag(turn.task) >= 0
+  queue.group_of(turn.task) != queue.group_of(task) or queue.lag(turn.task) >= 0
 }
 
 // A sleep pays off no more debt than its own length, whatever the other tasks do meanwhile, and
-// however the sleeper's own weight and slice change.
+// however the sleeper's own weight, slice and group change.
 pub fn sleep_through(edit queue: RunQueue, sleeper: TaskId, events: [Event]) fails QueueError {
   claim fails == not (old queue).has(sleeper)
   claim if succeeds {
@@ -66,6 +93,29 @@ pub fn live_through(edit queue: RunQueue, debtor: TaskId, events: [Event]) fails
   }
 }
 
+// Nor can a job pay off its group's debt any faster, whatever it does with the members.
+pub fn group_lives_through(edit queue: RunQueue, debtor: GroupId, events: [Event])
+    fails QueueError {
+  claim fails == not (old queue).has_group(debtor)
+  claim if succeeds {
+    passed = queue.elapsed - old queue.elapsed
+    queue.rounded_group_lag(debtor)
+      <= (old queue).rounded_group_lag(debtor) + passed + (passed + 999_999) / 1_000_000
+  }
+
+  if not queue.has_group(debtor) { fail QueueError.unknown_group }
+
+  for event in events {
+    invariant queue.has_group(debtor) and old queue.elapsed <= queue.elapsed
+    invariant queue.owed(debtor.slot)
+      <= (old queue).owed(debtor.slot) + with_rounding(queue.elapsed - old queue.elapsed)
+
+    if event == :remove_group(debtor) { continue }
+
+    report(edit queue, event) catch _ {}
+  }
+}
+
 spec fn with_rounding(nanos: Int) -> Int { nanos * ((1 << 40) + (1 << 20)) }
 
 fn report(edit queue: RunQueue, event: Event) {
@@ -81,6 +131,14 @@ fn report(edit queue: RunQueue, event: Event) {
     }
   }
 
+  claim every id: GroupId {
+    if (old queue).has_group(id) and event != :remove_group(id) {
+      queue.has_group(id)
+        and queue.owed(id.slot)
+          <= (old queue).owed(id.slot) + with_rounding(queue.elapsed - old queue.elapsed)
+    }
+  }
+
   claim every id: TaskId {
     if (old queue).nap(id) is not none
         and event != :change(id, :remove)
@@ -92,8 +150,11 @@ fn report(edit queue: RunQueue, event: Event) {
   }
 
   match event {
-    :add(weight, slice) => _ = queue.add(weight, slice)
+    :add(weight, slice, group) => _ = queue.add(weight, slice, group)
     :change(task, change) => apply(edit queue, task, change)
+    :add_group(weight) => _ = queue.add_group(weight)
+    :set_group_weight(group, weight) => queue.set_group_weight(group, weight)
+    :remove_group(group) => _ = queue.remove_group(group)
     :pick => _ = queue.pick()
     :advance(length) => queue.advance(length)
   }
@@ -106,5 +167,6 @@ fn apply(edit queue: RunQueue, task: TaskId, change: Change) {
     :remove => _ = queue.remove(task)
     :set_weight(weight) => queue.set_weight(task, weight)
     :set_slice(slice) => queue.set_slice(task, slice)
+    :move(group) => queue.move(task, group)
   }
 }
