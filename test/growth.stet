@@ -50,7 +50,7 @@ type Load {
   rng: random.Rng = random.new(1),
 }
 
-fn Load.new(mix: Mix, layout: Layout, size: Size, work: Work) -> Load {
+fn Load.new(mix: Mix, layout: Layout, size: Size, is_in_debt: Bool) -> Load {
   var load = Load { mix }, group: GroupId? = none
   for at in 0..size {
     if (layout is :one_group and at == 0) or (layout is :groups_of_ten and at % 10 == 0) {
@@ -62,9 +62,7 @@ fn Load.new(mix: Mix, layout: Layout, size: Size, work: Work) -> Load {
     load.tasks.push(task)
   }
 
-  // The first round lengthens the queue's tables, which takes logarithmic time only on average.
-  if work is :regroup { load.run_round(work) }
-  if work is :spare_turn {
+  if is_in_debt {
     load.run_into_debt()
   } else {
     for _ in 0..size { load.run_turn() }
@@ -159,6 +157,10 @@ fn Load.run_round(edit self, work: Work) {
 // This counts a few microseconds at least, since the clock can't tell shorter times apart.
 fn Load.time(self, work: Work, count: Int) -> Duration {
   var load = copy self
+
+  // The first round lengthens the queue's tables, which takes logarithmic time only on average.
+  if work is :regroup { load.run_round(work) }
+
   start = Clock.monotonic()
   for _ in 0..count { load.run_round(work) }
   took = Clock.monotonic() - start
@@ -168,10 +170,7 @@ fn Load.time(self, work: Work, count: Int) -> Duration {
   max(took, 3us)
 }
 
-fn check_growth(mix: Mix, layout: Layout, work: Work) {
-  small = Load.new(mix, layout, small_size, work)
-  large = Load.new(mix, layout, large_size, work)
-
+fn check_growth(small: Load, large: Load, layout: Layout, work: Work) {
   // One round is timed by itself too, since an average would hide a call that pays for later ones.
   for count in [1, rounds] {
     usual = List.filled_by(5, _ => small.time(work, count)).sorted()[0]
@@ -181,7 +180,7 @@ fn check_growth(mix: Mix, layout: Layout, work: Work) {
       tries += 1
     }
 
-    Log.line("{count} × {work} on {mix} tasks, {layout}: {usual}, and then {best}")
+    Log.line("{count} × {work} on {small.mix} tasks, {layout}: {usual}, and then {best}")
     if best > usual * most_growth { panic("a call's time grows with the number of tasks") }
   }
 }
@@ -189,7 +188,13 @@ fn check_growth(mix: Mix, layout: Layout, work: Work) {
 fn main() {
   for mix in Mix.all {
     for layout in Layout.all {
-      for work in Work.all { check_growth(mix, layout, work) }
+      for is_in_debt in [false, true] {
+        small = Load.new(mix, layout, small_size, is_in_debt)
+        large = Load.new(mix, layout, large_size, is_in_debt)
+        for work in Work.all {
+          if (work is :spare_turn) == is_in_debt { check_growth(small, large, layout, work) }
+        }
+      }
     }
   }
 }
