@@ -2,7 +2,7 @@
 
 A scheduler core that shares one simulated processor by weight, using eligible virtual deadlines (EEVDF). You report tasks arriving, sleeping, waking and changing weight, and it answers who runs next and for how long. It reads no clock and does no input or output.
 
-Each task has a *lag*, which is the time that it's owed, and a *slice*, which is the length of turn that it asks for. Of the tasks that aren't ahead of their share, the one with the earliest virtual deadline runs. A shorter slice gives an earlier deadline, so it gets prompter turns but no more time.
+Each task has a *lag*, which is the time that it's owed, and a *slice*, which is the length of turn that it asks for. Of the tasks that aren't ahead of their share, the one with the earliest virtual deadline runs. A shorter slice gives an earlier deadline, so it gets prompter turns but no more time. A *group* gives one weight to a whole job or user, however many tasks it has.
 
 ## Using it
 
@@ -29,16 +29,20 @@ When something happens, call `advance` with the time that has passed, report the
 
 | Call | What it does |
 |-|-|
-| `add(weight, slice)` | Adds a runnable task and returns its id. A weight is from 1 to 2^20, and is 1024 by default. The default slice is 3 ms. |
+| `add(weight, slice, group)` | Adds a runnable task and returns its id. With no group, the task is *lone*. A weight is from 1 to 2^20, and is 1024 by default. The default slice is 3 ms. |
 | `pick()` | Chooses who runs now, and returns the task and the length of its turn, or none if nothing is runnable. |
 | `advance(length)` | Charges time to the running task, even beyond its turn. With no running task, the time is idle. |
 | `sleep(id)`, `wake(id)` | Stop a task from being chosen, and let it be again. |
 | `set_weight(id, weight)`, `set_slice(id, slice)` | Change a task's share, or the length of its turns. |
 | `remove(id)` | Removes a task, and returns the time that it ran for. |
-| `lag(id)`, `charged(id)`, `is_asleep(id)`, `has(id)`, `running()` | Describe the tasks. |
+| `move(id, group)` | Moves a task into a group, or out to be lone if `group` is none. It keeps its lag. |
+| `lag(id)`, `charged(id)`, `is_asleep(id)`, `has(id)`, `group_of(id)`, `running()` | Describe the tasks. |
+| `add_group(weight)`, `set_group_weight(group, weight)` | Create an empty group, and change its share. Its weight has a task's range and default. |
+| `remove_group(group)` | Removes a group that has no members, and returns the time that it was charged. |
+| `group_weight(group)`, `group_lag(group)`, `group_charged(group)`, `has_group(group)` | Describe the groups. |
 | `elapsed`, `idle`, `charged_to_removed` | Fields that hold the totals. |
 
-A call fails with a `QueueError`, and changes nothing, if it's given a removed task, or would go past 2^32 tasks or 2^63 - 1 ns. A number outside its type's range panics, so check one from outside with `Weight.of`, `Slice.of` or `Nanos.of`. NOTES.md has the finer rules.
+A call fails with a `QueueError`, and changes nothing, if it's given a removed task or group, would remove a group that has members, or would go past 2^32 tasks and groups or 2^63 - 1 ns. A number outside its type's range panics, so check one from outside with `Weight.of`, `Slice.of` or `Nanos.of`. NOTES.md has the finer rules.
 
 demo/main.stet is a toy kernel in which an audio mixer wakes every 8 ms. `stet run demo/main.stet` prints:
 
@@ -46,39 +50,59 @@ demo/main.stet is a toy kernel in which an audio mixer wakes every 8 ms. `stet r
     backup   .....###.....#...####............####.........##.....##.....#### 20 ms
     mixer    #.......#.......#.......#.......#........#......#.......#....... 8 ms
 
+## Groups
+
+A task that leaves in debt takes the debt with it, and the tasks that stay pay for it. So a job of lone tasks gains time by starting more of them. To stop that, give each job or user a group:
+
+```stet
+job = queue.add_group(weight: 15)
+command = queue.add(group: job)
+```
+
+Groups and lone tasks compete as equals. A group is runnable while any member is, and its slice is the shortest among those that are. If it wins, its members compete by the same rules, and the turn is the shorter of the two lengths. In both contests, a tie goes to the lower slot, and a group has a slot that no task shares.
+
+The time is charged to both the member and the group. A member's lag is measured against its fellow members alone, so when it leaves in debt, only they pay, and the group still owes all that it did. demo/jobs.stet runs a loop of 2 ms commands of weight 15 beside a busy task of weight 1024, where the loop's share is 1.4%. `stet run demo/jobs.stet` prints what it takes:
+
+    as lone tasks: 25.0%
+    in a group:    1.5%
+
 ## Speed
 
-Up to 64 tasks that may run soon are kept in a *front*, which vector instructions scan, and the rest wait in two augmented B+ trees. Shares are in 128-bit fixed point. No call takes more than logarithmic time (amortized for `add`). A task takes about 90 bytes, and an empty queue about 3 KB.
+Up to 64 tasks that may run soon are kept in a *front*, which vector instructions scan, and the rest wait in two augmented B+ trees. Shares are in 128-bit fixed point. Each group has a front and trees of its own. No call takes more than logarithmic time. That's amortized for `add`, `add_group` and `move`, which may lengthen a table: the first group in a queue that already has 100,000 tasks takes about 1 ms. A task takes about 90 bytes, or up to 16 more once the queue has had a group, and an empty queue or group about 3 KB.
 
 These times are from bench/main.stet, on one core of a shared Xeon server with AVX-512:
 
-| Tasks | `pick` and `advance` | `sleep` and `wake` |
-|-:|-:|-:|
-| 10 | 0.09 µs | 0.06 µs |
-| 1,000 | 0.12 µs | 0.23 µs |
-| 100,000 | 0.18 µs | 0.74 µs |
-| 1,000,000 | 0.20 µs | 1.2 µs |
+| Tasks | Groups | `pick` and `advance` | `sleep` and `wake` |
+|-:|-:|-:|-:|
+| 10 | 0 | 0.07 µs | 0.05 µs |
+| 1,000 | 0 | 0.10 µs | 0.17 µs |
+| 100,000 | 0 | 0.14 µs | 0.39 µs |
+| 1,000,000 | 0 | 0.15 µs | 0.81 µs |
+| 10 | 2 | 0.14 µs | 0.07 µs |
+| 100,000 | 1 | 0.32 µs | 0.63 µs |
+| 100,000 | 10,000 | 0.48 µs | 0.33 µs |
 
 bench/kernel.stet makes a busy kernel's mix of calls. With the caller's own work, a turn there takes 0.31 µs with 100,000 tasks and 0.10 µs with 50, or 0.39 and 0.14 µs with only AVX2. bench/unusual.stet times other loads, of which the slowest has slices of a few nanoseconds, and takes 0.8 µs a turn.
 
 ## What's proved
 
-These hold after any series of calls, with any number of tasks. The proofs cover the code that runs, including the vector scans and the trees. The claims are in fairqueue.stet and proved.stet.
+These hold after any series of calls, with any number of tasks and groups. The proofs cover the code that runs, including the vector scans and the trees. The claims are in fairqueue.stet, core/contest.stet and proved.stet. The rules on choices, lags and debts hold among the groups and lone tasks, where a group counts as one task, and among each group's members, for whom only the time that it runs for is shared out.
 
 - **The choice.** `pick` chooses a runnable task whenever there's one, and never a sleeper. It chooses a debtor only if every runnable task is in debt, and then the one that will have paid first. Otherwise the earliest virtual deadline wins, among the tasks that aren't in debt, and a tie goes to the lower slot. A turn is never empty, or longer than the task's slice.
 - **Lags.** As time passes, the runnable tasks earn in proportion to their weights, and the running task's lag also falls by all that it runs for. Together they earn from half of that time to all of it, apart from rounding, unless the running task was in debt when it was chosen.
-- **Debts.** A sleep pays off no more of the sleeper's debt than its own length, whatever the other tasks do, and however its own weight and slice change meanwhile. Whoever sleeps and wakes, and however often, no task's debt is paid off faster than time passes, whether it's awake or asleep. That second limit allows one part in a million, rounded up, for the clock's rounding.
-- **The accounts.** Time charged to tasks, including removed ones, plus idle time equals elapsed time exactly. `advance` gives all of its time to the running task, or to idle time if there's none. No other call changes the lag of a task that's in the queue before and after it.
-- **Tasks.** A new task is runnable and has no lag. It keeps the weight and the slice that it was last given. Once chosen, it's the running task until the next `pick`, unless it sleeps or is removed. A removed task's id is never valid again.
+- **Debts.** A sleep pays off no more of the sleeper's debt than its own length, whatever the other tasks do, and however its own weight, slice and group change meanwhile. Whoever sleeps and wakes, and however often, no task's debt is paid off faster than time passes, whether it's awake or asleep, and nor is a group's, whatever is done with its members. That second limit allows one part in a million, rounded up, for the clock's rounding.
+- **The accounts.** Time charged to tasks, including removed ones, plus idle time equals elapsed time exactly. `advance` gives all of its time to the running task and its group, or to idle time if there's none. No other call, even `move`, changes the lag or the charged time of a group or a task that's in the queue before and after it.
+- **Tasks.** A new task is runnable and has no lag. It keeps the weight, the slice and the group that it was last given, and a move leaves it awake or asleep. Once chosen, it's the running task until the next `pick`, unless it sleeps, or is moved or removed. A removed task's id is never valid again.
+- **Groups.** A new group is empty and has no lag. It keeps the weight that it was last given, and is runnable exactly while a member is. While it waits for its turn, none of its members' lags moves. A removed group's id is never valid again.
 - **Refusals.** A call that changes the queue is refused only for the reasons above, and then changes nothing.
-- **No hangs.** Every call that changes the queue ends, and only `add` allocates.
+- **No hangs.** Every call that changes the queue ends, and only `add`, `add_group` and `move` allocate.
 - **No bad index or overflow, with four exceptions.** These are checked at run time, and would panic: running out of reserved tree nodes, a lag or the total of the lags outgrowing its type, overflow in the four additions that Stet treats as counting (such as of a slot's reuses, which would take 2^63), and running out of stack in a recursion that makes a call or two for each level of a tree. The tests try the first two with the emptiest trees and the largest numbers.
 
 ## What's only tested
 
-- **Turn lengths and exact lags.** They're compared, along with the choices, with a plain scheduler that visits every task (tests/plain.tests). That also covers the exact pace at which tasks earn, that a sleeper's lag does fade, and how much of its slice a task has left, which its deadline is counted from.
-- **Shares.** If no turn is overrun, each of a fixed set of runnable tasks stays within two of its own slices of its ideal share, and no debt outgrows the longest slice. A stream of newcomers starves nobody. Sleeping after each turn gains a task nothing against a rival that stays runnable. If the rival blocks now and then, the task gets no more than its share plus the time that the rival is blocked.
-- **Logarithmic time.** The trees are proved to stay balanced, but the time that a call takes is only measured. test/growth.stet fails if any of nine kinds of work is 50 times slower with 100,000 tasks than with 200. That catches a scan of every task, but may miss milder growth.
-- **Scale.** With a hundred thousand tasks, test/agreement.stet compares every choice and turn length with a simple scheduler that's built on sorted maps, with and without AVX-512. test/scale.stet checks shares, the accounts and that short turns are prompt. test/answers.sh checks that the benchmarks still get their recorded answers.
+- **Turn lengths and exact lags.** They're compared, along with the choices, with a plain scheduler that visits every task (tests/plain.tests). That also covers the exact pace at which tasks earn, that a sleeper's lag does fade, and how much of its slice a task has left, which its deadline is counted from. tests/plain_groups.tests adds groups to it, which covers a group's slice, when a group or a moved task starts a new one, and that a turn is the shorter of the two lengths.
+- **Shares.** If no turn is overrun, each of a fixed set of runnable tasks stays within two of its own slices of its ideal share, and no debt outgrows the longest slice. A stream of newcomers starves nobody. Sleeping after each turn gains a task nothing against a rival that stays runnable. If the rival blocks now and then, the task gets no more than its share plus the time that the rival is blocked. Members that stay runnable keep as close to their shares of their group's time. However a job adds, replaces, changes and wakes its members, a busy rival stays within two of the longest slices of its share.
+- **Logarithmic time.** The trees are proved to stay balanced, but the time that a call takes is only measured. test/growth.stet fails if any of eleven kinds of work is 50 times slower with 100,000 tasks than with 200, whether they're lone, in one group or in groups of ten. That catches a scan of every task, but may miss milder growth.
+- **Scale.** With a hundred thousand tasks, test/agreement.stet compares every choice and turn length with a simple scheduler that's built on sorted maps, with and without AVX-512. test/group_agreement.stet does that with 1, 300 and 10,000 groups. test/scale.stet checks shares, the accounts and that short turns are prompt. test/answers.sh checks that the benchmarks still get their recorded answers, which date from before there were groups.
 
-A change to a scheduling rule has to be made in tests/plain.tests and test/sorted_queue.stet too. Record test/answers.txt again only once both agree with the queue.
+A change to a scheduling rule has to be made in tests/plain.tests and test/sorted_queue.stet too, or for groups in tests/plain_groups.tests and test/sorted_groups.stet. Record test/answers.txt again only once both agree with the queue.
