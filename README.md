@@ -96,7 +96,7 @@ These hold after any series of calls, with any number of tasks and groups. The p
 - **Groups.** A new group is empty and has no lag. It keeps the weight that it was last given, and is runnable exactly while a member is. While it waits for its turn, none of its members' lags moves. A removed group's id is never valid again.
 - **Refusals.** A call that changes the queue is refused only for the reasons above, and then changes nothing.
 - **No hangs.** Every call that changes the queue ends, and only `add`, `add_group` and `move` allocate.
-- **No bad index or overflow, with four exceptions.** These are checked at run time, and would panic: running out of reserved tree nodes, a lag or the total of the lags outgrowing its type, overflow in the four additions that Stet treats as counting (such as of a slot's reuses, which would take 2^63), and running out of stack in a recursion that makes a call or two for each level of a tree. The tests try the first two with the emptiest trees and the largest numbers.
+- **No bad index or overflow, with four exceptions.** These are checked at run time, and would panic: running out of reserved tree nodes, a lag or the total of the lags outgrowing its type, overflow in the five additions that Stet treats as counting (such as of a slot's reuses, which would take 2^63), and running out of stack in a recursion that makes a call or two for each level of a tree. The tests try the first two with the emptiest trees and the largest numbers. The only other `panic` in the code, `not_a_group`, is proved never to be reached.
 
 ## What's only tested
 
