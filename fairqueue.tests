@@ -258,6 +258,7 @@ test "a removed task's id is refused, even after its slot is reused" {
   expect queue.set_weight(gone, 1) fails :unknown_task
   expect queue.set_slice(gone, 1) fails :unknown_task
   expect queue.remove(gone) fails :unknown_task
+  expect queue.hand_off(gone) fails :unknown_task
   expect queue.lag(gone) fails :unknown_task
   expect queue.charged(gone) fails :unknown_task
   expect queue.is_asleep(gone) fails :unknown_task
