@@ -19,6 +19,8 @@ type Step =
   | pick
   | advance(u8)
   | run_turn
+  | hand_off(u8)
+  | run_handoff(u8)
 
 type Pair {
   queue: RunQueue = RunQueue.new(),
@@ -60,6 +62,8 @@ fn Pair.apply(edit self, step: Step) {
     :pick => _ = @pick()
     :advance(length) => @advance(length)
     :run_turn => if @pick() is some(length) { @advance(length) }
+    :hand_off(number) => _ = @hand_off(number)
+    :run_handoff(number) => if @hand_off(number) is some(length) { @advance(length) }
   }
 
   @compare()
@@ -111,6 +115,15 @@ fn Pair.remove_group(edit self, group: GroupId) {
 fn Pair.pick(edit self) -> Int? {
   turn = @queue.pick()
   expect turn.map(found => (found.task.slot, Int(found.length))) == @plain.pick()
+  turn?.length
+}
+
+fn Pair.hand_off(edit self, number: u8) -> Int? {
+  if @tasks.is_empty() { return none }
+
+  task = @tasks[Int(number) % @tasks.size]
+  turn = @queue.hand_off(task)
+  expect turn.map(found => (found.task.slot, Int(found.length))) == @plain.hand_off(task.slot)
   turn?.length
 }
 
@@ -178,4 +191,23 @@ test "a queue with groups agrees with a plain scheduler over long runs" (seed: u
   }
 
   for _ in 0..300 { pair.apply(random_step(edit rng, heaviest)) }
+}
+
+test "a queue agrees with a plain scheduler over long runs with handoffs" (seed: u64) {
+  var rng = random.new(seed), pair = Pair {}
+  heaviest = each(1, max_weight)
+  (group_count, task_count) = each((0, 3), (1, 4), (4, 8), (3, 24))
+  for _ in 0..group_count { pair.apply(:add_group(1 + rng.below(heaviest))) }
+  for _ in 0..task_count {
+    pair.apply(:add(1 + rng.below(heaviest), 1 + rng.below(24), u8(rng.below(256))))
+  }
+
+  for _ in 0..300 {
+    number = u8(rng.below(256))
+    pair.apply(match rng.below(8) {
+      0 => :hand_off(number)
+      1 | 2 => :run_handoff(number)
+      else => random_step(edit rng, heaviest)
+    })
+  }
 }

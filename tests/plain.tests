@@ -81,6 +81,19 @@ pub fn PlainQueue.pick(edit self) {
   @is_spare = @runnable().all(slot => @tasks[slot].lag < 0)
 }
 
+// Whether a task is awake, and can run without a debtor going ahead of a task that isn't one.
+pub fn PlainQueue.may_run(self, slot: u32) -> Bool {
+  not @tasks[slot].is_asleep
+    and (@tasks[slot].lag >= 0 or @runnable().all(other => @tasks[other].lag < 0))
+}
+
+// Runs this task in place of the one that would be picked, and returns what's left of its slice.
+pub fn PlainQueue.hand_off(edit self, slot: u32) -> Int {
+  @pick()
+  @running = slot
+  @tasks[slot].remaining
+}
+
 // The tasks that end the runner's turn by becoming eligible.
 fn PlainQueue.rivals(self, runner: u32) -> List<u32> {
   @runnable().filter(slot => {

@@ -72,6 +72,23 @@ pub fn PlainGroups.pick(edit self) -> (u32, Int)? {
   (member, min(length, members.turn_length(member)))
 }
 
+pub fn PlainGroups.hand_off(edit self, slot: u32) -> (u32, Int)? {
+  home = @group_of(slot)
+  if not @queue(home).may_run(slot) or not @top.may_run(home else slot) { return @pick() }
+
+  for _, edit members in @groups { members.running = none }
+
+  var length = @queue(home).hand_off(slot)
+  if home is some(group) { length = min(length, @top.hand_off(group)) }
+  for queue in [@top][..] + @groups.values() {
+    for other, task in queue.tasks {
+      if not task.is_asleep and not @groups.has(other) { length = min(length, task.slice) }
+    }
+  }
+
+  (slot, length)
+}
+
 pub fn PlainGroups.running(self) -> u32? {
   winner = try @top.running
   if @groups.get(winner) is some(members) { members.running } else { winner }
