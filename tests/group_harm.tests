@@ -1,15 +1,22 @@
 // Tests of what a job must never be able to do with its group. They use only what a caller can see,
 // and know nothing of how the queue decides.
 
-import fairqueue { GroupId, Nanos, RunQueue, Slice, TaskId, Weight, max_weight }
+import fairqueue { GroupId, Nanos, QueueError, RunQueue, Slice, TaskId, Turn, Weight, max_weight }
 import random
 import sim
 
 type Place = lone | first_group | second_group
 type Change = sleep | wake | remove | set_weight(Weight) | set_slice(Slice) | move(Place)
 
-// A change's number chooses one of the tasks.
-type Step = add(Weight, Slice, Place) | change(u8, Change) | pick | advance(Nanos) | run_turn
+// A change's number chooses one of the tasks, and so does a handoff's.
+type Step =
+  | add(Weight, Slice, Place)
+  | change(u8, Change)
+  | pick
+  | hand_off(u8)
+  | advance(Nanos)
+  | run_turn
+  | run_handoff(u8)
 
 // A queue with two groups, whose every call is checked against the rules.
 type Watched { queue: RunQueue, groups: [GroupId; 2], tasks: List<TaskId> = [] }
@@ -41,8 +48,10 @@ fn Watched.apply(edit self, step: Step) {
       @change(at, change)
     }
     :pick => _ = @pick()
+    :hand_off(number) => _ = @hand_off(number)
     :advance(length) => @advance(length)
     :run_turn => if @pick() is some(length) { @advance(length) }
+    :run_handoff(number) => if @hand_off(number) is some(length) { @advance(length) }
   }
 
   // No lag moves faster than time passes, so only `advance` moves one at all.
@@ -71,9 +80,18 @@ fn Watched.outer_lag(self, task: TaskId) -> Int {
   if @queue.group_of(task) is some(group) { @queue.group_lag(group) } else { @queue.lag(task) }
 }
 
-fn Watched.pick(edit self) -> Nanos? {
+fn Watched.pick(edit self) -> Nanos? { @choose((edit queue) => queue.pick()) }
+
+fn Watched.hand_off(edit self, number: u8) -> Nanos? {
+  if @tasks.is_empty() { return none }
+
+  task = @tasks[Int(number) % @tasks.size]
+  @choose((edit queue) => queue.hand_off(task))
+}
+
+fn Watched.choose(edit self, choose: fn(edit RunQueue) -> Turn? fails QueueError) -> Nanos? {
   awake = @tasks.filter(task => not @queue.is_asleep(task))
-  chosen = @queue.pick()
+  chosen = choose(edit @queue)
   expect (chosen is none) == awake.is_empty()
 
   turn = try chosen
@@ -109,6 +127,7 @@ fn spread(edit rng: random.Rng, bits: Int) -> Int { 1 + rng.below(1 << rng.below
 test "the rules hold over long runs in which tasks keep moving" (seed: u64) {
   var rng = random.new(seed)
   slice_bits = each(3, 22, 54)
+  has_handoffs = each(false, true)
   var watched = Watched.new(spread(edit rng, 20), spread(edit rng, 20))
   for _ in 0..300 {
     (number, place) = (u8(rng.below(256)), Place.all[rng.below(3)])
@@ -121,6 +140,7 @@ test "the rules hold over long runs in which tasks keep moving" (seed: u64) {
       5 | 6 => :change(number, :sleep)
       7..=9 => :change(number, :wake)
       10..=12 => :change(number, :move(place))
+      13..=17 if has_handoffs => :run_handoff(number)
       else => :run_turn
     })
   }
@@ -131,6 +151,7 @@ test "whatever a job does with its members, a busy rival gets its share" (seed: 
   (job_weight, rival_weight) = each((1, 1), (15, 1024), (1024, 15), (max_weight, max_weight / 8))
   job = queue.add_group(job_weight)
   rival = queue.add(rival_weight, 1024, each(none, queue.add_group(rival_weight)))
+  has_handoffs = each(false, true)
   for _ in 0..500 {
     (weight, slice) = (spread(edit rng, 20), spread(edit rng, 10))
     if rng.below(3) == 0 { members.push(queue.add(weight, slice, job)) }
@@ -143,7 +164,9 @@ test "whatever a job does with its members, a busy rival gets its share" (seed: 
     }
 
     // A member leaves or sleeps just when it's deepest in debt.
-    turn = queue.pick() else panic("the rival is runnable")
+    named = if has_handoffs { members.last() } else { none }
+    chosen = if named is some(member) { queue.hand_off(member) } else { queue.pick() }
+    turn = chosen else panic("the rival is runnable")
     queue.advance(turn.length)
     if members.find(turn.task) is some(at) {
       if rng.below(2) == 0 { _ = queue.remove(members.remove(at)) } else { queue.sleep(turn.task) }

@@ -1,4 +1,5 @@
 import fairqueue { RunQueue, TaskId, Turn }
+import random
 
 const us = 1000
 const ms = 1_000_000
@@ -152,4 +153,31 @@ test "a debtor can be handed the processor while its rivals are all in debt, but
   queue.advance(500 * us)
   expect queue.lag(deep) == -2300 * us and queue.lag(shallow) == 0
   expect queue.hand_off(deep)?.task == shallow
+}
+
+test "a client and a server that keep handing off to each other can't shut out a third task" {
+  var queue = RunQueue.new()
+  job = each(none, queue.add_group(2048))
+  (client, server) = (queue.add(group: job), queue.add(group: job))
+  third = queue.add()
+  var named = server
+  while queue.elapsed < 300 * ms {
+    _ = run_handoff(edit queue, named)
+    named = if named == server { client } else { server }
+    expect queue.charged(third) >= queue.elapsed / 3 - 6 * ms
+  }
+}
+
+test "whoever is named, no busy task gets more than one slice beyond its share" (seed: u64) {
+  var rng = random.new(seed), queue = RunQueue.new()
+  terms = List.filled_by(each(2, 5, 20), _ => (1 + rng.below(100), 1 + rng.below(1000)))
+  tasks = terms.map(((weight, slice)) => queue.add(weight, slice))
+  total_weight = terms.sum(((weight, _)) => weight)
+  favorites = each(1, tasks.size - 1)
+  for _ in 0..300 {
+    _ = run_handoff(edit queue, tasks[rng.below(favorites)])
+    for at, (weight, slice) in terms {
+      expect queue.charged(tasks[at]) <= queue.elapsed * weight / total_weight + slice
+    }
+  }
 }
