@@ -16,6 +16,7 @@ table Mix | weights: (Weight, Weight) | slices: (Slice, Slice) {
 
 type Pair {
   mix: Mix,
+  has_handoffs: Bool,
   queue: RunQueue = RunQueue.new(),
   simple: SortedQueue = SortedQueue.new(),
   tasks: List<TaskId> = [],
@@ -27,6 +28,7 @@ fn Pair.check(self, holds: Bool, problem: Str) {
   if holds { return }
 
   Log.line("{problem}, with {@mix} tasks after {@queue.elapsed} ns")
+  if @has_handoffs { Log.line("half of the choices were handoffs") }
   panic("the comparison failed")
 }
 
@@ -63,8 +65,13 @@ fn Pair.compare(self, task: TaskId) {
 
 // A turn may be cut short, end in a sleep, or be overrun.
 fn Pair.run_turn(edit self) {
-  found = @queue.pick()
-  expected = @simple.pick()
+  (found, expected) = if @has_handoffs and @rng.below(2) == 0 {
+    named = @tasks[@rng.below(crowd_size)]
+    (@queue.hand_off(named), @simple.hand_off(named.slot))
+  } else {
+    (@queue.pick(), @simple.pick())
+  }
+
   @check(found.map(turn => (turn.task.slot, Int(turn.length))) == expected, "a turn differs")
 
   turn = found else return
@@ -114,8 +121,8 @@ fn Pair.run_busily(edit self, turns: Int) {
   for task in @tasks { @compare(task) }
 }
 
-fn compare_on(mix: Mix) {
-  var pair = Pair { mix }
+fn compare_on(mix: Mix, has_handoffs: Bool) {
+  var pair = Pair { mix, has_handoffs }
   for _ in 0..crowd_size {
     task = pair.add()
     pair.tasks.push(task)
@@ -144,5 +151,7 @@ fn compare_on(mix: Mix) {
 }
 
 fn main() {
-  for mix in Mix.all { compare_on(mix) }
+  for mix in Mix.all {
+    for has_handoffs in [false, true] { compare_on(mix, has_handoffs) }
+  }
 }

@@ -17,6 +17,7 @@ table Mix | weights: (Weight, Weight) | slices: (Slice, Slice) {
 
 type Pair {
   mix: Mix,
+  has_handoffs: Bool,
   queue: RunQueue = RunQueue.new(),
   simple: SortedGroups = SortedGroups.new(),
   tasks: List<TaskId> = [],
@@ -28,6 +29,7 @@ fn Pair.check(self, holds: Bool, problem: Str) {
   if holds { return }
 
   Log.line("{problem}, with {@mix} tasks in {@groups.size} groups after {@queue.elapsed} ns")
+  if @has_handoffs { Log.line("half of the choices were handoffs") }
   panic("the comparison failed")
 }
 
@@ -60,8 +62,13 @@ fn Pair.compare(edit self, slot: u32, lag: Int, charged: Int) {
 
 // A turn may be cut short, end in a sleep, or be overrun.
 fn Pair.run_turn(edit self) {
-  found = @queue.pick()
-  expected = @simple.pick()
+  (found, expected) = if @has_handoffs and @rng.below(2) == 0 {
+    named = @tasks[@rng.below(crowd_size)]
+    (@queue.hand_off(named), @simple.hand_off(named.slot))
+  } else {
+    (@queue.pick(), @simple.pick())
+  }
+
   @check(found.map(turn => (turn.task.slot, Int(turn.length))) == expected, "a turn differs")
 
   turn = found else return
@@ -134,8 +141,8 @@ fn Pair.run_busily(edit self, turns: Int) {
   @check(total == @queue.elapsed, "the accounts don't add up")
 }
 
-fn compare_on(mix: Mix, group_count: Size) {
-  var pair = Pair { mix }
+fn compare_on(mix: Mix, group_count: Size, has_handoffs: Bool) {
+  var pair = Pair { mix, has_handoffs }
   for _ in 0..group_count {
     weight = pair.any_weight()
     group = pair.queue.add_group(weight)
@@ -161,7 +168,8 @@ fn compare_on(mix: Mix, group_count: Size) {
 }
 
 fn main() {
-  for mix in Mix.all {
-    for group_count in [1, 300, 10_000] { compare_on(mix, group_count) }
+  for group_count in [1, 300, 10_000] {
+    for mix in Mix.all { compare_on(mix, group_count, has_handoffs: false) }
+    compare_on(:varied, group_count, has_handoffs: true)
   }
 }

@@ -1,6 +1,6 @@
 // Checks the rules with a hundred thousand tasks, which is too slow for an unoptimized test.
 
-import fairqueue { Nanos, RunQueue, Slice, TaskId, Weight, max_weight }
+import fairqueue { Nanos, RunQueue, Slice, TaskId, Turn, Weight, max_weight }
 import random
 
 const crowd_size = 100_000
@@ -99,7 +99,20 @@ fn longest_wait_amid_changes() -> Nanos {
   longest_wait
 }
 
+fn check_handoffs() {
+  var queue = RunQueue.new()
+  tasks = List.filled_by(crowd_size, _ => queue.add())
+  for task in reverse tasks {
+    check(queue.hand_off(task) == Turn { task, length: 3_000_000 }, "a handoff gave another turn")
+    queue.advance(3_000_000)
+  }
+
+  check(tasks.all(task => queue.charged(task) == 3_000_000), "a task wasn't charged for its turn")
+  check(queue.elapsed == 300_000_000_000, "the accounts don't add up")
+}
+
 fn main() {
   check_shares()
+  check_handoffs()
   check(longest_wait_amid_changes() == 0, "a task had to wait for its short turn")
 }

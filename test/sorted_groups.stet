@@ -57,9 +57,13 @@ pub fn SortedGroups.move(edit self, slot: u32, home: u32?) {
   @change(slot, (edit queue) => between.give(edit queue, slot))
 }
 
+fn SortedGroups.stop_member(edit self) {
+  if @top.running is some(slot) and edit @groups.get(slot) is some(group) { group.members.stop() }
+}
+
 // Returns the slot that runs, and the length of its turn.
 pub fn SortedGroups.pick(edit self) -> (u32, Int)? {
-  if @top.running is some(slot) and edit @groups.get(slot) is some(group) { group.members.stop() }
+  @stop_member()
 
   (winner, length) = try @top.pick()
   edit group = @groups.get(winner) else return (winner, length)
@@ -68,6 +72,18 @@ pub fn SortedGroups.pick(edit self) -> (u32, Int)? {
   group.updated_at = @elapsed
   (member, member_length) = group.members.pick() else panic("the group has a runnable member")
   (member, min(length, member_length))
+}
+
+pub fn SortedGroups.hand_off(edit self, slot: u32) -> (u32, Int)? {
+  outer = @homes[slot] else slot
+  if not @queue_of(slot).may_run(slot) or not @top.may_run(outer) { return @pick() }
+
+  @stop_member()
+  (_, length) = try @top.hand_off(outer)
+  if outer == slot { return (slot, length) }
+
+  (_, member_length) = try @queue_of(slot).hand_off(slot)
+  (slot, min(length, member_length))
 }
 
 pub fn SortedGroups.advance(edit self, length: Int) {

@@ -137,6 +137,23 @@ pub fn SortedQueue.pick(edit self) -> (u32, Int)? {
   (slot, @turn_length(slot))
 }
 
+// Whether a task is awake, and can run without a debtor going ahead of a task that isn't one.
+pub fn SortedQueue.may_run(self, slot: u32) -> Bool {
+  is_runner_eligible = @running is some(runner) and @exact_lag(runner) >= 0
+  @tasks[slot].bedtime is none
+    and (@exact_lag(slot) >= 0 or (@eligible_by_deadline.is_empty() and not is_runner_eligible))
+}
+
+pub fn SortedQueue.hand_off(edit self, slot: u32) -> (u32, Int)? {
+  if not @may_run(slot) { return @pick() }
+
+  @stop()
+  @is_spare = @eligible_by_deadline.is_empty()
+  @dequeue(slot)
+  @running = slot
+  (slot, min(@tasks[slot].remaining, try @shortest_slice()))
+}
+
 fn SortedQueue.first_debtor(self) -> u32? {
   (earliest, slot) = (try @debtors_by_start.first()).key
   var first = slot
