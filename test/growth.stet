@@ -42,6 +42,10 @@ type Work =
   | move
   // A group comes and goes, with a member.
   | regroup
+  // Any task is named, so some handoffs are to debtors, and give an ordinary choice.
+  | handoff
+  // Every runnable task is in debt, which the handoff has to find out.
+  | spare_handoff
 
 type Load {
   mix: Mix,
@@ -148,6 +152,12 @@ fn Load.run_round(edit self, work: Work) {
       _ = @queue.remove(member)
       _ = @queue.remove_group(group)
     }
+    :handoff => @queue.advance(@queue.hand_off(task)?.length else panic("the task is runnable"))
+    :spare_handoff => {
+      turn = @queue.hand_off(task) else panic("the debtors are runnable")
+      if @queue.lag(turn.task) >= 0 { panic("every task is in debt") }
+      @queue.advance(1)
+    }
     :query => if @queue.is_asleep(task) or @queue.lag(task) + @queue.charged(task) < 0 {
       panic("each task is awake, and has earned what it ran for or owes it")
     }
@@ -192,7 +202,9 @@ fn main() {
         small = Load.new(mix, layout, small_size, is_in_debt)
         large = Load.new(mix, layout, large_size, is_in_debt)
         for work in Work.all {
-          if (work is :spare_turn) == is_in_debt { check_growth(small, large, layout, work) }
+          if (work is :spare_turn | :spare_handoff) == is_in_debt {
+            check_growth(small, large, layout, work)
+          }
         }
       }
     }
