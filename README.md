@@ -2,7 +2,7 @@
 
 A scheduler core that shares one simulated processor by weight, using eligible virtual deadlines (EEVDF). You report tasks arriving, sleeping, waking and changing weight, and it answers who runs next and for how long. It reads no clock and does no input or output.
 
-Each task has a *lag*, which is the time that it's owed, and a *slice*, which is the length of turn that it asks for. Of the tasks that aren't ahead of their share, the one with the earliest virtual deadline runs. A shorter slice gives an earlier deadline, so it gets prompter turns but no more time. A *group* gives one weight to a whole job or user, however many tasks it has.
+Each task has a *lag*, which is the time that it's owed, and a *slice*, which is the length of turn that it asks for. Of the tasks that aren't ahead of their share, the one with the earliest virtual deadline runs. A shorter slice gives an earlier deadline, so it gets prompter turns but no more time. A *group* gives one weight to a whole job or user, however many tasks it has, and a *handoff* runs a named task ahead of earlier deadlines.
 
 ## Using it
 
@@ -31,6 +31,7 @@ When something happens, call `advance` with the time that has passed, report the
 |-|-|
 | `add(weight, slice, group)` | Adds a runnable task and returns its id. With no group, the task is *lone*. A weight is from 1 to 2^20, and is 1024 by default. The default slice is 3 ms. |
 | `pick()` | Chooses who runs now, and returns the task and the length of its turn, or none if nothing is runnable. |
+| `hand_off(id)` | Answers as `pick` does, but runs the named task if it may. See Handoffs, below. |
 | `advance(length)` | Charges time to the running task, even beyond its turn. With no running task, the time is idle. |
 | `sleep(id)`, `wake(id)` | Stop a task from being chosen, and let it be again. |
 | `set_weight(id, weight)`, `set_slice(id, slice)` | Change a task's share, or the length of its turns. |
@@ -66,6 +67,25 @@ The time is charged to both the member and the group. A member's lag is measured
     as lone tasks: 25.0%
     in a group:    1.5%
 
+## Handoffs
+
+When a task sends a request to a server, or blocks on a lock, name the task that it's waiting for, in place of calling `pick`:
+
+```stet
+queue.sleep(client)
+queue.wake(server)
+next = queue.hand_off(server)  // Switch to whoever comes back, as after `pick`.
+```
+
+The named task runs now, ahead of earlier deadlines, whether it's lone or a member. Its turn is what's left of its slice and of its group's, cut to the shortest slice among all the runnable tasks. Time is charged as usual, and the next choice is an ordinary one.
+
+**The named task doesn't always run.** The answer is that of `pick` if the task is asleep, or if it or its group is in debt while a runnable rival isn't. So a handoff gets a task its share sooner, and doesn't enlarge it. A server that has to answer at once needs a weight that covers its work.
+
+In demo/request.stet, a client asks a server for 1 ms of work, while eight other tasks are busy. `stet run demo/request.stet` prints how long it waits:
+
+    with pick:     25 ms
+    with hand_off: 1 ms
+
 ## Speed
 
 Up to 64 tasks that may run soon are kept in a *front*, which vector instructions scan, and the rest wait in two augmented B+ trees. Shares are in 128-bit fixed point. Each group has a front and trees of its own. No call takes more than logarithmic time. That's amortized for `add`, `add_group` and `move`, which may lengthen a table: the first group in a queue that already has 100,000 tasks takes about 1 ms. A task takes about 90 bytes, or up to 16 more once the queue has had a group, and an empty queue or group about 3 KB.
@@ -89,10 +109,11 @@ bench/kernel.stet makes a busy kernel's mix of calls. With the caller's own work
 These hold after any series of calls, with any number of tasks and groups. The proofs cover the code that runs, including the vector scans and the trees. The claims are in fairqueue.stet, core/contest.stet and proved.stet. The rules on choices, lags and debts hold among the groups and lone tasks, where a group counts as one task, and among each group's members, for whom only the time that it runs for is shared out.
 
 - **The choice.** `pick` chooses a runnable task whenever there's one, and never a sleeper. It chooses a debtor only if every runnable task is in debt, and then the one that will have paid first. Otherwise the earliest virtual deadline wins, among the tasks that aren't in debt, and a tie goes to the lower slot. A turn is never empty, or longer than the task's slice.
+- **Handoffs.** `hand_off` runs the named task if it's awake and neither it nor its group is in debt. Any other task that it runs is the one that the rules above choose. Like `pick`, it runs somebody whenever it can, never a sleeper, and a debtor only if every runnable task is in debt. It wakes nobody, and its turn is never empty, or longer than the task's slice.
 - **Lags.** As time passes, the runnable tasks earn in proportion to their weights, and the running task's lag also falls by all that it runs for. Together they earn from half of that time to all of it, apart from rounding, unless the running task was in debt when it was chosen.
 - **Debts.** A sleep pays off no more of the sleeper's debt than its own length, whatever the other tasks do, and however its own weight, slice and group change meanwhile. Whoever sleeps and wakes, and however often, no task's debt is paid off faster than time passes, whether it's awake or asleep, and nor is a group's, whatever is done with its members. That second limit allows one part in a million, rounded up, for the clock's rounding.
-- **The accounts.** Time charged to tasks, including removed ones, plus idle time equals elapsed time exactly. `advance` gives all of its time to the running task and its group, or to idle time if there's none. No other call, even `move`, changes the lag or the charged time of a group or a task that's in the queue before and after it.
-- **Tasks.** A new task is runnable and has no lag. It keeps the weight, the slice and the group that it was last given, and a move leaves it awake or asleep. Once chosen, it's the running task until the next `pick`, unless it sleeps, or is moved or removed. A removed task's id is never valid again.
+- **The accounts.** Time charged to tasks, including removed ones, plus idle time equals elapsed time exactly. `advance` gives all of its time to the running task and its group, or to idle time if there's none. No other call, even `move` or `hand_off`, changes the lag or the charged time of a group or a task that's in the queue before and after it.
+- **Tasks.** A new task is runnable and has no lag. It keeps the weight, the slice and the group that it was last given, and a move leaves it awake or asleep. Once chosen, it's the running task until the next `pick` or `hand_off`, unless it sleeps, or is moved or removed. A removed task's id is never valid again.
 - **Groups.** A new group is empty and has no lag. It keeps the weight that it was last given, and is runnable exactly while a member is. While it waits for its turn, none of its members' lags moves. A removed group's id is never valid again.
 - **Refusals.** A call that changes the queue is refused only for the reasons above, and then changes nothing.
 - **No hangs.** Every call that changes the queue ends, and only `add`, `add_group` and `move` allocate.
@@ -101,8 +122,9 @@ These hold after any series of calls, with any number of tasks and groups. The p
 ## What's only tested
 
 - **Turn lengths and exact lags.** They're compared, along with the choices, with a plain scheduler that visits every task (tests/plain.tests). That also covers the exact pace at which tasks earn, that a sleeper's lag does fade, and how much of its slice a task has left, which its deadline is counted from. tests/plain_groups.tests adds groups to it, which covers a group's slice, when a group or a moved task starts a new one, and that a turn is the shorter of the two lengths.
-- **Shares.** If no turn is overrun, each of a fixed set of runnable tasks stays within two of its own slices of its ideal share, and no debt outgrows the longest slice. A stream of newcomers starves nobody. Sleeping after each turn gains a task nothing against a rival that stays runnable. If the rival blocks now and then, the task gets no more than its share plus the time that the rival is blocked. Members that stay runnable keep as close to their shares of their group's time. However a job adds, replaces, changes and wakes its members, a busy rival stays within two of the longest slices of its share.
-- **Logarithmic time.** The trees are proved to stay balanced, but the time that a call takes is only measured. test/growth.stet fails if any of eleven kinds of work is 50 times slower with 100,000 tasks than with 200, whether they're lone, in one group or in groups of ten. That catches a scan of every task, but may miss milder growth.
-- **Scale.** With a hundred thousand tasks, test/agreement.stet compares every choice and turn length with a simple scheduler that's built on sorted maps, with and without AVX-512. test/group_agreement.stet does that with 1, 300 and 10,000 groups. test/scale.stet checks shares, the accounts and that short turns are prompt. test/answers.sh checks that the benchmarks still get their recorded answers, which date from before there were groups.
+- **A handoff's turn.** The plain scheduler also covers its exact length, and that a named debtor does run when its rivals are all in debt too. However a fixed set of runnable tasks are named, none gets more than one of its slices beyond its ideal share.
+- **Shares.** These are with no handoffs, except for the last. If no turn is overrun, each of a fixed set of runnable tasks stays within two of its own slices of its ideal share, and no debt outgrows the longest slice. A stream of newcomers starves nobody. Sleeping after each turn gains a task nothing against a rival that stays runnable. If the rival blocks now and then, the task gets no more than its share plus the time that the rival is blocked. Members that stay runnable keep as close to their shares of their group's time. However a job adds, replaces, changes, wakes and hands off to its members, a busy rival stays within two of the longest slices of its share.
+- **Logarithmic time.** The trees are proved to stay balanced, but the time that a call takes is only measured. test/growth.stet fails if any of thirteen kinds of work is 50 times slower with 100,000 tasks than with 200, whether they're lone, in one group or in groups of ten. That catches a scan of every task, but may miss milder growth.
+- **Scale.** With a hundred thousand tasks, test/agreement.stet compares every choice and turn length with a simple scheduler that's built on sorted maps, with and without AVX-512. test/group_agreement.stet does that with 1, 300 and 10,000 groups. Both have runs with handoffs and without. test/scale.stet checks shares, the accounts, that short turns are prompt, and a handoff to each task in turn. test/answers.sh checks that the benchmarks still get their recorded answers, which date from before there were groups or handoffs.
 
 A change to a scheduling rule has to be made in tests/plain.tests and test/sorted_queue.stet too, or for groups in tests/plain_groups.tests and test/sorted_groups.stet. Record test/answers.txt again only once both agree with the queue.
