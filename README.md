@@ -79,7 +79,7 @@ next = queue.hand_off(server)  // Switch to whoever comes back, as after `pick`.
 
 The named task runs now, ahead of earlier deadlines, whether it's lone or a member. Its turn is what's left of its slice and of its group's, cut to the shortest slice among all the runnable tasks. Time is charged as usual, and the next choice is an ordinary one.
 
-**The named task doesn't always run.** The answer is that of `pick` if the task is asleep, or if it or its group is in debt while a runnable rival isn't. So a handoff gets a task its share sooner, and doesn't enlarge it. A server that has to answer at once needs a weight that covers its work.
+**The named task doesn't always run.** The answer is that of `pick` if the task is asleep, or if it or its group is in debt while a runnable rival isn't. So a handoff gets a task its share sooner, and doesn't enlarge it. A server that has to answer at once needs a weight that covers its work. A new task has no debt, so handing every turn to a new lone task keeps the older ones waiting: put such tasks in a group.
 
 In demo/request.stet, a client asks a server for 1 ms of work, while eight other tasks are busy. `stet run demo/request.stet` prints how long it waits:
 
