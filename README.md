@@ -106,18 +106,26 @@ bench/kernel.stet makes a busy kernel's mix of calls. With the caller's own work
 
 ## What's proved
 
-These hold after any series of calls, with any number of tasks and groups. The proofs cover the code that runs, including the vector scans and the trees. The claims are in fairqueue.stet, core/contest.stet and proved.stet. The rules on choices, lags and debts hold among the groups and lone tasks, where a group counts as one task, and among each group's members, for whom only the time that it runs for is shared out.
+These hold after any series of calls, with any number of tasks and groups. The proofs cover the code that runs, including the vector scans and the trees. The claims are in fairqueue.stet, core/contest.stet and proved.stet.
 
-- **The choice.** `pick` chooses a runnable task whenever there's one, and never a sleeper. It chooses a debtor only if every runnable task is in debt, and then the one that will have paid first. Otherwise the earliest virtual deadline wins, among the tasks that aren't in debt, and a tie goes to the lower slot. A turn is never empty, or longer than the task's slice.
-- **Handoffs.** `hand_off` runs the named task if it's awake and neither it nor its group is in debt. Any other task that it runs is the one that the rules above choose. Like `pick`, it runs somebody whenever it can, never a sleeper, and a debtor only if every runnable task is in debt. It wakes nobody, and its turn is never empty, or longer than the task's slice.
-- **Lags.** As time passes, the runnable tasks earn in proportion to their weights, and the running task's lag also falls by all that it runs for. Together they earn from half of that time to all of it, apart from rounding, unless the running task was in debt when it was chosen.
-- **Debts.** A sleep pays off no more of the sleeper's debt than its own length, whatever the other tasks do, and however its own weight, slice and group change meanwhile. Whoever sleeps and wakes, and however often, no task's debt is paid off faster than time passes, whether it's awake or asleep, and nor is a group's, whatever is done with its members. That second limit allows one part in a million, rounded up, for the clock's rounding.
-- **The accounts.** Time charged to tasks, including removed ones, plus idle time equals elapsed time exactly. `advance` gives all of its time to the running task and its group, or to idle time if there's none. No other call, even `move` or `hand_off`, changes the lag or the charged time of a group or a task that's in the queue before and after it.
-- **Tasks.** A new task is runnable and has no lag. It keeps the weight, the slice and the group that it was last given, and a move leaves it awake or asleep. Once chosen, it's the running task until the next `pick` or `hand_off`, unless it sleeps, or is moved or removed. A removed task's id is never valid again.
+A task is *in debt*, or a *debtor*, while its lag is below zero. The rules on choices, handoffs, lags and debts compare a task only with its *rivals*. Groups and lone tasks are each other's rivals, and there a group counts as one task. A member's rivals are its fellow members, who share only the time that their group runs for.
+
+**It isn't proved that a task gets its share, or how soon it runs.** The rules below allow a task that's owed time to be passed over for any length of time. REVIEWS.md has cases in which handoffs starve a task, and in which one with a short slice waits out a long one.
+
+- **The choice.** `pick` chooses a runnable task whenever there's one, and never a sleeper. Among rivals that aren't in debt, the earliest virtual deadline wins, and a tie goes to the lower slot. It chooses a debtor only if its runnable rivals are all in debt too, and then the one that will have paid first. A turn is never empty, or longer than the task's slice.
+- **Handoffs.** `hand_off` runs the named task if it's awake and neither it nor its group is in debt. If it runs another task, that's the one that the rule above chooses. Like `pick`, it runs somebody whenever it can, never a sleeper, and a debtor only if its runnable rivals are all in debt too. It wakes nobody, and its turn is never empty, or longer than the task's slice.
+- **Lags.** While a task runs, its lag falls by all of that time, and it and its runnable rivals earn lag in proportion to their weights. If it wasn't in debt when it was chosen, they earn from half of that time to all of it between them, apart from rounding. What sleepers earn comes on top of that.
+- **Debts.** A sleep pays off no more of the sleeper's debt than its own length, whatever the other tasks do, and however its own weight, slice and group change meanwhile. More generally, no task's or group's debt is ever paid off faster than time passes, give or take one part in a million for rounding. That a sleeper pays only at the pace of its own share is only tested.
+- **The accounts.** Time charged to tasks, including removed ones, plus idle time equals elapsed time exactly. `advance` gives all of its time to the running task and its group, or to idle time if there's none. No other call, even `move` or `hand_off`, changes the lag or the charged time of a group or a task that stays in the queue.
+- **Tasks.** A new task is runnable and has no lag. It keeps the weight, the slice and the group that it was last given, and a move neither wakes it nor puts it to sleep. Once chosen, it's the running task until the next `pick` or `hand_off`, unless it sleeps, or is moved or removed. A removed task's id is never valid again.
 - **Groups.** A new group is empty and has no lag. It keeps the weight that it was last given, and is runnable exactly while a member is. While it waits for its turn, none of its members' lags moves. A removed group's id is never valid again.
-- **Refusals.** A call that changes the queue is refused only for the reasons above, and then changes nothing.
+- **Refusals.** A call that changes the queue is refused only for the reasons under "Using it", and then changes nothing.
 - **No hangs.** Every call that changes the queue ends, and only `add`, `add_group` and `move` allocate.
-- **No bad index or overflow, with four exceptions.** These are checked at run time, and would panic: running out of reserved tree nodes, a lag or the total of the lags outgrowing its type, overflow in the five additions that Stet treats as counting (such as of a slot's reuses, which would take 2^63), and running out of stack in a recursion that makes a call or two for each level of a tree. The tests try the first two with the emptiest trees and the largest numbers. The only other `panic` in the code, `not_a_group`, is proved never to be reached.
+- **No panics, with four exceptions.** Given numbers within their types' ranges, no index is bad and no sum overflows. These four aren't ruled out, and would panic. The tests try the first two, with the emptiest trees and the largest numbers.
+  - The trees run out of reserved nodes.
+  - A lag, or the total of the lags, outgrows its type.
+  - One of five additions that are checked at run time overflows, such as the count of a slot's reuses, which would take 2^63.
+  - The stack runs out, in a recursion that makes a call or two for each level of a tree.
 
 ## What's only tested
 
