@@ -43,3 +43,38 @@ These are documented, but could hurt a user.
 - **A handoff doesn't help a lock's holder that has just used up a turn,** since it's then in debt, though the ticket says that the named task runs now. Beside eight busy tasks, with a handoff to it at every choice, a holder waited 24 ms. One of weight 15 waited 1.5 s.
 - **Handing every turn to a newcomer starves the older tasks.** With a new 1 ms task each time, a busy task got 0 ns in 60 s, and was left owed 15 s, as in bug 1.
 - **A mixer waits for its group's debt.** Beside nine busy tasks, its longest wait was 3 ms. When it shared a group with one of them, that was 14 ms, or 24 ms if that one had a 100 ms slice.
+
+## 2027-01-07, a second look
+I found one more bug. The code hasn't changed since the review above, so bugs 1 and 2 stand. The defaults are as above.
+
+**What I tried,** from callers outside the project: a heavy mixer beside crowds of light tasks; overruns; old debts; and the memory that moves use. These showed nothing wrong:
+- 28 million choices and handoffs, compared for who runs and for how long with a plain scheduler of my own, along with the lags. The queues had up to 1,200 tasks and 80 groups, with many ties, extreme weights and slices, moves, overruns, and crowds that sleep or leave at once.
+- 12,000 mixes of busy tasks and tasks that sleep independently of each other, lone or each in a group. A busy task always got its share, no sleeper got more for its weight, and a heavy mixer waited 6.1 ms at most.
+- The slowest single call, leaving out those that allocate, as crowds sleep, wake, change and leave. It took 12 µs with 1,000 tasks, 34 µs with 100,000 and 45 µs with a million.
+- README.md's first example, through `stet add`, with and without AVX-512.
+
+### Bug 3: Beside a loop of commands, light tasks hold up the heaviest mixer for seconds
+**Input.** There are no handoffs, groups or overruns, and no slice is longer than the default. Add N tasks of weight 15 that never sleep. Add Mixer, with the greatest weight, 2^20, and a 0.5 ms slice. It runs for 0.2 ms and then sleeps for 8 ms. Add a command, and whenever it has run for 2 ms, remove it and add another. Call `pick` after each event and each turn, for 60 s, or for an hour with 100,000 tasks.
+
+**The right answer.** Mixer runs within a few milliseconds of waking, as it does with one busy task in place of the commands. SPEC.md and rule 2 in NOTES.md say that a task that asks for short turns gets them promptly. With N = 1,000, its weight entitles it to 98% of the processor, and it asks for 2.4%. NOTES.md says that the tasks that stay pay for one that leaves in debt, but only by earning at half the rate.
+
+**What it did.** Mixer's longest wait is about 3 ms for each light task, and it's owed time all the while. A weight of 88,761 gives the same waits.
+
+| N | Beside one busy task | Beside the commands |
+|-:|-:|-:|
+| 8 | 2 ms | 18 ms |
+| 100 | 0 | **286 ms** |
+| 1,000 | 0 | **2.9 s** |
+| 100,000 | 0 | **291 s** |
+
+- It depends on how seldom a command is interrupted, and above, none is. With commands of random lengths from 1 to 3 ms, this mixer hardly waits. But one that sleeps for 200 ms, as an editor does between keys, waits 0.26 s with N = 100, and about 2 s with N = 1,000, on each of five seeds.
+- No task has to leave. A pool of 1,000 threads that take turns to run for 2 ms, one awake at a time, gives the same waits for N up to 1,000.
+- Putting the commands in a group of their own avoids it. Putting everything in one group doesn't always: with N = 1,000 and commands of 0.1 to 0.5 ms that have 0.5 ms slices, the editor waits 2.8 s.
+- It's like bug 2, in that each choice follows the rule on deadlines. But there the wait is one long slice, and here it's many ordinary ones, so try a cure on both.
+
+### For the owner to decide
+These follow from documented rules, but could hurt a user.
+- **One task's overrun stalls a mixer that slept through it.** One of eight busy tasks overran its turn by 1 s. A mixer of weight 2^20 that woke then waited 861 ms, even if the offender was removed first. After an overrun of 60 s, as when a virtual machine is paused, it waited 52 s.
+- **A debt lasts as long as its task runs alone.** A task ran for 1 s in one turn, its only rival left, and it ran alone for a day. It still owed 500 ms, and waited that long behind the next newcomer.
+- **One light member with a short slice can multiply the switches.** Two busy tasks have 100 ms slices, and one is in a group. With a busy lone task of weight 1 and a 0.1 ms slice, there were 892 switches in 60 s. With that task in the group, there were 600,000.
+- **A group keeps about 35 bytes for each member that it had at its fullest,** until it's removed. Moving 100,000 tasks through 100 groups left about 370 MB allocated, where README.md's figures suggest 11 MB.
