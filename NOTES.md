@@ -1,9 +1,7 @@
 # Notes
 
 ## Open questions about the spec
-- **Should a handoff be able to run a task that's in debt?** The request for handoffs says that the named task runs now, but makes an exception only to the rule on deadlines. SPEC.md says that a task that has had more than its share is never chosen while a runnable one is owed time (rule 1). That rule is kept, so such a handoff gives an ordinary choice. Otherwise a client and a server that hand off to each other could keep the processor for ever. The cost is that a server or a lock's holder that's in debt still waits.
-- **Should a task with a lag of exactly zero hold back a handoff to a debtor?** It does, as in any choice, since it would be owed time as soon as the debtor ran.
-- **Should handoffs to newcomers be limited?** A new task isn't in debt, so a kernel that hands every turn to a new lone task, and never calls `pick`, keeps the older tasks waiting for as long as it does so. No limit was asked for, and there's none. A group confines that to its own members.
+There are none.
 
 ## Rules that must always hold
 Rules 1, 2, 3 and 5 hold among the groups and lone tasks, where a group counts as one task, and among each group's members.
@@ -12,7 +10,7 @@ Rules 1, 2, 3 and 5 hold among the groups and lone tasks, where a group counts a
 2. Of the tasks that aren't ahead of their share, the one with the earliest virtual deadline is chosen, so a task that asks for short turns gets them promptly. A handoff is the one exception.
 3. A brief sleep can't erase a task's debt, whether the sleep is its own or another task's.
 4. Time charged to tasks plus idle time equals elapsed time exactly. A member's time is charged to its group too, and counts once.
-5. Tasks that stay runnable share the processor by weight, and none of them starves.
+5. Tasks that stay runnable share the processor by weight. No runnable task starves, whatever is handed off, and however others come, go, sleep and wake.
 6. A call takes logarithmic time, even with a hundred thousand tasks, whether they're lone, in one group or in ten thousand.
 7. No job gains time by having more tasks in its group, or by replacing them. Adding, removing, moving, reweighting, waking or putting to sleep a member never changes the lag of a group, or of any task that stays.
 8. A refused call changes nothing, and only adding a task, creating a group and moving a task may allocate memory.
@@ -34,6 +32,7 @@ Rules 1, 2, 3 and 5 hold among the groups and lone tasks, where a group counts a
 - Idle time fades a sleeper's lag only while no task is runnable. It never changes a runnable task's lag.
 - Lags needn't add up to zero, since a task that sleeps or leaves doesn't hand its lag to the others.
 - While every runnable task is in debt, they earn time faster, but never faster than it passes. A debtor that runs alone keeps its debt.
+- A deadline is at risk if it's no later than the virtual clock plus the surplus for each unit of weight, rounded down. The surplus is what the runnable rivals' lags add up to, if that's more than zero.
 - Putting a sleeper to sleep, or waking a task that's awake, does nothing.
 - Memory is reused, and never given back, except that removing a group frees what the group itself held.
 
@@ -51,7 +50,8 @@ Rules 1, 2, 3 and 5 hold among the groups and lone tasks, where a group counts a
 ## Rules for handoffs
 - A handoff is made in place of a choice, whether or not anything is running. The named task runs now, ahead of earlier deadlines, and a task that it interrupts keeps the rest of its slice.
 - The answer is that of an ordinary choice if the named task is asleep, and it stays asleep.
-- It's also an ordinary choice if the named task is in debt while a runnable rival isn't, or if its group is. A member's rivals are its fellows, and a group's are the other groups and the lone tasks. If the rivals are all in debt too, the named task runs.
+- It's also an ordinary choice if the named task is in debt while a runnable rival isn't, or if its group is. A member's rivals are its fellows, and a group's are the other groups and the lone tasks. A rival with a lag of exactly zero isn't in debt. If the rivals are all in debt too, the named task runs.
+- It's an ordinary choice too if the named task, or its group, would go ahead of a rival that isn't in debt and whose deadline is at risk. A newcomer is no exception.
 - The turn is what's left of the named task's slice, or a new slice if none is left. It's cut to the shortest slice among all the runnable tasks in the queue, and a member's is also cut to what's left of its group's slice, counted in the same way.
 - The running task may be named, and carries on with the rest of its slice by the same rules.
 - A handoff is for one turn, and isn't remembered, even if the named task couldn't run. Time is charged as usual.

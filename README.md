@@ -79,7 +79,13 @@ next = queue.hand_off(server)  // Switch to whoever comes back, as after `pick`.
 
 The named task runs now, ahead of earlier deadlines, whether it's lone or a member. Its turn is what's left of its slice and of its group's, cut to the shortest slice among all the runnable tasks. Time is charged as usual, and the next choice is an ordinary one.
 
-**The named task doesn't always run.** The answer is that of `pick` if the task is asleep, or if it or its group is in debt while a runnable rival isn't. So a handoff gets a task its share sooner, and doesn't enlarge it. A server that has to answer at once needs a weight that covers its work. A new task has no debt, so handing every turn to a new lone task keeps the older ones waiting: put such tasks in a group.
+**The named task doesn't always run.** The answer is that of `pick` in three cases:
+
+- The task is asleep.
+- It or its group is in debt while a runnable rival isn't. So a server that has to answer at once needs a weight that covers its work.
+- It or its group would go ahead of a rival that isn't in debt and whose deadline is *at risk*. A task's deadline comes when it's owed the rest of its slice. It's at risk if it has come, or would have if the *surplus* were shared out by weight. That's what the runnable tasks' lags add up to, if it's more than zero, as it is after a task leaves or sleeps in debt.
+
+So handoffs can't starve a task, even if each names a newcomer or a task that has slept off its debt.
 
 In demo/request.stet, a client asks a server for 1 ms of work, while eight other tasks are busy. `stet run demo/request.stet` prints how long it waits:
 

@@ -403,7 +403,8 @@ pub simd fn RunQueue.pick(edit self) -> Turn? {
 // rest of its slice and of its group's, cut to the shortest slice among the runnable tasks.
 //
 // The answer is `pick`'s if the task is asleep, or if it or its group is in debt while a runnable
-// rival isn't. So switch to the task that comes back, which may not be the one that was named.
+// rival isn't, or would go ahead of a rival whose deadline is at risk. So switch to the task that
+// comes back, which may not be the one that was named.
 pub fn RunQueue.hand_off(edit self, id: TaskId) -> Turn? fails QueueError {
   claim terminates
   claim never allocates
@@ -421,12 +422,11 @@ pub fn RunQueue.hand_off(edit self, id: TaskId) -> Turn? fails QueueError {
     }
   }
 
-  // The named task runs if it's awake, and neither it nor its group is in debt.
-  claim if succeeds and @is_runnable(id.slot) and @owed(id.slot) >= 0 {
-    @owed(@outer(id.slot)) < 0 or result?.task == id
-  }
+  // The named task runs if it's awake, and neither it nor its group is in debt or has to yield.
+  claim if succeeds and @is_runnable(id.slot) { result?.task == id or @is_held_back(id.slot) }
 
-  // No debtor goes first in either contest, and any other task that runs is the ordinary choice.
+  // In either contest, no debtor goes first and no deadline that's at risk is passed over. Any
+  // other task that runs is the ordinary choice.
   claim if succeeds and result is some(turn) {
     (slot, contest) = (turn.task.slot, @contest(@home(turn.task.slot)))
     @has(turn.task)
@@ -436,9 +436,9 @@ pub fn RunQueue.hand_off(edit self, id: TaskId) -> Turn? fails QueueError {
   }
 
   slot = @slot_of(id)
+  @stop_running()
   if not @can_hand_off(slot) { return @pick() }
 
-  @stop_running()
   group = @home(slot) else return Turn { task: id, length: @top.hand_off(@tasks, slot) }
 
   // A group's slice is its members' shortest, so this is cut to the shortest in the whole queue.
@@ -758,11 +758,14 @@ fn RunQueue.pass_until(edit self, elapsed: Nanos) {
 }
 
 fn RunQueue.can_hand_off(self, slot: u32) -> Bool {
-  proved require @is_task(slot)
+  proved require @is_task(slot) and @top.runner is none
   claim if result {
-    @is_runnable(slot) and @contest(@home(slot)).may_run(slot) and @top.may_run(@outer(slot))
+    @is_runnable(slot)
+      and @contest(@home(slot)).may_run(slot)
+      and @top.may_run(@outer(slot))
+      and not @has_to_yield(slot)
   } else {
-    not @is_runnable(slot) or @owed(slot) < 0 or @owed(@outer(slot)) < 0
+    not @is_runnable(slot) or @is_held_back(slot)
   }
 
   if @tasks[slot].is_asleep() { return false }
@@ -885,6 +888,15 @@ internal spec fn RunQueue.outer(self, slot: u32) -> u32 { @home(slot) else slot 
 
 spec fn RunQueue.can_join(self, group: GroupId?) -> Bool {
   if group is some(id) { @has_group(id) } else { true }
+}
+
+spec fn RunQueue.has_to_yield(self, slot: u32) -> Bool {
+  @contest(@home(slot)).has_to_yield(slot) or @top.has_to_yield(@outer(slot))
+}
+
+// A handoff to this task may be refused.
+spec fn RunQueue.is_held_back(self, slot: u32) -> Bool {
+  @owed(slot) < 0 or @owed(@outer(slot)) < 0 or @has_to_yield(slot)
 }
 
 // The running task, and its group.

@@ -88,6 +88,15 @@ pub inline fn VirtualClock.leave(edit self, share: Share) -> FineTime {
   lag
 }
 
+// What the clock would read if the surplus were shared out now. A deadline that's no later is *at
+// risk*, since the time that's owed could run past it.
+pub inline fn VirtualClock.risk_horizon(self) -> VirtualTime {
+  claim result >= @reading
+
+  if @total_lag < @total_weight or @total_weight == 0 { return @reading }
+  (@total_lag / @total_weight).checked_add(@reading) else lag_overflow()
+}
+
 // In a step of the clock, this weight earns no more than the time that passed, except that the step
 // is rounded up.
 pub spec fn is_paced(step: Int, weight: Int, time: Int) -> Bool {

@@ -221,6 +221,21 @@ pub simd fn Waiting.overtaken_at(self, tasks: [Task], chosen: Rank) -> VirtualTi
   min(@front.earliest_start_before(tasks, chosen), @forest.earliest_start_before(tasks, chosen))
 }
 
+// Whether an eligible task's deadline ranks before this.
+pub fn Waiting.has_eligible_before(self, tasks: [Task], rank: Rank) -> Bool {
+  proved require @is_sound(tasks) and rank.time < far_future
+  claim result == any slot: u32 {
+    @holds(slot) and task_in(tasks, slot).start() <= @reading() and rank.has_rival(tasks, slot)
+  }
+
+  proof @forest.floors_are_low()
+
+  if @overtaken_at(tasks, rank) <= @front.clock() { return true }
+
+  @forest.floor(:by_deadline).is_before(rank)
+    and @forest.summary(:by_deadline, tasks).first_deadline().is_before(rank)
+}
+
 // When a task will next be eligible, or far_future if none is waiting. If one is eligible already,
 // this is only some time that has passed.
 pub fn Waiting.earliest_start(self, tasks: [Task]) -> VirtualTime {

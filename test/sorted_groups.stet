@@ -57,13 +57,14 @@ pub fn SortedGroups.move(edit self, slot: u32, home: u32?) {
   @change(slot, (edit queue) => between.give(edit queue, slot))
 }
 
-fn SortedGroups.stop_member(edit self) {
+fn SortedGroups.stop(edit self) {
   if @top.running is some(slot) and edit @groups.get(slot) is some(group) { group.members.stop() }
+  @top.stop()
 }
 
 // Returns the slot that runs, and the length of its turn.
 pub fn SortedGroups.pick(edit self) -> (u32, Int)? {
-  @stop_member()
+  @stop()
 
   (winner, length) = try @top.pick()
   edit group = @groups.get(winner) else return (winner, length)
@@ -75,10 +76,10 @@ pub fn SortedGroups.pick(edit self) -> (u32, Int)? {
 }
 
 pub fn SortedGroups.hand_off(edit self, slot: u32) -> (u32, Int)? {
+  @stop()
   outer = @homes[slot] else slot
   if not @queue_of(slot).may_run(slot) or not @top.may_run(outer) { return @pick() }
 
-  @stop_member()
   (_, length) = try @top.hand_off(outer)
   if outer == slot { return (slot, length) }
 

@@ -137,17 +137,23 @@ pub fn SortedQueue.pick(edit self) -> (u32, Int)? {
   (slot, @turn_length(slot))
 }
 
-// Whether a task is awake, and can run without a debtor going ahead of a task that isn't one.
+fn SortedQueue.is_at_risk(self, deadline: i128) -> Bool {
+  (deadline - @clock) * @total_weight <= max(@total_lag, 0)
+}
+
+// Whether a task is awake, and can run without a debtor going ahead of a task that isn't one, or
+// any task going ahead of a deadline that's at risk. Nothing may be running.
 pub fn SortedQueue.may_run(self, slot: u32) -> Bool {
-  is_runner_eligible = @running is some(runner) and @exact_lag(runner) >= 0
-  @tasks[slot].bedtime is none
-    and (@exact_lag(slot) >= 0 or (@eligible_by_deadline.is_empty() and not is_runner_eligible))
+  if @tasks[slot].bedtime is not none { return false }
+
+  (deadline, first) = @eligible_by_deadline.first()?.key else return true
+  first == slot or (@exact_lag(slot) >= 0 and not @is_at_risk(deadline))
 }
 
 pub fn SortedQueue.hand_off(edit self, slot: u32) -> (u32, Int)? {
+  @stop()
   if not @may_run(slot) { return @pick() }
 
-  @stop()
   @is_spare = @eligible_by_deadline.is_empty()
   @dequeue(slot)
   @running = slot

@@ -155,6 +155,34 @@ test "a debtor can be handed the processor while its rivals are all in debt, but
   expect queue.hand_off(deep)?.task == shallow
 }
 
+test "a handoff is an ordinary choice once a rival's deadline is at risk, and until it has run" {
+  var queue = RunQueue.new()
+  group = each(none, queue.add_group())
+  busy = queue.add(group: group)
+  for _ in 0..7 {
+    command = queue.add(group: group)
+    expect queue.hand_off(command)?.task == command
+    queue.advance(ms)
+    _ = queue.remove(command)
+  }
+
+  // The lags add up to 2 ms. With its half of that, the busy task would be owed its whole slice.
+  command = queue.add(group: group)
+  expect queue.lag(busy) == 2 * ms
+  while queue.charged(busy) < 3 * ms { expect run_handoff(edit queue, command).task == busy }
+  expect queue.hand_off(command)?.task == command
+}
+
+test "a group's own deadline doesn't hold back a handoff to its member" {
+  var queue = RunQueue.new()
+  lone = queue.add()
+  group = queue.add_group()
+  (_first, server) = (queue.add(group: group), queue.add(group: group))
+  expect queue.pick()?.task == lone
+  queue.advance(100 * ms)
+  expect queue.group_lag(group) == 50 * ms and queue.hand_off(server)?.task == server
+}
+
 test "a client and a server that keep handing off to each other can't shut out a third task" {
   var queue = RunQueue.new()
   job = each(none, queue.add_group(2048))

@@ -72,19 +72,39 @@ pub fn PlainQueue.set_slice(edit self, slot: u32, slice: Int) {
   @tasks[slot].remaining = slice
 }
 
-pub fn PlainQueue.pick(edit self) {
-  for _, edit task in @tasks {
-    if task.remaining == 0 { task.remaining = task.slice }
-  }
+pub fn PlainQueue.stop(edit self) {
+  edit task = @tasks[@running.take() else return]
+  if task.remaining == 0 { task.remaining = task.slice }
+}
 
+pub fn PlainQueue.pick(edit self) {
+  @stop()
   @running = @runnable().min_by(slot => (@tasks[slot].wait(), @tasks[slot].deadline()))
   @is_spare = @runnable().all(slot => @tasks[slot].lag < 0)
 }
 
-// Whether a task is awake, and can run without a debtor going ahead of a task that isn't one.
+// What the runnable tasks' lags add up to, if that's more than zero.
+fn PlainQueue.surplus(self) -> i128 {
+  var total: i128 = 0
+  for slot in @runnable() { total += @tasks[slot].lag }
+  max(total, 0)
+}
+
+fn PlainQueue.total_weight(self) -> Int { @runnable().sum(slot => @tasks[slot].weight) }
+
+fn PlainQueue.is_earlier(self, first: u32, second: u32) -> Bool {
+  (@tasks[first].deadline(), first) < (@tasks[second].deadline(), second)
+}
+
+// Whether a task is awake, and can run without a debtor going ahead of a task that isn't one, or
+// any task going ahead of a deadline that's at risk.
 pub fn PlainQueue.may_run(self, slot: u32) -> Bool {
-  not @tasks[slot].is_asleep
-    and (@tasks[slot].lag >= 0 or @runnable().all(other => @tasks[other].lag < 0))
+  if @tasks[slot].is_asleep { return false }
+
+  eligible = @runnable().filter(other => @tasks[other].lag >= 0)
+  horizon = @surplus() / @total_weight()
+  (eligible.is_empty() or eligible.has(slot))
+    and not eligible.any(other => @tasks[other].deadline() <= horizon and @is_earlier(other, slot))
 }
 
 // Runs this task in place of the one that would be picked, and returns what's left of its slice.
@@ -96,10 +116,7 @@ pub fn PlainQueue.hand_off(edit self, slot: u32) -> Int {
 
 // The tasks that end the runner's turn by becoming eligible.
 fn PlainQueue.rivals(self, runner: u32) -> List<u32> {
-  @runnable().filter(slot => {
-    is_earlier = (@tasks[slot].deadline(), slot) < (@tasks[runner].deadline(), runner)
-    slot != runner and (is_earlier or @is_spare)
-  })
+  @runnable().filter(slot => slot != runner and (@is_earlier(slot, runner) or @is_spare))
 }
 
 fn PlainQueue.is_any_eligible_after(self, slots: [u32], length: Int) -> Bool {
@@ -161,10 +178,7 @@ pub fn PlainQueue.advance(edit self, length: Int) {
     @serve(runner, time - left, earned_per_weight)
   }
 
-  var surplus: i128 = 0
-  for slot in runnable { surplus += @tasks[slot].lag }
-  shared = left - min(max(surplus, 0), left / 2)
-  shared_per_weight = divide_up(shared, runnable.sum(slot => @tasks[slot].weight))
+  shared_per_weight = divide_up(left - min(@surplus(), left / 2), @total_weight())
   @serve(runner, left, shared_per_weight)
   @fade(time, earned_per_weight + shared_per_weight)
   @tasks[runner].charged += length

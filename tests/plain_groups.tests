@@ -47,7 +47,7 @@ pub fn PlainGroups.move(edit self, slot: u32, to: u32?) {
 
 fn PlainGroups.update_groups(edit self) {
   for slot, members in @groups {
-    if @top.running == slot and members.running is none { @top.running = none }
+    if @top.running == slot and members.running is none { @top.stop() }
 
     slices = members.tasks.values().filter(task => not task.is_asleep).map(task => task.slice)
     if slices.min() is some(shortest) {
@@ -59,10 +59,14 @@ fn PlainGroups.update_groups(edit self) {
   }
 }
 
+fn PlainGroups.stop(edit self) {
+  @top.stop()
+  for _, edit members in @groups { members.stop() }
+}
+
 // Returns the slot that runs, and the length of its turn.
 pub fn PlainGroups.pick(edit self) -> (u32, Int)? {
-  for _, edit members in @groups { members.running = none }
-
+  @stop()
   @top.pick()
   winner = try @top.running
   length = @top.turn_length(winner)
@@ -73,10 +77,9 @@ pub fn PlainGroups.pick(edit self) -> (u32, Int)? {
 }
 
 pub fn PlainGroups.hand_off(edit self, slot: u32) -> (u32, Int)? {
+  @stop()
   home = @group_of(slot)
   if not @queue(home).may_run(slot) or not @top.may_run(home else slot) { return @pick() }
-
-  for _, edit members in @groups { members.running = none }
 
   var length = @queue(home).hand_off(slot)
   if home is some(group) { length = min(length, @top.hand_off(group)) }

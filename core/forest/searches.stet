@@ -8,6 +8,9 @@ pub fn Forest.summary(self, order: Order, tasks: [Task]) -> Summary {
     if @holds(order, slot) { result.covers(task_in(tasks, slot), slot) }
   }
 
+  claim result.first_deadline() == last_rank
+    or (@holds(order, result.slot) and result.deadline == task_in(tasks, result.slot).due())
+
   proof @inbox_has_its_tasks(order)
 
   var summary = @summary_of(@trees[Int(order)].root)
