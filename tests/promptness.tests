@@ -1,0 +1,48 @@
+// Tests that a task with a short slice runs promptly beside tasks that come and go.
+
+import fairqueue { max_weight }
+import ./kernel { Kernel, Terms, ms, second, us }
+
+const mixer_terms = Terms { slice: 500 * us }
+const heaviest_mixer = Terms { ..mixer_terms, weight: max_weight }
+const light = Terms { weight: 15 }
+
+test "light tasks don't hold up the heaviest mixer, beside a loop or a ring" {
+  var kernel = Kernel.new()
+  (crowd_size, is_loop) = each((1000, true), (100, true), (1000, false))
+  crowd = List.filled_by(crowd_size, _ => kernel.add_busy(light))
+  mixer = kernel.add_napper(heaviest_mixer, 200 * us, 8 * ms)
+  if is_loop {
+    kernel.add_loop(Terms {}, 2 * ms, 2 * ms)
+  } else {
+    _ = kernel.add_ring(List.filled(1000, Terms {}), 2 * ms)
+  }
+
+  kernel.run_until(60 * second)
+  expect kernel.longest_wait(mixer) <= 10 * ms
+  expect crowd.all(task => kernel.charged([task]) > 0) and kernel.charged(crowd) >= 12 * second
+}
+
+test "light tasks don't hold up a mixer that sleeps for longer, beside commands of any length" {
+  var kernel = Kernel.new()
+  crowd = List.filled_by(1000, _ => kernel.add_busy(light))
+  mixer = kernel.add_napper(heaviest_mixer, 200 * us, 200 * ms)
+  kernel.add_loop(Terms {}, ms, 3 * ms)
+  kernel.run_until(60 * second)
+  expect kernel.longest_wait(mixer) <= 10 * ms
+  expect crowd.all(task => kernel.charged([task]) > 0) and kernel.charged(crowd) >= 12 * second
+}
+
+test "a long slice doesn't hold up a mixer, beside a loop or a ring" {
+  var kernel = Kernel.new()
+  batch = kernel.add_busy(Terms { slice: each(100 * ms, second) })
+  mixer = kernel.add_napper(mixer_terms, 200 * us, 8 * ms)
+  if each(true, false) {
+    kernel.add_loop(Terms {}, 2 * ms, 2 * ms)
+  } else {
+    _ = kernel.add_ring([Terms {}; 4], ms)
+  }
+
+  kernel.run_until(60 * second)
+  expect kernel.longest_wait(mixer) <= 10 * ms and kernel.charged([batch]) >= 12 * second
+}
