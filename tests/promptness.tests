@@ -1,6 +1,7 @@
 // Tests that a task with a short slice runs promptly beside tasks that come and go.
 
 import fairqueue { max_weight }
+import random
 import ./kernel { Kernel, Terms, ms, second, us }
 
 const mixer_terms = Terms { slice: 500 * us }
@@ -45,4 +46,43 @@ test "a long slice doesn't hold up a mixer, beside a loop or a ring" {
 
   kernel.run_until(60 * second)
   expect kernel.longest_wait(mixer) <= 10 * ms and kernel.charged([batch]) >= 12 * second
+}
+
+// Returns a number from 1 to 2^bits, of which each size is about as likely.
+fn spread(edit rng: random.Rng, bits: Int) -> Int { 1 + rng.below(1 << rng.below(bits + 1)) }
+
+// The run is long enough for the busy tasks to have two slices each, at half of their share.
+test "no crowd of busy tasks holds up the heaviest mixer, however a job comes and goes" (
+  seed: u64,
+) {
+  var rng = random.new(seed), kernel = Kernel.new()
+  group = if rng.below(2) == 0 { kernel.queue.add_group() } else { none }
+  size = spread(edit rng, 6)
+  busy = Terms {
+    weight: rng.between(256, 4096) / size,
+    slice: rng.between(20, 60) * ms / size,
+    group,
+  }
+
+  crowd = List.filled_by(size, _ => kernel.add_busy(busy))
+  mixer =
+    kernel.add_napper(Terms { ..heaviest_mixer, group }, 200 * us, rng.between(3 * ms, 30 * ms))
+
+  job = Terms {
+    weight: rng.between(256, 4096),
+    slice: rng.between(500 * us, 5 * ms),
+    group,
+    is_named: rng.below(2) == 0,
+  }
+
+  work = rng.between(500 * us, 3 * ms)
+  match rng.below(3) {
+    0 => kernel.add_loop(job, work, work)
+    1 => kernel.add_loop(job, work / 2, 2 * work)
+    else => _ = kernel.add_ring(List.filled(rng.between(3, 20), job), work)
+  }
+
+  kernel.run_until(5 * busy.slice * (size * busy.weight + job.weight) / busy.weight)
+  expect kernel.longest_wait(mixer) <= 10 * ms
+  expect crowd.all(task => kernel.charged([task]) >= busy.slice)
 }
