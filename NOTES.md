@@ -7,7 +7,7 @@ There are none.
 Rules 1, 2, 3 and 5 hold among the groups and lone tasks, where a group counts as one task, and among each group's members.
 
 1. A task that has had more than its share is never chosen while a runnable one is owed time, even by a handoff.
-2. Of the tasks that aren't ahead of their share, the one with the earliest virtual deadline is chosen, so a task that asks for short turns gets them promptly. A handoff is the one exception.
+2. Of the tasks that aren't ahead of their share, the one with the earliest virtual deadline is chosen, so a task that asks for short turns gets them promptly, even beside tasks that come and go. A handoff is the one exception.
 3. A brief sleep can't erase a task's debt, whether the sleep is its own or another task's.
 4. Time charged to tasks plus idle time equals elapsed time exactly. A member's time is charged to its group too, and counts once.
 5. Tasks that stay runnable share the processor by weight. No runnable task starves, whatever is handed off, and however others come, go, sleep and wake.
@@ -16,6 +16,7 @@ Rules 1, 2, 3 and 5 hold among the groups and lone tasks, where a group counts a
 8. A refused call changes nothing, and only adding a task, creating a group and moving a task may allocate memory.
 9. A queue that never has a group pays next to nothing for them, in time or memory, and they change none of its answers. The same goes for handoffs, in a queue that's never given one.
 10. A handoff itself changes no lag and no charged time.
+11. Tasks that are all there from the start, and stay runnable and unchanged, never have a head start.
 
 ## Other rules
 - A new task starts with no lag.
@@ -33,6 +34,9 @@ Rules 1, 2, 3 and 5 hold among the groups and lone tasks, where a group counts a
 - Lags needn't add up to zero, since a task that sleeps or leaves doesn't hand its lag to the others.
 - While every runnable task is in debt, they earn time faster, but never faster than it passes. A debtor that runs alone keeps its debt.
 - A deadline is at risk if it's no later than the virtual clock plus the surplus for each unit of weight, rounded down. The surplus is what the runnable rivals' lags add up to, if that's more than zero.
+- A slice gets its head start when it begins, and keeps it until it ends, even through a change of weight. It's the lead less the task's credit for each unit of weight, if that's above zero, rounded down to a 2^20th of a nanosecond. The slice gets none unless that puts its deadline before the backlog's.
+- The backlog's deadline is that of the last task that was chosen in its turn, by `pick` or by a handoff. A task is out of turn if it has a head start, or if there's a lead and its deadline is before the backlog's, which is at risk.
+- The lead grows by twice the clock's step while a task runs in its turn, there's a surplus and the backlog's deadline is at risk. It shrinks by as much as that deadline moves on. It stops at what a head start can hold, which is 2^43 ns for each unit of weight.
 - Putting a sleeper to sleep, or waking a task that's awake, does nothing.
 - Memory is reused, and never given back, except that removing a group frees what the group itself held.
 

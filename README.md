@@ -92,6 +92,10 @@ In demo/request.stet, a client asks a server for 1 ms of work, while eight other
     with pick:     25 ms
     with hand_off: 1 ms
 
+## Waits and shares
+
+A task that leaves or sleeps in debt has had time that the others are still owed. After a stream of those, such as a loop of commands, the busy tasks get to their deadlines with whole slices left to run. While that *backlog* is served, a new slice gets a *head start*: its deadline is counted from an earlier time, if that puts it ahead of the backlog. So a mixer doesn't wait out a long slice or a crowd of light tasks. Going ahead uses up room that only the backlog's own turns give back, so the backlog can't starve. Slices that are the shortest for their weights need the least room.
+
 ## Speed
 
 Up to 64 tasks that may run soon are kept in a *front*, which vector instructions scan, and the rest wait in two augmented B+ trees. Shares are in 128-bit fixed point. Each group has a front and trees of its own. No call takes more than logarithmic time. That's amortized for `add`, `add_group` and `move`, which may lengthen a table: the first group in a queue that already has 100,000 tasks takes about 1 ms. A task takes about 90 bytes, or up to 16 more once the queue has had a group, and an empty queue or group about 3 KB.

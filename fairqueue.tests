@@ -326,3 +326,20 @@ test "a debtor's spare turn ends when another debtor has paid" {
   expect queue.run_turn() == Turn { task: long, length: 400 }
   expect queue.run_turn() == Turn { task: short, length: 10 }
 }
+
+test "tasks that stay runnable never have a head start, however their turns are cut or overrun" (
+  terms: List<(Weight, u16, Bool)>,
+  lengths: List<u32>,
+) {
+  var queue = RunQueue.new()
+  group = queue.add_group()
+  for (weight, slice, is_member) in terms {
+    _ = queue.add(weight, Int(slice) + 1, if is_member { group } else { none })
+  }
+
+  for length in lengths {
+    _ = queue.pick()
+    queue.advance(length)
+    expect queue.tasks.all(task => task.head_start() == 0)
+  }
+}

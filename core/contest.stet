@@ -6,6 +6,7 @@
 //
 // The tasks themselves are in the queue's table, which each call is given.
 
+import ./backlog { Backlog }
 import ./naps { Instant, Nap, NapClock }
 import ./ranks { Rank, can_wait, deadline_rank, ordinal_of, task_in }
 import ./shares { CatchUp, VirtualClock, is_paced, is_shared }
@@ -41,6 +42,7 @@ pub type Contest {
   shortest: Shortest,
   pub readonly clock: VirtualClock,
   nap_clock: NapClock,
+  backlog: Backlog,
   pub readonly elapsed: Nanos,
 }
   claim @entrants.size == max_slots, @size == @entrants.count(task => not task.is_vacant())
@@ -77,6 +79,7 @@ pub fn Contest.new() -> Contest {
     shortest: Shortest {},
     clock: VirtualClock.new(),
     nap_clock: NapClock.new(),
+    backlog: Backlog.new(),
     elapsed: 0,
   }
 }
@@ -188,10 +191,9 @@ pub inline fn Contest.wake_with(edit self, edit tasks: [Task], slot: u32, lag: F
 
   spec now = @now()
   edit task = tasks[slot]
-  slice = task.slice
   task.set_share(@clock.join(task.weight, lag))
-  @shortest.add(slice)
-  task.request(slice)
+  @shortest.add(task.slice)
+  @backlog.start_slice(edit task, @clock.reading)
   prove tasks[slot].owed_at(now) == (old tasks)[slot].owed_at(now)
   proof @waiting.stays_sound(@entrants, tasks)
 
@@ -217,7 +219,7 @@ inline fn Contest.set_weight(edit self, edit tasks: [Task], slot: u32, weight: W
   } else {
     lag = @clock.leave(task.share())
     task.set_share(@clock.join(weight, lag))
-    if is_waiting { task.request(task.remaining) }
+    if is_waiting { task.renew_request() }
   }
 
   prove tasks[slot].owed_at(now) == (old tasks)[slot].owed_at(now)
@@ -247,7 +249,7 @@ inline fn Contest.set_slice(edit self, edit tasks: [Task], slot: u32, slice: Sli
   if not task.is_asleep() {
     @shortest.remove(before)
     @shortest.add(slice)
-    task.request(slice)
+    @backlog.start_slice(edit task, @clock.reading)
   }
 
   prove tasks[slot].owed_at(now) == (old tasks)[slot].owed_at(now)
@@ -270,7 +272,13 @@ pub inline fn Contest.stop_running(edit self, edit tasks: [Task], slot: u32) {
 
   spec now = @now()
   @runner = none
-  tasks[slot].renew_request()
+  edit task = tasks[slot]
+  if task.remaining > 0 {
+    task.renew_request()
+  } else {
+    @backlog.start_slice(edit task, @clock.reading)
+  }
+
   prove tasks[slot].owed_at(now) == (old tasks)[slot].owed_at(now)
   proof @waiting.stays_sound(@entrants, tasks)
   proof tasks[slot].start_tells_debt(now)
@@ -295,6 +303,7 @@ pub inline fn Contest.pick(edit self, tasks: [Task]) -> (u32, Nanos)? {
   found = @waiting.choose(tasks)
   choice = try found
   @runner = Runner { slot: choice.slot, is_spare: choice.is_spare }
+  @backlog.note_choice(tasks[choice.slot], @clock)
   prove every other: u32 {
     if @is_runnable(other) { @may_precede(choice.slot, other) }
   } by {
@@ -343,11 +352,12 @@ pub fn Contest.hand_off(edit self, tasks: [Task], slot: u32) -> Nanos {
   proof @waiting.stays_sound(@entrants, tasks)
   @waiting.remove(tasks, slot)
   @runner = Runner { slot, is_spare: tasks[slot].start() > @clock.reading }
+  @backlog.note_choice(tasks[slot], @clock)
   min(tasks[slot].remaining, shortest)
 }
 
 // Charges this much time to the runner.
-pub fn Contest.run(edit self, edit tasks: [Task], runner: Runner, length: Nanos) {
+pub inline fn Contest.run(edit self, edit tasks: [Task], runner: Runner, length: Nanos) {
   proved require @is_current(tasks) and @runner == runner and @elapsed + length <= Int.max_value()
   claim @runner == old @runner, @elapsed == old @elapsed + length
   claim @clock.total_weight == old @clock.total_weight, (old self).now().is_no_later_than(@now())
@@ -370,6 +380,7 @@ pub fn Contest.run(edit self, edit tasks: [Task], runner: Runner, length: Nanos)
     weight_is_within_total(@entrants, slot)
   }
 
+  (reading, is_backlog) = (@clock.reading, @backlog.is_being_served(@clock))
   if runner.is_spare {
     stretch = @stretch_for(tasks, runner.slot)
     spec paced = min(paced, stretch.heaviest)
@@ -382,6 +393,7 @@ pub fn Contest.run(edit self, edit tasks: [Task], runner: Runner, length: Nanos)
   spec step = @clock.reading - before.reading
   proof none_outruns_time(@entrants, step, length, paced)
 
+  if is_backlog { @backlog.serve(@clock.reading - reading) }
   tasks[runner.slot].run_for(length)
   proof @waiting.stays_sound(old tasks, tasks)
   @waiting.set_clock(tasks, @clock.reading)

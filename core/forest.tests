@@ -6,7 +6,7 @@ fn waiting_task(start: VirtualTime, length: Int, weight: Int = 1, slice: Int = 1
   var task = Task.new()
   task.slice = slice
   task.set_share(Share { weight, start, remainder: weight - 1 })
-  task.request(length)
+  task.request(length, 0)
   task
 }
 

@@ -88,13 +88,18 @@ pub inline fn VirtualClock.leave(edit self, share: Share) -> FineTime {
   lag
 }
 
+// Whether the lags add up to more than the clock's rounding leaves over.
+pub inline fn VirtualClock.has_surplus(self) -> Bool { 0 < @total_weight <= @total_lag }
+
 // What the clock would read if the surplus were shared out now. A deadline that's no later is *at
 // risk*, since the time that's owed could run past it.
 pub inline fn VirtualClock.risk_horizon(self) -> VirtualTime {
   claim result >= @reading
 
-  if @total_lag < @total_weight or @total_weight == 0 { return @reading }
-  (@total_lag / @total_weight).checked_add(@reading) else lag_overflow()
+  if not @has_surplus() { return @reading }
+
+  (per_weight, _) = units.long_division(@total_lag, @total_weight)
+  per_weight.checked_add(@reading) else lag_overflow()
 }
 
 // In a step of the clock, this weight earns no more than the time that passed, except that the step

@@ -31,7 +31,7 @@ fn Pair.insert(edit self, start: VirtualTime, length: Int, weight: Weight) {
   slot = @free.swap_remove(@rng.below(@free.size))
   @tasks[slot].slice = 1 + @rng.below(1000)
   @tasks[slot].set_share(Share { weight, start, remainder: weight - 1 })
-  @tasks[slot].request(length)
+  @tasks[slot].request(length, 0)
   @waiting.insert(@tasks, slot)
   @plain.push(slot)
 }

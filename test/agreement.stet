@@ -22,6 +22,7 @@ type Pair {
   tasks: List<TaskId> = [],
   rng: random.Rng = random.new(1),
   spare_turns: Int = 0,
+  head_starts: Int = 0,
 }
 
 fn Pair.check(self, holds: Bool, problem: Str) {
@@ -77,6 +78,7 @@ fn Pair.run_turn(edit self) {
   turn = found else return
   @compare(turn.task)
   @spare_turns += Int(@queue.lag(turn.task) < 0)
+  @head_starts += Int(@simple.has_head_start(turn.task.slot))
   ending = @rng.below(30)
   length = match ending {
     0..=7 => @rng.below(turn.length)
@@ -121,6 +123,18 @@ fn Pair.run_busily(edit self, turns: Int) {
   for task in @tasks { @compare(task) }
 }
 
+// Each command leaves in debt, which makes a backlog of the other tasks.
+fn Pair.run_commands(edit self, turns: Int) {
+  for _ in 0..turns {
+    slice = @any_slice()
+    command = @queue.add(max_weight, slice)
+    @simple.add(command.slot, max_weight, slice)
+    @run_turn()
+    _ = @queue.remove(command)
+    @simple.remove(command.slot)
+  }
+}
+
 fn compare_on(mix: Mix, has_handoffs: Bool) {
   var pair = Pair { mix, has_handoffs }
   for _ in 0..crowd_size {
@@ -129,6 +143,10 @@ fn compare_on(mix: Mix, has_handoffs: Bool) {
   }
 
   pair.run_busily(3 * crowd_size)
+  pair.run_commands(2 * crowd_size)
+
+  // Hurried turns are too short to earn a whole unit of head start.
+  pair.check(pair.head_starts > 0 or mix is :hurried, "no turn had a head start")
 
   // A long overrun makes nearly every task eligible at once.
   while pair.queue.running() is none { pair.run_turn() }

@@ -1,5 +1,5 @@
 100000 tasks: 63df1578e6b6ab6a after 6300254918742 ns
-50 tasks: a464d04c29465b06 after 7329623605122 ns
+50 tasks: a59e4aa54e1a33f2 after 7329623605122 ns
 new_queues: 136cf4b141d89520
 alone: 41b46fac1b24b000
 alone_napping: 854ab9705dec01c0

@@ -37,6 +37,8 @@ type Work =
   // The shortest slice comes and goes, so `pick` has to find the next shortest.
   | reslice
   | turnover
+  // A heavy task comes, runs and leaves in debt, which makes a backlog and head starts.
+  | command
   | query
   // A task goes out to be lone, and back.
   | move
@@ -142,6 +144,11 @@ fn Load.run_round(edit self, work: Work) {
       _ = @queue.remove(task)
       @tasks[at] = @add_task(group)
     }
+    :command => {
+      command = @queue.add(max_weight, @mix.slices.0, @queue.group_of(task))
+      @run_turn()
+      _ = @queue.remove(command)
+    }
     :move => {
       group = @queue.group_of(task)
       for place in [none, group] { @queue.move(task, place) }
@@ -169,7 +176,7 @@ fn Load.time(self, work: Work, count: Int) -> Duration {
   var load = copy self
 
   // The first round lengthens the queue's tables, which takes logarithmic time only on average.
-  if work is :regroup { load.run_round(work) }
+  if work is :regroup | :command { load.run_round(work) }
 
   start = Clock.monotonic()
   for _ in 0..count { load.run_round(work) }

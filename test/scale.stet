@@ -111,7 +111,37 @@ fn check_handoffs() {
   check(queue.elapsed == 300_000_000_000, "the accounts don't add up")
 }
 
+// Beside a loop of 2 ms commands, each light task has two turns, and the mixer wakes every 8 ms.
+fn check_backlog() {
+  var queue = RunQueue.new()
+  tasks = List.filled_by(crowd_size, _ => queue.add(15))
+  mixer = queue.add(max_weight, 500_000)
+  var command = queue.add(), wakes_at = 0
+  while queue.elapsed < 1_800_000_000_000 {
+    if queue.elapsed == wakes_at { queue.wake(mixer) }
+
+    turn = queue.pick() else panic("the light tasks are runnable")
+    check(turn.task == mixer or queue.is_asleep(mixer), "the mixer had to wait")
+    if turn.task == mixer {
+      queue.advance(200_000)
+      queue.sleep(mixer)
+      wakes_at = queue.elapsed + 8_000_000
+      continue
+    }
+
+    work = if turn.task == command { 2_000_000 - queue.charged(command) } else { turn.length }
+    queue.advance(min(min(turn.length, work), wakes_at - queue.elapsed))
+    if queue.charged(command) == 2_000_000 {
+      _ = queue.remove(command)
+      command = queue.add()
+    }
+  }
+
+  check(tasks.all(task => queue.charged(task) >= 6_000_000), "a light task missed a turn")
+}
+
 fn main() {
+  check_backlog()
   check_shares()
   check_handoffs()
   check(longest_wait_amid_changes() == 0, "a task had to wait for its short turn")

@@ -6,13 +6,16 @@ import sorted { SortedMap }
 // Lags are in units of 2^-40 ns.
 const nanosecond: i128 = 1 << 40
 
+const head_start_unit: i128 = 1 << 20
+
 // A task's lag when it went to sleep, and what a sleeper of its weight had forgone by then.
 data Bedtime { lag: i128, forgone: i128 }
 
 data Entry {
   weight: Int,
   slice: Int,
-  remaining: Int,
+  remaining: Int = 0,
+  head_start: i128 = 0,
   // A runnable task's lag is its weight times the clock, less this.
   spent: i128 = 0,
   charged: Int = 0,
@@ -22,7 +25,10 @@ data Entry {
 fn divide_up(amount: i128, divisor: i128) -> i128 { -(-amount).floor_div(divisor) }
 
 fn Entry.start(self) -> i128 { divide_up(@spent, @weight) }
-fn Entry.deadline(self) -> i128 { divide_up(@spent + @remaining * nanosecond, @weight) }
+
+fn Entry.deadline(self) -> i128 {
+  divide_up(@spent + @remaining * nanosecond, @weight) - @head_start
+}
 
 // Slots, in the order of some number.
 type Index = SortedMap<(i128, u32), ()>
@@ -44,12 +50,17 @@ pub type SortedQueue {
   by_slice: Index = SortedMap.new(),
   total_weight: Int = 0,
   total_lag: i128 = 0,
+  // The deadline of the last task that was chosen in its turn.
+  backlog: i128 = 0,
+  is_in_turn: Bool = false,
+  lead: i128 = 0,
 }
 
 pub fn SortedQueue.new() -> SortedQueue { SortedQueue {} }
 
 pub fn SortedQueue.lag(self, slot: u32) -> i128 { @exact_lag(slot).floor_div(nanosecond) }
 pub fn SortedQueue.charged(self, slot: u32) -> Int { @tasks[slot].charged }
+pub fn SortedQueue.has_head_start(self, slot: u32) -> Bool { @tasks[slot].head_start > 0 }
 pub fn SortedQueue.slice(self, slot: u32) -> Int { @tasks[slot].slice }
 pub fn SortedQueue.shortest_slice(self) -> Int? { @by_slice.first().map(first => Int(first.key.0)) }
 
@@ -66,8 +77,8 @@ fn SortedQueue.forgone(self, weight: Int) -> i128 {
 }
 
 pub fn SortedQueue.add(edit self, slot: u32, weight: Int, slice: Int) {
-  @tasks[slot] = Entry { weight, slice, remaining: slice }
-  @join(slot, 0)
+  @tasks[slot] = Entry { weight, slice }
+  @join(slot, 0, is_new_slice: true)
 }
 
 pub fn SortedQueue.remove(edit self, slot: u32) {
@@ -79,8 +90,12 @@ pub fn SortedQueue.remove(edit self, slot: u32) {
 pub fn SortedQueue.give(edit self, edit other: SortedQueue, slot: u32) {
   (task, lag) = (copy @tasks[slot], @exact_lag(slot))
   @remove(slot)
-  other.tasks[slot] = Entry { ..task, remaining: task.slice }
-  if task.bedtime is none { other.join(slot, lag) } else { other.start_nap(slot, lag) }
+  other.tasks[slot] = task
+  if task.bedtime is none {
+    other.join(slot, lag, is_new_slice: true)
+  } else {
+    other.start_nap(slot, lag)
+  }
 }
 
 pub fn SortedQueue.sleep(edit self, slot: u32) {
@@ -99,31 +114,30 @@ pub fn SortedQueue.sleep(edit self, slot: u32) {
 pub fn SortedQueue.wake(edit self, slot: u32) {
   if @tasks[slot].bedtime is none { return }
 
-  @tasks[slot].remaining = @tasks[slot].slice
-  @join(slot, @exact_lag(slot))
+  @join(slot, @exact_lag(slot), is_new_slice: true)
 }
 
 pub fn SortedQueue.set_weight(edit self, slot: u32, weight: Int) {
-  @change(slot, (edit task) => task.weight = weight)
+  @change(slot, is_new_slice: false, (edit task) => task.weight = weight)
 }
 
 pub fn SortedQueue.set_slice(edit self, slot: u32, slice: Int) {
-  @change(slot, (edit task) => { (task.slice, task.remaining) = (slice, slice) })
+  @change(slot, is_new_slice: true, (edit task) => task.slice = slice)
 }
 
 // Takes a task out of the indexes while it changes.
-fn SortedQueue.change(edit self, slot: u32, change: fn(edit Entry)) {
+fn SortedQueue.change(edit self, slot: u32, is_new_slice: Bool, change: fn(edit Entry)) {
   (was_running, was_awake) = (@running == slot, @tasks[slot].bedtime is none)
   @sleep(slot)
   lag = @exact_lag(slot)
   change(edit @tasks[slot])
   if was_running { @running = slot }
-  if was_awake { @join(slot, lag) } else { @start_nap(slot, lag) }
+  if was_awake { @join(slot, lag, is_new_slice) } else { @start_nap(slot, lag) }
 }
 
 pub fn SortedQueue.stop(edit self) {
   slot = @running.take() else return
-  if @tasks[slot].remaining == 0 { @tasks[slot].remaining = @tasks[slot].slice }
+  if @tasks[slot].remaining == 0 { @start_slice(slot) }
   @enqueue(slot)
 }
 
@@ -132,13 +146,30 @@ pub fn SortedQueue.pick(edit self) -> (u32, Int)? {
   @stop()
   @is_spare = @eligible_by_deadline.is_empty()
   slot = try if @is_spare { @first_debtor() } else { @eligible_by_deadline.first()?.key.1 }
-  @dequeue(slot)
-  @running = slot
+  @choose(slot)
   (slot, @turn_length(slot))
 }
 
+fn SortedQueue.choose(edit self, slot: u32) {
+  @dequeue(slot)
+  @running = slot
+  @is_in_turn = @tasks[slot].head_start == 0
+    and (@lead == 0 or @tasks[slot].deadline() >= @backlog or not @is_at_risk(@backlog))
+  if not @is_in_turn { return }
+
+  last = replace(edit @backlog, @tasks[slot].deadline())
+  @lead = max(min(@lead, @lead + last - @backlog), 0)
+}
+
+fn SortedQueue.start_slice(edit self, slot: u32) {
+  edit task = @tasks[slot]
+  (task.remaining, task.head_start) = (task.slice, 0)
+  head_start = (task.start() - (@clock - @lead)).clamp(0, @lead) / head_start_unit * head_start_unit
+  if task.deadline() - head_start < @backlog { task.head_start = head_start }
+}
+
 fn SortedQueue.is_at_risk(self, deadline: i128) -> Bool {
-  (deadline - @clock) * @total_weight <= max(@total_lag, 0)
+  deadline <= @clock + max(@total_lag, 0) / @total_weight
 }
 
 // Whether a task is awake, and can run without a debtor going ahead of a task that isn't one, or
@@ -155,8 +186,7 @@ pub fn SortedQueue.hand_off(edit self, slot: u32) -> (u32, Int)? {
   if not @may_run(slot) { return @pick() }
 
   @is_spare = @eligible_by_deadline.is_empty()
-  @dequeue(slot)
-  @running = slot
+  @choose(slot)
   (slot, min(@tasks[slot].remaining, try @shortest_slice()))
 }
 
@@ -202,6 +232,10 @@ pub fn SortedQueue.advance(edit self, length: Int) {
 
   runner = @running else return
   clock = @clock_after(length)
+  if @is_in_turn and @total_lag >= @total_weight and @is_at_risk(@backlog) {
+    @lead = min(@lead + 2 * (clock - @clock), head_start_unit * Int.max_value())
+  }
+
   @total_lag += (clock - @clock) * @total_weight - length * nanosecond
   for power, edit slow in @slow_clocks {
     slow += min(clock - @clock, length * nanosecond / (1 << power))
@@ -241,7 +275,7 @@ fn SortedQueue.start_nap(edit self, slot: u32, lag: i128) {
   @tasks[slot].bedtime = Bedtime { lag, forgone }
 }
 
-fn SortedQueue.join(edit self, slot: u32, lag: i128) {
+fn SortedQueue.join(edit self, slot: u32, lag: i128, is_new_slice: Bool) {
   edit task = @tasks[slot]
   task.bedtime = none
   task.spent = @clock * task.weight - lag
@@ -249,6 +283,7 @@ fn SortedQueue.join(edit self, slot: u32, lag: i128) {
   _ = @by_slice.put((task.slice, slot), ())
   @total_weight += task.weight
   @total_lag += lag
+  if is_new_slice { @start_slice(slot) }
   if @running != slot { @enqueue(slot) }
 }
 

@@ -4,10 +4,14 @@
 // Lags are in units of 2^-40 ns.
 pub const nanosecond: i128 = 1 << 40
 
+const head_start_unit: i128 = 1 << 20
+
 pub data PlainTask {
   weight: Int,
   slice: Int,
-  remaining: Int,
+  remaining: Int = 0,
+  // In virtual time.
+  head_start: i128 = 0,
   lag: i128 = 0,
   charged: Int = 0,
   is_asleep: Bool = false,
@@ -20,6 +24,10 @@ pub data PlainQueue {
   running: u32? = none,
   is_spare: Bool = false,
   idle: Int = 0,
+  // In virtual time from now, the deadline of the last task that was chosen in its turn.
+  backlog: i128 = 0,
+  is_in_turn: Bool = false,
+  lead: i128 = 0,
 }
 
 fn divide_up(amount: i128, divisor: i128) -> i128 { -(-amount).floor_div(divisor) }
@@ -28,7 +36,10 @@ pub fn PlainTask.current_lag(self) -> i128 { @lag.sign() * max(@lag.abs() - @for
 
 // These two are in virtual time from now.
 fn PlainTask.wait(self) -> i128 { max(divide_up(-@lag, @weight), 0) }
-fn PlainTask.deadline(self) -> i128 { divide_up(@remaining * nanosecond - @lag, @weight) }
+
+fn PlainTask.deadline(self) -> i128 {
+  divide_up(@remaining * nanosecond - @lag, @weight) - @head_start
+}
 
 fn PlainTask.settle(edit self) {
   @lag = @current_lag()
@@ -39,8 +50,17 @@ fn PlainQueue.runnable(self) -> List<u32> {
   @tasks.keys().sorted().filter(slot => not @tasks[slot].is_asleep)
 }
 
+pub fn PlainQueue.start_slice(edit self, slot: u32) {
+  edit task = @tasks[slot]
+  (task.remaining, task.head_start) = (task.slice, 0)
+  credit = max(task.lag, 0) / task.weight
+  head_start = max(@lead - credit, 0) / head_start_unit * head_start_unit
+  if task.deadline() - head_start < @backlog { task.head_start = head_start }
+}
+
 pub fn PlainQueue.add(edit self, slot: u32, weight: Int, slice: Int) {
-  @tasks[slot] = PlainTask { weight, slice, remaining: slice }
+  @tasks[slot] = PlainTask { weight, slice }
+  @start_slice(slot)
 }
 
 pub fn PlainQueue.remove(edit self, slot: u32) {
@@ -59,7 +79,7 @@ pub fn PlainQueue.wake(edit self, slot: u32) {
 
   task.settle()
   task.is_asleep = false
-  task.remaining = task.slice
+  @start_slice(slot)
 }
 
 pub fn PlainQueue.set_weight(edit self, slot: u32, weight: Int) {
@@ -69,18 +89,30 @@ pub fn PlainQueue.set_weight(edit self, slot: u32, weight: Int) {
 
 pub fn PlainQueue.set_slice(edit self, slot: u32, slice: Int) {
   @tasks[slot].slice = slice
-  @tasks[slot].remaining = slice
+  @start_slice(slot)
 }
 
 pub fn PlainQueue.stop(edit self) {
-  edit task = @tasks[@running.take() else return]
-  if task.remaining == 0 { task.remaining = task.slice }
+  slot = @running.take() else return
+  if @tasks[slot].remaining == 0 { @start_slice(slot) }
 }
 
 pub fn PlainQueue.pick(edit self) {
   @stop()
-  @running = @runnable().min_by(slot => (@tasks[slot].wait(), @tasks[slot].deadline()))
+  first = @runnable().min_by(slot => (@tasks[slot].wait(), @tasks[slot].deadline())) else return
+  @choose(first)
+}
+
+fn PlainQueue.choose(edit self, chosen: u32) {
+  @running = chosen
   @is_spare = @runnable().all(slot => @tasks[slot].lag < 0)
+  deadline = @tasks[chosen].deadline()
+  is_ahead = @lead > 0 and deadline < @backlog and @backlog <= @horizon()
+  @is_in_turn = @tasks[chosen].head_start == 0 and not is_ahead
+  if @is_in_turn {
+    if deadline > @backlog { @lead = max(@lead - (deadline - @backlog), 0) }
+    @backlog = deadline
+  }
 }
 
 // What the runnable tasks' lags add up to, if that's more than zero.
@@ -92,6 +124,9 @@ fn PlainQueue.surplus(self) -> i128 {
 
 fn PlainQueue.total_weight(self) -> Int { @runnable().sum(slot => @tasks[slot].weight) }
 
+// The last deadline that's at risk.
+fn PlainQueue.horizon(self) -> i128 { @surplus() / @total_weight() }
+
 fn PlainQueue.is_earlier(self, first: u32, second: u32) -> Bool {
   (@tasks[first].deadline(), first) < (@tasks[second].deadline(), second)
 }
@@ -102,15 +137,14 @@ pub fn PlainQueue.may_run(self, slot: u32) -> Bool {
   if @tasks[slot].is_asleep { return false }
 
   eligible = @runnable().filter(other => @tasks[other].lag >= 0)
-  horizon = @surplus() / @total_weight()
+  horizon = @horizon()
   (eligible.is_empty() or eligible.has(slot))
     and not eligible.any(other => @tasks[other].deadline() <= horizon and @is_earlier(other, slot))
 }
 
 // Runs this task in place of the one that would be picked, and returns what's left of its slice.
 pub fn PlainQueue.hand_off(edit self, slot: u32) -> Int {
-  @pick()
-  @running = slot
+  @choose(slot)
   @tasks[slot].remaining
 }
 
@@ -163,6 +197,8 @@ pub fn PlainQueue.advance(edit self, length: Int) {
     return
   }
 
+  is_backlog = @is_in_turn and @horizon() > 0 and @backlog <= @horizon()
+
   var left = time, earned_per_weight: i128 = 0
   wait = runnable.filter(slot => slot != runner).map(slot => @tasks[slot].wait()).min()
   if @is_spare and wait != 0 {
@@ -180,7 +216,13 @@ pub fn PlainQueue.advance(edit self, length: Int) {
 
   shared_per_weight = divide_up(left - min(@surplus(), left / 2), @total_weight())
   @serve(runner, left, shared_per_weight)
-  @fade(time, earned_per_weight + shared_per_weight)
+  step = earned_per_weight + shared_per_weight
+  @fade(time, step)
+  @backlog -= step
+  if is_backlog {
+    @lead = min(@lead + 2 * step, head_start_unit * Int.max_value())
+  }
+
   @tasks[runner].charged += length
   @tasks[runner].remaining = max(@tasks[runner].remaining - length, 0)
 }

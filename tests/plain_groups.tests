@@ -39,9 +39,10 @@ pub fn PlainGroups.move(edit self, slot: u32, to: u32?) {
   if from == to { return }
 
   var task = copy @queue(from).tasks[slot]
-  (task.lag, task.forgone, task.remaining) = (task.current_lag(), 0, task.slice)
+  (task.lag, task.forgone) = (task.current_lag(), 0)
   @queue(from).remove(slot)
   @queue(to).tasks[slot] = task
+  @queue(to).start_slice(slot)
   @update_groups()
 }
 

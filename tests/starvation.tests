@@ -110,3 +110,23 @@ test "handoffs to newcomers that stay don't starve a busy task" {
     expect queue.charged(busy) >= queue.elapsed / 2 - 6 * ms
   }
 }
+
+// Such a task's deadline is long past, so it looks as if it had been kept waiting.
+test "a task that earns time while it's heavy and spends it while it's light starves nobody" {
+  var queue = RunQueue.new()
+  (heavy, short) = (each(1024, 8192), each(100 * us, ms))
+  busy = queue.add()
+  hoarder = queue.add(heavy, second)
+  while queue.elapsed < 2 * second {
+    command = queue.add(heavy, short)
+    queue.advance(queue.pick()?.length else panic("the busy task is runnable"))
+    _ = queue.remove(command)
+    if not (2 * short <= queue.lag(hoarder) <= 10 * ms) {
+      is_rich = queue.lag(hoarder) > 10 * ms
+      queue.set_weight(hoarder, if is_rich { 1 } else { heavy })
+      queue.set_slice(hoarder, if is_rich { short } else { second })
+    }
+
+    expect queue.charged(busy) >= queue.elapsed * 1024 / (2 * (1024 + 2 * heavy)) - 12 * ms
+  }
+}
