@@ -391,6 +391,12 @@ pub simd fn RunQueue.pick(edit self) -> Turn? {
       and @top.has_chosen(@outer(turn.task.slot))
   }
 
+  // So it passes over no deadline that's at risk, and choosing puts none at risk.
+  claim if result is some(turn) { not @has_to_yield(turn.task.slot) }
+  claim if old @top.runner is none {
+    every slot: u32 { @has_to_yield(slot) == (old self).has_to_yield(slot) }
+  }
+
   @stop_running()
   (slot, length) = try @top.pick(@tasks)
   edit members = members_of(edit @groups, slot) else return Turn { task: @id_of(slot), length }
@@ -777,6 +783,7 @@ fn RunQueue.can_hand_off(self, slot: u32) -> Bool {
 // The running task and its group go back to wait.
 inline fn RunQueue.stop_running(edit self) {
   claim @top.runner is none, @has_same_accounts(old self), @tasks.size == old @tasks.size
+  claim if old @top.runner is none { identical(self, old self) }
   claim every slot: u32 {
     @home(slot) == (old self).home(slot)
       and @is_group(slot) == (old self).is_group(slot)

@@ -291,7 +291,8 @@ pub inline fn Contest.stop_running(edit self, edit tasks: [Task], slot: u32) {
 pub inline fn Contest.pick(edit self, tasks: [Task]) -> (u32, Nanos)? {
   proved require @is_current(tasks) and @runner is none
   claim @has_same_entrants(old self), @now() == (old self).now(), @clock == old @clock
-  claim result?.0 == @runner?.slot
+  claim result?.0 == @runner?.slot, @has_same_risks(old self)
+  claim if result is some((slot, _)) { not @has_to_yield(slot) }
   claim match result {
     some((slot, length)) => 0 < length <= @entrant(slot).slice and @has_chosen(slot)
     none => every slot: u32 { not @is_runnable(slot) }
@@ -346,6 +347,7 @@ pub fn Contest.hand_off(edit self, tasks: [Task], slot: u32) -> Nanos {
   proved require @is_current(tasks) and @runner is none and @is_runnable(slot)
   claim @has_same_entrants(old self), @now() == (old self).now(), @clock == old @clock
   claim @runner == Runner { slot, is_spare: @owed(slot) < 0 }, 0 < result <= @entrant(slot).slice
+  claim @has_same_risks(old self)
 
   proof tasks[slot].start_tells_debt(@now())
   shortest = @shortest_slice(tasks)
@@ -416,7 +418,7 @@ pub inline fn Contest.run(edit self, edit tasks: [Task], runner: Runner, length:
 pub inline fn Contest.idle_until(edit self, elapsed: Nanos) {
   proved require elapsed >= @elapsed and (@runner is none or elapsed == @elapsed)
   claim @has_same_entrants(old self), @runner == old @runner, @elapsed == elapsed
-  claim @now() == (old self).at(elapsed), @clock == old @clock
+  claim @now() == (old self).at(elapsed), @clock == old @clock, @has_same_risks(old self)
   claim @runner is not none or @has_advanced(old self, old @elapsed, elapsed)
 
   spec before = @now()
@@ -612,13 +614,19 @@ pub spec fn Contest.may_run(self, slot: u32) -> Bool {
 
 // A rival that isn't in debt has an earlier deadline than this task's, and it's at risk.
 pub spec fn Contest.has_to_yield(self, slot: u32) -> Bool {
+  opaque
+
   any other: u32 {
     deadline = @entrant(other).virtual_deadline()
     @is_runnable(other)
       and @owed(other) >= 0
-      and deadline <= @clock.risk_horizon()
+      and @clock.is_at_risk(deadline)
       and ordinal_of(deadline, other) < ordinal_of(@entrant(slot).virtual_deadline(), slot)
   }
+}
+
+pub spec fn Contest.has_same_risks(self, before: Contest) -> Bool {
+  every slot: u32 { @has_to_yield(slot) == before.has_to_yield(slot) }
 }
 
 // This task is the runner, and may be, though it needn't have the earliest deadline.

@@ -206,7 +206,7 @@ pub inline fn Front.keys(self, tasks: [Task], slot: u32) -> Keys {
 }
 
 fn Front.distant_keys(self, task: Task, slot: u32) -> Keys {
-  proved require task.is_runnable() and task.due() < far_future
+  proved require task.is_runnable() and -(1 << 110) < task.start() and task.due() < far_future
   claim @are_keys(result, task, slot)
 
   deadline = task.deadline()
