@@ -2,7 +2,7 @@
 
 A scheduler core that shares one simulated processor by weight, using eligible virtual deadlines (EEVDF). You report tasks arriving, sleeping, waking and changing weight, and it answers who runs next and for how long. It reads no clock and does no input or output.
 
-Each task has a *lag*, which is the time that it's owed, and a *slice*, which is the length of turn that it asks for. Of the tasks that aren't ahead of their share, the one with the earliest virtual deadline runs. A shorter slice gives an earlier deadline, so it gets prompter turns but no more time. A *group* gives one weight to a whole job or user, however many tasks it has, and a *handoff* runs a named task ahead of earlier deadlines.
+Each task has a *lag*, which is the time that it's owed, and a *slice*, which is the length of turn that it asks for. Of the tasks that aren't ahead of their share, the one with the earliest virtual deadline runs. A shorter slice gives an earlier deadline, so it gets prompter turns. Among tasks that stay runnable it gets no more time, and Waits and shares, below, gives the limits beside tasks that come and go. A *group* gives one weight to a whole job or user, however many tasks it has, and a *handoff* runs a named task ahead of earlier deadlines.
 
 ## Using it
 
@@ -95,6 +95,25 @@ In demo/request.stet, a client asks a server for 1 ms of work, while eight other
 ## Waits and shares
 
 A task that leaves or sleeps in debt has had time that the others are still owed. After a stream of those, such as a loop of commands, the busy tasks get to their deadlines with whole slices left to run. While that *backlog* is served, a new slice gets a *head start*: its deadline is counted from an earlier time, if that puts it ahead of the backlog. So a mixer doesn't wait out a long slice or a crowd of light tasks. Going ahead uses up room that only the backlog's own turns give back, so the backlog can't starve. Slices that are the shortest for their weights need the least room.
+
+These limits remain:
+
+- **A busy task may get as little as half of its share.** It earns at half the usual pace while there's a surplus, and tasks that come and go can take the rest. The longer its slice, the more they take. Beside a mixer and four equal tasks that take turns to run for 1 ms, it gets 29.3 s of 60 with a 3 ms slice, 14.8 s with a 100 ms slice, and 14.0 s with a 1 s slice, in turns that are up to 4 s apart. The queue can't know that the four are one job. In a group they're held to one share, and the busy task gets 29.3 s with the 1 s slice too.
+- **A head start isn't a guarantee.** A mixer may wait for the backlog if the tasks that come and go have slices as short for their weights as its own. It can also wait out a long slice that had a head start itself. In 2,000 random minutes that mixed many kinds of task, the heaviest mixer waited over 10 ms in 10, and 90 ms at most.
+- **An overrun can stall a mixer for about as long as the overrun,** whatever its weight, even if it slept through it or the offender is removed. The tasks that were kept waiting are owed that time, and go first. After one of eight busy tasks overruns by 1 s, a mixer waits 861 ms.
+
+So don't charge a task for a pause that isn't its doing, such as a suspended virtual machine. Put the running task to sleep for it, and the pause is idle time:
+
+```stet
+queue.advance(time_run)  // This is the time up to the pause.
+paused = queue.running()
+if paused is some(task) { queue.sleep(task) }
+queue.advance(pause)
+if paused is some(task) { queue.wake(task) }
+next = queue.pick()
+```
+
+The paused task starts a new slice. No other runnable task's lag changes, so nobody is owed the pause.
 
 ## Speed
 

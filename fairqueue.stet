@@ -214,8 +214,8 @@ pub fn RunQueue.new() -> RunQueue {
 }
 
 // Adds a runnable task that neither owes time nor is owed any. Its weight sets its share of the
-// processor. A shorter slice gets it the same share in shorter, prompter turns. If it's given a
-// group, its weight sets its part of that group's share.
+// processor, and a shorter slice gets it shorter, prompter turns. If it's given a group, its weight
+// sets its part of that group's share.
 pub fn RunQueue.add(
   edit self,
   weight: Weight = default_weight,
@@ -455,7 +455,8 @@ pub fn RunQueue.hand_off(edit self, id: TaskId) -> Turn? fails QueueError {
 }
 
 // Reports that time has passed. All of it is charged to the running task, and to its group if it
-// has one, even past the end of its turn. If no task is running, it's idle time.
+// has one, even past the end of its turn. If no task is running, it's idle time. So to report a
+// pause that's no task's doing, put the running task to sleep for it.
 pub fn RunQueue.advance(edit self, length: Nanos) fails QueueError {
   claim terminates
   claim never allocates

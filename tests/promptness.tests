@@ -1,6 +1,6 @@
 // Tests that a task with a short slice runs promptly beside tasks that come and go.
 
-import fairqueue { max_weight }
+import fairqueue { RunQueue, TaskId, max_weight }
 import random
 import ./kernel { Kernel, Terms, ms, second, us }
 
@@ -85,4 +85,50 @@ test "no crowd of busy tasks holds up the heaviest mixer, however a job comes an
   kernel.run_until(5 * busy.slice * (size * busy.weight + job.weight) / busy.weight)
   expect kernel.longest_wait(mixer) <= 10 * ms
   expect crowd.all(task => kernel.charged([task]) >= busy.slice)
+}
+
+// Returns the first of eight busy tasks, which has run for 1 ms, and a mixer that's asleep.
+fn start_beside_sleeper(edit queue: RunQueue) -> (TaskId, TaskId) {
+  busy = List.filled_by(8, _ => queue.add())
+  mixer = queue.add(max_weight, 500 * us)
+  queue.sleep(mixer)
+  expect queue.pick()?.task == busy[0]
+  queue.advance(ms)
+  (busy[0], mixer)
+}
+
+test "an overrun stalls a mixer that slept through it for no longer than the overrun" {
+  var queue = RunQueue.new()
+  (offender, mixer) = start_beside_sleeper(edit queue)
+  queue.advance(2 * ms + second)
+  if each(false, true) { _ = queue.remove(offender) }
+
+  queue.wake(mixer)
+  woke_at = queue.elapsed
+  while queue.pick() is some(turn) and turn.task != mixer { queue.advance(turn.length) }
+  expect queue.elapsed - woke_at <= second
+}
+
+test "a pause that's reported as README.md shows is idle time, and stalls nobody" {
+  var queue = RunQueue.new()
+  (first, mixer) = start_beside_sleeper(edit queue)
+
+  paused = queue.running()
+  if paused is some(task) { queue.sleep(task) }
+  queue.advance(60 * second)
+  if paused is some(task) { queue.wake(task) }
+
+  expect queue.elapsed == 60 * second + ms and queue.idle == 60 * second
+  expect queue.charged(first) == ms and queue.lag(first) == -875 * us
+  queue.wake(mixer)
+  expect queue.pick()?.task == mixer
+}
+
+test "a long slice keeps its whole share if the tasks that come and go are in a group" {
+  var kernel = Kernel.new()
+  batch = kernel.add_busy(Terms { slice: second })
+  group = kernel.queue.add_group()
+  _ = kernel.add_ring([Terms { group }; 4], ms)
+  kernel.run_until(60 * second)
+  expect kernel.charged([batch]) >= 29_990 * ms
 }
