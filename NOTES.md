@@ -38,7 +38,7 @@ Rules 1, 2, 3 and 5 hold among the groups and lone tasks, where a group counts a
 - The backlog's deadline is that of the last task that was chosen in its turn, by `pick` or by a handoff. A task is out of turn if it has a head start, or if there's a lead and its deadline is before the backlog's, which is at risk.
 - The lead grows by twice the clock's step while a task runs in its turn, there's a surplus and the backlog's deadline is at risk. It shrinks by as much as that deadline moves on. It stops at what a head start can hold, which is 2^43 ns for each unit of weight.
 - Putting a sleeper to sleep, or waking a task that's awake, does nothing.
-- Memory is reused, and never given back, except that removing a group frees what the group itself held.
+- Memory is reused, and never given back, except that removing a group frees what the group itself held, including its room for past members.
 
 ## Rules for groups
 - A group starts empty, with no lag. Groups don't nest, and each counts toward the limit on tasks.

@@ -117,7 +117,7 @@ The paused task starts a new slice. No other runnable task's lag changes, so nob
 
 ## Speed
 
-Up to 64 tasks that may run soon are kept in a *front*, which vector instructions scan, and the rest wait in two augmented B+ trees. Shares are in 128-bit fixed point. Each group has a front and trees of its own. No call takes more than logarithmic time. That's amortized for `add`, `add_group` and `move`, which may lengthen a table: the first group in a queue that already has 100,000 tasks takes about 1 ms. A task takes about 90 bytes, or up to 16 more once the queue has had a group, and an empty queue or group about 3 KB.
+Up to 64 tasks that may run soon are kept in a *front*, which vector instructions scan, and the rest wait in two augmented B+ trees. Shares are in 128-bit fixed point. Each group has a front and trees of its own. No call takes more than logarithmic time. That's amortized for `add`, `add_group` and `move`, which may lengthen a table: the first group in a queue that already has 100,000 tasks takes about 1 ms.
 
 These times are from bench/main.stet, on one core of a shared Xeon server with AVX-512:
 
@@ -132,6 +132,12 @@ These times are from bench/main.stet, on one core of a shared Xeon server with A
 | 100,000 | 10,000 | 0.48 µs | 0.33 µs |
 
 bench/kernel.stet makes a busy kernel's mix of calls. With the caller's own work, a turn there takes 0.31 µs with 100,000 tasks and 0.10 µs with 50, or 0.39 and 0.14 µs with only AVX2. bench/unusual.stet times other loads, of which the slowest has slices of a few nanoseconds, and takes 0.8 µs a turn.
+
+## Memory
+
+A task takes about 90 bytes, or up to 16 more once the queue has had a group, and a new queue or group about 3 KB. A queue keeps room for the most tasks that it has ever had.
+
+**A group also keeps about 35 bytes for each member that it had at its fullest,** even after they've all left. So moving 20,000 tasks through 20 groups that are kept takes about 13 MB more, and 100,000 through 100 about 350 MB. Only `remove_group` frees that. To shrink a group that's still needed, move its members to a new one and remove the old one. The members keep their lags, but the new group starts with no lag and no charged time, so do that while `group_lag` isn't below zero, or the job escapes its debt.
 
 ## What's proved
 

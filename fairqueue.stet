@@ -585,7 +585,8 @@ pub fn RunQueue.add_group(edit self, weight: Weight = default_weight) -> GroupId
   @group_id_of(slot)
 }
 
-// Removes a group that has no members, and returns all the time that it was charged.
+// Removes a group that has no members, and returns all the time that it was charged. Only this
+// frees the room that it has kept for its past members.
 pub fn RunQueue.remove_group(edit self, id: GroupId) -> Nanos fails QueueError {
   claim terminates
   claim never allocates

@@ -211,3 +211,15 @@ test "a steady turnover of groups needs no more memory for each than the one bef
 
   expect sizes[1..].all(size => size == sizes[1] and size < 4000)
 }
+
+test "a group keeps its room for past members, so it needs no more when they come back" {
+  var queue = RunQueue.new()
+  tasks = List.filled_by(1000, _ => queue.add())
+  group = queue.add_group()
+  sizes = List.filled_by(2, _ => sim.bytes_allocated(() => {
+    for task in tasks { queue.move(task, group) }
+    for task in tasks { queue.move(task, none) }
+  }))
+
+  expect sizes[0] > 30 * tasks.size and sizes[1] == 0
+}
