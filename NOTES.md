@@ -1,7 +1,7 @@
 # Notes
 
 ## Open questions about the spec
-There are none.
+- **Must a mixer run within 10 ms beside every mix of tasks?** It does in the cases that were asked for, but README.md lists mixes in which it may not. A task's deadline is fixed when its slice begins, so one that just misses a head start waits for the backlog. Closing that would take deadlines that change while their tasks wait.
 
 ## Rules that must always hold
 Rules 1, 2, 3 and 5 hold among the groups and lone tasks, where a group counts as one task, and among each group's members.

@@ -83,7 +83,7 @@ The named task runs now, ahead of earlier deadlines, whether it's lone or a memb
 
 - The task is asleep.
 - It or its group is in debt while a runnable rival isn't. So a server that has to answer at once needs a weight that covers its work.
-- It or its group would go ahead of a rival that isn't in debt and whose deadline is *at risk*. A task's deadline comes when it's owed the rest of its slice. It's at risk if it has come, or would have if the *surplus* were shared out by weight. That's what the runnable tasks' lags add up to, if it's more than zero, as it is after a task leaves or sleeps in debt.
+- It or its group would go ahead of a rival that isn't in debt and whose deadline is *at risk*. A task's deadline comes when it's owed the rest of its slice, or sooner if it has a head start (see below). It's at risk if it has come, or would have if the *surplus* were shared out by weight. That's what the runnable tasks' lags add up to, if it's more than zero, as it is after a task leaves or sleeps in debt.
 
 So handoffs can't starve a task, even if each names a newcomer or a task that has slept off its debt.
 
@@ -145,10 +145,10 @@ These hold after any series of calls, with any number of tasks and groups. The p
 
 A task is *in debt*, or a *debtor*, while its lag is below zero. The rules on choices, handoffs, lags and debts compare a task only with its *rivals*. Groups and lone tasks are each other's rivals, and there a group counts as one task. A member's rivals are its fellow members, who share only the time that their group runs for.
 
-**It isn't proved that a task gets its share, or how soon it runs.** The rules below allow a task that's owed time to be passed over for any length of time. REVIEWS.md has cases in which handoffs starve a task, and in which one with a short slice waits out a long one.
+**It isn't proved that a task gets its share, or how soon it runs.** The rules below allow a task that's owed time to be passed over for any length of time. That no task starves, and that short turns are prompt, is only tested.
 
-- **The choice.** `pick` chooses a runnable task whenever there's one, and never a sleeper. Among rivals that aren't in debt, the earliest virtual deadline wins, and a tie goes to the lower slot. It chooses a debtor only if its runnable rivals are all in debt too, and then the one that will have paid first. A turn is never empty, or longer than the task's slice.
-- **Handoffs.** `hand_off` runs the named task if it's awake and neither it nor its group is in debt. If it runs another task, that's the one that the rule above chooses. Like `pick`, it runs somebody whenever it can, never a sleeper, and a debtor only if its runnable rivals are all in debt too. It wakes nobody, and its turn is never empty, or longer than the task's slice.
+- **The choice.** `pick` chooses a runnable task whenever there's one, and never a sleeper. Among rivals that aren't in debt, the earliest virtual deadline wins, counting any head start, and a tie goes to the lower slot. It chooses a debtor only if its runnable rivals are all in debt too, and then the one that will have paid first. A turn is never empty, or longer than the task's slice.
+- **Handoffs.** `hand_off` runs the named task if it's awake, and neither it nor its group is in debt or would go ahead of a rival whose deadline is at risk. It never passes over such a rival, unless that rival is in debt. If it runs another task, that's the one that the rule above chooses. Risk is judged by a running total of the lags, and that the total is right is only tested. Like `pick`, it runs somebody whenever it can, never a sleeper, and a debtor only if its runnable rivals are all in debt too. It wakes nobody, and its turn is never empty, or longer than the task's slice.
 - **Lags.** While a task runs, its lag falls by all of that time, and it and its runnable rivals earn lag in proportion to their weights. If it wasn't in debt when it was chosen, they earn from half of that time to all of it between them, apart from rounding. What sleepers earn comes on top of that.
 - **Debts.** A sleep pays off no more of the sleeper's debt than its own length, whatever the other tasks do, and however its own weight, slice and group change meanwhile. More generally, no task's or group's debt is ever paid off faster than time passes, give or take one part in a million for rounding. That a sleeper pays only at the pace of its own share is only tested.
 - **The accounts.** Time charged to tasks, including removed ones, plus idle time equals elapsed time exactly. `advance` gives all of its time to the running task and its group, or to idle time if there's none. No other call, even `move` or `hand_off`, changes the lag or the charged time of a group or a task that stays in the queue.
@@ -158,16 +158,17 @@ A task is *in debt*, or a *debtor*, while its lag is below zero. The rules on ch
 - **No hangs.** Every call that changes the queue ends, and only `add`, `add_group` and `move` allocate.
 - **No panics, with four exceptions.** Given numbers within their types' ranges, no index is bad and no sum overflows. These four aren't ruled out, and would panic. The tests try the first two, with the emptiest trees and the largest numbers.
   - The trees run out of reserved nodes.
-  - A lag, or the total of the lags, outgrows its type.
+  - A lag, or the total of the lags, outgrows its type, alone or when it's added to the virtual clock.
   - One of five additions that are checked at run time overflows, such as the count of a slot's reuses, which would take 2^63.
   - The stack runs out, in a recursion that makes a call or two for each level of a tree.
 
 ## What's only tested
 
-- **Turn lengths and exact lags.** They're compared, along with the choices, with a plain scheduler that visits every task (tests/plain.tests). That also covers the exact pace at which tasks earn, that a sleeper's lag does fade, and how much of its slice a task has left, which its deadline is counted from. tests/plain_groups.tests adds groups to it, which covers a group's slice, when a group or a moved task starts a new one, and that a turn is the shorter of the two lengths.
+- **Turn lengths and exact lags.** They're compared, along with the choices, with a plain scheduler that visits every task (tests/plain.tests). That also covers the exact pace at which tasks earn, that a sleeper's lag does fade, and how much of its slice a task has left and what head start it has, which its deadline is counted from. tests/plain_groups.tests adds groups to it, which covers a group's slice, when a group or a moved task starts a new one, and that a turn is the shorter of the two lengths.
 - **A handoff's turn.** The plain scheduler also covers its exact length, and that a named debtor does run when its rivals are all in debt too. However a fixed set of runnable tasks are named, none gets more than one of its slices beyond its ideal share.
 - **Shares.** These are with no handoffs, except for the last. If no turn is overrun, each of a fixed set of runnable tasks stays within two of its own slices of its ideal share, and no debt outgrows the longest slice. A stream of newcomers starves nobody. Sleeping after each turn gains a task nothing against a rival that stays runnable. If the rival blocks now and then, the task gets no more than its share plus the time that the rival is blocked. Members that stay runnable keep as close to their shares of their group's time. However a job adds, replaces, changes, wakes and hands off to its members, a busy rival stays within two of the longest slices of its share.
-- **Logarithmic time.** The trees are proved to stay balanced, but the time that a call takes is only measured. test/growth.stet fails if any of thirteen kinds of work is 50 times slower with 100,000 tasks than with 200, whether they're lone, in one group or in groups of ten. That catches a scan of every task, but may miss milder growth.
-- **Scale.** With a hundred thousand tasks, test/agreement.stet compares every choice and turn length with a simple scheduler that's built on sorted maps, with and without AVX-512. test/group_agreement.stet does that with 1, 300 and 10,000 groups. Both have runs with handoffs and without. test/scale.stet checks shares, the accounts, that short turns are prompt, and a handoff to each task in turn. test/answers.sh checks that the benchmarks still get their recorded answers, which date from before there were groups or handoffs.
+- **Starvation and waits.** In tests/starvation.tests, a busy task, lone or a member, keeps within a few slices of half its share while others are replaced, changed, woken and named in handoffs at random. In tests/promptness.tests, the heaviest mixer runs within 10 ms beside a crowd of equal busy tasks and one loop or ring, of random sizes, weights and slices, with handoffs and without. It also checks the limit on overruns, and the way to report a pause.
+- **Logarithmic time.** The trees are proved to stay balanced, but the time that a call takes is only measured. test/growth.stet fails if any of fourteen kinds of work is 50 times slower with 100,000 tasks than with 200, whether they're lone, in one group or in groups of ten. That catches a scan of every task, but may miss milder growth.
+- **Scale.** With a hundred thousand tasks, test/agreement.stet compares every choice and turn length with a simple scheduler that's built on sorted maps, with and without AVX-512. test/group_agreement.stet does that with 1, 300 and 10,000 groups. Both have runs with handoffs and without. test/scale.stet checks shares, the accounts, that short turns are prompt, even beside a backlog of all the tasks, and a handoff to each task in turn. test/answers.sh checks that the benchmarks still get their recorded answers.
 
 A change to a scheduling rule has to be made in tests/plain.tests and test/sorted_queue.stet too, or for groups in tests/plain_groups.tests and test/sorted_groups.stet. Record test/answers.txt again only once both agree with the queue.
