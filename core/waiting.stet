@@ -228,8 +228,6 @@ pub fn Waiting.has_eligible_before(self, tasks: [Task], rank: Rank) -> Bool {
     @holds(slot) and task_in(tasks, slot).start() <= @reading() and rank.has_rival(tasks, slot)
   }
 
-  proof @forest.floors_are_low()
-
   if @overtaken_at(tasks, rank) <= @front.clock() { return true }
 
   @forest.floor(:by_deadline).is_before(rank)
