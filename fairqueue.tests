@@ -264,6 +264,26 @@ test "a removed task's id is refused, even after its slot is reused" {
   expect queue.is_asleep(gone) fails :unknown_task
 }
 
+// The words that a call is refused with, or none if it isn't.
+fn refusal(call: fn() fails QueueError) -> Text? {
+  call() catch error { return "{error}" }
+  none
+}
+
+test "a refusal says what was wrong" {
+  var queue = RunQueue.new()
+  (gone, gone_group, group) = (queue.add(), queue.add_group(), queue.add_group())
+  member = queue.add(group: group)
+  _ = queue.remove(gone)
+  _ = queue.remove_group(gone_group)
+  queue.advance(Int.max_value())
+  expect refusal(() => queue.move(gone, gone_group)) == "the task isn't in this run queue"
+  expect refusal(() => queue.move(member, gone_group)) == "the group isn't in this run queue"
+  expect refusal(() => { _ = queue.remove_group(group) })
+    == "a group can't be removed while it has members"
+  expect refusal(() => queue.advance(1)) == "a run queue counts at most 2^63 - 1 nanoseconds"
+}
+
 test "a steady turnover of tasks needs no more memory" {
   var queue = RunQueue.new()
   for _ in 0..100 {

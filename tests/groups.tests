@@ -222,3 +222,17 @@ test "a group can be removed only once its last sleeper has left" {
   expect queue.elapsed == 3 * ms and queue.charged(member) == 3 * ms
   expect queue.idle == 0 and queue.charged_to_removed == 0
 }
+
+test "members that are moved to a new group keep their lags, and the group starts afresh" {
+  var queue = RunQueue.new()
+  first = queue.add_group()
+  (p, q) = (queue.add(group: first), queue.add(group: first))
+  expect queue.pick()?.task == p
+  queue.advance(2 * ms)
+  fresh = queue.add_group()
+  for member in [p, q] { queue.move(member, fresh) }
+  expect queue.remove_group(first) == 2 * ms
+  expect queue.lag(p) == -ms and queue.lag(q) == ms and queue.charged(p) == 2 * ms
+  expect queue.group_lag(fresh) == 0 and queue.group_charged(fresh) == 0
+  expect queue.pick() == Turn { task: q, length: 3 * ms }
+}

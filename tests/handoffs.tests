@@ -173,6 +173,24 @@ test "a handoff is an ordinary choice once a rival's deadline is at risk, and un
   expect queue.hand_off(command)?.task == command
 }
 
+test "after an overrun, a handoff gives the first deadline at risk, whoever is named" {
+  var queue = RunQueue.new()
+  (a, b, c) = (queue.add(), queue.add(), queue.add())
+  expect queue.pick()?.task == a
+  queue.advance(30 * ms)
+  d = queue.add()
+  expect queue.hand_off(each(a, b, c, d)) == Turn { task: b, length: 3 * ms }
+}
+
+test "a deadline is at risk from the moment that its task is owed its whole slice" {
+  var queue = RunQueue.new()
+  (a, b, c) = (queue.add(), queue.add(), queue.add())
+  (length, task) = each((8_999_997, c), (9 * ms, b))
+  expect queue.pick()?.task == a
+  queue.advance(length)
+  expect queue.hand_off(c) == Turn { task, length: 3 * ms }
+}
+
 test "a group's own deadline doesn't hold back a handoff to its member" {
   var queue = RunQueue.new()
   lone = queue.add()

@@ -1,6 +1,6 @@
 // Tests that a task with a short slice runs promptly beside tasks that come and go.
 
-import fairqueue { RunQueue, TaskId, max_weight }
+import fairqueue { RunQueue, TaskId, Turn, max_weight }
 import random
 import ./kernel { Kernel, Terms, ms, second, us }
 
@@ -87,6 +87,28 @@ test "no crowd of busy tasks holds up the heaviest mixer, however a job comes an
   expect crowd.all(task => kernel.charged([task]) >= busy.slice)
 }
 
+test "a newcomer goes ahead of a backlog only if its slice fits in the lead" {
+  var queue = RunQueue.new()
+  batch = queue.add(slice: 100 * ms)
+  for _ in 0..193 {
+    command = queue.add()
+    expect queue.pick()?.task == command
+    queue.advance(2 * ms)
+    _ = queue.remove(command)
+  }
+
+  expect queue.lag(batch) == 97 * ms and queue.pick()?.task == batch
+  queue.advance(40 * ms)
+  expect queue.lag(batch) == 77 * ms
+  if each(true, false) {
+    newcomer = queue.add(slice: 20 * ms)
+    expect queue.pick() == Turn { task: newcomer, length: 20 * ms }
+  } else {
+    _ = queue.add(slice: 25 * ms)
+    expect queue.pick() == Turn { task: batch, length: 60 * ms }
+  }
+}
+
 // Returns the first of eight busy tasks, which has run for 1 ms, and a mixer that's asleep.
 fn start_beside_sleeper(edit queue: RunQueue) -> (TaskId, TaskId) {
   busy = List.filled_by(8, _ => queue.add())
@@ -109,19 +131,49 @@ test "an overrun stalls a mixer that slept through it for no longer than the ove
   expect queue.elapsed - woke_at <= second
 }
 
+// Reports a pause as README.md shows.
+fn pause(edit queue: RunQueue, length: Int) {
+  paused = queue.running()
+  if paused is some(task) { queue.sleep(task) }
+  queue.advance(length)
+  if paused is some(task) { queue.wake(task) }
+}
+
 test "a pause that's reported as README.md shows is idle time, and stalls nobody" {
   var queue = RunQueue.new()
   (first, mixer) = start_beside_sleeper(edit queue)
-
-  paused = queue.running()
-  if paused is some(task) { queue.sleep(task) }
-  queue.advance(60 * second)
-  if paused is some(task) { queue.wake(task) }
-
+  pause(edit queue, 60 * second)
   expect queue.elapsed == 60 * second + ms and queue.idle == 60 * second
   expect queue.charged(first) == ms and queue.lag(first) == -875 * us
   queue.wake(mixer)
   expect queue.pick()?.task == mixer
+}
+
+test "a pause while a member runs changes no lag, and isn't charged to its group" {
+  var queue = RunQueue.new()
+  group = queue.add_group()
+  (p, q, lone) = (queue.add(group: group), queue.add(group: group), queue.add())
+  expect queue.pick()?.task == p
+  queue.advance(ms)
+  pause(edit queue, 60 * second)
+  expect queue.idle == 60 * second
+  expect [p, q, lone].map(task => queue.lag(task)) == [-500 * us, 500 * us, 500 * us]
+  expect queue.group_lag(group) == -500 * us and queue.group_charged(group) == ms
+  expect queue.pick() == Turn { task: lone, length: 3 * ms }
+}
+
+test "a pause in which nothing is runnable fades the lags, as any sleep does" {
+  var queue = RunQueue.new()
+  (a, b) = (queue.add(), queue.add())
+  expect queue.pick()?.task == a
+  queue.advance(3 * ms)
+  queue.sleep(a)
+  expect queue.pick()?.task == b
+  queue.advance(ms)
+  expect queue.lag(a) == -ms and queue.lag(b) == ms
+  pause(edit queue, 400 * us)
+  expect queue.lag(a) == -600 * us and queue.lag(b) == 600 * us
+  expect queue.pick() == Turn { task: b, length: 3 * ms }
 }
 
 test "a long slice keeps its whole share if the tasks that come and go are in a group" {
