@@ -1,9 +1,4 @@
-// Runs the next turn in full.
-fn RunQueue.run_turn(edit self) -> Turn {
-  turn = @pick() else panic("the test has a runnable task")
-  @advance(turn.length)
-  turn
-}
+import ./tests/helpers { run_turn }
 
 test "an empty queue picks nobody, and its time is idle" {
   var queue = RunQueue.new()
@@ -27,7 +22,7 @@ test "equal tasks take whole turns in order, and end each round even" {
   weight = each(1, 3, 1000, max_weight)
   tasks = [queue.add(weight, 100), queue.add(weight, 100), queue.add(weight, 100)]
   for _ in 0..5 {
-    for task in tasks { expect queue.run_turn() == Turn { task, length: 100 } }
+    for task in tasks { expect run_turn(edit queue) == Turn { task, length: 100 } }
     expect tasks.all(task => queue.lag(task) == 0)
   }
 }
@@ -35,7 +30,7 @@ test "equal tasks take whole turns in order, and end each round even" {
 test "tasks share the processor by weight" {
   var queue = RunQueue.new()
   tasks = [queue.add(1, 100), queue.add(2, 100), queue.add(5, 100)]
-  for _ in 0..80 { _ = queue.run_turn() }
+  for _ in 0..80 { _ = run_turn(edit queue) }
   expect tasks.map(task => queue.charged(task)) == [1000, 2000, 5000]
 }
 
@@ -43,9 +38,9 @@ test "a task that's ahead of its share is passed over, though its deadline is th
   var queue = RunQueue.new()
   long = queue.add(1, 1000)
   short = queue.add(1, 10)
-  expect queue.run_turn() == Turn { task: short, length: 10 }
+  expect run_turn(edit queue) == Turn { task: short, length: 10 }
   expect queue.lag(short) == -5 and queue.lag(long) == 5
-  expect queue.run_turn().task == long
+  expect run_turn(edit queue).task == long
 }
 
 test "picking again keeps what's left of the turn" {
@@ -54,8 +49,8 @@ test "picking again keeps what's left of the turn" {
   second = queue.add(1, 100)
   expect queue.pick() == queue.pick()
   queue.advance(30)
-  expect queue.run_turn() == Turn { task: second, length: 100 }
-  expect queue.run_turn() == Turn { task: first, length: 70 }
+  expect run_turn(edit queue) == Turn { task: second, length: 100 }
+  expect run_turn(edit queue) == Turn { task: first, length: 70 }
 }
 
 test "a task that overruns its turn is charged in full, and waits until it has paid" {
@@ -64,15 +59,15 @@ test "a task that overruns its turn is charged in full, and waits until it has p
   other = queue.add(1, 100)
   _ = queue.pick()
   queue.advance(500)
-  for _ in 0..5 { expect queue.run_turn().task == other }
-  expect queue.run_turn().task == late
+  for _ in 0..5 { expect run_turn(edit queue).task == other }
+  expect run_turn(edit queue).task == late
 }
 
 test "a newcomer starts even, and changes nobody's lag" {
   var queue = RunQueue.new()
   first = queue.add(1, 100)
   second = queue.add(1, 100)
-  _ = queue.run_turn()
+  _ = run_turn(edit queue)
   newcomer = queue.add(max_weight)
   expect [first, second, newcomer].map(task => queue.lag(task)) == [-50, 50, 0]
 }
@@ -81,7 +76,7 @@ test "time runs to its limit, and is refused beyond it" {
   var queue = RunQueue.new()
   first = queue.add(each(1, max_weight), Int.max_value())
   _ = queue.add(each(1, max_weight), Int.max_value())
-  turn = queue.run_turn()
+  turn = run_turn(edit queue)
   expect queue.charged(turn.task) == Int.max_value() and queue.lag(turn.task) < 0
   lag = queue.lag(first)
   expect queue.advance(1) fails :time_overflow
@@ -92,7 +87,7 @@ test "time runs to its limit, and is refused beyond it" {
 // Returns two equal tasks, the first of which owes the second 500 ns and is still the runner.
 fn RunQueue.add_debtor_and_creditor(edit self) -> (TaskId, TaskId) {
   tasks = (@add(1, 1000), @add(1, 1000))
-  _ = @run_turn()
+  _ = run_turn(edit self)
   tasks
 }
 
@@ -147,7 +142,7 @@ test "a debtor runs while its creditor sleeps, and keeps its debt" {
 test "a heavy sleeper's debt fades no faster than time passes" {
   var queue = RunQueue.new()
   heavy = [queue.add(max_weight, 1000), queue.add(max_weight, 1000)]
-  _ = queue.run_turn()
+  _ = run_turn(edit queue)
   _ = queue.add(1)
   for task in heavy { queue.sleep(task) }
   _ = queue.pick()
@@ -163,7 +158,7 @@ test "a creditor's brief sleep doesn't erase the debt of a task that's asleep" {
   queue.advance(default_slice)
   queue.sleep(debtor)
   _ = queue.add(1)
-  expect queue.run_turn().task == creditor and queue.lag(debtor) == -2_948_481
+  expect run_turn(edit queue).task == creditor and queue.lag(debtor) == -2_948_481
 
   queue.sleep(creditor)
   _ = queue.pick()
@@ -175,7 +170,7 @@ test "a sleeper that outweighs the runner earns its weight's part of the next po
   var queue = RunQueue.new()
   (weight, paid) = each((1024, 2048), (1025, 1025), (1536, 1536), (2048, 2048))
   heavy = [queue.add(weight, 10_000), queue.add(weight, 10_000)]
-  _ = queue.run_turn()
+  _ = run_turn(edit queue)
   _ = queue.add(1)
   for task in heavy { queue.sleep(task) }
   _ = queue.pick()
@@ -219,9 +214,9 @@ test "a change of weight keeps every lag, whether the task is running, waiting o
 test "a new weight sets the share from then on" {
   var queue = RunQueue.new()
   tasks = [queue.add(1, 100), queue.add(1, 100)]
-  for _ in 0..10 { _ = queue.run_turn() }
+  for _ in 0..10 { _ = run_turn(edit queue) }
   queue.set_weight(tasks[0], 4)
-  for _ in 0..50 { _ = queue.run_turn() }
+  for _ in 0..50 { _ = run_turn(edit queue) }
   expect tasks.map(task => queue.charged(task)) == [500 + 4000, 500 + 1000]
 }
 
@@ -245,7 +240,7 @@ test "a removed task's time stays in the accounts, and nobody else's lag changes
 test "a removed task's id is refused, even after its slot is reused" {
   var queue = RunQueue.new()
   gone = queue.add()
-  _ = queue.run_turn()
+  _ = run_turn(edit queue)
   _ = queue.remove(gone)
   if each(true, false) {
     newcomer = queue.add()
@@ -298,7 +293,7 @@ test "a stream of short-lived newcomers can't starve an older task" {
   older = queue.add(1, 1000)
   var newcomer = queue.add(1, 10)
   while queue.elapsed < 100_000 {
-    if queue.run_turn().task == newcomer {
+    if run_turn(edit queue).task == newcomer {
       _ = queue.remove(newcomer)
       newcomer = queue.add(1, 10)
     }
@@ -314,8 +309,8 @@ test "a task with a short slice doesn't wait out a long one" {
   long = queue.add(3, 1_000_000)
   short = queue.add(1, 10)
   for _ in 0..100 {
-    expect queue.run_turn() == Turn { task: short, length: 10 }
-    expect queue.run_turn() == Turn { task: long, length: 30 }
+    expect run_turn(edit queue) == Turn { task: short, length: 10 }
+    expect run_turn(edit queue) == Turn { task: long, length: 30 }
   }
 }
 
@@ -324,7 +319,7 @@ test "a task with a short slice runs as soon as it wakes" {
   for _ in 0..5 { _ = queue.add(1, 1000) }
   short = queue.add(1, 10)
   for _ in 0..20 {
-    expect queue.run_turn() == Turn { task: short, length: 10 }
+    expect run_turn(edit queue) == Turn { task: short, length: 10 }
     queue.sleep(short)
     _ = queue.pick()
     queue.advance(250)
@@ -337,14 +332,14 @@ test "a debtor's spare turn ends when another debtor has paid" {
   creditor = queue.add(1, 1_000_000)
   long = queue.add(1, 3000)
   short = queue.add(1, 900)
-  expect queue.run_turn() == Turn { task: short, length: 900 }
+  expect run_turn(edit queue) == Turn { task: short, length: 900 }
   expect queue.pick()?.task == long
   queue.advance(600)
   queue.set_slice(short, 10)
   queue.sleep(creditor)
   expect queue.lag(long) == -100 and queue.lag(short) == -400
-  expect queue.run_turn() == Turn { task: long, length: 400 }
-  expect queue.run_turn() == Turn { task: short, length: 10 }
+  expect run_turn(edit queue) == Turn { task: long, length: 400 }
+  expect run_turn(edit queue) == Turn { task: short, length: 10 }
 }
 
 test "tasks that stay runnable never have a head start, however their turns are cut or overrun" (

@@ -2,17 +2,10 @@
 
 import fairqueue { Nanos, RunQueue, Slice, TaskId, Weight, max_weight }
 import random
+import ./mixes { Mix }
 import ./sorted_queue { SortedQueue }
 
 const crowd_size = 100_000
-
-// Weights and slices are spread evenly over their ranges.
-table Mix | weights: (Weight, Weight) | slices: (Slice, Slice) {
-  varied  | (15, 88_761)              | (100_000, 10_000_000)
-  equal   | (1024, 1024)              | (3_000_000, 3_000_000)
-  light   | (1, 3)                    | (10_000_000, 1_000_000_000)
-  hurried | (1, max_weight)           | (1, 20)
-}
 
 type Pair {
   mix: Mix,
@@ -33,12 +26,9 @@ fn Pair.check(self, holds: Bool, problem: Str) {
   panic("the comparison failed")
 }
 
-fn Pair.any_weight(edit self) -> Weight { @rng.between(@mix.weights.0, @mix.weights.1) }
-fn Pair.any_slice(edit self) -> Slice { @rng.between(@mix.slices.0, @mix.slices.1) }
-
 fn Pair.add(edit self) -> TaskId {
-  weight = @any_weight()
-  slice = @any_slice()
+  weight = @mix.any_weight(edit @rng)
+  slice = @mix.any_slice(edit @rng)
   task = @queue.add(weight, slice)
   @simple.add(task.slot, weight, slice)
   task
@@ -95,12 +85,12 @@ fn Pair.change_a_task(edit self) {
   task = @tasks[at]
   match @rng.below(20) {
     0 => {
-      weight = @any_weight()
+      weight = @mix.any_weight(edit @rng)
       @queue.set_weight(task, weight)
       @simple.set_weight(task.slot, weight)
     }
     1 => {
-      slice = @any_slice()
+      slice = @mix.any_slice(edit @rng)
       @queue.set_slice(task, slice)
       @simple.set_slice(task.slot, slice)
     }
@@ -126,7 +116,7 @@ fn Pair.run_busily(edit self, turns: Int) {
 // Each command leaves in debt, which makes a backlog of the other tasks.
 fn Pair.run_commands(edit self, turns: Int) {
   for _ in 0..turns {
-    slice = @any_slice()
+    slice = @mix.any_slice(edit @rng)
     command = @queue.add(max_weight, slice)
     @simple.add(command.slot, max_weight, slice)
     @run_turn()
@@ -169,7 +159,7 @@ fn compare_on(mix: Mix, has_handoffs: Bool) {
 }
 
 fn main() {
-  for mix in Mix.all {
+  for mix in [Mix.varied, :equal, :light, :hurried] {
     for has_handoffs in [false, true] { compare_on(mix, has_handoffs) }
   }
 }

@@ -3,17 +3,10 @@
 
 import fairqueue { GroupId, RunQueue, Slice, TaskId, Weight, max_weight }
 import random
+import ./mixes { Mix }
 import ./sorted_groups { SortedGroups }
 
 const crowd_size = 100_000
-
-// Weights and slices are spread evenly over their ranges.
-table Mix | weights: (Weight, Weight) | slices: (Slice, Slice) {
-  varied  | (15, 88_761)              | (100_000, 10_000_000)
-  equal   | (1024, 1024)              | (3_000_000, 3_000_000)
-  light   | (1, 3)                    | (10_000_000, 1_000_000_000)
-  hurried | (1, max_weight)           | (1, 20)
-}
 
 type Pair {
   mix: Mix,
@@ -33,17 +26,14 @@ fn Pair.check(self, holds: Bool, problem: Str) {
   panic("the comparison failed")
 }
 
-fn Pair.any_weight(edit self) -> Weight { @rng.between(@mix.weights.0, @mix.weights.1) }
-fn Pair.any_slice(edit self) -> Slice { @rng.between(@mix.slices.0, @mix.slices.1) }
-
 // There are about as many lone tasks as groups, so that both get turns.
 fn Pair.any_place(edit self) -> GroupId? {
   if @rng.below(crowd_size) < @groups.size { none } else { @groups[@rng.below(@groups.size)] }
 }
 
 fn Pair.add(edit self) -> TaskId {
-  weight = @any_weight()
-  slice = @any_slice()
+  weight = @mix.any_weight(edit @rng)
+  slice = @mix.any_slice(edit @rng)
   group = @any_place()
   task = @queue.add(weight, slice, group)
   @simple.add(task.slot, weight, slice, group?.slot)
@@ -88,8 +78,8 @@ fn Pair.run_turn(edit self) {
 fn Pair.change_a_task(edit self) {
   at = @rng.below(crowd_size)
   task = if @rng.below(10) == 0 { @queue.running() else @tasks[at] } else { @tasks[at] }
-  weight = @any_weight()
-  slice = @any_slice()
+  weight = @mix.any_weight(edit @rng)
+  slice = @mix.any_slice(edit @rng)
   group = @any_place()
   match @rng.below(20) {
     0 => {
@@ -144,7 +134,7 @@ fn Pair.run_busily(edit self, turns: Int) {
 fn compare_on(mix: Mix, group_count: Size, has_handoffs: Bool) {
   var pair = Pair { mix, has_handoffs }
   for _ in 0..group_count {
-    weight = pair.any_weight()
+    weight = mix.any_weight(edit pair.rng)
     group = pair.queue.add_group(weight)
     pair.simple.add_group(group.slot, weight)
     pair.groups.push(group)
@@ -169,7 +159,10 @@ fn compare_on(mix: Mix, group_count: Size, has_handoffs: Bool) {
 
 fn main() {
   for group_count in [1, 300, 10_000] {
-    for mix in Mix.all { compare_on(mix, group_count, has_handoffs: false) }
+    for mix in [Mix.varied, :equal, :light, :hurried] {
+      compare_on(mix, group_count, has_handoffs: false)
+    }
+
     compare_on(:varied, group_count, has_handoffs: true)
   }
 }

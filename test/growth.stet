@@ -7,6 +7,7 @@
 
 import fairqueue { GroupId, Nanos, RunQueue, Slice, TaskId, Weight, default_slice, max_weight }
 import random
+import ./mixes { Mix }
 
 const small_size = 200
 const large_size = 100_000
@@ -14,14 +15,6 @@ const most_growth = 50
 
 const rounds = 2000
 const most_tries = 20
-
-// Weights and slices are spread evenly over their ranges.
-table Mix | weights: (Weight, Weight) | slices: (Slice, Slice) {
-  varied  | (1, 2000)                 | (100_000, 10_000_000)
-  equal   | (1024, 1024)              | (3_000_000, 3_000_000)
-  light   | (1, 3)                    | (10_000_000, 1_000_000_000)
-  hurried | (1, max_weight)           | (1, 20)
-}
 
 type Layout = lone | one_group | groups_of_ten
 
@@ -60,7 +53,7 @@ fn Load.new(mix: Mix, layout: Layout, size: Size, is_in_debt: Bool) -> Load {
   var load = Load { mix }, group: GroupId? = none
   for at in 0..size {
     if (layout is :one_group and at == 0) or (layout is :groups_of_ten and at % 10 == 0) {
-      weight = load.any_weight()
+      weight = mix.any_weight(edit load.rng)
       group = load.queue.add_group(weight)
     }
 
@@ -77,11 +70,10 @@ fn Load.new(mix: Mix, layout: Layout, size: Size, is_in_debt: Bool) -> Load {
   load
 }
 
-fn Load.any_weight(edit self) -> Weight { @rng.between(@mix.weights.0, @mix.weights.1) }
-
 fn Load.add_task(edit self, group: GroupId?) -> TaskId {
-  weight = @any_weight()
-  @queue.add(weight, @rng.between(@mix.slices.0, @mix.slices.1), group)
+  weight = @mix.any_weight(edit @rng)
+  slice = @mix.any_slice(edit @rng)
+  @queue.add(weight, slice, group)
 }
 
 fn Load.run_turn(edit self, overrun: Nanos = 0) {
@@ -132,7 +124,7 @@ fn Load.run_round(edit self, work: Work) {
       @queue.wake(task)
     }
     :reweigh => {
-      weight = @any_weight()
+      weight = @mix.any_weight(edit @rng)
       @queue.set_weight(task, weight)
     }
     :reslice => {
@@ -203,7 +195,7 @@ fn check_growth(small: Load, large: Load, layout: Layout, work: Work) {
 }
 
 fn main() {
-  for mix in Mix.all {
+  for mix in [Mix.modest, :equal, :light, :hurried] {
     for layout in Layout.all {
       for is_in_debt in [false, true] {
         small = Load.new(mix, layout, small_size, is_in_debt)

@@ -1,5 +1,6 @@
 import fairqueue { RunQueue, Slice, TaskId, Weight, max_weight }
 import random
+import ./helpers { spread }
 import ./plain { PlainQueue, nanosecond }
 
 // Short, so that the plain scheduler can try every length of turn.
@@ -164,9 +165,6 @@ test "the queue agrees with a plain scheduler on long slices, with more tasks th
     pair.run_busy_turn(edit rng, weight, slice)
   }
 }
-
-// Returns a number from 1 to 2^bits, of which each size is about as likely.
-fn spread(edit rng: random.Rng, bits: Int) -> Int { 1 + rng.below(1 << rng.below(bits + 1)) }
 
 test "the queue agrees with a plain scheduler when weights and slices of every size are mixed" (
   seed: u64,

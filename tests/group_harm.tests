@@ -4,6 +4,7 @@
 import fairqueue { GroupId, Nanos, QueueError, RunQueue, Slice, TaskId, Turn, Weight, max_weight }
 import random
 import sim
+import ./helpers { spread }
 
 type Place = lone | first_group | second_group
 type Change = sleep | wake | remove | set_weight(Weight) | set_slice(Slice) | move(Place)
@@ -120,9 +121,6 @@ test "the rules hold for any calls on members, with numbers of any size" (
   var watched = Watched.new(first, second)
   for step in steps { watched.apply(step) }
 }
-
-// Returns a number from 1 to 2^bits, of which each size is about as likely.
-fn spread(edit rng: random.Rng, bits: Int) -> Int { 1 + rng.below(1 << rng.below(bits + 1)) }
 
 test "the rules hold over long runs in which tasks keep moving" (seed: u64) {
   var rng = random.new(seed)

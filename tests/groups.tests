@@ -1,14 +1,6 @@
 import fairqueue { GroupId, RunQueue, TaskId, Turn, default_weight, max_weight }
-
-const us = 1000
-const ms = 1_000_000
-
-// Runs the next turn in full.
-fn run_turn(edit queue: RunQueue) -> Turn {
-  turn = queue.pick() else panic("the test has a runnable task")
-  queue.advance(turn.length)
-  turn
-}
+import ./helpers { ms, run_turn, us }
+import ./kernel { Kernel, Terms }
 
 fn run_until(edit queue: RunQueue, end: Int) {
   while queue.elapsed < end { _ = run_turn(edit queue) }
@@ -78,23 +70,12 @@ test "groups share the processor by weight, and so do a group's members" {
 
 // A group runs one command after another for 10 s, beside a lone task. Returns its charged time.
 fn time_for_commands(weight: Int, slice: Int, command: Int) -> Int {
-  var queue = RunQueue.new()
-  _ = queue.add()
-  group = queue.add_group(weight)
-  var member = queue.add(slice: slice, group: group)
-  while queue.elapsed < 10_000 * ms {
-    turn = queue.pick() else panic("the lone task is runnable")
-    length = min(turn.length, 10_000 * ms - queue.elapsed)
-    queue.advance(
-      if turn.task == member { min(length, command - queue.charged(member)) } else { length }
-    )
-    if queue.charged(member) == command {
-      _ = queue.remove(member)
-      member = queue.add(slice: slice, group: group)
-    }
-  }
-
-  queue.group_charged(group)
+  var kernel = Kernel.new()
+  _ = kernel.add_busy()
+  group = kernel.queue.add_group(weight)
+  kernel.add_loop(Terms { slice, group }, command, command)
+  kernel.run_until(10_000 * ms)
+  kernel.queue.group_charged(group)
 }
 
 test "a group gains nothing by replacing its members" {

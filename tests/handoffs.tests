@@ -1,8 +1,6 @@
 import fairqueue { RunQueue, TaskId, Turn }
 import random
-
-const us = 1000
-const ms = 1_000_000
+import ./helpers { ms, us }
 
 // Hands off to a task, and runs the turn that comes back in full.
 fn run_handoff(edit queue: RunQueue, task: TaskId) -> Turn {

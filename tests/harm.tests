@@ -3,6 +3,7 @@
 
 import fairqueue { Nanos, RunQueue, Slice, TaskId, Weight, max_weight }
 import random
+import ./helpers { spread }
 
 type Change = sleep | wake | remove | set_weight(Weight) | set_slice(Slice)
 
@@ -95,9 +96,6 @@ test "the rules hold for any calls, with numbers of any size" (steps: List<Step>
   var watched = Watched {}
   for step in steps { watched.apply(step) }
 }
-
-// Returns a number from 1 to 2^bits, of which each size is about as likely.
-fn spread(edit rng: random.Rng, bits: Int) -> Int { 1 + rng.below(1 << rng.below(bits + 1)) }
 
 // None of these steps overruns a turn.
 fn random_step(edit rng: random.Rng, slice_bits: Int) -> Step {

@@ -4,10 +4,6 @@
 import fairqueue { GroupId, Nanos, RunQueue, Slice, TaskId, Weight, default_slice, default_weight }
 import random
 
-pub const us = 1000
-pub const ms = 1_000_000
-pub const second = 1000 * ms
-
 pub data Terms {
   weight: Weight = default_weight,
   slice: Slice = default_slice,

@@ -2,7 +2,8 @@
 
 import fairqueue { RunQueue, TaskId, Turn, max_weight }
 import random
-import ./kernel { Kernel, Terms, ms, second, us }
+import ./helpers { ms, second, spread, us }
+import ./kernel { Kernel, Terms }
 
 const mixer_terms = Terms { slice: 500 * us }
 const heaviest_mixer = Terms { ..mixer_terms, weight: max_weight }
@@ -47,9 +48,6 @@ test "a long slice doesn't hold up a mixer, beside a loop or a ring" {
   kernel.run_until(60 * second)
   expect kernel.longest_wait(mixer) <= 10 * ms and kernel.charged([batch]) >= 12 * second
 }
-
-// Returns a number from 1 to 2^bits, of which each size is about as likely.
-fn spread(edit rng: random.Rng, bits: Int) -> Int { 1 + rng.below(1 << rng.below(bits + 1)) }
 
 // The run is long enough for the busy tasks to have two slices each, at half of their share.
 test "no crowd of busy tasks holds up the heaviest mixer, however a job comes and goes" (

@@ -2,7 +2,8 @@
 
 import fairqueue { RunQueue }
 import random
-import ./kernel { Kernel, Terms, ms, second, us }
+import ./helpers { ms, second, spread, us }
+import ./kernel { Kernel, Terms }
 
 const named = Terms { is_named: true }
 
@@ -45,9 +46,6 @@ test "handoffs to commands don't starve a busy task, with a shell or without" {
   kernel.run_until(60 * second)
   expect kernel.charged([busy]) >= 12 * second and kernel.longest_wait(busy) < 50 * ms
 }
-
-// Returns a number from 1 to 2^bits, of which each size is about as likely.
-fn spread(edit rng: random.Rng, bits: Int) -> Int { 1 + rng.below(1 << rng.below(bits + 1)) }
 
 // The busy task's share is counted as if five of the heaviest tasks were always runnable beside it,
 // at half pace. It may be a few of its own slices short of that, and a few of theirs.
