@@ -1,4 +1,5 @@
 import fairqueue { GroupId, RunQueue, TaskId, Turn, default_weight, max_weight }
+import sim
 import ./helpers { ms, run_turn, us }
 import ./kernel { Kernel, Terms }
 
@@ -216,4 +217,27 @@ test "members that are moved to a new group keep their lags, and the group start
   expect queue.lag(p) == -ms and queue.lag(q) == ms and queue.charged(p) == 2 * ms
   expect queue.group_lag(fresh) == 0 and queue.group_charged(fresh) == 0
   expect queue.pick() == Turn { task: q, length: 3 * ms }
+}
+
+test "a steady turnover of groups needs no more memory for each than the one before" {
+  var queue = RunQueue.new()
+  sizes = List.filled_by(50, _ => sim.bytes_allocated(() => {
+    group = queue.add_group()
+    _ = queue.remove(queue.add(group: group))
+    _ = queue.remove_group(group)
+  }))
+
+  expect sizes[1..].all(size => size == sizes[1] and size < 4000)
+}
+
+test "a group keeps its room for past members, so it needs no more when they come back" {
+  var queue = RunQueue.new()
+  tasks = List.filled_by(1000, _ => queue.add())
+  group = queue.add_group()
+  sizes = List.filled_by(2, _ => sim.bytes_allocated(() => {
+    for task in tasks { queue.move(task, group) }
+    for task in tasks { queue.move(task, none) }
+  }))
+
+  expect sizes[0] > 30 * tasks.size and sizes[1] == 0
 }

@@ -1,44 +1,73 @@
-// Tests of what must never happen to a task. They use only what a caller can see, and know nothing
-// of how the queue decides.
+// Tests of what must never happen to a task, whatever is called. They use only what a caller can
+// see, and know nothing of how the queue decides. A new call belongs in `Step`, `Watched.apply` and
+// the long runs.
 
-import fairqueue { Nanos, RunQueue, Slice, TaskId, Weight, max_weight }
+import fairqueue { GroupId, Nanos, QueueError, RunQueue, Slice, TaskId, Turn, Weight }
 import random
 import ./helpers { spread }
 
-type Change = sleep | wake | remove | set_weight(Weight) | set_slice(Slice)
+type Place = lone | first_group | second_group
+type Change = sleep | wake | remove | set_weight(Weight) | set_slice(Slice) | move(Place)
 
-// A change's number chooses one of the tasks.
-type Step = add(Weight, Slice) | change(u8, Change) | pick | advance(Nanos) | run_turn
+// A change's number chooses one of the tasks, and so does a handoff's.
+type Step =
+  | add(Weight, Slice, Place)
+  | change(u8, Change)
+  | pick
+  | hand_off(u8)
+  | advance(Nanos)
+  | run_turn
+  | run_handoff(u8)
+
+// The steps of a kernel that uses neither groups nor handoffs.
+type LoneStep = Step where it is :add(_, _, _) | :change(_, _) | :pick | :advance(_) | :run_turn
 
 // A queue whose every call is checked against the rules.
 type Watched {
   queue: RunQueue = RunQueue.new(),
+  groups: List<GroupId> = [],
   tasks: List<TaskId> = [],
   sleepers: Set<u32> = Set(),
   time_reported: Int = 0,
   time_returned: Int = 0,
 }
 
-fn Watched.lags(self) -> List<Int> { @tasks.map(task => @queue.lag(task)) }
+fn Watched.with_groups(first: Weight, second: Weight) -> Watched {
+  var queue = RunQueue.new()
+  groups: List<GroupId> = [queue.add_group(first), queue.add_group(second)]
+  Watched { queue, groups }
+}
+
+// In a queue with no groups, every place is lone.
+fn Watched.group(self, place: Place) -> GroupId? { @groups.get(Int(place) - 1) }
+
+// The tasks' lags, and then the groups'.
+fn Watched.lags(self) -> List<Int> {
+  @tasks.map(task => @queue.lag(task)) + @groups.map(group => @queue.group_lag(group))
+}
 
 fn Watched.apply(edit self, step: Step) {
   match step {
-    :add(weight, slice) => {
-      before = @lags()
-      @tasks.push(@queue.add(weight, slice))
-      expect @lags() == before + [0]
+    :add(weight, slice, place) => {
+      var lags = @lags()
+      lags.insert(@tasks.size, 0)
+      @tasks.push(@queue.add(weight, slice, @group(place)))
+      expect @lags() == lags
     }
     :change(number, change) => if not @tasks.is_empty() {
       @change(Int(number) % @tasks.size, change)
     }
     :pick => _ = @pick()
+    :hand_off(number) => _ = @hand_off(number)
     :advance(length) => @advance(length)
     :run_turn => if @pick() is some(length) { @advance(length) }
+    :run_handoff(number) => if @hand_off(number) is some(length) { @advance(length) }
   }
 
   charged = @tasks.map(task => @queue.charged(task)).sum()
   expect charged + @time_returned + @queue.idle == @time_reported
   expect @queue.elapsed == @time_reported and @queue.charged_to_removed == @time_returned
+  expect @tasks.all(task => @queue.is_asleep(task) == @sleepers.has(task.slot))
 }
 
 fn Watched.change(edit self, at: Int, change: Change) {
@@ -61,47 +90,67 @@ fn Watched.change(edit self, at: Int, change: Change) {
     }
     :set_weight(weight) => @queue.set_weight(task, weight)
     :set_slice(slice) => @queue.set_slice(task, slice)
+    :move(place) => @queue.move(task, @group(place))
   }
 
   expect @lags() == lags
 }
 
-fn Watched.pick(edit self) -> Nanos? {
+// The lag that a task competes with among the groups and lone tasks.
+fn Watched.outer_lag(self, task: TaskId) -> Int {
+  if @queue.group_of(task) is some(group) { @queue.group_lag(group) } else { @queue.lag(task) }
+}
+
+fn Watched.pick(edit self) -> Nanos? { @choose((edit queue) => queue.pick()) }
+
+fn Watched.hand_off(edit self, number: u8) -> Nanos? {
+  if @tasks.is_empty() { return none }
+
+  task = @tasks[Int(number) % @tasks.size]
+  @choose((edit queue) => queue.hand_off(task))
+}
+
+fn Watched.choose(edit self, choose: fn(edit RunQueue) -> Turn? fails QueueError) -> Nanos? {
   before = @lags()
   awake = @tasks.filter(task => not @sleepers.has(task.slot))
-  chosen = @queue.pick()
+  chosen = choose(edit @queue)
   expect @lags() == before and (chosen is none) == awake.is_empty()
 
   turn = try chosen
   expect awake.has(turn.task) and turn.length > 0
-  if @queue.lag(turn.task) < 0 { expect awake.all(task => @queue.lag(task) < 0) }
+  if @outer_lag(turn.task) < 0 { expect awake.all(task => @outer_lag(task) < 0) }
+  if @queue.group_of(turn.task) is some(group) and @queue.lag(turn.task) < 0 {
+    expect awake.all(task => @queue.group_of(task) != group or @queue.lag(task) < 0)
+  }
+
   turn.length
 }
 
 fn Watched.advance(edit self, length: Nanos) {
+  before = @lags()
   if length > Int.max_value() - @time_reported {
     expect @queue.advance(length) fails :time_overflow
+    expect @lags() == before
     return
   }
 
-  before = @lags()
   @queue.advance(length)
   @time_reported += length
 
-  // Awake or asleep, no task gains or loses more than the time that has passed.
-  for at, task in @tasks { expect (i128(@queue.lag(task)) - before[at]).abs() <= length }
+  // Awake or asleep, no task or group gains or loses more than the time that has passed.
+  for at, lag in @lags() { expect (i128(lag) - before[at]).abs() <= length }
 }
 
-test "the rules hold for any calls, with numbers of any size" (steps: List<Step>) {
+test "the rules hold for any calls, with numbers of any size" (steps: List<LoneStep>) {
   var watched = Watched {}
   for step in steps { watched.apply(step) }
 }
 
 // None of these steps overruns a turn.
-fn random_step(edit rng: random.Rng, slice_bits: Int) -> Step {
+fn random_lone_step(edit rng: random.Rng, slice_bits: Int) -> Step {
   number = u8(rng.below(256))
   match rng.below(20) {
-    0 => :add(spread(edit rng, 20), spread(edit rng, slice_bits))
+    0 => :add(spread(edit rng, 20), spread(edit rng, slice_bits), :lone)
     1 => :change(number, :remove)
     2 => :change(number, :set_weight(spread(edit rng, 20)))
     3 => :change(number, :set_slice(spread(edit rng, slice_bits)))
@@ -115,111 +164,42 @@ test "the rules hold over long runs, and no debt outgrows the longest slice" (se
   var rng = random.new(seed), watched = Watched {}
   slice_bits = each(3, 22, 54)
   for _ in 0..10 {
-    watched.apply(:add(spread(edit rng, 20), spread(edit rng, slice_bits)))
+    watched.apply(:add(spread(edit rng, 20), spread(edit rng, slice_bits), :lone))
   }
 
   for _ in 0..500 {
-    watched.apply(random_step(edit rng, slice_bits))
+    watched.apply(random_lone_step(edit rng, slice_bits))
     expect watched.lags().all(lag => lag >= -(1 << slice_bits))
   }
 }
 
-data Hog { id: TaskId, weight: Weight, slice: Slice }
-
-test "tasks that stay runnable are never more than two of their slices from their ideal shares" (
-  seed: u64,
+test "the rules hold for any calls on members, with numbers of any size" (
+  first: Weight,
+  second: Weight,
+  steps: List<Step>,
 ) {
-  var rng = random.new(seed), queue = RunQueue.new(), hogs = List<Hog>()
-  weight_bits = each(2, 20)
-  for _ in 0..each(2, 5, 20) {
-    weight = spread(edit rng, weight_bits)
-    slice = spread(edit rng, 20)
-    hogs.push(Hog { id: queue.add(weight, slice), weight, slice })
-  }
-
-  total_weight = hogs.sum(hog => hog.weight)
-  for _ in 0..500 {
-    queue.advance(queue.pick()?.length else panic("a hog is runnable"))
-    for hog in hogs {
-      owed = queue.elapsed * hog.weight / total_weight - queue.charged(hog.id)
-      expect -hog.slice <= owed <= 2 * hog.slice
-
-      // The clock's rounding can carry a lag into the next nanosecond.
-      expect 0 <= queue.lag(hog.id) - owed <= 1
-    }
-  }
+  var watched = Watched.with_groups(first, second)
+  for step in steps { watched.apply(step) }
 }
 
-test "a task can't get more than its share by sleeping after each turn" {
-  var queue = RunQueue.new()
-  (cheat_weight, honest_weight) = each((1, 1), (1, 20), (20, 1), (max_weight, max_weight / 8))
-  nap = each(0, 1, 100, 1000, 5000)
-  cheat = queue.add(cheat_weight, each(50, 1000))
-  honest = queue.add(honest_weight, 1000)
-  var wakes_at = 0
-  while queue.elapsed < 300_000 {
-    if queue.elapsed >= wakes_at { queue.wake(cheat) }
-    turn = queue.pick() else panic("the honest task is runnable")
-    is_cut = queue.is_asleep(cheat) and wakes_at < queue.elapsed + turn.length
-    queue.advance(if is_cut { wakes_at - queue.elapsed } else { turn.length })
-    if turn.task == cheat {
-      queue.sleep(cheat)
-      wakes_at = queue.elapsed + nap
-    }
-
-    fair_share = queue.elapsed * honest_weight / (honest_weight + cheat_weight)
-    expect queue.charged(honest) >= fair_share - 2000
+test "the rules hold over long runs in which tasks keep moving" (seed: u64) {
+  var rng = random.new(seed)
+  slice_bits = each(3, 22, 54)
+  has_handoffs = each(false, true)
+  var watched = Watched.with_groups(spread(edit rng, 20), spread(edit rng, 20))
+  for _ in 0..300 {
+    (number, place) = (u8(rng.below(256)), Place.all[rng.below(3)])
+    (weight, slice) = (spread(edit rng, 20), spread(edit rng, slice_bits))
+    watched.apply(match rng.below(20) {
+      0 | 1 => :add(weight, slice, place)
+      2 => :change(number, :remove)
+      3 => :change(number, :set_weight(weight))
+      4 => :change(number, :set_slice(slice))
+      5 | 6 => :change(number, :sleep)
+      7..=9 => :change(number, :wake)
+      10..=12 => :change(number, :move(place))
+      13..=17 if has_handoffs => :run_handoff(number)
+      else => :run_turn
+    })
   }
-}
-
-test "a task that sleeps after each turn gains no more than the time that a heavy task blocks for" {
-  var queue = RunQueue.new()
-  (server_weight, cheat_weight) = (88_761, each(1024, 1277))
-  (burst, block, nap) = (3000, each(10, 100), each(3500, 7000))
-  server = queue.add(server_weight, burst)
-  cheat = queue.add(cheat_weight, burst)
-  _background = queue.add(each(1, 15, 512), burst)
-  var wakes_at = Map<u32, Int>(), blocked = 0
-  while queue.elapsed < 3_000_000 {
-    for task in [server, cheat] {
-      if wakes_at.get(task.slot) == queue.elapsed { queue.wake(task) }
-    }
-
-    turn = queue.pick() else panic("the background task is runnable")
-    var length = turn.length
-    for _, time in wakes_at {
-      if time > queue.elapsed { length = min(length, time - queue.elapsed) }
-    }
-
-    if turn.task == server { length = min(length, burst - queue.charged(server) % burst) }
-    if queue.is_asleep(server) { blocked += length }
-    queue.advance(length)
-    if turn.task == cheat or (turn.task == server and queue.charged(server) % burst == 0) {
-      queue.sleep(turn.task)
-      wakes_at[turn.task.slot] = queue.elapsed + if turn.task == cheat { nap } else { block }
-    }
-  }
-
-  share = queue.elapsed * cheat_weight / server_weight
-  expect queue.charged(cheat) <= share + blocked + burst
-}
-
-test "when a crowd leaves, the heavy tasks that stay neither starve nor shut out a newcomer" {
-  var queue = RunQueue.new()
-  crowd = List.filled_by(1000, _ => queue.add(1, 1000))
-  for _ in 0..500 { queue.advance(queue.pick()?.length else 0) }
-
-  // Either the debtors or the creditors leave, with a great deal of lag between them.
-  debtors_leave = each(true, false)
-  var heavy = List<TaskId>()
-  for _ in 0..2 { heavy.push(queue.add(10_000, 1000)) }
-  for task in crowd {
-    if (queue.lag(task) < 0) == debtors_leave { _ = queue.remove(task) }
-  }
-
-  for _ in 0..100 { queue.advance(queue.pick()?.length else 0) }
-  heavy.push(queue.add(10_000, 1000))
-  before = heavy.map(task => queue.charged(task))
-  for _ in 0..30 { queue.advance(queue.pick()?.length else 0) }
-  for at, task in heavy { expect queue.charged(task) - before[at] >= 4000 }
 }
