@@ -8,7 +8,8 @@
 // can't starve it, and when they've used up their room, the shortest slices are the last to fit.
 
 import ./shares { VirtualClock }
-import ./tasks { HeadStart, Task, head_start_bits }
+import ./tasks { Task }
+import ./timings { HeadStart, head_start_bits }
 import ./units { Reading, VirtualTime }
 
 // A head start can hold this much, which is over two hours for each unit of weight.

@@ -2,21 +2,16 @@
 
 import ./naps { Instant, Nap }
 import ./shares { Share }
+import ./timings { HeadStart, PackedTiming, Timing, head_start_bits }
 import ./units { Nanos, Slice, VirtualTime, Weight, far_future, max_weight, to_fine }
-
-// How much earlier than usual a slice's deadline is, in units of 2^head_start_bits of virtual time.
-// The heaviest task earns a nanosecond in one of those.
-pub type HeadStart = Int where it >= 0
-pub const head_start_bits = units.fraction_bits - units.weight_bits
 
 // A variant that held each state's numbers would be too large, so the states share their fields.
 pub type Task {
   // A runnable task's start, a sleeper's final earnings, or the next vacant slot.
   time: i128 = -1,
-  // The part of the current slice that hasn't been used, and the virtual time that it takes to earn
-  // that. If the slice has a head start, or that time doesn't fit, it's `-1 - head_start` instead.
+  // The part of the current slice that hasn't been used, and how to find the deadline for that.
   pub readonly remaining: Nanos = 0,
-  window: Int = 0,
+  timing: PackedTiming = Timing.window(0).pack(),
   pub slice: Slice = 1,
   pub charged: Nanos = 0,
   // Counts the tasks that have been removed from this slot.
@@ -49,16 +44,26 @@ pub inline fn Task.set_share(edit self, share: Share) {
   @mark = u32(share.remainder)
 }
 
-pub inline fn Task.head_start(self) -> HeadStart { -1 - min(@window, -1) }
+pub inline fn Task.head_start(self) -> HeadStart {
+  if @timing.unpack() is :head_start(head_start) { head_start } else { 0 }
+}
 
 // Asks for a turn of this length.
 pub inline fn Task.request(edit self, length: Nanos, head_start: HeadStart) {
   proved require @is_runnable()
   claim @due() == @virtual_deadline(), @is_runnable(), @head_start() == head_start
-  claim self == Task { ..old self, remaining: length, window: @window }
+  claim self == Task { ..old self, remaining: length, timing: @timing }
 
   @remaining = length
-  @window = if head_start > 0 { -1 - head_start } else { Int.of(@share().window(length)) else -1 }
+  timing: Timing = if head_start > 0 {
+    :head_start(head_start)
+  } else if Int.of(@share().window(length)) is some(window) {
+    :window(window)
+  } else {
+    :too_long
+  }
+
+  @timing = timing.pack()
 }
 
 // Asks for the rest of the slice, which keeps its head start.
@@ -92,7 +97,7 @@ pub inline fn Task.deadline(self) -> VirtualTime {
   proved require @is_runnable() and -(1 << 110) < @start() and @due() < far_future
   claim result == @due()
 
-  if @window < 0 { @work_out_deadline() } else { @time + @window }
+  if @timing.unpack() is :window(window) { @time + window } else { @work_out_deadline() }
 }
 
 // The deadline, for claims. Its arithmetic can't overflow.
@@ -101,8 +106,8 @@ pub spec fn Task.due(self) -> Int {
 
   claim result >= @time - (@head_start() << head_start_bits)
 
-  if @window >= 0 { return @time + @window }
-  @time + ((@remaining << 40) + @mark) / @weight - (@head_start() << head_start_bits)
+  if @timing.unpack() is :window(window) { return @time + window }
+  @time + (to_fine(@remaining) + @mark) / @weight - (@head_start() << head_start_bits)
 }
 
 // What `due` has to be: the virtual time by which the task will have earned the rest of its slice,
@@ -117,11 +122,12 @@ pub spec fn Task.virtual_deadline(self) -> Int {
 pub inline fn Task.deadline_after(self, start: Int) -> Int? {
   claim if result is some(deadline) { deadline - start == @due() - @start() }
 
-  if @window < 0 { none } else { start.checked_add(@window) }
+  if @timing.unpack() is :window(window) { start.checked_add(window) } else { none }
 }
 
 fn Task.work_out_deadline(self) -> VirtualTime {
-  proved require @is_runnable() and -(1 << 110) < @start() and @due() < far_future and @window < 0
+  proved require @is_runnable() and -(1 << 110) < @start() and @due() < far_future
+  proved require @timing.unpack() is not :window(_)
 
   @time + (@share().window(@remaining) - (i128(@head_start()) << head_start_bits))
 }
@@ -160,7 +166,7 @@ pub spec fn Task.owed_at(self, now: Instant) -> Int {
 
 // Only the request differs.
 pub spec fn Task.has_same_account(self, other: Task) -> Bool {
-  self == Task { ..other, remaining: @remaining, window: @window }
+  self == Task { ..other, remaining: @remaining, timing: @timing }
 }
 
 pub spec fn Task.has_same_terms(self, other: Task) -> Bool {
