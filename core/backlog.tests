@@ -13,7 +13,7 @@ fn Backlog.task_from(self, start: Int, slice: units.Slice) -> Task {
 }
 
 test "a new slice has the lead, less its task's credit, if that puts it ahead of the backlog" {
-  backlog = Backlog { deadline: now - 50 * unit, lead: 100 * unit }
+  backlog = Backlog { last_deadline: now - 50 * unit, lead: 100 * unit }
   (start, slice, head_start) =
     each((0, 49, 100), (0, 50, 0), (10, 39, 100), (10, 40, 0), (-30, 49, 70), (-200, 1, 0))
   task = backlog.task_from(start, slice)
@@ -22,23 +22,24 @@ test "a new slice has the lead, less its task's credit, if that puts it ahead of
 }
 
 test "the lead is used up as later deadlines are chosen" {
-  var backlog = Backlog { deadline: now + 10 * unit, lead: 100 * unit }
+  var backlog = Backlog { last_deadline: now + 10 * unit, lead: 100 * unit }
   for (slice, lead) in [(40, 70), (20, 70), (500, 0)] {
     backlog.note_choice(Backlog.new().task_from(0, slice), VirtualClock.new())
-    expect backlog == Backlog { deadline: now + slice * unit, is_running: true, lead: lead * unit }
+    expect backlog
+      == Backlog { last_deadline: now + slice * unit, is_in_turn: true, lead: lead * unit }
   }
 }
 
 test "a task that goes ahead of the backlog leaves it as it was, with a head start or without" {
-  before = Backlog { deadline: -10 * unit, is_running: true, lead: 2000 * unit }
+  before = Backlog { last_deadline: -10 * unit, is_in_turn: true, lead: 2000 * unit }
   var backlog = copy before
   task = each(before.task_from(0, 1), Backlog.new().task_from(-2000, 1))
   backlog.note_choice(task, VirtualClock.new())
-  expect backlog == Backlog { ..before, is_running: false }
+  expect backlog == Backlog { ..before, is_in_turn: false }
 }
 
 test "the longest lead fits in a head start" {
-  var backlog = Backlog { deadline: now }
+  var backlog = Backlog { last_deadline: now }
   backlog.serve(1 << 102)
   expect backlog.task_from(0, 1).head_start() == Int.max_value()
 }

@@ -382,7 +382,7 @@ pub inline fn Contest.run(edit self, edit tasks: [Task], runner: Runner, length:
     weight_is_within_total(@entrants, slot)
   }
 
-  (reading, is_backlog) = (@clock.reading, @backlog.is_being_served(@clock))
+  (reading, is_serving_backlog) = (@clock.reading, @backlog.is_being_served(@clock))
   if runner.is_spare {
     stretch = @stretch_for(tasks, runner.slot)
     spec paced = min(paced, stretch.heaviest)
@@ -395,7 +395,7 @@ pub inline fn Contest.run(edit self, edit tasks: [Task], runner: Runner, length:
   spec step = @clock.reading - before.reading
   proof none_outruns_time(@entrants, step, length, paced)
 
-  if is_backlog { @backlog.serve(@clock.reading - reading) }
+  if is_serving_backlog { @backlog.serve(@clock.reading - reading) }
   tasks[runner.slot].run_for(length)
   proof @waiting.stays_sound(old tasks, tasks)
   @waiting.set_clock(tasks, @clock.reading)

@@ -51,7 +51,7 @@ pub type SortedQueue {
   total_weight: Int = 0,
   total_lag: i128 = 0,
   // The deadline of the last task that was chosen in its turn.
-  backlog: i128 = 0,
+  last_deadline: i128 = 0,
   is_in_turn: Bool = false,
   lead: i128 = 0,
 }
@@ -154,18 +154,18 @@ fn SortedQueue.choose(edit self, slot: u32) {
   @dequeue(slot)
   @running = slot
   @is_in_turn = @tasks[slot].head_start == 0
-    and (@lead == 0 or @tasks[slot].deadline() >= @backlog or not @is_at_risk(@backlog))
+    and (@lead == 0 or @tasks[slot].deadline() >= @last_deadline or not @is_at_risk(@last_deadline))
   if not @is_in_turn { return }
 
-  last = replace(edit @backlog, @tasks[slot].deadline())
-  @lead = max(min(@lead, @lead + last - @backlog), 0)
+  last = replace(edit @last_deadline, @tasks[slot].deadline())
+  @lead = max(min(@lead, @lead + last - @last_deadline), 0)
 }
 
 fn SortedQueue.start_slice(edit self, slot: u32) {
   edit task = @tasks[slot]
   (task.remaining, task.head_start) = (task.slice, 0)
   head_start = (task.start() - (@clock - @lead)).clamp(0, @lead) / head_start_unit * head_start_unit
-  if task.deadline() - head_start < @backlog { task.head_start = head_start }
+  if task.deadline() - head_start < @last_deadline { task.head_start = head_start }
 }
 
 fn SortedQueue.is_at_risk(self, deadline: i128) -> Bool {
@@ -232,7 +232,7 @@ pub fn SortedQueue.advance(edit self, length: Int) {
 
   runner = @running else return
   clock = @clock_after(length)
-  if @is_in_turn and @total_lag >= @total_weight and @is_at_risk(@backlog) {
+  if @is_in_turn and @total_lag >= @total_weight and @is_at_risk(@last_deadline) {
     @lead = min(@lead + 2 * (clock - @clock), head_start_unit * Int.max_value())
   }
 

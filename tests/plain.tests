@@ -25,7 +25,7 @@ pub data PlainQueue {
   is_spare: Bool = false,
   idle: Int = 0,
   // In virtual time from now, the deadline of the last task that was chosen in its turn.
-  backlog: i128 = 0,
+  last_deadline: i128 = 0,
   is_in_turn: Bool = false,
   lead: i128 = 0,
 }
@@ -55,7 +55,7 @@ pub fn PlainQueue.start_slice(edit self, slot: u32) {
   (task.remaining, task.head_start) = (task.slice, 0)
   credit = max(task.lag, 0) / task.weight
   head_start = max(@lead - credit, 0) / head_start_unit * head_start_unit
-  if task.deadline() - head_start < @backlog { task.head_start = head_start }
+  if task.deadline() - head_start < @last_deadline { task.head_start = head_start }
 }
 
 pub fn PlainQueue.add(edit self, slot: u32, weight: Int, slice: Int) {
@@ -107,11 +107,11 @@ fn PlainQueue.choose(edit self, chosen: u32) {
   @running = chosen
   @is_spare = @runnable().all(slot => @tasks[slot].lag < 0)
   deadline = @tasks[chosen].deadline()
-  is_ahead = @lead > 0 and deadline < @backlog and @backlog <= @horizon()
+  is_ahead = @lead > 0 and deadline < @last_deadline and @last_deadline <= @horizon()
   @is_in_turn = @tasks[chosen].head_start == 0 and not is_ahead
   if @is_in_turn {
-    if deadline > @backlog { @lead = max(@lead - (deadline - @backlog), 0) }
-    @backlog = deadline
+    if deadline > @last_deadline { @lead = max(@lead - (deadline - @last_deadline), 0) }
+    @last_deadline = deadline
   }
 }
 
@@ -197,7 +197,7 @@ pub fn PlainQueue.advance(edit self, length: Int) {
     return
   }
 
-  is_backlog = @is_in_turn and @horizon() > 0 and @backlog <= @horizon()
+  is_backlog = @is_in_turn and @horizon() > 0 and @last_deadline <= @horizon()
 
   var left = time, earned_per_weight: i128 = 0
   wait = runnable.filter(slot => slot != runner).map(slot => @tasks[slot].wait()).min()
@@ -218,7 +218,7 @@ pub fn PlainQueue.advance(edit self, length: Int) {
   @serve(runner, left, shared_per_weight)
   step = earned_per_weight + shared_per_weight
   @fade(time, step)
-  @backlog -= step
+  @last_deadline -= step
   if is_backlog {
     @lead = min(@lead + 2 * step, head_start_unit * Int.max_value())
   }
