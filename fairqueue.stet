@@ -5,6 +5,9 @@
 
 pub module
 
+// This file has the calls and what they promise. The terms in their claims are in core/queue/terms.
+part core/queue/slots, core/queue/groups, core/queue/terms, core/proofs/queue
+
 // Every index and sum is proved safe, here and in core/.
 must only panic explicitly
 
@@ -642,433 +645,4 @@ pub fn RunQueue.group_charged(self, id: GroupId) -> Nanos fails QueueError {
 // Whether a group has been created and not removed.
 pub fn RunQueue.has_group(self, id: GroupId) -> Bool {
   @is_group(id.slot) and @group_id_of(id.slot) == id
-}
-
-// Fills a slot with a task that's asleep and has no lag.
-inline fn RunQueue.add_sleeper(edit self, weight: Weight, slice: Slice) -> u32 {
-  claim fails == (old @tasks.size >= max_slots and (old self).is_full())
-  claim if fails { identical(self, old self) }
-  claim @tasks.size == old @tasks.size or (old self).is_full()
-  claim @tasks.size >= old @tasks.size, @has_same_accounts(old self), @has_same_runners(old self)
-  claim if succeeds {
-    @is_task(result) and not (old self).is_taken(result) and @differs_at(old self, result)
-  }
-
-  claim if succeeds {
-    task = @tasks[result]
-    task.is_asleep()
-      and task.weight == weight
-      and task.slice == slice
-      and task.charged == 0
-      and task.generation == task_in(old @tasks, result).generation
-      and @home(result) is none
-      and @owed(result) == 0
-  }
-
-  slot = @first_vacant else { @add_slot() }
-  @first_vacant = @tasks[slot].next_vacant()
-  @vacancies = proof_only(@vacancies[..max(@vacancies.size - 1, 0)])
-  @tasks[slot].slice = slice
-  @top.admit(edit @tasks, slot, weight, 0)
-  slot
-}
-
-// Removes a sleeper or an empty group, and returns the time that it was charged.
-inline fn RunQueue.vacate(edit self, slot: u32) -> Nanos {
-  proved require task_in(@tasks, slot).is_asleep() and every other: u32 { @home(other) != slot }
-  claim @differs_at(old self, slot), @has_same_accounts(old self), @has_same_runners(old self)
-  claim @tasks.size == old @tasks.size, not @is_taken(slot), result == (old @tasks)[slot].charged
-  claim @tasks[slot].generation > (old @tasks)[slot].generation
-  claim @tasks[slot].has_same_terms((old @tasks)[slot])
-
-  charged = @tasks[slot].charged
-  if @is_group(slot) { @groups[slot] = none } else { @charged_to_removed += charged }
-  if home_in(@homes, slot) is some(group) {
-    members_at(edit @groups, group).release(slot)
-    @homes[slot] = none
-  } else {
-    @top.release(slot)
-  }
-
-  @tasks[slot].vacate(@first_vacant)
-  @first_vacant = slot
-  @vacancies = proof_only(@vacancies + [slot])
-  @charges = proof_only(@charges.with_item_at(slot, 0))
-  charged
-}
-
-// Takes a sleeper to another contest, with its lag. No group is changed by that.
-fn RunQueue.move_sleeper(edit self, slot: u32, home: u32?) {
-  proved require @is_task(slot) and @tasks[slot].is_asleep() and @has_contest(home)
-  claim @differs_at(old self, slot), @has_same_accounts(old self), @has_same_runners(old self)
-  claim differ_at(@tasks, old @tasks, slot), @tasks[slot].has_same_terms((old @tasks)[slot])
-  claim @is_task(slot), @tasks[slot].is_asleep(), @home(slot) == home
-
-  lag = @exact_lag(slot)
-  edit from = if @home(slot) is some(group) { members_at(edit @groups, group) } else { @top }
-  from.release(slot)
-
-  edit to = if home is some(group) { members_at(edit @groups, group) } else { @top }
-  to.idle_until(@elapsed)
-  to.admit(edit @tasks, slot, @tasks[slot].weight, lag)
-  @homes.grow_to(Int(slot) + 1, none)
-  @homes[slot] = home
-}
-
-// Changes a task in its own contest. If it's a member, its group then follows.
-inline fn RunQueue.apply(edit self, slot: u32, change: Change) {
-  proved require @is_task(slot) or (@is_group(slot) and change is :set_weight(_))
-  claim @has_applied(old self, slot, change)
-
-  group = @home(slot) else return @top.apply(edit @tasks, slot, change)
-  @apply_in(group, slot, change)
-}
-
-simd fn RunQueue.apply_in(edit self, group: u32, slot: u32, change: Change) {
-  proved require @home(slot) == group
-  claim @has_applied(old self, slot, change)
-
-  edit members = members_at(edit @groups, group)
-  members.idle_until(@elapsed)
-  members.apply(edit @tasks, slot, change)
-  @top.represent(edit @tasks, group, edit members)
-}
-
-fn RunQueue.pass_until(edit self, elapsed: Nanos) {
-  proved require elapsed >= @elapsed
-  claim every home: u32? {
-    @contest(home).has_advanced((old self).contest(home), old @elapsed, elapsed)
-      and (old self).now_in(home).is_no_later_than(@now_in(home))
-  } by {
-    (old self).contest(home).advances_unattended(old @elapsed, elapsed)
-  }
-
-  claim @elapsed == elapsed, @has_advanced(old self)
-
-  length = elapsed - @elapsed
-  if @top.runner is some(runner) {
-    prove @home(runner.slot) is none
-    @top.run(edit @tasks, runner, length)
-    var slot = runner.slot
-    if edit members_of(edit @groups, slot) is some(members) and members.runner is some(member) {
-      prove members.has(member.slot), home_in(@homes, member.slot) == runner.slot
-      members.run(edit @tasks, member, length)
-      slot = member.slot
-    }
-
-    @charges = proof_only(@charges.with_item_at(slot, @tasks[slot].charged))
-  } else {
-    @idle += length
-    @top.idle_until(elapsed)
-  }
-
-  @elapsed = elapsed
-}
-
-fn RunQueue.can_hand_off(self, slot: u32) -> Bool {
-  proved require @is_task(slot) and @top.runner is none
-  claim if result {
-    @is_runnable(slot)
-      and @contest(@home(slot)).may_run(slot)
-      and @top.may_run(@outer(slot))
-      and not @has_to_yield(slot)
-  } else {
-    not @is_runnable(slot) or @is_held_back(slot)
-  }
-
-  if @tasks[slot].is_asleep() { return false }
-
-  group = @home(slot) else return @top.can_hand_off(@tasks, slot)
-  @top.can_hand_off(@tasks, group) and members_at(@groups, group).can_hand_off(@tasks, slot)
-}
-
-// The running task and its group go back to wait.
-inline fn RunQueue.stop_running(edit self) {
-  claim @top.runner is none, @has_same_accounts(old self), @tasks.size == old @tasks.size
-  claim if old @top.runner is none { identical(self, old self) }
-  claim every slot: u32 {
-    @home(slot) == (old self).home(slot)
-      and @is_group(slot) == (old self).is_group(slot)
-      and task_in(@tasks, slot).has_same_account(task_in(old @tasks, slot))
-  }
-
-  runner = @top.runner else return
-  @top.stop_running(edit @tasks, runner.slot)
-  if edit members_of(edit @groups, runner.slot) is some(members)
-      and members.runner is some(member) {
-    members.stop_running(edit @tasks, member.slot)
-  }
-}
-
-fn RunQueue.exact_lag(self, slot: u32) -> FineTime {
-  proved require @is_taken(slot)
-  claim result == @owed(slot)
-
-  contest = if @home(slot) is some(group) { members_at(@groups, group) } else { @top }
-  contest.lag(@tasks, slot, @elapsed)
-}
-
-// The contest among a group's members, or none if the slot isn't a group's.
-inline fn members_of(groups: [Box<Contest>?], slot: u32) -> edit Contest? {
-  if slot < groups.size and edit groups[slot] is some(members) { members.value } else { none }
-}
-
-// The same, for a slot that's known to be a group's.
-inline fn members_at(groups: [Box<Contest>?], group: u32) -> edit Contest {
-  members_of(edit groups, group) else not_a_group()
-}
-
-fn not_a_group() -> never {
-  proved require false
-
-  panic("every caller proves that it doesn't get here")
-}
-
-inline fn home_in(homes: [u32?], slot: u32) -> u32? {
-  if slot < homes.size { homes[slot] } else { none }
-}
-
-// The slot of the group that a task is in.
-inline fn RunQueue.home(self, slot: u32) -> u32? { home_in(@homes, slot) }
-
-inline fn RunQueue.home_for(self, group: GroupId?) -> u32? { @slot_of_group(try group) }
-
-fn RunQueue.add_slot(edit self) -> u32 {
-  proved require @first_vacant is none
-
-  if @tasks.size >= max_slots { fail QueueError.too_many_tasks }
-
-  slot = u32(@tasks.size)
-  @tasks.push(Task.new())
-  @first_vacant = slot
-  @vacancies = proof_only([slot])
-  slot
-}
-
-fn RunQueue.is_taken(self, slot: u32) -> Bool {
-  slot < @tasks.size and not @tasks[slot].is_vacant()
-}
-
-fn RunQueue.is_group(self, slot: u32) -> Bool { slot < @groups.size and @groups[slot] is not none }
-
-fn RunQueue.is_task(self, slot: u32) -> Bool { @is_taken(slot) and not @is_group(slot) }
-
-fn RunQueue.id_of(self, slot: u32) -> TaskId {
-  require slot < @tasks.size
-
-  TaskId { slot, generation: @tasks[slot].generation }
-}
-
-fn RunQueue.slot_of(self, id: TaskId) -> u32 {
-  if not @has(id) { fail QueueError.unknown_task }
-  id.slot
-}
-
-fn RunQueue.group_id_of(self, slot: u32) -> GroupId {
-  require slot < @tasks.size
-
-  GroupId { slot, generation: @tasks[slot].generation }
-}
-
-fn RunQueue.slot_of_group(self, id: GroupId) -> u32 {
-  if not @has_group(id) { fail QueueError.unknown_group }
-  id.slot
-}
-
-// The rest are for claims, here and in proved.stet.
-spec fn RunQueue.has_contest(self, home: u32?) -> Bool {
-  if home is some(group) { @is_group(group) } else { true }
-}
-
-// The contest among a group's members, or else the one among the groups and lone tasks.
-spec fn RunQueue.contest(self, home: u32?) -> Contest {
-  if home is some(group) and @is_group(group) and @groups[group] is some(members) {
-    members.value
-  } else {
-    @top
-  }
-}
-
-spec fn RunQueue.now_in(self, home: u32?) -> Instant { @contest(home).at(@elapsed) }
-spec fn RunQueue.now_for(self, slot: u32) -> Instant { @now_in(@home(slot)) }
-
-// The slot that a task competes by among the groups and lone tasks.
-internal spec fn RunQueue.outer(self, slot: u32) -> u32 { @home(slot) else slot }
-
-spec fn RunQueue.can_join(self, group: GroupId?) -> Bool {
-  if group is some(id) { @has_group(id) } else { true }
-}
-
-spec fn RunQueue.has_to_yield(self, slot: u32) -> Bool {
-  @contest(@home(slot)).has_to_yield(slot) or @top.has_to_yield(@outer(slot))
-}
-
-// A handoff to this task may be refused.
-spec fn RunQueue.is_held_back(self, slot: u32) -> Bool {
-  @owed(slot) < 0 or @owed(@outer(slot)) < 0 or @has_to_yield(slot)
-}
-
-// The running task, and its group.
-spec fn RunQueue.is_running(self, slot: u32) -> Bool { @contest(@home(slot)).runner?.slot == slot }
-
-// How much of an advance a task or a group runs for.
-spec fn RunQueue.time_run(self, slot: u32, length: Int) -> Int {
-  if @is_running(slot) { length } else { 0 }
-}
-
-spec fn RunQueue.has_same_runners(self, before: RunQueue) -> Bool {
-  @top.runner == before.top.runner
-    and @contest(@top.runner?.slot).runner == before.contest(@top.runner?.slot).runner
-}
-
-// The same task is running, unless it has stopped being runnable, and then none is.
-spec fn RunQueue.runs_on(self, before: RunQueue) -> Bool {
-  if before.contest(before.top.runner?.slot).runner is some(runner) and @is_runnable(runner.slot) {
-    @has_same_runners(before)
-  } else {
-    @top.runner is none
-  }
-}
-
-// Every other slot holds what it did, though a group may have followed its members.
-spec fn RunQueue.differs_at(self, before: RunQueue, slot: u32) -> Bool {
-  every other: u32 {
-    (task, was) = (task_in(@tasks, other), task_in(before.tasks, other))
-    other == slot
-      or (@home(other) == before.home(other)
-        and @is_group(other) == before.is_group(other)
-        and task.generation == was.generation
-        and task.weight == was.weight
-        and (@is_group(other) or task == was))
-  }
-}
-
-spec fn RunQueue.has_applied(self, before: RunQueue, slot: u32, change: Change) -> Bool {
-  @differs_at(before, slot)
-    and @has_same_accounts(before)
-    and @runs_on(before)
-    and @tasks.size == before.tasks.size
-    and @is_taken(slot)
-    and @is_group(slot) == before.is_group(slot)
-    and @home(slot) == before.home(slot)
-    and @tasks[slot].generation == before.tasks[slot].generation
-    and change.leads_to(before.tasks[slot], @tasks[slot], @now_for(slot))
-}
-
-// Time has passed in each contest, and only those that ran have changed.
-spec fn RunQueue.has_advanced(self, before: RunQueue) -> Bool {
-  length = @elapsed - before.elapsed
-  @tasks.size == before.tasks.size
-    and @idle == before.idle + (if @top.runner is none { length } else { 0 })
-    and (every slot: u32 {
-      (task, was) = (task_in(@tasks, slot), task_in(before.tasks, slot))
-      @home(slot) == before.home(slot)
-        and @is_group(slot) == before.is_group(slot)
-        and if before.is_running(slot) { task.has_run(was, length) } else { task == was }
-    })
-    and every home: u32? {
-      (contest, was) = (@contest(home), before.contest(home))
-      step = contest.clock.reading - was.clock.reading
-      contest.has_advanced(was, before.elapsed, @elapsed)
-        and before.now_in(home).is_no_later_than(@now_in(home))
-        and contest.runner == was.runner
-        and match contest.runner {
-          some(runner) =>
-            runner.is_spare or is_shared(step, contest.clock.total_weight, to_fine(length))
-          none => step == 0 and (was.is_quiet() or @now_in(home).naps == before.now_in(home).naps)
-        }
-    }
-}
-
-// No time has passed, and each group or task that has stayed has the same lag and charged time.
-spec fn RunQueue.has_same_accounts(self, before: RunQueue) -> Bool {
-  @elapsed == before.elapsed
-    and @idle == before.idle
-    and (every home: u32? {
-      if before.has_contest(home) and @has_contest(home) { @now_in(home) == before.now_in(home) }
-    })
-    and every slot: u32 {
-      if before.is_taken(slot) and @is_taken(slot) {
-        @owed(slot) == before.owed(slot) and @tasks[slot].charged == before.tasks[slot].charged
-      }
-    }
-}
-
-internal spec fn RunQueue.is_runnable(self, slot: u32) -> Bool {
-  task_in(@tasks, slot).is_runnable()
-}
-
-internal spec fn RunQueue.owed(self, slot: u32) -> Int {
-  task_in(@tasks, slot).owed_at(@now_for(slot))
-}
-
-// No slot is vacant.
-spec fn RunQueue.is_full(self) -> Bool {
-  every slot: u32 { slot >= @tasks.size or @is_taken(slot) }
-}
-
-// The id's slot has moved on to a later generation.
-spec fn RunQueue.has_removed(self, id: TaskId) -> Bool {
-  id.slot < @tasks.size and id.generation < @tasks[id.slot].generation
-}
-
-spec fn RunQueue.has_removed_group(self, id: GroupId) -> Bool {
-  id.slot < @tasks.size and id.generation < @tasks[id.slot].generation
-}
-
-// What `lag` and `group_lag` return.
-internal spec fn RunQueue.rounded_lag(self, id: TaskId) -> Int {
-  @owed(id.slot) >> units.fraction_bits
-}
-
-internal spec fn RunQueue.rounded_group_lag(self, id: GroupId) -> Int {
-  @owed(id.slot) >> units.fraction_bits
-}
-
-// The nap that a task is in.
-internal spec fn RunQueue.nap(self, id: TaskId) -> Nap? {
-  task = try @tasks.get(id.slot)
-  if task.is_asleep() and @has(id) { task.nap() } else { none }
-}
-
-// A debtor doesn't rightly win while a runnable task, or the group that it's in, isn't in debt.
-internal proof fn RunQueue.debtors_wait(self, chosen: u32, other: u32) {
-  claim if @top.may_run(@outer(chosen)) and @is_runnable(other) and @owed(@outer(other)) >= 0 {
-    @owed(@outer(chosen)) >= 0
-  }
-
-  @contest(@home(other)).task_is_in_range(other)
-  prove if @is_runnable(other) { @top.is_runnable(@outer(other)) }
-}
-
-// Nor does it while a runnable task in its own contest isn't in debt.
-internal proof fn RunQueue.debtors_wait_for_fellows(self, chosen: u32, other: u32) {
-  claim if @home(chosen) == @home(other) and @is_task(chosen) and @is_runnable(other) {
-    not @contest(@home(chosen)).may_run(chosen) or @owed(other) < 0 or @owed(chosen) >= 0
-  }
-
-  prove if @is_taken(other) { @contest(@home(other)).entrant(other) == @tasks[other] }
-  prove if @is_taken(chosen) { @contest(@home(chosen)).entrant(chosen) == @tasks[chosen] }
-}
-
-proof fn RunQueue.lags_have_advanced(self, before: RunQueue) {
-  spec length = @elapsed - before.elapsed
-
-  require @has_advanced(before), length >= 0
-
-  claim every slot: u32 {
-    change = @owed(slot) - before.owed(slot)
-    earned = (@now_for(slot).reading - before.now_for(slot).reading) * task_in(@tasks, slot).weight
-    if @is_runnable(slot) {
-      change == earned - to_fine(@time_run(slot, length))
-        and earned <= to_fine(length) + min(length, 1) * max_weight
-    } else {
-      change.abs() <= to_fine(length)
-    }
-  } by {
-    spec home = @home(slot)
-    prove @contest(home).has_advanced(before.contest(home), before.elapsed, @elapsed)
-    prove not @is_taken(slot) or @contest(home).entrant(slot) == @tasks[slot]
-    prove not @is_taken(slot) or before.contest(home).entrant(slot) == before.tasks[slot]
-  }
 }
