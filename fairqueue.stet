@@ -375,24 +375,10 @@ pub fn RunQueue.move(edit self, id: TaskId, group: GroupId?) fails QueueError {
 pub simd fn RunQueue.pick(edit self) -> Turn? {
   claim terminates
   claim never allocates
-  claim every id: TaskId { @nap(id) == (old self).nap(id) }
-  claim every slot: u32 { @is_runnable(slot) == (old self).is_runnable(slot) }
+  claim @has_same_sleepers(old self), @has_started(result)
 
-  // Somebody runs if anybody can, and it's never a sleeper. A turn isn't empty, or longer than a
-  // slice.
-  claim result?.task == @running()
-  claim match result {
-    some(turn) => @is_runnable(turn.task.slot) and 0 < turn.length <= @tasks[turn.task.slot].slice
-    none => every slot: u32 { not @is_runnable(slot) }
-  }
-
-  // The task has won its own contest, and its group has won among the groups and lone tasks.
-  claim if result is some(turn) {
-    home = @home(turn.task.slot)
-    @has(turn.task)
-      and @contest(home).has_chosen(turn.task.slot)
-      and @top.has_chosen(@outer(turn.task.slot))
-  }
+  // The earliest deadline wins among those that aren't in debt, in each contest.
+  claim if result is some(turn) { @has_chosen(turn.task.slot) }
 
   // So it passes over no deadline that's at risk, and choosing puts none at risk.
   claim if result is some(turn) { not @has_to_yield(turn.task.slot) }
@@ -418,18 +404,7 @@ pub fn RunQueue.hand_off(edit self, id: TaskId) -> Turn? fails QueueError {
   claim terminates
   claim never allocates
   claim fails == not (old self).has(id)
-  claim every other: TaskId { @nap(other) == (old self).nap(other) }
-  claim every slot: u32 { @is_runnable(slot) == (old self).is_runnable(slot) }
-
-  // Somebody runs if anybody can, and it's never a sleeper. A turn isn't empty, or longer than a
-  // slice.
-  claim if succeeds { result?.task == @running() }
-  claim if succeeds {
-    match result {
-      some(turn) => @is_runnable(turn.task.slot) and 0 < turn.length <= @tasks[turn.task.slot].slice
-      none => every slot: u32 { not @is_runnable(slot) }
-    }
-  }
+  claim @has_same_sleepers(old self), if succeeds { @has_started(result) }
 
   // The named task runs if it's awake, and neither it nor its group is in debt or has to yield.
   claim if succeeds and @is_runnable(id.slot) { result?.task == id or @is_held_back(id.slot) }
@@ -438,10 +413,9 @@ pub fn RunQueue.hand_off(edit self, id: TaskId) -> Turn? fails QueueError {
   // other task that runs is the ordinary choice.
   claim if succeeds and result is some(turn) {
     (slot, contest) = (turn.task.slot, @contest(@home(turn.task.slot)))
-    @has(turn.task)
-      and contest.has_let_run(slot)
+    contest.has_let_run(slot)
       and @top.has_let_run(@outer(slot))
-      and (turn.task == id or (contest.has_chosen(slot) and @top.has_chosen(@outer(slot))))
+      and (turn.task == id or @has_chosen(slot))
   }
 
   slot = @slot_of(id)

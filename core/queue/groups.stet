@@ -12,10 +12,9 @@ fn RunQueue.move_sleeper(edit self, slot: u32, home: u32?) {
   claim @is_task(slot), @tasks[slot].is_asleep(), @home(slot) == home
 
   lag = @exact_lag(slot)
-  edit from = if @home(slot) is some(group) { members_at(edit @groups, group) } else { @top }
-  from.release(slot)
+  @contest_at(@home(slot)).release(slot)
 
-  edit to = if home is some(group) { members_at(edit @groups, group) } else { @top }
+  edit to = @contest_at(home)
   to.idle_until(@elapsed)
   to.admit(edit @tasks, slot, @tasks[slot].weight, lag)
   @homes.grow_to(Int(slot) + 1, none)
@@ -111,8 +110,12 @@ fn RunQueue.exact_lag(self, slot: u32) -> FineTime {
   proved require @is_taken(slot)
   claim result == @owed(slot)
 
-  contest = if @home(slot) is some(group) { members_at(@groups, group) } else { @top }
-  contest.lag(@tasks, slot, @elapsed)
+  @contest_at(@home(slot)).lag(@tasks, slot, @elapsed)
+}
+
+// The contest that a home's tasks compete in.
+inline fn RunQueue.contest_at(self, home: u32?) -> edit Contest {
+  if home is some(group) { members_at(edit @groups, group) } else { @top }
 }
 
 // The contest among a group's members, or none if the slot isn't a group's.
