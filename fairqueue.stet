@@ -375,15 +375,18 @@ pub fn RunQueue.move(edit self, id: TaskId, group: GroupId?) fails QueueError {
 pub simd fn RunQueue.pick(edit self) -> Turn? {
   claim terminates
   claim never allocates
+
+  // Somebody runs if anybody can, and it's never a sleeper. A turn isn't empty, or longer than a
+  // slice.
   claim @has_same_sleepers(old self), @has_started(result)
 
   // The earliest deadline wins among those that aren't in debt, in each contest.
   claim if result is some(turn) { @has_chosen(turn.task.slot) }
 
   // So it passes over no deadline that's at risk, and choosing puts none at risk.
-  claim if result is some(turn) { not @has_to_yield(turn.task.slot) }
+  claim if result is some(turn) { not @is_held_by_risk(turn.task.slot) }
   claim if old @top.runner is none {
-    every slot: u32 { @has_to_yield(slot) == (old self).has_to_yield(slot) }
+    every slot: u32 { @is_held_by_risk(slot) == (old self).is_held_by_risk(slot) }
   }
 
   @stop_running()
@@ -399,22 +402,27 @@ pub simd fn RunQueue.pick(edit self) -> Turn? {
 //
 // The answer is `pick`'s if the task is asleep, or if it or its group is in debt while a runnable
 // rival isn't, or would go ahead of a rival whose deadline is at risk. So switch to the task that
-// comes back, which may not be the one that was named.
+// comes back, which may not be the one that was named. core/handoffs.stet has that rule.
 pub fn RunQueue.hand_off(edit self, id: TaskId) -> Turn? fails QueueError {
   claim terminates
   claim never allocates
   claim fails == not (old self).has(id)
+
+  // It promises the same of its turn as `pick` does.
   claim @has_same_sleepers(old self), if succeeds { @has_started(result) }
 
-  // The named task runs if it's awake, and neither it nor its group is in debt or has to yield.
-  claim if succeeds and @is_runnable(id.slot) { result?.task == id or @is_held_back(id.slot) }
+  // The named task runs if it's awake, unless it or its group is in debt or is held back by risk.
+  claim if succeeds and @is_runnable(id.slot) {
+    result?.task == id or @has_debt(id.slot) or @is_held_by_risk(id.slot)
+  }
 
   // In either contest, no debtor goes first and no deadline that's at risk is passed over. Any
   // other task that runs is the ordinary choice.
   claim if succeeds and result is some(turn) {
-    (slot, contest) = (turn.task.slot, @contest(@home(turn.task.slot)))
-    contest.has_let_run(slot)
-      and @top.has_let_run(@outer(slot))
+    slot = turn.task.slot
+    @has_turn(slot)
+      and not @is_held_by_debt(slot)
+      and not @is_held_by_risk(slot)
       and (turn.task == id or @has_chosen(slot))
   }
 

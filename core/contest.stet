@@ -6,7 +6,7 @@
 //
 // The tasks themselves are in the queue's table, which each call is given.
 
-part proofs/contest
+part handoffs, proofs/contest
 
 import ./backlog { Backlog }
 import ./naps { Instant, Nap, NapClock }
@@ -294,7 +294,7 @@ pub inline fn Contest.pick(edit self, tasks: [Task]) -> (u32, Nanos)? {
   proved require @is_current(tasks) and @runner is none
   claim @has_same_entrants(old self), @now() == (old self).now(), @clock == old @clock
   claim result?.0 == @runner?.slot, @has_same_risks(old self)
-  claim if result is some((slot, _)) { not @has_to_yield(slot) }
+  claim if result is some((slot, _)) { not @is_held_by_risk(slot) }
   claim match result {
     some((slot, length)) => 0 < length <= @entrant(slot).slice and @has_chosen(slot)
     none => every slot: u32 { not @is_runnable(slot) }
@@ -319,7 +319,7 @@ pub inline fn Contest.pick(edit self, tasks: [Task]) -> (u32, Nanos)? {
 
 // This task is the runner, and rightly so.
 pub spec fn Contest.has_chosen(self, slot: u32) -> Bool {
-  @runner == Runner { slot, is_spare: @owed(slot) < 0 } and every other: u32 {
+  @has_turn(slot) and every other: u32 {
     if @is_runnable(other) { @may_precede(slot, other) }
   }
 }
@@ -335,80 +335,6 @@ pub spec fn Contest.may_precede(self, first: u32, second: u32) -> Bool {
   @owed(first) >= 0
     or one.start() < other.start()
     or (one.start() == other.start() and is_more_urgent)
-}
-
-// Whether a runnable task may go ahead of the others. A debtor may only if they're all in debt too,
-// and no task may go ahead of a deadline that's at risk.
-pub fn Contest.can_hand_off(self, tasks: [Task], slot: u32) -> Bool {
-  proved require @is_current(tasks) and @runner is none and @is_runnable(slot)
-  claim if result {
-    @may_run(slot) and not @has_to_yield(slot)
-  } else {
-    @owed(slot) < 0 or @has_to_yield(slot)
-  }
-
-  proof @waiting.stays_sound(@entrants, tasks)
-  prove every other: u32 {
-    if @is_runnable(other) {
-      (tasks[other].start() <= @clock.reading) == (@owed(other) >= 0)
-    }
-  } by {
-    tasks[other].start_tells_debt(@now())
-  }
-
-  if tasks[slot].start() > @clock.reading { return @waiting.earliest_start(tasks) > @clock.reading }
-
-  own = deadline_rank(tasks, slot)
-  horizon = @clock.risk_horizon()
-  limit = if own.time <= horizon { own } else { Rank { time: horizon + 1, slot: 0 } }
-  not @waiting.has_eligible_before(tasks, limit)
-}
-
-// This task isn't in debt, or else every runnable task is.
-pub spec fn Contest.may_run(self, slot: u32) -> Bool {
-  @owed(slot) >= 0 or every other: u32 {
-    if @is_runnable(other) { @owed(other) < 0 }
-  }
-}
-
-// A rival that isn't in debt has an earlier deadline than this task's, and it's at risk.
-pub spec fn Contest.has_to_yield(self, slot: u32) -> Bool {
-  opaque
-
-  any other: u32 {
-    deadline = @entrant(other).virtual_deadline()
-    @is_runnable(other)
-      and @owed(other) >= 0
-      and @clock.is_at_risk(deadline)
-      and ordinal_of(deadline, other) < ordinal_of(@entrant(slot).virtual_deadline(), slot)
-  }
-}
-
-pub spec fn Contest.has_same_risks(self, before: Contest) -> Bool {
-  every slot: u32 { @has_to_yield(slot) == before.has_to_yield(slot) }
-}
-
-// This task is the runner, and may be, though it needn't have the earliest deadline.
-pub spec fn Contest.has_let_run(self, slot: u32) -> Bool {
-  @runner == Runner { slot, is_spare: @owed(slot) < 0 }
-    and @may_run(slot)
-    and not @has_to_yield(slot)
-}
-
-// Makes this task the runner, whatever its deadline, and returns the length of its turn.
-pub fn Contest.hand_off(edit self, tasks: [Task], slot: u32) -> Nanos {
-  proved require @is_current(tasks) and @runner is none and @is_runnable(slot)
-  claim @has_same_entrants(old self), @now() == (old self).now(), @clock == old @clock
-  claim @runner == Runner { slot, is_spare: @owed(slot) < 0 }, 0 < result <= @entrant(slot).slice
-  claim @has_same_risks(old self)
-
-  proof tasks[slot].start_tells_debt(@now())
-  shortest = @shortest_slice(tasks)
-  proof @waiting.stays_sound(@entrants, tasks)
-  @waiting.remove(tasks, slot)
-  @runner = Runner { slot, is_spare: tasks[slot].start() > @clock.reading }
-  @backlog.note_choice(tasks[slot], @clock)
-  min(tasks[slot].remaining, shortest)
 }
 
 // Charges this much time to the runner.

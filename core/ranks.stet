@@ -12,6 +12,13 @@ pub const first_rank = Rank { time: i128.min_value(), slot: 0 }
 // Ranks after every task.
 pub const last_rank = Rank { time: far_future, slot: 0 }
 
+// The first rank that's later than this time. Those before it are the ones at the time or earlier.
+pub inline fn Rank.first_after(time: VirtualTime) -> Rank {
+  proved require time < far_future
+
+  Rank { time: time + 1, slot: 0 }
+}
+
 // A rank as one number, so that claims can compare ranks with `<`.
 pub spec fn ordinal_of(time: Int, slot: u32) -> Int { time * (1 << 32) + slot }
 pub spec fn Rank.ordinal(self) -> Int { ordinal_of(@time, @slot) }

@@ -78,7 +78,7 @@ pub fn SortedGroups.pick(edit self) -> (u32, Int)? {
 pub fn SortedGroups.hand_off(edit self, slot: u32) -> (u32, Int)? {
   @stop()
   outer = @homes[slot] else slot
-  if not @queue_of(slot).may_run(slot) or not @top.may_run(outer) { return @pick() }
+  if not @queue_of(slot).can_hand_off(slot) or not @top.can_hand_off(outer) { return @pick() }
 
   (_, length) = try @top.hand_off(outer)
   if outer == slot { return (slot, length) }

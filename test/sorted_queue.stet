@@ -174,7 +174,7 @@ fn SortedQueue.is_at_risk(self, deadline: i128) -> Bool {
 
 // Whether a task is awake, and can run without a debtor going ahead of a task that isn't one, or
 // any task going ahead of a deadline that's at risk. Nothing may be running.
-pub fn SortedQueue.may_run(self, slot: u32) -> Bool {
+pub fn SortedQueue.can_hand_off(self, slot: u32) -> Bool {
   if @tasks[slot].bedtime is not none { return false }
 
   (deadline, first) = @eligible_by_deadline.first()?.key else return true
@@ -183,7 +183,7 @@ pub fn SortedQueue.may_run(self, slot: u32) -> Bool {
 
 pub fn SortedQueue.hand_off(edit self, slot: u32) -> (u32, Int)? {
   @stop()
-  if not @may_run(slot) { return @pick() }
+  if not @can_hand_off(slot) { return @pick() }
 
   @is_spare = @eligible_by_deadline.is_empty()
   @choose(slot)

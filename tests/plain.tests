@@ -133,7 +133,7 @@ fn PlainQueue.is_earlier(self, first: u32, second: u32) -> Bool {
 
 // Whether a task is awake, and can run without a debtor going ahead of a task that isn't one, or
 // any task going ahead of a deadline that's at risk.
-pub fn PlainQueue.may_run(self, slot: u32) -> Bool {
+pub fn PlainQueue.can_hand_off(self, slot: u32) -> Bool {
   if @tasks[slot].is_asleep { return false }
 
   eligible = @runnable().filter(other => @tasks[other].lag >= 0)

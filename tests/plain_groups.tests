@@ -80,7 +80,7 @@ pub fn PlainGroups.pick(edit self) -> (u32, Int)? {
 pub fn PlainGroups.hand_off(edit self, slot: u32) -> (u32, Int)? {
   @stop()
   home = @group_of(slot)
-  if not @queue(home).may_run(slot) or not @top.may_run(home else slot) { return @pick() }
+  if not @queue(home).can_hand_off(slot) or not @top.can_hand_off(home else slot) { return @pick() }
 
   var length = @queue(home).hand_off(slot)
   if home is some(group) { length = min(length, @top.hand_off(group)) }

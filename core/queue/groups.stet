@@ -71,15 +71,13 @@ fn RunQueue.pass_until(edit self, elapsed: Nanos) {
   @elapsed = elapsed
 }
 
+// Whether a task is awake, and both it and its group meet the rule in core/handoffs.stet.
 fn RunQueue.can_hand_off(self, slot: u32) -> Bool {
   proved require @is_task(slot) and @top.runner is none
   claim if result {
-    @is_runnable(slot)
-      and @contest(@home(slot)).may_run(slot)
-      and @top.may_run(@outer(slot))
-      and not @has_to_yield(slot)
+    @is_runnable(slot) and not @is_held_by_debt(slot) and not @is_held_by_risk(slot)
   } else {
-    not @is_runnable(slot) or @is_held_back(slot)
+    not @is_runnable(slot) or @has_debt(slot) or @is_held_by_risk(slot)
   }
 
   if @tasks[slot].is_asleep() { return false }
