@@ -11,7 +11,7 @@ part core/queue/slots, core/queue/groups, core/queue/terms, core/proofs/queue
 // Every index and sum is proved safe, here and in core/.
 must only panic explicitly
 
-import ./core/contest { Change, Contest, differ_at, max_slots }
+import ./core/contest { Change, Contest, is_same_table_except, max_slots }
 import ./core/forest { has_no_repeats }
 import ./core/naps { Instant, Nap }
 import ./core/ranks { task_in }

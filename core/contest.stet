@@ -97,7 +97,7 @@ pub inline fn Contest.admit(
   proved require @is_current(tasks) and slot < tasks.size and not @has(slot)
   proved require tasks[slot].charged <= @elapsed
   proved require -to_fine(tasks[slot].charged) <= lag <= 2 * to_fine(@elapsed)
-  claim @differs_at(old self, slot, tasks[slot]), differ_at(tasks, old tasks, slot)
+  claim @differs_at(old self, slot, tasks[slot]), is_same_table_except(tasks, old tasks, slot)
   claim @runner == old @runner, @clock == old @clock, @owed(slot) == lag
   claim tasks[slot].is_asleep(), tasks[slot].weight == weight
   claim tasks[slot].slice == (old tasks)[slot].slice
@@ -122,7 +122,7 @@ pub inline fn Contest.release(edit self, _slot: u32) {
 
 pub inline fn Contest.apply(edit self, edit tasks: [Task], slot: u32, change: Change) {
   proved require @is_current(tasks) and @has(slot)
-  claim @has_changed(old self, slot, tasks[slot]), differ_at(tasks, old tasks, slot)
+  claim @has_changed(old self, slot, tasks[slot]), is_same_table_except(tasks, old tasks, slot)
   claim change.leads_to((old tasks)[slot], tasks[slot], @now())
 
   match change {
@@ -136,7 +136,7 @@ pub inline fn Contest.apply(edit self, edit tasks: [Task], slot: u32, change: Ch
 // Makes the task that stands for a group agree with the group's members, after one has changed.
 pub inline fn Contest.represent(edit self, edit tasks: [Task], group: u32, edit members: Contest) {
   proved require @is_current(tasks) and @has(group) and members.is_current(tasks)
-  claim @differs_at(old self, group, tasks[group]), differ_at(tasks, old tasks, group)
+  claim @differs_at(old self, group, tasks[group]), is_same_table_except(tasks, old tasks, group)
   claim @has(group), @owed(group) == (old self).owed(group)
   claim tasks[group].weight == (old tasks)[group].weight
   claim tasks[group].is_runnable() == not members.is_quiet()
@@ -156,7 +156,7 @@ pub inline fn Contest.represent(edit self, edit tasks: [Task], group: u32, edit 
 // Does nothing if the task is asleep already.
 inline fn Contest.sleep(edit self, edit tasks: [Task], slot: u32) {
   proved require @is_current(tasks) and @has(slot)
-  claim @has_changed(old self, slot, tasks[slot]), differ_at(tasks, old tasks, slot)
+  claim @has_changed(old self, slot, tasks[slot]), is_same_table_except(tasks, old tasks, slot)
   claim Change.sleep.leads_to((old tasks)[slot], tasks[slot], @now())
 
   if tasks[slot].is_asleep() { return }
@@ -177,7 +177,7 @@ inline fn Contest.sleep(edit self, edit tasks: [Task], slot: u32) {
 // Makes a task runnable, with a new slice and the lag that it has left. Does nothing if it's awake.
 inline fn Contest.wake(edit self, edit tasks: [Task], slot: u32) {
   proved require @is_current(tasks) and @has(slot)
-  claim @has_changed(old self, slot, tasks[slot]), differ_at(tasks, old tasks, slot)
+  claim @has_changed(old self, slot, tasks[slot]), is_same_table_except(tasks, old tasks, slot)
   claim Change.wake.leads_to((old tasks)[slot], tasks[slot], @now())
 
   if tasks[slot].is_asleep() {
@@ -188,7 +188,7 @@ inline fn Contest.wake(edit self, edit tasks: [Task], slot: u32) {
 // The same, for a sleeper whose lag is known.
 pub inline fn Contest.wake_with(edit self, edit tasks: [Task], slot: u32, lag: FineTime) {
   proved require @is_current(tasks) and @entrant(slot).is_asleep() and lag == @owed(slot)
-  claim @has_changed(old self, slot, tasks[slot]), differ_at(tasks, old tasks, slot)
+  claim @has_changed(old self, slot, tasks[slot]), is_same_table_except(tasks, old tasks, slot)
   claim Change.wake.leads_to((old tasks)[slot], tasks[slot], @now())
 
   spec now = @now()
@@ -206,7 +206,7 @@ pub inline fn Contest.wake_with(edit self, edit tasks: [Task], slot: u32, lag: F
 // The task keeps its lag, and what's left of its slice.
 inline fn Contest.set_weight(edit self, edit tasks: [Task], slot: u32, weight: Weight) {
   proved require @is_current(tasks) and @has(slot)
-  claim @has_changed(old self, slot, tasks[slot]), differ_at(tasks, old tasks, slot)
+  claim @has_changed(old self, slot, tasks[slot]), is_same_table_except(tasks, old tasks, slot)
   claim Change.set_weight(weight).leads_to((old tasks)[slot], tasks[slot], @now())
 
   spec now = @now()
@@ -238,7 +238,7 @@ inline fn Contest.set_weight(edit self, edit tasks: [Task], slot: u32, weight: W
 // The task starts a new slice now, and keeps its lag.
 inline fn Contest.set_slice(edit self, edit tasks: [Task], slot: u32, slice: Slice) {
   proved require @is_current(tasks) and @has(slot)
-  claim @has_changed(old self, slot, tasks[slot]), differ_at(tasks, old tasks, slot)
+  claim @has_changed(old self, slot, tasks[slot]), is_same_table_except(tasks, old tasks, slot)
   claim Change.set_slice(slice).leads_to((old tasks)[slot], tasks[slot], @now())
 
   spec now = @now()
@@ -268,7 +268,7 @@ inline fn Contest.set_slice(edit self, edit tasks: [Task], slot: u32, slice: Sli
 // The runner goes back to wait, with the rest of its slice or a new one.
 pub inline fn Contest.stop_running(edit self, edit tasks: [Task], slot: u32) {
   proved require @is_current(tasks) and @runner?.slot == slot
-  claim @differs_at(old self, slot, tasks[slot]), differ_at(tasks, old tasks, slot)
+  claim @differs_at(old self, slot, tasks[slot]), is_same_table_except(tasks, old tasks, slot)
   claim @runner is none, @clock == old @clock, @owed(slot) == (old self).owed(slot)
   claim tasks[slot].has_same_account((old tasks)[slot])
 
@@ -300,7 +300,7 @@ pub inline fn Contest.pick(edit self, tasks: [Task]) -> (u32, Nanos)? {
     none => every slot: u32 { not @is_runnable(slot) }
   }
 
-  _ = @shortest_slice(tasks)
+  shortest = @shortest_slice(tasks)
   proof @waiting.stays_sound(@entrants, tasks)
 
   found = @waiting.choose(tasks)
@@ -314,7 +314,7 @@ pub inline fn Contest.pick(edit self, tasks: [Task]) -> (u32, Nanos)? {
     tasks[other].start_tells_debt(@now())
   }
 
-  (choice.slot, @turn_length(tasks, choice))
+  (choice.slot, @turn_length(tasks, choice, shortest))
 }
 
 // This task is the runner, and rightly so.
@@ -428,7 +428,7 @@ pub inline fn Contest.lag(self, tasks: [Task], slot: u32, elapsed: Nanos) -> Fin
   task.nap().lag_at(later)
 }
 
-// The shortest slice among the runnable tasks.
+// The shortest slice among the runnable tasks. If it has to search, it keeps the answer.
 inline fn Contest.shortest_slice(edit self, tasks: [Task]) -> Slice {
   proved require @is_current(tasks)
   claim identical(self, Contest { ..old self, shortest: @shortest })
@@ -451,20 +451,20 @@ fn Contest.is_waiting(self, tasks: [Task], slot: u32) -> Bool {
 // A turn ends early when a task with a better claim becomes eligible, or else a long slice would
 // hold up the short ones. It isn't cut below the shortest slice that any runnable task asks for,
 // since finer turns would cost switches that nobody wants.
-inline fn Contest.turn_length(self, tasks: [Task], choice: Choice) -> Nanos {
-  proved require @has_no_rival_yet(tasks, choice.slot, choice.is_spare) and choice.unrivaled_for > 0
+inline fn Contest.turn_length(self, tasks: [Task], choice: Choice, shortest: Slice) -> Nanos {
+  proved require @is_not_overtaken(tasks, choice.slot, choice.is_spare) and choice.leads_for > 0
   claim min(1, tasks[choice.slot].remaining) <= result <= tasks[choice.slot].remaining
 
   remaining = tasks[choice.slot].remaining
-  least = min(@shortest.slice, remaining)
-  length = max(@clock.time_to_move(choice.unrivaled_for, remaining), least)
+  least = min(shortest, remaining)
+  length = max(@clock.time_to_move(choice.leads_for, remaining), least)
   if (choice.is_exact | (length == remaining)) and not choice.is_spare { return length }
 
-  max(@unrivaled_time(tasks, choice.slot, choice.is_spare), least)
+  max(@time_until_overtaken(tasks, choice.slot, choice.is_spare), least)
 }
 
-fn Contest.unrivaled_time(self, tasks: [Task], slot: u32, is_spare: Bool) -> Nanos {
-  proved require @has_no_rival_yet(tasks, slot, is_spare)
+fn Contest.time_until_overtaken(self, tasks: [Task], slot: u32, is_spare: Bool) -> Nanos {
+  proved require @is_not_overtaken(tasks, slot, is_spare)
 
   remaining = tasks[slot].remaining
   if is_spare {

@@ -107,9 +107,9 @@ fn Pair.check_searches(self, probe: u32) {
     == plain_first(eligible.map(slot => deadline_rank(@tasks, slot)))
 
   rank = deadline_rank(@tasks, probe)
-  rivals = @sorted.filter(slot => deadline_rank(@tasks, slot).pair() < rank.pair())
+  overtakers = @sorted.filter(slot => deadline_rank(@tasks, slot).pair() < rank.pair())
   expect @forest.earliest_start_before(@tasks, rank)
-    == (rivals.map(slot => @tasks[slot].start()).min() else far_future)
+    == (overtakers.map(slot => @tasks[slot].start()).min() else far_future)
 }
 
 test "an empty tree has nothing eligible" {

@@ -459,11 +459,13 @@ pub simd fn Front.first_eligible(self, tasks: [Task], clock: VirtualTime) -> Ran
 pub inline fn Front.earliest_start_before(self, tasks: [Task], rank: Rank) -> VirtualTime {
   proved require @is_sound(tasks)
   claim every slot: u32 {
-    if @holds(slot) and rank.has_rival(tasks, slot) { result <= task_in(tasks, slot).start() }
+    if @holds(slot) and rank.is_after_deadline(tasks, slot) {
+      result <= task_in(tasks, slot).start()
+    }
   }
 
   claim result == far_future or any slot: u32 {
-    @holds(slot) and rank.has_rival(tasks, slot) and result == task_in(tasks, slot).start()
+    @holds(slot) and rank.is_after_deadline(tasks, slot) and result == task_in(tasks, slot).start()
   }
 
   high = without_slot(@urgency(rank))
@@ -474,13 +476,15 @@ pub inline fn Front.earliest_start_before(self, tasks: [Task], rank: Rank) -> Vi
   while left != 0 {
     invariant is_subset(left, urgent)
     invariant every k in 0..lanes {
-      if @is_taken(k) and not has_bit(left, k) and rank.has_rival(tasks, @slots[k]) {
+      if @is_taken(k) and not has_bit(left, k) and rank.is_after_deadline(tasks, @slots[k]) {
         earliest <= task_in(tasks, @slots[k]).start()
       }
     }
 
-    invariant earliest == far_future or any rival: u32 {
-      @holds(rival) and rank.has_rival(tasks, rival) and earliest == task_in(tasks, rival).start()
+    invariant earliest == far_future or any overtaker: u32 {
+      @holds(overtaker)
+        and rank.is_after_deadline(tasks, overtaker)
+        and earliest == task_in(tasks, overtaker).start()
     }
 
     decreases left

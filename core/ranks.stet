@@ -1,4 +1,4 @@
-// How waiting tasks are compared, and what a tree knows of a group of them.
+// How waiting tasks are compared, and what a tree knows of the tasks in a subtree.
 
 import ./tasks { Task }
 import ./units { Slice, VirtualTime, far_future, max_weight }
@@ -60,8 +60,9 @@ pub spec fn Rank.is_eligible_deadline(self, tasks: [Task], clock: Int) -> Bool {
   task_in(tasks, @slot).start() <= clock and @time == task_in(tasks, @slot).due()
 }
 
-// The task's deadline ranks before this, so it will be the better choice once it's eligible.
-pub spec fn Rank.has_rival(self, tasks: [Task], slot: u32) -> Bool {
+// The task's deadline ranks before this. If this is the runner's deadline, the task *overtakes* the
+// runner once it's eligible.
+pub spec fn Rank.is_after_deadline(self, tasks: [Task], slot: u32) -> Bool {
   deadline_ordinal(tasks, slot) < @ordinal()
 }
 
@@ -139,7 +140,7 @@ pub inline fn Summary.changes_with(self, other: Summary) -> Bool {
     or other.heaviest > @heaviest
 }
 
-// Whether this summary could change if a part of its group were taken out.
+// Whether this summary could change if some of its subtree's tasks were taken out.
 pub fn Summary.depends_on(self, part: Summary) -> Bool {
   @slot == part.slot or @shortest_slice == part.shortest_slice or @heaviest == part.heaviest
 }

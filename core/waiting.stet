@@ -37,7 +37,7 @@ pub data Choice {
   // A turn is spare if every task was in debt when it was chosen.
   is_spare: Bool,
   // No task with an earlier deadline becomes eligible in less virtual time than this.
-  unrivaled_for: Int,
+  leads_for: Int,
   // Whether one does then.
   is_exact: Bool,
 }
@@ -70,7 +70,7 @@ pub spec fn Waiting.is_right_choice(self, tasks: [Task], choice: Choice) -> Bool
 pub spec fn Waiting.has_chosen(self, before: Waiting, tasks: [Task], found: Choice?) -> Bool {
   match found {
     some(choice) => before.is_right_choice(tasks, choice)
-      and choice.unrivaled_for > 0
+      and choice.leads_for > 0
       and (not choice.is_spare or @has_only_debtors(tasks))
       and @has_lost(before, choice.slot)
     none => @has_same_tasks(before) and every slot: u32 { not @holds(slot) }
@@ -172,7 +172,7 @@ pub inline fn Waiting.choose(edit self, tasks: [Task]) -> Choice? {
 
   if @front.now >= @restock_at { @restock_by_start(tasks) }
 
-  scan = @front.scan(tasks, @horizon())
+  scan = @front.scan(tasks, @scan_limit())
   if scan.urgency < without_slot(@urgency_limit) and @front.now < @start_limit {
     if scan.clear_winner() is some(winner) {
       proof @front.clear_winner_wins(tasks, scan, winner.lane)
@@ -183,9 +183,10 @@ pub inline fn Waiting.choose(edit self, tasks: [Task]) -> Choice? {
   @choose_carefully(tasks, scan)
 }
 
-// How far ahead the front knows all of a chosen task's rivals. While a crowd is eligible, a scan
-// only counts if its choice ranks before the whole tree by start, which then has no rival at all.
-inline fn Waiting.horizon(self) -> Offset {
+// How far ahead the front knows every task that could overtake a chosen one. While a crowd is
+// eligible, a scan only counts if its choice ranks before the whole tree by start, where nothing
+// can then overtake it.
+inline fn Waiting.scan_limit(self) -> Offset {
   if @front.now < @start_limit { @start_limit } else { beyond }
 }
 
@@ -196,8 +197,8 @@ inline fn Waiting.take_winner(edit self, tasks: [Task], winner: Winner) -> Choic
   Choice {
     slot: @front.remove_chosen(tasks, winner.lane),
     is_spare: false,
-    unrivaled_for: winner.overtaken_at - @front.now,
-    is_exact: winner.overtaken_at < @horizon(),
+    leads_for: winner.overtaken_at - @front.now,
+    is_exact: winner.overtaken_at < @scan_limit(),
   }
 }
 
@@ -206,14 +207,15 @@ inline fn Waiting.take_winner(edit self, tasks: [Task], winner: Winner) -> Choic
 pub simd fn Waiting.overtaken_at(self, tasks: [Task], chosen: Rank) -> VirtualTime {
   proved require @is_sound(tasks)
   claim every slot: u32 {
-    if (@front.holds(slot) or @forest.holds(:by_start, slot)) and chosen.has_rival(tasks, slot) {
+    if (@front.holds(slot) or @forest.holds(:by_start, slot))
+        and chosen.is_after_deadline(tasks, slot) {
       result <= task_in(tasks, slot).start()
     }
   }
 
   claim result == far_future or any slot: u32 {
     (@front.holds(slot) or @forest.holds(:by_start, slot))
-      and chosen.has_rival(tasks, slot)
+      and chosen.is_after_deadline(tasks, slot)
       and result == task_in(tasks, slot).start()
   }
 
@@ -225,7 +227,9 @@ pub simd fn Waiting.overtaken_at(self, tasks: [Task], chosen: Rank) -> VirtualTi
 pub fn Waiting.has_eligible_before(self, tasks: [Task], rank: Rank) -> Bool {
   proved require @is_sound(tasks) and rank.time < far_future
   claim result == any slot: u32 {
-    @holds(slot) and task_in(tasks, slot).start() <= @reading() and rank.has_rival(tasks, slot)
+    @holds(slot)
+      and task_in(tasks, slot).start() <= @reading()
+      and rank.is_after_deadline(tasks, slot)
   }
 
   if @overtaken_at(tasks, rank) <= @front.clock() { return true }
@@ -285,14 +289,14 @@ simd fn Waiting.choose_carefully(edit self, tasks: [Task], first_scan: Scan) -> 
   var scan = first_scan
   if scan.urgency > @urgency_limit and not @forest.is_empty(:by_deadline) {
     @restock_by_deadline(tasks)
-    scan = @front.scan(tasks, @horizon())
+    scan = @front.scan(tasks, @scan_limit())
   }
 
   if @confirmed_winner(tasks, scan) is some(winner) { return @take_winner(tasks, winner) }
 
   if @crowd_floor is not none {
     @restock_by_start(tasks)
-    scan = @front.scan(tasks, @horizon())
+    scan = @front.scan(tasks, @scan_limit())
     if @confirmed_winner(tasks, scan) is some(winner) { return @take_winner(tasks, winner) }
   }
 
@@ -306,7 +310,7 @@ inline fn Waiting.confirmed_winner(self, tasks: [Task], scan: Scan) -> Winner? {
 
   proof @forest.floors_are_low()
 
-  winner = try @front.settle(tasks, scan, @horizon())
+  winner = try @front.settle(tasks, scan, @scan_limit())
   rank = deadline_rank(tasks, @front.slot(winner.lane))
   if not rank.is_before(@forest.floor(:by_deadline)) { return none }
   if @front.now < @start_limit or rank.is_before(try @crowd_floor) { winner } else { none }
@@ -336,7 +340,7 @@ fn Waiting.choose_exactly(edit self, tasks: [Task]) -> Choice? {
     if first == last_rank { return none }
   }
 
-  choice = Choice { slot: first.slot, is_spare, unrivaled_for: 1, is_exact: false }
+  choice = Choice { slot: first.slot, is_spare, leads_for: 1, is_exact: false }
   prove @is_right_choice(tasks, choice)
   @remove(tasks, first.slot)
   choice
@@ -387,7 +391,7 @@ simd fn Waiting.restock_by_start(edit self, tasks: [Task]) {
 
   @update_limits(tasks)
 
-  // Half of these tasks will still be ahead, so a chosen task's next rival is likely to be here.
+  // Half of these tasks will still be ahead, so the next to overtake a runner is likely to be here.
   if from < @start_limit < beyond { @restock_at = from + (@start_limit - from) / 2 }
 }
 

@@ -76,8 +76,8 @@ fn Pair.choose(edit self) {
 
   overtaken_at = @earliest_start(@plain.filter(slot => @rank(slot) < @rank(choice.slot)))
   expect @waiting.overtaken_at(@tasks, deadline_rank(@tasks, choice.slot)) == overtaken_at
-  expect 0 < choice.unrivaled_for <= overtaken_at - @clock
-  if choice.is_exact { expect @clock + choice.unrivaled_for == overtaken_at }
+  expect 0 < choice.leads_for <= overtaken_at - @clock
+  if choice.is_exact { expect @clock + choice.leads_for == overtaken_at }
 }
 
 test "every choice agrees with a search of all the tasks" {

@@ -201,23 +201,23 @@ fn SortedQueue.first_debtor(self) -> u32? {
   first
 }
 
-// Finds the shortest turn after which a rival is eligible, by halving.
+// Finds the shortest turn after which the runner is overtaken, by halving.
 fn SortedQueue.turn_length(self, runner: u32) -> Int {
   remaining = @tasks[runner].remaining
   shortest = @by_slice.first()?.key.0 else panic("the runner is runnable")
   if shortest >= remaining { return remaining }
 
-  rival_start = @first_rival_start(runner, @clock_after(remaining)) else return remaining
+  overtaken_at = @overtaken_at(runner, @clock_after(remaining)) else return remaining
   var low = Int(shortest), high = remaining
   while low < high {
     middle = low + (high - low) / 2
-    if @clock_after(middle) >= rival_start { high = middle } else { low = middle + 1 }
+    if @clock_after(middle) >= overtaken_at { high = middle } else { low = middle + 1 }
   }
 
   low
 }
 
-fn SortedQueue.first_rival_start(self, runner: u32, latest: i128) -> i128? {
+fn SortedQueue.overtaken_at(self, runner: u32, latest: i128) -> i128? {
   rank = (@tasks[runner].deadline(), runner)
   for ((start, slot), _) in @debtors_by_start.pairs() {
     if start > latest { break }

@@ -107,7 +107,7 @@ fn PlainQueue.choose(edit self, chosen: u32) {
   @running = chosen
   @is_spare = @runnable().all(slot => @tasks[slot].lag < 0)
   deadline = @tasks[chosen].deadline()
-  is_ahead = @lead > 0 and deadline < @last_deadline and @last_deadline <= @horizon()
+  is_ahead = @lead > 0 and deadline < @last_deadline and @last_deadline <= @risk_horizon()
   @is_in_turn = @tasks[chosen].head_start == 0 and not is_ahead
   if @is_in_turn {
     if deadline > @last_deadline { @lead = max(@lead - (deadline - @last_deadline), 0) }
@@ -125,7 +125,7 @@ fn PlainQueue.surplus(self) -> i128 {
 fn PlainQueue.total_weight(self) -> Int { @runnable().sum(slot => @tasks[slot].weight) }
 
 // The last deadline that's at risk.
-fn PlainQueue.horizon(self) -> i128 { @surplus() / @total_weight() }
+fn PlainQueue.risk_horizon(self) -> i128 { @surplus() / @total_weight() }
 
 fn PlainQueue.is_earlier(self, first: u32, second: u32) -> Bool {
   (@tasks[first].deadline(), first) < (@tasks[second].deadline(), second)
@@ -137,7 +137,7 @@ pub fn PlainQueue.can_hand_off(self, slot: u32) -> Bool {
   if @tasks[slot].is_asleep { return false }
 
   eligible = @runnable().filter(other => @tasks[other].lag >= 0)
-  horizon = @horizon()
+  horizon = @risk_horizon()
   (eligible.is_empty() or eligible.has(slot))
     and not eligible.any(other => @tasks[other].deadline() <= horizon and @is_earlier(other, slot))
 }
@@ -149,7 +149,7 @@ pub fn PlainQueue.hand_off(edit self, slot: u32) -> Int {
 }
 
 // The tasks that end the runner's turn by becoming eligible.
-fn PlainQueue.rivals(self, runner: u32) -> List<u32> {
+fn PlainQueue.overtakers(self, runner: u32) -> List<u32> {
   @runnable().filter(slot => slot != runner and (@is_earlier(slot, runner) or @is_spare))
 }
 
@@ -165,10 +165,10 @@ fn PlainQueue.shortest_slice(self) -> Int {
 
 // Finds how long the turn that was just picked lasts, by trying one length after another.
 pub fn PlainQueue.turn_length(self, runner: u32) -> Int {
-  rivals = @rivals(runner)
+  overtakers = @overtakers(runner)
   remaining = @tasks[runner].remaining
   for length in @shortest_slice()..remaining {
-    if @is_any_eligible_after(rivals, length) { return length }
+    if @is_any_eligible_after(overtakers, length) { return length }
   }
 
   remaining
@@ -177,12 +177,12 @@ pub fn PlainQueue.turn_length(self, runner: u32) -> Int {
 // Whether that search would stop at this length. It's for turns that are too long to search, and
 // relies on a waiting task's lag never falling.
 pub fn PlainQueue.is_turn_length(self, runner: u32, length: Int) -> Bool {
-  rivals = @rivals(runner)
+  overtakers = @overtakers(runner)
   remaining = @tasks[runner].remaining
   least = min(@shortest_slice(), remaining)
   least <= length <= remaining
-    and (length == remaining or @is_any_eligible_after(rivals, length))
-    and (length == least or not @is_any_eligible_after(rivals, length - 1))
+    and (length == remaining or @is_any_eligible_after(overtakers, length))
+    and (length == least or not @is_any_eligible_after(overtakers, length - 1))
 }
 
 pub fn PlainQueue.advance(edit self, length: Int) {
@@ -197,7 +197,7 @@ pub fn PlainQueue.advance(edit self, length: Int) {
     return
   }
 
-  is_backlog = @is_in_turn and @horizon() > 0 and @last_deadline <= @horizon()
+  is_backlog = @is_in_turn and @risk_horizon() > 0 and @last_deadline <= @risk_horizon()
 
   var left = time, earned_per_weight: i128 = 0
   wait = runnable.filter(slot => slot != runner).map(slot => @tasks[slot].wait()).min()

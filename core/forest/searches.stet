@@ -44,14 +44,14 @@ pub fn Forest.first_eligible(self, tasks: [Task], clock: VirtualTime) -> Rank {
 pub fn Forest.earliest_start_before(self, tasks: [Task], rank: Rank) -> VirtualTime {
   proved require @is_sound() and are_current(@entries(), tasks)
   claim every slot: u32 {
-    if @holds(:by_start, slot) and rank.has_rival(tasks, slot) {
+    if @holds(:by_start, slot) and rank.is_after_deadline(tasks, slot) {
       result <= task_in(tasks, slot).start()
     }
   }
 
   claim result == far_future or any slot: u32 {
     @holds(:by_start, slot)
-      and rank.has_rival(tasks, slot)
+      and rank.is_after_deadline(tasks, slot)
       and result == task_in(tasks, slot).start()
   }
 
@@ -108,14 +108,14 @@ fn Forest.earliest_start_below(self, node: Node, tasks: [Task], rank: Rank) -> V
   proved require @is_sound_below(any_height) and @is_in_tree(node, :by_start)
   proved require are_current(@entries(), tasks)
   claim every slot: u32 {
-    if @ledger.is_filed_in(@span(node), slot) and rank.has_rival(tasks, slot) {
+    if @ledger.is_filed_in(@span(node), slot) and rank.is_after_deadline(tasks, slot) {
       result <= task_in(tasks, slot).start()
     }
   }
 
   claim result == far_future or any slot: u32 {
     @ledger.is_filed_in(@span(node), slot)
-      and rank.has_rival(tasks, slot)
+      and rank.is_after_deadline(tasks, slot)
       and result == task_in(tasks, slot).start()
   }
 
@@ -129,7 +129,9 @@ fn Forest.earliest_start_below(self, node: Node, tasks: [Task], rank: Rank) -> V
 
   for at in 0..Int(head.size) {
     invariant every slot: u32 {
-      if @ledger.is_filed_in(@span_before(node, at), slot) { not rank.has_rival(tasks, slot) }
+      if @ledger.is_filed_in(@span_before(node, at), slot) {
+        not rank.is_after_deadline(tasks, slot)
+      }
     }
 
     proof @child_has_its_part(node, at)
@@ -209,11 +211,11 @@ fn first_eligible_of(slots: [u32], tasks: [Task], clock: VirtualTime) -> Rank {
 fn earliest_start_of(slots: [u32], tasks: [Task], rank: Rank) -> VirtualTime {
   proved require every slot in slots { can_wait(tasks, slot) }
   claim every slot in slots {
-    if rank.has_rival(tasks, slot) { result <= task_in(tasks, slot).start() }
+    if rank.is_after_deadline(tasks, slot) { result <= task_in(tasks, slot).start() }
   }
 
   claim result == far_future or any slot in slots {
-    rank.has_rival(tasks, slot) and result == task_in(tasks, slot).start()
+    rank.is_after_deadline(tasks, slot) and result == task_in(tasks, slot).start()
   }
 
   var earliest = far_future

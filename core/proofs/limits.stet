@@ -55,7 +55,7 @@ spec fn Waiting.front_leads(self, tasks: [Task]) -> Bool {
   floor == last_rank or any slot: u32 {
     @front.holds(slot)
       and task_in(tasks, slot).start() <= @reading()
-      and floor.has_rival(tasks, slot)
+      and floor.is_after_deadline(tasks, slot)
   }
 }
 
