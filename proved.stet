@@ -42,6 +42,9 @@ pub fn is_treated_fairly_by_fellows(edit queue: RunQueue, task: TaskId) -> Bool 
   if queue.is_asleep(task) or queue.lag(task) < 0 { return true }
 
   turn = queue.pick() else return false
+
+  // This step keeps the proof quick.
+  proof queue.debtors_wait_for_fellows(turn.task.slot, task.slot)
   queue.group_of(turn.task) != queue.group_of(task) or queue.lag(turn.task) >= 0
 }
 
