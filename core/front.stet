@@ -522,7 +522,6 @@ pub fn Front.heaviest(self, tasks: [Task]) -> Weight {
   var heaviest: Weight = 1
   var left = @taken
   while left != 0 {
-    invariant is_subset(left, @taken)
     invariant every k in 0..lanes {
       if @is_taken(k) and not has_bit(left, k) { task_in(tasks, @slots[k]).weight <= heaviest }
     }

@@ -99,15 +99,12 @@ inline fn Forest.file_all(
     invariant every k in i..summaries.size { @has_reached(summaries[k].slot, leaf_at(links[k])) }
     invariant every k in i..64 { not has_bit(left_out, k) and not has_bit(fillers, k) }
     invariant @are_fillers(fillers, summaries)
-    invariant every k in 0..i { @spans.has(leaf_at(links[k])) }
     invariant every k in 0..summaries.size {
       @ledger.filed.has(summaries[k].slot) == (k < i and not has_bit(left_out, k))
     }
 
     leaf = leaf_at(links[i])
-    prove @spans.has(leaf) and @ledger.is_in(@span(leaf), task.slot) by {
-      unfold @has_reached(task.slot, leaf)
-    }
+    prove @spans.has(leaf) and @ledger.is_in(@span(leaf), task.slot)
 
     proof @node_is_ordered(leaf)
     if @is_full(leaf) {
@@ -121,16 +118,13 @@ inline fn Forest.file_all(
 
   var left = fillers
   while left != 0 {
-    invariant is_subset(left, fillers)
     decreases left
 
     i = pop_bit(edit left)
     for slot in @leaves[links[i]].slots { tasks.prefetch(slot) }
   }
 
-  spec ledger = @ledger
   while fillers != 0 {
-    invariant @has_sound_nodes() and @has_same_inboxes(old self) and identical(@ledger, ledger)
     invariant @are_fillers(fillers, summaries),
       every k in summaries.size..64 { not has_bit(fillers, k) }
     decreases fillers
@@ -145,7 +139,6 @@ inline fn Forest.file_all(
       @ledger.filed.has(summaries[k].slot) != has_bit(left_out, k)
     }
 
-    invariant @has_room(), every k in summaries.size..64 { not has_bit(left_out, k) }
     decreases left_out
 
     i = pop_bit(edit left_out)

@@ -15,7 +15,6 @@ pub simd fn Forest.remove(edit self, order: Order, tasks: [Task], slot: u32) -> 
   )
 
   proof {
-    @floors_are_low()
     @inbox_has_its_tasks(order)
     @inbox_fits(order)
   }

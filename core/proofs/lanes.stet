@@ -144,10 +144,6 @@ proof fn Front.keys_give_the_order(self, tasks: [Task], a: Int, b: Int) {
   }
 
   claim if @leftovers[a] == @leftovers[b] { a == b }
-
-  @lane_is_sound(tasks, b)
-  prove @level(a) == @high_bits(tasks[@slots[a]].due()),
-    @level(b) == @high_bits(tasks[@slots[b]].due())
 }
 
 proof fn Front.scan_covers(self, tasks: [Task], scan: Scan, lane: Int) {

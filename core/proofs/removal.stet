@@ -252,8 +252,6 @@ proof fn Forest.inboxes_still_fit(self, before: Forest, order: Order) {
 
   require @floor(order) == before.floor(order) or @ledger.is_above(@floor(order), order)
   claim @has_sound_inboxes()
-
-  @ledger.still_fits(before.ledger, @tree(order.other()), before.tree(order.other()), order.other())
 }
 
 spec fn Ledger.is_above(self, floor: Rank, order: Order) -> Bool {
