@@ -430,8 +430,6 @@ pub fn RunQueue.hand_off(edit self, id: TaskId) -> Turn? fails QueueError {
   @stop_running()
   if not @can_hand_off(slot) { return @pick() }
 
-  // This step keeps the proof quick.
-  prove @top.is_runnable(@outer(slot)), @contest(@home(slot)).is_runnable(slot)
   group = @home(slot) else return Turn { task: id, length: @top.hand_off(@tasks, slot) }
 
   // A group's slice is its members' shortest, so this is cut to the shortest in the whole queue.
