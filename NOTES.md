@@ -32,8 +32,9 @@ Rules 1, 2, 3 and 5 hold among the groups and lone tasks, where a group counts a
 
 ## Risk and head starts
 - A deadline is at risk if it's no later than the virtual clock plus the surplus for each unit of weight, rounded down.
+- The *lead* is how far before the virtual clock a new slice may be counted from.
 - A task that's chosen, by `pick` or by a handoff, is *in its turn* unless it has a head start, or there's a lead and its deadline is before the backlog's, which is at risk. The backlog's deadline is that of the last task that was chosen in its turn.
-- The *lead* grows by twice the clock's step while a task runs in its turn, there's a surplus and the backlog's deadline is at risk. It shrinks by as much as that deadline moves on. It stops at what a head start can hold, which is 2^43 ns for each unit of weight.
+- The lead grows by twice the clock's step while a task runs in its turn, there's a surplus and the backlog's deadline is at risk. It shrinks by as much as that deadline moves on. It stops at what a head start can hold, which is 2^43 ns for each unit of weight.
 - A slice gets its head start when it begins, and keeps it until it ends, even through a change of weight. It's the lead less the task's credit for each unit of weight, if that's above zero, rounded down to a 2^20th of a nanosecond. The slice gets none unless that puts its deadline before the backlog's.
 
 ## Other rules

@@ -177,7 +177,7 @@ These rules are proved of the code that runs, after any series of calls and with
 ## Working on it
 
 - **fairqueue.stet** has the calls and what they promise, and proved.stet has the laws about several calls. `stet prove` proves them.
-- **core/** has the workings. Start with core/contest.stet, which makes a choice among rivals.
+- **core/** has the workings. Start with core/contest.stet, which makes a choice among rivals. The rule for handoffs is in core/handoffs.stet, and that for head starts is in core/backlog.stet.
 - **tests/** has the tests that `stet test` runs through the public calls, and the *plain scheduler* that they compare with, which visits every task. A module's own tests are beside it.
 - **test/** has the scripts that `stet test --scripts` adds, which need an optimized build. They run 100,000 tasks, with and without AVX-512, and compare with the *sorted scheduler*, which is built on sorted maps. They also check growth, and the benchmarks' answers.
 
